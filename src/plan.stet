@@ -1,0 +1,64 @@
+// The site plan: where the tower is, and which signal should leave each antenna in which direction.
+import csv
+import ./bearing { Bearing }
+import ./geo { Latitude, Longitude, Position }
+import ./rows { InvalidFile, Name }
+
+// Antennas on one roof or mast may be listed this far from the first, and still be one site.
+const site_radius_meters = 50.0
+
+// One signal, and the antenna that's meant to carry it. An antenna's name is the same on every band
+// that it carries.
+pub data Sector { signal: Name, antenna: Name, azimuth: Bearing }
+
+// The rest of the program numbers a band's signals and antennas by their place in `sectors`.
+pub data Band { name: Name, sectors: List<Sector> }
+
+pub data Plan { tower: Position, bands: List<Band> }
+
+type Azimuth = F64 where 0.0 <= it <= 360.0, "must be from 0 to 360"
+
+data Row {
+  band: Name,
+  signal: Name,
+  antenna: Name,
+  azimuth: Azimuth,
+  latitude: Latitude,
+  longitude: Longitude,
+}
+
+Row is csv.Csv
+
+pub fn parse(text: Str) -> Plan {
+  var tower: Position? = none
+  var bands = Map<Text, Band>()
+  rows.read_each<Row>(text, (row, line) => {
+    position = Position { latitude: row.latitude, longitude: row.longitude }
+    if tower is none { tower = position }
+    if tower is some(first) and geo.offset(first, position).distance() > site_radius_meters {
+      fail InvalidFile {
+        message: "the tower is over {site_radius_meters} m from the first row's, on line {line}",
+      }
+    }
+
+    bands.get_or_insert(row.band, Band { name: row.band, sectors: [] }).add(row, line)
+  })
+
+  Plan {
+    tower: tower else fail InvalidFile { message: "the plan lists no antennas" },
+    bands: bands.values(),
+  }
+}
+
+fn Band.add(edit self, row: Row, line: Int) {
+  if @sectors.any(sector => sector.signal == row.signal) {
+    fail InvalidFile { message: "band {@name} already has signal {row.signal}, on line {line}" }
+  }
+
+  if @sectors.any(sector => sector.antenna == row.antenna) {
+    fail InvalidFile { message: "band {@name} already has antenna {row.antenna}, on line {line}" }
+  }
+
+  azimuth = bearing.nearest(row.azimuth)
+  @sectors.push(Sector { signal: row.signal, antenna: row.antenna, azimuth })
+}

@@ -1,0 +1,38 @@
+const header = "band,signal,antenna,azimuth,latitude,longitude\n"
+
+fn problem(text: Str) -> Text {
+  _ = parse(text) catch e { return e.message }
+  "accepted"
+}
+
+test "rows are grouped by band, and bands may share names" {
+  plan = parse(header + "800,1,A,0,52,5\n1800,1,A,360,52,5\n800,2,B,119.6,52.0001,5\n")
+  a = Sector { signal: "1", antenna: "A", azimuth: 0 }
+  b = Sector { signal: "2", antenna: "B", azimuth: 120 }
+  expect plan.tower == Position { latitude: 52.0, longitude: 5.0 }
+  expect plan.bands == [Band { name: "800", sectors: [a, b] }, Band { name: "1800", sectors: [a] }]
+}
+
+test "a spreadsheet's export is read" {
+  text = "\u{feff}Antenna, Tilt, Band, Signal, Azimuth, Longitude, Latitude\r\nA, 4, L8, 7, 90, 5, 52\r\n"
+  expect parse(text).bands[0].sectors == [Sector { signal: "7", antenna: "A", azimuth: 90 }]
+}
+
+test "a plan that can't be one tower's wiring is refused" {
+  first = header + "800,1,A,0,52,5\n"
+  expect problem(first + "800,1,B,120,52,5") == "band 800 already has signal 1, on line 3"
+  expect problem(first + "800,2,A,120,52,5") == "band 800 already has antenna A, on line 3"
+  expect problem(first + "800,2,B,120,52.01,5")
+    == "the tower is over 50 m from the first row's, on line 3"
+  expect problem(each("", header)) == "the plan lists no antennas"
+}
+
+test "a bad cell is refused with its line and column" {
+  azimuth = each("361", "-1", "NaN")
+  expect problem(header + "800,1,A,{azimuth},52,5") == "azimuth: must be from 0 to 360, on line 2"
+  expect problem(header + "800,1,A,0,91,5") == "latitude: must be from -90 to 90, on line 2"
+  expect problem(header + "800,,A,0,52,5") == "signal: can't be blank, on line 2"
+  expect problem(header + "800,1,\u{1b}[2J,0,52,5")
+    == "antenna: can't contain control characters, on line 2"
+  expect problem("band,signal\n800,1") == "antenna: there's no column with this name, on line 2"
+}
