@@ -1,0 +1,119 @@
+// The readings from the drive, gathered into locations at which signals can be compared.
+import csv
+import ./bearing { Bearing }
+import ./geo { Latitude, Longitude, Offset, Position }
+import ./plan { Band, Plan }
+import ./rows { Name }
+
+// Closer than this, a GPS error swings the bearing, and the beams pass overhead.
+pub const min_distance_meters = 50
+
+// Readings in one square of this size are one location, so a van that waits at a traffic light
+// counts no more than one that drives past.
+const square_meters = 20.0
+
+// `strengths` has each of the band's signals in dBm, or none if it wasn't heard here.
+pub data Location { bearing: Bearing, strengths: List<F64?> }
+
+pub data BandSurvey {
+  locations: List<Location>,
+  // Signals that the plan doesn't list on this band. Most belong to neighboring towers.
+  unlisted_signals: List<Text>,
+}
+
+// What became of each row of the file.
+pub data Counts {
+  used: Int = 0,
+  blank: Int = 0,
+  too_near: Int = 0,
+  too_far: Int = 0,
+  unlisted: Int = 0,
+}
+
+// `bands` is in the plan's order.
+pub data Survey { bands: List<BandSurvey>, counts: Counts }
+
+type Dbm = F64 where -200.0 <= it <= 0.0, "must be from -200 to 0"
+
+// A logger leaves cells blank while it has no GPS fix, or can't hear the signal.
+data Row { latitude: Latitude?, longitude: Longitude?, band: Name, signal: Name, dbm: Dbm? }
+
+Row is csv.Csv
+
+pub fn parse(text: Str, plan: Plan, max_distance_meters: Int) -> Survey {
+  var grids = plan.bands.map(_ => Grid {})
+  var counts = Counts {}
+  rows.read_each<Row>(text, (row, _) => {
+    (some(latitude), some(longitude), some(dbm)) = (row.latitude, row.longitude, row.dbm) else {
+      counts.blank += 1
+      return
+    }
+
+    offset = geo.offset(plan.tower, Position { latitude, longitude })
+    if offset.distance() < F64(min_distance_meters) {
+      counts.too_near += 1
+    } else if offset.distance() > F64(max_distance_meters) {
+      counts.too_far += 1
+    } else if plan.bands.find_where(band => band.name == row.band) is some(at)
+        and grids[at].add(plan.bands[at], row.signal, offset, dbm) {
+      counts.used += 1
+    } else {
+      counts.unlisted += 1
+    }
+  })
+
+  Survey { bands: grids.map(grid => grid.survey()), counts }
+}
+
+// One band's readings so far.
+type Grid { squares: Map<(Int, Int), Square> = Map(), unlisted_signals: Set<Text> = Set() }
+
+type Square { east: Mean = Mean {}, north: Mean = Mean {}, strengths: List<Mean> }
+
+// Returns false if the band has no such signal.
+fn Grid.add(edit self, band: Band, signal: Str, offset: Offset, dbm: F64) -> Bool {
+  at = band.sectors.find_where(sector => sector.signal == signal) else {
+    @unlisted_signals.add(signal)
+    return false
+  }
+
+  edit square = @squares.get_or_insert_by(
+    (square_index(offset.east), square_index(offset.north)),
+    () => Square { strengths: List.filled(band.sectors.size, Mean {}) },
+  )
+
+  square.east.add(offset.east)
+  square.north.add(offset.north)
+  square.strengths[at].add(dbm)
+  true
+}
+
+fn square_index(meters: F64) -> Int {
+  (meters / square_meters).floor().to_int() else panic("the Earth is small")
+}
+
+fn Grid.survey(self) -> BandSurvey {
+  BandSurvey {
+    locations: @squares.map((_, square) => square.location()),
+    unlisted_signals: @unlisted_signals.keys().sorted(),
+  }
+}
+
+fn Square.location(self) -> Location {
+  (some(east), some(north)) = (@east.value(), @north.value()) else panic("a square has a reading")
+  Location {
+    bearing: Offset { east, north }.bearing(),
+    strengths: @strengths.map(mean => mean.value()),
+  }
+}
+
+type Mean { total: F64 = 0.0, count: Int = 0 }
+
+fn Mean.add(edit self, value: F64) {
+  @total += value
+  @count += 1
+}
+
+fn Mean.value(self) -> F64? {
+  if @count == 0 { none } else { @total / F64(@count) }
+}

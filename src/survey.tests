@@ -1,0 +1,55 @@
+import ./plan { Sector }
+import ./rows { InvalidFile }
+
+fn survey_of(lines: [Str]) -> Survey {
+  sectors: List<Sector> = [
+    Sector { signal: "1", antenna: "A", azimuth: 0 },
+    Sector { signal: "2", antenna: "B", azimuth: 180 },
+  ]
+
+  site = Plan {
+    tower: Position { latitude: 0.0, longitude: 0.0 },
+    bands: [Band { name: "800", sectors }, Band { name: "1800", sectors }],
+  }
+
+  parse("latitude,longitude,band,signal,dbm\n" + lines.join("\n"), site, 1000)
+}
+
+test "readings a few meters apart are one location, and bands are kept apart" {
+  survey = survey_of([
+    "0.001,0.001,800,1,-70",
+    "0,-0.002,800,2,-90",
+    "0.00101,0.00101,800,1,-72",
+    "0.00102,0.00102,800,2,-85.5",
+    "0.001,0.001,1800,2,-99",
+  ])
+
+  expect survey.bands[0].locations == [
+    Location { bearing: 45, strengths: [-71.0, -85.5] },
+    Location { bearing: 270, strengths: [none, -90.0] },
+  ]
+
+  expect survey.bands[1].locations == [Location { bearing: 45, strengths: [none, -99.0] }]
+}
+
+test "every row that's left out is counted" {
+  survey = survey_of([
+    "0.001,0,800,1,-70",
+    ",,800,1,-70",
+    "0.001,0,800,2,",
+    "0.0004,0,800,1,-70",
+    "0.01,0,800,1,-70",
+    "0.002,0,800,77,-70",
+    "0.002,0,2600,1,-70",
+  ])
+
+  expect survey.counts == Counts { used: 1, blank: 2, too_near: 1, too_far: 1, unlisted: 2 }
+  expect survey.bands[0].locations.size == 1
+  expect survey.bands[0].unlisted_signals == ["77"]
+}
+
+test "a strength that no radio measures is refused" {
+  expect survey_of(["0.001,0,800,1,{each("2147483647", "-201", "NaN")}"]) fails InvalidFile {
+    message: "dbm: must be from -200 to 0, on line 2",
+  }
+}
