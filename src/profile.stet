@@ -1,0 +1,44 @@
+// Compares a band's signals at each location, and sums that up for each slice of the compass.
+//
+// Distance, hills and buildings weaken all of a tower's signals alike, so the difference between
+// two signals at one location depends only on the antennas.
+import ./survey { Location }
+
+const slice_degrees = 10
+
+// `levels` has each signal's usual level in dB against the strongest, or none if it usually isn't
+// heard. At least one is heard.
+pub data Slice { bearing: F64, location_count: Size, levels: List<F64?> }
+
+// Medians keep a stray reflection, or one long road, from outweighing the rest of the drive.
+pub fn slices(locations: [Location]) -> List<Slice> {
+  var groups = List.filled(360 / slice_degrees, List<Location>())
+  for location in locations { groups[location.bearing / slice_degrees].push(location) }
+  groups.filter_map(group => slice(group))
+}
+
+fn slice(locations: [Location]) -> Slice? {
+  signal_count = (try locations.first()).strengths.size
+  compared = locations.map(location => against_strongest(location.strengths))
+  levels: List<F64?> = List.filled_by(signal_count, signal => {
+    level = median(compared.map(each_level => each_level[signal]))
+    if level.is_finite() { some(level) } else { none }
+  })
+
+  if levels.all(level => level is none) { return none }
+
+  // No slice spans north, so its bearings are in order as plain numbers.
+  bearing = median(locations.map(location => F64(location.bearing)))
+  Slice { bearing, location_count: locations.size, levels }
+}
+
+// A signal that wasn't heard ranks below all that were.
+fn against_strongest(strengths: [F64?]) -> List<F64> {
+  strongest = strengths.filter_map(it => it).max() else panic("a location has a reading")
+  strengths.map(strength => (strength else -F64.infinity()) - strongest)
+}
+
+fn median(take values: List<F64>) -> F64 {
+  values.sort_by(it => it)
+  (values[(values.size - 1) / 2] + values[values.size / 2]) / 2.0
+}
