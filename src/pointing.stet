@@ -1,0 +1,215 @@
+// Estimates where each of a band's signals points, from the readings alone.
+//
+// It fits a model of the antennas to the compared levels. The plan's azimuths play no part, so they
+// can't pull an estimate toward themselves.
+import ./bearing { Bearing, Separation }
+import ./profile { Slice }
+import ./survey { Location }
+
+// The readings rule out directions that are `uncertainty` degrees or more from `bearing`.
+pub data Aim { bearing: Bearing, uncertainty: Separation }
+
+pub type Estimate =
+  | silent   // never heard
+  | unclear  // heard, but the readings don't show where it points
+  | toward(Aim)
+
+// The fit starts from a common sector antenna, and leaves it only as far as the readings call for.
+const usual_beamwidth = 65.0
+const usual_back_loss = 25.0
+
+// However well the model fits, real levels are taken to be uncertain by this many dB.
+const least_noise = 2.0
+
+// Another direction is ruled out when it fits worse by this many standard deviations.
+const certainty = 3.0
+
+// The search stops once a whole round gains less than this, in squared dB.
+const negligible_misfit = 0.02
+
+// The directions that are tried against each estimate, in degrees to either side of it.
+const rival_angles: List<Separation> = [180, 120, 80, 45, 30, 20, 10]
+const max_uncertainty = 45
+
+pub fn estimate(locations: [Location], signal_count: Size) -> List<Estimate> {
+  slices = profile.slices(locations)
+  model = fit(slices, signal_count)
+  List.filled_by(signal_count, signal => {
+    if locations.all(location => location.strengths[signal] is none) { return Estimate.silent }
+    at = model.beams.find_where(beam => beam.signal == signal) else return Estimate.unclear
+    direction = bearing.nearest(model.beams[at].azimuth)
+    if not shows_main_lobe(slices, signal, direction) { return Estimate.unclear }
+    uncertainty = model.uncertainty(slices, at) else return Estimate.unclear
+    Estimate.toward(Aim { bearing: direction, uncertainty })
+  })
+}
+
+// The model finds a beam even in noise, or in what leaks from the back of an antenna. A real one is
+// about the strongest signal in front of it, and fades elsewhere.
+fn shows_main_lobe(slices: [Slice], signal: Size, direction: Bearing) -> Bool {
+  ahead =
+    slices.filter(slice => bearing.separation(direction, bearing.nearest(slice.bearing)) <= 20)
+  leading = ahead.count(slice => slice.levels[signal] is some(level) and level >= -6.0)
+  faded = slices.count(slice => not (slice.levels[signal] is some(level) and level > -12.0))
+  2 * leading > ahead.size and 6 * faded >= slices.size
+}
+
+// `power` is in dB. It lets a signal be weaker than the others without seeming to have turned.
+type Beam { signal: Size, azimuth: F64, power: F64 = 0.0 }
+
+type Model { beams: List<Beam>, beamwidth: F64 = usual_beamwidth, back_loss: F64 = usual_back_loss }
+
+// The horizontal pattern of 3GPP TR 36.814: a parabola in dB, down to a floor behind the antenna.
+fn Model.level(self, beam: Beam, toward: F64) -> F64 {
+  apart = toward - beam.azimuth
+  widths = (apart - 360.0 * (apart / 360.0).round_half_even()) / @beamwidth
+  beam.power - min(12.0 * widths * widths, @back_loss)
+}
+
+// Returns how badly the model fits, in squared dB.
+fn Model.misfit(self, slices: [Slice]) -> F64 {
+  // These small penalties settle whatever the readings leave open.
+  oddness = square(8.0 * (@beamwidth / usual_beamwidth).ln())
+    + square((@back_loss - usual_back_loss) / 4.0)
+    + @beams.sum(beam => 8.0 * square(beam.power / 4.0).log1p())
+  oddness + slices.sum(slice => weight(slice) * @slice_misfit(slice))
+}
+
+fn Model.slice_misfit(self, slice: Slice) -> F64 {
+  // Only differences count, so first find the shift that best lines up the signals that were heard.
+  var total = 0.0, heard = 0.0, weakest = 0.0
+  for beam in @beams {
+    level = slice.levels[beam.signal] else continue
+    total += level - @level(beam, slice.bearing)
+    heard += 1.0
+    weakest = min(weakest, level)
+  }
+
+  @beams.sum(beam => {
+    expected = @level(beam, slice.bearing) + total / heard
+    match slice.levels[beam.signal] {
+      some(level) => square(expected - level)
+      // All that's known of a missing signal is that it was weaker than the rest.
+      none => square(max(expected - weakest, 0.0))
+    }
+  })
+}
+
+// More locations make a slice surer, but only up to a point, since they share their surroundings.
+fn weight(slice: Slice) -> F64 { F64(slice.location_count) / F64(slice.location_count + 1) }
+
+fn square(x: F64) -> F64 { x * x }
+
+fn fit(slices: [Slice], signal_count: Size) -> Model {
+  var model = Model { beams: [] }
+  for signal in 0..signal_count {
+    if center_of_power(slices, signal) is some(azimuth) {
+      model.beams.push(Beam { signal, azimuth })
+    }
+  }
+
+  // Small steps can stop in a hollow that isn't the deepest, so also try each beam all the way
+  // round.
+  for _ in 0..2 {
+    var misfit = model.refine(slices, none)
+    for at in 0..model.beams.size {
+      for degrees in 10..360 by 10 {
+        model.try_step(slices, :azimuth(at), F64(degrees), edit misfit)
+      }
+    }
+  }
+
+  model.refine(slices, none)
+  model
+}
+
+// A first guess at a signal's direction. Returns none if no slice has the signal.
+fn center_of_power(slices: [Slice], signal: Size) -> F64? {
+  if slices.all(slice => slice.levels[signal] is none) { return none }
+
+  var east = 0.0, north = 0.0
+  for slice in slices {
+    power = F64(10).pow((slice.levels[signal] else continue) / 10.0)
+    east += power * slice.bearing.to_radians().sin()
+    north += power * slice.bearing.to_radians().cos()
+  }
+
+  east.atan2(north).to_degrees()
+}
+
+type Parameter = azimuth(Size) | power(Size) | beamwidth | back_loss
+
+// Adjusts one parameter at a time, in ever smaller steps, but never the azimuth of the `held` beam.
+// Returns the misfit that's left.
+fn Model.refine(edit self, slices: [Slice], held: Size?) -> ignorable F64 {
+  var parameters: List<Parameter> = [:beamwidth, :back_loss]
+  for at in 0..@beams.size {
+    if held != at { parameters.push(:azimuth(at)) }
+    parameters.push(:power(at))
+  }
+
+  var misfit = @misfit(slices)
+  for step in [8.0, 4.0, 2.0, 1.0, 0.5] {
+    loop {
+      before = misfit
+      for parameter in parameters {
+        for signed_step in [step, -step] {
+          if @try_step(slices, parameter, signed_step, edit misfit) { break }
+        }
+      }
+
+      if before - misfit < negligible_misfit { break }
+    }
+  }
+
+  misfit
+}
+
+// Takes the step only if that lowers the misfit.
+fn Model.try_step(
+  edit self,
+  slices: [Slice],
+  parameter: Parameter,
+  step: F64,
+  edit misfit: F64,
+) -> ignorable Bool {
+  var changed = copy self
+  match parameter {
+    :azimuth(at) => changed.beams[at].azimuth += step
+    :power(at) => changed.beams[at].power += step / 2.0
+    :beamwidth => changed.beamwidth = (@beamwidth + step).clamp(10.0, 150.0)
+    :back_loss => changed.back_loss = (@back_loss + step / 2.0).clamp(10.0, 45.0)
+  }
+
+  changed_misfit = changed.misfit(slices)
+  if changed_misfit >= misfit { return false }
+  self = changed
+  misfit = changed_misfit
+  true
+}
+
+// Holds a beam at each rival direction, and lets the rest of the model make up for that as well as
+// it can. Returns the smallest angle from which on all the rivals still fit clearly worse, or none
+// if that's too wide to be of use.
+fn Model.uncertainty(self, slices: [Slice], at: Size) -> Separation? {
+  limit = @misfit(slices) + square(certainty) * @noise_variance(slices)
+  var ruled_out: Separation? = none
+  for angle in rival_angles {
+    is_ruled_out = [-angle, angle].all(degrees => {
+      var rival = copy self
+      rival.beams[at].azimuth += F64(degrees)
+      rival.refine(slices, at) > limit
+    })
+
+    if not is_ruled_out { break }
+    if angle <= max_uncertainty { ruled_out = angle }
+  }
+
+  ruled_out
+}
+
+fn Model.noise_variance(self, slices: [Slice]) -> F64 {
+  comparisons = slices.sum(slice => max(slice.levels.count(level => level is not none) - 1, 1))
+  parameters = 2 * @beams.size + 1
+  max(@misfit(slices) / F64(max(comparisons - parameters, 1)), square(least_noise))
+}

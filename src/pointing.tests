@@ -1,0 +1,65 @@
+import ./drives { Antenna, Drive, pointing_at }
+
+fn estimates(antennas: [Antenna], drive: Drive = Drive {}) -> List<Estimate> {
+  estimate(drive.around(antennas), antennas.size)
+}
+
+// Returns how far off the worst estimate is, or 180 if a signal has none.
+fn worst_error(antennas: [Antenna], drive: Drive = Drive {}) -> Int {
+  var worst = 0
+  for at, found in estimates(antennas, drive) {
+    :toward(aim) = found else return 180
+    worst = max(worst, bearing.separation(aim.bearing, antennas[at].azimuth))
+  }
+
+  worst
+}
+
+test "three sectors are found, on either side of north" {
+  first: Bearing = each(0, 3, 45, 100, 357)
+  azimuths = [first, bearing.rotated(first, 120), bearing.rotated(first, -120)]
+  expect worst_error(pointing_at(azimuths), Drive { seed: first }) <= 8
+}
+
+test "uneven and narrow sectors are found" {
+  expect worst_error(pointing_at([350, 50, 170])) <= 10
+  expect worst_error(pointing_at([20, 140])) <= 15
+  six = List.filled_by(6, at => Antenna { azimuth: 60 * at, beamwidth: 33.0 })
+  expect worst_error(six) <= 8
+}
+
+test "a weak signal doesn't make its neighbors seem to have turned" {
+  var antennas = pointing_at([0, 120, 240])
+  antennas[0].power = -12.0
+  expect worst_error(antennas, Drive { seed: each(1..4) }) <= 10
+}
+
+test "poorer readings give wider estimates, which still hold the truth" {
+  antennas = pointing_at([10, 130, 250])
+  drive = each(Drive { noise: 7.0 }, Drive { range: 15.0 })
+  for at, found in estimates(antennas, drive) {
+    expect found is :toward(aim)
+      and aim.uncertainty > 10
+      and bearing.separation(aim.bearing, antennas[at].azimuth) < aim.uncertainty
+  }
+}
+
+test "a signal that's never heard is silent, and the others are still found" {
+  var antennas = pointing_at([0, 120, 240])
+  antennas[1].power = -100.0
+  expect estimates(antennas) is [:toward(_), :silent, :toward(_)]
+}
+
+test "nothing is made up when there's nothing to compare" {
+  expect estimate([], 2) == [:silent, :silent]
+  expect estimates(pointing_at([90])) == [:unclear]
+  expect estimates(pointing_at([90, 90]), Drive { seed: each(1..6) }) == [:unclear, :unclear]
+
+  only_the_strongest = Drive { range: 0.0 }
+  expect estimates(pointing_at([0, 120, 240]), only_the_strongest).all(found => found is :unclear)
+}
+
+test "a signal that points away from the drive has no direction" {
+  drive = Drive { seed: each(1..6), start: 90, span: 180 }
+  expect estimates(pointing_at([0, 120, 240]), drive)[0] is :unclear
+}
