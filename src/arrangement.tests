@@ -1,0 +1,31 @@
+type Antenna = Int where 0 <= it < 7
+
+fn mixed(exchanges: [(Antenna, Antenna)]) -> Arrangement {
+  var cables = Arrangement.planned(7)
+  for (first, second) in exchanges { cables.exchange(Exchange { first, second }) }
+  cables
+}
+
+test "three cables that are each one antenna along take two exchanges" {
+  cables = mixed([(0, 1), (1, 2), (4, 6)])
+  expect cables.signal_at == [1, 2, 0, 3, 6, 5, 4]
+  expect cables.crossed() == [0, 1, 2, 4, 6]
+  expect cables.loops() == [mixed([(0, 1), (1, 2)]), mixed([(4, 6)])]
+  expect cables.loops()[0].repair()
+    == [Exchange { first: 0, second: 2 }, Exchange { first: 1, second: 2 }]
+}
+
+test "the loops share no cable, and repairing them all takes the fewest exchanges" (
+  exchanges: List<(Antenna, Antenna)>,
+) {
+  var cables = mixed(exchanges)
+  loops = cables.loops()
+  expect loops.flat_map(one => one.crossed()).sorted() == cables.crossed()
+
+  for one in reverse loops {
+    expect one.repair().size == one.crossed().size - 1
+    for exchange in one.repair() { cables.exchange(exchange) }
+  }
+
+  expect cables == Arrangement.planned(7)
+}
