@@ -1,0 +1,25 @@
+import random
+
+// Tries every free row in the next column.
+fn least_by_trying_all(costs: [List<Int>], taken: [Int]) -> Int {
+  var totals = List<Int>()
+  for row in 0..costs.size {
+    if taken.has(row) { continue }
+    totals.push(costs[row][taken.size] + least_by_trying_all(costs, taken + [row]))
+  }
+
+  totals.min() else 0
+}
+
+test "nothing that's found by trying every arrangement is cheaper" {
+  size = each(0..=6)
+  spread = each(3, 200)  // The small one makes many ties.
+  var rng = random.new(size)
+  for _ in 0..30 {
+    costs = List.filled_by(size, _ => List.filled_by(size, _ => rng.below(spread)))
+    rows = cheapest(costs)
+    expect rows.sorted() == List.filled_by(size, row => row)
+    expect List.filled_by(size, column => costs[rows[column]][column]).sum()
+      == least_by_trying_all(costs, [])
+  }
+}
