@@ -1,0 +1,137 @@
+// Tests a band's possible cable arrangements, and decides which swaps are worth a climb.
+import ./arrangement { Arrangement }
+import ./assignment
+import ./bearing { Bearing, separation }
+import ./coverage { Coverage }
+import ./pointing { Aim }
+
+pub type Degrees = Int where 1 <= it <= 180, "must be from 1 to 180"
+
+// One row of the plan, and what the readings show of its signal. `is_disputed` means that the plan
+// gives the same antenna another azimuth on another band.
+pub data Sector { azimuth: Bearing, aim: Aim?, is_disputed: Bool = false }
+
+pub data Evidence {
+  sectors: List<Sector>,
+  coverage: Coverage,
+  tolerance: Degrees,  // how far a signal may point from its antenna's azimuth
+  margin: Degrees,     // how much a swap has to gain, for each cable that it moves
+}
+
+pub type Verdict =
+  | recommended
+  | needs_readings  // A signal has no direction yet, or a direction isn't covered.
+  | disputed        // The plan contradicts itself about one of the antennas.
+  | short_of_margin
+  | no_match  // The signals wouldn't point along these antennas either.
+
+// A group of cables that seem to be crossed with each other.
+pub data Crossing { cables: Arrangement, verdict: Verdict }
+
+// True if the readings show that a signal doesn't point along an azimuth.
+pub fn is_off(aim: Aim?, azimuth: Bearing, tolerance: Degrees) -> Bool {
+  claim result
+    == (aim is some(seen)
+      and separation(seen.bearing, azimuth) > tolerance
+      and separation(seen.bearing, azimuth) > seen.uncertainty)
+
+  aim is some(seen) and separation(seen.bearing, azimuth) > max(tolerance, seen.uncertainty)
+}
+
+// Judges each group of crossed cables by itself, so a clear swap can't carry a doubtful one.
+pub fn Evidence.crossings(self) -> List<Crossing> {
+  claim every crossing in result {
+    if crossing.verdict is :recommended { @justifies(crossing.cables) }
+  }
+
+  @best_arrangement().loops().map(cables => Crossing { cables, verdict: @verdict(cables) })
+}
+
+// Only signals that might not point as planned are tried on other antennas.
+fn Evidence.best_arrangement(self) -> Arrangement {
+  suspects = List
+    .filled_by(@sectors.size, at => at)
+    .filter(at => @sectors[at].aim is none or @is_off_antenna(at, at))
+  costs = suspects.map(signal => suspects.map(antenna => @cost(signal, antenna)))
+
+  var best = Arrangement.planned(@sectors.size)
+  for column, row in assignment.cheapest(costs) { best.connect(suspects[row], suspects[column]) }
+  best
+}
+
+// Prefers the explanation with the fewest faults. A turned antenna is one fault however far it has
+// turned, so the error is capped, and each cable that's out of place costs a little.
+fn Evidence.cost(self, signal: Int, antenna: Int) -> Int {
+  min(@error(signal, antenna), 3 * @tolerance)
+    + if signal == antenna { 0 } else { @tolerance.ceil_div(2) }
+}
+
+// The angle between a signal and an antenna. A signal with no direction suits every antenna alike.
+fn Evidence.error(self, signal: Int, antenna: Int) -> Int {
+  aim = @sectors[signal].aim else return 0
+  separation(aim.bearing, @sectors[antenna].azimuth)
+}
+
+fn Evidence.is_off_antenna(self, signal: Int, antenna: Int) -> Bool {
+  is_off(@sectors[signal].aim, @sectors[antenna].azimuth, @tolerance)
+}
+
+fn Evidence.verdict(self, cables: Arrangement) -> Verdict {
+  require cables.signal_at.size == @sectors.size
+  claim if result is :recommended { @justifies(cables) }
+
+  crossed = cables.crossed()
+
+  // One of the antennas may have turned as well, but with two the swap explains too little.
+  if crossed.count(antenna => @is_off_antenna(cables.signal_at[antenna], antenna)) > 1 {
+    return :no_match
+  }
+
+  if not crossed.all(at => @is_surveyed(at)) { return :needs_readings }
+  if not crossed.all(at => @is_off_antenna(at, at)) { return :no_match }
+  if crossed.any(at => @sectors[at].is_disputed) { return :disputed }
+  if @gain(cables) < @margin * crossed.size { return :short_of_margin }
+  :recommended
+}
+
+// True if readings cover both where a signal should point and where it does.
+pub fn Evidence.is_surveyed(self, at: Int) -> Bool {
+  sector = @sectors[at]
+  sector.aim is some(aim) and @coverage.covers(aim.bearing) and @coverage.covers(sector.azimuth)
+}
+
+// How many degrees better than the plan an arrangement explains the signals, in all.
+pub fn Evidence.gain(self, cables: Arrangement) -> Int {
+  require cables.signal_at.size == @sectors.size
+  claim result
+    == cables.crossed().sum(antenna => @degrees_closer(cables.signal_at[antenna], antenna))
+
+  cables.crossed().sum(antenna => {
+    signal = cables.signal_at[antenna]
+    @error(signal, signal) - @error(signal, antenna)
+  })
+}
+
+// What SPEC.md asks of a recommended swap, and that it never disturbs a sector that's working.
+pub spec fn Evidence.justifies(self, cables: Arrangement) -> Bool {
+  crossed = range_list(0, cables.signal_at.size).filter(antenna => cables.is_crossed(antenna))
+  cables.signal_at.size == @sectors.size
+    and crossed.all(at => {
+      sector = @sectors[at]
+      sector.aim is some(aim)
+        and @coverage.surrounds(sector.azimuth)
+        and @coverage.surrounds(aim.bearing)
+        and separation(aim.bearing, sector.azimuth) > @tolerance
+        and not sector.is_disputed
+    })
+    and crossed.sum(antenna => @degrees_closer(cables.signal_at[antenna], antenna))
+      >= @margin * crossed.size
+}
+
+// How much closer a signal points to this antenna's azimuth than to its planned one.
+spec fn Evidence.degrees_closer(self, signal: Int, antenna: Int) -> Int {
+  planned = @sectors.get(signal) else return 0
+  proposed = @sectors.get(antenna) else return 0
+  aim = planned.aim else return 0
+  separation(aim.bearing, planned.azimuth) - separation(aim.bearing, proposed.azimuth)
+}

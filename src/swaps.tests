@@ -1,0 +1,83 @@
+fn driven(from: Int, to: Int) -> Coverage {
+  Coverage { locations: List.filled_by(to - from, step => (from + step) % 360), needed: 5 }
+}
+
+// Each row is a planned azimuth, and where its signal was seen to point.
+fn evidence(rows: [(Bearing, Bearing?)]) -> Evidence {
+  sectors = rows.map(((azimuth, seen)) => {
+    Sector { azimuth, aim: seen.map(toward => Aim { bearing: toward, uncertainty: 10 }) }
+  })
+
+  Evidence { sectors, coverage: driven(0, 360), tolerance: 20, margin: 30 }
+}
+
+fn Evidence.outcome(self) -> Text {
+  @crossings().map(crossing => "{crossing.cables.signal_at} {crossing.verdict.name}").join("; ")
+}
+
+test "every way to cross six cables is found" (order: [u8; 6], first: Bearing) {
+  signal_at = List.filled_by(6, at => at).sorted_by(at => order[at])
+  var site = evidence(List.filled_by(6, at => (Bearing((first + 60 * at) % 360), Bearing.of(-1))))
+  for antenna, signal in signal_at {
+    site.sectors[signal].aim = Aim { bearing: site.sectors[antenna].azimuth, uncertainty: 10 }
+  }
+
+  var carried = signal_at
+  for crossing in site.crossings() {
+    expect crossing.verdict is :recommended
+    for exchange in crossing.cables.repair() { carried.swap(exchange.first, exchange.second) }
+  }
+
+  expect carried == [0, 1, 2, 3, 4, 5]
+}
+
+test "one turned antenna is never a swap, however far it has turned" {
+  turned: Bearing = each(0..360)
+  expect evidence([(0, turned), (120, 105), (240, 255)]).outcome() == ""
+}
+
+test "antennas that have all turned are not a swap" {
+  expect not evidence([(0, 80), (120, 200), (240, 320)]).outcome().contains("recommended")
+}
+
+test "a swap is found beside a turned antenna, or with one" {
+  expect evidence([(0, 120), (120, 358), (240, 175)]).outcome() == "[1, 0, 2] recommended"
+  expect evidence([(0, 120), (120, 40), (240, 240)]).outcome() == "[1, 0, 2] recommended"
+}
+
+test "the margin has to be met, and meeting it exactly is enough" {
+  expect evidence([(345, 15), (15, 345)]).outcome() == "[1, 0] recommended"
+  expect evidence([(345, 14), (15, 345)]).outcome() == "[1, 0] short_of_margin"
+}
+
+test "a clear swap doesn't carry a doubtful one" {
+  expect evidence([(0, 180), (180, 0), (80, 105), (105, 80)]).outcome()
+    == "[1, 0, 2, 3] recommended; [0, 1, 3, 2] short_of_margin"
+}
+
+test "a swap waits for readings in its own directions, but not in others" {
+  swapped = evidence([(0, 120), (120, 0), (240, none)])
+  expect Evidence { ..swapped, coverage: driven(300, 540) }.outcome() == "[1, 0, 2] recommended"
+  expect Evidence { ..swapped, coverage: driven(300, 500) }.outcome() == "[1, 0, 2] needs_readings"
+  expect evidence([(0, 120), (120, none), (240, 240)]).outcome() == "[1, 0, 2] needs_readings"
+}
+
+test "a swap isn't recommended on a plan that contradicts itself" {
+  var swapped = evidence([(0, 120), (120, 0)])
+  swapped.sectors[1].is_disputed = true
+  expect swapped.outcome() == "[1, 0] disputed"
+}
+
+test "an estimate that's too wide to rule out the plan moves no cable" {
+  var swapped = evidence([(0, 40), (40, 0)])
+  swapped.sectors[0].aim = Aim { bearing: 40, uncertainty: 45 }
+  expect swapped.outcome() == ""
+}
+
+test "of two antennas that point the same way, the working one is left alone" {
+  expect evidence([(0, 2), (5, 120), (120, 0)]).outcome() == "[0, 2, 1] recommended"
+}
+
+test "any evidence gives crossings that move at least two cables" (site: Evidence) {
+  expect site.crossings().all(crossing => crossing.cables.crossed().size >= 2)
+}
