@@ -4,7 +4,9 @@
 // a cosine, with a rippled back lobe.
 import random
 import ./bearing { Bearing }
-import ./survey { Location }
+import ./geo { Position }
+import ./plan { Band, Plan, Sector }
+import ./survey { BandSurvey, Location }
 
 pub data Antenna { azimuth: Bearing, beamwidth: F64 = 65.0, power: F64 = 0.0 }
 
@@ -48,4 +50,21 @@ pub fn Drive.around(self, antennas: [Antenna]) -> List<Location> {
       strengths: levels.map(level => if level >= faintest { some(level) } else { none }),
     }
   })
+}
+
+pub fn Drive.survey(self, antennas: [Antenna]) -> BandSurvey {
+  BandSurvey { locations: @around(antennas), unlisted_signals: [] }
+}
+
+// A band with signal 1 on antenna A, signal 2 on antenna B, and so on.
+pub fn band(name: Str, azimuths: [Bearing]) -> Band {
+  sectors = List.filled_by(azimuths.size, at => {
+    Sector { signal: "{at + 1}", antenna: "{Char(u8(65 + at))}", azimuth: azimuths[at] }
+  })
+
+  Band { name, sectors }
+}
+
+pub fn site(take bands: List<Band>) -> Plan {
+  Plan { tower: Position { latitude: 0.0, longitude: 0.0 }, bands }
 }

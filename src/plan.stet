@@ -16,6 +16,12 @@ pub data Band { name: Name, sectors: List<Sector> }
 
 pub data Plan { tower: Position, bands: List<Band> }
 
+// True if the plan points one antenna in different directions on different bands.
+pub fn Plan.disagrees_about(self, antenna: Str, tolerance: Int) -> Bool {
+  listed = @bands.flat_map(band => band.sectors.filter(sector => sector.antenna == antenna))
+  listed.any(a => listed.any(b => bearing.separation(a.azimuth, b.azimuth) > tolerance))
+}
+
 type Azimuth = F64 where 0.0 <= it <= 360.0, "must be from 0 to 360"
 
 data Row {

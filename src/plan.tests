@@ -36,3 +36,9 @@ test "a bad cell is refused with its line and column" {
     == "antenna: can't contain control characters, on line 2"
   expect problem("band,signal\n800,1") == "antenna: there's no column with this name, on line 2"
 }
+
+test "an antenna that's listed with two azimuths is noticed" {
+  plan = parse(header + "800,1,A,355,52,5\n1800,1,A,5,52,5\n800,2,B,120,52,5\n1800,2,B,210,52,5\n")
+  expect not plan.disagrees_about("A", 20)
+  expect plan.disagrees_about("B", 20)
+}

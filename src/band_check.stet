@@ -1,0 +1,108 @@
+// Works out what has become of each signal on one band.
+import ./bearing { Bearing, separation }
+import ./coverage { Arc, Coverage, Needed }
+import ./plan { Band, Plan }
+import ./pointing { Aim, Estimate }
+import ./survey { BandSurvey }
+import ./swaps { Crossing, Degrees, Evidence, Sector }
+
+pub data Rules { tolerance: Degrees = 20, margin: Degrees = 30, locations: Needed = 5 }
+
+pub data BandCheck {
+  band: Band,
+  estimates: List<Estimate>,
+  unlisted_signals: List<Text>,
+  evidence: Evidence,
+  crossings: List<Crossing>,
+}
+
+pub type Status =
+  | as_planned
+  | crossed        // It's part of a recommended swap.
+  | maybe_crossed  // It's part of a swap that can't be recommended yet.
+  | misdirected    // It points off its antenna's azimuth, and no swap explains that.
+  | missing        // It wasn't heard, though the crew drove through its sector.
+  | unconfirmed
+
+pub fn check(plan: Plan, band: Band, survey: BandSurvey, rules: Rules) -> BandCheck {
+  claim every crossing in result.crossings {
+    if crossing.verdict is :recommended { result.evidence.justifies(crossing.cables) }
+  }
+
+  claim result.evidence.margin == rules.margin and result.evidence.tolerance == rules.tolerance
+  claim result.evidence.coverage.needed == rules.locations
+  claim result.evidence.coverage.locations == survey.locations.map(location => location.bearing)
+  claim result.evidence.sectors.size == band.sectors.size
+  claim every at, sector in result.evidence.sectors { sector.azimuth == band.sectors[at].azimuth }
+
+  estimates = pointing.estimate(survey.locations, band.sectors.size)
+  sectors = List.filled_by(band.sectors.size, at => Sector {
+    azimuth: band.sectors[at].azimuth,
+    aim: if estimates[at] is :toward(aim) { some(aim) } else { none },
+    is_disputed: plan.disagrees_about(band.sectors[at].antenna, rules.tolerance),
+  })
+
+  evidence = Evidence {
+    sectors,
+    coverage: Coverage {
+      locations: survey.locations.map(location => location.bearing),
+      needed: rules.locations,
+    },
+    tolerance: rules.tolerance,
+    margin: rules.margin,
+  }
+
+  crossings = evidence.crossings()
+  BandCheck { band, estimates, unlisted_signals: survey.unlisted_signals, evidence, crossings }
+}
+
+pub fn BandCheck.status(self, signal: Int) -> Status {
+  claim if result is :as_planned { @is_confirmed(signal) }
+
+  sector = @evidence.sectors[signal]
+  if @estimates[signal] is :silent and @evidence.coverage.covers(sector.azimuth) { return :missing }
+  if @crossing_of(signal) is some(crossing) {
+    match crossing.verdict {
+      :recommended => return :crossed
+      :needs_readings | :disputed | :short_of_margin => return :maybe_crossed
+      :no_match => {}
+    }
+  }
+
+  aim = sector.aim else return :unconfirmed
+  if not @evidence.is_surveyed(signal) { return :unconfirmed }
+  if separation(aim.bearing, sector.azimuth) <= @evidence.tolerance { return :as_planned }
+  if swaps.is_off(aim, sector.azimuth, @evidence.tolerance) { :misdirected } else { :unconfirmed }
+}
+
+// The signal was seen to point as planned, from all round its sector.
+pub spec fn BandCheck.is_confirmed(self, signal: Int) -> Bool {
+  @evidence.sectors.get(signal) is some(sector)
+    and sector.aim is some(aim)
+    and separation(aim.bearing, sector.azimuth) <= @evidence.tolerance
+    and @evidence.coverage.surrounds(sector.azimuth)
+}
+
+fn BandCheck.crossing_of(self, signal: Int) -> read Crossing? {
+  @crossings.first_where(crossing => crossing.cables.signal_at[signal] != signal)
+}
+
+// Returns the signal that an antenna carries, or none if the readings leave that open.
+pub fn BandCheck.signal_at(self, antenna: Int) -> Int? {
+  match @status(antenna) {
+    :as_planned | :misdirected => antenna
+    :crossed => (try @crossing_of(antenna)).cables.signal_at[antenna]
+    :maybe_crossed | :missing | :unconfirmed => none
+  }
+}
+
+// Returns where the crew has to drive to cover each planned direction, and each measured one.
+pub fn BandCheck.gaps(self) -> List<Arc> {
+  var directions = List<Bearing>()
+  for sector in @evidence.sectors {
+    directions.push(sector.azimuth)
+    if sector.aim is some(aim) { directions.push(aim.bearing) }
+  }
+
+  @evidence.coverage.gaps(directions)
+}
