@@ -1,0 +1,129 @@
+// Puts the bands together. An antenna that turns takes all its bands with it, so comparing them is
+// what tells a turned antenna from a mistaken record.
+import ./band_check { BandCheck, Rules }
+import ./bearing { Bearing, Turn }
+import ./plan { Plan }
+import ./pointing { Aim }
+import ./survey { Survey }
+import ./swaps { Degrees }
+
+pub data Diagnosis { bands: List<BandCheck>, faults: List<Fault> }
+
+// What's wrong apart from the cables. Each holds the bands of one antenna, except the last.
+pub type Fault =
+  | turned(List<Sighting>)
+  | bands_disagree(List<Sighting>)
+  | plan_contradicts_itself(antenna: Text, sightings: List<Sighting>)
+  | all_rotated(Turn)
+
+// The signal that an antenna was found to carry on one band.
+pub data Sighting { antenna: Text, band: Text, signal: Text, azimuth: Bearing, aim: Aim }
+
+pub type Outcome = as_planned | faulty | undecided
+
+pub fn diagnose(plan: Plan, survey: Survey, rules: Rules) -> Diagnosis {
+  require survey.bands.size == plan.bands.size
+  claim result.bands.size == plan.bands.size
+  claim every at, checked in result.bands {
+    checked.evidence.sectors.size == plan.bands[at].sectors.size
+      and every crossing in checked.crossings {
+        if crossing.verdict is :recommended { checked.evidence.justifies(crossing.cables) }
+      }
+  }
+
+  bands = List.filled_by(plan.bands.size, at => {
+    band_check.check(plan, plan.bands[at], survey.bands[at], rules)
+  })
+
+  Diagnosis {
+    bands,
+    faults: faults(plan, bands.flat_map(band => sightings(band)), rules.tolerance),
+  }
+}
+
+pub fn Diagnosis.outcome(self) -> Outcome {
+  claim if result is :as_planned {
+    every band in @bands {
+      every signal in 0..band.evidence.sectors.size { band.is_confirmed(signal) }
+    }
+  }
+
+  var is_settled = true
+  for band in @bands {
+    for signal in 0..band.evidence.sectors.size {
+      match band.status(signal) {
+        :as_planned => {}
+        :crossed | :misdirected | :missing => return :faulty
+        :maybe_crossed | :unconfirmed => is_settled = false
+      }
+    }
+  }
+
+  if not @faults.is_empty() { :faulty } else if is_settled { :as_planned } else { :undecided }
+}
+
+fn sightings(checked: BandCheck) -> List<Sighting> {
+  var found = List<Sighting>()
+  for antenna, sector in checked.band.sectors {
+    signal = checked.signal_at(antenna) else continue
+    found.push(Sighting {
+      antenna: sector.antenna,
+      band: checked.band.name,
+      signal: checked.band.sectors[signal].signal,
+      azimuth: sector.azimuth,
+      aim: checked.evidence.sectors[signal].aim else panic("a placed signal has a direction"),
+    })
+  }
+
+  found
+}
+
+fn faults(plan: Plan, seen: [Sighting], tolerance: Degrees) -> List<Fault> {
+  antennas = Set.of(plan.bands.flat_map(band => band.sectors.map(sector => sector.antenna))).keys()
+  is_whole_site = antennas.size > 1
+    and antennas.all(antenna => seen.any(sighting => sighting.antenna == antenna))
+    and not antennas.any(antenna => plan.disagrees_about(antenna, tolerance))
+  if is_whole_site and common_turn(seen, tolerance) is some(turn) { return [:all_rotated(turn)] }
+
+  antennas.filter_map(antenna => {
+    own = seen.filter(sighting => sighting.antenna == antenna)
+    if plan.disagrees_about(antenna, tolerance) {
+      return some(Fault.plan_contradicts_itself(antenna, own))
+    }
+
+    if not own.any(sighting => sighting.is_off(tolerance)) { return none }
+    if own.any(a => own.any(b => a.points_apart_from(b, tolerance))) {
+      return some(Fault.bands_disagree(own))
+    }
+
+    some(Fault.turned(own))
+  })
+}
+
+fn Sighting.is_off(self, tolerance: Degrees) -> Bool { swaps.is_off(@aim, @azimuth, tolerance) }
+
+fn Sighting.points_apart_from(self, other: Sighting, tolerance: Degrees) -> Bool {
+  swaps.is_off(@aim, other.aim.bearing, tolerance)
+    and swaps.is_off(other.aim, @aim.bearing, tolerance)
+}
+
+// Returns the average angle from the planned azimuths to the measured directions.
+pub fn average_turn(seen: [Sighting]) -> Turn {
+  require not seen.is_empty()
+
+  // Averaging vectors, and not numbers, makes 179° and -179° come to 180°.
+  angles = seen.map(sighting => F64(sighting.aim.bearing - sighting.azimuth).to_radians())
+  average = angles.sum(angle => angle.sin()).atan2(angles.sum(angle => angle.cos()))
+  bearing.turn(0, bearing.nearest(average.to_degrees()))
+}
+
+// Returns the angle by which every signal is off, if one angle explains them all.
+fn common_turn(seen: [Sighting], tolerance: Degrees) -> Turn? {
+  turn = average_turn(seen)
+  is_common = seen.all(sighting => {
+    sighting.is_off(tolerance)
+      and not swaps.is_off(sighting.aim, bearing.rotated(sighting.azimuth, turn), tolerance)
+  })
+
+  if is_common { turn } else { none }
+}

@@ -1,0 +1,76 @@
+import ./drives { Drive, pointing_at }
+import ./survey { Counts }
+
+const usual: List<Bearing> = [0, 120, 240]
+
+// Each band has its planned azimuths, and the directions that its signals really have.
+fn diagnosed(bands: [(List<Bearing>, List<Bearing>)], drive: Drive = Drive {}) -> Diagnosis {
+  site = drives.site(List.filled_by(bands.size, at => drives.band("{at}", bands[at].0)))
+  surveys = List.filled_by(bands.size, at => {
+    Drive { ..drive, seed: drive.seed + at }.survey(pointing_at(bands[at].1))
+  })
+
+  diagnose(site, Survey { bands: surveys, counts: Counts {} }, Rules {})
+}
+
+fn Diagnosis.recommends_a_swap(self) -> Bool {
+  @bands.any(band => band.crossings.any(crossing => crossing.verdict is :recommended))
+}
+
+test "a tower passes only when every signal was measured" {
+  expect diagnosed([(usual, usual), (usual, usual)]).outcome() is :as_planned
+  expect diagnosed([(usual, usual)], Drive { span: 200 }).outcome() is :undecided
+  expect diagnosed([(usual, usual), ([90], [90])]).outcome() is :faulty
+  expect diagnosed([(usual, usual), ([0], [0])]).outcome() is :undecided
+}
+
+test "a swap on one band leaves the other alone, and blames no antenna" {
+  found = diagnosed([(usual, [120, 0, 240]), (usual, usual)])
+  expect found.outcome() is :faulty
+  expect found.bands.map(band => band.crossings.size) == [1, 0]
+  expect found.faults == []
+}
+
+test "an antenna whose bands have moved together has turned" {
+  found = diagnosed([(usual, [315, 120, 240]), (usual, [315, 120, 240])])
+  expect found.faults is [:turned(seen)]
+    and seen.map(sighting => sighting.antenna) == ["A", "A"]
+    and -50 <= average_turn(seen) <= -40
+}
+
+test "an antenna can't have turned on only one of its bands" {
+  found = diagnosed([(usual, [315, 120, 240]), (usual, usual)])
+  expect found.faults is [:bands_disagree(seen)] and seen[0].antenna == "A"
+}
+
+test "azimuths that were typed in each other's rows are a mistaken record, not a swap" {
+  found = diagnosed([([120, 0, 240], usual), (usual, usual)])
+  expect found.faults is [:plan_contradicts_itself("A", _), :plan_contradicts_itself("B", _)]
+  expect not found.recommends_a_swap()
+}
+
+test "a whole site that's off by one angle is one fault" {
+  found = diagnosed([(usual, [320, 80, 200])])
+  expect found.faults is [:all_rotated(turn)] and -45 <= turn <= -35
+  expect not found.recommends_a_swap()
+}
+
+test "a turned antenna is still named when its cable was crossed too" {
+  found = diagnosed([(usual, [120, 40, 240])])
+  expect found.recommends_a_swap()
+  expect found.faults is [:turned([sighting])]
+    and sighting.antenna == "A"
+    and sighting.signal == "2"
+}
+
+test "no drive, however poor or partial, gets a swap recommended on a correct tower" {
+  set_time_limit(120s)
+  drive = Drive {
+    seed: each(1..4),
+    span: each(150, 250, 360),
+    noise: each(3.0, 8.0),
+    range: each(10.0, 30.0),
+  }
+
+  expect not diagnosed([(usual, usual)], drive).recommends_a_swap()
+}
