@@ -96,6 +96,22 @@ pub fn BandCheck.signal_at(self, antenna: Int) -> Int? {
   }
 }
 
+// Returns the antenna that a signal is on, or none if the readings leave that open.
+pub fn BandCheck.antenna_of(self, signal: Int) -> Int? {
+  @numbers().first_where(antenna => @signal_at(antenna) == signal)
+}
+
+pub fn BandCheck.missing_signals(self) -> List<Int> {
+  @numbers().filter(signal => @status(signal) is :missing)
+}
+
+// Returns the signals that were heard, but not clearly enough to judge.
+pub fn BandCheck.vague_signals(self) -> List<Int> {
+  @numbers().filter(signal => @estimates[signal] is :unclear or @status(signal) is :unconfirmed)
+}
+
+fn BandCheck.numbers(self) -> List<Int> { List.filled_by(@band.sectors.size, at => at) }
+
 // Returns where the crew has to drive to cover each planned direction, and each measured one.
 pub fn BandCheck.gaps(self) -> List<Arc> {
   var directions = List<Bearing>()
