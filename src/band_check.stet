@@ -64,7 +64,7 @@ pub fn BandCheck.status(self, signal: Int) -> Status {
   if @crossing_of(signal) is some(crossing) {
     match crossing.verdict {
       :recommended => return :crossed
-      :needs_readings | :disputed | :short_of_margin => return :maybe_crossed
+      :needs_readings | :disputed | :short_of_margin | :ambiguous => return :maybe_crossed
       :no_match => {}
     }
   }

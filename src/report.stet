@@ -101,6 +101,10 @@ fn crossing_advice(checked: BandCheck, crossing: Crossing) -> Text? {
       "{held} that only {score}. They may have turned instead, so check"
         + " their directions with a compass."
     )
+    :ambiguous => wrapped(
+      "{held} two signals point the same way, so an antenna has turned too."
+        + " Check the directions with a compass, correct the plan, and run this again."
+    )
     :no_match => none
   }
 }

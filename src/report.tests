@@ -27,7 +27,7 @@ test "three crossed cables get two numbered exchanges" {
 }
 
 test "a swap that isn't recommended says why, and lists no exchange" {
-  (said, reason) = match each(0..3) {
+  (said, reason) = match each(0..4) {
     0 => (
       reported([(usual, surveyed([120, 0, 240], Drive { start: 30, span: 280 }))]),
       "More readings are needed before anyone climbs: from 340° clockwise to 20°",
@@ -36,6 +36,7 @@ test "a swap that isn't recommended says why, and lists no exchange" {
       reported([(usual, surveyed([120, 0, 240]))], Rules { margin: 150 }),
       "and the margin is 150°. They may have turned instead",
     )
+    2 => (reported([(usual, surveyed([120, 0, 10]))]), "two signals point the same way")
     else => (
       reported([([120, 0, 240], surveyed(usual)), (usual, surveyed(usual))]),
       "The record of antenna A is mistaken: the plan gives it different azimuths",

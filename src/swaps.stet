@@ -23,7 +23,8 @@ pub type Verdict =
   | needs_readings  // A signal has no direction yet, or a direction isn't covered.
   | disputed        // The plan contradicts itself about one of the antennas.
   | short_of_margin
-  | no_match  // The signals wouldn't point along these antennas either.
+  | ambiguous  // Another signal could just as well be on one of the antennas.
+  | no_match   // The signals wouldn't point along these antennas either.
 
 // A group of cables that seem to be crossed with each other.
 pub data Crossing { cables: Arrangement, verdict: Verdict }
@@ -44,7 +45,8 @@ pub fn Evidence.crossings(self) -> List<Crossing> {
     if crossing.verdict is :recommended { @justifies(crossing.cables) }
   }
 
-  @best_arrangement().loops().map(cables => Crossing { cables, verdict: @verdict(cables) })
+  best = @best_arrangement()
+  best.loops().map(cables => Crossing { cables, verdict: @verdict(cables, best) })
 }
 
 // Only signals that might not point as planned are tried on other antennas.
@@ -76,7 +78,8 @@ fn Evidence.is_off_antenna(self, signal: Int, antenna: Int) -> Bool {
   is_off(@sectors[signal].aim, @sectors[antenna].azimuth, @tolerance)
 }
 
-fn Evidence.verdict(self, cables: Arrangement) -> Verdict {
+// `cables` is one loop of the `best` arrangement.
+fn Evidence.verdict(self, cables: Arrangement, best: Arrangement) -> Verdict {
   require cables.signal_at.size == @sectors.size
   claim if result is :recommended { @justifies(cables) }
 
@@ -91,7 +94,16 @@ fn Evidence.verdict(self, cables: Arrangement) -> Verdict {
   if not crossed.all(at => @is_off_antenna(at, at)) { return :no_match }
   if crossed.any(at => @sectors[at].is_disputed) { return :disputed }
   if @gain(cables) < @margin * crossed.size { return :short_of_margin }
+  if crossed.any(antenna => @has_rival(antenna, best)) { return :ambiguous }
   :recommended
+}
+
+// True if a signal that found no antenna of its own points along this one. Then two signals point
+// the same way, and the readings can't show which of them is on a turned antenna.
+fn Evidence.has_rival(self, antenna: Int, best: Arrangement) -> Bool {
+  best.signal_at.any(signal => {
+    @is_off_antenna(signal, best.antenna_of(signal)) and not @is_off_antenna(signal, antenna)
+  })
 }
 
 // True if readings cover both where a signal should point and where it does.

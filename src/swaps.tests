@@ -45,6 +45,12 @@ test "a swap is found beside a turned antenna, or with one" {
   expect evidence([(0, 120), (120, 40), (240, 240)]).outcome() == "[1, 0, 2] recommended"
 }
 
+test "a swap is held when two signals point along one of its antennas" {
+  // The first two are crossed, and the third antenna has turned onto the first one's direction.
+  expect evidence([(108, 233), (227, 95), (10, 109)]).outcome() == "[2, 0, 1] ambiguous"
+  expect evidence([(108, 233), (227, 109), (10, 95)]).outcome() == "[1, 0, 2] ambiguous"
+}
+
 test "the margin has to be met, and meeting it exactly is enough" {
   expect evidence([(345, 15), (15, 345)]).outcome() == "[1, 0] recommended"
   expect evidence([(345, 14), (15, 345)]).outcome() == "[1, 0] short_of_margin"
