@@ -54,6 +54,8 @@ pub fn Diagnosis.outcome(self) -> Outcome {
       match band.status(signal) {
         :as_planned => {}
         :crossed | :misdirected | :missing => return :faulty
+        // A signal can be plainly off its plan while the cause is still open.
+        :maybe_crossed if band.evidence.is_shown_off_plan(signal) => return :faulty
         :maybe_crossed | :unconfirmed => is_settled = false
       }
     }

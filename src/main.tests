@@ -54,6 +54,7 @@ test "a plan that matches the readings passes" with scenarios {
 test "each option reaches its rule" with scenarios {
   with_example(() => {
     expect not run_command("plan drive --margin 125").stdout.contains("Exchange")
+    expect run_command("plan drive --margin 125 --tolerance 40").exit_code == 1
     expect not run_command("plan drive --tolerance 40").stdout.contains("turned")
     expect run_command("plan drive --max-distance 1500").stdout.contains("beyond --max-distance")
 

@@ -112,6 +112,10 @@ pub fn Evidence.is_surveyed(self, at: Int) -> Bool {
   sector.aim is some(aim) and @coverage.covers(aim.bearing) and @coverage.covers(sector.azimuth)
 }
 
+pub fn Evidence.is_shown_off_plan(self, signal: Int) -> Bool {
+  @is_surveyed(signal) and @is_off_antenna(signal, signal)
+}
+
 // How many degrees better than the plan an arrangement explains the signals, in all.
 pub fn Evidence.gain(self, cables: Arrangement) -> Int {
   require cables.signal_at.size == @sectors.size
