@@ -1,4 +1,5 @@
-import ./drives { Drive, pointing_at }
+import random
+import ./drives { Antenna, Drive, pointing_at }
 import ./survey { Counts }
 
 const usual: List<Bearing> = [0, 120, 240]
@@ -73,4 +74,40 @@ test "no drive, however poor or partial, gets a swap recommended on a correct to
   }
 
   expect not diagnosed([(usual, usual)], drive).recommends_a_swap()
+}
+
+test "on random towers and drives, only the cables that were crossed are ever exchanged" {
+  set_time_limit(120s)
+  is_swapped = each(false, true)
+  is_turned = each(false, true)
+  var rng = random.new(7), found_count = 0
+  for seed in 0..50 {
+    count = 2 + rng.below(3)
+    first = rng.below(360)
+    planned = List.filled_by(count, at => Bearing((first + at * 360 / count + rng.below(41)) % 360))
+    var actual = copy planned
+    if is_swapped { actual.swap(0, 1) }
+    if is_turned { actual[rng.below(count)] = rng.below(360) }
+
+    antennas = actual.map(azimuth => {
+      Antenna { azimuth, beamwidth: 55.0 + 25.0 * rng.float(), power: 3.0 * rng.normal() }
+    })
+
+    drive = Drive {
+      seed,
+      span: [360, 360, 360, 250][rng.below(4)],
+      noise: 2.0 + 4.0 * rng.float(),
+      range: 15.0 + 20.0 * rng.float(),
+    }
+
+    readings = Survey { bands: [drive.survey(antennas)], counts: Counts {} }
+    found = diagnose(drives.site([drives.band("800", planned)]), readings, Rules {})
+    for crossing in found.bands[0].crossings {
+      if crossing.verdict is not :recommended { continue }
+      expect is_swapped and crossing.cables.crossed() == [0, 1]
+      found_count += 1
+    }
+  }
+
+  if is_swapped and not is_turned { expect found_count >= 25 }
 }
