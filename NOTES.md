@@ -13,3 +13,16 @@
 5. Nobody is told to move a cable whose signal points where the plan says, so one turned antenna is never taken for a swap.
 6. Making the listed exchanges, in order, puts each of their signals on its planned antenna.
 7. A tower is never passed as correct while one of its signals hasn't been measured.
+
+## Other rules
+- Readings in the same 20 m square are averaged into one location.
+- Readings within 50 m of the tower, with a blank position or strength, or of signals that the plan doesn't list are left out, and the report counts them. Any other bad row stops the run. A strength has to be from -200 to 0 dBm.
+- Names are compared exactly, apart from spaces around them. A band lists each signal and each antenna once.
+- The tower is at the plan's first row, and the other rows have to be within 50 m of it. Azimuths are rounded to whole degrees.
+- An estimate is good to ±10°, ±20°, ±30° or ±45°, or else it's unclear. A signal is off its azimuth only if it's farther from it than both that figure and the tolerance. It's as planned if it's within the tolerance, whatever that figure.
+- A band with one signal can't be measured, so its tower never passes.
+- Each independent group of crossed cables has to meet the margin and be covered by itself.
+- A swap may leave one of its antennas off its azimuth, which is then reported as turned. If it leaves two, it isn't reported as a swap.
+- A swap is held back if the plan gives one of its antennas azimuths that differ by more than the tolerance, or if a second signal points along one of its antennas and fits no other.
+- The record is blamed when it gives one antenna two azimuths, when one antenna's bands point different ways, or when every antenna is off by the same angle.
+- A signal that's never heard, though its sector was covered, is a fault: it's off the air, or the plan misnames it.
