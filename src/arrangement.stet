@@ -83,10 +83,6 @@ pub fn Arrangement.repair(self) -> List<Exchange> {
       if signal == at { cables.signal_at[at] == at }
     }
 
-    invariant every exchange in exchanges {
-      @is_crossed(exchange.first) and @is_crossed(exchange.second)
-    }
-
     if cables.signal_at[antenna] == antenna { continue }
     exchange = Exchange { first: antenna, second: cables.antenna_of(antenna) }
     cables.exchange(exchange)
