@@ -33,6 +33,17 @@ test "a swap that was seen from one side only waits for the other" {
   expect result.gaps() == [Arc { from: 340, to: 20 }]
 }
 
+test "the crew is sent to a measured direction, even when the planned ones are covered" {
+  band = drives.band("800", [0, 90, 180])
+  var readings = Drive {}.survey(pointing_at([0, 90, 235]))
+  readings.locations.retain(location => not (245 <= location.bearing <= 305))
+  result = check(drives.site([band]), band, readings, Rules {})
+  expect result.evidence.coverage.gaps([0, 90, 180]) == []
+  expect result.status(2) is :unconfirmed
+  expect result.estimates[2] is :toward(aim)
+    and result.gaps() == [Arc { from: aim.bearing + 20, to: aim.bearing + 60 }]
+}
+
 test "an unheard signal is only missing if the crew went where it should be" {
   var antennas = pointing_at([0, 120, 240])
   antennas[0].power = -100.0

@@ -25,6 +25,17 @@ test "a tower passes only when every signal was measured" {
   expect diagnosed([(usual, usual), ([0], [0])]).outcome() is :undecided
 }
 
+test "a missing signal is a fault, even if all else is as planned" {
+  var antennas = pointing_at([0, 90, 180, 270])
+  antennas[1].power = -100.0
+  site = drives.site([drives.band("800", [0, 90, 180, 270])])
+  found = diagnose(site, Survey { bands: [Drive {}.survey(antennas)], counts: Counts {} }, Rules {})
+  expect List.filled_by(4, signal => found.bands[0].status(signal))
+    == [:as_planned, :missing, :as_planned, :as_planned]
+  expect found.faults == []
+  expect found.outcome() is :faulty
+}
+
 test "a swap on one band leaves the other alone, and blames no antenna" {
   found = diagnosed([(usual, [120, 0, 240]), (usual, usual)])
   expect found.outcome() is :faulty

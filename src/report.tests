@@ -26,6 +26,20 @@ test "three crossed cables get two numbered exchanges" {
   )
 }
 
+test "the table puts each of three crossed signals on the antenna that it points along" {
+  said = reported([(usual, surveyed([120, 240, 0]))])
+  expect said.contains("crossed, on antenna B 2 B 120°")
+  expect said.contains("crossed, on antenna C 3 C 240°")
+  expect said.contains("crossed, on antenna A The cables")
+}
+
+test "the table doesn't pass the signals of a swap that's held" {
+  said = reported([(usual, surveyed([120, 0, 240]))], Rules { margin: 150 })
+  expect said.contains("may be crossed 2 B 120°")
+  expect said.contains("may be crossed 3 C 240°")
+  expect said.count("as planned") == 1
+}
+
 test "a swap that isn't recommended says why, and lists no exchange" {
   (said, reason) = match each(0..4) {
     0 => (
