@@ -29,11 +29,8 @@ pub fn check(plan: Plan, band: Band, survey: BandSurvey, rules: Rules) -> BandCh
     if crossing.verdict is :recommended { result.evidence.justifies(crossing.cables) }
   }
 
-  claim result.evidence.margin == rules.margin and result.evidence.tolerance == rules.tolerance
-  claim result.evidence.coverage.needed == rules.locations
-  claim result.evidence.coverage.locations == survey.locations.map(location => location.bearing)
-  claim result.evidence.sectors.size == band.sectors.size
-  claim every at, sector in result.evidence.sectors { sector.azimuth == band.sectors[at].azimuth }
+  claim result.is_drawn_from(plan, band, survey, rules)
+  claim result.estimates == pointing.estimate(survey.locations, band.sectors.size)
 
   estimates = pointing.estimate(survey.locations, band.sectors.size)
   sectors = List.filled_by(band.sectors.size, at => Sector {
@@ -54,6 +51,28 @@ pub fn check(plan: Plan, band: Band, survey: BandSurvey, rules: Rules) -> BandCh
 
   crossings = evidence.crossings()
   BandCheck { band, estimates, unlisted_signals: survey.unlisted_signals, evidence, crossings }
+}
+
+// The evidence is this band's own, and is judged by these rules.
+pub spec fn BandCheck.is_drawn_from(
+  self,
+  plan: Plan,
+  band: Band,
+  survey: BandSurvey,
+  rules: Rules,
+) -> Bool {
+  @band == band
+    and @evidence.margin == rules.margin
+    and @evidence.tolerance == rules.tolerance
+    and @evidence.coverage.needed == rules.locations
+    and @evidence.coverage.locations == survey.locations.map(location => location.bearing)
+    and @evidence.sectors.size == band.sectors.size
+    and every at, sector in @evidence.sectors {
+      sector.azimuth == band.sectors[at].azimuth
+        and sector.is_disputed == plan.is_contradictory(band.sectors[at].antenna, rules.tolerance)
+        and @estimates.get(at) is some(estimate)
+        and if estimate is :toward(aim) { sector.aim == aim } else { sector.aim is none }
+    }
 }
 
 pub fn BandCheck.status(self, signal: Int) -> Status {

@@ -25,7 +25,9 @@ pub fn diagnose(plan: Plan, survey: Survey, rules: Rules) -> Diagnosis {
   require survey.bands.size == plan.bands.size
   claim result.bands.size == plan.bands.size
   claim every at, checked in result.bands {
-    checked.evidence.sectors.size == plan.bands[at].sectors.size
+    checked.is_drawn_from(plan, plan.bands[at], survey.bands[at], rules)
+      and checked.estimates
+        == pointing.estimate(survey.bands[at].locations, plan.bands[at].sectors.size)
       and every crossing in checked.crossings {
         if crossing.verdict is :recommended { checked.evidence.justifies(crossing.cables) }
       }

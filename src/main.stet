@@ -51,6 +51,20 @@ fn load<T: Owned>(file: cli.File, parse: fn(Str) -> T fails InvalidFile) -> T {
 }
 
 fn run(options: Options) -> Outcome {
+  // The tower is judged by the rules on the command line.
+  claim before diagnosis.diagnose(_, _, used) {
+    used.margin == options.margin
+      and used.tolerance == options.tolerance
+      and used.locations == options.locations
+  }
+
+  // It prints the report of that diagnosis and nothing else, and returns its outcome.
+  claim if succeeds {
+    any diagnosis.diagnose(_, read_in, _) returned diagnosed {
+      io.printed() == report.text(diagnosed, read_in.counts).bytes and result == diagnosed.outcome()
+    }
+  }
+
   site = load(options.plan, text => plan.parse(text))
   readings = load(options.readings, text => survey.parse(text, site, options.max_distance))
   rules = Rules {
@@ -65,6 +79,11 @@ fn run(options: Options) -> Outcome {
 }
 
 fn main() -> u8 {
+  claim if any run(_) returned outcome { outcome is :as_planned } { result == 0 }
+  claim if any run(_) returned outcome { outcome is :faulty } { result == 1 }
+  claim if any run(_) returned outcome { outcome is :undecided } { result == 3 }
+  claim if run failed _ { result == 2 }
+
   options = cli.read<Options>("crossed") catch e { return cli.report(e) }
   outcome = run(options) catch e {
     message = match e {

@@ -18,8 +18,19 @@ pub data Plan { tower: Position, bands: List<Band> }
 
 // True if the plan points one antenna in different directions on different bands.
 pub fn Plan.disagrees_about(self, antenna: Str, tolerance: Int) -> Bool {
+  claim result == @is_contradictory(antenna, tolerance)
+
   listed = @bands.flat_map(band => band.sectors.filter(sector => sector.antenna == antenna))
   listed.any(a => listed.any(b => bearing.separation(a.azimuth, b.azimuth) > tolerance))
+}
+
+pub spec fn Plan.is_contradictory(self, antenna: Str, tolerance: Int) -> Bool {
+  rows = @bands.flat_map(band => band.sectors)
+  rows.any(a => rows.any(b => {
+    a.antenna == antenna
+      and b.antenna == antenna
+      and bearing.separation(a.azimuth, b.azimuth) > tolerance
+  }))
 }
 
 type Azimuth = F64 where 0.0 <= it <= 360.0, "must be from 0 to 360"
