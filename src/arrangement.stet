@@ -53,19 +53,83 @@ pub fn Arrangement.crossed(self) -> List<Int> {
 // Splits the crossed cables into the smallest groups that can be put right by themselves. Each
 // result has one group crossed, and everything else as planned.
 pub fn Arrangement.loops(self) -> List<Arrangement> {
+  claim every one in result { one.is_part_of(self) }
+  claim every antenna in 0..@signal_at.size {
+    result.count(one => one.is_crossed(antenna)) == if @is_crossed(antenna) { 1 } else { 0 }
+  }
+
   var loops = List<Arrangement>()
-  for start in @crossed() {
-    if loops.any(found => found.signal_at[start] != start) { continue }
-    var one = Arrangement.planned(@signal_at.size), antenna = start
-    while @signal_at[antenna] != start {
-      one.connect(@signal_at[antenna], antenna)
-      antenna = @signal_at[antenna]
+  for start in 0..@signal_at.size {
+    invariant every one in loops { one.is_part_of(self) }
+    invariant every antenna in 0..@signal_at.size {
+      loops.count(one => one.is_crossed(antenna)) <= 1
     }
 
-    loops.push(one)
+    invariant every antenna in 0..start {
+      if @is_crossed(antenna) { loops.any(one => one.is_crossed(antenna)) }
+    }
+
+    if @signal_at[start] == start { continue }
+    if loops.any(found => found.signal_at[start] != start) { continue }
+    loops.push(@loop_through(start))
   }
 
   loops
+}
+
+fn Arrangement.loop_through(self, start: Size) -> Arrangement {
+  require start < @signal_at.size, @signal_at[start] != start
+  claim result.is_part_of(self) and result.is_crossed(start)
+
+  // No other group can have one of these cables without having them all.
+  claim every other: Arrangement {
+    if other.is_part_of(self) and not other.is_crossed(start) {
+      every antenna in 0..@signal_at.size {
+        not (result.is_crossed(antenna) and other.is_crossed(antenna))
+      }
+    }
+  }
+
+  var one = Arrangement.planned(@signal_at.size), antenna = start
+  while @signal_at[antenna] != start {
+    invariant one.signal_at.size == @signal_at.size and @is_crossed(antenna)
+    invariant one.signal_at[antenna] == start
+    invariant antenna == start or one.is_crossed(start)
+    invariant every at, signal in one.signal_at {
+      at == antenna or signal == at or signal == @signal_at[at]
+    }
+
+    invariant every other: Arrangement {
+      if other.is_part_of(self) and not other.is_crossed(start) {
+        not other.is_crossed(antenna)
+          and every at in 0..@signal_at.size { not (one.is_crossed(at) and other.is_crossed(at)) }
+      }
+    }
+
+    next = @signal_at[antenna]
+    proof has_one_antenna(self, next)
+    proof has_one_antenna(one, next)
+    prove every other: Arrangement {
+      if other.is_part_of(self) and not other.is_crossed(antenna) { not other.is_crossed(next) }
+    } by {
+      has_one_antenna(other, next)
+    }
+
+    one.connect(next, antenna)
+    antenna = next
+  }
+
+  one
+}
+
+proof fn has_one_antenna(cables: Arrangement, signal: Size) {
+  require signal < cables.signal_at.size
+  claim any at in 0..cables.signal_at.size { cables.signal_at[at] == signal }
+  claim every a in 0..cables.signal_at.size {
+    every b in 0..cables.signal_at.size {
+      if cables.signal_at[a] == signal and cables.signal_at[b] == signal { a == b }
+    }
+  }
 }
 
 // Returns the exchanges that bring back the planned arrangement, when they're made in order.
@@ -75,12 +139,29 @@ pub fn Arrangement.repair(self) -> List<Exchange> {
   // A cable that's in the right place is left alone.
   claim every exchange in result { @is_crossed(exchange.first) and @is_crossed(exchange.second) }
 
+  // They work just the same if other cables are crossed too, and leave those where they are.
+  claim every whole: Arrangement {
+    if @is_part_of(whole) {
+      every antenna, signal in after_all(whole.signal_at, result) {
+        signal == if @is_crossed(antenna) { antenna } else { whole.signal_at[antenna] }
+      }
+    }
+  }
+
   var cables = copy self, exchanges = List<Exchange>()
   for antenna in 0..@signal_at.size {
     invariant cables.signal_at == after_all(@signal_at, exchanges)
     invariant every done in 0..antenna { cables.signal_at[done] == done }
     invariant every at, signal in @signal_at {
       if signal == at { cables.signal_at[at] == at }
+    }
+
+    invariant every whole: Arrangement {
+      if @is_part_of(whole) {
+        every at, signal in after_all(whole.signal_at, exchanges) {
+          signal == if @is_crossed(at) { cables.signal_at[at] } else { whole.signal_at[at] }
+        }
+      }
     }
 
     if cables.signal_at[antenna] == antenna { continue }
@@ -94,6 +175,13 @@ pub fn Arrangement.repair(self) -> List<Exchange> {
 
 pub spec fn Arrangement.is_crossed(self, antenna: Int) -> Bool {
   0 <= antenna < @signal_at.size and @signal_at[antenna] != antenna
+}
+
+// Each cable is either as planned, or where `whole` has it.
+pub spec fn Arrangement.is_part_of(self, whole: Arrangement) -> Bool {
+  @signal_at.size == whole.signal_at.size and every antenna, signal in @signal_at {
+    signal == antenna or signal == whole.signal_at[antenna]
+  }
 }
 
 // What each antenna carries once the crew has made one exchange.

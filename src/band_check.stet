@@ -25,10 +25,7 @@ pub type Status =
   | unconfirmed
 
 pub fn check(plan: Plan, band: Band, survey: BandSurvey, rules: Rules) -> BandCheck {
-  claim every crossing in result.crossings {
-    if crossing.verdict is :recommended { result.evidence.justifies(crossing.cables) }
-  }
-
+  claim result.evidence.allows(result.crossings)
   claim result.is_drawn_from(plan, band, survey, rules)
   claim result.estimates == pointing.estimate(survey.locations, band.sectors.size)
 

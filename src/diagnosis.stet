@@ -28,9 +28,7 @@ pub fn diagnose(plan: Plan, survey: Survey, rules: Rules) -> Diagnosis {
     checked.is_drawn_from(plan, plan.bands[at], survey.bands[at], rules)
       and checked.estimates
         == pointing.estimate(survey.bands[at].locations, plan.bands[at].sectors.size)
-      and every crossing in checked.crossings {
-        if crossing.verdict is :recommended { checked.evidence.justifies(crossing.cables) }
-      }
+      and checked.evidence.allows(checked.crossings)
   }
 
   bands = List.filled_by(plan.bands.size, at => {

@@ -41,9 +41,7 @@ pub fn is_off(aim: Aim?, azimuth: Bearing, tolerance: Degrees) -> Bool {
 
 // Judges each group of crossed cables by itself, so a clear swap can't carry a doubtful one.
 pub fn Evidence.crossings(self) -> List<Crossing> {
-  claim every crossing in result {
-    if crossing.verdict is :recommended { @justifies(crossing.cables) }
-  }
+  claim @allows(result)
 
   best = @best_arrangement()
   best.loops().map(cables => Crossing { cables, verdict: @verdict(cables, best) })
@@ -51,13 +49,26 @@ pub fn Evidence.crossings(self) -> List<Crossing> {
 
 // Only signals that might not point as planned are tried on other antennas.
 fn Evidence.best_arrangement(self) -> Arrangement {
+  claim result.signal_at.size == @sectors.size
+  claim every at in 0..@sectors.size {
+    if result.is_crossed(at) { @is_in_doubt(at) }
+  }
+
   suspects = List
     .filled_by(@sectors.size, at => at)
     .filter(at => @sectors[at].aim is none or @is_off_antenna(at, at))
   costs = suspects.map(signal => suspects.map(antenna => @cost(signal, antenna)))
 
   var best = Arrangement.planned(@sectors.size)
-  for column, row in assignment.cheapest(costs) { best.connect(suspects[row], suspects[column]) }
+  for column, row in assignment.cheapest(costs) {
+    invariant best.signal_at.size == @sectors.size
+    invariant every at in 0..@sectors.size {
+      if best.is_crossed(at) { @is_in_doubt(at) }
+    }
+
+    best.connect(suspects[row], suspects[column])
+  }
+
   best
 }
 
@@ -128,6 +139,27 @@ pub fn Evidence.gain(self, cables: Arrangement) -> Int {
   })
 }
 
+// No cable is in two crossings, a signal that points as planned is in none, and each recommended
+// swap is justified.
+pub spec fn Evidence.allows(self, crossings: [Crossing]) -> Bool {
+  every crossing in crossings {
+    crossing.cables.signal_at.size == @sectors.size
+      and if crossing.verdict is :recommended { @justifies(crossing.cables) }
+  }
+    and every at in 0..@sectors.size {
+      crossings.count(crossing => crossing.cables.is_crossed(at))
+        <= if @is_in_doubt(at) { 1 } else { 0 }
+    }
+}
+
+// The signal has no direction, or has one that's clearly not the planned one.
+pub spec fn Evidence.is_in_doubt(self, signal: Int) -> Bool {
+  @sectors.get(signal) is some(sector)
+    and if sector.aim is some(aim) {
+      separation(aim.bearing, sector.azimuth) > max(@tolerance, aim.uncertainty)
+    }
+}
+
 // What SPEC.md asks of a recommended swap, and that it never disturbs a sector that's working.
 pub spec fn Evidence.justifies(self, cables: Arrangement) -> Bool {
   crossed = range_list(0, cables.signal_at.size).filter(antenna => cables.is_crossed(antenna))
@@ -138,6 +170,7 @@ pub spec fn Evidence.justifies(self, cables: Arrangement) -> Bool {
         and @coverage.surrounds(sector.azimuth)
         and @coverage.surrounds(aim.bearing)
         and separation(aim.bearing, sector.azimuth) > @tolerance
+        and separation(aim.bearing, sector.azimuth) > aim.uncertainty
         and not sector.is_disputed
     })
     and crossed.sum(antenna => @degrees_closer(cables.signal_at[antenna], antenna))
