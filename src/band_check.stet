@@ -8,13 +8,22 @@ import ./swaps { Crossing, Degrees, Evidence, Sector }
 
 pub data Rules { tolerance: Degrees = 20, margin: Degrees = 30, locations: Needed = 5 }
 
-pub data BandCheck {
-  band: Band,
-  estimates: List<Estimate>,
-  unlisted_signals: List<Text>,
-  evidence: Evidence,
-  crossings: List<Crossing>,
+pub type BandCheck {
+  pub readonly band: Band,
+  pub readonly estimates: List<Estimate>,
+  pub readonly unlisted_signals: List<Text>,
+  pub readonly evidence: Evidence,
+  pub readonly crossings: List<Crossing>,
 }
+  claim @estimates.size == @band.sectors.size and @evidence.sectors.size == @band.sectors.size
+
+  // What's judged is what the report shows as planned and as measured.
+  claim every at, sector in @evidence.sectors {
+    sector.azimuth == @band.sectors[at].azimuth
+      and if @estimates[at] is :toward(aim) { sector.aim == aim } else { sector.aim is none }
+  }
+
+  claim @evidence.allows(@crossings)
 
 pub type Status =
   | as_planned
@@ -25,11 +34,23 @@ pub type Status =
   | unconfirmed
 
 pub fn check(plan: Plan, band: Band, survey: BandSurvey, rules: Rules) -> BandCheck {
-  claim result.evidence.allows(result.crossings)
   claim result.is_drawn_from(plan, band, survey, rules)
   claim result.estimates == pointing.estimate(survey.locations, band.sectors.size)
 
-  estimates = pointing.estimate(survey.locations, band.sectors.size)
+  judge(plan, band, survey, rules, pointing.estimate(survey.locations, band.sectors.size))
+}
+
+// All that follows from the signals' estimated directions.
+pub fn judge(
+  plan: Plan,
+  band: Band,
+  survey: BandSurvey,
+  rules: Rules,
+  take estimates: List<Estimate>,
+) -> BandCheck {
+  require estimates.size == band.sectors.size
+  claim result.is_drawn_from(plan, band, survey, rules) and result.estimates == old estimates
+
   sectors = List.filled_by(band.sectors.size, at => Sector {
     azimuth: band.sectors[at].azimuth,
     aim: if estimates[at] is :toward(aim) { some(aim) } else { none },
@@ -67,13 +88,16 @@ pub spec fn BandCheck.is_drawn_from(
     and every at, sector in @evidence.sectors {
       sector.azimuth == band.sectors[at].azimuth
         and sector.is_disputed == plan.is_contradictory(band.sectors[at].antenna, rules.tolerance)
-        and @estimates.get(at) is some(estimate)
-        and if estimate is :toward(aim) { sector.aim == aim } else { sector.aim is none }
     }
 }
 
 pub fn BandCheck.status(self, signal: Int) -> Status {
-  claim if result is :as_planned { @is_confirmed(signal) }
+  require 0 <= signal < @band.sectors.size
+  claim (result is :as_planned) == @is_confirmed(signal)
+  claim (result is :missing) == @is_absent(signal)
+  claim (result is :crossed) == @swaps_move(signal)
+  claim if result is :crossed | :misdirected { @is_astray(signal) }
+  claim if @is_astray(signal) { result is :crossed | :maybe_crossed | :misdirected }
 
   sector = @evidence.sectors[signal]
   if @estimates[signal] is :silent and @evidence.coverage.covers(sector.azimuth) { return :missing }
@@ -97,6 +121,29 @@ pub spec fn BandCheck.is_confirmed(self, signal: Int) -> Bool {
     and sector.aim is some(aim)
     and separation(aim.bearing, sector.azimuth) <= @evidence.tolerance
     and @evidence.coverage.surrounds(sector.azimuth)
+    and @evidence.coverage.surrounds(aim.bearing)
+}
+
+// The signal was seen to point clearly off its azimuth, from all round both directions.
+pub spec fn BandCheck.is_astray(self, signal: Int) -> Bool {
+  @evidence.sectors.get(signal) is some(sector)
+    and sector.aim is some(aim)
+    and separation(aim.bearing, sector.azimuth) > max(@evidence.tolerance, aim.uncertainty)
+    and @evidence.coverage.surrounds(sector.azimuth)
+    and @evidence.coverage.surrounds(aim.bearing)
+}
+
+// The signal was never heard, though the crew drove all round its sector.
+pub spec fn BandCheck.is_absent(self, signal: Int) -> Bool {
+  @estimates.get(signal) is some(:silent)
+    and @band.sectors.get(signal) is some(sector)
+    and @evidence.coverage.surrounds(sector.azimuth)
+}
+
+pub spec fn BandCheck.swaps_move(self, signal: Int) -> Bool {
+  @crossings.any(
+    crossing => crossing.verdict is :recommended and crossing.cables.is_crossed(signal)
+  )
 }
 
 fn BandCheck.crossing_of(self, signal: Int) -> read Crossing? {

@@ -42,11 +42,17 @@ pub fn diagnose(plan: Plan, survey: Survey, rules: Rules) -> Diagnosis {
 }
 
 pub fn Diagnosis.outcome(self) -> Outcome {
-  claim if result is :as_planned {
-    every band in @bands {
+  claim (result is :as_planned)
+    == (@faults.is_empty() and every band in @bands {
       every signal in 0..band.evidence.sectors.size { band.is_confirmed(signal) }
-    }
-  }
+    })
+
+  claim (result is :faulty)
+    == (not @faults.is_empty() or any band in @bands {
+      any signal in 0..band.evidence.sectors.size {
+        band.is_astray(signal) or band.is_absent(signal)
+      }
+    })
 
   var is_settled = true
   for band in @bands {
