@@ -177,11 +177,14 @@ fn BandCheck.numbers(self) -> List<Int> { List.filled_by(@band.sectors.size, at 
 
 // Returns where the crew has to drive to cover each planned direction, and each measured one.
 pub fn BandCheck.gaps(self) -> List<Arc> {
-  var directions = List<Bearing>()
-  for sector in @evidence.sectors {
-    directions.push(sector.azimuth)
-    if sector.aim is some(aim) { directions.push(aim.bearing) }
+  claim every degree in 0..360 {
+    result.any(gap => gap.has(degree)) == @evidence.sectors.any(sector => {
+      @evidence.coverage.lacks(sector.azimuth, degree)
+        or (sector.aim is some(aim) and @evidence.coverage.lacks(aim.bearing, degree))
+    })
   }
 
-  @evidence.coverage.gaps(directions)
+  planned = @evidence.sectors.map(sector => sector.azimuth)
+  measured = @evidence.sectors.filter_map(sector => sector.aim?.bearing)
+  @evidence.coverage.gaps(planned + measured)
 }
