@@ -1,10 +1,13 @@
 // Words a diagnosis for the crew.
 import unicode
+import ./arrangement { Arrangement }
 import ./band_check { BandCheck }
 import ./bearing { Turn }
 import ./coverage { Arc }
 import ./diagnosis { Diagnosis, Fault, Outcome, Sighting }
+import ./plan { Band }
 import ./pointing { Estimate }
+import ./rows { Name }
 import ./survey { Counts }
 import ./swaps { Crossing }
 
@@ -16,22 +19,95 @@ table headline(outcome: Outcome) -> Str {
   :undecided  => "The readings don't settle whether the tower matches its plan."
 }
 
-pub fn text(found: Diagnosis, counts: Counts) -> Text {
-  var blocks: List<Text> = [wrapped(headline(found.outcome()))]
-  for checked in found.bands {
-    blocks.push(signal_table(checked))
-    for crossing in checked.crossings {
-      if crossing_advice(checked, crossing) is some(advice) { blocks.push(advice) }
-    }
+// A paragraph or a table, and the numbered steps below it. Only a step tells the crew to move a
+// cable, so no other wording may.
+data Block { prose: Text, steps: List<Step> = [] }
 
-    if missing_advice(checked) is some(advice) { blocks.push(wrapped(advice)) }
-    if readings_advice(checked) is some(advice) { blocks.push(wrapped(advice)) }
+// An exchange of two antennas' cables, by their names in the plan.
+data Step { band: Name, first: Name, second: Name }
+
+pub fn text(found: Diagnosis, counts: Counts) -> Text {
+  // Nothing is added to the blocks, or left out of them.
+  claim result == blocks(found, counts).map(block => block.text()).join("\n")
+
+  blocks(found, counts).map(block => block.text()).join("\n")
+}
+
+fn Block.text(self) -> Text {
+  claim result.bytes
+    == @prose.bytes + range_list(0, @steps.size).flat_map(at => {
+      step = @steps[at]
+      "  {at + 1}. Exchange the band {step.band} cables at antennas {step.first} and {step.second}.\n".bytes
+    })
+
+  var lines = copy @prose
+  for index, step in @steps {
+    lines.add(
+      "  {index + 1}. Exchange the band {step.band} cables at antennas"
+        + " {step.first} and {step.second}.\n"
+    )
   }
 
-  for fault in found.faults { blocks.push(wrapped(fault_advice(fault))) }
-  blocks.push(wrapped(tally(counts)))
-  blocks.join("\n")
+  lines
 }
+
+fn blocks(found: Diagnosis, counts: Counts) -> List<Block> {
+  // The steps are those of the recommended swaps: all of them, in order, and no others.
+  claim result.flat_map(block => block.steps) == found.bands.flat_map(checked => steps_due(checked))
+
+  var blocks: List<Block> = [paragraph(headline(found.outcome()))]
+  for at, checked in found.bands {
+    invariant blocks.flat_map(block => block.steps)
+      == found.bands[..at].flat_map(done => steps_due(done))
+
+    blocks.append(band_blocks(checked))
+  }
+
+  for fault in found.faults {
+    invariant blocks.flat_map(block => block.steps) == found.bands.flat_map(done => steps_due(done))
+
+    blocks.push(paragraph(fault_advice(fault)))
+  }
+
+  blocks.push(paragraph(tally(counts)))
+  blocks
+}
+
+fn band_blocks(checked: BandCheck) -> List<Block> {
+  claim result.flat_map(block => block.steps) == steps_due(checked)
+
+  var blocks: List<Block> = [Block { prose: signal_table(checked) }]
+  for crossing in checked.crossings {
+    if crossing_advice(checked, crossing) is some(advice) { blocks.push(advice) }
+  }
+
+  if missing_advice(checked) is some(advice) { blocks.push(paragraph(advice)) }
+  if readings_advice(checked) is some(advice) { blocks.push(paragraph(advice)) }
+  blocks
+}
+
+spec fn steps_due(checked: BandCheck) -> [Step] {
+  checked.crossings.flat_map(crossing => {
+    if crossing.verdict is :recommended { repair_steps(checked.band, crossing.cables) } else { [] }
+  })
+}
+
+fn repair_steps(band: Band, cables: Arrangement) -> List<Step> {
+  claim result.size == cables.repair().size
+  claim every at, exchange in cables.repair() {
+    result[at].band == band.name
+      and result[at].first == band.sectors[exchange.first].antenna
+      and result[at].second == band.sectors[exchange.second].antenna
+  }
+
+  cables.repair().map(exchange => Step {
+    band: band.name,
+    first: band.sectors[exchange.first].antenna,
+    second: band.sectors[exchange.second].antenna,
+  })
+}
+
+fn paragraph(words: Str) -> Block { Block { prose: wrapped(words) } }
 
 fn signal_table(checked: BandCheck) -> Text {
   var rows: List<List<Text>> = [["signal", "antenna", "planned", "measured", "finding"]]
@@ -72,7 +148,7 @@ fn finding(checked: BandCheck, signal: Int) -> Text {
   }
 }
 
-fn crossing_advice(checked: BandCheck, crossing: Crossing) -> Text? {
+fn crossing_advice(checked: BandCheck, crossing: Crossing) -> Block? {
   sectors = checked.band.sectors
   crossed = crossing.cables.crossed()
   cables = "cables at antennas {listed(crossed.map(at => sectors[at].antenna))}"
@@ -81,27 +157,20 @@ fn crossing_advice(checked: BandCheck, crossing: Crossing) -> Text? {
     "fits {gain}° per cable better than the plan, and the margin is {checked.evidence.margin}°"
   held = "Don't exchange yet: the {cables} may be crossed, but"
   match crossing.verdict {
-    :recommended => {
-      var advice = wrapped(
+    :recommended => Block {
+      prose: wrapped(
         "The {cables} are crossed. That {score}. Signals that were written in"
           + " the wrong rows of the plan would look the same, so check those first. Then:"
-      )
-      for index, exchange in crossing.cables.repair() {
-        advice.add(
-          "  {index + 1}. Exchange the band {checked.band.name} cables at antennas"
-            + " {sectors[exchange.first].antenna} and {sectors[exchange.second].antenna}.\n"
-        )
-      }
-
-      advice
+      ),
+      steps: repair_steps(checked.band, crossing.cables),
     }
-    :needs_readings => wrapped("{held} it takes more readings to be sure.")
-    :disputed => wrapped("{held} the plan has to be corrected first.")
-    :short_of_margin => wrapped(
+    :needs_readings => paragraph("{held} it takes more readings to be sure.")
+    :disputed => paragraph("{held} the plan has to be corrected first.")
+    :short_of_margin => paragraph(
       "{held} that only {score}. They may have turned instead, so check"
         + " their directions with a compass."
     )
-    :ambiguous => wrapped(
+    :ambiguous => paragraph(
       "{held} two signals point the same way, so an antenna has turned too."
         + " Check the directions with a compass, correct the plan, and run this again."
     )
