@@ -122,7 +122,7 @@ fn Arrangement.loop_through(self, start: Size) -> Arrangement {
   one
 }
 
-proof fn has_one_antenna(cables: Arrangement, signal: Size) {
+pub proof fn has_one_antenna(cables: Arrangement, signal: Size) {
   require signal < cables.signal_at.size
   claim any at in 0..cables.signal_at.size { cables.signal_at[at] == signal }
   claim every a in 0..cables.signal_at.size {

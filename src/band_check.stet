@@ -1,4 +1,5 @@
 // Works out what has become of each signal on one band.
+import ./arrangement
 import ./bearing { Bearing, separation }
 import ./coverage { Arc, Coverage, Needed }
 import ./plan { Band, Plan }
@@ -146,12 +147,53 @@ pub spec fn BandCheck.swaps_move(self, signal: Int) -> Bool {
   )
 }
 
+pub spec fn BandCheck.swaps_find(self, signal: Int, antenna: Int) -> Bool {
+  @crossings.any(crossing => crossing.finds(signal, antenna))
+}
+
+// Taken together, a band's swaps still put each signal on just one antenna.
+pub proof fn is_found_once(checked: BandCheck, signal: Int, antenna: Int) {
+  claim if checked.swaps_find(signal, antenna) {
+    checked.swaps_move(signal) and every other in 0..checked.band.sectors.size {
+      if checked.swaps_find(signal, other) { other == antenna }
+    }
+  }
+
+  first = checked.crossings.find_where(crossing => crossing.finds(signal, antenna)) else return
+  arrangement.has_one_antenna(checked.crossings[first].cables, signal)
+  prove every other in 0..checked.band.sectors.size {
+    if checked.swaps_find(signal, other) { other == antenna }
+  } by {
+    if checked.crossings.find_where(crossing => crossing.finds(signal, other)) is some(second) {
+      arrangement.has_one_antenna(checked.crossings[second].cables, signal)
+      counts_both(checked.crossings, signal, first, second)
+      prove first == second
+    }
+  }
+}
+
+proof fn counts_both(crossings: [Crossing], signal: Int, first: Int, second: Int) {
+  require 0 <= first < crossings.size, 0 <= second < crossings.size
+  require crossings[first].cables.is_crossed(signal), crossings[second].cables.is_crossed(signal)
+  claim first == second or crossings.count(crossing => crossing.cables.is_crossed(signal)) >= 2
+
+  if max(first, second) < crossings.size - 1 {
+    counts_both(crossings[..crossings.size - 1], signal, first, second)
+  }
+}
+
 fn BandCheck.crossing_of(self, signal: Int) -> read Crossing? {
   @crossings.first_where(crossing => crossing.cables.signal_at[signal] != signal)
 }
 
 // Returns the signal that an antenna carries, or none if the readings leave that open.
 pub fn BandCheck.signal_at(self, antenna: Int) -> Int? {
+  claim every signal in 0..@band.sectors.size {
+    if signal != antenna { (result == signal) == @swaps_find(signal, antenna) }
+  }
+
+  claim if result == antenna { not @swaps_move(antenna) }
+
   match @status(antenna) {
     :as_planned | :misdirected => antenna
     :crossed => (try @crossing_of(antenna)).cables.signal_at[antenna]
@@ -161,6 +203,21 @@ pub fn BandCheck.signal_at(self, antenna: Int) -> Int? {
 
 // Returns the antenna that a signal is on, or none if the readings leave that open.
 pub fn BandCheck.antenna_of(self, signal: Int) -> Int? {
+  require 0 <= signal < @band.sectors.size
+  claim every antenna in 0..@band.sectors.size {
+    if @swaps_find(signal, antenna) { result == antenna }
+  }
+
+  prove every antenna in 0..@band.sectors.size {
+    if @swaps_find(signal, antenna) {
+      antenna != signal and @swaps_move(signal) and every other in 0..@band.sectors.size {
+        if @swaps_find(signal, other) { other == antenna }
+      }
+    }
+  } by {
+    is_found_once(self, signal, antenna)
+  }
+
   @numbers().first_where(antenna => @signal_at(antenna) == signal)
 }
 

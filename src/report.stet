@@ -135,6 +135,19 @@ fn measured(estimate: Estimate) -> Text {
 }
 
 fn finding(checked: BandCheck, signal: Int) -> Text {
+  claim (result == "as planned") == checked.is_confirmed(signal)
+  claim (result == "missing") == checked.is_absent(signal)
+  claim result.starts_with("crossed") == checked.swaps_move(signal)
+  claim every antenna, sector in checked.band.sectors {
+    if checked.swaps_find(signal, antenna) { result == "crossed, on antenna {sector.antenna}" }
+  }
+
+  prove every antenna in 0..checked.band.sectors.size {
+    if checked.swaps_find(signal, antenna) { checked.swaps_move(signal) }
+  } by {
+    band_check.is_found_once(checked, signal, antenna)
+  }
+
   match checked.status(signal) {
     :as_planned => "as planned"
     :crossed => {

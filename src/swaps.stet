@@ -29,6 +29,11 @@ pub type Verdict =
 // A group of cables that seem to be crossed with each other.
 pub data Crossing { cables: Arrangement, verdict: Verdict }
 
+// The swap is recommended, and has this signal on this antenna, which isn't its own.
+pub spec fn Crossing.finds(self, signal: Int, antenna: Int) -> Bool {
+  @verdict is :recommended and @cables.is_crossed(antenna) and @cables.signal_at[antenna] == signal
+}
+
 // True if the readings show that a signal doesn't point along an azimuth.
 pub fn is_off(aim: Aim?, azimuth: Bearing, tolerance: Degrees) -> Bool {
   claim result
