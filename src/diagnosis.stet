@@ -35,10 +35,12 @@ pub fn diagnose(plan: Plan, survey: Survey, rules: Rules) -> Diagnosis {
     band_check.check(plan, plan.bands[at], survey.bands[at], rules)
   })
 
-  Diagnosis {
-    bands,
-    faults: faults(plan, bands.flat_map(band => sightings(band)), rules.tolerance),
-  }
+  combine(plan, bands, rules.tolerance)
+}
+
+pub fn combine(plan: Plan, take bands: List<BandCheck>, tolerance: Degrees) -> Diagnosis {
+  seen = bands.flat_map(band => sightings(band))
+  Diagnosis { bands, faults: faults(plan, seen, tolerance) }
 }
 
 pub fn Diagnosis.outcome(self) -> Outcome {

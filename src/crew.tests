@@ -1,0 +1,167 @@
+// Reads the report as a crew would, and holds what it says against the tower and the rules.
+//
+// It looks only at the printed text, and uses none of the program's angles, counts or arrangements.
+import ./report
+import ./survey { Counts }
+import ./towers { MeasuredBand, Tower }
+
+data Row { signal: Text, antenna: Text, planned: Int, measured: Int?, finding: Text }
+
+fn printed(tower: Tower) -> Text { report.text(tower.diagnosis(), Counts {}) }
+
+// Returns the text between two marks, or none if the first isn't there.
+fn between(text: Str, opening: Str, closing: Str) -> Text? {
+  (try text.cut_text(opening).1).cut_text(closing).0
+}
+
+fn number(digits: Str) -> Int { digits.to_int() else panic("the report has a number here") }
+
+fn rows(said: Str, band: Str) -> List<Row> {
+  lines = (between(said, "Band {band}, from", "\n\n") else panic("each band has a table")).lines()
+  lines[2..].map(line => {
+    cells =
+      line.split_text("  ").list().map(cell => cell.trim()).filter(cell => not cell.is_empty())
+    Row {
+      signal: cells[0],
+      antenna: cells[1],
+      planned: number(cells[2].trim_suffix("°")),
+      measured: cells[3].cut_text("°").0.to_int(),
+      finding: cells[4],
+    }
+  })
+}
+
+// Each is a band and two antennas. Whatever says "Exchange" has to be a step in the usual words.
+fn steps(said: Str) -> List<(Text, Text, Text)> {
+  said.lines().filter(line => line.contains("Exchange")).map(line => {
+    [_, "Exchange", "the", "band", band, "cables", "at", "antennas", first, "and", second] =
+      line.trim_suffix(".").words().list() else panic("not a step")
+    (copy band, copy first, copy second)
+  })
+}
+
+fn angle(a: Int, b: Int) -> Int { min((a - b).floor_mod(360), (b - a).floor_mod(360)) }
+
+// Returns the middle of each of a direction's three arcs that has too few locations.
+fn short_arcs(tower: Tower, measured: MeasuredBand, direction: Int) -> List<Int> {
+  [direction - 40, direction, direction + 40].filter(middle => {
+    measured.driven.count(toward => angle(toward, middle) <= 20) < tower.rules.locations
+  })
+}
+
+fn is_covered(tower: Tower, measured: MeasuredBand, row: Row) -> Bool {
+  row.measured is some(toward)
+    and short_arcs(tower, measured, toward).is_empty()
+    and short_arcs(tower, measured, row.planned).is_empty()
+}
+
+test "the table shows each signal's plan and measurement, and passes just those that match" {
+  var passed_count = 0
+  for seed in 0..400 {
+    tower = towers.made_up(seed)
+    said = printed(tower)
+    var has_all_passed = true
+    for measured in tower.bands {
+      table_rows = rows(said, measured.band.name)
+      expect table_rows.map(row => "{row.signal} {row.antenna} {row.planned}")
+        == measured.band.sectors.map(sector => "{sector.signal} {sector.antenna} {sector.azimuth}")
+
+      for at, row in table_rows {
+        expect row.measured
+          == if measured.estimates[at] is :toward(aim) { some(Int(aim.bearing)) } else { none }
+        is_right = is_covered(tower, measured, row)
+          and row.measured is some(toward)
+          and angle(toward, row.planned) <= tower.rules.tolerance
+        expect (row.finding == "as planned") == is_right
+        if not is_right { has_all_passed = false }
+      }
+    }
+
+    is_passed = said.starts_with("Every signal points as planned.")
+    expect is_passed == (has_all_passed and not said.contains("is mistaken"))
+    if is_passed { passed_count += 1 }
+  }
+
+  expect passed_count >= 20
+}
+
+test "the printed steps put the crossed signals back, with good reason, and move no others" {
+  var long_repair_count = 0
+  for seed in 0..400 {
+    tower = towers.made_up(seed)
+    said = printed(tower)
+    expect steps(said).all(step => tower.bands.any(measured => measured.band.name == step.0))
+
+    for measured in tower.bands {
+      table_rows = rows(said, measured.band.name)
+      azimuths = Map.of(table_rows, row => (row.antenna, row.planned))
+      var carried = Map<Text, Text>(), crossed = Set<Text>(), gain = 0
+      for row in table_rows {
+        antenna = row.finding.strip_prefix("crossed, on antenna ") else row.antenna
+        expect not carried.has(antenna)
+        carried[antenna] = row.signal
+        if antenna == row.antenna { continue }
+
+        toward = row.measured else panic("a crossed signal has a direction")
+        expect is_covered(tower, measured, row)
+        expect angle(toward, row.planned) > tower.rules.tolerance
+        crossed.add(antenna)
+        gain += angle(toward, row.planned) - angle(toward, azimuths[antenna])
+      }
+
+      expect gain >= tower.rules.margin * crossed.size
+      own_steps = steps(said).filter(step => step.0 == measured.band.name)
+      for (_, first, second) in own_steps {
+        expect crossed.has(first) and crossed.has(second)
+        held = replace(edit carried[first], "")
+        carried[first] = replace(edit carried[second], held)
+      }
+
+      expect carried == Map.of(table_rows, row => (row.antenna, row.signal))
+      if own_steps.size >= 2 { long_repair_count += 1 }
+    }
+  }
+
+  expect long_repair_count >= 20
+}
+
+// Returns each degree that a band's part of the report sends the crew to.
+fn degrees_to_drive(said: Str, band: Str) -> List<Int> {
+  part = between(said.words().list().join(" "), "Band {band}, from", " Band ") else ""
+  arcs = between(part, "before anyone climbs: ", ", as seen from the tower") else return []
+  if arcs == "all round" { return List.filled_by(360, degree => degree) }
+
+  ends = arcs.words().filter_map(word => word.cut_text("°").0.to_int())
+  var degrees = List<Int>()
+  for arc in ends.chunks(2) {
+    for step in 0..=(arc[1] - arc[0]).floor_mod(360) { degrees.push((arc[0] + step) % 360) }
+  }
+
+  degrees.sorted()
+}
+
+test "the crew is sent to just the arcs that lack readings, and never left without advice" {
+  var sent_count = 0
+  for seed in 0..400 {
+    tower = towers.made_up(seed)
+    said = printed(tower)
+    for measured in tower.bands {
+      middles = rows(said, measured.band.name).flat_map(row => {
+        short_arcs(tower, measured, row.planned)
+          + short_arcs(tower, measured, row.measured else row.planned)
+      })
+
+      expect degrees_to_drive(said, measured.band.name)
+        == List
+          .filled_by(360, degree => degree)
+          .filter(degree => middles.any(middle => angle(middle, degree) <= 20))
+      if not middles.is_empty() { sent_count += 1 }
+    }
+
+    if said.starts_with("The readings don't settle") {
+      expect said.contains("More readings are needed")
+    }
+  }
+
+  expect sent_count >= 20
+}
