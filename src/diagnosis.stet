@@ -122,7 +122,10 @@ pub fn average_turn(seen: [Sighting]) -> Turn {
   require not seen.is_empty()
 
   // Averaging vectors, and not numbers, makes 179° and -179° come to 180°.
-  angles = seen.map(sighting => F64(sighting.aim.bearing - sighting.azimuth).to_radians())
+  // Each angle is wrapped first, or an average that ends in a half would be rounded up or down
+  // according to where north is.
+  angles =
+    seen.map(sighting => F64(bearing.turn(sighting.azimuth, sighting.aim.bearing)).to_radians())
   average = angles.sum(angle => angle.sin()).atan2(angles.sum(angle => angle.cos()))
   bearing.turn(0, bearing.nearest(average.to_degrees()))
 }

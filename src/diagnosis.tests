@@ -67,6 +67,18 @@ test "a whole site that's off by one angle is one fault" {
   expect not found.recommends_a_swap()
 }
 
+test "an average turn that ends in a half is rounded the same way at every azimuth" {
+  first = each(-178, -41, 35, 36)
+  averages = List.filled_by(360, azimuth => {
+    average_turn([first, first + 1].map(degrees => {
+      aim = Aim { bearing: bearing.rotated(azimuth, degrees), uncertainty: 10 }
+      Sighting { antenna: "A", band: "800", signal: "1", azimuth, aim }
+    }))
+  })
+
+  expect Set.of(averages).size == 1 and first <= averages[0] <= first + 1
+}
+
 test "a turned antenna is still named when its cable was crossed too" {
   found = diagnosed([(usual, [120, 40, 240])])
   expect found.recommends_a_swap()
