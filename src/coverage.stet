@@ -1,5 +1,5 @@
 // Whether the crew drove through a direction, and where they still have to go.
-import ./bearing { Bearing, rotated, separation }
+import ./bearing { Bearing, Turn, rotated, separation }
 
 // A beam is nearly flat across its front, and it's the fall on each flank that shows where it
 // points. So a direction needs readings in three arcs of 40°: ahead, and on either side.
@@ -144,4 +144,21 @@ proof fn is_in_a_run(is_wanted: [Bool; 360], arcs: [Arc], unwanted: Bearing, deg
   decreases (degree - unwanted).floor_mod(360)
 
   if is_wanted[degree] { is_in_a_run(is_wanted, arcs, unwanted, rotated(degree, -1)) }
+}
+
+pub spec fn Coverage.is_turned(self, original: Coverage, degrees: Turn) -> Bool {
+  @needed == original.needed
+    and @locations == original.locations.map(location => rotated(location, degrees))
+}
+
+// A drive that's turned with the tower, even through north, covers the same sectors.
+pub proof fn north_is_not_special(a: Coverage, b: Coverage, degrees: Turn, direction: Bearing) {
+  require b.is_turned(a, degrees)
+  claim b.surrounds(rotated(direction, degrees)) == a.surrounds(direction)
+
+  prove every at, location in a.locations {
+    bearing.turn(rotated(direction, degrees), b.locations[at]) == bearing.turn(direction, location)
+  } by {
+    bearing.north_is_not_special(direction, location, degrees)
+  }
 }

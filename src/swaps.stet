@@ -1,7 +1,9 @@
 // Tests a band's possible cable arrangements, and decides which swaps are worth a climb.
+part proofs/swaps
+
 import ./arrangement { Arrangement }
 import ./assignment
-import ./bearing { Bearing, separation }
+import ./bearing { Bearing, Turn, rotated, separation }
 import ./coverage { Coverage }
 import ./pointing { Aim }
 
@@ -59,16 +61,34 @@ fn Evidence.best_arrangement(self) -> Arrangement {
     if result.is_crossed(at) { @is_in_doubt(at) }
   }
 
-  suspects = List
+  suspects = @suspects()
+  cheapest_arrangement(@sectors.size, suspects, @costs(suspects))
+}
+
+fn Evidence.suspects(self) -> List<Int> {
+  claim result == range_list(0, @sectors.size).filter(at => @is_in_doubt(at))
+
+  List
     .filled_by(@sectors.size, at => at)
     .filter(at => @sectors[at].aim is none or @is_off_antenna(at, at))
-  costs = suspects.map(signal => suspects.map(antenna => @cost(signal, antenna)))
+}
 
-  var best = Arrangement.planned(@sectors.size)
+fn Evidence.costs(self, suspects: [Int]) -> List<List<Int>> {
+  suspects.map(signal => suspects.map(antenna => @cost(signal, antenna)))
+}
+
+// This sees no bearings, so it can't depend on where north is.
+fn cheapest_arrangement(size: Size, suspects: [Int], costs: [List<Int>]) -> Arrangement {
+  claim result.signal_at.size == size
+  claim every at in 0..size {
+    if result.is_crossed(at) { suspects.has(at) }
+  }
+
+  var best = Arrangement.planned(size)
   for column, row in assignment.cheapest(costs) {
-    invariant best.signal_at.size == @sectors.size
-    invariant every at in 0..@sectors.size {
-      if best.is_crossed(at) { @is_in_doubt(at) }
+    invariant best.signal_at.size == size
+    invariant every at in 0..size {
+      if best.is_crossed(at) { suspects.has(at) }
     }
 
     best.connect(suspects[row], suspects[column])
@@ -98,6 +118,7 @@ fn Evidence.is_off_antenna(self, signal: Int, antenna: Int) -> Bool {
 fn Evidence.verdict(self, cables: Arrangement, best: Arrangement) -> Verdict {
   require cables.signal_at.size == @sectors.size
   claim if result is :recommended { @justifies(cables) }
+  claim result == @due_verdict(cables, best)
 
   crossed = cables.crossed()
 
@@ -117,9 +138,16 @@ fn Evidence.verdict(self, cables: Arrangement, best: Arrangement) -> Verdict {
 // True if a signal that found no antenna of its own points along this one. Then two signals point
 // the same way, and the readings can't show which of them is on a turned antenna.
 fn Evidence.has_rival(self, antenna: Int, best: Arrangement) -> Bool {
-  best.signal_at.any(signal => {
-    @is_off_antenna(signal, best.antenna_of(signal)) and not @is_off_antenna(signal, antenna)
-  })
+  require 0 <= antenna < @sectors.size, best.signal_at.size == @sectors.size
+  claim result == any own, signal in best.signal_at {
+    @is_off_antenna(signal, own) and not @is_off_antenna(signal, antenna)
+  }
+
+  for own, signal in best.signal_at {
+    if @is_off_antenna(signal, own) and not @is_off_antenna(signal, antenna) { return true }
+  }
+
+  false
 }
 
 // True if readings cover both where a signal should point and where it does.

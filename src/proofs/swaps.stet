@@ -1,0 +1,136 @@
+// Proves that the swaps and their verdicts don't depend on where north is.
+part of swaps
+
+// The plan, the drive and the measured directions are the original ones, turned clockwise.
+pub spec fn Evidence.is_turned(self, original: Evidence, degrees: Turn) -> Bool {
+  @tolerance == original.tolerance
+    and @margin == original.margin
+    and @coverage.is_turned(original.coverage, degrees)
+    and @sectors.size == original.sectors.size
+    and every at, sector in @sectors { sector.is_turned(original.sectors[at], degrees) }
+}
+
+spec fn Sector.is_turned(self, original: Sector, degrees: Turn) -> Bool {
+  @azimuth == rotated(original.azimuth, degrees)
+    and @is_disputed == original.is_disputed
+    and if original.aim is some(was) {
+      @aim is some(aim)
+        and aim.bearing == rotated(was.bearing, degrees)
+        and aim.uncertainty == was.uncertainty
+    } else {
+      @aim is none
+    }
+}
+
+// Turning them all together, even through north, changes no swap or verdict.
+pub proof fn north_is_not_special(a: Evidence, b: Evidence, degrees: Turn) {
+  require b.is_turned(a, degrees)
+  claim if a.crossings() returns original {
+    if b.crossings() returns turned { turned == original }
+  }
+
+  same_best(a, b, degrees)
+  prove every cables: Arrangement {
+    every best: Arrangement {
+      if cables.signal_at.size == a.sectors.size and best.signal_at.size == a.sectors.size {
+        if a.verdict(cables, best) returns was {
+          if b.verdict(cables, best) returns now { now == was }
+        }
+      }
+    }
+  } by {
+    same_verdict(a, b, degrees, cables, best)
+  }
+}
+
+proof fn same_angles(a: Evidence, b: Evidence, degrees: Turn) {
+  require b.is_turned(a, degrees)
+  claim every signal in 0..a.sectors.size {
+    every antenna in 0..a.sectors.size {
+      b.error(signal, antenna) == a.error(signal, antenna)
+        and b.is_off_antenna(signal, antenna) == a.is_off_antenna(signal, antenna)
+    }
+  }
+}
+
+proof fn same_coverage(a: Evidence, b: Evidence, degrees: Turn, at: Size) {
+  require b.is_turned(a, degrees), at < a.sectors.size
+  claim b.is_surveyed(at) == a.is_surveyed(at)
+
+  coverage.north_is_not_special(a.coverage, b.coverage, degrees, a.sectors[at].azimuth)
+  if a.sectors[at].aim is some(aim) {
+    coverage.north_is_not_special(a.coverage, b.coverage, degrees, aim.bearing)
+  }
+}
+
+proof fn same_best(a: Evidence, b: Evidence, degrees: Turn) {
+  require b.is_turned(a, degrees)
+  claim if a.best_arrangement() returns original {
+    if b.best_arrangement() returns turned { turned == original }
+  }
+
+  same_angles(a, b, degrees)
+  prove every at in 0..a.sectors.size { b.is_in_doubt(at) == a.is_in_doubt(at) }
+  prove range_list(0, a.sectors.size).filter(at => b.is_in_doubt(at))
+      == range_list(0, a.sectors.size).filter(at => a.is_in_doubt(at)) by {
+    filter_same(range_list(0, a.sectors.size), at => b.is_in_doubt(at), at => a.is_in_doubt(at))
+  }
+
+  prove b.suspects() == a.suspects()
+  prove every signal in 0..a.sectors.size {
+    every antenna in 0..a.sectors.size { b.cost(signal, antenna) == a.cost(signal, antenna) }
+  }
+
+  prove b.costs(a.suspects()) == a.costs(a.suspects())
+}
+
+// The first reason to hold a swap back, if there is one. It follows `verdict` so that two verdicts
+// can be compared, and it's `justifies` that says what a verdict has to mean.
+spec fn Evidence.due_verdict(self, cables: Arrangement, best: Arrangement) -> Verdict {
+  crossed = cables.crossed()
+  if crossed.count(at => @is_off_antenna(cables.signal_at[at], at)) > 1 { return :no_match }
+  if not crossed.all(at => @is_surveyed(at)) { return :needs_readings }
+  if not crossed.all(at => @is_off_antenna(at, at)) { return :no_match }
+  if crossed.any(at => @sectors[at].is_disputed) { return :disputed }
+  if @gain(cables) < @margin * crossed.size { return :short_of_margin }
+  if crossed.any(at => @has_rival(at, best)) { return :ambiguous }
+  :recommended
+}
+
+proof fn same_verdict(
+  a: Evidence,
+  b: Evidence,
+  degrees: Turn,
+  cables: Arrangement,
+  best: Arrangement,
+) {
+  require b.is_turned(a, degrees)
+  claim if cables.signal_at.size == a.sectors.size and best.signal_at.size == a.sectors.size {
+    if a.verdict(cables, best) returns was {
+      if b.verdict(cables, best) returns now { now == was }
+    }
+  }
+
+  same_angles(a, b, degrees)
+  prove every at in 0..a.sectors.size { b.is_surveyed(at) == a.is_surveyed(at) } by {
+    same_coverage(a, b, degrees, at)
+  }
+
+  if cables.signal_at.size != a.sectors.size or best.signal_at.size != a.sectors.size { return }
+  prove every at in 0..a.sectors.size { b.has_rival(at, best) == a.has_rival(at, best) }
+  prove every signal in 0..a.sectors.size {
+    every antenna in 0..a.sectors.size {
+      b.degrees_closer(signal, antenna) == a.degrees_closer(signal, antenna)
+    }
+  }
+
+  prove b.gain(cables) == a.gain(cables)
+  crossed = cables.crossed()
+  prove crossed.count(at => b.is_off_antenna(cables.signal_at[at], at))
+    == crossed.count(at => a.is_off_antenna(cables.signal_at[at], at))
+  prove crossed.all(at => b.is_surveyed(at)) == crossed.all(at => a.is_surveyed(at))
+  prove crossed.all(at => b.is_off_antenna(at, at)) == crossed.all(at => a.is_off_antenna(at, at))
+  prove crossed.any(at => b.sectors[at].is_disputed) == crossed.any(at => a.sectors[at].is_disputed)
+  prove crossed.any(at => b.has_rival(at, best)) == crossed.any(at => a.has_rival(at, best))
+  prove b.due_verdict(cables, best) == a.due_verdict(cables, best)
+}
