@@ -150,6 +150,7 @@ pub fn Arrangement.repair(self) -> List<Exchange> {
 
   var cables = copy self, exchanges = List<Exchange>()
   for antenna in 0..@signal_at.size {
+    // `cables` is what the crew has after the exchanges so far.
     invariant cables.signal_at == after_all(@signal_at, exchanges)
     invariant every done in 0..antenna { cables.signal_at[done] == done }
     invariant every at, signal in @signal_at {

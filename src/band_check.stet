@@ -167,7 +167,6 @@ pub proof fn is_found_once(checked: BandCheck, signal: Int, antenna: Int) {
     if checked.crossings.find_where(crossing => crossing.finds(signal, other)) is some(second) {
       arrangement.has_one_antenna(checked.crossings[second].cables, signal)
       counts_both(checked.crossings, signal, first, second)
-      prove first == second
     }
   }
 }

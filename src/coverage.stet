@@ -97,7 +97,10 @@ fn runs(is_wanted: [Bool; 360]) -> List<Arc> {
 
   var arcs = List<Arc>()
   for from in 0..360 {
+    // Each arc goes on to the end of its run.
     invariant every arc in arcs { is_run(is_wanted, arc) }
+
+    // Each run that starts before `from` has an arc.
     invariant every start in 0..from {
       if is_wanted[start] and not is_wanted[rotated(start, -1)] {
         arcs.any(arc => arc.from == start)

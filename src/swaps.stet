@@ -85,14 +85,7 @@ fn cheapest_arrangement(size: Size, suspects: [Int], costs: [List<Int>]) -> Arra
   }
 
   var best = Arrangement.planned(size)
-  for column, row in assignment.cheapest(costs) {
-    invariant best.signal_at.size == size
-    invariant every at in 0..size {
-      if best.is_crossed(at) { suspects.has(at) }
-    }
-
-    best.connect(suspects[row], suspects[column])
-  }
+  for column, row in assignment.cheapest(costs) { best.connect(suspects[row], suspects[column]) }
 
   best
 }
