@@ -2,6 +2,7 @@ import ./band_check { Rules }
 import ./bearing { Bearing }
 import ./drives { Antenna, Drive, pointing_at }
 import ./survey { BandSurvey, Survey }
+import ./towers { Tower, driven_round, toward }
 
 const usual: List<Bearing> = [0, 120, 240]
 
@@ -87,6 +88,90 @@ test "readings that settle nothing come with advice" {
     .contains("log the weak signals too")
   expect reported([([0], surveyed([0]))]).contains("nothing to compare it with")
 }
+
+// The whole report on one band, without its line breaks or its tally.
+fn worded(planned: [Bearing], estimates: [Estimate], rules: Rules = Rules {}) -> Text {
+  found = Tower { bands: [driven_round("800", planned, estimates)], rules }.diagnosis()
+  text(found, Counts {}).words().list().join(" ").trim_suffix(" Used 0 readings.")
+}
+
+const headings = "Band 800, from 360 locations signal antenna planned measured finding"
+
+test "the whole report on three crossed cables, beside one that's right" {
+  expect worded([0, 90, 180, 270], [toward(2), toward(175, 20), toward(270), toward(91, 30)])
+    == "The tower doesn't match its plan. {headings}"
+      + " 1 A 0° 2° ±10° as planned"
+      + " 2 B 90° 175° ±20° crossed, on antenna C"
+      + " 3 C 180° 270° ±10° crossed, on antenna D"
+      + " 4 D 270° 91° ±30° crossed, on antenna B"
+      + " The cables at antennas B, C and D are crossed. That fits 116° per cable better than the"
+      + " plan, and the margin is 30°. Signals that were written in the wrong rows of the plan"
+      + " would look the same, so check those first. Then:"
+      + " 1. Exchange the band 800 cables at antennas B and C."
+      + " 2. Exchange the band 800 cables at antennas C and D."
+}
+
+test "the whole report on signals that can't be placed" {
+  expect worded(usual, [toward(0), toward(145, 30), :unclear])
+    == "The readings don't settle whether the tower matches its plan. {headings}"
+      + " 1 A 0° 0° ±10° as planned"
+      + " 2 B 120° 145° ±30° not confirmed"
+      + " 3 C 240° unclear not confirmed"
+      + " More readings are needed before anyone climbs, to place signal 2 (planned for 120°) and 3"
+      + " (planned for 240°). Drive more roads around the tower, most of all between the sectors,"
+      + " and log the weak signals too."
+}
+
+test "the whole report on a missing signal" {
+  expect worded(usual, [toward(0), toward(120), :silent])
+    == "The tower doesn't match its plan. {headings}"
+      + " 1 A 0° 0° ±10° as planned 2 B 120° 120° ±10° as planned 3 C 240° not heard missing"
+      + " Not heard, though the drive went through the planned sector: signal 3. Either it's off"
+      + " the air, or the plan names the wrong signal."
+}
+
+test "the whole report on a swap that waits for one of its signals" {
+  expect worded(usual, [toward(0), toward(240), :unclear])
+    == "The tower doesn't match its plan. {headings}"
+      + " 1 A 0° 0° ±10° as planned"
+      + " 2 B 120° 240° ±10° may be crossed"
+      + " 3 C 240° unclear may be crossed"
+      + " Don't exchange yet: the cables at antennas B and C may be crossed, but it takes more"
+      + " readings to be sure."
+      + " More readings are needed before anyone climbs, to place signal 3 (planned for 240°). Drive"
+      + " more roads around the tower, most of all between the sectors, and log the weak signals too."
+}
+
+test "a swap that would leave two antennas off their azimuths isn't reported as one" {
+  tower = Tower { bands: [driven_round("800", usual, [toward(90), toward(30), toward(240)])] }
+  expect tower.diagnosis().bands[0].crossings.map(crossing => crossing.verdict) == [:no_match]
+
+  said = text(tower.diagnosis(), Counts {})
+  expect said.count("points elsewhere") == 2 and not said.contains("crossed")
+}
+
+test "no antenna is blamed for the signals of a swap that's held" {
+  said = worded(usual, [toward(120), toward(0), toward(10)])
+  expect said.contains("1 A 0° 120° ±10° may be crossed 2 B 120° 0° ±10° may be crossed")
+  expect not said.contains("Antenna A") and not said.contains("Antenna B")
+}
+
+test "a plan that contradicts itself holds its swap, and is shown what was measured" {
+  estimates = usual.map(azimuth => toward(azimuth))
+  tower = Tower {
+    bands: [driven_round("800", [120, 0, 240], estimates), driven_round("1800", usual, estimates)],
+  }
+
+  said = text(tower.diagnosis(), Counts {}).words().list().join(" ")
+  expect said.contains("may be crossed, but the plan has to be corrected first.")
+  expect said.contains(
+    "The record of antenna B is mistaken: the plan gives it different azimuths on different bands."
+      + " The readings show that signal 2 on band 1800 points to 120° (plan: 120°)."
+  )
+}
+
+expect tally(Counts { used: 9, unlisted: 4, too_far: 3 })
+  == "Used 9 readings. Left out 4 of signals that aren't in the plan and 3 beyond --max-distance."
 
 expect tally(Counts { used: 1 }) == "Used 1 reading."
 

@@ -3,17 +3,30 @@
 // Their signals' directions are given, and not estimated, so a test can try thousands of them.
 import random { Rng }
 import ./band_check { Rules }
-import ./bearing { Bearing }
+import ./bearing { Bearing, Separation }
 import ./diagnosis { Diagnosis }
 import ./drives
 import ./plan { Band, Sector }
 import ./pointing { Aim, Estimate }
 import ./survey { BandSurvey, Location }
 
-pub data Tower { bands: List<MeasuredBand>, rules: Rules }
+pub data Tower { bands: List<MeasuredBand>, rules: Rules = Rules {} }
 
 // `driven` has the bearing of each location with readings.
 pub data MeasuredBand { band: Band, driven: List<Bearing>, estimates: List<Estimate> }
+
+// A band like those of `drives.band`, with a location at every degree.
+pub fn driven_round(name: Str, planned: [Bearing], estimates: [Estimate]) -> MeasuredBand {
+  MeasuredBand {
+    band: drives.band(name, planned),
+    driven: List.filled_by(360, at => at),
+    estimates,
+  }
+}
+
+pub fn toward(direction: Bearing, uncertainty: Separation = 10) -> Estimate {
+  :toward(Aim { bearing: direction, uncertainty })
+}
 
 pub fn made_up(seed: Int) -> Tower {
   var rng = random.new(seed)
