@@ -1,6 +1,8 @@
 import random
 import ./drives { Antenna, Drive, pointing_at }
+import ./pointing { Estimate }
 import ./survey { Counts }
+import ./towers { Tower, driven_round, toward }
 
 const usual: List<Bearing> = [0, 120, 240]
 
@@ -65,6 +67,45 @@ test "a whole site that's off by one angle is one fault" {
   found = diagnosed([(usual, [320, 80, 200])])
   expect found.faults is [:all_rotated(turn)] and -45 <= turn <= -35
   expect not found.recommends_a_swap()
+}
+
+// Each band has its planned azimuths, and its signals' estimates.
+fn faults_of(bands: [(List<Bearing>, List<Estimate>)]) -> List<Fault> {
+  Tower {
+    bands: List.filled_by(bands.size, at => driven_round("{at}", bands[at].0, bands[at].1)),
+  }.diagnosis().faults
+}
+
+test "north is blamed only when several antennas were all seen to be off by one angle" {
+  rotated = [toward(40), toward(160), toward(280)]
+  expect faults_of([(usual, rotated)]) == [:all_rotated(40)]
+
+  expect faults_of([([0], [toward(40)])]) is [:turned(_)]
+  expect faults_of([(usual, [toward(40), toward(160), :unclear])]) is [:turned(_), :turned(_)]
+  expect faults_of([(usual, [toward(40), toward(160), toward(200)])])
+    is [:turned(_), :turned(_), :turned(_)]
+}
+
+test "a plan that contradicts itself is blamed even when every antenna is off by one angle" {
+  found = faults_of([
+    (usual, [toward(40), toward(160), toward(280)]),
+    ([0, 120, 215], [toward(40), toward(160), toward(255)]),
+  ])
+
+  expect found is [:turned(_), :turned(_), :plan_contradicts_itself("C", _)]
+}
+
+test "an antenna's bands disagree only if each estimate rules out the other" {
+  sharp: List<Estimate> = [toward(50), toward(120), toward(240)]
+  expect faults_of([(usual, sharp), (usual, [toward(18), toward(120), toward(240)])])
+    is [:bands_disagree(_)]
+  expect faults_of([(usual, sharp), (usual, [toward(18, 45), toward(120), toward(240)])])
+    is [:turned(_)]
+}
+
+test "by default a signal may point 20° from its azimuth, and no more" {
+  expect faults_of([(usual, [toward(each(340, 20)), toward(120), toward(240)])]) == []
+  expect faults_of([(usual, [toward(each(339, 21)), toward(120), toward(240)])]) is [:turned(_)]
 }
 
 test "an average turn that ends in a half is rounded the same way at every azimuth" {
