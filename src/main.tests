@@ -63,6 +63,21 @@ test "each option reaches its rule" with scenarios {
   })
 }
 
+test "by default, readings are used out to 10 km" with scenarios {
+  with_example(() => {
+    // These are 9,996 m and 10,008 m north of the tower.
+    write_file(
+      "far",
+      "latitude,longitude,band,signal,dbm\n52.0899,5,800,101,-99\n52.09,5,800,101,-99\n",
+    )
+    expect run_command("plan far").stdout
+      .ends_with("Used 1 reading. Left out 1 beyond --max-distance.\n")
+  })
+}
+
+// README.md gives these.
+expect usual == Rules { margin: 30, tolerance: 20, locations: 5 }
+
 test "bad input is refused, with the file's name" with scenarios {
   with_example(() => {
     write_file("bad", "latitude,longitude,band,signal,dbm\n52,5,800,101,70\n")

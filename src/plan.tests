@@ -27,6 +27,13 @@ test "a plan that can't be one tower's wiring is refused" {
   expect problem(each("", header)) == "the plan lists no antennas"
 }
 
+test "a row may be up to 50 m from the first" {
+  first = header + "800,1,A,0,52,5\n"
+  expect problem(first + "800,2,B,120,52.00044,5") == "accepted"
+  expect problem(first + "800,2,B,120,52.00046,5")
+    == "the tower is over 50 m from the first row's, on line 3"
+}
+
 test "a bad cell is refused with its line and column" {
   azimuth = each("361", "-1", "NaN")
   expect problem(header + "800,1,A,{azimuth},52,5") == "azimuth: must be from 0 to 360, on line 2"

@@ -50,6 +50,32 @@ test "a signal that's never heard is silent, and the others are still found" {
   expect estimates(antennas) is [:toward(_), :silent, :toward(_)]
 }
 
+test "a signal that's heard even once isn't silent" {
+  var antennas = pointing_at([0, 120, 240])
+  antennas[1].power = -100.0
+  var locations = Drive {}.around(antennas)
+  locations[0].strengths[1] = -130.0
+  expect estimate(locations, 3)[1] is :unclear
+}
+
+test "a signal that's as strong as the others all round has no direction" {
+  var locations = Drive { noise: 0.0 }.around(pointing_at([0, 120, 240]))
+  for edit location in locations {
+    strongest = location.strengths.filter_map(it => it).max() else panic("one is heard")
+    location.strengths[0] = max(location.strengths[0] else strongest - 8.0, strongest - 8.0)
+  }
+
+  expect estimate(locations, 3)[0] is :unclear
+}
+
+test "no estimate is wider than 45°, however poor the drive" {
+  set_time_limit(120s)
+  drive = Drive { seed: each(1..9), location_count: 60, noise: 8.0, range: 12.0 }
+  for found in estimates(pointing_at([0, 120, 240]), drive) {
+    expect if found is :toward(aim) { [10, 20, 30, 45].has(aim.uncertainty) } else { true }
+  }
+}
+
 test "nothing is made up when there's nothing to compare" {
   expect estimate([], 2) == [:silent, :silent]
   expect estimates(pointing_at([90])) == [:unclear]

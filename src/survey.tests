@@ -1,3 +1,4 @@
+import ./drives
 import ./plan { Sector }
 import ./rows { InvalidFile }
 
@@ -48,8 +49,40 @@ test "every row that's left out is counted" {
   expect survey.bands[0].unlisted_signals == ["77"]
 }
 
+// On the equator, 0.00001° is 1.11 m.
+test "a location is a 20 m square" {
+  expect survey_of([
+    "0.00091,0.00001,800,1,-70", "0.00107,0.00017,800,1,-70",
+  ]).bands[0].locations.size == 1
+  expect survey_of([
+    "0.00107,0.00001,800,1,-70", "0.00109,0.00001,800,1,-70",
+  ]).bands[0].locations.size == 2
+}
+
+test "readings on either side of north stay there" {
+  survey = survey_of(["0.001,-0.00002,800,1,-70", "0.001,0.00002,800,1,-70"])
+  expect survey.bands[0].locations.map(location => location.bearing) == [359, 1]
+}
+
+test "readings are used from 50 m out to the greatest distance" {
+  expect survey_of([
+    "0.00044,0,800,1,-70",
+    "0.00046,0,800,1,-70",
+    "0.00899,0,800,1,-70",
+    "0.009,0,800,1,-70",
+  ]).counts == Counts { used: 2, too_near: 1, too_far: 1 }
+}
+
+test "names are compared exactly, apart from spaces around them" {
+  site =
+    drives.site([Band { name: "L8", sectors: [Sector { signal: "x", antenna: "A", azimuth: 0 }] }])
+  lines = "0.001,0, L8 , x ,-70\n0.001,0,l8,x,-70\n0.001,0,L8,X,-70"
+  expect parse("latitude,longitude,band,signal,dbm\n{lines}", site, 1000).counts
+    == Counts { used: 1, unlisted: 2 }
+}
+
 test "a strength that no radio measures is refused" {
-  expect survey_of(["0.001,0,800,1,{each("2147483647", "-201", "NaN")}"]) fails InvalidFile {
+  expect survey_of(["0.001,0,800,1,{each("2147483647", "0.5", "-201", "NaN")}"]) fails InvalidFile {
     message: "dbm: must be from -200 to 0, on line 2",
   }
 }
