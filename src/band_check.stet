@@ -1,4 +1,6 @@
 // Works out what has become of each signal on one band.
+part proofs/band_check
+
 import ./arrangement
 import ./bearing { Bearing, separation }
 import ./coverage { Arc, Coverage, Needed }
@@ -141,44 +143,16 @@ pub spec fn BandCheck.is_absent(self, signal: Int) -> Bool {
     and @evidence.coverage.surrounds(sector.azimuth)
 }
 
+// A recommended swap moves this signal.
 pub spec fn BandCheck.swaps_move(self, signal: Int) -> Bool {
   @crossings.any(
     crossing => crossing.verdict is :recommended and crossing.cables.is_crossed(signal)
   )
 }
 
+// A recommended swap has this signal on this antenna.
 pub spec fn BandCheck.swaps_find(self, signal: Int, antenna: Int) -> Bool {
   @crossings.any(crossing => crossing.finds(signal, antenna))
-}
-
-// Taken together, a band's swaps still put each signal on just one antenna.
-pub proof fn is_found_once(checked: BandCheck, signal: Int, antenna: Int) {
-  claim if checked.swaps_find(signal, antenna) {
-    checked.swaps_move(signal) and every other in 0..checked.band.sectors.size {
-      if checked.swaps_find(signal, other) { other == antenna }
-    }
-  }
-
-  first = checked.crossings.find_where(crossing => crossing.finds(signal, antenna)) else return
-  arrangement.has_one_antenna(checked.crossings[first].cables, signal)
-  prove every other in 0..checked.band.sectors.size {
-    if checked.swaps_find(signal, other) { other == antenna }
-  } by {
-    if checked.crossings.find_where(crossing => crossing.finds(signal, other)) is some(second) {
-      arrangement.has_one_antenna(checked.crossings[second].cables, signal)
-      counts_both(checked.crossings, signal, first, second)
-    }
-  }
-}
-
-proof fn counts_both(crossings: [Crossing], signal: Int, first: Int, second: Int) {
-  require 0 <= first < crossings.size, 0 <= second < crossings.size
-  require crossings[first].cables.is_crossed(signal), crossings[second].cables.is_crossed(signal)
-  claim first == second or crossings.count(crossing => crossing.cables.is_crossed(signal)) >= 2
-
-  if max(first, second) < crossings.size - 1 {
-    counts_both(crossings[..crossings.size - 1], signal, first, second)
-  }
 }
 
 fn BandCheck.crossing_of(self, signal: Int) -> read Crossing? {
