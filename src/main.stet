@@ -58,6 +58,14 @@ fn run(options: Options) -> Outcome {
       and used.locations == options.locations
   }
 
+  // What's judged is what the two files were parsed as.
+  claim before diagnosis.diagnose(judged, driven, _) {
+    any plan.parse(_) returned parsed { identical(parsed, judged) }
+      and any survey.parse(_, around, limit) returned parsed {
+        identical(parsed, driven) and identical(around, judged) and limit == options.max_distance
+      }
+  }
+
   // It prints the report of that diagnosis and nothing else, and returns its outcome.
   claim if succeeds {
     any diagnosis.diagnose(_, read_in, _) returned diagnosed {
@@ -79,6 +87,10 @@ fn run(options: Options) -> Outcome {
 }
 
 fn main() -> u8 {
+  claim before run(given) {
+    any cli.read<Options>(_, _, _, _, _) returned read_in { identical(read_in, given) }
+  }
+
   claim if any run(_) returned outcome { outcome is :as_planned } { result == 0 }
   claim if any run(_) returned outcome { outcome is :faulty } { result == 1 }
   claim if any run(_) returned outcome { outcome is :undecided } { result == 3 }

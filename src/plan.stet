@@ -14,6 +14,15 @@ pub data Sector { signal: Name, antenna: Name, azimuth: Bearing }
 // The rest of the program numbers a band's signals and antennas by their place in `sectors`.
 pub data Band { name: Name, sectors: List<Sector> }
 
+// The crew knows signals and antennas only by name, so each name has to mean just one of them.
+pub spec fn Band.has_distinct_names(self) -> Bool {
+  every at, sector in @sectors {
+    every earlier in @sectors[..at] {
+      earlier.signal != sector.signal and earlier.antenna != sector.antenna
+    }
+  }
+}
+
 pub data Plan { tower: Position, bands: List<Band> }
 
 // True if the plan points one antenna in different directions on different bands.
@@ -47,9 +56,15 @@ data Row {
 Row is csv.Csv
 
 pub fn parse(text: Str) -> Plan {
+  claim if succeeds {
+    every band in result.bands { band.has_distinct_names() }
+  }
+
   var tower: Position? = none
   var bands = Map<Text, Band>()
   rows.read_each<Row>(text, (row, line) => {
+    invariant every _, band in bands { band.has_distinct_names() }
+
     position = Position { latitude: row.latitude, longitude: row.longitude }
     if tower is none { tower = position }
     if tower is some(first) and geo.offset(first, position).distance() > site_radius_meters {
@@ -68,6 +83,8 @@ pub fn parse(text: Str) -> Plan {
 }
 
 fn Band.add(edit self, row: Row, line: Int) {
+  claim if (old self).has_distinct_names() { @has_distinct_names() }
+
   if @sectors.any(sector => sector.signal == row.signal) {
     fail InvalidFile { message: "band {@name} already has signal {row.signal}, on line {line}" }
   }
