@@ -16,6 +16,7 @@
 
 ## Other rules
 - Readings in the same 20 m square are averaged into one location.
+- Locations are compared in 10° slices. Slices and squares are laid out from north, so the same tower and drive, facing another way, can get slightly different estimates, and a borderline finding can change with them.
 - Readings within 50 m of the tower, with a blank position or strength, or of signals that the plan doesn't list are left out, and the report counts them. Any other bad row stops the run. A strength has to be from -200 to 0 dBm.
 - Names are compared exactly, apart from spaces around them. A band lists each signal and each antenna once.
 - The tower is at the plan's first row, and the other rows have to be within 50 m of it. Azimuths are rounded to whole degrees.

@@ -32,16 +32,32 @@ Both are CSV with a header. Columns may be in any order, and others are ignored.
 | `--max-distance` | 10000 | Meters beyond which readings are left out |
 
 ## What's proved
-- Every arrangement of a band's cables has each signal on exactly one antenna.
+The proofs start from the parsed plan, the locations' bearings and each signal's estimated direction. From there on, each band is judged on its own locations and azimuths, by the `--margin`, `--tolerance` and `--locations` that were given. The command prints that diagnosis, and its exit code is that diagnosis's outcome.
+
+**Swaps**
+- Every arrangement of a band's cables has each signal on exactly one antenna, and no cable is in two swaps. No band of an accepted plan has two signals or two antennas of one name.
+- A swap is recommended only if, for each signal that it moves, readings cover both its planned and its measured direction, and the two differ by more than both the tolerance and the estimate's ± figure. So a signal that's measured to point as planned is never moved.
+- A swap is recommended only if it fits the measured directions better than the plan does, by the margin for each cable, and the plan doesn't contradict itself about its antennas.
+- A swap's exchanges, made in order, put its signals on their planned antennas and touch no other cable, whatever else is crossed.
+
+**The report**
+- Its numbered steps are the exchanges of the recommended swaps, with their band's and antennas' names: all of them, in order, and no others.
+- A signal's finding is "crossed" just when a recommended swap moves it, and then names the antenna that the swap has it on.
+- It's "as planned" just when the signal was measured within the tolerance of its azimuth, with both directions covered. It's "missing" just when the estimate is that it was never heard, though its azimuth was covered.
+- A tower passes just when every signal is as planned, and no antenna or record is blamed. It's faulty just when one is blamed, or a signal is missing, or a signal is clearly off its azimuth with both directions covered.
+- The arcs that are worked out for the crew to drive are just those in which a planned or a measured direction is short of locations.
+
+**North**
 - The angle between two whole-degree bearings is the shorter way round, through north too.
-- A swap is marked as recommended only if, for each signal that it moves, readings cover both its planned and its measured direction, and the two differ by more than the tolerance. So a signal that's measured to point as planned is never moved.
-- A swap is marked as recommended only if it fits the measured directions better than the plan does, by the margin for each cable.
-- A swap's exchanges, made in order, put its signals on their planned antennas, and touch no other cable.
-- A tower passes only if every signal was measured within the tolerance of its azimuth, with that direction covered.
+- Turning a band's azimuths, locations and measured directions together, by any whole number of degrees, changes neither its swaps nor which of them are recommended.
+
+The proofs don't rule out a crash. Indexes and arithmetic that the compiler can't prove safe are checked at run time.
 
 ## What's only tested
-- The measured directions themselves, which the proofs take as given: reading the files, turning positions into bearings, and the estimates with their ± figures. They're tested on simulated drives, with noise, gaps and weak signals, but not yet on a real tower's.
+- The measured directions themselves: reading the files, turning positions into bearings, and the estimates with their ± figures. They're tested on simulated drives, with noise, gaps and weak signals, but not yet on a real tower's.
 - That real swaps are found, and that the search for an arrangement matches trying every one.
-- Telling a turned antenna from a mistaken record, the list of directions to drive, the options, and the report's text.
+- Which antenna or record is blamed, and so telling a turned antenna from a mistaken record.
+- The rest of the report: its headline, the layout and other cells of its tables, the printed arcs, and its paragraphs, none of which may ask for an exchange. Tests read it back as a crew would, on 400 made-up towers.
+- That a whole tower and its drive, turned together, get the same findings. From the measured directions on, that's tested at every angle. From the files, it's tested for clear drives at ten angles, and for borderline ones only at multiples of 10°, since other angles can change those (see NOTES.md).
 
 Ten million readings take about 4 s and 300 MB. A band of 12 signals takes 0.3 s, and one of 36 takes 6 s.
