@@ -175,3 +175,9 @@ test "on random towers and drives, only the cables that were crossed are ever ex
 
   if is_swapped and not is_turned { expect found_count >= 25 }
 }
+
+test "six sectors that have all turned most of the way to the next aren't rewired" {
+  planned: List<Bearing> = [0, 60, 120, 180, 240, 300]
+  turned = planned.map(azimuth => toward(azimuth + 47))
+  expect not Tower { bands: [driven_round("800", planned, turned)] }.diagnosis().recommends_a_swap()
+}
