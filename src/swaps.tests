@@ -87,3 +87,26 @@ test "of two antennas that point the same way, the working one is left alone" {
 test "any evidence gives crossings that move at least two cables" (site: Evidence) {
   expect site.crossings().all(crossing => crossing.cables.crossed().size >= 2)
 }
+
+test "a mount that has turned is rewired only if that looks just like crossed cables" {
+  count = each(2..=8)
+  spacing = 360 / count
+  scatter = each(0, 4)
+  for degrees in 0..360 {
+    rows = List.filled_by(count, at => {
+      error = if at % 2 == 0 { scatter } else { -scatter }
+      (Bearing(at * spacing), some(Bearing((at * spacing + degrees + error).floor_mod(360))))
+    })
+
+    site = evidence(rows)
+    for crossing in site.crossings() {
+      if crossing.verdict is not :recommended { continue }
+
+      // The estimates are good to ±10°, so a nearer miss than that can't be told from a hit.
+      expect crossing.cables.crossed().any(antenna => {
+        signal = crossing.cables.signal_at[antenna]
+        separation(Bearing((signal * spacing + degrees) % 360), rows[antenna].0) <= 10 + scatter
+      })
+    }
+  }
+}
