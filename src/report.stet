@@ -183,6 +183,11 @@ fn crossing_advice(checked: BandCheck, crossing: Crossing) -> Block? {
       "{held} that only {score}. They may have turned instead, so check"
         + " their directions with a compass."
     )
+    :mount_turned => paragraph(
+      "{held} the signals are all off by about one angle, so the whole mount may have turned, or"
+        + " the record may be mistaken about north. Check the directions with a compass, correct"
+        + " the plan, and run this again."
+    )
     :ambiguous => paragraph(
       "{held} two signals point the same way, so an antenna has turned too."
         + " Check the directions with a compass, correct the plan, and run this again."

@@ -150,6 +150,16 @@ test "a swap that would leave two antennas off their azimuths isn't reported as 
   expect said.count("points elsewhere") == 2 and not said.contains("crossed")
 }
 
+test "a swap that a turned mount explains better is held, until the plan has the true azimuths" {
+  estimates = [toward(102), toward(222), toward(342)]
+  said = worded(usual, estimates)
+  expect said.contains("A, B and C may be crossed, but the signals are all off by about one angle")
+  expect not said.contains("Exchange")
+
+  expect worded([102, 222, 342], estimates).starts_with("Every signal points as planned.")
+  expect worded([342, 102, 222], estimates).contains("2. Exchange")
+}
+
 test "no antenna is blamed for the signals of a swap that's held" {
   said = worded(usual, [toward(120), toward(0), toward(10)])
   expect said.contains("1 A 0° 120° ±10° may be crossed 2 B 120° 0° ±10° may be crossed")

@@ -25,8 +25,9 @@ pub type Verdict =
   | needs_readings  // A signal has no direction yet, or a direction isn't covered.
   | disputed        // The plan contradicts itself about one of the antennas.
   | short_of_margin
-  | ambiguous  // Another signal could just as well be on one of the antennas.
-  | no_match   // The signals wouldn't point along these antennas either.
+  | mount_turned  // Turning the whole tower explains the signals better.
+  | ambiguous     // Another signal could just as well be on one of the antennas.
+  | no_match      // The signals wouldn't point along these antennas either.
 
 // A group of cables that seem to be crossed with each other.
 pub data Crossing { cables: Arrangement, verdict: Verdict }
@@ -103,6 +104,14 @@ fn Evidence.error(self, signal: Int, antenna: Int) -> Int {
   separation(aim.bearing, @sectors[antenna].azimuth)
 }
 
+// How far clockwise of an antenna's azimuth a signal points.
+fn Evidence.deviation(self, signal: Int, antenna: Int) -> Turn {
+  aim = @sectors[signal].aim else return 0
+  bearing.turn(@sectors[antenna].azimuth, aim.bearing)
+}
+
+fn Evidence.uncertainty(self, signal: Int) -> Int { @sectors[signal].aim?.uncertainty else 0 }
+
 fn Evidence.is_off_antenna(self, signal: Int, antenna: Int) -> Bool {
   is_off(@sectors[signal].aim, @sectors[antenna].azimuth, @tolerance)
 }
@@ -124,8 +133,28 @@ fn Evidence.verdict(self, cables: Arrangement, best: Arrangement) -> Verdict {
   if not crossed.all(at => @is_off_antenna(at, at)) { return :no_match }
   if crossed.any(at => @sectors[at].is_disputed) { return :disputed }
   if @gain(cables) < @margin * crossed.size { return :short_of_margin }
+  if @leans_one_way(cables) and @is_off_by_one_angle() { return :mount_turned }
   if crossed.any(antenna => @has_rival(antenna, best)) { return :ambiguous }
   :recommended
+}
+
+// True if the signals would miss their new antennas to one side, by more than their ± figures on
+// average. A mount that has turned nearly a whole sector looks like that.
+fn Evidence.leans_one_way(self, cables: Arrangement) -> Bool {
+  require cables.signal_at.size == @sectors.size
+
+  lean = cables.crossed().sum(antenna => @deviation(cables.signal_at[antenna], antenna))
+  lean.abs() > cables.crossed().sum(signal => @uncertainty(signal))
+}
+
+// True if the angle by which one signal is off its azimuth would explain all the band's signals.
+fn Evidence.is_off_by_one_angle(self) -> Bool {
+  @sectors.any(first => @sectors.all(other => other.is_turned_like(first, @tolerance)))
+}
+
+fn Sector.is_turned_like(self, other: Sector, tolerance: Degrees) -> Bool {
+  other.aim is some(aim)
+    and not is_off(@aim, rotated(@azimuth, bearing.turn(other.azimuth, aim.bearing)), tolerance)
 }
 
 // True if a signal that found no antenna of its own points along this one. Then two signals point

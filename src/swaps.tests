@@ -40,6 +40,13 @@ test "antennas that have all turned are not a swap" {
   expect not evidence([(0, 80), (120, 200), (240, 320)]).outcome().contains("recommended")
 }
 
+test "crossed cables aren't held for a lean that's within the ± figures, or isn't common to all" {
+  expect evidence([(0, 130), (120, 250), (240, 10)]).outcome() == "[2, 0, 1] recommended"
+  expect evidence([(0, 131), (120, 250), (240, 10)]).outcome() == "[2, 0, 1] mount_turned"
+  expect evidence([(0, 135), (120, 225), (240, 15)]).outcome() == "[2, 0, 1] recommended"
+  expect evidence([(0, 135), (120, 15), (240, 255)]).outcome() == "[1, 0, 2] recommended"
+}
+
 test "a swap is found beside a turned antenna, or with one" {
   expect evidence([(0, 120), (120, 358), (240, 175)]).outcome() == "[1, 0, 2] recommended"
   expect evidence([(0, 120), (120, 40), (240, 240)]).outcome() == "[1, 0, 2] recommended"

@@ -64,6 +64,49 @@ proof fn same_coverage(a: Evidence, b: Evidence, degrees: Turn, at: Size) {
   }
 }
 
+proof fn same_deviation(a: Evidence, b: Evidence, degrees: Turn, signal: Size, antenna: Size) {
+  require b.is_turned(a, degrees), signal < a.sectors.size, antenna < a.sectors.size
+  claim b.deviation(signal, antenna) == a.deviation(signal, antenna)
+
+  if a.sectors[signal].aim is some(aim) {
+    bearing.north_is_not_special(a.sectors[antenna].azimuth, aim.bearing, degrees)
+  }
+}
+
+proof fn same_mount(a: Evidence, b: Evidence, degrees: Turn, cables: Arrangement) {
+  require b.is_turned(a, degrees), cables.signal_at.size == a.sectors.size
+  claim if a.leans_one_way(cables) returns was {
+    if b.leans_one_way(cables) returns now { now == was }
+  }
+
+  claim if a.is_off_by_one_angle() returns was {
+    if b.is_off_by_one_angle() returns now { now == was }
+  }
+
+  prove every signal in 0..a.sectors.size {
+    every antenna in 0..a.sectors.size {
+      b.deviation(signal, antenna) == a.deviation(signal, antenna)
+    }
+  } by {
+    same_deviation(a, b, degrees, signal, antenna)
+  }
+
+  prove every signal in 0..a.sectors.size { b.uncertainty(signal) == a.uncertainty(signal) }
+  prove every first in 0..a.sectors.size {
+    every other in 0..a.sectors.size {
+      b.sectors[other].is_turned_like(b.sectors[first], b.tolerance)
+        == a.sectors[other].is_turned_like(a.sectors[first], a.tolerance)
+    }
+  } by {
+    same_deviation(a, b, degrees, first, first)
+  }
+
+  crossed = cables.crossed()
+  prove crossed.sum(at => b.deviation(cables.signal_at[at], at))
+    == crossed.sum(at => a.deviation(cables.signal_at[at], at))
+  prove crossed.sum(at => b.uncertainty(at)) == crossed.sum(at => a.uncertainty(at))
+}
+
 proof fn same_best(a: Evidence, b: Evidence, degrees: Turn) {
   require b.is_turned(a, degrees)
   claim if a.best_arrangement() returns original {
@@ -92,6 +135,7 @@ spec fn Evidence.due_verdict(self, cables: Arrangement, best: Arrangement) -> Ve
   if not crossed.all(at => @is_off_antenna(at, at)) { return :no_match }
   if crossed.any(at => @sectors[at].is_disputed) { return :disputed }
   if @gain(cables) < @margin * crossed.size { return :short_of_margin }
+  if @leans_one_way(cables) and @is_off_by_one_angle() { return :mount_turned }
   if crossed.any(at => @has_rival(at, best)) { return :ambiguous }
   :recommended
 }
@@ -124,6 +168,7 @@ proof fn same_verdict(
   }
 
   prove b.gain(cables) == a.gain(cables)
+  same_mount(a, b, degrees, cables)
   crossed = cables.crossed()
   prove crossed.count(at => b.is_off_antenna(cables.signal_at[at], at))
     == crossed.count(at => a.is_off_antenna(cables.signal_at[at], at))
