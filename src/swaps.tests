@@ -117,3 +117,7 @@ test "a mount that has turned is rewired only if that looks just like crossed ca
     }
   }
 }
+
+test "two pairs of antennas that point the same ways aren't paired off by guesswork" {
+  expect not evidence([(0, 120), (120, 0), (0, 120), (120, 0)]).outcome().contains("recommended")
+}
