@@ -1,3 +1,5 @@
+import random
+
 fn driven(from: Int, to: Int) -> Coverage {
   Coverage { locations: List.filled_by(to - from, step => (from + step) % 360), needed: 5 }
 }
@@ -120,4 +122,39 @@ test "a mount that has turned is rewired only if that looks just like crossed ca
 
 test "two pairs of antennas that point the same ways aren't paired off by guesswork" {
   expect not evidence([(0, 120), (120, 0), (0, 120), (120, 0)]).outcome().contains("recommended")
+}
+
+// Up to seven antennas, of which several may point much the same way, with their cables shuffled.
+fn crowded(seed: Int) -> Evidence {
+  var rng = random.new(seed)
+  azimuths = List.filled_by(2 + rng.below(6), _ => Bearing(60 * rng.below(6) + rng.below(10)))
+  var actual = copy azimuths
+  rng.shuffle(edit actual)
+  if rng.below(3) == 0 { actual[0] = rng.below(360) }
+  evidence(List.filled_by(azimuths.size, at => {
+    (azimuths[at], some(rotated(actual[at], rng.below(17) - 8)))
+  }))
+}
+
+// Each signal that a recommended swap moves, and the antenna that it's said to be on.
+fn Evidence.placements(self) -> List<(Int, Int)> {
+  @crossings().filter(crossing => crossing.verdict is :recommended).flat_map(crossing => {
+    crossing.cables.crossed().map(antenna => (Int(crossing.cables.signal_at[antenna]), antenna))
+  })
+}
+
+test "the order of the plan's rows never decides which cables are exchanged" {
+  var moved_count = 0
+  for seed in 0..3000 {
+    site = crowded(seed)
+    last = site.sectors.size - 1
+    backward = Evidence { ..site, sectors: site.sectors.reversed() }
+    expect backward.placements()
+        .map(((signal, antenna)) => (last - signal, last - antenna))
+        .sorted()
+      == site.placements().sorted()
+    moved_count += site.placements().size
+  }
+
+  expect moved_count >= 2000
 }
