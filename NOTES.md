@@ -26,5 +26,6 @@
 - A swap may leave one of its antennas off its azimuth, which is then reported as turned. If it leaves two, it isn't reported as a swap.
 - A swap is held back if the plan gives one of its antennas azimuths that differ by more than the tolerance, or if a second signal points along one of its antennas and fits no other.
 - A swap is held back if one angle explains all its band's signals, and the swap would leave them to one side of their antennas by more than their ± figures, on average. The whole mount may have turned instead.
+- A swap is held back if another arrangement fits as well, as when two crossed signals are on antennas that point the same way.
 - The record is blamed when it gives one antenna two azimuths, when one antenna's bands point different ways, or when every antenna is off by the same angle.
 - A signal that's never heard, though its sector was covered, is a fault: it's off the air, or the plan misnames it.

@@ -15,6 +15,20 @@ pub fn cheapest(costs: [List<Int>]) -> List<Int> {
   matching.row_at.map(row => row else panic("each column has a row"))
 }
 
+// Returns the columns that have different rows in assignments that are equally cheap.
+pub fn tied_columns(costs: [List<Int>]) -> List<Int> {
+  best = cheapest(costs)
+  List.filled_by(costs.size, column => column).filter(column => {
+    var dearer = copy costs
+    dearer[best[column]][column] += 1
+    total(dearer, cheapest(dearer)) == total(costs, best)
+  })
+}
+
+fn total(costs: [List<Int>], row_at: [Int]) -> Int {
+  List.filled_by(row_at.size, column => costs[row_at[column]][column]).sum()
+}
+
 // For the rows so far, no cell costs less than its row's and its column's prices together, and the
 // chosen cells cost just that. So no other choice can be cheaper.
 type Matching { row_at: List<Int?>, row_price: List<Int>, column_price: List<Int> }

@@ -23,3 +23,13 @@ test "nothing that's found by trying every arrangement is cheaper" {
       == least_by_trying_all(costs, [])
   }
 }
+
+test "a column is tied just when two of its rows each lead to the least cost" {
+  size = each(1..=5)
+  var rng = random.new(size)
+  for _ in 0..60 {
+    costs = List.filled_by(size, _ => List.filled_by(size, _ => rng.below(4)))
+    totals = List.filled_by(size, row => costs[row][0] + least_by_trying_all(costs, [row]))
+    expect tied_columns(costs).has(0) == (totals.count(it => it == totals.min()) > 1)
+  }
+}

@@ -107,7 +107,7 @@ pub fn BandCheck.status(self, signal: Int) -> Status {
   if @crossing_of(signal) is some(crossing) {
     match crossing.verdict {
       :recommended => return :crossed
-      :needs_readings | :disputed | :short_of_margin | :mount_turned | :ambiguous =>
+      :needs_readings | :disputed | :short_of_margin | :mount_turned | :ambiguous | :tied =>
         return :maybe_crossed
       :no_match => {}
     }

@@ -192,6 +192,10 @@ fn crossing_advice(checked: BandCheck, crossing: Crossing) -> Block? {
       "{held} two signals point the same way, so an antenna has turned too."
         + " Check the directions with a compass, correct the plan, and run this again."
     )
+    :tied => paragraph(
+      "{held} another arrangement fits as well, so the readings can't show which cable is on which"
+        + " antenna. Trace the cables by hand."
+    )
     :no_match => none
   }
 }

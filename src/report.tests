@@ -160,6 +160,12 @@ test "a swap that a turned mount explains better is held, until the plan has the
   expect worded([342, 102, 222], estimates).contains("2. Exchange")
 }
 
+test "a tie is held, and the crew is told to trace the cables" {
+  said = worded([0, 120, 0, 120], [toward(120), toward(0), toward(120), toward(0)])
+  expect said.count("may be crossed, but another arrangement fits as well") == 2
+  expect said.contains("Trace the cables by hand.") and not said.contains("Exchange")
+}
+
 test "no antenna is blamed for the signals of a swap that's held" {
   said = worded(usual, [toward(120), toward(0), toward(10)])
   expect said.contains("1 A 0° 120° ±10° may be crossed 2 B 120° 0° ±10° may be crossed")

@@ -27,6 +27,7 @@ pub type Verdict =
   | short_of_margin
   | mount_turned  // Turning the whole tower explains the signals better.
   | ambiguous     // Another signal could just as well be on one of the antennas.
+  | tied          // The signals would fit as well on each other's antennas.
   | no_match      // The signals wouldn't point along these antennas either.
 
 // A group of cables that seem to be crossed with each other.
@@ -52,7 +53,8 @@ pub fn Evidence.crossings(self) -> List<Crossing> {
   claim @allows(result)
 
   best = @best_arrangement()
-  best.loops().map(cables => Crossing { cables, verdict: @verdict(cables, best) })
+  ties = @ties()
+  best.loops().map(cables => Crossing { cables, verdict: @verdict(cables, best, ties) })
 }
 
 // Only signals that might not point as planned are tried on other antennas.
@@ -64,6 +66,12 @@ fn Evidence.best_arrangement(self) -> Arrangement {
 
   suspects = @suspects()
   cheapest_arrangement(@sectors.size, suspects, @costs(suspects))
+}
+
+// Returns the antennas on which the search could as well have put another signal.
+fn Evidence.ties(self) -> List<Int> {
+  suspects = @suspects()
+  tied_antennas(suspects, @costs(suspects))
 }
 
 fn Evidence.suspects(self) -> List<Int> {
@@ -89,6 +97,10 @@ fn cheapest_arrangement(size: Size, suspects: [Int], costs: [List<Int>]) -> Arra
   for column, row in assignment.cheapest(costs) { best.connect(suspects[row], suspects[column]) }
 
   best
+}
+
+fn tied_antennas(suspects: [Int], costs: [List<Int>]) -> List<Int> {
+  assignment.tied_columns(costs).map(column => suspects[column])
 }
 
 // Prefers the explanation with the fewest faults. A turned antenna is one fault however far it has
@@ -117,10 +129,10 @@ fn Evidence.is_off_antenna(self, signal: Int, antenna: Int) -> Bool {
 }
 
 // `cables` is one loop of the `best` arrangement.
-fn Evidence.verdict(self, cables: Arrangement, best: Arrangement) -> Verdict {
+fn Evidence.verdict(self, cables: Arrangement, best: Arrangement, ties: [Int]) -> Verdict {
   require cables.signal_at.size == @sectors.size
   claim if result is :recommended { @justifies(cables) }
-  claim result == @due_verdict(cables, best)
+  claim result == @due_verdict(cables, best, ties)
 
   crossed = cables.crossed()
 
@@ -135,6 +147,7 @@ fn Evidence.verdict(self, cables: Arrangement, best: Arrangement) -> Verdict {
   if @gain(cables) < @margin * crossed.size { return :short_of_margin }
   if @leans_one_way(cables) and @is_off_by_one_angle() { return :mount_turned }
   if crossed.any(antenna => @has_rival(antenna, best)) { return :ambiguous }
+  if crossed.any(antenna => ties.has(antenna) or @has_twin(antenna, best)) { return :tied }
   :recommended
 }
 
@@ -170,6 +183,34 @@ fn Evidence.has_rival(self, antenna: Int, best: Arrangement) -> Bool {
   }
 
   false
+}
+
+// True if this antenna's signal could trade places with another crossed one, and leave no more of
+// them off their antennas. Then the readings can't show which cable is where.
+fn Evidence.has_twin(self, antenna: Int, best: Arrangement) -> Bool {
+  require 0 <= antenna < @sectors.size, best.signal_at.size == @sectors.size
+  claim never panics
+  claim result == any other, signal in best.signal_at {
+    other != antenna and other != signal and @could_trade(best, antenna, other)
+  }
+
+  for other, signal in best.signal_at {
+    if other != antenna and other != signal and @could_trade(best, antenna, other) { return true }
+  }
+
+  false
+}
+
+fn Evidence.could_trade(self, best: Arrangement, first: Size, second: Size) -> Bool {
+  require best.signal_at.size == @sectors.size, first < @sectors.size, second < @sectors.size
+  claim never panics
+
+  (one, other) = (best.signal_at[first], best.signal_at[second])
+  @misses(one, second) + @misses(other, first) <= @misses(one, first) + @misses(other, second)
+}
+
+fn Evidence.misses(self, signal: Int, antenna: Int) -> Int {
+  if @is_off_antenna(signal, antenna) { 1 } else { 0 }
 }
 
 // True if readings cover both where a signal should point and where it does.

@@ -30,16 +30,19 @@ pub proof fn north_is_not_special(a: Evidence, b: Evidence, degrees: Turn) {
   }
 
   same_best(a, b, degrees)
+  same_ties(a, b, degrees)
   prove every cables: Arrangement {
     every best: Arrangement {
-      if cables.signal_at.size == a.sectors.size and best.signal_at.size == a.sectors.size {
-        if a.verdict(cables, best) returns was {
-          if b.verdict(cables, best) returns now { now == was }
+      every ties: List<Int> {
+        if cables.signal_at.size == a.sectors.size and best.signal_at.size == a.sectors.size {
+          if a.verdict(cables, best, ties) returns was {
+            if b.verdict(cables, best, ties) returns now { now == was }
+          }
         }
       }
     }
   } by {
-    same_verdict(a, b, degrees, cables, best)
+    same_verdict(a, b, degrees, cables, best, ties)
   }
 }
 
@@ -126,9 +129,28 @@ proof fn same_best(a: Evidence, b: Evidence, degrees: Turn) {
   prove b.costs(a.suspects()) == a.costs(a.suspects())
 }
 
+proof fn same_ties(a: Evidence, b: Evidence, degrees: Turn) {
+  require b.is_turned(a, degrees)
+  claim if a.ties() returns original {
+    if b.ties() returns turned { turned == original }
+  }
+
+  prove range_list(0, a.sectors.size).filter(at => b.is_in_doubt(at))
+      == range_list(0, a.sectors.size).filter(at => a.is_in_doubt(at)) by {
+    filter_same(range_list(0, a.sectors.size), at => b.is_in_doubt(at), at => a.is_in_doubt(at))
+  }
+
+  prove b.suspects() == a.suspects()
+  prove every signal in 0..a.sectors.size {
+    every antenna in 0..a.sectors.size { b.cost(signal, antenna) == a.cost(signal, antenna) }
+  }
+
+  prove b.costs(a.suspects()) == a.costs(a.suspects())
+}
+
 // The first reason to hold a swap back, if there is one. It follows `verdict` so that two verdicts
 // can be compared, and it's `justifies` that says what a verdict has to mean.
-spec fn Evidence.due_verdict(self, cables: Arrangement, best: Arrangement) -> Verdict {
+spec fn Evidence.due_verdict(self, cables: Arrangement, best: Arrangement, ties: [Int]) -> Verdict {
   crossed = cables.crossed()
   if crossed.count(at => @is_off_antenna(cables.signal_at[at], at)) > 1 { return :no_match }
   if not crossed.all(at => @is_surveyed(at)) { return :needs_readings }
@@ -137,7 +159,20 @@ spec fn Evidence.due_verdict(self, cables: Arrangement, best: Arrangement) -> Ve
   if @gain(cables) < @margin * crossed.size { return :short_of_margin }
   if @leans_one_way(cables) and @is_off_by_one_angle() { return :mount_turned }
   if crossed.any(at => @has_rival(at, best)) { return :ambiguous }
+  if crossed.any(at => ties.has(at) or @has_twin(at, best)) { return :tied }
   :recommended
+}
+
+proof fn same_twins(a: Evidence, b: Evidence, degrees: Turn, best: Arrangement, at: Size) {
+  require b.is_turned(a, degrees), best.signal_at.size == a.sectors.size, at < a.sectors.size
+  claim if a.has_twin(at, best) returns was {
+    if b.has_twin(at, best) returns now { now == was }
+  }
+
+  same_angles(a, b, degrees)
+  prove every other in 0..a.sectors.size {
+    b.could_trade(best, at, other) == a.could_trade(best, at, other)
+  }
 }
 
 proof fn same_verdict(
@@ -146,11 +181,12 @@ proof fn same_verdict(
   degrees: Turn,
   cables: Arrangement,
   best: Arrangement,
+  ties: [Int],
 ) {
   require b.is_turned(a, degrees)
   claim if cables.signal_at.size == a.sectors.size and best.signal_at.size == a.sectors.size {
-    if a.verdict(cables, best) returns was {
-      if b.verdict(cables, best) returns now { now == was }
+    if a.verdict(cables, best, ties) returns was {
+      if b.verdict(cables, best, ties) returns now { now == was }
     }
   }
 
@@ -169,6 +205,10 @@ proof fn same_verdict(
 
   prove b.gain(cables) == a.gain(cables)
   same_mount(a, b, degrees, cables)
+  prove every at in 0..a.sectors.size { b.has_twin(at, best) == a.has_twin(at, best) } by {
+    same_twins(a, b, degrees, best, at)
+  }
+
   crossed = cables.crossed()
   prove crossed.count(at => b.is_off_antenna(cables.signal_at[at], at))
     == crossed.count(at => a.is_off_antenna(cables.signal_at[at], at))
