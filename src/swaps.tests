@@ -158,3 +158,8 @@ test "the order of the plan's rows never decides which cables are exchanged" {
 
   expect moved_count >= 2000
 }
+
+test "a tight tolerance doesn't hide a plain swap" {
+  site = Evidence { ..evidence([(0, 126), (120, 6), (240, 240)]), tolerance: 2 }
+  expect site.outcome() == "[1, 0, 2] recommended"
+}
