@@ -163,3 +163,22 @@ test "a tight tolerance doesn't hide a plain swap" {
   site = Evidence { ..evidence([(0, 126), (120, 6), (240, 240)]), tolerance: 2 }
   expect site.outcome() == "[1, 0, 2] recommended"
 }
+
+test "at any tolerance, crossed cables are found if each estimate is as good as it says" {
+  tolerance: Degrees = each(1..=40)
+  uncertainty = each(10, 20, 30, 45)
+  var rng = random.new(tolerance)
+  for _ in 0..30 {
+    var signal_at: List<Int> = [0, 1, 2]
+    rng.shuffle(edit signal_at)
+    var site = Evidence { ..evidence([(0, none), (120, none), (240, none)]), tolerance }
+    for antenna, signal in signal_at {
+      error = rng.below(2 * uncertainty + 1) - uncertainty
+      site.sectors[signal].aim = Aim { bearing: rotated(120 * antenna, error), uncertainty }
+    }
+
+    var found: List<Int> = [0, 1, 2]
+    for (signal, antenna) in site.placements() { found[antenna] = signal }
+    expect found == signal_at
+  }
+}
