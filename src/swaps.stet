@@ -104,10 +104,11 @@ fn tied_antennas(suspects: [Int], costs: [List<Int>]) -> List<Int> {
 }
 
 // Prefers the explanation with the fewest faults. A turned antenna is one fault however far it has
-// turned, so the error is capped, and each cable that's out of place costs a little.
+// turned, so the error is capped, and each cable that's out of place costs a little. The cap is
+// above any error that still fits, so an antenna that a signal fits beats one that it's far from.
 fn Evidence.cost(self, signal: Int, antenna: Int) -> Int {
-  min(@error(signal, antenna), 3 * @tolerance)
-    + if signal == antenna { 0 } else { @tolerance.ceil_div(2) }
+  cap = max(@tolerance, @uncertainty(signal)) + 2 * @tolerance
+  min(@error(signal, antenna), cap) + if signal == antenna { 0 } else { @tolerance.ceil_div(2) }
 }
 
 // The angle between a signal and an antenna. A signal with no direction suits every antenna alike.
