@@ -166,6 +166,13 @@ test "a tie is held, and the crew is told to trace the cables" {
   expect said.contains("Trace the cables by hand.") and not said.contains("Exchange")
 }
 
+test "a swap that fits worse than the plan isn't offered in place of two turned antennas" {
+  said = worded(usual, [toward(110), toward(175), toward(240)])
+  expect not said.contains("crossed")
+  expect said.contains("Antenna A has turned about 110°")
+  expect said.contains("Antenna B has turned about 55°")
+}
+
 test "no antenna is blamed for the signals of a swap that's held" {
   said = worded(usual, [toward(120), toward(0), toward(10)])
   expect said.contains("1 A 0° 120° ±10° may be crossed 2 B 120° 0° ±10° may be crossed")
