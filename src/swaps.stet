@@ -133,6 +133,7 @@ fn Evidence.is_off_antenna(self, signal: Int, antenna: Int) -> Bool {
 fn Evidence.verdict(self, cables: Arrangement, best: Arrangement, ties: [Int]) -> Verdict {
   require cables.signal_at.size == @sectors.size
   claim if result is :recommended { @justifies(cables) }
+  claim result is :no_match or @beats_plan(cables)
   claim result == @due_verdict(cables, best, ties)
 
   crossed = cables.crossed()
@@ -236,11 +237,12 @@ pub fn Evidence.gain(self, cables: Arrangement) -> Int {
   })
 }
 
-// No cable is in two crossings, a signal that points as planned is in none, and each recommended
-// swap is justified.
+// No cable is in two crossings, a signal that points as planned is in none, each swap that the crew
+// hears of fits better than the plan, and each recommended one is justified.
 pub spec fn Evidence.allows(self, crossings: [Crossing]) -> Bool {
   every crossing in crossings {
     crossing.cables.signal_at.size == @sectors.size
+      and (crossing.verdict is :no_match or @beats_plan(crossing.cables))
       and if crossing.verdict is :recommended { @justifies(crossing.cables) }
   }
     and every at in 0..@sectors.size {
@@ -272,6 +274,11 @@ pub spec fn Evidence.justifies(self, cables: Arrangement) -> Bool {
     })
     and crossed.sum(antenna => @degrees_closer(cables.signal_at[antenna], antenna))
       >= @margin * crossed.size
+}
+
+spec fn Evidence.beats_plan(self, cables: Arrangement) -> Bool {
+  crossed = range_list(0, cables.signal_at.size).filter(antenna => cables.is_crossed(antenna))
+  crossed.sum(antenna => @degrees_closer(cables.signal_at[antenna], antenna)) > 0
 }
 
 // How much closer a signal points to this antenna's azimuth than to its planned one.
