@@ -23,7 +23,7 @@
 - An estimate is good to ±10°, ±20°, ±30° or ±45°, or else it's unclear. A signal is off its azimuth only if it's farther from it than both that figure and the tolerance. It's as planned if it's within the tolerance, whatever that figure.
 - A band with one signal can't be measured, so its tower never passes.
 - Each independent group of crossed cables has to meet the margin and be covered by itself.
-- A swap may leave one of its antennas off its azimuth, which is then reported as turned. If it leaves two, it isn't reported as a swap.
+- A swap may leave one of its antennas off its azimuth, which is then reported as turned. If it leaves two, or fits no better than the plan, it isn't reported as a swap.
 - A swap is held back if the plan gives one of its antennas azimuths that differ by more than the tolerance, or if a second signal points along one of its antennas and fits no other.
 - A swap is held back if one angle explains all its band's signals, and the swap would leave them to one side of their antennas by more than their ± figures, on average. The whole mount may have turned instead.
 - A swap is held back if another arrangement fits as well, as when two crossed signals are on antennas that point the same way.

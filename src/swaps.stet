@@ -26,9 +26,9 @@ pub type Verdict =
   | disputed        // The plan contradicts itself about one of the antennas.
   | short_of_margin
   | mount_turned  // Turning the whole tower explains the signals better.
-  | ambiguous     // Another signal could just as well be on one of the antennas.
-  | tied          // The signals would fit as well on each other's antennas.
-  | no_match      // The signals wouldn't point along these antennas either.
+  | ambiguous  // Another signal could just as well be on one of the antennas.
+  | tied  // The signals would fit as well on each other's antennas.
+  | no_match  // The signals wouldn't point along these antennas either, or the plan fits as well.
 
 // A group of cables that seem to be crossed with each other.
 pub data Crossing { cables: Arrangement, verdict: Verdict }
@@ -137,6 +137,7 @@ fn Evidence.verdict(self, cables: Arrangement, best: Arrangement, ties: [Int]) -
   claim result == @due_verdict(cables, best, ties)
 
   crossed = cables.crossed()
+  if @gain(cables) <= 0 { return :no_match }
 
   // One of the antennas may have turned as well, but with two the swap explains too little.
   if crossed.count(antenna => @is_off_antenna(cables.signal_at[antenna], antenna)) > 1 {

@@ -152,6 +152,7 @@ proof fn same_ties(a: Evidence, b: Evidence, degrees: Turn) {
 // can be compared, and it's `justifies` that says what a verdict has to mean.
 spec fn Evidence.due_verdict(self, cables: Arrangement, best: Arrangement, ties: [Int]) -> Verdict {
   crossed = cables.crossed()
+  if @gain(cables) <= 0 { return :no_match }
   if crossed.count(at => @is_off_antenna(cables.signal_at[at], at)) > 1 { return :no_match }
   if not crossed.all(at => @is_surveyed(at)) { return :needs_readings }
   if not crossed.all(at => @is_off_antenna(at, at)) { return :no_match }
