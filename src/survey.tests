@@ -49,6 +49,10 @@ test "every row that's left out is counted" {
   expect survey.bands[0].unlisted_signals == ["77"]
 }
 
+test "a spot where nothing was heard doesn't stop the run" {
+  expect survey_of(["0.001,0,800,1,-70", "0.002,0,,,"]).counts == Counts { used: 1, blank: 1 }
+}
+
 // On the equator, 0.00001° is 1.11 m.
 test "a location is a 20 m square" {
   expect survey_of([
