@@ -53,6 +53,21 @@ test "a spot where nothing was heard doesn't stop the run" {
   expect survey_of(["0.001,0,800,1,-70", "0.002,0,,,"]).counts == Counts { used: 1, blank: 1 }
 }
 
+test "whichever cells are blank, a row is left out, unless it's a reading that lacks only a name" {
+  cells = ["0.001", "0", "800", "1", "-70"].map(cell => each(cell, "", " "))
+  is_blank = cells.map(cell => cell.is_blank())
+  line = cells.join(",")
+  if is_blank[0] or is_blank[1] or is_blank[4] {
+    expect survey_of([line]).counts == Counts { blank: 1 }
+  } else if is_blank[2] {
+    expect survey_of([line]) fails InvalidFile { message: "band: can't be blank, on line 2" }
+  } else if is_blank[3] {
+    expect survey_of([line]) fails InvalidFile { message: "signal: can't be blank, on line 2" }
+  } else {
+    expect survey_of([line]).counts == Counts { used: 1 }
+  }
+}
+
 // On the equator, 0.00001° is 1.11 m.
 test "a location is a 20 m square" {
   expect survey_of([
