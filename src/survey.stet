@@ -3,7 +3,7 @@ import csv
 import ./bearing { Bearing }
 import ./geo { Latitude, Longitude, Offset, Position }
 import ./plan { Band, Plan }
-import ./rows { Name }
+import ./rows { InvalidFile, Name }
 
 // Closer than this, a GPS error swings the bearing, and the beams pass overhead.
 pub const min_distance_meters = 50
@@ -35,27 +35,30 @@ pub data Survey { bands: List<BandSurvey>, counts: Counts }
 
 type Dbm = F64 where -200.0 <= it <= 0.0, "must be from -200 to 0"
 
-// A logger leaves cells blank while it has no GPS fix, or can't hear the signal.
-data Row { latitude: Latitude?, longitude: Longitude?, band: Name, signal: Name, dbm: Dbm? }
+// A logger leaves cells blank while it has no GPS fix, can't hear the signal, or hears none at all.
+data Row { latitude: Latitude?, longitude: Longitude?, band: Name?, signal: Name?, dbm: Dbm? }
 
 Row is csv.Csv
 
 pub fn parse(text: Str, plan: Plan, max_distance_meters: Int) -> Survey {
   var grids = plan.bands.map(_ => Grid {})
   var counts = Counts {}
-  rows.read_each<Row>(text, (row, _) => {
+  rows.read_each<Row>(text, (row, line) => {
     (some(latitude), some(longitude), some(dbm)) = (row.latitude, row.longitude, row.dbm) else {
       counts.blank += 1
       return
     }
+
+    band_name = row.band else fail InvalidFile { message: "band: can't be blank, on line {line}" }
+    signal = row.signal else fail InvalidFile { message: "signal: can't be blank, on line {line}" }
 
     offset = geo.offset(plan.tower, Position { latitude, longitude })
     if offset.distance() < F64(min_distance_meters) {
       counts.too_near += 1
     } else if offset.distance() > F64(max_distance_meters) {
       counts.too_far += 1
-    } else if plan.bands.find_where(band => band.name == row.band) is some(at)
-        and grids[at].add(plan.bands[at], row.signal, offset, dbm) {
+    } else if plan.bands.find_where(band => band.name == band_name) is some(at)
+        and grids[at].add(plan.bands[at], signal, offset, dbm) {
       counts.used += 1
     } else {
       counts.unlisted += 1
