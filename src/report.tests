@@ -80,6 +80,13 @@ test "a missing signal is shown beside those that the plan doesn't list" {
   expect said.contains("Heard on this band, but not in the plan: 20.")
 }
 
+test "a signal that's crossed onto an antenna that the drive missed isn't just called off the air" {
+  drive = Drive { start: 305, span: 110, noise: 1.0, range: 8.0 }
+  said = reported([([0, 180], surveyed([180, 0], drive))])
+  expect said.contains("1 A 0° not heard missing")
+  expect said.contains("points where the drive didn't go")
+}
+
 test "readings that settle nothing come with advice" {
   expect reported([(usual, surveyed(usual, Drive { location_count: 0 }))])
     .contains("There are no usable readings of this band.")
