@@ -125,9 +125,14 @@ test "the printed steps put the crossed signals back, with good reason, and move
   expect long_repair_count >= 20
 }
 
+// Returns a band's part of the report, without its line breaks.
+fn band_part(said: Str, band: Str) -> Text {
+  between(said.words().list().join(" "), "Band {band}, from", " Band ") else panic("has a table")
+}
+
 // Returns each degree that a band's part of the report sends the crew to.
 fn degrees_to_drive(said: Str, band: Str) -> List<Int> {
-  part = between(said.words().list().join(" "), "Band {band}, from", " Band ") else ""
+  part = band_part(said, band)
   arcs = between(part, "before anyone climbs: ", ", as seen from the tower") else return []
   if arcs == "all round" { return List.filled_by(360, degree => degree) }
 
@@ -164,4 +169,23 @@ test "the crew is sent to just the arcs that lack readings, and never left witho
   }
 
   expect sent_count >= 20
+}
+
+test "a missing signal may be pointing elsewhere just when some direction wasn't covered" {
+  var partial_count = 0, whole_count = 0
+  for seed in 0..400 {
+    tower = towers.made_up(seed)
+    said = printed(tower)
+    for measured in tower.bands {
+      if not rows(said, measured.band.name).any(row => row.finding == "missing") { continue }
+      is_partial = List
+        .filled_by(360, at => at)
+        .any(direction => { not short_arcs(tower, measured, direction).is_empty() })
+
+      expect band_part(said, measured.band.name).contains("where the drive didn't go") == is_partial
+      if is_partial { partial_count += 1 } else { whole_count += 1 }
+    }
+  }
+
+  expect partial_count >= 10 and whole_count >= 10
 }
