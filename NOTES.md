@@ -28,4 +28,4 @@
 - A swap is held back if one angle explains all its band's signals, and the swap would leave them to one side of their antennas by more than their ± figures, on average. The whole mount may have turned instead.
 - A swap is held back if another arrangement fits as well, as when two crossed signals are on antennas that point the same way.
 - The record is blamed when it gives one antenna two azimuths, when one antenna's bands point different ways, or when every antenna is off by the same angle.
-- A signal that's never heard, though its sector was covered, is a fault: it's off the air, or the plan misnames it.
+- A signal that's never heard, though its sector was covered, is a fault: it's off the air, or the plan misnames it, or it points in a direction that wasn't covered, if there is one. Readings that were left out don't count as hearing it.

@@ -45,6 +45,10 @@ pub fn Coverage.covers(self, direction: Bearing) -> Bool {
     and @fills_arc(rotated(direction, flank))
 }
 
+pub fn Coverage.covers_all_round(self) -> Bool {
+  List.filled_by(360, at => Bearing(at)).all(middle => @fills_arc(middle))
+}
+
 fn Coverage.fills_arc(self, middle: Bearing) -> Bool {
   @locations.count(location => separation(middle, location) <= arc_reach) >= @needed
 }

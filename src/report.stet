@@ -205,7 +205,13 @@ fn missing_advice(checked: BandCheck) -> Text? {
   if missing.is_empty() { return none }
 
   var advice = "Not heard, though the drive went through the planned sector: signal"
-    + " {listed(missing)}. Either it's off the air, or the plan names the wrong signal."
+    + " {listed(missing)}. Either it's off the air, or the plan names the wrong signal"
+  if checked.evidence.coverage.covers_all_round() {
+    advice.add(".")
+  } else {
+    advice.add(", or it's on a crossed or turned antenna that points where the drive didn't go.")
+  }
+
   if not checked.unlisted_signals.is_empty() {
     advice.add(" Heard on this band, but not in the plan: {listed(checked.unlisted_signals)}.")
   }
