@@ -149,6 +149,12 @@ test "the whole report on a swap that waits for one of its signals" {
       + " more roads around the tower, most of all between the sectors, and log the weak signals too."
 }
 
+test "a swap that waits for a missing signal doesn't ask for another drive" {
+  said = worded(usual, [:silent, toward(0), toward(240)])
+  expect not said.contains("more readings")
+  expect said.contains("A and B may be crossed, but signal 1 has to be found first.")
+}
+
 test "a swap that would leave two antennas off their azimuths isn't reported as one" {
   tower = Tower { bands: [driven_round("800", usual, [toward(90), toward(30), toward(240)])] }
   expect tower.diagnosis().bands[0].crossings.map(crossing => crossing.verdict) == [:no_match]
