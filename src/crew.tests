@@ -189,3 +189,19 @@ test "a missing signal may be pointing elsewhere just when some direction wasn't
 
   expect partial_count >= 10 and whole_count >= 10
 }
+
+test "whenever a swap is said to take more readings, the crew is told which" {
+  var waiting_count = 0
+  for seed in 0..400 {
+    tower = towers.made_up(seed)
+    said = printed(tower)
+    for measured in tower.bands {
+      part = band_part(said, measured.band.name)
+      if not part.contains("it takes more readings") { continue }
+      expect part.contains("More readings are needed")
+      waiting_count += 1
+    }
+  }
+
+  expect waiting_count >= 20
+}
