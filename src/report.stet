@@ -168,6 +168,7 @@ fn crossing_advice(checked: BandCheck, crossing: Crossing) -> Block? {
   gain = checked.evidence.gain(crossing.cables) / crossed.size
   score =
     "fits {gain}° per cable better than the plan, and the margin is {checked.evidence.margin}°"
+  missing = crossed.filter(at => checked.status(at) is :missing).map(at => sectors[at].signal)
   held = "Don't exchange yet: the {cables} may be crossed, but"
   match crossing.verdict {
     :recommended => Block {
@@ -177,6 +178,8 @@ fn crossing_advice(checked: BandCheck, crossing: Crossing) -> Block? {
       ),
       steps: repair_steps(checked.band, crossing.cables),
     }
+    :needs_readings if not missing.is_empty() =>
+      paragraph("{held} signal {listed(missing)} has to be found first.")
     :needs_readings => paragraph("{held} it takes more readings to be sure.")
     :disputed => paragraph("{held} the plan has to be corrected first.")
     :short_of_margin => paragraph(
