@@ -181,3 +181,12 @@ test "six sectors that have all turned most of the way to the next aren't rewire
   turned = planned.map(azimuth => toward(azimuth + 47))
   expect not Tower { bands: [driven_round("800", planned, turned)] }.diagnosis().recommends_a_swap()
 }
+
+test "a narrow antenna beside a wide one doesn't make a correct tower look turned" {
+  var antennas = pointing_at(usual)
+  antennas[0].beamwidth = 33.0
+  antennas[1].beamwidth = 90.0
+  antennas[2].beamwidth = 33.0
+  readings = Survey { bands: [Drive { seed: 2 }.survey(antennas)], counts: Counts {} }
+  expect diagnose(drives.site([drives.band("800", usual)]), readings, Rules {}).faults == []
+}
