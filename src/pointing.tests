@@ -89,3 +89,16 @@ test "a signal that points away from the drive has no direction" {
   drive = Drive { seed: each(1..6), start: 90, span: 180 }
   expect estimates(pointing_at([0, 120, 240]), drive)[0] is :unclear
 }
+
+test "whatever the mix of beamwidths, an estimate holds the truth" {
+  set_time_limit(120s)
+  antennas =
+    [10, 130, 250].map(azimuth => { Antenna { azimuth, beamwidth: each(33.0, 45.0, 65.0, 90.0) } })
+
+  found = estimates(antennas)
+  expect found.any(estimate => estimate is :toward(_))
+  for at, estimate in found {
+    :toward(aim) = estimate else continue
+    expect bearing.separation(aim.bearing, antennas[at].azimuth) <= aim.uncertainty
+  }
+}
