@@ -54,15 +54,16 @@ fn shows_main_lobe(slices: [Slice], signal: Size, direction: Bearing) -> Bool {
   2 * leading > ahead.size and 6 * faded >= slices.size
 }
 
-// `power` is in dB. It lets a signal be weaker than the others without seeming to have turned.
-type Beam { signal: Size, azimuth: F64, power: F64 = 0.0 }
+// `power` is in dB, and `spread` multiplies the model's beamwidth. They let a signal be weaker or
+// wider than the others without any of them seeming to have turned.
+type Beam { signal: Size, azimuth: F64, power: F64 = 0.0, spread: F64 = 1.0 }
 
 type Model { beams: List<Beam>, beamwidth: F64 = usual_beamwidth, back_loss: F64 = usual_back_loss }
 
 // The horizontal pattern of 3GPP TR 36.814: a parabola in dB, down to a floor behind the antenna.
 fn Model.level(self, beam: Beam, toward: F64) -> F64 {
   apart = toward - beam.azimuth
-  widths = (apart - 360.0 * (apart / 360.0).round_half_even()) / @beamwidth
+  widths = (apart - 360.0 * (apart / 360.0).round_half_even()) / (@beamwidth * beam.spread)
   beam.power - min(12.0 * widths * widths, @back_loss)
 }
 
@@ -72,6 +73,7 @@ fn Model.misfit(self, slices: [Slice]) -> F64 {
   oddness = square(8.0 * (@beamwidth / usual_beamwidth).ln())
     + square((@back_loss - usual_back_loss) / 4.0)
     + @beams.sum(beam => 8.0 * square(beam.power / 4.0).log1p())
+    + @beams.sum(beam => 8.0 * square(beam.spread.ln() / 0.2).log1p())
   oddness + slices.sum(slice => weight(slice) * @slice_misfit(slice))
 }
 
@@ -109,9 +111,10 @@ fn fit(slices: [Slice], signal_count: Size) -> Model {
   }
 
   // Small steps can stop in a hollow that isn't the deepest, so also try each beam all the way
-  // round.
+  // round. The beams keep one width until then, or a misplaced one would stretch to fit.
+  coarse = model.parameters().filter(parameter => parameter is not :spread(_))
   for _ in 0..2 {
-    var misfit = model.refine(slices, none)
+    var misfit = model.refine(slices, coarse)
     for at in 0..model.beams.size {
       for degrees in 10..360 by 10 {
         model.try_step(slices, :azimuth(at), F64(degrees), edit misfit)
@@ -119,7 +122,8 @@ fn fit(slices: [Slice], signal_count: Size) -> Model {
     }
   }
 
-  model.refine(slices, none)
+  model.refine(slices, coarse)
+  model.refine(slices, model.parameters())
   model
 }
 
@@ -137,17 +141,16 @@ fn center_of_power(slices: [Slice], signal: Size) -> F64? {
   east.atan2(north).to_degrees()
 }
 
-type Parameter = azimuth(Size) | power(Size) | beamwidth | back_loss
+type Parameter = azimuth(Size) | power(Size) | spread(Size) | beamwidth | back_loss
 
-// Adjusts one parameter at a time, in ever smaller steps, but never the azimuth of the `held` beam.
-// Returns the misfit that's left.
-fn Model.refine(edit self, slices: [Slice], held: Size?) -> ignorable F64 {
+fn Model.parameters(self) -> List<Parameter> {
   var parameters: List<Parameter> = [:beamwidth, :back_loss]
-  for at in 0..@beams.size {
-    if held != at { parameters.push(:azimuth(at)) }
-    parameters.push(:power(at))
-  }
+  for at in 0..@beams.size { parameters.append([:azimuth(at), :power(at), :spread(at)]) }
+  parameters
+}
 
+// Adjusts these parameters one at a time, in ever smaller steps. Returns the misfit that's left.
+fn Model.refine(edit self, slices: [Slice], parameters: [Parameter]) -> ignorable F64 {
   var misfit = @misfit(slices)
   for step in [8.0, 4.0, 2.0, 1.0, 0.5] {
     loop {
@@ -177,6 +180,7 @@ fn Model.try_step(
   match parameter {
     :azimuth(at) => changed.beams[at].azimuth += step
     :power(at) => changed.beams[at].power += step / 2.0
+    :spread(at) => changed.beams[at].spread *= (step / 64.0).exp()
     :beamwidth => changed.beamwidth = (@beamwidth + step).clamp(10.0, 150.0)
     :back_loss => changed.back_loss = (@back_loss + step / 2.0).clamp(10.0, 45.0)
   }
@@ -193,12 +197,13 @@ fn Model.try_step(
 // if that's too wide to be of use.
 fn Model.uncertainty(self, slices: [Slice], at: Size) -> Separation? {
   limit = @misfit(slices) + square(certainty) * @noise_variance(slices)
+  others = @parameters().filter(parameter => parameter != :azimuth(at))
   var ruled_out: Separation? = none
   for angle in rival_angles {
     is_ruled_out = [-angle, angle].all(degrees => {
       var rival = copy self
       rival.beams[at].azimuth += F64(degrees)
-      rival.refine(slices, at) > limit
+      rival.refine(slices, others) > limit
     })
 
     if not is_ruled_out { break }
