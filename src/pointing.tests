@@ -1,3 +1,4 @@
+import random
 import ./drives { Antenna, Drive, pointing_at }
 
 fn estimates(antennas: [Antenna], drive: Drive = Drive {}) -> List<Estimate> {
@@ -101,4 +102,24 @@ test "whatever the mix of beamwidths, an estimate holds the truth" {
     :toward(aim) = estimate else continue
     expect bearing.separation(aim.bearing, antennas[at].azimuth) <= aim.uncertainty
   }
+}
+
+// A scanner that takes the signals in turn logs just one at a location, apart from the `percent` of
+// them at which the van was slow.
+fn scanned_in_turn(azimuths: [Bearing], percent: Int, seed: Int) -> List<Location> {
+  var rng = random.new(seed)
+  var locations = Drive { seed, range: 100.0 }.around(pointing_at(azimuths))
+  for edit location in locations {
+    if rng.below(100) < percent { continue }
+    logged = rng.below(azimuths.size)
+    for at, edit strength in location.strengths {
+      if at != logged { strength = none }
+    }
+  }
+
+  locations
+}
+
+test "a log with one signal at most locations isn't taken to show where they point" {
+  expect estimate(scanned_in_turn([0, 180], 5, 33), 2) == [:unclear, :unclear]
 }
