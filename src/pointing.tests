@@ -123,3 +123,19 @@ fn scanned_in_turn(azimuths: [Bearing], percent: Int, seed: Int) -> List<Locatio
 test "a log with one signal at most locations isn't taken to show where they point" {
   expect estimate(scanned_in_turn([0, 180], 5, 33), 2) == [:unclear, :unclear]
 }
+
+test "however many locations have just one signal, none is shown to be off its true direction" {
+  set_time_limit(120s)
+  azimuths: List<Bearing> = if each(false, true) { [0, 180] } else { [0, 120, 240] }
+  percent = each(5, 10, 20, 30, 40, 50, 70, 90)
+  for seed in 0..20 {
+    for at, found in estimate(scanned_in_turn(azimuths, percent, seed), azimuths.size) {
+      :toward(aim) = found else {
+        expect percent < 90
+        continue
+      }
+
+      expect bearing.separation(aim.bearing, azimuths[at]) <= max(20, aim.uncertainty)
+    }
+  }
+}
