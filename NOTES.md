@@ -21,6 +21,7 @@
 - Names are compared exactly, apart from spaces around them. A band lists each signal and each antenna once.
 - The tower is at the plan's first row, and the other rows have to be within 50 m of it. Azimuths are rounded to whole degrees.
 - An estimate is good to ±10°, ±20°, ±30° or ±45°, or else it's unclear. A signal is off its azimuth only if it's farther from it than both that figure and the tolerance. It's as planned if it's within the tolerance, whatever that figure.
+- If over a sixth of a band's locations lack the signal that's most often heard in the rest of their slice, the log has holes, and all the band's signals that were heard are unclear.
 - A band with one signal can't be measured, so its tower never passes.
 - Each independent group of crossed cables has to meet the margin and be covered by itself.
 - A swap may leave one of its antennas off its azimuth, which is then reported as turned. If it leaves two, or fits no better than the plan, it isn't reported as a swap.

@@ -22,7 +22,7 @@ Both are CSV with a header. Columns may be in any order, and others are ignored.
 
 **The plan** has a row for each signal: `band,signal,antenna,azimuth,latitude,longitude`. An azimuth is in degrees clockwise from true north, and the position is the tower's. Give an antenna that carries several bands the same name on each, and separate antennas different names. Comparing an antenna's bands is what tells a turned antenna from a mistaken record.
 
-**The readings** have a row for each signal heard at each spot: `latitude,longitude,band,signal,dbm`. Log every signal that the receiver hears, since the strongest alone gives nothing to compare.
+**The readings** have a row for each signal heard at each spot: `latitude,longitude,band,signal,dbm`. Log every signal that the receiver hears, since the strongest alone gives nothing to compare. A scanner that takes the signals in turn has to get through a band's within about 10 m, or they come out as unclear.
 
 | Option | Default | Meaning |
 |-|-|-|

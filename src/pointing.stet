@@ -34,8 +34,10 @@ const max_uncertainty = 45
 pub fn estimate(locations: [Location], signal_count: Size) -> List<Estimate> {
   slices = profile.slices(locations)
   model = fit(slices, signal_count)
+  has_holes = profile.has_holes(locations)
   List.filled_by(signal_count, signal => {
     if locations.all(location => location.strengths[signal] is none) { return Estimate.silent }
+    if has_holes { return Estimate.unclear }
     at = model.beams.find_where(beam => beam.signal == signal) else return Estimate.unclear
     direction = bearing.nearest(model.beams[at].azimuth)
     if not shows_main_lobe(slices, signal, direction) { return Estimate.unclear }

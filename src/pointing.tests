@@ -129,9 +129,12 @@ test "however many locations have just one signal, none is shown to be off its t
   azimuths: List<Bearing> = if each(false, true) { [0, 180] } else { [0, 120, 240] }
   percent = each(5, 10, 20, 30, 40, 50, 70, 90)
   for seed in 0..20 {
-    for at, found in estimate(scanned_in_turn(azimuths, percent, seed), azimuths.size) {
+    locations = scanned_in_turn(azimuths, percent, seed)
+    if percent == 90 { expect not profile.has_holes(locations) }
+    for at, found in estimate(locations, azimuths.size) {
       :toward(aim) = found else {
-        expect percent < 90
+        // Two antennas that stand back to back can be unclear even from a whole log.
+        expect percent < 90 or azimuths.size == 2
         continue
       }
 

@@ -12,9 +12,40 @@ pub data Slice { bearing: F64, location_count: Size, levels: List<F64?> }
 
 // Medians keep a stray reflection, or one long road, from outweighing the rest of the drive.
 pub fn slices(locations: [Location]) -> List<Slice> {
+  by_slice(locations).filter_map(group => slice(group))
+}
+
+fn by_slice(locations: [Location]) -> List<List<Location>> {
   var groups = List.filled(360 / slice_degrees, List<Location>())
   for location in locations { groups[location.bearing / slice_degrees].push(location) }
-  groups.filter_map(group => slice(group))
+  groups
+}
+
+// True if the log often leaves out a signal that was there to be heard, as that of a scanner that
+// takes the signals in turn does. Then a signal's absence doesn't show that it was weak.
+pub fn has_holes(locations: [Location]) -> Bool {
+  groups = by_slice(locations).filter(group => group.size >= 2)
+  6 * groups.sum(group => hole_count(group)) > groups.sum(group => group.size)
+}
+
+// Counts a slice's locations that lack the signal that its other locations have most often.
+fn hole_count(locations: [Location]) -> Int {
+  heard_counts = List.filled_by(locations[0].strengths.size, signal => {
+    locations.count(location => location.strengths[signal] is not none)
+  })
+
+  locations.count(location => {
+    var most_if_heard = 0, most_if_missing = 0
+    for signal, count in heard_counts {
+      if location.strengths[signal] is none {
+        most_if_missing = max(most_if_missing, count)
+      } else {
+        most_if_heard = max(most_if_heard, count - 1)
+      }
+    }
+
+    most_if_missing > most_if_heard
+  })
 }
 
 fn slice(locations: [Location]) -> Slice? {

@@ -242,7 +242,8 @@ fn readings_advice(checked: BandCheck) -> Text? {
   if vague.is_empty() { return none }
   places = vague.map(sector => "{sector.signal} (planned for {sector.azimuth}°)")
   "More readings are needed before anyone climbs, to place signal {listed(places)}. Drive more"
-    + " roads around the tower, most of all between the sectors, and log the weak signals too."
+    + " roads around the tower, most of all between the sectors, and log the weak signals too, all"
+    + " at the same spots."
 }
 
 fn arc(gap: Arc) -> Text {

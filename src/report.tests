@@ -126,7 +126,7 @@ test "the whole report on signals that can't be placed" {
       + " 3 C 240° unclear not confirmed"
       + " More readings are needed before anyone climbs, to place signal 2 (planned for 120°) and 3"
       + " (planned for 240°). Drive more roads around the tower, most of all between the sectors,"
-      + " and log the weak signals too."
+      + " and log the weak signals too, all at the same spots."
 }
 
 test "the whole report on a missing signal" {
@@ -146,7 +146,8 @@ test "the whole report on a swap that waits for one of its signals" {
       + " Don't exchange yet: the cables at antennas B and C may be crossed, but it takes more"
       + " readings to be sure."
       + " More readings are needed before anyone climbs, to place signal 3 (planned for 240°). Drive"
-      + " more roads around the tower, most of all between the sectors, and log the weak signals too."
+      + " more roads around the tower, most of all between the sectors, and log the weak signals too,"
+      + " all at the same spots."
 }
 
 test "a swap that waits for a missing signal doesn't ask for another drive" {
