@@ -26,9 +26,9 @@ pub type Verdict =
   | disputed        // The plan contradicts itself about one of the antennas.
   | short_of_margin
   | mount_turned  // Turning the whole tower explains the signals better.
-  | ambiguous  // Another signal could just as well be on one of the antennas.
-  | tied  // The signals would fit as well on each other's antennas.
-  | no_match  // The signals wouldn't point along these antennas either, or the plan fits as well.
+  | ambiguous     // Another signal could just as well be on one of the antennas.
+  | tied          // Another arrangement fits as well.
+  | no_match      // The signals wouldn't point along these antennas, or the plan fits as well.
 
 // A group of cables that seem to be crossed with each other.
 pub data Crossing { cables: Arrangement, verdict: Verdict }
@@ -83,6 +83,9 @@ fn Evidence.suspects(self) -> List<Int> {
 }
 
 fn Evidence.costs(self, suspects: [Int]) -> List<List<Int>> {
+  require every at in suspects { 0 <= at < @sectors.size }
+  claim never panics
+
   suspects.map(signal => suspects.map(antenna => @cost(signal, antenna)))
 }
 

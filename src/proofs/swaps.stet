@@ -30,7 +30,6 @@ pub proof fn north_is_not_special(a: Evidence, b: Evidence, degrees: Turn) {
   }
 
   same_best(a, b, degrees)
-  same_ties(a, b, degrees)
   prove every cables: Arrangement {
     every best: Arrangement {
       every ties: List<Int> {
@@ -70,10 +69,6 @@ proof fn same_coverage(a: Evidence, b: Evidence, degrees: Turn, at: Size) {
 proof fn same_deviation(a: Evidence, b: Evidence, degrees: Turn, signal: Size, antenna: Size) {
   require b.is_turned(a, degrees), signal < a.sectors.size, antenna < a.sectors.size
   claim b.deviation(signal, antenna) == a.deviation(signal, antenna)
-
-  if a.sectors[signal].aim is some(aim) {
-    bearing.north_is_not_special(a.sectors[antenna].azimuth, aim.bearing, degrees)
-  }
 }
 
 proof fn same_mount(a: Evidence, b: Evidence, degrees: Turn, cables: Arrangement) {
@@ -116,21 +111,6 @@ proof fn same_best(a: Evidence, b: Evidence, degrees: Turn) {
     if b.best_arrangement() returns turned { turned == original }
   }
 
-  prove range_list(0, a.sectors.size).filter(at => b.is_in_doubt(at))
-      == range_list(0, a.sectors.size).filter(at => a.is_in_doubt(at)) by {
-    filter_same(range_list(0, a.sectors.size), at => b.is_in_doubt(at), at => a.is_in_doubt(at))
-  }
-
-  prove b.suspects() == a.suspects()
-  prove every signal in 0..a.sectors.size {
-    every antenna in 0..a.sectors.size { b.cost(signal, antenna) == a.cost(signal, antenna) }
-  }
-
-  prove b.costs(a.suspects()) == a.costs(a.suspects())
-}
-
-proof fn same_ties(a: Evidence, b: Evidence, degrees: Turn) {
-  require b.is_turned(a, degrees)
   claim if a.ties() returns original {
     if b.ties() returns turned { turned == original }
   }
@@ -171,9 +151,6 @@ proof fn same_twins(a: Evidence, b: Evidence, degrees: Turn, best: Arrangement, 
   }
 
   same_angles(a, b, degrees)
-  prove every other in 0..a.sectors.size {
-    b.could_trade(best, at, other) == a.could_trade(best, at, other)
-  }
 }
 
 proof fn same_verdict(
