@@ -18,7 +18,7 @@ Finds crossed antenna cables. It compares a tower's plan with signal strengths m
 It exits with 0 if every signal points as planned, 1 if the tower doesn't match its plan, 2 for bad input, and 3 if the readings don't settle it.
 
 ## The two files
-Both are CSV with a header. Columns may be in any order, and others are ignored.
+Both are CSV in UTF-8, with a header that repeats no name. Columns may be in any order, and others are ignored.
 
 **The plan** has a row for each signal: `band,signal,antenna,azimuth,latitude,longitude`. An azimuth is in degrees clockwise from true north, and the position is the tower's. Give an antenna that carries several bands the same name on each, and separate antennas different names. Comparing an antenna's bands is what tells a turned antenna from a mistaken record.
 
@@ -38,6 +38,7 @@ The proofs start from the parsed plan, the locations' bearings and each signal's
 - Every arrangement of a band's cables has each signal on exactly one antenna, and no cable is in two swaps. No band of an accepted plan has two signals or two antennas of one name.
 - A swap is recommended only if, for each signal that it moves, readings cover both its planned and its measured direction, and the two differ by more than both the tolerance and the estimate's ± figure. So a signal that's measured to point as planned is never moved.
 - A swap is recommended only if it fits the measured directions better than the plan does, by the margin for each cable, and the plan doesn't contradict itself about its antennas.
+- A swap that's held back still fits the measured directions better than the plan does.
 - A swap's exchanges, made in order, put its signals on their planned antennas and touch no other cable, whatever else is crossed.
 
 **The report**
@@ -54,10 +55,12 @@ The proofs start from the parsed plan, the locations' bearings and each signal's
 The proofs don't rule out a crash. Indexes and arithmetic that the compiler can't prove safe are checked at run time.
 
 ## What's only tested
-- The measured directions themselves: reading the files, turning positions into bearings, and the estimates with their ± figures. They're tested on simulated drives, with noise, gaps and weak signals, but not yet on a real tower's.
+- The measured directions themselves: reading the files, turning positions into bearings, and the estimates with their ± figures. They're tested on simulated drives, with noise, gaps, weak signals, mixed beamwidths and holes in the log, but not yet on a real tower's.
+  They can be wrong. In trials of 400 noisy drives round correct towers, a fault was reported on none with like antennas, on 7 with beams from 33° to 90°, on 5 with one signal 10 to 20 dB out, and on 6 with a third of the readings lost. With one antenna turned, a second was blamed too in 16 of 2,000. Two antennas that stand back to back are often unclear.
 - That real swaps are found, and that the search for an arrangement matches trying every one.
+- That a swap is held when another arrangement fits as well, or a turned mount fits better, and that the order of the plan's rows doesn't decide an exchange.
 - Which antenna or record is blamed, and so telling a turned antenna from a mistaken record.
 - The rest of the report: its headline, the layout and other cells of its tables, the printed arcs, and its paragraphs, none of which may ask for an exchange. Tests read it back as a crew would, on 400 made-up towers.
 - That a whole tower and its drive, turned together, get the same findings. From the measured directions on, that's tested at every angle. From the files, it's tested for clear drives at ten angles, and for borderline ones only at multiples of 10°, since other angles can change those (see NOTES.md).
 
-Ten million readings take about 4 s and 300 MB. A band of 12 signals takes 0.3 s, and one of 36 takes 6 s.
+Ten million readings take about 4 s and 300 MB. A band of 12 signals takes 0.8 s, and one of 36 takes 14 s.
