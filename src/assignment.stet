@@ -18,11 +18,15 @@ pub fn cheapest(costs: [List<Int>]) -> List<Int> {
 // Returns the columns that have different rows in assignments that are equally cheap.
 pub fn tied_columns(costs: [List<Int>]) -> List<Int> {
   best = cheapest(costs)
-  List.filled_by(costs.size, column => column).filter(column => {
-    var dearer = copy costs
-    dearer[best[column]][column] += 1
-    total(dearer, cheapest(dearer)) == total(costs, best)
-  })
+  var dearer = copy costs, tied = List<Int>()
+  for column, row in best {
+    // If the least total doesn't rise with this cell, some other assignment does without it.
+    dearer[row][column] += 1
+    if total(dearer, cheapest(dearer)) == total(costs, best) { tied.push(column) }
+    dearer[row][column] -= 1
+  }
+
+  tied
 }
 
 fn total(costs: [List<Int>], row_at: [Int]) -> Int {

@@ -29,7 +29,11 @@ test "a column is tied just when two of its rows each lead to the least cost" {
   var rng = random.new(size)
   for _ in 0..60 {
     costs = List.filled_by(size, _ => List.filled_by(size, _ => rng.below(4)))
-    totals = List.filled_by(size, row => costs[row][0] + least_by_trying_all(costs, [row]))
-    expect tied_columns(costs).has(0) == (totals.count(it => it == totals.min()) > 1)
+    for column in 0..size {
+      var moved = copy costs
+      for edit row in moved { row.swap(0, column) }
+      totals = List.filled_by(size, row => moved[row][0] + least_by_trying_all(moved, [row]))
+      expect tied_columns(costs).has(column) == (totals.count(it => it == totals.min()) > 1)
+    }
   }
 }
