@@ -79,7 +79,7 @@ fn sightings(checked: BandCheck) -> List<Sighting> {
     found.push(Sighting {
       antenna: sector.antenna,
       band: checked.band.name,
-      signal: checked.band.sectors[signal].signal,
+      signal: checked.band.sectors[signal].name(),
       azimuth: sector.azimuth,
       aim: checked.evidence.sectors[signal].aim else panic("a placed signal has a direction"),
     })

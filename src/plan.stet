@@ -7,18 +7,29 @@ import ./rows { InvalidFile, Name }
 // Antennas on one roof or mast may be listed this far from the first, and still be one site.
 const site_radius_meters = 50.0
 
-// One signal, and the antenna that's meant to carry it. An antenna's name is the same on every band
-// that it carries.
-pub data Sector { signal: Name, antenna: Name, azimuth: Bearing }
+// One signal, or one port of it, and the antenna that's meant to carry it. An antenna's name is the
+// same on every band that it carries.
+pub data Sector { signal: Name, port: Name? = none, antenna: Name, azimuth: Bearing }
 
-// The rest of the program numbers a band's signals and antennas by their place in `sectors`.
+// What the report calls the signal or the port.
+pub fn Sector.name(self) -> Text {
+  if @port is some(port) { "{@signal}/{port}" } else { @signal }
+}
+
+// The rest of the program numbers a band's signals and antennas by their place in `sectors`. On a
+// band with ports, each port counts as a signal, and each connector of an antenna as an antenna.
 pub data Band { name: Name, sectors: List<Sector> }
 
-// The crew knows signals and antennas only by name, so each name has to mean just one of them.
+pub fn Band.has_ports(self) -> Bool { @sectors.any(sector => sector.port is not none) }
+
+// The crew knows signals, ports and antennas only by name, so each name has to mean just one of
+// them. Only a signal's ports share its name and its antenna.
 pub spec fn Band.has_distinct_names(self) -> Bool {
   every at, sector in @sectors {
     every earlier in @sectors[..at] {
-      earlier.signal != sector.signal and earlier.antenna != sector.antenna
+      (earlier.signal == sector.signal) == (earlier.antenna == sector.antenna)
+        and (earlier.port is none) == (sector.port is none)
+        and (earlier.signal != sector.signal or earlier.port != sector.port)
     }
   }
 }
@@ -62,9 +73,10 @@ pub fn parse(text: Str) -> Plan {
 
   var tower: Position? = none
   var bands = Map<Text, Band>()
-  rows.read_each<Row>(text, (row, line) => {
+  rows.read_each<Row>(text, (row, reader) => {
     invariant every _, band in bands { band.has_distinct_names() }
 
+    line = reader.line
     position = Position { latitude: row.latitude, longitude: row.longitude }
     if tower is none { tower = position }
     if tower is some(first) and geo.offset(first, position).distance() > site_radius_meters {
@@ -73,7 +85,8 @@ pub fn parse(text: Str) -> Plan {
       }
     }
 
-    bands.get_or_insert(row.band, Band { name: row.band, sectors: [] }).add(row, line)
+    ports = rows.optional_cell(reader, "ports")
+    bands.get_or_insert(row.band, Band { name: row.band, sectors: [] }).add(row, ports, line)
   })
 
   Plan {
@@ -82,7 +95,8 @@ pub fn parse(text: Str) -> Plan {
   }
 }
 
-fn Band.add(edit self, row: Row, line: Int) {
+// `ports` has the names of the row's ports, separated by spaces.
+fn Band.add(edit self, row: Row, ports: Str, line: Int) {
   claim if (old self).has_distinct_names() { @has_distinct_names() }
 
   if @sectors.any(sector => sector.signal == row.signal) {
@@ -93,6 +107,23 @@ fn Band.add(edit self, row: Row, line: Int) {
     fail InvalidFile { message: "band {@name} already has antenna {row.antenna}, on line {line}" }
   }
 
-  azimuth = bearing.nearest(row.azimuth)
-  @sectors.push(Sector { signal: row.signal, antenna: row.antenna, azimuth })
+  if @sectors.any(sector => (sector.port is none) != ports.is_empty()) {
+    fail InvalidFile { message: "ports: band {@name} has them on only some rows, on line {line}" }
+  }
+
+  whole = Sector { signal: row.signal, antenna: row.antenna, azimuth: bearing.nearest(row.azimuth) }
+  if ports.is_empty() { @sectors.push(whole) }
+  for word in ports.words() {
+    port = Name.of(word)
+      else fail InvalidFile { message: "ports: can't contain control characters, on line {line}" }
+
+    sector = Sector { ..whole, port }
+    if @sectors.any(earlier => earlier.name() == sector.name()) {
+      fail InvalidFile {
+        message: "ports: band {@name} already has port {sector.name()}, on line {line}",
+      }
+    }
+
+    @sectors.push(sector)
+  }
 }

@@ -49,3 +49,35 @@ test "an antenna that's listed with two azimuths is noticed" {
   expect not plan.disagrees_about("A", 20)
   expect plan.disagrees_about("B", 20)
 }
+
+const ports_header = "band,signal,ports,antenna,azimuth,latitude,longitude\n"
+
+test "each port is a sector, in the plan's order, and their counts may differ" {
+  plan = parse(ports_header + "800,1, R  L ,A,0,52,5\n1800,1, ,A,0,52,5\n800,2,R,B,120,52,5\n")
+  expect plan.bands.map(band => band.has_ports()) == [true, false]
+  expect plan.bands
+      .flat_map(band => band.sectors)
+      .map(it => "{it.name()} {it.antenna} {it.azimuth}")
+    == ["1/R A 0", "1/L A 0", "2/R B 120", "1 A 0"]
+}
+
+test "a repeated port is refused" {
+  expect problem(ports_header + "800,1,0 1 0,A,0,52,5")
+    == "ports: band 800 already has port 1/0, on line 2"
+  expect problem(ports_header + "800,1,2/3,A,0,52,5\n800,1/2,3,B,120,52,5")
+    == "ports: band 800 already has port 1/2/3, on line 3"
+}
+
+test "a band has ports on all its rows or on none" {
+  (first, second) = each(("0 1", ""), ("", "0 1"))
+  expect problem(ports_header + "800,1,{first},A,0,52,5\n800,2,{second},B,120,52,5")
+    == "ports: band 800 has them on only some rows, on line 3"
+}
+
+test "ports don't let a signal or an antenna have two rows, or a name hide a control character" {
+  first = ports_header + "800,1,0,A,0,52,5\n"
+  expect problem(first + "800,1,1,A,0,52,5") == "band 800 already has signal 1, on line 3"
+  expect problem(first + "800,2,1,A,0,52,5") == "band 800 already has antenna A, on line 3"
+  expect problem(first + "800,2,0 \u{1b}[2J,B,120,52,5")
+    == "ports: can't contain control characters, on line 3"
+}

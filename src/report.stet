@@ -113,7 +113,7 @@ fn signal_table(checked: BandCheck) -> Text {
   var rows: List<List<Text>> = [["signal", "antenna", "planned", "measured", "finding"]]
   for at, sector in checked.band.sectors {
     rows.push([
-      sector.signal,
+      sector.name(),
       sector.antenna,
       "{sector.azimuth}°",
       measured(checked.estimates[at]),
@@ -168,7 +168,7 @@ fn crossing_advice(checked: BandCheck, crossing: Crossing) -> Block? {
   gain = checked.evidence.gain(crossing.cables) / crossed.size
   score =
     "fits {gain}° per cable better than the plan, and the margin is {checked.evidence.margin}°"
-  missing = crossed.filter(at => checked.status(at) is :missing).map(at => sectors[at].signal)
+  missing = crossed.filter(at => checked.status(at) is :missing).map(at => sectors[at].name())
   held = "Don't exchange yet: the {cables} may be crossed, but"
   match crossing.verdict {
     :recommended => Block {
@@ -204,7 +204,7 @@ fn crossing_advice(checked: BandCheck, crossing: Crossing) -> Block? {
 }
 
 fn missing_advice(checked: BandCheck) -> Text? {
-  missing = checked.missing_signals().map(at => checked.band.sectors[at].signal)
+  missing = checked.missing_signals().map(at => checked.band.sectors[at].name())
   if missing.is_empty() { return none }
 
   var advice = "Not heard, though the drive went through the planned sector: signal"
@@ -240,7 +240,7 @@ fn readings_advice(checked: BandCheck) -> Text? {
 
   vague = checked.vague_signals().map(at => checked.band.sectors[at])
   if vague.is_empty() { return none }
-  places = vague.map(sector => "{sector.signal} (planned for {sector.azimuth}°)")
+  places = vague.map(sector => "{sector.name()} (planned for {sector.azimuth}°)")
   "More readings are needed before anyone climbs, to place signal {listed(places)}. Drive more"
     + " roads around the tower, most of all between the sectors, and log the weak signals too, all"
     + " at the same spots."
@@ -289,6 +289,7 @@ fn tally(counts: Counts) -> Text {
     (counts.too_near, "within {survey.min_distance_meters} m of the tower"),
     (counts.too_far, "beyond --max-distance"),
     (counts.blank, "with no position or strength"),
+    (counts.no_port, "with no port that the plan lists"),
   ]
 
   left_out = reasons.filter(((count, _)) => count > 0).map(((count, why)) => "{count} {why}")

@@ -215,4 +215,7 @@ expect tally(Counts { used: 1 }) == "Used 1 reading."
 expect tally(Counts { used: 9, too_near: 2, blank: 1 })
   == "Used 9 readings. Left out 2 within 50 m of the tower and 1 with no position or strength."
 
+expect tally(Counts { used: 9, no_port: 3, blank: 1 })
+  == "Used 9 readings. Left out 1 with no position or strength and 3 with no port that the plan lists."
+
 expect wrapped("{"a".repeat(78)} ° b") == "{"a".repeat(78)} °\nb\n"

@@ -4,14 +4,14 @@ import csv
 // The message says where in the file the problem is.
 pub data InvalidFile { message: Text }
 
-// Passes each row, with its line number, to `handle`. Headings may be in any case, spaces around a
-// cell are dropped, and columns that T doesn't name are ignored.
-pub fn read_each<T: csv.Csv + Owned>(text: Str, handle: fn(T, Int) fails InvalidFile) {
+// Passes each row to `handle`, with the reader that's at its line. Headings may be in any case,
+// spaces around a cell are dropped, and columns that T doesn't name are ignored.
+pub fn read_each<T: csv.Csv + Owned>(text: Str, handle: fn(T, csv.Reader) fails InvalidFile) {
   {
     var reader = csv.named_reader(text, ',')
     reader.rename_columns(name => name.trim().lower_ascii())
     while reader.next() {
-      handle(reader.decode<T>(csv.RecordOptions { trim_cells: true }), reader.line)
+      handle(reader.decode<T>(csv.RecordOptions { trim_cells: true }), reader)
     }
   } catch e {
     match e {
@@ -22,7 +22,11 @@ pub fn read_each<T: csv.Csv + Owned>(text: Str, handle: fn(T, Int) fails Invalid
   }
 }
 
-// The name of a band, a signal or an antenna. The report prints it as it is.
+// Returns a cell that's blank if the file lacks its column. As a field of the record, it would slow
+// down every row, even where nothing needs it.
+pub fn optional_cell(reader: csv.Reader, column: Str) -> Str { (reader.get(column) else "").trim() }
+
+// The name of a band, a signal, a port or an antenna. The report prints it as it is.
 pub type Name = Text
   where not it.is_empty(), "can't be blank", is_printable(it), "can't contain control characters"
 

@@ -12,7 +12,7 @@ pub const min_distance_meters = 50
 // counts no more than one that drives past.
 const square_meters = 20.0
 
-// `strengths` has each of the band's signals in dBm, or none if it wasn't heard here.
+// `strengths` has each of the band's signals or ports in dBm, or none if it wasn't heard here.
 pub data Location { bearing: Bearing, strengths: List<F64?> }
 
 pub data BandSurvey {
@@ -28,6 +28,7 @@ pub data Counts {
   too_near: Int = 0,
   too_far: Int = 0,
   unlisted: Int = 0,
+  no_port: Int = 0,
 }
 
 // `bands` is in the plan's order.
@@ -43,12 +44,13 @@ Row is csv.Csv
 pub fn parse(text: Str, plan: Plan, max_distance_meters: Int) -> Survey {
   var grids = plan.bands.map(_ => Grid {})
   var counts = Counts {}
-  rows.read_each<Row>(text, (row, line) => {
+  rows.read_each<Row>(text, (row, reader) => {
     (some(latitude), some(longitude), some(dbm)) = (row.latitude, row.longitude, row.dbm) else {
       counts.blank += 1
       return
     }
 
+    line = reader.line
     band_name = row.band else fail InvalidFile { message: "band: can't be blank, on line {line}" }
     signal = row.signal else fail InvalidFile { message: "signal: can't be blank, on line {line}" }
 
@@ -57,9 +59,12 @@ pub fn parse(text: Str, plan: Plan, max_distance_meters: Int) -> Survey {
       counts.too_near += 1
     } else if offset.distance() > F64(max_distance_meters) {
       counts.too_far += 1
-    } else if plan.bands.find_where(band => band.name == band_name) is some(at)
-        and grids[at].add(plan.bands[at], signal, offset, dbm) {
-      counts.used += 1
+    } else if plan.bands.find_where(band => band.name == band_name) is some(at) {
+      match grids[at].add(plan.bands[at], signal, reader, offset, dbm) {
+        :used => counts.used += 1
+        :unlisted => counts.unlisted += 1
+        :no_port => counts.no_port += 1
+      }
     } else {
       counts.unlisted += 1
     }
@@ -73,11 +78,23 @@ type Grid { squares: Map<(Int, Int), Square> = Map(), unlisted_signals: Set<Text
 
 type Square { east: Mean = Mean {}, north: Mean = Mean {}, strengths: List<Mean> }
 
-// Returns false if the band has no such signal.
-fn Grid.add(edit self, band: Band, signal: Str, offset: Offset, dbm: F64) -> Bool {
-  at = band.sectors.find_where(sector => sector.signal == signal) else {
+type Fate = used | unlisted | no_port
+
+fn Grid.add(
+  edit self,
+  band: Band,
+  signal: Str,
+  reader: csv.Reader,
+  offset: Offset,
+  dbm: F64,
+) -> Fate {
+  at = band.sectors.find_where(sector => {
+    sector.signal == signal
+      and if sector.port is some(port) { port == rows.optional_cell(reader, "port") } else { true }
+  }) else {
+    if band.sectors.any(sector => sector.signal == signal) { return :no_port }
     @unlisted_signals.add(signal)
-    return false
+    return :unlisted
   }
 
   edit square = @squares.get_or_insert_by(
@@ -88,7 +105,7 @@ fn Grid.add(edit self, band: Band, signal: Str, offset: Offset, dbm: F64) -> Boo
   square.east.add(offset.east)
   square.north.add(offset.north)
   square.strengths[at].add(dbm)
-  true
+  :used
 }
 
 fn square_index(meters: F64) -> Int {

@@ -105,3 +105,39 @@ test "a strength that no radio measures is refused" {
     message: "dbm: must be from -200 to 0, on line 2",
   }
 }
+
+// Band 800 has signal 1 with ports R and L, and signal 2 with port R. Band 1800 has no ports.
+fn survey_with_ports(header: Str, lines: [Str]) -> Survey {
+  site = plan.parse(
+    "band,signal,ports,antenna,azimuth,latitude,longitude\n"
+      + "800,1,R L,A,0,0,0\n800,2,R,B,180,0,0\n1800,1,,A,0,0,0\n"
+  )
+
+  parse("latitude,longitude,band,signal,{header}\n" + lines.join("\n"), site, 1000)
+}
+
+test "each port has its own strength" {
+  survey = survey_with_ports("port,dbm", ["0.001,0,800,1, L ,-70", "0.001,0,800,2,R,-90"])
+  expect survey.bands[0].locations == [Location { bearing: 0, strengths: [none, -70.0, -90.0] }]
+}
+
+test "a reading with no listed port is left out, if there's no other reason to" {
+  port = each("", "L", "r", "\u{1b}")
+  survey = survey_with_ports("port,dbm", [
+    "0.001,0,800,2,{port},-70",
+    "0.001,0,800,2,{port},",
+    "0.0004,0,800,2,{port},-70",
+    "0.01,0,800,2,{port},-70",
+    "0.001,0,800,77,{port},-70",
+  ])
+
+  expect survey.counts == Counts { no_port: 1, blank: 1, too_near: 1, too_far: 1, unlisted: 1 }
+  expect survey.bands[0].locations == [] and survey.bands[0].unlisted_signals == ["77"]
+}
+
+test "only a band with ports needs the port column, and others ignore it" {
+  expect survey_with_ports("dbm", ["0.001,0,800,1,-70", "0.001,0,1800,1,-70"]).counts
+    == Counts { used: 1, no_port: 1 }
+  expect survey_with_ports("port,dbm", ["0.001,0,1800,1,{each("", "7", "\u{1b}")},-70"]).counts
+    == Counts { used: 1 }
+}
