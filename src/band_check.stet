@@ -38,9 +38,17 @@ pub type Status =
 
 pub fn check(plan: Plan, band: Band, survey: BandSurvey, rules: Rules) -> BandCheck {
   claim result.is_drawn_from(plan, band, survey, rules)
-  claim result.estimates == pointing.estimate(survey.locations, band.sectors.size)
+  claim result.estimates == estimates_for(band, survey)
 
-  judge(plan, band, survey, rules, pointing.estimate(survey.locations, band.sectors.size))
+  judge(plan, band, survey, rules, estimates_for(band, survey))
+}
+
+pub fn estimates_for(band: Band, survey: BandSurvey) -> List<Estimate> {
+  estimates = pointing.estimate(survey.locations, band.sectors.size, band.has_ports())
+  if not band.has_one_signal() { return estimates }
+
+  // A band with one signal can't be measured, however its ports differ from each other.
+  estimates.map(estimate => if estimate is :silent { Estimate.silent } else { Estimate.unclear })
 }
 
 // All that follows from the signals' estimated directions.

@@ -26,8 +26,7 @@ pub fn diagnose(plan: Plan, survey: Survey, rules: Rules) -> Diagnosis {
   claim result.bands.size == plan.bands.size
   claim every at, checked in result.bands {
     checked.is_drawn_from(plan, plan.bands[at], survey.bands[at], rules)
-      and checked.estimates
-        == pointing.estimate(survey.bands[at].locations, plan.bands[at].sectors.size)
+      and checked.estimates == band_check.estimates_for(plan.bands[at], survey.bands[at])
       and checked.evidence.allows(checked.crossings)
   }
 

@@ -190,3 +190,34 @@ test "a narrow antenna beside a wide one doesn't make a correct tower look turne
   readings = Survey { bands: [Drive { seed: 2 }.survey(antennas)], counts: Counts {} }
   expect diagnose(drives.site([drives.band("800", usual)]), readings, Rules {}).faults == []
 }
+
+// Each signal has `count` ports, and `actual` has the direction of each port.
+fn diagnosed_with_ports(
+  planned: [Bearing],
+  count: Int,
+  actual: [Bearing],
+  drive: Drive = Drive {},
+) -> Diagnosis {
+  band = drives.with_ports(drives.band("800", planned), planned.map(_ => count))
+  readings = Survey { bands: [drive.survey(pointing_at(actual))], counts: Counts {} }
+  diagnose(drives.site([band]), readings, Rules {})
+}
+
+test "a full drive passes a four-port tower about as often as one without ports" {
+  set_time_limit(120s)
+  actual = usual.flat_map(azimuth => List.filled(4, azimuth))
+  var plain_count = 0, ports_count = 0
+  for seed in 0..6 {
+    drive = Drive { seed, noise: 5.0 }
+    if diagnosed([(usual, usual)], drive).outcome() is :as_planned { plain_count += 1 }
+    if diagnosed_with_ports(usual, 4, actual, drive).outcome() is :as_planned { ports_count += 1 }
+  }
+
+  expect plain_count >= 5 and ports_count >= plain_count - 1
+}
+
+test "a band with one signal can't be measured, wherever its ports point" {
+  found = diagnosed_with_ports([0], 3, [0, each(0, 120), 240])
+  expect found.bands[0].estimates == [:unclear, :unclear, :unclear]
+  expect found.outcome() is :undecided
+}

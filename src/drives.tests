@@ -65,6 +65,16 @@ pub fn band(name: Str, azimuths: [Bearing]) -> Band {
   Band { name, sectors }
 }
 
+// The same band, with ports 0, 1 and so on for each signal, as many as `counts` says.
+pub fn with_ports(plain: Band, counts: [Int]) -> Band {
+  var sectors = List<Sector>()
+  for at, sector in plain.sectors {
+    for port in 0..counts[at] { sectors.push(Sector { ..sector, port: some("{port}") }) }
+  }
+
+  Band { name: plain.name, sectors }
+}
+
 pub fn site(take bands: List<Band>) -> Plan {
   Plan { tower: Position { latitude: 0.0, longitude: 0.0 }, bands }
 }

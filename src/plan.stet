@@ -22,6 +22,8 @@ pub data Band { name: Name, sectors: List<Sector> }
 
 pub fn Band.has_ports(self) -> Bool { @sectors.any(sector => sector.port is not none) }
 
+pub fn Band.has_one_signal(self) -> Bool { Set.of(@sectors.map(sector => sector.signal)).size == 1 }
+
 // The crew knows signals, ports and antennas only by name, so each name has to mean just one of
 // them. Only a signal's ports share its name and its antenna.
 pub spec fn Band.has_distinct_names(self) -> Bool {

@@ -31,29 +31,64 @@ const negligible_misfit = 0.02
 const rival_angles: List<Separation> = [180, 120, 80, 45, 30, 20, 10]
 const max_uncertainty = 45
 
-pub fn estimate(locations: [Location], signal_count: Size) -> List<Estimate> {
+// Ports whose beams are this many degrees apart, or fewer, may well be on one antenna.
+const sibling_reach = 30
+
+// With `has_ports`, the signals are ports, of which several may be on one antenna.
+pub fn estimate(
+  locations: [Location],
+  signal_count: Size,
+  has_ports: Bool = false,
+) -> List<Estimate> {
   slices = profile.slices(locations)
   model = fit(slices, signal_count)
   has_holes = profile.has_holes(locations)
+  var antenna_uncertainties = Map<List<Size>, Separation?>()
   List.filled_by(signal_count, signal => {
     if locations.all(location => location.strengths[signal] is none) { return Estimate.silent }
     if has_holes { return Estimate.unclear }
     at = model.beams.find_where(beam => beam.signal == signal) else return Estimate.unclear
     direction = bearing.nearest(model.beams[at].azimuth)
-    if not shows_main_lobe(slices, signal, direction) { return Estimate.unclear }
-    uncertainty = model.uncertainty(slices, at) else return Estimate.unclear
-    Estimate.toward(Aim { bearing: direction, uncertainty })
+    together: List<Size> = if has_ports { model.beams_along(direction) } else { [at] }
+    siblings = together.filter(other => other != at).map(other => model.beams[other].signal)
+    if not shows_main_lobe(slices, signal, direction, siblings) { return Estimate.unclear }
+    own = model.uncertainty(slices, [at]) else return Estimate.unclear
+    if siblings.is_empty() {
+      return Estimate.toward(Aim { bearing: direction, uncertainty: own })
+    }
+
+    // A port can be close to its siblings for sure, while it's less sure where they all point.
+    common = antenna_uncertainties.get_or_insert_by(
+      together,
+      () => model.uncertainty(slices, together),
+    ) else return Estimate.unclear
+    Estimate.toward(Aim { bearing: direction, uncertainty: max(own, common) })
   })
 }
 
 // The model finds a beam even in noise, or in what leaks from the back of an antenna. A real one is
 // about the strongest signal in front of it, and fades elsewhere.
-fn shows_main_lobe(slices: [Slice], signal: Size, direction: Bearing) -> Bool {
+fn shows_main_lobe(slices: [Slice], signal: Size, direction: Bearing, siblings: [Size]) -> Bool {
   ahead =
     slices.filter(slice => bearing.separation(direction, bearing.nearest(slice.bearing)) <= 20)
-  leading = ahead.count(slice => slice.levels[signal] is some(level) and level >= -6.0)
-  faded = slices.count(slice => not (slice.levels[signal] is some(level) and level > -12.0))
+  leading = ahead.count(slice => lead(slice, signal, siblings) is some(level) and level >= -6.0)
+  faded =
+    slices.count(slice => not (lead(slice, signal, siblings) is some(level) and level > -12.0))
   2 * leading > ahead.size and 6 * faded >= slices.size
+}
+
+// Returns a signal's level against the strongest, leaving out the other ports on its antenna. Noise
+// or a lossy cable would keep it behind the best of those, even straight ahead.
+fn lead(slice: Slice, signal: Size, siblings: [Size]) -> F64? {
+  level = try slice.levels[signal]
+  if siblings.is_empty() { return level }
+
+  var strongest = level
+  for other, heard in slice.levels {
+    if heard is some(its) and not siblings.has(other) { strongest = max(strongest, its) }
+  }
+
+  level - strongest
 }
 
 // `power` is in dB, and `spread` multiplies the model's beamwidth. They let a signal be weaker or
@@ -61,6 +96,12 @@ fn shows_main_lobe(slices: [Slice], signal: Size, direction: Bearing) -> Bool {
 type Beam { signal: Size, azimuth: F64, power: F64 = 0.0, spread: F64 = 1.0 }
 
 type Model { beams: List<Beam>, beamwidth: F64 = usual_beamwidth, back_loss: F64 = usual_back_loss }
+
+fn Model.beams_along(self, direction: Bearing) -> List<Size> {
+  List.filled_by(@beams.size, at => Size(at)).filter(at => {
+    bearing.separation(direction, bearing.nearest(@beams[at].azimuth)) <= sibling_reach
+  })
+}
 
 // The horizontal pattern of 3GPP TR 36.814: a parabola in dB, down to a floor behind the antenna.
 fn Model.level(self, beam: Beam, toward: F64) -> F64 {
@@ -194,17 +235,17 @@ fn Model.try_step(
   true
 }
 
-// Holds a beam at each rival direction, and lets the rest of the model make up for that as well as
-// it can. Returns the smallest angle from which on all the rivals still fit clearly worse, or none
-// if that's too wide to be of use.
-fn Model.uncertainty(self, slices: [Slice], at: Size) -> Separation? {
-  limit = @misfit(slices) + square(certainty) * @noise_variance(slices)
-  others = @parameters().filter(parameter => parameter != :azimuth(at))
+// Holds some beams at each rival direction, and lets the rest of the model make up for that as well
+// as it can. Returns the smallest angle from which on all the rivals still fit clearly worse, or
+// none if that's too wide to be of use.
+fn Model.uncertainty(self, slices: [Slice], held: [Size]) -> Separation? {
+  limit = @misfit(slices) + square(certainty) * @noise_variance(slices, held.size)
+  others = @parameters().filter(parameter => not (parameter is :azimuth(at) and held.has(at)))
   var ruled_out: Separation? = none
   for angle in rival_angles {
     is_ruled_out = [-angle, angle].all(degrees => {
       var rival = copy self
-      rival.beams[at].azimuth += F64(degrees)
+      for at in held { rival.beams[at].azimuth += F64(degrees) }
       rival.refine(slices, others) > limit
     })
 
@@ -215,8 +256,14 @@ fn Model.uncertainty(self, slices: [Slice], at: Size) -> Separation? {
   ruled_out
 }
 
-fn Model.noise_variance(self, slices: [Slice]) -> F64 {
+// Part of what the model gets wrong about an antenna, it gets wrong for each of its ports, so they
+// count for less than as many separate signals. The square root was chosen on simulated drives:
+// without it more correct antennas were blamed, and with the full count fewer towers were settled.
+fn Model.noise_variance(self, slices: [Slice], held_count: Size) -> F64 {
   comparisons = slices.sum(slice => max(slice.levels.count(level => level is not none) - 1, 1))
   parameters = 2 * @beams.size + 1
-  max(@misfit(slices) / F64(max(comparisons - parameters, 1)), square(least_noise))
+  max(
+    F64(held_count).sqrt() * @misfit(slices) / F64(max(comparisons - parameters, 1)),
+    square(least_noise),
+  )
 }

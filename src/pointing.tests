@@ -142,3 +142,39 @@ test "however many locations have just one signal, none is shown to be off its t
     }
   }
 }
+
+// Each antenna has four ports, which fade separately.
+fn four_ports(azimuths: [Bearing]) -> List<Antenna> {
+  azimuths.flat_map(azimuth => List.filled(4, Antenna { azimuth }))
+}
+
+fn is_within(found: Estimate, azimuth: Bearing, degrees: Int) -> Bool {
+  found is :toward(aim) and bearing.separation(aim.bearing, azimuth) <= degrees
+}
+
+test "a port with a lossy cable isn't made unclear by the others on its antenna" {
+  var ports = four_ports([0, 120, 240])
+  ports[5].power = -12.0
+  for at, found in estimate(Drive {}.around(ports), 12, has_ports: true) {
+    expect is_within(found, ports[at].azimuth, 10)
+  }
+}
+
+test "ports don't vouch for each other when there's nothing else to compare them with" {
+  drive = Drive { seed: each(1..3) }
+  expect estimate(drive.around(four_ports([90, 90])), 8, has_ports: true).all(it => it is :unclear)
+
+  away = Drive { ..drive, start: 90, span: 180 }.around(four_ports([0, 120, 240]))
+  expect estimate(away, 12, has_ports: true)[..4].all(found => found is :unclear)
+}
+
+test "ports that agree with each other don't make a poor drive look sharp" {
+  set_time_limit(120s)
+  ports = four_ports([10, 130, 250])
+  drive = Drive { seed: each(1..5), range: 15.0 }
+  for at, found in estimate(drive.around(ports), 12, has_ports: true) {
+    expect found is :toward(aim)
+      and aim.uncertainty > 10
+      and is_within(found, ports[at].azimuth, aim.uncertainty)
+  }
+}

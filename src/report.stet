@@ -228,7 +228,7 @@ fn readings_advice(checked: BandCheck) -> Text? {
       + " files spell the band and its signals alike."
   }
 
-  if checked.band.sectors.size == 1 {
+  if checked.band.has_one_signal() {
     return "This band has only one signal, so there's nothing to compare it with."
   }
 
