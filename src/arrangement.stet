@@ -1,7 +1,9 @@
 // A way in which a band's cables could be connected.
 //
 // Signals and antennas are numbered by their place in the plan, which has signal 0 on antenna 0,
-// and so on.
+// and so on. On a band with ports, each port counts as a signal, and each connector as an antenna.
+// Where that matters, `owners` has a number for each port, which only one signal's ports share. It
+// also stands for the antenna that the plan has them on.
 
 // `signal_at` has the signal that each antenna carries.
 pub type Arrangement { pub readonly signal_at: List<Size> }
@@ -11,7 +13,7 @@ pub type Arrangement { pub readonly signal_at: List<Size> }
 
 pub Arrangement is Equal
 
-// Two antennas whose cables change places.
+// Two antennas, or two radio ports, whose cables change places.
 pub data Exchange { first: Size, second: Size }
 
 pub fn Arrangement.planned(size: Size) -> Arrangement {
@@ -50,47 +52,91 @@ pub fn Arrangement.crossed(self) -> List<Int> {
   List.filled_by(@signal_at.size, at => at).filter(antenna => @signal_at[antenna] != antenna)
 }
 
-// Splits the crossed cables into the smallest groups that can be put right by themselves. Each
-// result has one group crossed, and everything else as planned.
-pub fn Arrangement.loops(self) -> List<Arrangement> {
-  claim every one in result { one.is_part_of(self) }
+// Splits the crossed cables into the smallest groups that can be put right by themselves, without
+// leaving a signal half repaired. Each result has one group crossed, and everything else as
+// planned.
+pub fn Arrangement.groups(self, owners: [Size]) -> List<Arrangement> {
+  require owners.size == @signal_at.size
+  claim every one in result { one.is_group_of(self, owners) }
   claim every antenna in 0..@signal_at.size {
     result.count(one => one.is_crossed(antenna)) == if @is_crossed(antenna) { 1 } else { 0 }
   }
 
-  var loops = List<Arrangement>()
+  var groups = List<Arrangement>()
   for start in 0..@signal_at.size {
-    invariant every one in loops { one.is_part_of(self) }
+    invariant every one in groups { one.is_group_of(self, owners) }
     invariant every antenna in 0..@signal_at.size {
-      loops.count(one => one.is_crossed(antenna)) <= 1
+      groups.count(one => one.is_crossed(antenna)) <= 1
     }
 
     invariant every antenna in 0..start {
-      if @is_crossed(antenna) { loops.any(one => one.is_crossed(antenna)) }
+      if @is_crossed(antenna) { groups.any(one => one.is_crossed(antenna)) }
     }
 
     if @signal_at[start] == start { continue }
-    if loops.any(found => found.signal_at[start] != start) { continue }
-    loops.push(@loop_through(start))
+    if groups.any(found => found.signal_at[start] != start) { continue }
+    groups.push(@group_through(start, owners))
   }
 
-  loops
+  groups
 }
 
-fn Arrangement.loop_through(self, start: Size) -> Arrangement {
-  require start < @signal_at.size, @signal_at[start] != start
-  claim result.is_part_of(self) and result.is_crossed(start)
+fn Arrangement.group_through(self, start: Size, owners: [Size]) -> Arrangement {
+  require start < @signal_at.size, @signal_at[start] != start, owners.size == @signal_at.size
+  claim result.is_group_of(self, owners) and result.is_crossed(start)
 
   // No other group can have one of these cables without having them all.
   claim every other: Arrangement {
-    if other.is_part_of(self) and not other.is_crossed(start) {
-      every antenna in 0..@signal_at.size {
-        not (result.is_crossed(antenna) and other.is_crossed(antenna))
-      }
+    if other.is_group_of(self, owners) and not other.is_crossed(start) {
+      result.is_apart_from(other)
     }
   }
 
-  var one = Arrangement.planned(@signal_at.size), antenna = start
+  var one = Arrangement.planned(@signal_at.size)
+  @add_loop(edit one, start)
+  loop {
+    invariant one.is_part_of(self) and one.is_crossed(start)
+    invariant every other: Arrangement {
+      if other.is_group_of(self, owners) and not other.is_crossed(start) {
+        one.is_apart_from(other)
+      }
+    }
+
+    next = @crossed().first_where(at => one.signal_at[at] == at and one.touches(owners, at))
+      else return one
+    @add_loop(edit one, next)
+  }
+}
+
+// True if this port, or another of its signal's, is crossed.
+pub fn Arrangement.touches(self, owners: [Size], port: Int) -> Bool {
+  require owners.size == @signal_at.size, 0 <= port < owners.size
+  claim never panics
+  claim result == any at, owner in owners { owner == owners[port] and @is_crossed(at) }
+
+  for at, owner in owners {
+    if owner == owners[port] and @signal_at[at] != at { return true }
+  }
+
+  false
+}
+
+// Crosses in `one` the cable at `start`, the one whose place that has taken, and so on round.
+fn Arrangement.add_loop(self, edit one: Arrangement, start: Size) {
+  require start < @signal_at.size, @signal_at[start] != start
+  proved require one.is_part_of(self) and not one.is_crossed(start)
+  claim one.is_part_of(self) and one.is_crossed(start)
+  claim every at in 0..@signal_at.size {
+    if (old one).is_crossed(at) { one.is_crossed(at) }
+  }
+
+  claim every other: Arrangement {
+    if other.is_part_of(self) and not other.is_crossed(start) and (old one).is_apart_from(other) {
+      one.is_apart_from(other)
+    }
+  }
+
+  var antenna = start
   while @signal_at[antenna] != start {
     invariant one.signal_at.size == @signal_at.size and @is_crossed(antenna)
     invariant one.signal_at[antenna] == start
@@ -99,10 +145,13 @@ fn Arrangement.loop_through(self, start: Size) -> Arrangement {
       at == antenna or signal == at or signal == @signal_at[at]
     }
 
+    invariant every at in 0..@signal_at.size {
+      if (old one).is_crossed(at) { one.is_crossed(at) }
+    }
+
     invariant every other: Arrangement {
-      if other.is_part_of(self) and not other.is_crossed(start) {
-        not other.is_crossed(antenna)
-          and every at in 0..@signal_at.size { not (one.is_crossed(at) and other.is_crossed(at)) }
+      if other.is_part_of(self) and not other.is_crossed(start) and (old one).is_apart_from(other) {
+        not other.is_crossed(antenna) and one.is_apart_from(other)
       }
     }
 
@@ -118,8 +167,6 @@ fn Arrangement.loop_through(self, start: Size) -> Arrangement {
     one.connect(next, antenna)
     antenna = next
   }
-
-  one
 }
 
 pub proof fn has_one_antenna(cables: Arrangement, signal: Size) {
@@ -183,6 +230,19 @@ pub spec fn Arrangement.is_part_of(self, whole: Arrangement) -> Bool {
   @signal_at.size == whole.signal_at.size and every antenna, signal in @signal_at {
     signal == antenna or signal == whole.signal_at[antenna]
   }
+}
+
+// It's a part of `whole` that has all of a signal's crossed ports, or none of them.
+pub spec fn Arrangement.is_group_of(self, whole: Arrangement, owners: [Size]) -> Bool {
+  @is_part_of(whole) and every at, owner in owners {
+    every other, its in owners {
+      if owner == its and @is_crossed(at) and whole.is_crossed(other) { @is_crossed(other) }
+    }
+  }
+}
+
+spec fn Arrangement.is_apart_from(self, other: Arrangement) -> Bool {
+  every at in 0..@signal_at.size { not (@is_crossed(at) and other.is_crossed(at)) }
 }
 
 // What each antenna carries once the crew has made one exchange.

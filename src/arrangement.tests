@@ -1,5 +1,8 @@
 type Antenna = Int where 0 <= it < 7
 
+// Without ports, each signal has one cable.
+const separate: List<Size> = [0, 1, 2, 3, 4, 5, 6]
+
 fn mixed(exchanges: [(Antenna, Antenna)]) -> Arrangement {
   var cables = Arrangement.planned(7)
   for (first, second) in exchanges { cables.exchange(Exchange { first, second }) }
@@ -10,8 +13,8 @@ test "three cables that are each one antenna along take two exchanges" {
   cables = mixed([(0, 1), (1, 2), (4, 6)])
   expect cables.signal_at == [1, 2, 0, 3, 6, 5, 4]
   expect cables.crossed() == [0, 1, 2, 4, 6]
-  expect cables.loops() == [mixed([(0, 1), (1, 2)]), mixed([(4, 6)])]
-  expect cables.loops()[0].repair()
+  expect cables.groups(separate) == [mixed([(0, 1), (1, 2)]), mixed([(4, 6)])]
+  expect cables.groups(separate)[0].repair()
     == [Exchange { first: 0, second: 2 }, Exchange { first: 1, second: 2 }]
 }
 
@@ -19,7 +22,7 @@ test "the loops share no cable, and repairing them all takes the fewest exchange
   exchanges: List<(Antenna, Antenna)>,
 ) {
   var cables = mixed(exchanges)
-  loops = cables.loops()
+  loops = cables.groups(separate)
   expect loops.flat_map(one => one.crossed()).sorted() == cables.crossed()
 
   for one in reverse loops {
@@ -28,4 +31,10 @@ test "the loops share no cable, and repairing them all takes the fewest exchange
   }
 
   expect cables == Arrangement.planned(7)
+}
+
+test "loops that share a signal are one group, even by way of a third" {
+  cables = mixed([(0, 6), (1, 2), (3, 4)])
+  expect cables.groups([0, 1, 2, 2, 3, 4, 4]) == [mixed([(0, 6)]), mixed([(1, 2), (3, 4)])]
+  expect cables.groups([0, 1, 2, 2, 3, 3, 3]) == [cables]
 }

@@ -15,15 +15,19 @@ pub fn cheapest(costs: [List<Int>]) -> List<Int> {
   matching.row_at.map(row => row else panic("each column has a row"))
 }
 
-// Returns the columns that have different rows in assignments that are equally cheap.
-pub fn tied_columns(costs: [List<Int>]) -> List<Int> {
+// Returns the columns whose row could as cheaply go to another kind of column. `kinds` has a number
+// for each column, and those with the same one are interchangeable.
+pub fn tied_columns(costs: [List<Int>], kinds: [Size]) -> List<Int> {
   best = cheapest(costs)
   var dearer = copy costs, tied = List<Int>()
   for column, row in best {
-    // If the least total doesn't rise with this cell, some other assignment does without it.
-    dearer[row][column] += 1
+    // If the least total doesn't rise with these cells, some other assignment does without them.
+    for other, kind in kinds {
+      if kind == kinds[column] { dearer[row][other] += 1 }
+    }
+
     if total(dearer, cheapest(dearer)) == total(costs, best) { tied.push(column) }
-    dearer[row][column] -= 1
+    dearer[row] = costs[row]
   }
 
   tied

@@ -33,7 +33,15 @@ test "a column is tied just when two of its rows each lead to the least cost" {
       var moved = copy costs
       for edit row in moved { row.swap(0, column) }
       totals = List.filled_by(size, row => moved[row][0] + least_by_trying_all(moved, [row]))
-      expect tied_columns(costs).has(column) == (totals.count(it => it == totals.min()) > 1)
+      expect tied_columns(costs, List.filled_by(size, at => at)).has(column)
+        == (totals.count(it => it == totals.min()) > 1)
     }
   }
+}
+
+test "rows that can only trade columns of one kind aren't tied" {
+  costs: List<List<Int>> = [[0, 0, 9], [0, 0, 9], [9, 9, 0]]
+  expect tied_columns(costs, [0, 1, 2]) == [0, 1]
+  expect tied_columns(costs, [0, 0, 2]) == []
+  expect tied_columns([[0, 0, 0], [0, 0, 0], [0, 0, 9]], [0, 0, 2]).size == 2
 }

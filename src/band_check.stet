@@ -63,6 +63,7 @@ pub fn judge(
   claim result.is_drawn_from(plan, band, survey, rules) and result.estimates == old estimates
 
   sectors = List.filled_by(band.sectors.size, at => Sector {
+    owner: band.owner(at),
     azimuth: band.sectors[at].azimuth,
     aim: if estimates[at] is :toward(aim) { some(aim) } else { none },
     is_disputed: plan.disagrees_about(band.sectors[at].antenna, rules.tolerance),

@@ -24,6 +24,12 @@ pub fn Band.has_ports(self) -> Bool { @sectors.any(sector => sector.port is not 
 
 pub fn Band.has_one_signal(self) -> Bool { Set.of(@sectors.map(sector => sector.signal)).size == 1 }
 
+// Returns the place of the first of a signal's ports, which stands for the signal and its antenna.
+pub fn Band.owner(self, port: Int) -> Size {
+  signal = @sectors[port].signal
+  @sectors.find_where(sector => sector.signal == signal) else panic("the port itself matches")
+}
+
 // The crew knows signals, ports and antennas only by name, so each name has to mean just one of
 // them. Only a signal's ports share its name and its antenna.
 pub spec fn Band.has_distinct_names(self) -> Bool {

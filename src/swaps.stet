@@ -9,9 +9,10 @@ import ./pointing { Aim }
 
 pub type Degrees = Int where 1 <= it <= 180, "must be from 1 to 180"
 
-// One row of the plan, and what the readings show of its signal. `is_disputed` means that the plan
-// gives the same antenna another azimuth on another band.
-pub data Sector { azimuth: Bearing, aim: Aim?, is_disputed: Bool = false }
+// One signal or port of the plan, and what the readings show of it. Only the ports of one signal,
+// and so of one antenna, have the same `owner`. `is_disputed` means that the plan gives the same
+// antenna another azimuth on another band.
+pub data Sector { owner: Size, azimuth: Bearing, aim: Aim?, is_disputed: Bool = false }
 
 pub data Evidence {
   sectors: List<Sector>,
@@ -54,8 +55,10 @@ pub fn Evidence.crossings(self) -> List<Crossing> {
 
   best = @best_arrangement()
   ties = @ties()
-  best.loops().map(cables => Crossing { cables, verdict: @verdict(cables, best, ties) })
+  best.groups(@owners()).map(cables => Crossing { cables, verdict: @verdict(cables, best, ties) })
 }
+
+pub fn Evidence.owners(self) -> List<Size> { @sectors.map(sector => sector.owner) }
 
 // Only signals that might not point as planned are tried on other antennas.
 fn Evidence.best_arrangement(self) -> Arrangement {
@@ -71,7 +74,7 @@ fn Evidence.best_arrangement(self) -> Arrangement {
 // Returns the antennas on which the search could as well have put another signal.
 fn Evidence.ties(self) -> List<Int> {
   suspects = @suspects()
-  tied_antennas(suspects, @costs(suspects))
+  tied_antennas(suspects, @costs(suspects), @owners())
 }
 
 fn Evidence.suspects(self) -> List<Int> {
@@ -102,8 +105,8 @@ fn cheapest_arrangement(size: Size, suspects: [Int], costs: [List<Int>]) -> Arra
   best
 }
 
-fn tied_antennas(suspects: [Int], costs: [List<Int>]) -> List<Int> {
-  assignment.tied_columns(costs).map(column => suspects[column])
+fn tied_antennas(suspects: [Int], costs: [List<Int>], owners: [Size]) -> List<Int> {
+  assignment.tied_columns(costs, suspects.map(at => owners[at])).map(column => suspects[column])
 }
 
 // Prefers the explanation with the fewest faults. A turned antenna is one fault however far it has
@@ -132,7 +135,7 @@ fn Evidence.is_off_antenna(self, signal: Int, antenna: Int) -> Bool {
   is_off(@sectors[signal].aim, @sectors[antenna].azimuth, @tolerance)
 }
 
-// `cables` is one loop of the `best` arrangement.
+// `cables` is one group of the `best` arrangement.
 fn Evidence.verdict(self, cables: Arrangement, best: Arrangement, ties: [Int]) -> Verdict {
   require cables.signal_at.size == @sectors.size
   claim if result is :recommended { @justifies(cables) }
@@ -143,9 +146,7 @@ fn Evidence.verdict(self, cables: Arrangement, best: Arrangement, ties: [Int]) -
   if @gain(cables) <= 0 { return :no_match }
 
   // One of the antennas may have turned as well, but with two the swap explains too little.
-  if crossed.count(antenna => @is_off_antenna(cables.signal_at[antenna], antenna)) > 1 {
-    return :no_match
-  }
+  if @leaves_two_antennas_off(cables) { return :no_match }
 
   if not crossed.all(at => @is_surveyed(at)) { return :needs_readings }
   if not crossed.all(at => @is_off_antenna(at, at)) { return :no_match }
@@ -155,6 +156,18 @@ fn Evidence.verdict(self, cables: Arrangement, best: Arrangement, ties: [Int]) -
   if crossed.any(antenna => @has_rival(antenna, best)) { return :ambiguous }
   if crossed.any(antenna => ties.has(antenna) or @has_twin(antenna, best)) { return :tied }
   :recommended
+}
+
+fn Evidence.leaves_two_antennas_off(self, cables: Arrangement) -> Bool {
+  require cables.signal_at.size == @sectors.size
+
+  off = cables.crossed().filter(at => @is_off_antenna(cables.signal_at[at], at))
+  off.any(one => off.any(other => not @are_siblings(one, other)))
+}
+
+// True of two ports of one signal, and so of two connectors of one antenna.
+fn Evidence.are_siblings(self, one: Int, other: Int) -> Bool {
+  @sectors[one].owner == @sectors[other].owner
 }
 
 // True if the signals would miss their new antennas to one side, by more than their ± figures on
@@ -191,17 +204,21 @@ fn Evidence.has_rival(self, antenna: Int, best: Arrangement) -> Bool {
   false
 }
 
-// True if this antenna's signal could trade places with another crossed one, and leave no more of
-// them off their antennas. Then the readings can't show which cable is where.
+// True if this antenna's signal could trade places with a crossed one on another, and leave no more
+// of them off their antennas. Then the readings can't show which cable is where.
 fn Evidence.has_twin(self, antenna: Int, best: Arrangement) -> Bool {
   require 0 <= antenna < @sectors.size, best.signal_at.size == @sectors.size
   claim never panics
   claim result == any other, signal in best.signal_at {
-    other != antenna and other != signal and @could_trade(best, antenna, other)
+    not @are_siblings(other, antenna) and other != signal and @could_trade(best, antenna, other)
   }
 
   for other, signal in best.signal_at {
-    if other != antenna and other != signal and @could_trade(best, antenna, other) { return true }
+    if not @are_siblings(other, antenna)
+        and other != signal
+        and @could_trade(best, antenna, other) {
+      return true
+    }
   }
 
   false

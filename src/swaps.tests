@@ -6,9 +6,18 @@ fn driven(from: Int, to: Int) -> Coverage {
 
 // Each row is a planned azimuth, and where its signal was seen to point.
 fn evidence(rows: [(Bearing, Bearing?)]) -> Evidence {
-  sectors = rows.map(((azimuth, seen)) => {
-    Sector { azimuth, aim: seen.map(toward => Aim { bearing: toward, uncertainty: 10 }) }
-  })
+  with_ports(rows.map(((azimuth, seen)) => (azimuth, List.filled(1, seen))))
+}
+
+// Each row is a planned azimuth, and where each of its signal's ports was seen to point.
+fn with_ports(rows: [(Bearing, List<Bearing?>)]) -> Evidence {
+  var sectors = List<Sector>()
+  for owner, (azimuth, ports) in rows {
+    for seen in ports {
+      aim = seen.map(toward => Aim { bearing: toward, uncertainty: 10 })
+      sectors.push(Sector { owner, azimuth, aim })
+    }
+  }
 
   Evidence { sectors, coverage: driven(0, 360), tolerance: 20, margin: 30 }
 }
@@ -181,4 +190,38 @@ test "at any tolerance, crossed cables are found if each estimate is as good as 
     for (signal, antenna) in site.placements() { found[antenna] = signal }
     expect found == signal_at
   }
+}
+
+// Each group's crossed ports, and its verdict.
+fn Evidence.verdicts(self) -> Text {
+  @crossings().map(crossing => "{crossing.cables.crossed()} {crossing.verdict.name}").join("; ")
+}
+
+test "one crossed cable is found among a signal's several" {
+  expect with_ports([(0, [0, 0, 120]), (120, [0, 120]), (240, [240])]).verdicts()
+    == "[2, 3] recommended"
+}
+
+test "ports that share an antenna aren't a tie, or two turned antennas" {
+  first: Bearing = each(0, 40)
+  expect with_ports([(0, [120, 120]), (120, [first, first]), (240, [240, 240])]).verdicts()
+    == "[0, 1, 2, 3] recommended"
+}
+
+test "ports on two antennas that point the same way are still a tie" {
+  expect with_ports([(0, [120, 120]), (120, [0, 120]), (120, [120, 0])]).verdicts()
+    == "[0, 1, 2, 5] tied"
+}
+
+test "a port that strays onto a group's antenna is still a rival" {
+  expect with_ports([(0, [0, 120]), (120, [0, 120]), (240, [240, 0])]).verdicts()
+    == "[1, 2] ambiguous"
+}
+
+test "loops that share a signal meet the margin as a whole, and others by themselves" {
+  linked = with_ports([(0, [180, 25]), (25, [25, 0]), (180, [0, 180])])
+  expect Evidence { ..linked, margin: 102 }.verdicts() == "[0, 1, 3, 4] recommended"
+  expect Evidence { ..linked, margin: 103 }.verdicts() == "[0, 1, 3, 4] short_of_margin"
+  expect with_ports([(0, [180, 0]), (180, [0, 180]), (80, [80, 105]), (105, [105, 80])]).verdicts()
+    == "[0, 2] recommended; [5, 7] short_of_margin"
 }
