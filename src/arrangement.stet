@@ -108,6 +108,13 @@ fn Arrangement.group_through(self, start: Size, owners: [Size]) -> Arrangement {
   }
 }
 
+// Returns every port of each signal that has a crossed one.
+pub fn Arrangement.ports_touched(self, owners: [Size]) -> List<Int> {
+  require owners.size == @signal_at.size
+
+  List.filled_by(owners.size, at => at).filter(port => @touches(owners, port))
+}
+
 // True if this port, or another of its signal's, is crossed.
 pub fn Arrangement.touches(self, owners: [Size], port: Int) -> Bool {
   require owners.size == @signal_at.size, 0 <= port < owners.size

@@ -116,8 +116,8 @@ pub fn BandCheck.status(self, signal: Int) -> Status {
   if @crossing_of(signal) is some(crossing) {
     match crossing.verdict {
       :recommended => return :crossed
-      :needs_readings | :disputed | :short_of_margin | :mount_turned | :ambiguous | :tied =>
-        return :maybe_crossed
+      :needs_readings | :disputed | :short_of_margin | :mount_turned | :half_repair | :ambiguous
+        | :tied => return :maybe_crossed
       :no_match => {}
     }
   }

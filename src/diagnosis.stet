@@ -101,7 +101,7 @@ fn faults(plan: Plan, seen: [Sighting], tolerance: Degrees) -> List<Fault> {
     }
 
     if not own.any(sighting => sighting.is_off(tolerance)) { return none }
-    if own.any(a => own.any(b => a.points_apart_from(b, tolerance))) {
+    if own.any(a => own.any(b => swaps.point_apart(a.aim, b.aim, tolerance))) {
       return some(Fault.bands_disagree(own))
     }
 
@@ -110,11 +110,6 @@ fn faults(plan: Plan, seen: [Sighting], tolerance: Degrees) -> List<Fault> {
 }
 
 fn Sighting.is_off(self, tolerance: Degrees) -> Bool { swaps.is_off(@aim, @azimuth, tolerance) }
-
-fn Sighting.points_apart_from(self, other: Sighting, tolerance: Degrees) -> Bool {
-  swaps.is_off(@aim, other.aim.bearing, tolerance)
-    and swaps.is_off(other.aim, @aim.bearing, tolerance)
-}
 
 // Returns the average angle from the planned azimuths to the measured directions.
 pub fn average_turn(seen: [Sighting]) -> Turn {

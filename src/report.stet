@@ -168,7 +168,9 @@ fn crossing_advice(checked: BandCheck, crossing: Crossing) -> Block? {
   gain = checked.evidence.gain(crossing.cables) / crossed.size
   score =
     "fits {gain}° per cable better than the plan, and the margin is {checked.evidence.margin}°"
-  missing = crossed.filter(at => checked.status(at) is :missing).map(at => sectors[at].name())
+  missing = crossing.cables.ports_touched(checked.evidence.owners())
+    .filter(at => checked.status(at) is :missing)
+    .map(at => sectors[at].name())
   held = "Don't exchange yet: the {cables} may be crossed, but"
   match crossing.verdict {
     :recommended => Block {
@@ -190,6 +192,10 @@ fn crossing_advice(checked: BandCheck, crossing: Crossing) -> Block? {
       "{held} the signals are all off by about one angle, so the whole mount may have turned, or"
         + " the record may be mistaken about north. Check the directions with a compass, correct"
         + " the plan, and run this again."
+    )
+    :half_repair => paragraph(
+      "{held} exchanging them would leave a signal's ports pointing different ways. Trace the"
+        + " cables by hand."
     )
     :ambiguous => paragraph(
       "{held} two signals point the same way, so an antenna has turned too."

@@ -23,10 +23,11 @@ pub data Evidence {
 
 pub type Verdict =
   | recommended
-  | needs_readings  // A signal has no direction yet, or a direction isn't covered.
+  | needs_readings  // A signal or a port has no direction yet, or a direction isn't covered.
   | disputed        // The plan contradicts itself about one of the antennas.
   | short_of_margin
   | mount_turned  // Turning the whole tower explains the signals better.
+  | half_repair   // It would leave a signal's ports pointing different ways.
   | ambiguous     // Another signal could just as well be on one of the antennas.
   | tied          // Another arrangement fits as well.
   | no_match      // The signals wouldn't point along these antennas, or the plan fits as well.
@@ -47,6 +48,14 @@ pub fn is_off(aim: Aim?, azimuth: Bearing, tolerance: Degrees) -> Bool {
       and separation(seen.bearing, azimuth) > seen.uncertainty)
 
   aim is some(seen) and separation(seen.bearing, azimuth) > max(tolerance, seen.uncertainty)
+}
+
+// True if each of two estimates rules out the other's direction.
+pub fn point_apart(a: Aim, b: Aim, tolerance: Degrees) -> Bool {
+  claim result
+    == (separation(a.bearing, b.bearing) > max(tolerance, max(a.uncertainty, b.uncertainty)))
+
+  is_off(a, b.bearing, tolerance) and is_off(b, a.bearing, tolerance)
 }
 
 // Judges each group of crossed cables by itself, so a clear swap can't carry a doubtful one.
@@ -148,11 +157,12 @@ fn Evidence.verdict(self, cables: Arrangement, best: Arrangement, ties: [Int]) -
   // One of the antennas may have turned as well, but with two the swap explains too little.
   if @leaves_two_antennas_off(cables) { return :no_match }
 
-  if not crossed.all(at => @is_surveyed(at)) { return :needs_readings }
+  if not cables.ports_touched(@owners()).all(at => @is_surveyed(at)) { return :needs_readings }
   if not crossed.all(at => @is_off_antenna(at, at)) { return :no_match }
   if crossed.any(at => @sectors[at].is_disputed) { return :disputed }
   if @gain(cables) < @margin * crossed.size { return :short_of_margin }
   if @leans_one_way(cables) and @is_off_by_one_angle() { return :mount_turned }
+  if crossed.any(at => @is_split(cables, at)) { return :half_repair }
   if crossed.any(antenna => @has_rival(antenna, best)) { return :ambiguous }
   if crossed.any(antenna => ties.has(antenna) or @has_twin(antenna, best)) { return :tied }
   :recommended
@@ -168,6 +178,29 @@ fn Evidence.leaves_two_antennas_off(self, cables: Arrangement) -> Bool {
 // True of two ports of one signal, and so of two connectors of one antenna.
 fn Evidence.are_siblings(self, one: Int, other: Int) -> Bool {
   @sectors[one].owner == @sectors[other].owner
+}
+
+// True if the ports that `cables` has on this connector's antenna point different ways, as its own
+// signal's ports would after the repair. As with an antenna's bands, one has to be off its azimuth.
+pub fn Evidence.is_split(self, cables: Arrangement, connector: Int) -> Bool {
+  require cables.signal_at.size == @sectors.size
+
+  connectors = @siblings(connector)
+  connectors.any(
+    at => @is_surveyed(cables.signal_at[at]) and @is_off_antenna(cables.signal_at[at], at)
+  )
+    and connectors.any(
+      one => connectors.any(other => @are_apart(cables.signal_at[one], cables.signal_at[other]))
+    )
+}
+
+// Returns all the ports of this one's signal, including itself.
+pub fn Evidence.siblings(self, port: Int) -> List<Int> {
+  List.filled_by(@sectors.size, at => at).filter(at => @are_siblings(at, port))
+}
+
+fn Evidence.are_apart(self, one: Int, other: Int) -> Bool {
+  @sectors[one].aim is some(a) and @sectors[other].aim is some(b) and point_apart(a, b, @tolerance)
 }
 
 // True if the signals would miss their new antennas to one side, by more than their ± figures on

@@ -225,3 +225,35 @@ test "loops that share a signal meet the margin as a whole, and others by themse
   expect with_ports([(0, [180, 0]), (180, [0, 180]), (80, [80, 105]), (105, [105, 80])]).verdicts()
     == "[0, 2] recommended; [5, 7] short_of_margin"
 }
+
+test "a group waits for every port of its signals, but not for another signal's" {
+  expect with_ports([(0, [0, 120]), (120, [0, none]), (240, [240, 240])]).verdicts()
+    == "[1, 2] needs_readings"
+  expect with_ports([(0, [0, 120]), (120, [0, 120]), (240, [240, none])]).verdicts()
+    == "[1, 2] recommended"
+
+  // The drive ends at 154°, which covers 120° but not 135°.
+  (last, verdict): (Bearing, Str) = each((120, "recommended"), (135, "needs_readings"))
+  site = with_ports([(0, [0, 120]), (120, [0, last])])
+  expect Evidence { ..site, coverage: driven(300, 515) }.verdicts() == "[1, 2] {verdict}"
+}
+
+test "half a repair is held" {
+  // One port fits no antenna.
+  expect with_ports([(0, [60, 120]), (120, [0, 120]), (240, [240, 240])]).verdicts()
+    == "[1, 2] half_repair"
+
+  // The second antenna has no connector left for the last of the first signal's ports.
+  expect with_ports([(0, [120, 120, 120]), (120, [0, 0])]).crossings().map(it => it.verdict)
+    == [:half_repair]
+}
+
+test "ports point together unless one is off its azimuth, and two rule each other out" {
+  expect with_ports([(0, [345, 120]), (120, [15, 120])]).verdicts() == "[1, 2] recommended"
+  expect with_ports([(0, [25, 120]), (120, [5, 120])]).verdicts() == "[1, 2] recommended"
+
+  var site = with_ports([(0, [26, 120]), (120, [5, 120])])
+  expect site.verdicts() == "[1, 2] half_repair"
+  site.sectors[2].aim = Aim { bearing: 5, uncertainty: 30 }
+  expect site.verdicts() == "[1, 2] recommended"
+}
