@@ -228,6 +228,43 @@ pub fn Arrangement.repair(self) -> List<Exchange> {
   exchanges
 }
 
+// Returns the antenna that each port feeds, as one of the `owners`.
+pub fn Arrangement.feeds(self, owners: [Size]) -> List<Size> {
+  require owners.size == @signal_at.size
+
+  List.filled_by(owners.size, port => owners[@antenna_of(port)])
+}
+
+// True if one of the signals with a crossed port has its ports on several antennas.
+pub fn Arrangement.splits_a_signal(self, owners: [Size]) -> Bool {
+  feeds = @feeds(owners)
+  ports = @ports_touched(owners)
+  ports.any(a => ports.any(b => owners[a] == owners[b] and feeds[a] != feeds[b]))
+}
+
+// Returns exchanges of radio ports that put each port on its planned antenna, when they're made in
+// order. They don't depend on which of an antenna's connectors a cable is on, which is never known.
+pub fn Arrangement.repair_at_radio(self, owners: [Size]) -> List<Exchange> {
+  require owners.size == @signal_at.size
+  claim after_all(@feeds(owners), result) == owners
+
+  // A port that's on the right antenna is left alone.
+  claim every exchange in result { @is_crossed(exchange.first) and @is_crossed(exchange.second) }
+
+  var feeds = @feeds(owners), exchanges = List<Exchange>()
+  for port, needed in owners {
+    if feeds[port] == needed { continue }
+    partners = @crossed().filter(other => feeds[other] == needed and owners[other] != needed)
+    partner = partners.first_where(other => owners[other] == feeds[port])
+      else partners.first()
+      else panic("another port has this one's connector")
+    feeds.swap(port, partner)
+    exchanges.push(Exchange { first: port, second: partner })
+  }
+
+  exchanges
+}
+
 pub spec fn Arrangement.is_crossed(self, antenna: Int) -> Bool {
   0 <= antenna < @signal_at.size and @signal_at[antenna] != antenna
 }
@@ -252,7 +289,7 @@ spec fn Arrangement.is_apart_from(self, other: Arrangement) -> Bool {
   every at in 0..@signal_at.size { not (@is_crossed(at) and other.is_crossed(at)) }
 }
 
-// What each antenna carries once the crew has made one exchange.
+// What each antenna carries, or each radio port feeds, once the crew has made one exchange.
 spec fn after_one(signal_at: [Size], exchange: Exchange) -> [Size] {
   claim result.size == signal_at.size
 

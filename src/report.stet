@@ -5,7 +5,7 @@ import ./band_check { BandCheck }
 import ./bearing { Turn }
 import ./coverage { Arc }
 import ./diagnosis { Diagnosis, Fault, Outcome, Sighting }
-import ./plan { Band }
+import ./plan { Band, Sector }
 import ./pointing { Estimate }
 import ./rows { Name }
 import ./survey { Counts }
@@ -23,8 +23,25 @@ table headline(outcome: Outcome) -> Str {
 // cable, so no other wording may.
 data Block { prose: Text, steps: List<Step> = [] }
 
-// An exchange of two antennas' cables, by their names in the plan.
-data Step { band: Name, first: Name, second: Name }
+// An exchange of two cables, by the plan's names for their antennas or their radio ports.
+data Step { band: Name, end: End, first: Text, second: Text }
+
+// The end of the cables at which the crew works. Readings can't tell an antenna's connectors apart.
+table End     | words: Str {
+  antennas    | "antennas"
+  radio_ports | "radio ports"
+}
+
+fn end_for(band: Band) -> End {
+  if band.has_ports() { :radio_ports } else { :antennas }
+}
+
+fn End.cable_name(self, sector: Sector) -> Text {
+  match self {
+    :antennas => sector.antenna
+    :radio_ports => sector.name()
+  }
+}
 
 pub fn text(found: Diagnosis, counts: Counts) -> Text {
   // Nothing is added to the blocks, or left out of them.
@@ -37,13 +54,13 @@ fn Block.text(self) -> Text {
   claim result.bytes
     == @prose.bytes + range_list(0, @steps.size).flat_map(at => {
       step = @steps[at]
-      "  {at + 1}. Exchange the band {step.band} cables at antennas {step.first} and {step.second}.\n".bytes
+      "  {at + 1}. Exchange the band {step.band} cables at {step.end.words} {step.first} and {step.second}.\n".bytes
     })
 
   var lines = copy @prose
   for index, step in @steps {
     lines.add(
-      "  {index + 1}. Exchange the band {step.band} cables at antennas"
+      "  {index + 1}. Exchange the band {step.band} cables at {step.end.words}"
         + " {step.first} and {step.second}.\n"
     )
   }
@@ -88,22 +105,42 @@ fn band_blocks(checked: BandCheck) -> List<Block> {
 
 spec fn steps_due(checked: BandCheck) -> [Step] {
   checked.crossings.flat_map(crossing => {
-    if crossing.verdict is :recommended { repair_steps(checked.band, crossing.cables) } else { [] }
+    if crossing.verdict is :recommended { repair_steps(checked, crossing.cables) } else { [] }
   })
 }
 
-fn repair_steps(band: Band, cables: Arrangement) -> List<Step> {
-  claim result.size == cables.repair().size
-  claim every at, exchange in cables.repair() {
-    result[at].band == band.name
-      and result[at].first == band.sectors[exchange.first].antenna
-      and result[at].second == band.sectors[exchange.second].antenna
+fn repair_steps(checked: BandCheck, cables: Arrangement) -> List<Step> {
+  spec band = checked.band
+  claim if not band.has_ports() {
+    result.size == cables.repair().size and every at, exchange in cables.repair() {
+      result[at].band == band.name
+        and result[at].end is :antennas
+        and result[at].first == band.sectors[exchange.first].antenna
+        and result[at].second == band.sectors[exchange.second].antenna
+    }
   }
 
-  cables.repair().map(exchange => Step {
-    band: band.name,
-    first: band.sectors[exchange.first].antenna,
-    second: band.sectors[exchange.second].antenna,
+  claim if band.has_ports() {
+    exchanges = cables.repair_at_radio(checked.evidence.owners())
+    result.size == exchanges.size and every at, exchange in exchanges {
+      result[at].band == band.name
+        and result[at].end is :radio_ports
+        and result[at].first == band.sectors[exchange.first].name()
+        and result[at].second == band.sectors[exchange.second].name()
+    }
+  }
+
+  end = end_for(checked.band)
+  exchanges = match end {
+    :antennas => cables.repair()
+    :radio_ports => cables.repair_at_radio(checked.evidence.owners())
+  }
+
+  exchanges.map(exchange => Step {
+    band: checked.band.name,
+    end,
+    first: end.cable_name(checked.band.sectors[exchange.first]),
+    second: end.cable_name(checked.band.sectors[exchange.second]),
   })
 }
 
@@ -164,21 +201,27 @@ fn finding(checked: BandCheck, signal: Int) -> Text {
 fn crossing_advice(checked: BandCheck, crossing: Crossing) -> Block? {
   sectors = checked.band.sectors
   crossed = crossing.cables.crossed()
-  cables = "cables at antennas {listed(crossed.map(at => sectors[at].antenna))}"
+  owners = checked.evidence.owners()
+  end = end_for(checked.band)
+  cables = "cables at {end.words} {listed(crossed.map(at => end.cable_name(sectors[at])))}"
   gain = checked.evidence.gain(crossing.cables) / crossed.size
   score =
     "fits {gain}° per cable better than the plan, and the margin is {checked.evidence.margin}°"
-  missing = crossing.cables.ports_touched(checked.evidence.owners())
+  missing = crossing.cables.ports_touched(owners)
     .filter(at => checked.status(at) is :missing)
     .map(at => sectors[at].name())
   held = "Don't exchange yet: the {cables} may be crossed, but"
   match crossing.verdict {
-    :recommended => Block {
-      prose: wrapped(
-        "The {cables} are crossed. That {score}. Signals that were written in"
-          + " the wrong rows of the plan would look the same, so check those first. Then:"
-      ),
-      steps: repair_steps(checked.band, crossing.cables),
+    :recommended => {
+      var words = "The {cables} are crossed. That {score}."
+      if not crossing.cables.splits_a_signal(owners) {
+        words.add(
+          " Signals that were written in the wrong rows of the plan would look the same, so check"
+            + " those first. Then:"
+        )
+      }
+
+      Block { prose: wrapped(words), steps: repair_steps(checked, crossing.cables) }
     }
     :needs_readings if not missing.is_empty() =>
       paragraph("{held} signal {listed(missing)} has to be found first.")

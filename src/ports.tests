@@ -1,0 +1,175 @@
+// Towers with ports, from the two files to the whole report.
+import ./band_check { Rules }
+import ./diagnosis
+import ./plan
+import ./report
+import ./survey
+
+const header = "band,signal,ports,antenna,azimuth,latitude,longitude\n"
+const two_each = header + "800,101,0 1,A,0,52,5\n800,102,0 1,B,120,52,5\n800,103,0 1,C,240,52,5\n"
+
+// Each source is a reading's "band,signal,port", and where it really points. The drive has no
+// noise, and stops twice in each 10°.
+fn drive(sources: [(Text, Int)]) -> Text {
+  var lines = "latitude,longitude,band,signal,port,dbm\n"
+  for toward in 5..360 by 10 {
+    for meters in [400.0, 800.0] {
+      heading = F64(toward).to_radians()
+      latitude = 52.0 + meters * heading.cos() / 111_195.0
+      longitude = 5.0 + meters * heading.sin() / 111_195.0 / F64(52).to_radians().cos()
+      for (source, direction) in sources {
+        widths = F64((toward - direction + 540) % 360 - 180) / 65.0
+        dbm = -60.0 - meters / 40.0 - min(12.0 * widths * widths, 25.0)
+        lines.add("{latitude},{longitude},{source},{dbm.to_fixed(1)}\n")
+      }
+    }
+  }
+
+  lines
+}
+
+// The ports of `two_each` in order, with none for one that's dead.
+fn two_each_toward(directions: [Int?]) -> List<(Text, Int)> {
+  var sources = List<(Text, Int)>()
+  for at, direction in directions {
+    if direction is some(toward) { sources.push(("800,{101 + at / 2},{at % 2}", toward)) }
+  }
+
+  sources
+}
+
+// Returns the report, without its last line break.
+fn reported(plan_file: Str, readings_file: Str) -> Text {
+  site = plan.parse(plan_file)
+  readings = survey.parse(readings_file, site, 10_000)
+  report.text(diagnosis.diagnose(site, readings, Rules {}), readings.counts).trim_suffix("\n")
+}
+
+test "one crossed port, beside a band without ports" {
+  plan_file = two_each + "1800,201,,A,0,52,5\n1800,202,,B,120,52,5\n1800,203,,C,240,52,5\n"
+  sources = two_each_toward([0, 120, 0, 120, 240, 240])
+    + [("1800,201,7", 0), ("1800,202,", 120), ("1800,203,", 240)]
+  left_out = "52.004,5,800,101,,-70\n52.004,5,800,102,,-90\n52.004,5,800,101,2,-70\n"
+    + "52.004,5,800,417,,-99\n52.0001,5,800,101,,-50\n"
+  expect reported(plan_file, drive(sources) + left_out) == """
+    The tower doesn't match its plan.
+
+    Band 800, from 72 locations
+    signal  antenna  planned   measured  finding
+    101/0   A             0°    0° ±10°  as planned
+    101/1   A             0°  120° ±10°  crossed, on antenna B
+    102/0   B           120°    0° ±10°  crossed, on antenna A
+    102/1   B           120°  120° ±10°  as planned
+    103/0   C           240°  240° ±10°  as planned
+    103/1   C           240°  240° ±10°  as planned
+
+    The cables at radio ports 101/1 and 102/0 are crossed. That fits 120° per cable
+    better than the plan, and the margin is 30°.
+      1. Exchange the band 800 cables at radio ports 101/1 and 102/0.
+
+    Band 1800, from 72 locations
+    signal  antenna  planned   measured  finding
+    201     A             0°    0° ±10°  as planned
+    202     B           120°  120° ±10°  as planned
+    203     C           240°  240° ±10°  as planned
+
+    Used 648 readings. Left out 1 of signals that aren't in the plan, 1 within 50 m
+    of the tower and 3 with no port that the plan lists.
+    """
+}
+
+test "a correct tower with four, two and one ports" {
+  plan_file = header + "800,101,1 2 3 4,A,350,52,5\n800,102,R L,B,110,52,5\n800,103,0,C,230,52,5\n"
+  sources: List<(Text, Int)> = [
+    ("800,101,1", 350),
+    ("800,101,2", 350),
+    ("800,101,3", 350),
+    ("800,101,4", 350),
+    ("800,102,R", 110),
+    ("800,102,L", 110),
+    ("800,103,0", 230),
+  ]
+  expect reported(plan_file, drive(sources)) == """
+    Every signal points as planned.
+
+    Band 800, from 72 locations
+    signal  antenna  planned   measured  finding
+    101/1   A           350°  350° ±10°  as planned
+    101/2   A           350°  350° ±10°  as planned
+    101/3   A           350°  350° ±10°  as planned
+    101/4   A           350°  350° ±10°  as planned
+    102/R   B           110°  110° ±10°  as planned
+    102/L   B           110°  110° ±10°  as planned
+    103/0   C           230°  230° ±10°  as planned
+
+    Used 504 readings.
+    """
+}
+
+test "two signals that are crossed whole" {
+  expect reported(two_each, drive(two_each_toward([120, 120, 0, 0, 240, 240]))) == """
+    The tower doesn't match its plan.
+
+    Band 800, from 72 locations
+    signal  antenna  planned   measured  finding
+    101/0   A             0°  120° ±10°  crossed, on antenna B
+    101/1   A             0°  120° ±10°  crossed, on antenna B
+    102/0   B           120°    0° ±10°  crossed, on antenna A
+    102/1   B           120°    0° ±10°  crossed, on antenna A
+    103/0   C           240°  240° ±10°  as planned
+    103/1   C           240°  240° ±10°  as planned
+
+    The cables at radio ports 101/0, 101/1, 102/0 and 102/1 are crossed. That fits
+    120° per cable better than the plan, and the margin is 30°. Signals that were
+    written in the wrong rows of the plan would look the same, so check those first.
+    Then:
+      1. Exchange the band 800 cables at radio ports 101/0 and 102/0.
+      2. Exchange the band 800 cables at radio ports 101/1 and 102/1.
+
+    Used 432 readings.
+    """
+}
+
+test "two pairs that share a signal" {
+  expect reported(two_each, drive(two_each_toward([240, 120, 0, 120, 240, 0]))) == """
+    The tower doesn't match its plan.
+
+    Band 800, from 72 locations
+    signal  antenna  planned   measured  finding
+    101/0   A             0°  240° ±10°  crossed, on antenna C
+    101/1   A             0°  120° ±10°  crossed, on antenna B
+    102/0   B           120°    0° ±10°  crossed, on antenna A
+    102/1   B           120°  120° ±10°  as planned
+    103/0   C           240°  240° ±10°  as planned
+    103/1   C           240°    0° ±10°  crossed, on antenna A
+
+    The cables at radio ports 101/0, 101/1, 102/0 and 103/1 are crossed. That fits
+    120° per cable better than the plan, and the margin is 30°.
+      1. Exchange the band 800 cables at radio ports 101/0 and 103/1.
+      2. Exchange the band 800 cables at radio ports 101/1 and 102/0.
+
+    Used 432 readings.
+    """
+}
+
+test "three ports in a ring" {
+  expect reported(two_each, drive(two_each_toward([120, 0, 120, 240, 0, 240]))) == """
+    The tower doesn't match its plan.
+
+    Band 800, from 72 locations
+    signal  antenna  planned   measured  finding
+    101/0   A             0°  120° ±10°  crossed, on antenna B
+    101/1   A             0°    0° ±10°  as planned
+    102/0   B           120°  120° ±10°  as planned
+    102/1   B           120°  240° ±10°  crossed, on antenna C
+    103/0   C           240°    0° ±10°  crossed, on antenna A
+    103/1   C           240°  240° ±10°  as planned
+
+    The cables at radio ports 101/0, 102/1 and 103/0 are crossed. That fits 120° per
+    cable better than the plan, and the margin is 30°.
+      1. Exchange the band 800 cables at radio ports 101/0 and 103/0.
+      2. Exchange the band 800 cables at radio ports 102/1 and 103/0.
+
+    Used 432 readings.
+    """
+}
