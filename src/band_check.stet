@@ -1,7 +1,7 @@
 // Works out what has become of each signal on one band.
 part proofs/band_check
 
-import ./arrangement
+import ./arrangement { Arrangement }
 import ./bearing { Bearing, separation }
 import ./coverage { Arc, Coverage, Needed }
 import ./plan { Band, Plan }
@@ -204,8 +204,34 @@ pub fn BandCheck.antenna_of(self, signal: Int) -> Int? {
   @numbers().first_where(antenna => @signal_at(antenna) == signal)
 }
 
+// Returns the recommended or held group that has one of this signal's ports.
+fn BandCheck.group_with(self, port: Int) -> read Crossing? {
+  @crossings.first_where(crossing => {
+    crossing.verdict is not :no_match and crossing.cables.touches(@evidence.owners(), port)
+  })
+}
+
+// True if the ports that seem to be on this connector's antenna point different ways. Then they
+// can't all be on it, and they show nothing about where it points.
+pub fn BandCheck.is_split(self, connector: Int) -> Bool {
+  group = @group_with(connector)
+    else return @evidence.is_split(Arrangement.planned(@band.sectors.size), connector)
+  @evidence.is_split(group.cables, connector)
+}
+
+// True if this signal's ports point different ways, and no group explains that.
+pub fn BandCheck.needs_tracing(self, port: Int) -> Bool {
+  @group_with(port) is none and @is_split(port)
+}
+
+// True if this port is missing, though another of its signal's was heard.
+pub fn BandCheck.is_dead_port(self, port: Int) -> Bool {
+  @status(port) is :missing and @evidence.siblings(port).any(at => @estimates[at] is not :silent)
+}
+
+// Returns those that are missing, and have no other port that was heard.
 pub fn BandCheck.missing_signals(self) -> List<Int> {
-  @numbers().filter(signal => @status(signal) is :missing)
+  @numbers().filter(signal => @status(signal) is :missing and not @is_dead_port(signal))
 }
 
 // Returns the signals that were heard, but not clearly enough to judge.

@@ -16,7 +16,7 @@ pub type Fault =
   | plan_contradicts_itself(antenna: Text, sightings: List<Sighting>)
   | all_rotated(Turn)
 
-// The signal that an antenna was found to carry on one band.
+// A signal or a port that an antenna was found to carry on one band.
 pub data Sighting { antenna: Text, band: Text, signal: Text, azimuth: Bearing, aim: Aim }
 
 pub type Outcome = as_planned | faulty | undecided
@@ -75,6 +75,7 @@ fn sightings(checked: BandCheck) -> List<Sighting> {
   var found = List<Sighting>()
   for antenna, sector in checked.band.sectors {
     signal = checked.signal_at(antenna) else continue
+    if checked.is_split(antenna) { continue }
     found.push(Sighting {
       antenna: sector.antenna,
       band: checked.band.name,

@@ -88,6 +88,23 @@ test "bad input is refused, with the file's name" with scenarios {
   })
 }
 
+test "a band with ports on only some rows is refused" with scenarios {
+  with_example(() => {
+    write_file(
+      "some",
+      """
+        band,signal,ports,antenna,azimuth,latitude,longitude
+        800,101,0 1,A,0,52.0,5.0
+        800,102,0 1,B,120,52.0,5.0
+        800,103,,C,240,52.0,5.0
+        """,
+    )
+
+    expect run_command("some drive")
+      == refusal("some: ports: band 800 has them on only some rows, on line 4")
+  })
+}
+
 test "a damaged file is refused or reported on, and never crashes the program" {
   set_time_limit(120s)
   var damaged = copy example_plan

@@ -173,3 +173,50 @@ test "three ports in a ring" {
     Used 432 readings.
     """
 }
+
+test "a group with a dead port" {
+  expect reported(two_each, drive(two_each_toward([120, 120, 0, none, 240, 240]))) == """
+    The tower doesn't match its plan.
+
+    Band 800, from 72 locations
+    signal  antenna  planned   measured  finding
+    101/0   A             0°  120° ±10°  may be crossed
+    101/1   A             0°  120° ±10°  may be crossed
+    102/0   B           120°    0° ±10°  may be crossed
+    102/1   B           120°  not heard  missing
+    103/0   C           240°  240° ±10°  as planned
+    103/1   C           240°  240° ±10°  as planned
+
+    Don't exchange yet: the cables at radio ports 101/0, 101/1, 102/0 and 102/1 may
+    be crossed, but signal 102/1 has to be found first.
+
+    Port 102/1 wasn't heard, though its signal was. Check its cable.
+
+    Used 360 readings.
+    """
+}
+
+test "a split signal, beside a turned antenna" {
+  expect reported(two_each, drive(two_each_toward([0, 60, 120, 120, 280, 280]))) == """
+    The tower doesn't match its plan.
+
+    Band 800, from 72 locations
+    signal  antenna  planned   measured  finding
+    101/0   A             0°    0° ±10°  as planned
+    101/1   A             0°   60° ±10°  points elsewhere
+    102/0   B           120°  120° ±10°  as planned
+    102/1   B           120°  120° ±10°  as planned
+    103/0   C           240°  280° ±10°  points elsewhere
+    103/1   C           240°  280° ±10°  points elsewhere
+
+    The ports of signal 101 point different ways, so they aren't on one antenna.
+    Trace their cables by hand.
+
+    Antenna C has turned about 40° clockwise, or its azimuth was recorded wrongly:
+    signal 103/0 on band 800 points to 280° (plan: 240°) and signal 103/1 on band
+    800 points to 280° (plan: 240°). No exchange of cables mends that. Check it with
+    a compass.
+
+    Used 432 readings.
+    """
+}

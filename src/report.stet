@@ -98,6 +98,7 @@ fn band_blocks(checked: BandCheck) -> List<Block> {
     if crossing_advice(checked, crossing) is some(advice) { blocks.push(advice) }
   }
 
+  for advice in ports_advice(checked) { blocks.push(paragraph(advice)) }
   if missing_advice(checked) is some(advice) { blocks.push(paragraph(advice)) }
   if readings_advice(checked) is some(advice) { blocks.push(paragraph(advice)) }
   blocks
@@ -250,6 +251,25 @@ fn crossing_advice(checked: BandCheck, crossing: Crossing) -> Block? {
     )
     :no_match => none
   }
+}
+
+// Returns a paragraph for each signal whose ports need tracing, and for each dead port.
+fn ports_advice(checked: BandCheck) -> List<Text> {
+  var paragraphs = List<Text>()
+  for at, sector in checked.band.sectors {
+    if checked.band.owner(at) == at and checked.needs_tracing(at) {
+      paragraphs.push(
+        "The ports of signal {sector.signal} point different ways, so they aren't on one antenna."
+          + " Trace their cables by hand."
+      )
+    }
+
+    if checked.is_dead_port(at) {
+      paragraphs.push("Port {sector.name()} wasn't heard, though its signal was. Check its cable.")
+    }
+  }
+
+  paragraphs
 }
 
 fn missing_advice(checked: BandCheck) -> Text? {

@@ -207,6 +207,79 @@ test "a plan that contradicts itself holds its swap, and is shown what was measu
   )
 }
 
+// The paragraphs on a tower with two ports to each signal on band 800, and on band 1800 as planned.
+fn advice_on_ports(estimates: [Estimate], rules: Rules = Rules {}) -> List<Text> {
+  var low = driven_round("800", usual, estimates)
+  low.band = drives.with_ports(low.band, [2, 2, 2])
+  high = driven_round("1800", usual, usual.map(azimuth => toward(azimuth)))
+  said = text(Tower { bands: [low, high], rules }.diagnosis(), Counts {})
+  said.split_text("\n\n")
+    .filter(block => not block.starts_with("Band ") and not block.starts_with("Used "))
+    .map(block => block.words().list().join(" "))
+}
+
+const faulty = "The tower doesn't match its plan."
+
+test "split signals and dead ports are reported in plan order, and blame no record" {
+  expect advice_on_ports([:silent, toward(0), toward(120), toward(170), toward(240), :silent]) == [
+    faulty,
+    "Port 1/0 wasn't heard, though its signal was. Check its cable.",
+    "The ports of signal 2 point different ways, so they aren't on one antenna. Trace their cables by hand.",
+    "Port 3/1 wasn't heard, though its signal was. Check its cable.",
+  ]
+}
+
+test "ports that are all within the tolerance point together, as bands do" {
+  expect advice_on_ports([
+    toward(345),
+    toward(15),
+    toward(120),
+    toward(120),
+    toward(240),
+    toward(240),
+  ]) == ["Every signal points as planned."]
+}
+
+test "a signal with no port that was heard is missing as a whole" {
+  expect advice_on_ports([toward(0), toward(0), :silent, :silent, :unclear, :silent])[1..3] == [
+    "Port 3/1 wasn't heard, though its signal was. Check its cable.",
+    "Not heard, though the drive went through the planned sector: signal 2/0 and 2/1. Either it's off the air, or the plan names the wrong signal.",
+  ]
+}
+
+test "half a repair is held with its reason, and blames no antenna or record" {
+  expect advice_on_ports([
+    toward(60),
+    toward(120),
+    toward(0),
+    toward(120),
+    toward(240),
+    toward(240),
+  ])
+    == [
+      faulty,
+      "Don't exchange yet: the cables at radio ports 1/1 and 2/0 may be crossed, but exchanging them"
+        + " would leave a signal's ports pointing different ways. Trace the cables by hand.",
+    ]
+}
+
+test "a group waits for a dead port that isn't one of its own" {
+  expect advice_on_ports([:silent, toward(120), toward(0), toward(120), toward(240), toward(240)])
+    == [
+      faulty,
+      "Don't exchange yet: the cables at radio ports 1/1 and 2/0 may be crossed, but signal 1/0 has to be found first.",
+      "Port 1/0 wasn't heard, though its signal was. Check its cable.",
+    ]
+}
+
+test "an antenna is still judged by the ports that a group has on it, if they point together" {
+  said =
+    advice_on_ports([toward(40), toward(120), toward(40), toward(120), toward(240), toward(240)])
+  expect said[1].ends_with("1. Exchange the band 800 cables at radio ports 1/1 and 2/0.")
+  expect said[2].starts_with("The record of antenna A is mistaken.")
+  expect said[2].contains("signal 1/0 on band 800 points to 40° (plan: 0°), signal 2/0 on band 800")
+}
+
 expect tally(Counts { used: 9, unlisted: 4, too_far: 3 })
   == "Used 9 readings. Left out 4 of signals that aren't in the plan and 3 beyond --max-distance."
 
