@@ -48,6 +48,7 @@ On a band with ports, each port counts as a signal, here and below.
 - Ports that are found on one antenna are never a tie or rivals, don't make each other unclear, and count as one antenna if it has turned.
 - Crossed ports that are linked by a signal or an exchange are one group. It meets the margin, and is recommended or held, as a whole.
 - A group is held unless every port of its signals has a covered direction, and the exchanges leave each signal's ports pointing together.
+- A group is also held if one of its antennas seems to have turned onto another's azimuth, since a port could then be left on the wrong one unseen. Without ports, such a swap is recommended.
 - Ports are compared as an antenna's bands are, so those that are all within the tolerance of their azimuth point together.
 - Exchanges are made at the radio. A group's crossed ports are taken in plan order, and each that's still wrong is exchanged with the first wrong port that now feeds the antenna it needs, preferring one that this also puts right.
 - Wrong rows of the plan aren't offered as a cause if one of a group's signals is split between antennas.

@@ -77,6 +77,7 @@ pub fn judge(
     },
     tolerance: rules.tolerance,
     margin: rules.margin,
+    has_ports: band.has_ports(),
   }
 
   crossings = evidence.crossings()

@@ -1,6 +1,7 @@
 // Reads the report as a crew would, and holds what it says against the tower and the rules.
 //
 // It looks only at the printed text, and uses none of the program's angles, counts or arrangements.
+import ./drives
 import ./report
 import ./survey { Counts }
 import ./towers { MeasuredBand, Tower }
@@ -204,4 +205,96 @@ test "whenever a swap is said to take more readings, the crew is told which" {
   }
 
   expect waiting_count >= 20
+}
+
+// Each is two radio ports.
+fn radio_steps(said: Str) -> List<(Text, Text)> {
+  said.lines().filter(line => line.contains("Exchange")).map(line => {
+    [_, "Exchange", "the", "band", _, "cables", "at", "radio", "ports", first, "and", second] =
+      line.trim_suffix(".").words().list() else panic("not a step")
+    (copy first, copy second)
+  })
+}
+
+test "steps at the radio leave each signal that they touch whole, on the tower as it really is" {
+  set_time_limit(120s)
+  is_plain = each(true, false)
+  var repaired_count = 0
+  for seed in 0..1500 {
+    (tower, fed) = towers.made_up_with_ports(seed, is_plain)
+    said = printed(tower)
+    table_rows = rows(said, "800")
+    var feeds = Map.of_pairs(List.filled_by(fed.size, at => (table_rows[at].signal, fed[at])))
+    var moved = Set<Text>()
+    for (first, second) in radio_steps(said) {
+      held = replace(edit feeds[first], "")
+      feeds[first] = replace(edit feeds[second], held)
+      moved.extend([first, second])
+    }
+
+    for row in table_rows {
+      is_touched = moved.any(port => port.cut('/').0 == row.signal.cut('/').0)
+      is_measured = is_covered(tower, tower.bands[0], row)
+      if is_touched or is_plain { expect is_measured and feeds[row.signal] == row.antenna }
+      if row.measured is some(toward) and angle(toward, row.planned) <= tower.rules.tolerance {
+        expect not moved.has(row.signal)
+      }
+
+      if not is_measured {
+        expect not said.starts_with("Every signal points as planned.")
+      }
+    }
+
+    if is_plain {
+      expect not said.contains("Antenna") and not said.contains("by hand")
+    }
+
+    if not moved.is_empty() { repaired_count += 1 }
+  }
+
+  expect repaired_count >= 300
+}
+
+// True if a crossed signal misses its antenna and points along another, which holds only ports.
+fn has_turned_onto_another(tower: Tower, measured: MeasuredBand, table_rows: [Row]) -> Bool {
+  for at, row in table_rows {
+    antenna = row.finding.strip_prefix("crossed, on antenna ") else continue
+    :toward(aim) = measured.estimates[at] else panic("a crossed signal has a direction")
+    reach = max(tower.rules.tolerance, aim.uncertainty)
+    along = table_rows.filter(other => angle(aim.bearing, other.planned) <= reach)
+    if not along.is_empty() and along.all(other => other.antenna != antenna) { return true }
+  }
+
+  false
+}
+
+test "ports that always go together get the recommendations that their signals would" {
+  set_time_limit(120s)
+  var crossed_count = 0
+  for seed in 0..400 {
+    plain = towers.made_up(seed)
+    count = 1 + seed % 3
+    var tower = copy plain
+    for edit measured in tower.bands {
+      measured.band = drives.with_ports(measured.band, measured.estimates.map(_ => count))
+      measured.estimates = measured.estimates.flat_map(estimate => List.filled(count, estimate))
+    }
+
+    (said, said_plainly) = (printed(tower), printed(plain))
+    expect said.lines()[0] == said_plainly.lines()[0]
+    for measured in plain.bands {
+      expected = rows(said_plainly, measured.band.name)
+      for at, row in rows(said, measured.band.name) {
+        finding = expected[at / count].finding
+        if row.finding.starts_with("crossed") { expect row.finding == finding }
+        if finding.starts_with("crossed")
+            and not has_turned_onto_another(plain, measured, expected) {
+          expect row.finding == finding
+          crossed_count += 1
+        }
+      }
+    }
+  }
+
+  expect crossed_count >= 400
 }

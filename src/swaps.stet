@@ -19,6 +19,7 @@ pub data Evidence {
   coverage: Coverage,
   tolerance: Degrees,  // how far a signal may point from its antenna's azimuth
   margin: Degrees,     // how much a swap has to gain, for each cable that it moves
+  has_ports: Bool = false,
 }
 
 pub type Verdict =
@@ -157,13 +158,18 @@ fn Evidence.verdict(self, cables: Arrangement, best: Arrangement, ties: [Int]) -
   // One of the antennas may have turned as well, but with two the swap explains too little.
   if @leaves_two_antennas_off(cables) { return :no_match }
 
-  if not cables.ports_touched(@owners()).all(at => @is_surveyed(at)) { return :needs_readings }
+  ports = cables.ports_touched(@owners())
+  if not ports.all(at => @is_surveyed(at)) { return :needs_readings }
   if not crossed.all(at => @is_off_antenna(at, at)) { return :no_match }
   if crossed.any(at => @sectors[at].is_disputed) { return :disputed }
   if @gain(cables) < @margin * crossed.size { return :short_of_margin }
   if @leans_one_way(cables) and @is_off_by_one_angle() { return :mount_turned }
   if crossed.any(at => @is_split(cables, at)) { return :half_repair }
   if crossed.any(antenna => @has_rival(antenna, best)) { return :ambiguous }
+  if @has_ports and ports.any(at => @fits_only_elsewhere(cables.signal_at[at], at)) {
+    return :ambiguous
+  }
+
   if crossed.any(antenna => ties.has(antenna) or @has_twin(antenna, best)) { return :tied }
   :recommended
 }
@@ -235,6 +241,13 @@ fn Evidence.has_rival(self, antenna: Int, best: Arrangement) -> Bool {
   }
 
   false
+}
+
+// True if a port is off the antenna that it's taken to be on, and points along another. Then the
+// one has turned onto the other, and the readings can't show whether the repair would be whole.
+fn Evidence.fits_only_elsewhere(self, port: Int, connector: Int) -> Bool {
+  @is_off_antenna(port, connector)
+    and @sectors.any(other => not is_off(@sectors[port].aim, other.azimuth, @tolerance))
 }
 
 // True if this antenna's signal could trade places with a crossed one on another, and leave no more

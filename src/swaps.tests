@@ -6,7 +6,8 @@ fn driven(from: Int, to: Int) -> Coverage {
 
 // Each row is a planned azimuth, and where its signal was seen to point.
 fn evidence(rows: [(Bearing, Bearing?)]) -> Evidence {
-  with_ports(rows.map(((azimuth, seen)) => (azimuth, List.filled(1, seen))))
+  site = with_ports(rows.map(((azimuth, seen)) => (azimuth, List.filled(1, seen))))
+  Evidence { ..site, has_ports: false }
 }
 
 // Each row is a planned azimuth, and where each of its signal's ports was seen to point.
@@ -19,7 +20,7 @@ fn with_ports(rows: [(Bearing, List<Bearing?>)]) -> Evidence {
     }
   }
 
-  Evidence { sectors, coverage: driven(0, 360), tolerance: 20, margin: 30 }
+  Evidence { sectors, coverage: driven(0, 360), tolerance: 20, margin: 30, has_ports: true }
 }
 
 fn Evidence.outcome(self) -> Text {
@@ -256,4 +257,13 @@ test "ports point together unless one is off its azimuth, and two rule each othe
   expect site.verdicts() == "[1, 2] half_repair"
   site.sectors[2].aim = Aim { bearing: 5, uncertainty: 30 }
   expect site.verdicts() == "[1, 2] recommended"
+}
+
+test "a group is held if its antenna has turned onto another, which could hide a crossed port" {
+  // The first port is really on the second antenna, whose own port is on the first.
+  expect with_ports([(63, [165, 297, 174, 169]), (166, [178]), (289, [162])]).verdicts()
+    == "[1, 5] ambiguous"
+
+  // Without ports, the swap is recommended.
+  expect evidence([(63, 297), (166, 178), (289, 162)]).verdicts() == "[0, 2] recommended"
 }

@@ -76,6 +76,31 @@ fn made_up_band(edit rng: Rng, name: Str, planned: [Bearing], actual: [Bearing])
   MeasuredBand { band: Band { name, sectors }, driven, estimates }
 }
 
+// A tower of one band with ports, and the antenna that each port really feeds. With `is_plain`,
+// crossed cables are all that's wrong, and the drive shows every port.
+pub fn made_up_with_ports(seed: Int, is_plain: Bool) -> (Tower, List<Text>) {
+  var rng = random.new(seed)
+  count = 2 + rng.below(4)
+  first = rng.below(360)
+  planned = List.filled_by(count, at => near(edit rng, first + at * 360 / count, 10))
+  band = drives.with_ports(drives.band("800", planned), planned.map(_ => 1 + rng.below(4)))
+
+  var fed = copy band.sectors
+  for _ in 0..rng.below(5) { fed.swap(rng.below(fed.size), rng.below(fed.size)) }
+  turned = if is_plain { 0 } else { rng.below(2) * rng.below(360) }
+  estimates = fed.map(sector => match if is_plain { 2 } else { rng.below(40) } {
+    0 => Estimate.silent
+    1 => Estimate.unclear
+    else =>
+      toward(near(edit rng, sector.azimuth + if sector.antenna == "A" { turned } else { 0 }, 9))
+  })
+
+  start = rng.below(360)
+  span = if is_plain or rng.below(4) > 0 { 360 } else { 200 + rng.below(160) }
+  driven = List.filled_by(span / 4, at => Bearing((start + 4 * at) % 360))
+  (Tower { bands: [MeasuredBand { band, driven, estimates }] }, fed.map(sector => sector.antenna))
+}
+
 fn near(edit rng: Rng, degrees: Int, reach: Int) -> Bearing {
   (degrees - reach + rng.below(2 * reach + 1)).floor_mod(360)
 }
