@@ -231,6 +231,12 @@ pub fn Arrangement.repair(self) -> List<Exchange> {
 // Returns the antenna that each port feeds, as one of the `owners`.
 pub fn Arrangement.feeds(self, owners: [Size]) -> List<Size> {
   require owners.size == @signal_at.size
+  claim result.size == owners.size
+  claim every connector, port in @signal_at { result[port] == owners[connector] }
+
+  prove every connector, port in @signal_at { @antenna_of(port) == connector } by {
+    has_one_antenna(self, port)
+  }
 
   List.filled_by(owners.size, port => owners[@antenna_of(port)])
 }
@@ -251,8 +257,30 @@ pub fn Arrangement.repair_at_radio(self, owners: [Size]) -> List<Exchange> {
   // A port that's on the right antenna is left alone.
   claim every exchange in result { @is_crossed(exchange.first) and @is_crossed(exchange.second) }
 
+  // They work just the same if other ports are crossed too, and leave those where they are.
+  claim every whole: List<Size> {
+    if @agrees_with(whole, @feeds(owners)) {
+      every port, antenna in after_all(whole, result) {
+        antenna == if @is_crossed(port) { owners[port] } else { whole[port] }
+      }
+    }
+  }
+
   var feeds = @feeds(owners), exchanges = List<Exchange>()
+  spec before = feeds
   for port, needed in owners {
+    // `feeds` is what the crew has after the exchanges so far.
+    invariant feeds == after_all(before, exchanges)
+    invariant every done in 0..port { feeds[done] == owners[done] }
+    invariant every at in 0..owners.size { @is_crossed(at) or feeds[at] == owners[at] }
+    invariant every whole: List<Size> {
+      if @agrees_with(whole, before) {
+        every at, antenna in after_all(whole, exchanges) {
+          antenna == if @is_crossed(at) { feeds[at] } else { whole[at] }
+        }
+      }
+    }
+
     if feeds[port] == needed { continue }
     partners = @crossed().filter(other => feeds[other] == needed and owners[other] != needed)
     partner = partners.first_where(other => owners[other] == feeds[port])
@@ -282,6 +310,13 @@ pub spec fn Arrangement.is_group_of(self, whole: Arrangement, owners: [Size]) ->
     every other, its in owners {
       if owner == its and @is_crossed(at) and whole.is_crossed(other) { @is_crossed(other) }
     }
+  }
+}
+
+// Both lists have each crossed port feeding the same antenna.
+spec fn Arrangement.agrees_with(self, whole: [Size], feeds: [Size]) -> Bool {
+  whole.size == feeds.size and every port, antenna in feeds {
+    if @is_crossed(port) { whole[port] == antenna }
   }
 }
 

@@ -26,6 +26,13 @@ pub type BandCheck {
       and if @estimates[at] is :toward(aim) { sector.aim == aim } else { sector.aim is none }
   }
 
+  // Ports are judged to share an antenna just when the plan gives them one signal.
+  claim every a, first in @evidence.sectors {
+    every b, second in @evidence.sectors {
+      (first.owner == second.owner) == (@band.sectors[a].signal == @band.sectors[b].signal)
+    }
+  }
+
   claim @evidence.allows(@crossings)
 
 pub type Status =
@@ -44,6 +51,12 @@ pub fn check(plan: Plan, band: Band, survey: BandSurvey, rules: Rules) -> BandCh
 }
 
 pub fn estimates_for(band: Band, survey: BandSurvey) -> List<Estimate> {
+  claim band.has_one_signal()
+    or result == pointing.estimate(survey.locations, band.sectors.size, band.has_ports())
+  claim if band.has_one_signal() {
+    every estimate in result { estimate is not :toward(_) }
+  }
+
   estimates = pointing.estimate(survey.locations, band.sectors.size, band.has_ports())
   if not band.has_one_signal() { return estimates }
 
@@ -95,6 +108,7 @@ pub spec fn BandCheck.is_drawn_from(
   @band == band
     and @evidence.margin == rules.margin
     and @evidence.tolerance == rules.tolerance
+    and @evidence.has_ports == band.has_ports()
     and @evidence.coverage.needed == rules.locations
     and @evidence.coverage.locations == survey.locations.map(location => location.bearing)
     and @evidence.sectors.size == band.sectors.size
@@ -222,6 +236,11 @@ pub fn BandCheck.is_split(self, connector: Int) -> Bool {
 
 // True if this signal's ports point different ways, and no group explains that.
 pub fn BandCheck.needs_tracing(self, port: Int) -> Bool {
+  // That alone makes the tower faulty.
+  claim if result {
+    any at in 0..@band.sectors.size { @is_astray(at) }
+  }
+
   @group_with(port) is none and @is_split(port)
 }
 

@@ -120,8 +120,18 @@ fn Band.add(edit self, row: Row, ports: Str, line: Int) {
   }
 
   whole = Sector { signal: row.signal, antenna: row.antenna, azimuth: bearing.nearest(row.azimuth) }
-  if ports.is_empty() { @sectors.push(whole) }
+  if ports.is_empty() {
+    @sectors.push(whole)
+    return
+  }
+
   for word in ports.words() {
+    invariant if (old self).has_distinct_names() { @has_distinct_names() }
+    invariant every earlier in @sectors {
+      earlier.port is not none
+        and (earlier.signal == row.signal) == (earlier.antenna == row.antenna)
+    }
+
     port = Name.of(word)
       else fail InvalidFile { message: "ports: can't contain control characters, on line {line}" }
 

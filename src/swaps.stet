@@ -148,7 +148,7 @@ fn Evidence.is_off_antenna(self, signal: Int, antenna: Int) -> Bool {
 // `cables` is one group of the `best` arrangement.
 fn Evidence.verdict(self, cables: Arrangement, best: Arrangement, ties: [Int]) -> Verdict {
   require cables.signal_at.size == @sectors.size
-  claim if result is :recommended { @justifies(cables) }
+  claim if result is :recommended { @justifies(cables) and @leaves_signals_whole(cables) }
   claim result is :no_match or @beats_plan(cables)
   claim result == @due_verdict(cables, best, ties)
 
@@ -171,11 +171,21 @@ fn Evidence.verdict(self, cables: Arrangement, best: Arrangement, ties: [Int]) -
   }
 
   if crossed.any(antenna => ties.has(antenna) or @has_twin(antenna, best)) { return :tied }
+  proof is_whole(self, cables)
   :recommended
 }
 
 fn Evidence.leaves_two_antennas_off(self, cables: Arrangement) -> Bool {
   require cables.signal_at.size == @sectors.size
+  claim result == any one in 0..@sectors.size {
+    any other in 0..@sectors.size {
+      cables.is_crossed(one)
+        and @is_off_antenna(cables.signal_at[one], one)
+        and cables.is_crossed(other)
+        and @is_off_antenna(cables.signal_at[other], other)
+        and not @are_siblings(one, other)
+    }
+  }
 
   off = cables.crossed().filter(at => @is_off_antenna(cables.signal_at[at], at))
   off.any(one => off.any(other => not @are_siblings(one, other)))
@@ -189,7 +199,13 @@ fn Evidence.are_siblings(self, one: Int, other: Int) -> Bool {
 // True if the ports that `cables` has on this connector's antenna point different ways, as its own
 // signal's ports would after the repair. As with an antenna's bands, one has to be off its azimuth.
 pub fn Evidence.is_split(self, cables: Arrangement, connector: Int) -> Bool {
-  require cables.signal_at.size == @sectors.size
+  require cables.signal_at.size == @sectors.size, 0 <= connector < @sectors.size
+  claim result
+    == (any at in 0..@sectors.size {
+      @are_siblings(at, connector)
+        and @is_surveyed(cables.signal_at[at])
+        and @is_off_antenna(cables.signal_at[at], at)
+    } and not @are_together(cables, @sectors[connector].owner))
 
   connectors = @siblings(connector)
   connectors.any(
@@ -246,6 +262,9 @@ fn Evidence.has_rival(self, antenna: Int, best: Arrangement) -> Bool {
 // True if a port is off the antenna that it's taken to be on, and points along another. Then the
 // one has turned onto the other, and the readings can't show whether the repair would be whole.
 fn Evidence.fits_only_elsewhere(self, port: Int, connector: Int) -> Bool {
+  require 0 <= port < @sectors.size, 0 <= connector < @sectors.size
+  claim never panics
+
   @is_off_antenna(port, connector)
     and @sectors.any(other => not is_off(@sectors[port].aim, other.azimuth, @tolerance))
 }
@@ -310,12 +329,74 @@ pub spec fn Evidence.allows(self, crossings: [Crossing]) -> Bool {
   every crossing in crossings {
     crossing.cables.signal_at.size == @sectors.size
       and (crossing.verdict is :no_match or @beats_plan(crossing.cables))
-      and if crossing.verdict is :recommended { @justifies(crossing.cables) }
+      and if crossing.verdict is :recommended {
+        @justifies(crossing.cables) and @leaves_signals_whole(crossing.cables)
+      }
   }
+    and @keeps_signals_together(crossings)
     and every at in 0..@sectors.size {
       crossings.count(crossing => crossing.cables.is_crossed(at))
         <= if @is_in_doubt(at) { 1 } else { 0 }
     }
+}
+
+// All of a signal's crossed ports are in one crossing.
+spec fn Evidence.keeps_signals_together(self, crossings: [Crossing]) -> Bool {
+  every one in crossings {
+    every other in crossings {
+      every a, first in @sectors {
+        every b, second in @sectors {
+          if first.owner == second.owner
+              and one.cables.is_crossed(a)
+              and other.cables.is_crossed(b) {
+            one.cables.is_crossed(b)
+          }
+        }
+      }
+    }
+  }
+}
+
+// Every port of the swap's signals has a covered direction. The ports that it has on each of its
+// antennas show where that antenna's own will point afterward, and they point together.
+spec fn Evidence.leaves_signals_whole(self, cables: Arrangement) -> Bool {
+  cables.signal_at.size == @sectors.size and every crossed, moved in @sectors {
+    if cables.is_crossed(crossed) {
+      every sector in @sectors {
+        if sector.owner == moved.owner {
+          sector.aim is some(aim)
+            and @coverage.surrounds(sector.azimuth)
+            and @coverage.surrounds(aim.bearing)
+        }
+      } and (@are_on_azimuth(cables, moved.owner) or @are_together(cables, moved.owner))
+    }
+  }
+}
+
+spec fn Evidence.are_on_azimuth(self, cables: Arrangement, owner: Size) -> Bool {
+  every at, connector in @sectors {
+    if connector.owner == owner and @aim_at(cables, at) is some(aim) {
+      separation(aim.bearing, connector.azimuth) <= max(@tolerance, aim.uncertainty)
+    }
+  }
+}
+
+spec fn Evidence.are_together(self, cables: Arrangement, owner: Size) -> Bool {
+  every one, first in @sectors {
+    every other, second in @sectors {
+      if first.owner == owner
+          and second.owner == owner
+          and @aim_at(cables, one) is some(a)
+          and @aim_at(cables, other) is some(b) {
+        separation(a.bearing, b.bearing) <= max(@tolerance, max(a.uncertainty, b.uncertainty))
+      }
+    }
+  }
+}
+
+// The direction of the port that an arrangement has on a connector.
+spec fn Evidence.aim_at(self, cables: Arrangement, connector: Int) -> Aim? {
+  (try @sectors.get(try cables.signal_at.get(connector))).aim
 }
 
 // The signal has no direction, or has one that's clearly not the planned one.

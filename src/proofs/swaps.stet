@@ -1,10 +1,12 @@
-// Proves that the swaps and their verdicts don't depend on where north is.
+// Proves that the swaps and their verdicts don't depend on where north is, and that no repair is
+// left half done.
 part of swaps
 
 // The plan, the drive and the measured directions are the original ones, turned clockwise.
 pub spec fn Evidence.is_turned(self, original: Evidence, degrees: Turn) -> Bool {
   @tolerance == original.tolerance
     and @margin == original.margin
+    and @has_ports == original.has_ports
     and @coverage.is_turned(original.coverage, degrees)
     and @sectors.size == original.sectors.size
     and every at, sector in @sectors { sector.is_turned(original.sectors[at], degrees) }
@@ -12,6 +14,7 @@ pub spec fn Evidence.is_turned(self, original: Evidence, degrees: Turn) -> Bool 
 
 spec fn Sector.is_turned(self, original: Sector, degrees: Turn) -> Bool {
   @azimuth == rotated(original.azimuth, degrees)
+    and @owner == original.owner
     and @is_disputed == original.is_disputed
     and if original.aim is some(was) {
       @aim is some(aim)
@@ -133,13 +136,19 @@ proof fn same_best(a: Evidence, b: Evidence, degrees: Turn) {
 spec fn Evidence.due_verdict(self, cables: Arrangement, best: Arrangement, ties: [Int]) -> Verdict {
   crossed = cables.crossed()
   if @gain(cables) <= 0 { return :no_match }
-  if crossed.count(at => @is_off_antenna(cables.signal_at[at], at)) > 1 { return :no_match }
-  if not crossed.all(at => @is_surveyed(at)) { return :needs_readings }
+  if @leaves_two_antennas_off(cables) { return :no_match }
+  ports = cables.ports_touched(@owners())
+  if not ports.all(at => @is_surveyed(at)) { return :needs_readings }
   if not crossed.all(at => @is_off_antenna(at, at)) { return :no_match }
   if crossed.any(at => @sectors[at].is_disputed) { return :disputed }
   if @gain(cables) < @margin * crossed.size { return :short_of_margin }
   if @leans_one_way(cables) and @is_off_by_one_angle() { return :mount_turned }
+  if crossed.any(at => @is_split(cables, at)) { return :half_repair }
   if crossed.any(at => @has_rival(at, best)) { return :ambiguous }
+  if @has_ports and ports.any(at => @fits_only_elsewhere(cables.signal_at[at], at)) {
+    return :ambiguous
+  }
+
   if crossed.any(at => ties.has(at) or @has_twin(at, best)) { return :tied }
   :recommended
 }
@@ -151,6 +160,39 @@ proof fn same_twins(a: Evidence, b: Evidence, degrees: Turn, best: Arrangement, 
   }
 
   same_angles(a, b, degrees)
+}
+
+proof fn same_ports(a: Evidence, b: Evidence, degrees: Turn, cables: Arrangement) {
+  require b.is_turned(a, degrees), cables.signal_at.size == a.sectors.size
+  claim if a.leaves_two_antennas_off(cables) returns was {
+    if b.leaves_two_antennas_off(cables) returns now { now == was }
+  }
+
+  claim every port in 0..a.sectors.size {
+    every at in 0..a.sectors.size {
+      b.fits_only_elsewhere(port, at) == a.fits_only_elsewhere(port, at)
+    }
+  }
+
+  same_angles(a, b, degrees)
+}
+
+proof fn same_split(a: Evidence, b: Evidence, degrees: Turn, cables: Arrangement, at: Size) {
+  require b.is_turned(a, degrees), cables.signal_at.size == a.sectors.size, at < a.sectors.size
+  claim if a.is_split(cables, at) returns was {
+    if b.is_split(cables, at) returns now { now == was }
+  }
+
+  same_angles(a, b, degrees)
+  prove every port in 0..a.sectors.size { b.is_surveyed(port) == a.is_surveyed(port) } by {
+    same_coverage(a, b, degrees, port)
+  }
+
+  prove every one in 0..a.sectors.size {
+    every other in 0..a.sectors.size { b.are_apart(one, other) == a.are_apart(one, other) }
+  }
+
+  prove b.are_together(cables, a.sectors[at].owner) == a.are_together(cables, a.sectors[at].owner)
 }
 
 proof fn same_verdict(
@@ -188,7 +230,30 @@ proof fn same_verdict(
   }
 
   crossed = cables.crossed()
-  prove crossed.count(at => b.is_off_antenna(cables.signal_at[at], at))
-    == crossed.count(at => a.is_off_antenna(cables.signal_at[at], at))
+  prove b.owners() == a.owners()
+  same_ports(a, b, degrees, cables)
+  prove every at in 0..a.sectors.size { b.is_split(cables, at) == a.is_split(cables, at) } by {
+    same_split(a, b, degrees, cables, at)
+  }
+
   prove crossed.any(at => b.sectors[at].is_disputed) == crossed.any(at => a.sectors[at].is_disputed)
+}
+
+proof fn is_whole(site: Evidence, cables: Arrangement) {
+  require cables.signal_at.size == site.sectors.size
+  require cables.ports_touched(site.owners()).all(at => site.is_surveyed(at))
+  require not cables.crossed().any(at => site.is_split(cables, at))
+  claim site.leaves_signals_whole(cables)
+
+  prove every at in 0..site.sectors.size {
+    if cables.touches(site.owners(), at) { site.is_surveyed(at) }
+  }
+
+  // A port that's on another's connector is crossed itself, so it has been surveyed too.
+  prove every at in 0..site.sectors.size {
+    if cables.touches(site.owners(), at) { site.is_surveyed(cables.signal_at[at]) }
+  } by {
+    arrangement.has_one_antenna(cables, cables.signal_at[at])
+    prove cables.touches(site.owners(), cables.signal_at[at])
+  }
 }
