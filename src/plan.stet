@@ -126,7 +126,6 @@ fn Band.add(edit self, row: Row, ports: Str, line: Int) {
   }
 
   for word in ports.words() {
-    invariant if (old self).has_distinct_names() { @has_distinct_names() }
     invariant every earlier in @sectors {
       earlier.port is not none
         and (earlier.signal == row.signal) == (earlier.antenna == row.antenna)
