@@ -31,18 +31,51 @@ Both are CSV in UTF-8, with a header that repeats no name. Columns may be in any
 | `--locations` | 5 | Locations needed in each 40° arc ahead of a direction and on either side, to cover it |
 | `--max-distance` | 10000 | Meters beyond which readings are left out |
 
+## Ports
+A sector has a cable for each transmit port, and often just one is crossed. To find it, give the plan a `ports` column, with each signal's port names separated by spaces, and give the readings a `port` column:
+
+    band,signal,ports,antenna,azimuth,latitude,longitude
+    800,101,0 1,A,0,52.0,5.0
+    800,102,0 1,B,120,52.0,5.0
+    800,103,0 1,C,240,52.0,5.0
+
+    latitude,longitude,band,signal,port,dbm
+    52.00385,5.00000,800,101,0,-82
+    52.00385,5.00000,800,101,1,-111
+
+Signals may have different numbers of ports, but a band has them on all its rows or on none. On a band with ports, a reading with no listed port is left out and counted. Other bands ignore the `port` column.
+
+Each port is judged as a signal is, and has its own row. `tmp/main examples/ports/plan.csv examples/ports/readings.csv` prints ([in full](examples/ports/report.txt)):
+
+    signal  antenna  planned   measured  finding
+    101/0   A             0°    0° ±10°  as planned
+    101/1   A             0°  121° ±10°  crossed, on antenna B
+    102/0   B           120°    2° ±10°  crossed, on antenna A
+    102/1   B           120°  120° ±10°  as planned
+
+      1. Exchange the band 800 cables at radio ports 101/1 and 102/0.
+
+Make the exchanges at the radio, and in order, since readings can't tell an antenna's connectors apart. Crossed ports that are linked by a signal or an exchange are one group, which is recommended or held as a whole. Half a repair would split a sector, so a group is held until every port of its signals has a covered direction, and the exchanges would leave each signal's ports pointing together. The report also names a signal whose ports point different ways for no reason that it can find, and a port that wasn't heard though its signal was.
+
 ## What's proved
-The proofs start from the parsed plan, the locations' bearings and each signal's estimated direction. From there on, each band is judged on its own locations and azimuths, by the `--margin`, `--tolerance` and `--locations` that were given. The command prints that diagnosis, and its exit code is that diagnosis's outcome.
+The proofs start from the parsed plan, the locations' bearings and each signal's estimated direction. From there on, each band is judged on its own locations and azimuths, by the `--margin`, `--tolerance` and `--locations` that were given. The command prints that diagnosis, and its exit code is that diagnosis's outcome. On a band with ports, each port counts as a signal, and each connector as an antenna.
 
 **Swaps**
-- Every arrangement of a band's cables has each signal on exactly one antenna, and no cable is in two swaps. No band of an accepted plan has two signals or two antennas of one name.
+- Every arrangement of a band's cables has each signal on exactly one antenna, and no cable is in two swaps. No band of an accepted plan has two signals or two antennas of one name, or a signal with two ports of one name, or ports on only some signals.
 - A swap is recommended only if, for each signal that it moves, readings cover both its planned and its measured direction, and the two differ by more than both the tolerance and the estimate's ± figure. So a signal that's measured to point as planned is never moved.
 - A swap is recommended only if it fits the measured directions better than the plan does, by the margin for each cable, and the plan doesn't contradict itself about its antennas.
 - A swap that's held back still fits the measured directions better than the plan does.
 - A swap's exchanges, made in order, put its signals on their planned antennas and touch no other cable, whatever else is crossed.
 
+**Ports**
+- All of a signal's crossed ports are in one group.
+- A group's exchanges at the radio, made in order, put every port of its signals on its planned antenna, and move no other port, whatever else is crossed. That's if the ports are on the antennas that the table gives.
+- A group is recommended only if readings cover the planned and the measured direction of every port of its signals. And on each of its antennas, either no port is clearly off the azimuth, or no two are farther apart than the tolerance and both their ± figures.
+- A signal whose ports have to be traced for pointing different ways makes the tower faulty.
+- A band with one signal gets no directions, however many ports it has.
+
 **The report**
-- Its numbered steps are the exchanges of the recommended swaps, with their band's and antennas' names: all of them, in order, and no others.
+- Its numbered steps are the exchanges of the recommended swaps, with their band's name and their antennas' or ports': all of them, in order, and no others.
 - A signal's finding is "crossed" just when a recommended swap moves it, and then names the antenna that the swap has it on.
 - It's "as planned" just when the signal was measured within the tolerance of its azimuth, with both directions covered. It's "missing" just when the estimate is that it was never heard, though its azimuth was covered.
 - A tower passes just when every signal is as planned, and no antenna or record is blamed. It's faulty just when one is blamed, or a signal is missing, or a signal is clearly off its azimuth with both directions covered.
@@ -59,8 +92,11 @@ The proofs don't rule out a crash. Indexes and arithmetic that the compiler can'
   They can be wrong. In trials of 400 noisy drives round correct towers, a fault was reported on none with like antennas, on 7 with beams from 33° to 90°, on 5 with one signal 10 to 20 dB out, and on 6 with a third of the readings lost. With one antenna turned, a second was blamed too in 16 of 2,000. Two antennas that stand back to back are often unclear.
 - That real swaps are found, and that the search for an arrangement matches trying every one.
 - That a swap is held when another arrangement fits as well, or a turned mount fits better, and that the order of the plan's rows doesn't decide an exchange.
+- That crossed ports are found, which ports are paired in each exchange, that ports on one antenna aren't a tie, and which signals are said to be split or to have a dead port.
+  On 100 simulated drives at each of two levels of noise, correct four-port towers passed 100 and 99 times, and those without ports 100 and 95 times. With a receiver that also missed weak signals it was 86 against 96, and 3 against 1 were called faulty. One crossed pair among the twelve got its exchange 100, 100 and 98 times.
+- That the ports really are where the table says. Tests make the exchanges on the true wiring of 3,000 made-up towers. In a trial of 60,000 with other faults too, 5 were left with a port on the wrong antenna. Each had a ring of crossed cables, a turned antenna and an unmeasured port of another signal, which together look like one crossed pair. Nor can readings show a crossing between two antennas that point the same way.
 - Which antenna or record is blamed, and so telling a turned antenna from a mistaken record.
 - The rest of the report: its headline, the layout and other cells of its tables, the printed arcs, and its paragraphs, none of which may ask for an exchange. Tests read it back as a crew would, on 400 made-up towers.
 - That a whole tower and its drive, turned together, get the same findings. From the measured directions on, that's tested at every angle. From the files, it's tested for clear drives at ten angles, and for borderline ones only at multiples of 10°, since other angles can change those (see NOTES.md).
 
-Ten million readings take about 4 s and 300 MB. A band of 12 signals takes 0.8 s, and one of 36 takes 14 s.
+Ten million readings take about 4 s and 300 MB. A band of 12 signals takes 0.8 s, and one of 36 takes 14 s. A band of 12 ports takes 1 s, one of 24 takes 7 s, and one of 48 takes 70 s.

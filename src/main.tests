@@ -4,6 +4,9 @@ import server/scenarios { CommandResult, run_command, write_file }
 const example_plan: [u8] = embed "../examples/plan.csv"
 const example_readings: [u8] = embed "../examples/readings.csv"
 const example_report: [u8] = embed "../examples/report.txt"
+const ports_plan: [u8] = embed "../examples/ports/plan.csv"
+const ports_readings: [u8] = embed "../examples/ports/readings.csv"
+const ports_report: [u8] = embed "../examples/ports/report.txt"
 
 fn with_example(scene: fn()) {
   scenarios.run(main, autostart: false, () => {
@@ -21,6 +24,15 @@ test "the example's report" with scenarios {
   with_example(() => {
     expect run_command("plan drive")
       == CommandResult { exit_code: 1, stdout: example_report.utf8_lossy() }
+  })
+}
+
+test "the report on the example with ports" with scenarios {
+  scenarios.run(main, autostart: false, () => {
+    write_file("plan", ports_plan)
+    write_file("drive", ports_readings)
+    expect run_command("plan drive")
+      == CommandResult { exit_code: 1, stdout: ports_report.utf8_lossy() }
   })
 }
 

@@ -4,6 +4,7 @@
 #
 # Each signal is band:name:direction, with the direction that it really has. The drive covers the
 # bearings from `start` (0) for `span` (360) degrees, and the beams are `width` (65) degrees wide.
+# With ports=1, each name is a signal's and a port's, as in 800:101,0:120.
 
 # Park and Miller's generator, so that every awk makes the same drive.
 function uniform() { seed = seed * 16807 % 2147483647; return seed / 2147483647 }
@@ -16,7 +17,7 @@ BEGIN {
   if (width == "") width = 65
   count = split(signals, list, " ")
 
-  print "latitude,longitude,band,signal,dbm"
+  print "latitude,longitude,band,signal," (ports ? "port," : "") "dbm"
   for (stop = 0; stop < stops; stop++) {
     bearing = start + (2 * span * stop / stops) % span
     meters = 300 + 1500 * stop / stops + 200 * uniform()

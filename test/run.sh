@@ -45,3 +45,18 @@ drive -v stops=1000 -v width=25 -v signals="$signals"
 expect_exit 1
 expect_text "1. Exchange the band 3500 cables at antennas S0 and S7."
 [ "$(grep -c 'as planned' report)" = 10 ] || { cat report; exit 1; }
+
+# Three sectors of four ports, of which two are crossed, from about a million readings.
+cat > plan.csv <<PLAN
+band,signal,ports,antenna,azimuth,latitude,longitude
+800,101,0 1 2 3,A,0,52,5
+800,102,0 1 2 3,B,120,52,5
+800,103,0 1 2 3,C,240,52,5
+PLAN
+signals="800:101,0:0 800:101,1:0 800:101,2:240 800:101,3:0"
+signals="$signals 800:102,0:120 800:102,1:120 800:102,2:120 800:102,3:120"
+signals="$signals 800:103,0:240 800:103,1:0 800:103,2:240 800:103,3:240"
+drive -v stops=100000 -v ports=1 -v signals="$signals"
+expect_exit 1
+expect_text "1. Exchange the band 800 cables at radio ports 101/2 and 103/1."
+[ "$(grep -c 'as planned' report)" = 10 ] || { cat report; exit 1; }
