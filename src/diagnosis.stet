@@ -56,8 +56,16 @@ pub fn Diagnosis.outcome(self) -> Outcome {
     })
 
   var is_settled = true
-  for band in @bands {
+  for at, band in @bands {
+    // These two aren't needed, but without them the proof takes the longer search.
+    invariant is_settled == every done in @bands[..at] {
+      every signal in 0..done.evidence.sectors.size { done.is_confirmed(signal) }
+    }
+
+    spec was_settled = is_settled
     for signal in 0..band.evidence.sectors.size {
+      invariant is_settled == (was_settled and every done in 0..signal { band.is_confirmed(done) })
+
       match band.status(signal) {
         :as_planned => {}
         :crossed | :misdirected | :missing => return :faulty
