@@ -1,7 +1,10 @@
 # Notes
 
 ## Open questions
-None.
+The `--ports` ticket says that only the named ports are judged. That clashes with rules 7 and 8, which it doesn't name, so they were kept.
+
+1. Should a tower pass on the named ports alone? Today it doesn't, by rule 7, since two left-out ports could be crossed with each other. If nothing else is wrong, the readings don't settle it, and the exit code is 3.
+2. Should an exchange be recommended for a signal that has left-out ports? Today it's held, by rule 8. If two sectors are crossed whole, exchanging just the named ports would split both.
 
 ## Rules that must always hold
 On a band with ports, each port counts as a signal, here and below.
@@ -15,6 +18,8 @@ On a band with ports, each port counts as a signal, here and below.
 7. A tower is never passed as correct while one of its signals or ports hasn't been measured.
 8. After the listed exchanges, every port of each signal that they touch is on its planned antenna, and no port that pointed as planned has been moved.
 9. A plan without ports gets exactly the report that it got before there were ports, as quickly.
+10. A port that `--ports` leaves out is never called missing, and its readings never change a measured direction.
+11. Without `--ports`, or with every port of the plan named, the report and exit code are exactly what they were before there was such an option.
 
 ## Other rules
 - A swap has to bring the signals closer to their antennas' directions by 30° for each cable that it moves, or by `--margin`.
@@ -42,7 +47,7 @@ On a band with ports, each port counts as a signal, here and below.
 
 ### Ports
 - A signal lists each port once, and two of a band's ports can't have the same full name, as port `b/c` of `a` and port `c` of `a/b` would. A band has ports on all its rows or on none.
-- On a band with ports, an otherwise usable reading with a blank or unlisted port is left out, and counted last. Other bands ignore the `port` column.
+- On a band with ports, an otherwise usable reading with a blank or unlisted port is left out, and counted after the other reasons, apart from `--ports`. Other bands ignore the `port` column.
 - A band with one signal can't be measured, however many ports it has.
 - An antenna is taken to have as many connectors as its signal has ports.
 - Ports that are found on one antenna are never a tie or rivals, don't make each other unclear, and count as one antenna if it has turned.
@@ -55,3 +60,10 @@ On a band with ports, each port counts as a signal, here and below.
 - If a signal's ports point different ways, and no recommended or held group has any of them, the tower is faulty, and the crew is told to trace them. No antenna or record is blamed from those ports, or from those that a held group would leave pointing different ways.
 - If a port is missing, but another of its signal's was heard, the crew is told to check its cable.
 - Those two kinds of paragraph follow the band's groups, mixed in plan order, with a signal's before its ports'.
+
+### `--ports`
+- On every band with ports, only the named ports are judged, and have a row. The band's others are listed straight after its table, in plan order.
+- An otherwise usable reading of a left-out port is left out too, and counted after all the other counts. It doesn't count as hearing its signal.
+- A list is refused if it has no names, or else if it has names that no signal has as a port, which are all given, or else if it leaves a signal with none of its ports. The first such signal is the one in the plan's earliest row, whatever its band.
+- A left-out port hasn't been measured. If that's all that keeps a tower from passing, a paragraph before the counts says so.
+- A group that would otherwise be recommended is held if one of its signals has a left-out port, and the report names those ports. Other signals' left-out ports don't hold it.
