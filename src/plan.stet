@@ -8,8 +8,8 @@ import ./rows { InvalidFile, Name }
 const site_radius_meters = 50.0
 
 // One signal, or one port of it, and the antenna that's meant to carry it. An antenna's name is the
-// same on every band that it carries.
-pub data Sector { signal: Name, port: Name? = none, antenna: Name, azimuth: Bearing }
+// same on every band that it carries. `line` is that of its row in the file.
+pub data Sector { signal: Name, port: Name? = none, antenna: Name, azimuth: Bearing, line: Int = 0 }
 
 // What the report calls the signal or the port.
 pub fn Sector.name(self) -> Text {
@@ -18,7 +18,8 @@ pub fn Sector.name(self) -> Text {
 
 // The rest of the program numbers a band's signals and antennas by their place in `sectors`. On a
 // band with ports, each port counts as a signal, and each connector of an antenna as an antenna.
-pub data Band { name: Name, sectors: List<Sector> }
+// `left_out` has the ports that aren't to be judged, and so have no number.
+pub data Band { name: Name, sectors: List<Sector>, left_out: List<Sector> = [] }
 
 pub fn Band.has_ports(self) -> Bool { @sectors.any(sector => sector.port is not none) }
 
@@ -59,6 +60,44 @@ pub spec fn Plan.is_contradictory(self, antenna: Str, tolerance: Int) -> Bool {
       and b.antenna == antenna
       and bearing.separation(a.azimuth, b.azimuth) > tolerance
   }))
+}
+
+// A list of port names that doesn't suit the plan.
+pub data InvalidPorts { message: Text }
+
+// Returns the plan with all but the named ports left out.
+pub fn Plan.keeping(self, names: [Text]) -> Plan {
+  sectors = @bands.flat_map(band => band.sectors)
+  unknown = names.filter(name => not sectors.any(sector => sector.port == name))
+  if not unknown.is_empty() {
+    listed = Set.of(unknown).keys().sorted().join(" or ")
+    fail InvalidPorts { message: "no signal of the plan has a port named {listed}" }
+  }
+
+  bands = @bands.map(band => band.keeping(names))
+  lost = bands.flat_map(band => band.lost_ports().map(sector => (band.name, sector)))
+  if lost.min_by(((_, sector)) => sector.line) is some((band, sector)) {
+    fail InvalidPorts { message: "leaves signal {sector.signal} on band {band} with no port" }
+  }
+
+  Plan { tower: @tower, bands }
+}
+
+fn Band.keeping(self, names: [Text]) -> Band {
+  Band {
+    name: @name,
+    sectors: @sectors.filter(sector => sector.is_kept(names)),
+    left_out: @left_out + @sectors.filter(sector => not sector.is_kept(names)),
+  }
+}
+
+fn Sector.is_kept(self, names: [Text]) -> Bool {
+  if @port is some(port) { names.has(port) } else { true }
+}
+
+// Returns the left-out ports of the signals that have no others.
+fn Band.lost_ports(self) -> List<Sector> {
+  @left_out.filter(port => not @sectors.any(sector => sector.signal == port.signal))
 }
 
 type Azimuth = F64 where 0.0 <= it <= 360.0, "must be from 0 to 360"
@@ -119,7 +158,13 @@ fn Band.add(edit self, row: Row, ports: Str, line: Int) {
     fail InvalidFile { message: "ports: band {@name} has them on only some rows, on line {line}" }
   }
 
-  whole = Sector { signal: row.signal, antenna: row.antenna, azimuth: bearing.nearest(row.azimuth) }
+  whole = Sector {
+    signal: row.signal,
+    antenna: row.antenna,
+    azimuth: bearing.nearest(row.azimuth),
+    line,
+  }
+
   if ports.is_empty() {
     @sectors.push(whole)
     return
