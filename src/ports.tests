@@ -7,6 +7,7 @@ import ./survey
 
 const header = "band,signal,ports,antenna,azimuth,latitude,longitude\n"
 const two_each = header + "800,101,0 1,A,0,52,5\n800,102,0 1,B,120,52,5\n800,103,0 1,C,240,52,5\n"
+const four_each = two_each.replace("0 1", "0 1 2 3")
 
 // Each source is a reading's "band,signal,port", and where it really points. The drive has no
 // noise, and stops twice in each 10°.
@@ -38,9 +39,10 @@ fn two_each_toward(directions: [Int?]) -> List<(Text, Int)> {
   sources
 }
 
-// Returns the report, without its last line break.
-fn reported(plan_file: Str, readings_file: Str) -> Text {
-  site = plan.parse(plan_file)
+// Returns the report, without its last line break. With `named`, only those ports are judged.
+fn reported(plan_file: Str, readings_file: Str, named: [Text] = []) -> Text {
+  whole = plan.parse(plan_file)
+  site = if named.is_empty() { whole } else { whole.keeping(named) }
   readings = survey.parse(readings_file, site, 10_000)
   report.text(diagnosis.diagnose(site, readings, Rules {}), readings.counts).trim_suffix("\n")
 }
@@ -219,4 +221,123 @@ test "a split signal, beside a turned antenna" {
 
     Used 432 readings.
     """
+}
+
+test "a turned antenna, from a scanner that logs two of four ports" {
+  expect reported(four_each, drive(two_each_toward([0, 0, 120, 120, 280, 280])), ["0", "1"]) == """
+    The tower doesn't match its plan.
+
+    Band 800, from 72 locations
+    signal  antenna  planned   measured  finding
+    101/0   A             0°    0° ±10°  as planned
+    101/1   A             0°    0° ±10°  as planned
+    102/0   B           120°  120° ±10°  as planned
+    102/1   B           120°  120° ±10°  as planned
+    103/0   C           240°  280° ±10°  points elsewhere
+    103/1   C           240°  280° ±10°  points elsewhere
+
+    Left out by --ports: 101/2, 101/3, 102/2, 102/3, 103/2 and 103/3.
+
+    Antenna C has turned about 40° clockwise, or its azimuth was recorded wrongly:
+    signal 103/0 on band 800 points to 280° (plan: 240°) and signal 103/1 on band
+    800 points to 280° (plan: 240°). No exchange of cables mends that. Check it with
+    a compass.
+
+    Used 432 readings.
+    """
+}
+
+test "a crossed port, beside a band with left-out ports" {
+  plan_file = two_each
+    + "1800,201,0 1 2 3,A,0,52,5\n1800,202,0 1 2 3,B,120,52,5\n1800,203,0 1 2 3,C,240,52,5\n"
+  sources = two_each_toward([0, 120, 0, 120, 240, 240])
+    + List.filled_by(6, at => ("1800,{201 + at / 2},{at % 2}", 120 * (at / 2)))
+  expect reported(plan_file, drive(sources), ["1", "0", "1"]) == """
+    The tower doesn't match its plan.
+
+    Band 800, from 72 locations
+    signal  antenna  planned   measured  finding
+    101/0   A             0°    0° ±10°  as planned
+    101/1   A             0°  120° ±10°  crossed, on antenna B
+    102/0   B           120°    0° ±10°  crossed, on antenna A
+    102/1   B           120°  120° ±10°  as planned
+    103/0   C           240°  240° ±10°  as planned
+    103/1   C           240°  240° ±10°  as planned
+
+    The cables at radio ports 101/1 and 102/0 are crossed. That fits 120° per cable
+    better than the plan, and the margin is 30°.
+      1. Exchange the band 800 cables at radio ports 101/1 and 102/0.
+
+    Band 1800, from 72 locations
+    signal  antenna  planned   measured  finding
+    201/0   A             0°    0° ±10°  as planned
+    201/1   A             0°    0° ±10°  as planned
+    202/0   B           120°  120° ±10°  as planned
+    202/1   B           120°  120° ±10°  as planned
+    203/0   C           240°  240° ±10°  as planned
+    203/1   C           240°  240° ±10°  as planned
+
+    Left out by --ports: 201/2, 201/3, 202/2, 202/3, 203/2 and 203/3.
+
+    Used 864 readings.
+    """
+}
+
+test "a named port is dead, and a left-out one is heard" {
+  plan_file = two_each.replace("101,0 1", "101,0 1 2 3")
+  sources = two_each_toward([0, 0, 120, none, 240, 240]) + [("800,101,2", 0)]
+  left_out = "52.004,5,800,101,,-70\n52.004,5,800,102,2,-90\n52.0001,5,800,101,2,-50\n"
+  expect reported(plan_file, drive(sources) + left_out, ["0", "1"]) == """
+    The tower doesn't match its plan.
+
+    Band 800, from 72 locations
+    signal  antenna  planned   measured  finding
+    101/0   A             0°    0° ±10°  as planned
+    101/1   A             0°    0° ±10°  as planned
+    102/0   B           120°  120° ±10°  as planned
+    102/1   B           120°  not heard  missing
+    103/0   C           240°  240° ±10°  as planned
+    103/1   C           240°  240° ±10°  as planned
+
+    Left out by --ports: 101/2 and 101/3.
+
+    Port 102/1 wasn't heard, though its signal was. Check its cable.
+
+    Used 360 readings. Left out 1 within 50 m of the tower, 2 with no port that the
+    plan lists and 72 of ports that --ports doesn't name.
+    """
+}
+
+test "every port is named, beside a band without ports" {
+  plan_file = two_each + "2600,301,,A,0,52,5\n2600,302,,B,120,52,5\n2600,303,,C,240,52,5\n"
+  sources = two_each_toward([0, 0, 120, 120, 240, 240])
+    + [("2600,301,7", 0), ("2600,302,", 120), ("2600,303,", 240)]
+  expect reported(plan_file, drive(sources), ["0", "1"]) == """
+    Every signal points as planned.
+
+    Band 800, from 72 locations
+    signal  antenna  planned   measured  finding
+    101/0   A             0°    0° ±10°  as planned
+    101/1   A             0°    0° ±10°  as planned
+    102/0   B           120°  120° ±10°  as planned
+    102/1   B           120°  120° ±10°  as planned
+    103/0   C           240°  240° ±10°  as planned
+    103/1   C           240°  240° ±10°  as planned
+
+    Band 2600, from 72 locations
+    signal  antenna  planned   measured  finding
+    301     A             0°    0° ±10°  as planned
+    302     B           120°  120° ±10°  as planned
+    303     C           240°  240° ±10°  as planned
+
+    Used 648 readings.
+    """
+}
+
+test "wherever a left-out port points, its readings change nothing but their count" {
+  logged = two_each_toward([0, 0, 120, 120, 280, 280])
+  said = reported(four_each, drive(logged + [("800,101,2", each(0, 60, 280))]), ["0", "1"])
+  expect said
+    == reported(four_each, drive(logged), ["0", "1"])
+      + " Left out 72 of ports that --ports doesn't name."
 }

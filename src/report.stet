@@ -94,6 +94,11 @@ fn band_blocks(checked: BandCheck) -> List<Block> {
   claim result.flat_map(block => block.steps) == steps_due(checked)
 
   var blocks: List<Block> = [Block { prose: signal_table(checked) }]
+  if not checked.band.left_out.is_empty() {
+    left_out = checked.band.left_out.map(port => port.name())
+    blocks.push(paragraph("Left out by --ports: {listed(left_out)}."))
+  }
+
   for crossing in checked.crossings {
     if crossing_advice(checked, crossing) is some(advice) { blocks.push(advice) }
   }
@@ -359,6 +364,7 @@ fn tally(counts: Counts) -> Text {
     (counts.too_far, "beyond --max-distance"),
     (counts.blank, "with no position or strength"),
     (counts.no_port, "with no port that the plan lists"),
+    (counts.unnamed_port, "of ports that --ports doesn't name"),
   ]
 
   left_out = reasons.filter(((count, _)) => count > 0).map(((count, why)) => "{count} {why}")

@@ -2,7 +2,7 @@
 import csv
 import ./bearing { Bearing }
 import ./geo { Latitude, Longitude, Offset, Position }
-import ./plan { Band, Plan }
+import ./plan { Band, Plan, Sector }
 import ./rows { InvalidFile, Name }
 
 // Closer than this, a GPS error swings the bearing, and the beams pass overhead.
@@ -29,6 +29,7 @@ pub data Counts {
   too_far: Int = 0,
   unlisted: Int = 0,
   no_port: Int = 0,
+  unnamed_port: Int = 0,
 }
 
 // `bands` is in the plan's order.
@@ -64,6 +65,7 @@ pub fn parse(text: Str, plan: Plan, max_distance_meters: Int) -> Survey {
         :used => counts.used += 1
         :unlisted => counts.unlisted += 1
         :no_port => counts.no_port += 1
+        :unnamed_port => counts.unnamed_port += 1
       }
     } else {
       counts.unlisted += 1
@@ -78,7 +80,7 @@ type Grid { squares: Map<(Int, Int), Square> = Map(), unlisted_signals: Set<Text
 
 type Square { east: Mean = Mean {}, north: Mean = Mean {}, strengths: List<Mean> }
 
-type Fate = used | unlisted | no_port
+type Fate = used | unlisted | no_port | unnamed_port
 
 fn Grid.add(
   edit self,
@@ -88,10 +90,8 @@ fn Grid.add(
   offset: Offset,
   dbm: F64,
 ) -> Fate {
-  at = band.sectors.find_where(sector => {
-    sector.signal == signal
-      and if sector.port is some(port) { port == rows.optional_cell(reader, "port") } else { true }
-  }) else {
+  at = band.sectors.find_where(sector => is_source(sector, signal, reader)) else {
+    if band.left_out.any(sector => is_source(sector, signal, reader)) { return :unnamed_port }
     if band.sectors.any(sector => sector.signal == signal) { return :no_port }
     @unlisted_signals.add(signal)
     return :unlisted
@@ -106,6 +106,12 @@ fn Grid.add(
   square.north.add(offset.north)
   square.strengths[at].add(dbm)
   :used
+}
+
+// True if the reading that `reader` is at is of this signal or port.
+fn is_source(sector: Sector, signal: Str, reader: csv.Reader) -> Bool {
+  sector.signal == signal
+    and if sector.port is some(port) { port == rows.optional_cell(reader, "port") } else { true }
 }
 
 fn square_index(meters: F64) -> Int {

@@ -1,5 +1,4 @@
 import ./drives
-import ./plan { Sector }
 import ./rows { InvalidFile }
 
 fn survey_of(lines: [Str]) -> Survey {
@@ -107,13 +106,13 @@ test "a strength that no radio measures is refused" {
 }
 
 // Band 800 has signal 1 with ports R and L, and signal 2 with port R. Band 1800 has no ports.
-fn survey_with_ports(header: Str, lines: [Str]) -> Survey {
+fn survey_with_ports(header: Str, lines: [Str], named: [Text] = ["R", "L"]) -> Survey {
   site = plan.parse(
     "band,signal,ports,antenna,azimuth,latitude,longitude\n"
       + "800,1,R L,A,0,0,0\n800,2,R,B,180,0,0\n1800,1,,A,0,0,0\n"
   )
 
-  parse("latitude,longitude,band,signal,{header}\n" + lines.join("\n"), site, 1000)
+  parse("latitude,longitude,band,signal,{header}\n" + lines.join("\n"), site.keeping(named), 1000)
 }
 
 test "each port has its own strength" {
@@ -140,4 +139,27 @@ test "only a band with ports needs the port column, and others ignore it" {
     == Counts { used: 1, no_port: 1 }
   expect survey_with_ports("port,dbm", ["0.001,0,1800,1,{each("", "7", "\u{1b}")},-70"]).counts
     == Counts { used: 1 }
+}
+
+test "a left-out port's readings neither make a location nor move one" {
+  kept = "0.001,0,800,1,R,-70"
+  survey =
+    survey_with_ports("port,dbm", [kept, "0.001,0.00015,800,1,L,-60", "0,0.002,800,1,L,-60"], ["R"])
+  expect survey.bands[0].locations == [Location { bearing: 0, strengths: [-70.0, none] }]
+  expect survey.counts == Counts { used: 1, unnamed_port: 2 }
+}
+
+test "a reading is counted as a left-out port's only if there's no other reason" {
+  lines = [
+    "0.001,0,800,1,L,",
+    "0.0004,0,800,1,L,-70",
+    "0.01,0,800,1,L,-70",
+    "0.001,0,800,77,L,-70",
+    "0.001,0,800,1,,-70",
+    "0.001,0,800,2,L,-70",
+    "0.001,0,1800,1,L,-70",
+  ]
+
+  expect survey_with_ports("port,dbm", lines, ["R"]).counts
+    == Counts { blank: 1, too_near: 1, too_far: 1, unlisted: 1, no_port: 2, used: 1 }
 }
