@@ -249,6 +249,11 @@ pub fn BandCheck.is_dead_port(self, port: Int) -> Bool {
   @status(port) is :missing and @evidence.siblings(port).any(at => @estimates[at] is not :silent)
 }
 
+// True if every row of the band's table is as planned.
+pub fn BandCheck.is_all_as_planned(self) -> Bool {
+  @numbers().all(signal => @status(signal) is :as_planned)
+}
+
 // Returns those that are missing, and have no other port that was heard.
 pub fn BandCheck.missing_signals(self) -> List<Int> {
   @numbers().filter(signal => @status(signal) is :missing and not @is_dead_port(signal))

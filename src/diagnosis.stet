@@ -45,7 +45,8 @@ pub fn combine(plan: Plan, take bands: List<BandCheck>, tolerance: Degrees) -> D
 pub fn Diagnosis.outcome(self) -> Outcome {
   claim (result is :as_planned)
     == (@faults.is_empty() and every band in @bands {
-      every signal in 0..band.evidence.sectors.size { band.is_confirmed(signal) }
+      band.band.left_out.is_empty()
+        and every signal in 0..band.evidence.sectors.size { band.is_confirmed(signal) }
     })
 
   claim (result is :faulty)
@@ -76,7 +77,14 @@ pub fn Diagnosis.outcome(self) -> Outcome {
     }
   }
 
-  if not @faults.is_empty() { :faulty } else if is_settled { :as_planned } else { :undecided }
+  if not @faults.is_empty() { return :faulty }
+
+  // Ports that were left out haven't been measured, and could be crossed with each other.
+  if is_settled and @bands.all(checked => checked.band.left_out.is_empty()) {
+    :as_planned
+  } else {
+    :undecided
+  }
 }
 
 fn sightings(checked: BandCheck) -> List<Sighting> {

@@ -341,3 +341,31 @@ test "wherever a left-out port points, its readings change nothing but their cou
     == reported(four_each, drive(logged), ["0", "1"])
       + " Left out 72 of ports that --ports doesn't name."
 }
+
+test "a tower doesn't pass on its named ports alone" {
+  expect reported(four_each, drive(two_each_toward([0, 0, 120, 120, 240, 240])), ["0", "1"]) == """
+    The readings don't settle whether the tower matches its plan.
+
+    Band 800, from 72 locations
+    signal  antenna  planned   measured  finding
+    101/0   A             0°    0° ±10°  as planned
+    101/1   A             0°    0° ±10°  as planned
+    102/0   B           120°  120° ±10°  as planned
+    102/1   B           120°  120° ±10°  as planned
+    103/0   C           240°  240° ±10°  as planned
+    103/1   C           240°  240° ±10°  as planned
+
+    Left out by --ports: 101/2, 101/3, 102/2, 102/3, 103/2 and 103/3.
+
+    Everything that was judged points as planned, but the tower can't pass until the
+    ports that --ports leaves out have been measured too.
+
+    Used 432 readings.
+    """
+}
+
+test "left-out ports aren't said to be all that's lacking when a band has no readings" {
+  plan_file = four_each + "2600,301,,A,0,52,5\n2600,302,,B,120,52,5\n"
+  said = reported(plan_file, drive(two_each_toward([0, 0, 120, 120, 240, 240])), ["0", "1"])
+  expect said.starts_with("The readings don't settle") and not said.contains("can't pass")
+}

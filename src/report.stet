@@ -86,6 +86,15 @@ fn blocks(found: Diagnosis, counts: Counts) -> List<Block> {
     blocks.push(paragraph(fault_advice(fault)))
   }
 
+  if found.outcome() is :undecided and found.bands.all(checked => checked.is_all_as_planned()) {
+    blocks.push(
+      paragraph(
+        "Everything that was judged points as planned, but the tower can't pass until the ports that"
+          + " --ports leaves out have been measured too."
+      )
+    )
+  }
+
   blocks.push(paragraph(tally(counts)))
   blocks
 }
