@@ -66,4 +66,5 @@ On a band with ports, each port counts as a signal, here and below.
 - An otherwise usable reading of a left-out port is left out too, and counted after all the other counts. It doesn't count as hearing its signal.
 - A list is refused if it has no names, or else if it has names that no signal has as a port, which are all given, or else if it leaves a signal with none of its ports. The first such signal is the one in the plan's earliest row, whatever its band.
 - A left-out port hasn't been measured. If that's all that keeps a tower from passing, a paragraph before the counts says so.
-- A group that would otherwise be recommended is held if one of its signals has a left-out port, and the report names those ports. Other signals' left-out ports don't hold it.
+- A group that would otherwise be recommended is held if one of its signals has a left-out port, and the report names those ports.
+- Another signal's left-out ports hold such a group only if it leaves a port off its antenna's azimuth, and that port may point as that signal does. It could then be on that signal's antenna, in a ring with a left-out port.

@@ -80,6 +80,7 @@ pub fn judge(
     azimuth: band.sectors[at].azimuth,
     aim: if estimates[at] is :toward(aim) { some(aim) } else { none },
     is_disputed: plan.disagrees_about(band.sectors[at].antenna, rules.tolerance),
+    is_partial: band.left_out.any(port => port.signal == band.sectors[at].signal),
   })
 
   evidence = Evidence {
@@ -132,7 +133,7 @@ pub fn BandCheck.status(self, signal: Int) -> Status {
     match crossing.verdict {
       :recommended => return :crossed
       :needs_readings | :disputed | :short_of_margin | :mount_turned | :half_repair | :ambiguous
-        | :tied => return :maybe_crossed
+        | :tied | :partial | :hidden_ring => return :maybe_crossed
       :no_match => {}
     }
   }

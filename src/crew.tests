@@ -256,6 +256,43 @@ test "steps at the radio leave each signal that they touch whole, on the tower a
   expect repaired_count >= 300
 }
 
+test "with ports left out, no tower passes, and steps still leave each signal that they touch whole" {
+  set_time_limit(120s)
+  is_plain = each(true, false)
+  var repaired_count = 0, held_count = 0
+  for seed in 0..1500 {
+    (whole, fed) = towers.made_up_with_ports(seed, is_plain)
+    ports = whole.bands[0].band.sectors
+
+    // The scanner logs all but the highest port.
+    highest = ports.filter_map(sector => sector.port).max() else panic("the band has ports")
+    if highest == "0" { continue }
+    (named, left_out) =
+      (ports.filter(it => it.port != highest), ports.filter(it => it.port == highest))
+    said = printed(whole.keeping(named.filter_map(sector => sector.port)))
+    expect not said.starts_with("Every signal points as planned.")
+    expect rows(said, "800").map(row => row.signal) == named.map(sector => sector.name())
+    expect not left_out.any(sector => said.contains("Port {sector.name()}"))
+
+    var feeds = Map.of_pairs(List.filled_by(fed.size, at => (ports[at].name(), fed[at])))
+    var touched = Set<Text>()
+    for (first, second) in radio_steps(said) {
+      held = replace(edit feeds[first], "")
+      feeds[first] = replace(edit feeds[second], held)
+      touched.extend([copy first.cut('/').0, copy second.cut('/').0])
+    }
+
+    for sector in ports {
+      if touched.has(sector.signal) { expect feeds[sector.name()] == sector.antenna }
+    }
+
+    if not touched.is_empty() { repaired_count += 1 }
+    if band_part(said, "800").contains("which could be crossed too") { held_count += 1 }
+  }
+
+  expect repaired_count >= 30 and held_count >= 100
+}
+
 // True if a crossed signal misses its antenna and points along another, which holds only ports.
 fn has_turned_onto_another(tower: Tower, measured: MeasuredBand, table_rows: [Row]) -> Bool {
   for at, row in table_rows {

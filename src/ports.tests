@@ -369,3 +369,55 @@ test "left-out ports aren't said to be all that's lacking when a band has no rea
   said = reported(plan_file, drive(two_each_toward([0, 0, 120, 120, 240, 240])), ["0", "1"])
   expect said.starts_with("The readings don't settle") and not said.contains("can't pass")
 }
+
+test "two signals that may be crossed whole aren't split by exchanging their named ports" {
+  expect reported(four_each, drive(two_each_toward([120, 120, 0, 0, 240, 240])), ["0", "1"]) == """
+    The tower doesn't match its plan.
+
+    Band 800, from 72 locations
+    signal  antenna  planned   measured  finding
+    101/0   A             0°  120° ±10°  may be crossed
+    101/1   A             0°  120° ±10°  may be crossed
+    102/0   B           120°    0° ±10°  may be crossed
+    102/1   B           120°    0° ±10°  may be crossed
+    103/0   C           240°  240° ±10°  as planned
+    103/1   C           240°  240° ±10°  as planned
+
+    Left out by --ports: 101/2, 101/3, 102/2, 102/3, 103/2 and 103/3.
+
+    Don't exchange yet: the cables at radio ports 101/0, 101/1, 102/0 and 102/1 may
+    be crossed, but --ports leaves out 101/2, 101/3, 102/2 and 102/3, which could be
+    crossed too. Measure all the ports of those signals, or trace the cables by
+    hand.
+
+    Used 432 readings.
+    """
+}
+
+test "a left-out port holds a group just when its own signal is in it" {
+  signal = each(101, 102, 103)
+  plan_file = two_each.replace("{signal},0 1", "{signal},0 1 2")
+  said = reported(plan_file, drive(two_each_toward([0, 120, 0, 120, 240, 240])), ["0", "1"])
+  expect said.contains("1. Exchange the band 800 cables at radio ports 101/1 and 102/0.")
+    == (signal == 103)
+  expect said.contains("--ports leaves out {signal}/2, which") == (signal != 103)
+}
+
+test "a group that's held for another reason still gives that one" {
+  said = reported(four_each, drive(two_each_toward([120, 120, 0, none, 240, 240])), ["0", "1"])
+  expect said.contains("but signal 102/1 has to be found first.")
+}
+
+// At 300°, 102/0 could be on antenna A, which has turned, while 101/1 is on C and 103/0 on B.
+test "a swap with a turned antenna is held just when a left-out port could make a ring of it" {
+  plan_file = header + "800,101,0 1,A,0,52,5\n800,102,0,B,120,52,5\n800,103,0,C,240,52,5\n"
+  first = each(300, 0)
+  sources: List<(Text, Int)> = [("800,101,0", first), ("800,102,0", 300), ("800,103,0", 120)]
+  said = reported(plan_file, drive(sources), ["0"]).words().list().join(" ")
+  expect said.contains("1. Exchange the band 800 cables at radio ports 102/0 and 103/0.")
+    == (first == 0)
+  expect said.contains(
+    "Don't exchange yet: the cables at radio ports 102/0 and 103/0 may be crossed, but one of them"
+      + " could instead be crossed with a port that --ports leaves out."
+  ) == (first == 300)
+}

@@ -263,6 +263,19 @@ fn crossing_advice(checked: BandCheck, crossing: Crossing) -> Block? {
       "{held} another arrangement fits as well, so the readings can't show which cable is on which"
         + " antenna. Trace the cables by hand."
     )
+    :partial => {
+      unseen = checked.band.left_out
+        .filter(port => crossed.any(at => sectors[at].signal == port.signal))
+        .map(port => port.name())
+      paragraph(
+        "{held} --ports leaves out {listed(unseen)}, which could be crossed too. Measure all the"
+          + " ports of those signals, or trace the cables by hand."
+      )
+    }
+    :hidden_ring => paragraph(
+      "{held} one of them could instead be crossed with a port that --ports leaves out. Measure all"
+        + " the band's ports, or trace the cables by hand."
+    )
     :no_match => none
   }
 }

@@ -11,8 +11,14 @@ pub type Degrees = Int where 1 <= it <= 180, "must be from 1 to 180"
 
 // One signal or port of the plan, and what the readings show of it. Only the ports of one signal,
 // and so of one antenna, have the same `owner`. `is_disputed` means that the plan gives the same
-// antenna another azimuth on another band.
-pub data Sector { owner: Size, azimuth: Bearing, aim: Aim?, is_disputed: Bool = false }
+// antenna another azimuth on another band, and `is_partial` that the signal has left-out ports.
+pub data Sector {
+  owner: Size,
+  azimuth: Bearing,
+  aim: Aim?,
+  is_disputed: Bool = false,
+  is_partial: Bool = false,
+}
 
 pub data Evidence {
   sectors: List<Sector>,
@@ -31,6 +37,8 @@ pub type Verdict =
   | half_repair   // It would leave a signal's ports pointing different ways.
   | ambiguous     // Another signal could just as well be on one of the antennas.
   | tied          // Another arrangement fits as well.
+  | partial       // One of the signals has a left-out port, which could be on any antenna.
+  | hidden_ring   // A port could be crossed with another signal's left-out port instead.
   | no_match      // The signals wouldn't point along these antennas, or the plan fits as well.
 
 // A group of cables that seem to be crossed with each other.
@@ -171,6 +179,8 @@ fn Evidence.verdict(self, cables: Arrangement, best: Arrangement, ties: [Int]) -
   }
 
   if crossed.any(antenna => ties.has(antenna) or @has_twin(antenna, best)) { return :tied }
+  if crossed.any(at => @sectors[at].is_partial) { return :partial }
+  if crossed.any(at => @could_displace_left_out(cables.signal_at[at], at)) { return :hidden_ring }
   proof is_whole(self, cables)
   :recommended
 }
@@ -267,6 +277,18 @@ fn Evidence.fits_only_elsewhere(self, port: Int, connector: Int) -> Bool {
 
   @is_off_antenna(port, connector)
     and @sectors.any(other => not is_off(@sectors[port].aim, other.azimuth, @tolerance))
+}
+
+// True if a port is off the antenna that it's taken to be on, and may point as a signal with
+// left-out ports does. It could then be on that signal's antenna, in the place of one of those.
+fn Evidence.could_displace_left_out(self, port: Int, connector: Int) -> Bool {
+  require 0 <= port < @sectors.size, 0 <= connector < @sectors.size
+  claim never panics
+
+  @is_off_antenna(port, connector)
+    and List
+      .filled_by(@sectors.size, at => at)
+      .any(at => @sectors[at].is_partial and not @are_apart(port, at))
 }
 
 // True if this antenna's signal could trade places with a crossed one on another, and leave no more
@@ -419,6 +441,7 @@ pub spec fn Evidence.justifies(self, cables: Arrangement) -> Bool {
         and separation(aim.bearing, sector.azimuth) > @tolerance
         and separation(aim.bearing, sector.azimuth) > aim.uncertainty
         and not sector.is_disputed
+        and not sector.is_partial
     })
     and crossed.sum(antenna => @degrees_closer(cables.signal_at[antenna], antenna))
       >= @margin * crossed.size

@@ -101,6 +101,20 @@ pub fn made_up_with_ports(seed: Int, is_plain: Bool) -> (Tower, List<Text>) {
   (Tower { bands: [MeasuredBand { band, driven, estimates }] }, fed.map(sector => sector.antenna))
 }
 
+// The same tower, from a scanner that logs only these ports.
+pub fn Tower.keeping(self, names: [Text]) -> Tower {
+  site = drives.site(@bands.map(measured => measured.band)).keeping(names)
+  var kept = copy self
+  for at, measured in @bands {
+    kept.bands[at].band = site.bands[at]
+    kept.bands[at].estimates = site.bands[at].sectors.map(sector => {
+      measured.estimates[measured.band.sectors.find(sector) else panic("it's in the whole plan")]
+    })
+  }
+
+  kept
+}
+
 fn near(edit rng: Rng, degrees: Int, reach: Int) -> Bearing {
   (degrees - reach + rng.below(2 * reach + 1)).floor_mod(360)
 }

@@ -16,6 +16,7 @@ spec fn Sector.is_turned(self, original: Sector, degrees: Turn) -> Bool {
   @azimuth == rotated(original.azimuth, degrees)
     and @owner == original.owner
     and @is_disputed == original.is_disputed
+    and @is_partial == original.is_partial
     and if original.aim is some(was) {
       @aim is some(aim)
         and aim.bearing == rotated(was.bearing, degrees)
@@ -150,6 +151,8 @@ spec fn Evidence.due_verdict(self, cables: Arrangement, best: Arrangement, ties:
   }
 
   if crossed.any(at => ties.has(at) or @has_twin(at, best)) { return :tied }
+  if crossed.any(at => @sectors[at].is_partial) { return :partial }
+  if crossed.any(at => @could_displace_left_out(cables.signal_at[at], at)) { return :hidden_ring }
   :recommended
 }
 
