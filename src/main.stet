@@ -7,7 +7,7 @@ import system
 import ./band_check { Rules }
 import ./coverage { Needed }
 import ./diagnosis { Outcome }
-import ./plan
+import ./plan { InvalidPorts }
 import ./report
 import ./rows { InvalidFile }
 import ./survey
@@ -16,6 +16,7 @@ import ./swaps { Degrees }
 const usual = Rules {}
 
 type Meters = Int where it > survey.min_distance_meters, "must be over 50"
+type PortNames = Text where not it.is_blank(), "must name at least one port"
 
 // Finds crossed antenna cables, by comparing a tower's plan with signal readings taken around it.
 data Options {
@@ -25,6 +26,7 @@ data Options {
   tolerance: Degrees = usual.tolerance,  // how far a signal may point from its azimuth
   locations: Needed = usual.locations,  // how many it takes to cover a 40° arc
   max_distance: Meters = 10_000,  // leave out readings that are farther from the tower
+  ports: PortNames?,  // judge only these ports, separated by spaces, as in "0 1" (all by default)
 }
 
 Options is cli.Cli {
@@ -34,6 +36,7 @@ Options is cli.Cli {
   tolerance as "--tolerance DEGREES"
   locations as "--locations N"
   max_distance as "--max-distance METERS"
+  ports as "--ports NAMES"
 }
 
 const trouble: u8 = 2
@@ -50,6 +53,8 @@ fn load<T: Owned>(file: cli.File, parse: fn(Str) -> T fails InvalidFile) -> T {
   parse(text) catch e { fail InvalidFile { message: "{file.text()}: {e.message}" } }
 }
 
+fn port_names(list: Str) -> List<Text> { list.words().map(word => copy word) }
+
 fn run(options: Options) -> Outcome {
   // The tower is judged by the rules on the command line.
   claim before diagnosis.diagnose(_, _, used) {
@@ -58,9 +63,17 @@ fn run(options: Options) -> Outcome {
       and used.locations == options.locations
   }
 
-  // What's judged is what the two files were parsed as.
+  // What's judged is what the two files were parsed as, with only the ports that were named.
   claim before diagnosis.diagnose(judged, driven, _) {
-    any plan.parse(_) returned parsed { identical(parsed, judged) }
+    any plan.parse(_) returned whole {
+      if options.ports is some(list) {
+        any plan.Plan.keeping(narrowed, names) returned kept {
+          identical(narrowed, whole) and names == port_names(list) and identical(kept, judged)
+        }
+      } else {
+        identical(whole, judged)
+      }
+    }
       and any survey.parse(_, around, limit) returned parsed {
         identical(parsed, driven) and identical(around, judged) and limit == options.max_distance
       }
@@ -73,7 +86,8 @@ fn run(options: Options) -> Outcome {
     }
   }
 
-  site = load(options.plan, text => plan.parse(text))
+  var site = load(options.plan, text => plan.parse(text))
+  if options.ports is some(list) { site = site.keeping(port_names(list)) }
   readings = load(options.readings, text => survey.parse(text, site, options.max_distance))
   rules = Rules {
     margin: options.margin,
@@ -100,6 +114,7 @@ fn main() -> u8 {
   outcome = run(options) catch e {
     message = match e {
       InvalidFile(problem) => problem.message
+      InvalidPorts(problem) => "--ports: {problem.message}"
       io.Error(problem) => "{problem.unquoted()}"
     }
 

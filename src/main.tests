@@ -117,6 +117,60 @@ test "a band with ports on only some rows is refused" with scenarios {
   })
 }
 
+// The example with ports, whose plan is "four" once each signal has two more that aren't logged.
+fn with_ports_example(scene: fn()) {
+  scenarios.run(main, autostart: false, () => {
+    write_file("plan", ports_plan)
+    write_file("four", ports_plan.utf8_lossy().replace("0 1", "0 1 2 3"))
+    write_file("drive", ports_readings)
+    scene()
+  })
+}
+
+test "naming every port, in any order, changes nothing" with scenarios {
+  with_ports_example(() => {
+    for names in ["0 1", "1 0 1", " 1  0 "] {
+      expect run_command("plan drive --ports '{names}'")
+        == CommandResult { exit_code: 1, stdout: ports_report.utf8_lossy() }
+    }
+  })
+}
+
+test "ports that the scanner doesn't log are called dead only without --ports" with scenarios {
+  with_ports_example(() => {
+    expect run_command("four drive").stdout.count("wasn't heard") == 6
+
+    result = run_command("four drive --ports '0 1'")
+    expect result.exit_code == 1
+    expect result.stdout.contains(
+      "\nLeft out by --ports: 101/2, 101/3, 102/2, 102/3, 103/2 and 103/3.\n"
+    )
+    expect not result.stdout.contains("heard") and not result.stdout.contains("missing")
+  })
+}
+
+test "a bad list of ports is refused" with scenarios {
+  with_ports_example(() => {
+    for blank in ["", " "] {
+      expect run_command("four drive --ports '{blank}'")
+        == refusal("--ports: must name at least one port (see --help)")
+    }
+
+    expect run_command("four drive --ports '0 1 TX9'")
+      == refusal("--ports: no signal of the plan has a port named TX9")
+
+    write_file("mixed", ports_plan.utf8_lossy().replace("102,0 1", "102,R L"))
+    expect run_command("mixed drive --ports '0 1'")
+      == refusal("--ports: leaves signal 102 on band 800 with no port")
+  })
+}
+
+test "the help has --ports" with scenarios {
+  with_example(() => {
+    expect run_command("--help").stdout.contains("--ports NAMES")
+  })
+}
+
 test "a damaged file is refused or reported on, and never crashes the program" {
   set_time_limit(120s)
   var damaged = copy example_plan

@@ -3,11 +3,14 @@
 set -eu
 here=$(dirname "$0")
 
-# Runs the program on plan.csv and drive.csv, saves its report, and checks its exit code.
+# Runs the program on plan.csv and drive.csv, saves its report, and checks its exit code. Any more
+# arguments are options.
 expect_exit() {
+  expected=$1
+  shift
   code=0
-  "$PROGRAM" plan.csv drive.csv > report || code=$?
-  [ "$code" = "$1" ] || { echo "expected exit code $1, but got $code"; cat report; exit 1; }
+  "$PROGRAM" plan.csv drive.csv "$@" > report || code=$?
+  [ "$code" = "$expected" ] || { echo "expected exit code $expected, but got $code"; cat report; exit 1; }
 }
 
 expect_text() {
@@ -60,3 +63,9 @@ drive -v stops=100000 -v ports=1 -v signals="$signals"
 expect_exit 1
 expect_text "1. Exchange the band 800 cables at radio ports 101/2 and 103/1."
 [ "$(grep -c 'as planned' report)" = 10 ] || { cat report; exit 1; }
+
+# The same drive, judged without the two crossed ports. The rest are right, but the tower can't pass.
+expect_exit 3 --ports "0 3"
+expect_text "Left out by --ports: 101/1, 101/2, 102/1, 102/2, 103/1 and 103/2."
+expect_text "of ports that --ports doesn't name."
+[ "$(grep -c ' as planned$' report)" = 6 ] || { cat report; exit 1; }
