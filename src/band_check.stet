@@ -35,6 +35,15 @@ pub type BandCheck {
 
   claim @evidence.allows(@crossings)
 
+  // No recommended swap moves a port of a signal that has a left-out one.
+  claim every crossing in @crossings {
+    every at, sector in @band.sectors {
+      if crossing.verdict is :recommended and crossing.cables.is_crossed(at) {
+        every port in @band.left_out { port.signal != sector.signal }
+      }
+    }
+  }
+
 pub type Status =
   | as_planned
   | crossed        // It's part of a recommended swap.

@@ -67,6 +67,16 @@ pub data InvalidPorts { message: Text }
 
 // Returns the plan with all but the named ports left out.
 pub fn Plan.keeping(self, names: [Text]) -> Plan {
+  claim if succeeds {
+    identical(result.tower, @tower)
+      and result.bands.size == @bands.size
+      and every at, band in @bands { result.bands[at].is_narrowed(band, names) }
+  }
+
+  // It's refused just when a name is no signal's port, or a signal would have no port to judge.
+  claim succeeds
+    == (names.all(name => @has_port(name)) and @bands.all(band => band.keeps_every_signal(names)))
+
   sectors = @bands.flat_map(band => band.sectors)
   unknown = names.filter(name => not sectors.any(sector => sector.port == name))
   if not unknown.is_empty() {
@@ -75,6 +85,12 @@ pub fn Plan.keeping(self, names: [Text]) -> Plan {
   }
 
   bands = @bands.map(band => band.keeping(names))
+  prove every at, band in @bands {
+    bands[at].lost_ports().is_empty() == band.keeps_every_signal(names)
+  } by {
+    loses_no_signal(bands[at], band, names)
+  }
+
   lost = bands.flat_map(band => band.lost_ports().map(sector => (band.name, sector)))
   if lost.min_by(((_, sector)) => sector.line) is some((band, sector)) {
     fail InvalidPorts { message: "leaves signal {sector.signal} on band {band} with no port" }
@@ -83,7 +99,63 @@ pub fn Plan.keeping(self, names: [Text]) -> Plan {
   Plan { tower: @tower, bands }
 }
 
+// The band has just the original's named ports, in order, and the rest are left out, in order.
+spec fn Band.is_narrowed(self, original: Band, names: [Text]) -> Bool {
+  @name == original.name
+    and @sectors == original.sectors.filter(sector => sector.is_named(names))
+    and @left_out
+      == original.left_out + original.sectors.filter(sector => not sector.is_named(names))
+}
+
+spec fn Plan.has_port(self, name: Text) -> Bool {
+  @bands.any(band => band.sectors.any(sector => sector.port == name))
+}
+
+spec fn Band.keeps_every_signal(self, names: [Text]) -> Bool {
+  @left_out.all(port => @keeps_signal(port.signal, names))
+    and @sectors.all(port => @keeps_signal(port.signal, names))
+}
+
+spec fn Band.keeps_signal(self, signal: Text, names: [Text]) -> Bool {
+  @sectors.any(sector => sector.signal == signal and sector.is_named(names))
+}
+
+// A signal without ports needs no naming.
+spec fn Sector.is_named(self, names: [Text]) -> Bool {
+  @port is none or any name in names { @port == name }
+}
+
+// Naming every port changes nothing.
+pub proof fn naming_all_changes_nothing(plan: Plan, names: [Text]) {
+  require every band in plan.bands {
+    every sector in band.sectors { sector.is_named(names) }
+  }
+
+  claim if plan.keeping(names) returns kept {
+    identical(kept.tower, plan.tower) and kept.bands == plan.bands
+  }
+}
+
+proof fn loses_no_signal(narrowed: Band, original: Band, names: [Text]) {
+  require narrowed.is_narrowed(original, names)
+  claim narrowed.lost_ports().is_empty() == original.keeps_every_signal(names)
+
+  prove every signal: Text {
+    narrowed.sectors.any(sector => sector.signal == signal) == original.keeps_signal(signal, names)
+  }
+
+  prove narrowed.lost_ports().is_empty()
+    == narrowed.left_out.all(port => original.keeps_signal(port.signal, names))
+  prove every port in original.sectors { port.is_named(names) or narrowed.left_out.has(port) }
+  prove every port in original.left_out { narrowed.left_out.has(port) }
+  prove every port in narrowed.left_out {
+    original.left_out.has(port) or original.sectors.has(port)
+  }
+}
+
 fn Band.keeping(self, names: [Text]) -> Band {
+  claim result.is_narrowed(self, names)
+
   Band {
     name: @name,
     sectors: @sectors.filter(sector => sector.is_kept(names)),

@@ -90,6 +90,10 @@ fn Grid.add(
   offset: Offset,
   dbm: F64,
 ) -> Fate {
+  // Only a reading of a signal or a port that's judged can change a location.
+  claim (result is :used) == band.sectors.any(sector => is_source(sector, signal, reader))
+  claim result is :used or identical(@squares, old @squares)
+
   at = band.sectors.find_where(sector => is_source(sector, signal, reader)) else {
     if band.left_out.any(sector => is_source(sector, signal, reader)) { return :unnamed_port }
     if band.sectors.any(sector => sector.signal == signal) { return :no_port }

@@ -198,6 +198,14 @@ proof fn same_split(a: Evidence, b: Evidence, degrees: Turn, cables: Arrangement
   prove b.are_together(cables, a.sectors[at].owner) == a.are_together(cables, a.sectors[at].owner)
 }
 
+proof fn same_left_out(a: Evidence, b: Evidence, degrees: Turn, port: Size, at: Size) {
+  require b.is_turned(a, degrees), port < a.sectors.size, at < a.sectors.size
+  claim b.could_displace_left_out(port, at) == a.could_displace_left_out(port, at)
+
+  same_angles(a, b, degrees)
+  prove every other in 0..a.sectors.size { b.are_apart(port, other) == a.are_apart(port, other) }
+}
+
 proof fn same_verdict(
   a: Evidence,
   b: Evidence,
@@ -240,6 +248,13 @@ proof fn same_verdict(
   }
 
   prove crossed.any(at => b.sectors[at].is_disputed) == crossed.any(at => a.sectors[at].is_disputed)
+  prove crossed.any(at => b.sectors[at].is_partial) == crossed.any(at => a.sectors[at].is_partial)
+  prove every at in 0..a.sectors.size {
+    b.could_displace_left_out(cables.signal_at[at], at)
+      == a.could_displace_left_out(cables.signal_at[at], at)
+  } by {
+    same_left_out(a, b, degrees, cables.signal_at[at], at)
+  }
 }
 
 proof fn is_whole(site: Evidence, cables: Arrangement) {
