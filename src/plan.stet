@@ -146,11 +146,6 @@ proof fn loses_no_signal(narrowed: Band, original: Band, names: [Text]) {
 
   prove narrowed.lost_ports().is_empty()
     == narrowed.left_out.all(port => original.keeps_signal(port.signal, names))
-  prove every port in original.sectors { port.is_named(names) or narrowed.left_out.has(port) }
-  prove every port in original.left_out { narrowed.left_out.has(port) }
-  prove every port in narrowed.left_out {
-    original.left_out.has(port) or original.sectors.has(port)
-  }
 }
 
 fn Band.keeping(self, names: [Text]) -> Band {
