@@ -5,6 +5,7 @@ The `--ports` ticket says that only the named ports are judged. That clashes wit
 
 1. Should a tower pass on the named ports alone? Today it doesn't, by rule 7, since two left-out ports could be crossed with each other. If nothing else is wrong, the readings don't settle it, and the exit code is 3.
 2. Should an exchange be recommended for a signal that has left-out ports? Today it's held, by rule 8. If two sectors are crossed whole, exchanging just the named ports would split both.
+3. Should the paragraph on a turned antenna mention left-out ports? If all of a signal's named ports are crossed with another's left-out ones, it reads as a turned antenna, and "No exchange of cables mends that" is wrong. Today the wording is the ticket's.
 
 ## Rules that must always hold
 On a band with ports, each port counts as a signal, here and below.

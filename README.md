@@ -30,6 +30,7 @@ Both are CSV in UTF-8, with a header that repeats no name. Columns may be in any
 | `--tolerance` | 20 | Degrees that a signal may point from its azimuth |
 | `--locations` | 5 | Locations needed in each 40° arc ahead of a direction and on either side, to cover it |
 | `--max-distance` | 10000 | Meters beyond which readings are left out |
+| `--ports` | all | The ports to judge, separated by spaces, as in `--ports "0 1"` |
 
 ## Ports
 A sector has a cable for each transmit port, and often just one is crossed. To find it, give the plan a `ports` column, with each signal's port names separated by spaces, and give the readings a `port` column:
@@ -57,6 +58,18 @@ Each port is judged as a signal is, and has its own row. `tmp/main examples/port
 
 Make the exchanges at the radio, and in order, since readings can't tell an antenna's connectors apart. Crossed ports that are linked by a signal or an exchange are one group, which is recommended or held as a whole. Half a repair would split a sector, so a group is held until every port of its signals has a covered direction, and the exchanges would leave each signal's ports pointing together. The report also names a signal whose ports point different ways for no reason that it can find, and a port that wasn't heard though its signal was.
 
+### A scanner that logs only some ports
+Name the ports that it logs, in any order, as in `--ports "0 1"`. On every band with ports, only those are judged. The others have no row and are never called missing, and their readings are left out and counted. A paragraph after the band's table lists them:
+
+    Left out by --ports: 101/2, 101/3, 102/2, 102/3, 103/2 and 103/3.
+
+It's bad input if the list is empty, has a name that's no signal's port, or leaves a signal with none of its ports.
+
+A left-out port hasn't been measured, and could be on any antenna. So:
+- The tower can't pass. If everything that was judged points as planned, it exits with 3.
+- Crossed ports are reported, but their exchange is held if one of their signals has a left-out port, or if a left-out port and a turned antenna could explain them instead.
+- A named port that's crossed with a left-out one is seen to point elsewhere, but not to be crossed. If all of its signal's named ports point that way, the report blames the antenna or its record.
+
 ## What's proved
 The proofs start from the parsed plan, the locations' bearings and each signal's estimated direction. From there on, each band is judged on its own locations and azimuths, by the `--margin`, `--tolerance` and `--locations` that were given. The command prints that diagnosis, and its exit code is that diagnosis's outcome. On a band with ports, each port counts as a signal, and each connector as an antenna.
 
@@ -74,11 +87,16 @@ The proofs start from the parsed plan, the locations' bearings and each signal's
 - A signal whose ports have to be traced for pointing different ways makes the tower faulty.
 - A band with one signal gets no directions, however many ports it has.
 
+**`--ports`**
+- The plan that's judged has just the named ports and the signals without ports, in the plan's order, and all its other ports are left out. Naming every port leaves the plan as it was.
+- A list of names is refused just when one is no signal's port, or a signal would have no port left.
+- No recommended swap moves a port of a signal that has a left-out one.
+
 **The report**
 - Its numbered steps are the exchanges of the recommended swaps, with their band's name and their antennas' or ports': all of them, in order, and no others.
 - A signal's finding is "crossed" just when a recommended swap moves it, and then names the antenna that the swap has it on.
 - It's "as planned" just when the signal was measured within the tolerance of its azimuth, with both directions covered. It's "missing" just when the estimate is that it was never heard, though its azimuth was covered.
-- A tower passes just when every signal is as planned, and no antenna or record is blamed. It's faulty just when one is blamed, or a signal is missing, or a signal is clearly off its azimuth with both directions covered.
+- A tower passes just when every signal is as planned, no port is left out, and no antenna or record is blamed. It's faulty just when one is blamed, or a signal is missing, or a signal is clearly off its azimuth with both directions covered.
 - The arcs that are worked out for the crew to drive are just those in which a planned or a measured direction is short of locations.
 
 **North**
@@ -95,6 +113,7 @@ The proofs don't rule out a crash. Indexes and arithmetic that the compiler can'
 - That crossed ports are found, which ports are paired in each exchange, that ports on one antenna aren't a tie, and which signals are said to be split or to have a dead port.
   On 100 simulated drives at each of two levels of noise, correct four-port towers passed 100 and 99 times, and those without ports 100 and 95 times. With a receiver that also missed weak signals it was 86 against 96, and 3 against 1 were called faulty. One crossed pair among the twelve got its exchange 100, 100 and 98 times.
 - That the ports really are where the table says. Tests make the exchanges on the true wiring of 3,000 made-up towers. In a trial of 60,000 with other faults too, 5 were left with a port on the wrong antenna. Each had a ring of crossed cables, a turned antenna and an unmeasured port of another signal, which together look like one crossed pair. Nor can readings show a crossing between two antennas that point the same way.
+- The rest of `--ports`: splitting the list into names, refusing an empty one, the refusals' wording, and that a left-out port's readings are only counted. So is holding a group that could be a ring through a left-out port. Tests leave ports out of those 3,000 towers too. In a trial of 60,000 with other faults, 2,380 got exchanges, and 3 were left with a port on the wrong antenna. Each had a turned antenna and a ring through another signal's left-out port.
 - Which antenna or record is blamed, and so telling a turned antenna from a mistaken record.
 - The rest of the report: its headline, the layout and other cells of its tables, the printed arcs, and its paragraphs, none of which may ask for an exchange. Tests read it back as a crew would, on 400 made-up towers.
 - That a whole tower and its drive, turned together, get the same findings. From the measured directions on, that's tested at every angle. From the files, it's tested for clear drives at ten angles, and for borderline ones only at multiples of 10°, since other angles can change those (see NOTES.md).
