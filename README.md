@@ -71,20 +71,23 @@ A left-out port hasn't been measured, and could be on any antenna. So:
 - A named port that's crossed with a left-out one is seen to point elsewhere, but not to be crossed. If all of its signal's named ports point that way, the report blames the antenna or its record.
 
 ## What's proved
-The proofs start from the parsed plan, the locations' bearings and each signal's estimated direction. From there on, each band is judged on its own locations and azimuths, by the `--margin`, `--tolerance` and `--locations` that were given. The command prints that diagnosis, and its exit code is that diagnosis's outcome. On a band with ports, each port counts as a signal, and each connector as an antenna.
+The proofs cover how the report follows from the plan and the measured directions. They don't show that those directions are right, or that a signal is really on the antenna where the report finds it. Both are only tested, and can be wrong. So a correct tower can be called faulty, and an exchange can leave cables crossed.
+
+It's proved that each band is judged on its own locations and azimuths, by the `--margin`, `--tolerance` and `--locations` that you gave, and that the report and the exit code come from that judgment. On a band with ports, each port counts as a signal, and each connector as an antenna.
 
 **Swaps**
 - Every arrangement of a band's cables has each signal on exactly one antenna, and no cable is in two swaps. No band of an accepted plan has two signals or two antennas of one name, or a signal with two ports of one name, or ports on only some signals.
 - A swap is recommended only if, for each signal that it moves, readings cover both its planned and its measured direction, and the two differ by more than both the tolerance and the estimate's ± figure. So a signal that's measured to point as planned is never moved.
 - A swap is recommended only if it fits the measured directions better than the plan does, by the margin for each cable, and the plan doesn't contradict itself about its antennas.
 - A swap that's held back still fits the measured directions better than the plan does.
-- A swap's exchanges, made in order, put its signals on their planned antennas and touch no other cable, whatever else is crossed.
+- If a swap's signals are where the report finds them, its exchanges, made in order, put them on their planned antennas. They touch no other cable, whatever else is crossed.
 
 **Ports**
 - All of a signal's crossed ports are in one group.
-- A group's exchanges at the radio, made in order, put every port of its signals on its planned antenna, and move no other port, whatever else is crossed. That's if the ports are on the antennas that the table gives.
-- A group is recommended only if readings cover the planned and the measured direction of every port of its signals. And on each of its antennas, either no port is clearly off the azimuth, or no two are farther apart than the tolerance and both their ± figures.
-- A signal whose ports have to be traced for pointing different ways makes the tower faulty.
+- If the ports of a group's signals are where the report finds them, its exchanges at the radio, made in order, put them all on their planned antennas. They move no other port, whatever else is crossed.
+- A group is recommended only if readings cover the planned and the measured direction of every port of its signals.
+- A group is recommended only if the ports found on each of its antennas point together: either none is clearly off the azimuth, or no two are farther apart than the tolerance and both their ± figures.
+- If a signal's ports point different ways and have to be traced, the tower is faulty.
 - A band with one signal gets no directions, however many ports it has.
 
 **`--ports`**
@@ -95,9 +98,9 @@ The proofs start from the parsed plan, the locations' bearings and each signal's
 **The report**
 - Its numbered steps are the exchanges of the recommended swaps, with their band's name and their antennas' or ports': all of them, in order, and no others.
 - A signal's finding is "crossed" just when a recommended swap moves it, and then names the antenna that the swap has it on.
-- It's "as planned" just when the signal was measured within the tolerance of its azimuth, with both directions covered. It's "missing" just when the estimate is that it was never heard, though its azimuth was covered.
+- It's "as planned" just when the signal was measured within the tolerance of its azimuth, with both directions covered, however large its ± figure. It's "missing" just when it's listed as not heard, though its azimuth was covered.
 - A tower passes just when every signal is as planned, no port is left out, and no antenna or record is blamed. It's faulty just when one is blamed, or a signal is missing, or a signal is clearly off its azimuth with both directions covered.
-- The arcs that are worked out for the crew to drive are just those in which a planned or a measured direction is short of locations.
+- The arcs to drive are just those in which a planned or a measured direction is short of locations. Printing them is only tested.
 
 **North**
 - The angle between two whole-degree bearings is the shorter way round, through north too.
@@ -108,14 +111,15 @@ The proofs don't rule out a crash. Indexes and arithmetic that the compiler can'
 ## What's only tested
 - The measured directions themselves: reading the files, turning positions into bearings, and the estimates with their ± figures. They're tested on simulated drives, with noise, gaps, weak signals, mixed beamwidths and holes in the log, but not yet on a real tower's.
   They can be wrong. In trials of 400 noisy drives round correct towers, a fault was reported on none with like antennas, on 7 with beams from 33° to 90°, on 5 with one signal 10 to 20 dB out, and on 6 with a third of the readings lost. With one antenna turned, a second was blamed too in 16 of 2,000. Two antennas that stand back to back are often unclear.
-- That real swaps are found, and that the search for an arrangement matches trying every one.
+  Where the sectors leave one side of the tower empty, as when there are two, or one of three is off the air, a direction can be over 100° out, even with like antennas and a full drive (bug 1 in REVIEWS.md).
+- That real swaps are found, and that the search for an arrangement matches trying every one. If two antennas point within about 35° of each other, a ring of three cables can be taken for a pair, whose exchange doesn't mend it (bug 2 in REVIEWS.md).
 - That a swap is held when another arrangement fits as well, or a turned mount fits better, and that the order of the plan's rows doesn't decide an exchange.
 - That crossed ports are found, which ports are paired in each exchange, that ports on one antenna aren't a tie, and which signals are said to be split or to have a dead port.
   On 100 simulated drives at each of two levels of noise, correct four-port towers passed 100 and 99 times, and those without ports 100 and 95 times. With a receiver that also missed weak signals it was 86 against 96, and 3 against 1 were called faulty. One crossed pair among the twelve got its exchange 100, 100 and 98 times.
 - That the ports really are where the table says. Tests make the exchanges on the true wiring of 3,000 made-up towers. In a trial of 60,000 with other faults too, 5 were left with a port on the wrong antenna. Each had a ring of crossed cables, a turned antenna and an unmeasured port of another signal, which together look like one crossed pair. Nor can readings show a crossing between two antennas that point the same way.
 - The rest of `--ports`: splitting the list into names, refusing an empty one, the refusals' wording, and that a left-out port's readings are only counted. So is holding a group that could be a ring through a left-out port. Tests leave ports out of those 3,000 towers too. In a trial of 60,000 with other faults, 2,380 got exchanges, and 3 were left with a port on the wrong antenna. Each had a turned antenna and a ring through another signal's left-out port.
 - Which antenna or record is blamed, and so telling a turned antenna from a mistaken record.
-- The rest of the report: its headline, the layout and other cells of its tables, the printed arcs, and its paragraphs, none of which may ask for an exchange. Tests read it back as a crew would, on 400 made-up towers.
+- The rest of the report: its headline, putting each finding in its row, the tables' other cells, the printed arcs, and its paragraphs, none of which may ask for an exchange. Tests read it back as a crew would, on 400 made-up towers.
 - That a whole tower and its drive, turned together, get the same findings. From the measured directions on, that's tested at every angle. From the files, it's tested for clear drives at ten angles, and for borderline ones only at multiples of 10°, since other angles can change those (see NOTES.md).
 
 Ten million readings take about 4 s and 300 MB. A band of 12 signals takes 0.8 s, and one of 36 takes 14 s. A band of 12 ports takes 1 s, one of 24 takes 7 s, and one of 48 takes 70 s.
