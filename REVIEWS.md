@@ -60,3 +60,73 @@ NOTES.md or README.md allows each of these, and each could hurt a crew. All were
 4. **With `--ports 0`, a cable fault gets another cause.** If 101/0 is crossed with 102/1, the report says that A has turned, and "No exchange of cables mends that" (question 3 in NOTES.md). If 101/0 is dead, it's "off the air, or the plan names the wrong signal", and its cable isn't mentioned, though 101/1 is all through the log.
 5. **A plan without ports averages a log's ports, and doesn't say so.** One crossed pair among twelve ports reads as two antennas that have turned by 27°, and "No exchange of cables mends that".
 6. **A signal's absence is taken at face value.** One that's off the air for the last 110° of the drive gets "Antenna A has turned about 35°". A dead one with a single stray reading isn't called missing, and the crew is sent to drive more.
+
+## 2027-01-09, a second review, at 0d862e5
+Three more bugs were found. They're numbered on from the first review's two, which haven't been mended. The program wasn't changed.
+
+**Tried,** all through the built program, on about 25,000 simulated drives. None panicked.
+- Every turn of a whole mount, in steps of 5°, on 13 layouts (bug 3). One signal or port weakened by 10 to 40 dB (bug 4). The plan's rows in other orders (bug 5).
+- Antennas unlike the program's model, with side lobes, back lobes or different tilts. Scanners that log only the strongest signals, write -140 or -200 for unheard ones, or take signals in turn over 5 to 300 m. Radial roads, one straight road, and drives very near and far. Each gave a right or an unsettled answer.
+- Rules 9 and 11, against builds from before ports and before `--ports`. All 1,000 reports were the same.
+- Shuffled readings, the limits of each option, and `nan` and `inf` as strengths. Nothing was wrong.
+- A band of 96 ports passed, but took nearly 6 minutes on a busy machine. That follows the README's times.
+
+To repeat a case, define the first review's `try`, and these. `weaken` uses the last `try`'s drive, and `backward` uses the last `weaken`'s.
+
+    weaken() {  # a pattern for the signals, dB
+      awk -F, -v OFS=, -v s="$1" -v db="$2" 'NR > 1 && $4 ~ s { $5 -= db } NR == 1 || $5 > -120' tmp/drive.csv > tmp/weak.csv
+      tmp/main tmp/plan.csv tmp/weak.csv
+    }
+    backward() {  # the same plan, with its rows reversed
+      { head -1 tmp/plan.csv; tail -n +2 tmp/plan.csv | tac; } > tmp/back.csv
+      tmp/main tmp/back.csv tmp/weak.csv
+    }
+
+### Bug 3: on an uneven tower, one mistake about north gets sound cables exchanged
+**Input:** every cable is right, and every antenna is off by one angle, as when the plan has back bearings or the mount has turned.
+
+**Right answer:** "Every antenna points about 180° … of its azimuth" (125° in the last row), or at least a held swap. SPEC.md asks that swapped cables be told from a mistaken record. NOTES.md blames the record "when every antenna is off by the same angle", and README.md says that a swap is held when a turned mount fits better. Here one angle fits all three signals to within 2°.
+
+**What it did:** it recommended exchanges, blamed antennas for what they left unexplained, and didn't mention north or the mount.
+
+| Input | Measured, each ±10° | The report |
+|-|-|-|
+| `try "0 90 180" "180 270 0" 65 300` | 179°, 271°, 359° | exchange A and C, and B has turned by 179° |
+| `try "0 100 200" "180 280 20" 65 300` | 178°, 280°, 20° | exchange A and C, and B and C have turned by 180° and 22° |
+| `try "0 100 240" "125 225 5" 65 300` | 126°, 225°, 4° | two exchanges round all three, and B has turned by 26° |
+
+The first tower got an exchange on all of 200 drives, with or without ports, and the second on 165. This isn't the first review's gap 1, where crossed cables fit just as well: here they leave an antenna outside its ± figure. The line in NOTES.md that holds a swap only if it leaves the signals "to one side" allows these, so it clashes with the two sentences above.
+
+### Bug 4: one weak signal gets the two sound antennas blamed, and hides a swap
+**Input:** like antennas at 0°, 120° and 240°, and a full drive. One signal is 30 to 35 dB down, as from a loose connector, but is still heard: 209 times in the first row.
+
+**Right answer:** each direction within its ± figure, or else "unclear", as NOTES.md says. The two strong signals point exactly along their antennas.
+
+**What it did:** it exited with 1, and said of both strong signals that "No exchange of cables mends that".
+
+| Input | The tower | Measured | The report |
+|-|-|-|-|
+| `try "0 120 240" "0 120 240" 65 1000; weaken 101 30` | is wired and aimed correctly | unclear, 52° ±20°, 307° ±30° | B and C have turned by 68° and 67° |
+| `try "0 120 240" "120 0 240" 65 1000; weaken 102 35` | has A and B crossed | 54° ±20°, unclear, 307° ±20° | no swap, and A and C have turned by 54° and 67° |
+
+Of 200 drives round the correct tower, an antenna was blamed on none at 25 dB down, 31 at 30 dB, 132 at 35 dB and 69 at 40 dB. It was also blamed on 12 of 100 when the third antenna was omnidirectional. This looks like bug 1, but every sector is on the air, so README.md's warning doesn't cover it. Try it again once bug 1 is mended.
+
+### Bug 5: the order of the plan's rows changes the verdict and the exchanges
+**Right answer:** the same findings, since the plan and the drive are the same. README.md says that "the order of the plan's rows doesn't decide an exchange".
+
+**What it did:**
+
+| Input | In plan order | Then `backward` |
+|-|-|-|
+| `try "0 120 240" "0 120 240" 65 1000; weaken 102 32` | passes, with exit code 0 | A and C have each turned by 67°, with exit code 1 |
+| `try "0 120 240" "120 0 240" 65 1000; weaken 101 30` | exchange A and B | no swap, and B and C point elsewhere |
+| `try "0 120 240" "120 0 240" 55 400; weaken 10 16` | exchange A and B | "Don't exchange yet" |
+
+The first two also show bug 4, but the third doesn't: its three signals are all equally faint. On 27 of 100 faint drives like it, some orders of the three rows got the exchange and others didn't.
+
+### More gaps, for the owner to decide
+These go on from the first review's six. Each tower has three antennas, 120° apart.
+
+7. **A wrong position in the plan is blamed on the antennas.** A correct tower was called turned on 7 of 100 drives when it was recorded 400 m out, and on 46 at 800 m. The advice is a compass check, and the position isn't mentioned.
+8. **Bands that share a cable get its exchange twice.** If A and B are crossed on both bands, the report lists an exchange for each band. Where one feeder carries both, the second undoes the first. The plan can't say that they share one, and README.md doesn't warn of it.
+9. **Readings that aren't the tower's are believed.** A correct tower was called faulty on 14 of 40 drives when the scanner wrote 0 dBm for "not heard", and on 4 of 40 when the log also went round a tower 5 km away that uses the same signal names.
