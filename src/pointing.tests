@@ -178,3 +178,43 @@ test "ports that agree with each other don't make a poor drive look sharp" {
       and is_within(found, ports[at].azimuth, aim.uncertainty)
   }
 }
+
+// True if an estimate is farther from the truth than its ± figure and the usual tolerance.
+fn blames_one(found: [Estimate], antennas: [Antenna]) -> Bool {
+  for at, estimate in found {
+    :toward(aim) = estimate else continue
+    if not is_within(estimate, antennas[at].azimuth, max(20, aim.uncertainty)) { return true }
+  }
+
+  false
+}
+
+test "wherever the antennas point, none is blamed, and many towers are settled" {
+  set_time_limit(120s)
+  count = each(2, 3, 4)
+  beamwidth = each(33.0, 65.0)
+  var rng = random.new(1), blamed_count = 0, settled_count = 0
+  for seed in 0..50 {
+    antennas = List.filled_by(count, _ => Antenna { azimuth: rng.below(360), beamwidth })
+    found = estimates(antennas, Drive { seed, noise: 2.0 })
+    if blames_one(found, antennas) { blamed_count += 1 }
+    if found.all(estimate => estimate is :toward(_)) { settled_count += 1 }
+  }
+
+  expect blamed_count == 0 and settled_count >= 15
+}
+
+test "however weak one of three signals is, no antenna is blamed, and the other two are found" {
+  set_time_limit(120s)
+  var rng = random.new(1), blamed_count = 0, found_count = 0
+  for seed in 0..100 {
+    first = rng.below(120)
+    var antennas = pointing_at([first, first + 120, first + 240])
+    antennas[rng.below(3)].power = -45.0 * rng.float()
+    found = estimates(antennas, Drive { seed })
+    if blames_one(found, antennas) { blamed_count += 1 }
+    if found.count(estimate => estimate is :toward(_)) >= 2 { found_count += 1 }
+  }
+
+  expect blamed_count == 0 and found_count >= 95
+}
