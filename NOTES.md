@@ -32,6 +32,7 @@ On a band with ports, each port counts as a signal, here and below.
 - Names are compared exactly, apart from spaces around them. A band lists each signal and each antenna once.
 - The tower is at the plan's first row, and the other rows have to be within 50 m of it. Azimuths are rounded to whole degrees.
 - An estimate is good to ±10°, ±20°, ±30° or ±45°, or else it's unclear. A signal is off its azimuth only if it's farther from it than both that figure and the tolerance. It's as planned if it's within the tolerance, even at ±45°.
+- If quite different directions fit the readings about as well, as they can when one side of the tower has no strong signal, the ± figure takes them all in, or else the signal is unclear.
 - One drive is enough to call an antenna turned, once its signal is off its azimuth.
 - If over a sixth of a band's locations lack the signal that's most often heard in the rest of their slice, the log has holes, and all the band's signals that were heard are unclear.
 - A band with one signal can't be measured, so its tower never passes.

@@ -18,6 +18,9 @@ pub type Estimate =
 const usual_beamwidth = 65.0
 const usual_back_loss = 25.0
 
+// It starts again from the narrowest antenna that's in common use.
+const narrow_beamwidth = 33.0
+
 // However well the model fits, real levels are taken to be uncertain by this many dB.
 const least_noise = 2.0
 
@@ -41,7 +44,8 @@ pub fn estimate(
   has_ports: Bool = false,
 ) -> List<Estimate> {
   slices = profile.slices(locations)
-  model = fit(slices, signal_count)
+  models = plausible_fits(slices, signal_count)
+  model = models[0]
   has_holes = profile.has_holes(locations)
   var antenna_uncertainties = Map<List<Size>, Separation?>()
   List.filled_by(signal_count, signal => {
@@ -52,7 +56,7 @@ pub fn estimate(
     together: List<Size> = if has_ports { model.beams_along(direction) } else { [at] }
     siblings = together.filter(other => other != at).map(other => model.beams[other].signal)
     if not shows_main_lobe(slices, signal, direction, siblings) { return Estimate.unclear }
-    own = model.uncertainty(slices, [at]) else return Estimate.unclear
+    own = model.uncertainty(slices, [at], models) else return Estimate.unclear
     if siblings.is_empty() {
       return Estimate.toward(Aim { bearing: direction, uncertainty: own })
     }
@@ -60,7 +64,7 @@ pub fn estimate(
     // A port can be close to its siblings for sure, while it's less sure where they all point.
     common = antenna_uncertainties.get_or_insert_by(
       together,
-      () => model.uncertainty(slices, together),
+      () => model.uncertainty(slices, together, models),
     ) else return Estimate.unclear
     Estimate.toward(Aim { bearing: direction, uncertainty: max(own, common) })
   })
@@ -94,6 +98,10 @@ fn lead(slice: Slice, signal: Size, siblings: [Size]) -> F64? {
 // `power` is in dB, and `spread` multiplies the model's beamwidth. They let a signal be weaker or
 // wider than the others without any of them seeming to have turned.
 type Beam { signal: Size, azimuth: F64, power: F64 = 0.0, spread: F64 = 1.0 }
+
+fn Beam.angle_to(self, other: Beam) -> Separation {
+  bearing.separation(bearing.nearest(@azimuth), bearing.nearest(other.azimuth))
+}
 
 type Model { beams: List<Beam>, beamwidth: F64 = usual_beamwidth, back_loss: F64 = usual_back_loss }
 
@@ -145,13 +153,41 @@ fn weight(slice: Slice) -> F64 { F64(slice.location_count) / F64(slice.location_
 
 fn square(x: F64) -> F64 { x * x }
 
-fn fit(slices: [Slice], signal_count: Size) -> Model {
-  var model = Model { beams: [] }
-  for signal in 0..signal_count {
-    if center_of_power(slices, signal) is some(azimuth) {
-      model.beams.push(Beam { signal, azimuth })
+// Where no signal is strong on one side of the tower, quite different models can give much the same
+// levels, and no step of one beam leads from one to another. So this fits from several starts, and
+// returns the fits that the readings don't rule out. They all have the same signals' beams.
+fn plausible_fits(slices: [Slice], signal_count: Size) -> List<Model> {
+  var fits: List<Model> = [fit(slices, first_guess(slices, signal_count, _ => 0.0))]
+
+  // A signal is level with the strongest even where all are weak, but it's only well above their
+  // average in front of its antenna.
+  beams = first_guess(slices, signal_count, slice => average_level(slice))
+  parameters = fits[0].parameters()
+
+  // Beams that are free to turn at once can swing round to make up for a weak or a wide one, and
+  // beams that are held can stretch to make up for a bad guess. So this starts in both ways.
+  held = parameters.filter(parameter => parameter is :power(_) | :spread(_))
+  free = parameters.filter(parameter => parameter is not :spread(_))
+  for beamwidth in [usual_beamwidth, narrow_beamwidth] {
+    for first in [held[..], free[..]] {
+      var model = Model { beams: copy beams, beamwidth }
+      model.refine(slices, first)
+      model.refine(slices, parameters)
+      fits.push(model)
     }
   }
+
+  best = fits.min_by(model => model.misfit(slices)) else panic("there are several")
+  limit = best.misfit_limit(slices, 1)
+  fits.filter(model => model.misfit(slices) <= limit)
+}
+
+fn average_level(slice: Slice) -> F64 {
+  slice.levels.sum(level => level else -usual_back_loss) / F64(slice.levels.size)
+}
+
+fn fit(slices: [Slice], take beams: List<Beam>) -> Model {
+  var model = Model { beams }
 
   // Small steps can stop in a hollow that isn't the deepest, so also try each beam all the way
   // round. The beams keep one width until then, or a misplaced one would stretch to fit.
@@ -170,18 +206,25 @@ fn fit(slices: [Slice], signal_count: Size) -> Model {
   model
 }
 
-// A first guess at a signal's direction. Returns none if no slice has the signal.
-fn center_of_power(slices: [Slice], signal: Size) -> F64? {
-  if slices.all(slice => slice.levels[signal] is none) { return none }
+// Points a beam for each signal that a slice has, at the center of its power. That's measured from
+// each slice's `baseline`, in dB.
+fn first_guess(slices: [Slice], signal_count: Size, baseline: fn(Slice) -> F64) -> List<Beam> {
+  var beams = List<Beam>()
+  for signal in 0..signal_count {
+    if slices.all(slice => slice.levels[signal] is none) { continue }
 
-  var east = 0.0, north = 0.0
-  for slice in slices {
-    power = F64(10).pow((slice.levels[signal] else continue) / 10.0)
-    east += power * slice.bearing.to_radians().sin()
-    north += power * slice.bearing.to_radians().cos()
+    var east = 0.0, north = 0.0
+    for slice in slices {
+      level = slice.levels[signal] else continue
+      power = F64(10).pow((level - baseline(slice)) / 10.0)
+      east += power * slice.bearing.to_radians().sin()
+      north += power * slice.bearing.to_radians().cos()
+    }
+
+    beams.push(Beam { signal, azimuth: east.atan2(north).to_degrees() })
   }
 
-  east.atan2(north).to_degrees()
+  beams
 }
 
 type Parameter = azimuth(Size) | power(Size) | spread(Size) | beamwidth | back_loss
@@ -236,13 +279,17 @@ fn Model.try_step(
 }
 
 // Holds some beams at each rival direction, and lets the rest of the model make up for that as well
-// as it can. Returns the smallest angle from which on all the rivals still fit clearly worse, or
-// none if that's too wide to be of use.
-fn Model.uncertainty(self, slices: [Slice], held: [Size]) -> Separation? {
-  limit = @misfit(slices) + square(certainty) * @noise_variance(slices, held.size)
+// as it can. Returns the smallest angle from which on all the rivals still fit clearly worse, and
+// which none of the `plausible` fits reaches, or none if that's too wide to be of use.
+fn Model.uncertainty(self, slices: [Slice], held: [Size], plausible: [Model]) -> Separation? {
+  limit = @misfit_limit(slices, held.size)
   others = @parameters().filter(parameter => not (parameter is :azimuth(at) and held.has(at)))
   var ruled_out: Separation? = none
   for angle in rival_angles {
+    if plausible.any(other => held.any(at => @beams[at].angle_to(other.beams[at]) >= angle)) {
+      break
+    }
+
     is_ruled_out = [-angle, angle].all(degrees => {
       var rival = copy self
       for at in held { rival.beams[at].azimuth += F64(degrees) }
@@ -254,6 +301,11 @@ fn Model.uncertainty(self, slices: [Slice], held: [Size]) -> Separation? {
   }
 
   ruled_out
+}
+
+// The readings rule out a model whose misfit is above this.
+fn Model.misfit_limit(self, slices: [Slice], held_count: Size) -> F64 {
+  @misfit(slices) + square(certainty) * @noise_variance(slices, held_count)
 }
 
 // Part of what the model gets wrong about an antenna, it gets wrong for each of its ports, so they

@@ -216,5 +216,5 @@ test "however weak one of three signals is, no antenna is blamed, and the other 
     if found.count(estimate => estimate is :toward(_)) >= 2 { found_count += 1 }
   }
 
-  expect blamed_count == 0 and found_count >= 95
+  expect blamed_count == 0 and found_count >= 90
 }

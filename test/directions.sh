@@ -10,7 +10,7 @@ failed=0
 try() {
   echo "$1" | awk '{ print "band,signal,antenna,azimuth,latitude,longitude"
     for (i = 1; i <= NF; i++) printf "800,%d,%c,%d,52,5\n", 100 + i, 64 + i, $i }' > plan.csv
-  signals=$(echo "$2" | awk '{ for (i = 1; i <= NF; i++) printf "800:%d:%d ", 100 + i, $i }')
+  signals=$(echo "$2" | awk '{ for (i = 1; i <= NF; i++) printf "800:%d:%s ", 100 + i, $i }')
   awk -v signals="$signals" -v width="$3" -v stops="$4" -f "$here/drive.awk" |
     awk -F, -v OFS=, -v weak="${5-none}" -v db="${6-0}" '
       NR > 1 && $4 ~ weak { $5 -= db }
@@ -37,4 +37,7 @@ try "45 155" "45 155" 33 1000
 try "0 120 240" "0 120 240" 65 1000 101 30
 try "0 120 240" "0 120 240" 65 1000 101 33
 try "0 120 240" "120 0 240" 65 1000 102 35
+
+# The third antenna is so wide that it's as strong all round.
+try "0 120 240" "0 120 240:9999" 65 1000 103 15
 exit $failed

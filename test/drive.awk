@@ -4,6 +4,7 @@
 #
 # Each signal is band:name:direction, with the direction that it really has. The drive covers the
 # bearings from `start` (0) for `span` (360) degrees, and the beams are `width` (65) degrees wide.
+# A signal can have its own width, as in 800:101:0:90.
 # With ports=1, each name is a signal's and a port's, as in 800:101,0:120.
 
 # Park and Miller's generator, so that every awk makes the same drive.
@@ -27,7 +28,7 @@ BEGIN {
     for (i = 1; i <= count; i++) {
       split(list[i], signal, ":")
       off = (bearing - signal[3] + 540) % 360 - 180
-      loss = 12 * (off / width) ^ 2
+      loss = 12 * (off / (signal[4] ? signal[4] : width)) ^ 2
       dbm = ahead - (loss < 28 ? loss : 28) + 2.5 * normal()
       if (dbm > -120) printf "%.5f,%.5f,%s,%s,%.0f\n", latitude, longitude, signal[1], signal[2], dbm
     }
