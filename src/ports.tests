@@ -1,33 +1,8 @@
 // Towers with ports, from the two files to the whole report.
-import ./band_check { Rules }
-import ./diagnosis
-import ./plan
-import ./report
-import ./survey
+import ./files { drive, header, reported }
 
-const header = "band,signal,ports,antenna,azimuth,latitude,longitude\n"
 const two_each = header + "800,101,0 1,A,0,52,5\n800,102,0 1,B,120,52,5\n800,103,0 1,C,240,52,5\n"
 const four_each = two_each.replace("0 1", "0 1 2 3")
-
-// Each source is a reading's "band,signal,port", and where it really points. The drive has no
-// noise, and stops twice in each 10°.
-fn drive(sources: [(Text, Int)]) -> Text {
-  var lines = "latitude,longitude,band,signal,port,dbm\n"
-  for toward in 5..360 by 10 {
-    for meters in [400.0, 800.0] {
-      heading = F64(toward).to_radians()
-      latitude = 52.0 + meters * heading.cos() / 111_195.0
-      longitude = 5.0 + meters * heading.sin() / 111_195.0 / F64(52).to_radians().cos()
-      for (source, direction) in sources {
-        widths = F64((toward - direction + 540) % 360 - 180) / 65.0
-        dbm = -60.0 - meters / 40.0 - min(12.0 * widths * widths, 25.0)
-        lines.add("{latitude},{longitude},{source},{dbm.to_fixed(1)}\n")
-      }
-    }
-  }
-
-  lines
-}
 
 // The ports of `two_each` in order, with none for one that's dead.
 fn two_each_toward(directions: [Int?]) -> List<(Text, Int)> {
@@ -37,14 +12,6 @@ fn two_each_toward(directions: [Int?]) -> List<(Text, Int)> {
   }
 
   sources
-}
-
-// Returns the report, without its last line break. With `named`, only those ports are judged.
-fn reported(plan_file: Str, readings_file: Str, named: [Text] = []) -> Text {
-  whole = plan.parse(plan_file)
-  site = if named.is_empty() { whole } else { whole.keeping(named) }
-  readings = survey.parse(readings_file, site, 10_000)
-  report.text(diagnosis.diagnose(site, readings, Rules {}), readings.counts).trim_suffix("\n")
 }
 
 test "one crossed port, beside a band without ports" {
