@@ -1,0 +1,75 @@
+// Swaps that another cause explains as well, from the two files to the whole report.
+import ./files { drive, header, reported }
+
+// Each row is a planned azimuth, and where its signal really points.
+fn report_on(rows: [(Int, Int)]) -> Text {
+  var plan_file = copy header, sources = List<(Text, Int)>()
+  for at, (azimuth, direction) in rows {
+    plan_file.add("800,{101 + at},,{Char(u8(65 + at))},{azimuth},52,5\n")
+    sources.push(("800,{101 + at},", direction))
+  }
+
+  reported(plan_file, drive(sources))
+}
+
+test "one mistake about north doesn't get two of three sound cables exchanged" {
+  expect report_on([(0, 170), (90, 260), (180, 350)]) == """
+    The tower doesn't match its plan.
+
+    Band 800, from 72 locations
+    signal  antenna  planned   measured  finding
+    101     A             0°  170° ±10°  may be crossed
+    102     B            90°  260° ±10°  points elsewhere
+    103     C           180°  350° ±10°  may be crossed
+
+    Don't exchange yet: the cables at antennas A and C may be crossed, but the
+    signals are all off by about one angle, so the whole mount may have turned, or
+    the record may be mistaken about north. Check the directions with a compass,
+    correct the plan, and run this again.
+
+    Antenna B has turned about 170° clockwise, or its azimuth was recorded wrongly:
+    signal 102 on band 800 points to 260° (plan: 90°). No exchange of cables mends
+    that. Check it with a compass.
+
+    Used 216 readings.
+    """
+}
+
+test "one mistake about north doesn't get a ring of sound cables exchanged" {
+  expect report_on([(0, 125), (100, 225), (240, 5)]) == """
+    The tower doesn't match its plan.
+
+    Band 800, from 72 locations
+    signal  antenna  planned   measured  finding
+    101     A             0°  125° ±10°  may be crossed
+    102     B           100°  225° ±10°  may be crossed
+    103     C           240°    5° ±10°  may be crossed
+
+    Don't exchange yet: the cables at antennas A, B and C may be crossed, but the
+    signals are all off by about one angle, so the whole mount may have turned, or
+    the record may be mistaken about north. Check the directions with a compass,
+    correct the plan, and run this again.
+
+    Used 216 readings.
+    """
+}
+
+test "a ring that leaves no signal off its azimuth is exchanged, though one angle explains it too" {
+  expect report_on([(0, 100), (100, 240), (240, 0)]) == """
+    The tower doesn't match its plan.
+
+    Band 800, from 72 locations
+    signal  antenna  planned   measured  finding
+    101     A             0°  100° ±10°  crossed, on antenna B
+    102     B           100°  240° ±10°  crossed, on antenna C
+    103     C           240°    0° ±10°  crossed, on antenna A
+
+    The cables at antennas A, B and C are crossed. That fits 120° per cable better
+    than the plan, and the margin is 30°. Signals that were written in the wrong
+    rows of the plan would look the same, so check those first. Then:
+      1. Exchange the band 800 cables at antennas A and B.
+      2. Exchange the band 800 cables at antennas B and C.
+
+    Used 216 readings.
+    """
+}
