@@ -70,6 +70,7 @@ pub fn point_apart(a: Aim, b: Aim, tolerance: Degrees) -> Bool {
 // Judges each group of crossed cables by itself, so a clear swap can't carry a doubtful one.
 pub fn Evidence.crossings(self) -> List<Crossing> {
   claim @allows(result)
+  claim @spares_a_turned_mount(result)
 
   best = @best_arrangement()
   ties = @ties()
@@ -359,6 +360,49 @@ pub spec fn Evidence.allows(self, crossings: [Crossing]) -> Bool {
     and every at in 0..@sectors.size {
       crossings.count(crossing => crossing.cables.is_crossed(at))
         <= if @is_in_doubt(at) { 1 } else { 0 }
+    }
+}
+
+// If one angle explains all the signals, no swap is recommended unless the swaps explain them too.
+pub spec fn Evidence.spares_a_turned_mount(self, crossings: [Crossing]) -> Bool {
+  if @is_explained_by_one_angle() and crossings.any(crossing => crossing.verdict is :recommended) {
+    every signal in 0..@sectors.size {
+      @points_along(signal, signal) or any crossing in crossings {
+        crossing.verdict is not :no_match and any antenna, carried in crossing.cables.signal_at {
+          carried == signal and @points_along(signal, antenna)
+        }
+      }
+    }
+  }
+}
+
+// The angle is within every ± figure, or else it's one signal's own, and leaves none off.
+spec fn Evidence.is_explained_by_one_angle(self) -> Bool {
+  any turn in -179..181 {
+    every sector in @sectors {
+      if sector.aim is some(aim) {
+        separation(aim.bearing, rotated(sector.azimuth, turn)) <= aim.uncertainty
+      }
+    }
+  }
+    or any first in @sectors {
+      first.aim is some(seen) and every sector in @sectors {
+        if sector.aim is some(aim) {
+          separation(
+            aim.bearing,
+            rotated(sector.azimuth, bearing.turn(first.azimuth, seen.bearing)),
+          ) <= max(@tolerance, aim.uncertainty)
+        }
+      }
+    }
+}
+
+// The signal wouldn't be off its azimuth on this antenna. One with no direction never is.
+spec fn Evidence.points_along(self, signal: Int, antenna: Int) -> Bool {
+  @sectors.get(signal) is some(sector)
+    and @sectors.get(antenna) is some(other)
+    and if sector.aim is some(aim) {
+      separation(aim.bearing, other.azimuth) <= max(@tolerance, aim.uncertainty)
     }
 }
 

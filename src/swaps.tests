@@ -267,3 +267,32 @@ test "a group is held if its antenna has turned onto another, which could hide a
   // Without ports, the swap is recommended.
   expect evidence([(63, 297), (166, 178), (289, 162)]).verdicts() == "[0, 2] recommended"
 }
+
+test "sound cables on a turned mount are exchanged only if that would leave no signal off" {
+  uncertainty = each(10, 20, 30)
+  ports = each(1, 2)
+  var rng = random.new(uncertainty), held_count = 0
+  for _ in 0..1000 {
+    turn = rng.below(360) - 179
+    azimuths = List.filled_by(2 + rng.below(4), _ => Bearing(rng.below(360)))
+    var site = with_ports(azimuths.map(azimuth => (azimuth, List.filled(ports, Bearing.of(-1)))))
+    site.has_ports = ports > 1
+    for edit sector in site.sectors {
+      error = rng.below(2 * uncertainty + 1) - uncertainty
+      sector.aim = Aim { bearing: rotated(rotated(sector.azimuth, turn), error), uncertainty }
+    }
+
+    crossings = site.crossings()
+    if crossings.any(crossing => crossing.verdict is :mount_turned) { held_count += 1 }
+    if crossings.all(crossing => crossing.verdict is not :recommended) { continue }
+    for antenna, sector in site.sectors {
+      swap = crossings.first_where(
+        it => it.verdict is not :no_match and it.cables.crossed().has(antenna)
+      )
+      signal = swap?.cables.signal_at[antenna] else antenna
+      expect not is_off(site.sectors[signal].aim, sector.azimuth, site.tolerance)
+    }
+  }
+
+  expect held_count >= 10
+}
