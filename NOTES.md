@@ -21,6 +21,7 @@ On a band with ports, each port counts as a signal, here and below.
 9. A plan without ports gets exactly the report that it got before there were ports, as quickly.
 10. A port that `--ports` leaves out is never called missing, and its readings never change a measured direction.
 11. Without `--ports`, or with every port of the plan named, the report and exit code are exactly what they were before there was such an option.
+12. No swap is recommended if one angle explains all its band's signals, and one would still be off its azimuth after all the band's swaps.
 
 ## Other rules
 - A swap has to bring the signals closer to their antennas' directions by 30° for each cable that it moves, or by `--margin`.
@@ -40,6 +41,8 @@ On a band with ports, each port counts as a signal, here and below.
 - A swap may leave one of its antennas off its azimuth, which is then reported as turned. If it leaves two, or fits no better than the plan, it isn't reported as a swap.
 - A swap is held back if the plan gives one of its antennas azimuths that differ by more than the tolerance, or if a second signal points along one of its antennas and fits no other.
 - A swap is held back if one angle explains all its band's signals, and the swap would leave them to one side of their antennas by more than their ± figures, on average. The whole mount may have turned instead.
+- A swap is also held back, in the same words, if rule 12 says so and nothing else holds it. The band's swaps there include those that are held.
+- One angle explains a band's signals if it's within all their ± figures, or if it's one signal's own and leaves none off its azimuth. A signal with no direction suits any angle.
 - A swap is held back if another arrangement fits as well, as when two crossed signals are on antennas that point the same way.
 - A swap isn't held just because turned antennas would look the same. A mount that has turned by a whole sector, to within the ± figures, reads as crossed cables. So do two turned antennas if one has landed on the other's azimuth, even when another band points to the turn, since swaps are judged band by band.
 - A turned antenna and a wrongly recorded azimuth give the same readings, and so do crossed cables and signals that were written in each other's rows. The report names both causes, unless something else points to the record.

@@ -156,7 +156,7 @@ fn Evidence.is_off_antenna(self, signal: Int, antenna: Int) -> Bool {
 
 // `cables` is one group of the `best` arrangement.
 fn Evidence.verdict(self, cables: Arrangement, best: Arrangement, ties: [Int]) -> Verdict {
-  require cables.signal_at.size == @sectors.size
+  require cables.signal_at.size == @sectors.size, best.signal_at.size == @sectors.size
   claim if result is :recommended { @justifies(cables) and @leaves_signals_whole(cables) }
   claim result is :no_match or @beats_plan(cables)
   claim result == @due_verdict(cables, best, ties)
@@ -182,6 +182,7 @@ fn Evidence.verdict(self, cables: Arrangement, best: Arrangement, ties: [Int]) -
   if crossed.any(antenna => ties.has(antenna) or @has_twin(antenna, best)) { return :tied }
   if crossed.any(at => @sectors[at].is_partial) { return :partial }
   if crossed.any(at => @could_displace_left_out(cables.signal_at[at], at)) { return :hidden_ring }
+  if @turn_explains_more(best) { return :mount_turned }
   proof is_whole(self, cables)
   :recommended
 }
@@ -253,6 +254,27 @@ fn Evidence.is_off_by_one_angle(self) -> Bool {
 fn Sector.is_turned_like(self, other: Sector, tolerance: Degrees) -> Bool {
   other.aim is some(aim)
     and not is_off(@aim, rotated(@azimuth, bearing.turn(other.azimuth, aim.bearing)), tolerance)
+}
+
+// True if one angle explains all the band's signals, and all its swaps together don't.
+fn Evidence.turn_explains_more(self, best: Arrangement) -> Bool {
+  require best.signal_at.size == @sectors.size
+
+  List.filled_by(@sectors.size, at => at).any(at => @is_off_antenna(best.signal_at[at], at))
+    and (@is_off_by_one_angle() or @is_within_one_angle())
+}
+
+// True if some angle is within every signal's ± figure, as a turned mount's would be. With wide
+// figures, it needn't be near any one signal's.
+fn Evidence.is_within_one_angle(self) -> Bool {
+  List
+    .filled_by(360, at => Turn(at - 179))
+    .any(turn => @sectors.all(sector => sector.may_be_turned(turn)))
+}
+
+fn Sector.may_be_turned(self, turn: Turn) -> Bool {
+  aim = @aim else return true
+  separation(aim.bearing, rotated(@azimuth, turn)) <= aim.uncertainty
 }
 
 // True if a signal that found no antenna of its own points along this one. Then two signals point
