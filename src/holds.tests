@@ -73,3 +73,50 @@ test "a ring that leaves no signal off its azimuth is exchanged, though one angl
     Used 216 readings.
     """
 }
+
+test "a ring through two antennas that are close together isn't taken for a pair" {
+  expect report_on([(0, 20), (20, 120), (120, 0), (240, 240)]) == """
+    The tower doesn't match its plan.
+
+    Band 800, from 72 locations
+    signal  antenna  planned   measured  finding
+    101     A             0°   20° ±10°  as planned
+    102     B            20°  120° ±10°  may be crossed
+    103     C           120°    0° ±10°  may be crossed
+    104     D           240°  240° ±10°  as planned
+
+    Don't exchange yet: the cables at antennas B and C may be crossed, but another
+    arrangement fits as well, so the readings can't show which cable is on which
+    antenna. Trace the cables by hand.
+
+    Used 288 readings.
+    """
+}
+
+test "a pair is exchanged beside an antenna that's too far round to be in a ring with it" {
+  plan_file =
+    header + "800,104,,D,240,52,5\n800,103,,C,120,52,5\n800,102,,B,30,52,5\n800,101,,A,0,52,5\n"
+  sources: List<(Text, Int)> = [
+    ("800,104,", 240),
+    ("800,103,", 30),
+    ("800,102,", 120),
+    ("800,101,", 0),
+  ]
+  expect reported(plan_file, drive(sources)) == """
+    The tower doesn't match its plan.
+
+    Band 800, from 72 locations
+    signal  antenna  planned   measured  finding
+    104     D           240°  240° ±10°  as planned
+    103     C           120°   30° ±10°  crossed, on antenna B
+    102     B            30°  120° ±10°  crossed, on antenna C
+    101     A             0°    0° ±10°  as planned
+
+    The cables at antennas C and B are crossed. That fits 90° per cable better than
+    the plan, and the margin is 30°. Signals that were written in the wrong rows of
+    the plan would look the same, so check those first. Then:
+      1. Exchange the band 800 cables at antennas C and B.
+
+    Used 288 readings.
+    """
+}

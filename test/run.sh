@@ -37,6 +37,13 @@ drive -v stops=180000 -v signals="$swapped"
 expect_exit 1
 expect_text "1. Exchange the band 800 cables at antennas A and B."
 
+# A ring of three, through two wide antennas that a short drive can't tell apart.
+printf '%s\n' band,signal,antenna,azimuth,latitude,longitude \
+  800,101,A,0,52,5 800,102,B,30,52,5 800,103,C,180,52,5 > plan.csv
+drive -v stops=86 -v width=90 -v signals="800:101:30 800:102:180 800:103:0"
+expect_exit 1
+expect_text "Don't exchange yet: the cables at antennas B and C may be crossed, but another"
+
 # Twelve narrow sectors have 479 million arrangements. The first and the eighth are crossed.
 echo band,signal,antenna,azimuth,latitude,longitude > plan.csv
 signals="3500:0:210 3500:7:0"
