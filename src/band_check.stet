@@ -35,6 +35,7 @@ pub type BandCheck {
 
   claim @evidence.allows(@crossings)
   claim @evidence.spares_a_turned_mount(@crossings)
+  claim @evidence.rules_out_trades(@crossings)
 
   // No recommended swap moves a port of a signal that has a left-out one.
   claim every crossing in @crossings {

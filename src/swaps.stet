@@ -71,6 +71,7 @@ pub fn point_apart(a: Aim, b: Aim, tolerance: Degrees) -> Bool {
 pub fn Evidence.crossings(self) -> List<Crossing> {
   claim @allows(result)
   claim @spares_a_turned_mount(result)
+  claim @rules_out_trades(result)
 
   best = @best_arrangement()
   ties = @ties()
@@ -417,6 +418,25 @@ spec fn Evidence.is_explained_by_one_angle(self) -> Bool {
         }
       }
     }
+}
+
+// No signal of a recommended swap could trade places with one outside it, on another antenna, and
+// leave neither off its azimuth. That's wherever the plan or another crossing has the other one.
+pub spec fn Evidence.rules_out_trades(self, crossings: [Crossing]) -> Bool {
+  every swap in crossings {
+    every here, signal in swap.cables.signal_at {
+      every there in 0..@sectors.size {
+        if swap.finds(signal, here)
+            and not swap.cables.is_crossed(there)
+            and not @are_siblings(here, there)
+            and @points_along(signal, there) {
+          not @points_along(there, here) and every crossing in crossings {
+            not @points_along(crossing.cables.signal_at[there], here)
+          }
+        }
+      }
+    }
+  }
 }
 
 // The signal wouldn't be off its azimuth on this antenna. One with no direction never is.

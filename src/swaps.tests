@@ -296,3 +296,26 @@ test "sound cables on a turned mount are exchanged only if that would leave no s
 
   expect held_count >= 10
 }
+
+// Rings of four can still hide behind two signals that seem to point as planned (see README.md).
+test "wherever the antennas point, a pair or a ring of three gets no exchange that leaves it crossed" {
+  uncertainty = each(10, 20, 30)
+  var rng = random.new(uncertainty), moved_count = 0
+  for _ in 0..3000 {
+    azimuths = List.filled_by(3 + rng.below(3), _ => Bearing(rng.below(360)))
+    var antenna_of = List.filled_by(azimuths.size, at => at)
+    rng.shuffle(edit antenna_of[..3])
+    var site = evidence(azimuths.map(azimuth => (azimuth, Bearing.of(-1))))
+    for signal, edit sector in site.sectors {
+      error = rng.below(2 * uncertainty + 1) - uncertainty
+      sector.aim = Aim { bearing: rotated(azimuths[antenna_of[signal]], error), uncertainty }
+    }
+
+    for (signal, antenna) in site.placements() {
+      expect antenna == antenna_of[signal]
+      moved_count += 1
+    }
+  }
+
+  expect moved_count >= 500
+}
