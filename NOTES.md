@@ -22,6 +22,7 @@ On a band with ports, each port counts as a signal, here and below.
 10. A port that `--ports` leaves out is never called missing, and its readings never change a measured direction.
 11. Without `--ports`, or with every port of the plan named, the report and exit code are exactly what they were before there was such an option.
 12. No swap is recommended if one angle explains all its band's signals, and one would still be off its azimuth after all the band's swaps.
+13. No swap is recommended if one of its signals could trade places with a signal outside it, on another antenna, and neither would then be off its azimuth.
 
 ## Other rules
 - A swap has to bring the signals closer to their antennas' directions by 30° for each cable that it moves, or by `--margin`.
@@ -44,6 +45,7 @@ On a band with ports, each port counts as a signal, here and below.
 - A swap is also held back, in the same words, if rule 12 says so and nothing else holds it. The band's swaps there include those that are held.
 - One angle explains a band's signals if it's within all their ± figures, or if it's one signal's own and leaves none off its azimuth. A signal with no direction suits any angle.
 - A swap is held back if another arrangement fits as well, as when two crossed signals are on antennas that point the same way.
+- A swap is also held back, in the same words, if rule 13 says so and nothing else holds it, rule 12 included. The signal outside it is tried both from its planned antenna and from where another swap has it. One with no direction is never off its azimuth.
 - A swap isn't held just because turned antennas would look the same. A mount that has turned by a whole sector, to within the ± figures, reads as crossed cables. So do two turned antennas if one has landed on the other's azimuth, even when another band points to the turn, since swaps are judged band by band.
 - A turned antenna and a wrongly recorded azimuth give the same readings, and so do crossed cables and signals that were written in each other's rows. The report names both causes, unless something else points to the record.
 - The record is blamed when it gives one antenna two azimuths, when one antenna's bands point different ways, or when every antenna is off by the same angle.
@@ -72,4 +74,5 @@ On a band with ports, each port counts as a signal, here and below.
 - A list is refused if it has no names, or else if it has names that no signal has as a port, which are all given, or else if it leaves a signal with none of its ports. The first such signal is the one in the plan's earliest row, whatever its band.
 - A left-out port hasn't been measured. If that's all that keeps a tower from passing, a paragraph before the counts says so.
 - A group that would otherwise be recommended is held if one of its signals has a left-out port, and the report names those ports.
-- Another signal's left-out ports hold such a group only if it leaves a port off its antenna's azimuth, and that port may point as that signal does. It could then be on that signal's antenna, in a ring with a left-out port.
+- Another signal's left-out ports hold such a group if it leaves a port off its antenna's azimuth, and that port may point as that signal does. It could then be on that signal's antenna, in a ring with a left-out port.
+- Otherwise they hold it only by rule 13, in which a left-out port counts as a signal with no direction.

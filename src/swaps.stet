@@ -184,6 +184,7 @@ fn Evidence.verdict(self, cables: Arrangement, best: Arrangement, ties: [Int]) -
   if crossed.any(at => @sectors[at].is_partial) { return :partial }
   if crossed.any(at => @could_displace_left_out(cables.signal_at[at], at)) { return :hidden_ring }
   if @turn_explains_more(best) { return :mount_turned }
+  if crossed.any(at => @could_be_in_a_ring(cables, at)) { return :tied }
   proof is_whole(self, cables)
   :recommended
 }
@@ -341,6 +342,21 @@ fn Evidence.could_trade(self, best: Arrangement, first: Size, second: Size) -> B
 
   (one, other) = (best.signal_at[first], best.signal_at[second])
   @misses(one, second) + @misses(other, first) <= @misses(one, first) + @misses(other, second)
+}
+
+// True if this antenna's signal could trade places with one outside the swap, on another antenna,
+// and leave neither off its azimuth. The search doesn't try that if the other seems to be as
+// planned. A left-out port has no direction, so it could trade with any.
+fn Evidence.could_be_in_a_ring(self, cables: Arrangement, antenna: Int) -> Bool {
+  require 0 <= antenna < @sectors.size, cables.signal_at.size == @sectors.size
+  claim never panics
+
+  List.filled_by(@sectors.size, at => at).any(other => {
+    cables.signal_at[other] == other
+      and not @are_siblings(other, antenna)
+      and not @is_off_antenna(cables.signal_at[antenna], other)
+      and (@sectors[other].is_partial or not @is_off_antenna(other, antenna))
+  })
 }
 
 fn Evidence.misses(self, signal: Int, antenna: Int) -> Int {

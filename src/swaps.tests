@@ -99,8 +99,8 @@ test "an estimate that's too wide to rule out the plan moves no cable" {
   expect swapped.outcome() == ""
 }
 
-test "of two antennas that point the same way, the working one is left alone" {
-  expect evidence([(0, 2), (5, 120), (120, 0)]).outcome() == "[0, 2, 1] recommended"
+test "of two antennas that point the same way, the working one is left alone, and the swap held" {
+  expect evidence([(0, 2), (5, 120), (120, 0)]).outcome() == "[0, 2, 1] tied"
 }
 
 test "any evidence gives crossings that move at least two cables" (site: Evidence) {
@@ -318,4 +318,40 @@ test "wherever the antennas point, a pair or a ring of three gets no exchange th
   }
 
   expect moved_count >= 500
+}
+
+test "a swap is held just when a trade would leave neither signal off its azimuth" {
+  // The third signal is on the second antenna, or else on the first, whose own is then on the
+  // second.
+  (first, third, verdict): (Bearing?, Bearing, Str) =
+    each((some(10), 20, "tied"), (some(9), 20, "recommended"), (some(10), 21, "recommended"))
+
+  expect evidence([(0, first), (30, 120), (120, third)]).verdicts() == "[1, 2] {verdict}"
+  expect with_ports([(0, [0, first]), (30, [30, 120]), (120, [third, 120])]).verdicts()
+    == "[3, 4] {verdict}"
+}
+
+test "a signal with no direction, or a left-out port, could be in any trade" {
+  expect evidence([(0, none), (30, 120), (120, 20)]).verdicts() == "[1, 2] tied"
+
+  var site = with_ports([(0, [0]), (30, [120]), (120, [20])])
+  expect site.verdicts() == "[1, 2] recommended"
+  site.sectors[0].is_partial = true
+  expect site.verdicts() == "[1, 2] tied"
+}
+
+test "a swap that's held for another reason doesn't give a turned mount or a trade instead" {
+  for site in [
+    evidence([(0, 170), (90, 260), (180, 350)]),
+    evidence([(0, 20), (20, 120), (120, 0)]),
+  ] {
+    expect Evidence { ..site, margin: 180 }.outcome().ends_with("short_of_margin")
+  }
+}
+
+test "a turned mount is weighed against all the band's swaps, held ones too" {
+  var site = evidence([(0, 180), (90, 270), (180, 0), (270, 90)])
+  expect site.verdicts() == "[0, 2] recommended; [1, 3] recommended"
+  site.sectors[1].is_disputed = true
+  expect site.verdicts() == "[0, 2] recommended; [1, 3] disputed"
 }

@@ -154,6 +154,7 @@ spec fn Evidence.due_verdict(self, cables: Arrangement, best: Arrangement, ties:
   if crossed.any(at => @sectors[at].is_partial) { return :partial }
   if crossed.any(at => @could_displace_left_out(cables.signal_at[at], at)) { return :hidden_ring }
   if @turn_explains_more(best) { return :mount_turned }
+  if crossed.any(at => @could_be_in_a_ring(cables, at)) { return :tied }
   :recommended
 }
 
