@@ -1,0 +1,100 @@
+// The order of the plan's rows changes no direction, recommended swap or outcome.
+import random { Rng }
+import ./band_check { Rules }
+import ./bearing { Bearing }
+import ./diagnosis { Diagnosis }
+import ./drives { Antenna, Drive }
+import ./plan { Band }
+import ./pointing { Estimate }
+import ./survey { BandSurvey, Counts, Location, Survey }
+import ./towers { MeasuredBand, Tower }
+
+// Returns the places of a band's sectors, once its rows are shuffled. A row's ports keep their
+// order.
+fn shuffled(edit rng: Rng, band: Band) -> List<Int> {
+  var keys = List.filled_by(band.sectors.size, at => at)
+  rng.shuffle(edit keys)
+  List.filled_by(band.sectors.size, at => at).sorted_by(at => keys[band.owner(at)])
+}
+
+fn reordered(band: Band, order: [Int]) -> Band {
+  Band { ..band, sectors: order.map(at => band.sectors[at]) }
+}
+
+// The outcome, and each signal's direction, its status and the antenna that it's found on.
+fn findings(found: Diagnosis) -> List<Text> {
+  var lines: List<Text> = [found.outcome().name]
+  for checked in found.bands {
+    for at, sector in checked.band.sectors {
+      antenna = checked.antenna_of(at).map(on => checked.band.sectors[on].antenna) else "none"
+      lines.push("{sector.name()} {checked.estimates[at]} {checked.status(at)} {antenna}")
+    }
+  }
+
+  lines.sorted()
+}
+
+fn diagnosed(band: Band, take locations: List<Location>) -> Diagnosis {
+  readings = Survey { bands: [BandSurvey { locations, unlisted_signals: [] }], counts: Counts {} }
+  diagnosis.diagnose(drives.site([band]), readings, Rules {})
+}
+
+test "a poor drive gets the same findings, whatever the order of the rows" {
+  set_time_limit(120s)
+  port_count = each(1, 2)
+  var rng = random.new(port_count)
+  for seed in 0..20 {
+    planned = List.filled_by(2 + rng.below(2), _ => Bearing(rng.below(360)))
+    var band = drives.band("800", planned)
+    if port_count > 1 { band = drives.with_ports(band, planned.map(_ => port_count)) }
+    var antennas =
+      band.sectors.map(sector => Antenna { azimuth: sector.azimuth, power: -20.0 * rng.float() })
+    antennas.swap(0, rng.below(antennas.size))
+    locations = Drive { seed, noise: 5.0, range: 12.0 + 20.0 * rng.float() }.around(antennas)
+
+    order = shuffled(edit rng, band)
+    moved = locations.map(it => Location { ..it, strengths: order.map(at => it.strengths[at]) })
+    expect findings(diagnosed(reordered(band, order), moved))
+      == findings(diagnosed(band, locations))
+  }
+}
+
+// Angles come in steps of 20°, so that arrangements often fit equally well.
+fn full_of_ties(edit rng: Rng, has_ports: Bool) -> MeasuredBand {
+  planned = List.filled_by(3 + rng.below(5), _ => Bearing(20 * rng.below(18)))
+  var measured = towers.driven_round("800", planned, [])
+  if has_ports {
+    measured.band = drives.with_ports(measured.band, planned.map(_ => 1 + rng.below(2)))
+  }
+
+  var actual = measured.band.sectors.map(sector => sector.azimuth)
+  for _ in 0..3 { actual.swap(rng.below(actual.size), rng.below(actual.size)) }
+  measured.estimates = actual.map(azimuth => match rng.below(12) {
+    0 => Estimate.unclear
+    1 | 2 => towers.toward(20 * rng.below(18))
+    else => towers.toward(azimuth, [10, 10, 30, 45][rng.below(4)])
+  })
+
+  measured
+}
+
+test "measured directions get the same findings, whatever the order of the rows" {
+  set_time_limit(120s)
+  has_ports = each(false, true)
+  var rng = random.new(1), crossed_count = 0
+  for _ in 0..3000 {
+    measured = full_of_ties(edit rng, has_ports)
+    order = shuffled(edit rng, measured.band)
+    moved = MeasuredBand {
+      ..measured,
+      band: reordered(measured.band, order),
+      estimates: order.map(at => measured.estimates[at]),
+    }
+
+    found = findings(Tower { bands: [measured] }.diagnosis())
+    expect findings(Tower { bands: [moved] }.diagnosis()) == found
+    if found.any(line => line.contains(" crossed")) { crossed_count += 1 }
+  }
+
+  expect crossed_count >= 200
+}
