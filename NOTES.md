@@ -23,6 +23,7 @@ On a band with ports, each port counts as a signal, here and below.
 11. Without `--ports`, or with every port of the plan named, the report and exit code are exactly what they were before there was such an option.
 12. No swap is recommended if one angle explains all its band's signals, and one would still be off its azimuth after all the band's swaps.
 13. No swap is recommended if one of its signals could trade places with a signal outside it, on another antenna, and neither would then be off its azimuth.
+14. The order of the plan's rows, at one position, never changes a direction, a ± figure, a recommended swap or the exit code.
 
 ## Other rules
 - A swap has to bring the signals closer to their antennas' directions by 30° for each cable that it moves, or by `--margin`.
@@ -33,6 +34,7 @@ On a band with ports, each port counts as a signal, here and below.
 - Readings within 50 m of the tower, with a blank position or strength (whether or not they have names), or of signals that the plan doesn't list are left out, and the report counts them. Any other bad row stops the run. A strength has to be from -200 to 0 dBm.
 - Names are compared exactly, apart from spaces around them. A band lists each signal and each antenna once.
 - The tower is at the plan's first row, and the other rows have to be within 50 m of it. Azimuths are rounded to whole degrees.
+- Signals are measured, and equally good arrangements chosen, in the order of the signals' names. So renaming them can change a borderline finding. Lists and exchanges follow the plan's order.
 - An estimate is good to ±10°, ±20°, ±30° or ±45°, or else it's unclear. A signal is off its azimuth only if it's farther from it than both that figure and the tolerance. It's as planned if it's within the tolerance, even at ±45°.
 - If quite different directions fit the readings about as well, as they can when one side of the tower has no strong signal, the ± figure takes them all in, or else the signal is unclear.
 - One drive is enough to call an antenna turned, once its signal is off its azimuth.

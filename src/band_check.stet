@@ -6,7 +6,7 @@ import ./bearing { Bearing, separation }
 import ./coverage { Arc, Coverage, Needed }
 import ./plan { Band, Plan }
 import ./pointing { Aim, Estimate }
-import ./survey { BandSurvey }
+import ./survey { BandSurvey, Location }
 import ./swaps { Crossing, Degrees, Evidence, Sector }
 
 pub data Rules { tolerance: Degrees = 20, margin: Degrees = 30, locations: Needed = 5 }
@@ -62,17 +62,33 @@ pub fn check(plan: Plan, band: Band, survey: BandSurvey, rules: Rules) -> BandCh
 }
 
 pub fn estimates_for(band: Band, survey: BandSurvey) -> List<Estimate> {
-  claim band.has_one_signal()
-    or result == pointing.estimate(survey.locations, band.sectors.size, band.has_ports())
+  claim band.has_one_signal() or every at, estimate in result {
+    estimate
+      == pointing.estimate(
+        in_name_order(band, survey.locations),
+        band.sectors.size,
+        band.has_ports(),
+      )[band.rank(at)]
+  }
+
   claim if band.has_one_signal() {
     every estimate in result { estimate is not :toward(_) }
   }
 
-  estimates = pointing.estimate(survey.locations, band.sectors.size, band.has_ports())
+  locations = in_name_order(band, survey.locations)
+  by_rank = pointing.estimate(locations, band.sectors.size, band.has_ports())
+  estimates = List.filled_by(band.sectors.size, at => by_rank[band.rank(at)])
   if not band.has_one_signal() { return estimates }
 
   // A band with one signal can't be measured, however its ports differ from each other.
   estimates.map(estimate => if estimate is :silent { Estimate.silent } else { Estimate.unclear })
+}
+
+fn in_name_order(band: Band, locations: [Location]) -> List<Location> {
+  order = band.name_order()
+  locations.map(location => {
+    Location { bearing: location.bearing, strengths: order.map(at => location.strengths[at]) }
+  })
 }
 
 // All that follows from the signals' estimated directions.
@@ -88,6 +104,7 @@ pub fn judge(
 
   sectors = List.filled_by(band.sectors.size, at => Sector {
     owner: band.owner(at),
+    rank: band.rank(at),
     azimuth: band.sectors[at].azimuth,
     aim: if estimates[at] is :toward(aim) { some(aim) } else { none },
     is_disputed: plan.disagrees_about(band.sectors[at].antenna, rules.tolerance),

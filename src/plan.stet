@@ -31,6 +31,16 @@ pub fn Band.owner(self, port: Int) -> Size {
   @sectors.find_where(sector => sector.signal == signal) else panic("the port itself matches")
 }
 
+// Returns the places in `sectors` by their signals' names, with a signal's ports as its row has
+// them. Work whose answer depends on where it starts goes in this order, so that the rows' can't
+// matter.
+pub fn Band.name_order(self) -> List<Size> {
+  List.filled_by(@sectors.size, at => Size(at)).sorted_by(at => @sectors[at].signal[..])
+}
+
+// Returns where a signal or a port comes in `name_order`.
+pub fn Band.rank(self, at: Size) -> Size { @name_order().find(at) else panic("it's the band's") }
+
 // The crew knows signals, ports and antennas only by name, so each name has to mean just one of
 // them. Only a signal's ports share its name and its antenna.
 pub spec fn Band.has_distinct_names(self) -> Bool {

@@ -12,8 +12,10 @@ pub type Degrees = Int where 1 <= it <= 180, "must be from 1 to 180"
 // One signal or port of the plan, and what the readings show of it. Only the ports of one signal,
 // and so of one antenna, have the same `owner`. `is_disputed` means that the plan gives the same
 // antenna another azimuth on another band, and `is_partial` that the signal has left-out ports.
+// `rank` settles ties in the search, in place of the plan's order.
 pub data Sector {
   owner: Size,
+  rank: Size = 0,
   azimuth: Bearing,
   aim: Aim?,
   is_disputed: Bool = false,
@@ -98,11 +100,14 @@ fn Evidence.ties(self) -> List<Int> {
 }
 
 fn Evidence.suspects(self) -> List<Int> {
-  claim result == range_list(0, @sectors.size).filter(at => @is_in_doubt(at))
+  claim result == range_list(0, @sectors.size)
+    .filter(at => @is_in_doubt(at))
+    .sorted_by(at => @sectors[at].rank)
 
   List
     .filled_by(@sectors.size, at => at)
     .filter(at => @sectors[at].aim is none or @is_off_antenna(at, at))
+    .sorted_by(at => @sectors[at].rank)
 }
 
 fn Evidence.costs(self, suspects: [Int]) -> List<List<Int>> {

@@ -15,6 +15,7 @@ pub spec fn Evidence.is_turned(self, original: Evidence, degrees: Turn) -> Bool 
 spec fn Sector.is_turned(self, original: Sector, degrees: Turn) -> Bool {
   @azimuth == rotated(original.azimuth, degrees)
     and @owner == original.owner
+    and @rank == original.rank
     and @is_disputed == original.is_disputed
     and @is_partial == original.is_partial
     and if original.aim is some(was) {
