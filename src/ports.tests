@@ -388,3 +388,83 @@ test "a swap with a turned antenna is held just when a left-out port could make 
       + " could instead be crossed with a port that --ports leaves out."
   ) == (first == 300)
 }
+
+const four_sectors = header
+  + "800,101,0 1,A,60,52,5\n800,102,0 1,B,120,52,5\n800,103,0 1,C,240,52,5\n800,104,0 1,D,0,52,5\n"
+
+test "a port that may be crossed with a left-out one isn't just called turned" {
+  sources = two_each_toward([120, 60, 120, 60, 240, 240, 0, 0])
+  expect reported(four_sectors, drive(sources), ["0"]) == """
+    The tower doesn't match its plan.
+
+    Band 800, from 72 locations
+    signal  antenna  planned   measured  finding
+    101/0   A            60°  120° ±10°  points elsewhere
+    102/0   B           120°  120° ±10°  as planned
+    103/0   C           240°  240° ±10°  as planned
+    104/0   D             0°    0° ±10°  as planned
+
+    Left out by --ports: 101/1, 102/1, 103/1 and 104/1.
+
+    Antenna A has turned about 60° clockwise, or its azimuth was recorded wrongly:
+    signal 101/0 on band 800 points to 120° (plan: 60°). Check it with a compass. A
+    crossing with a port that --ports leaves out would look the same, so measure all
+    the ports first.
+
+    Used 288 readings. Left out 288 of ports that --ports doesn't name.
+    """
+}
+
+test "a port that may be crossed with a left-out one doesn't prove the record mistaken" {
+  plan_file = four_sectors
+    + "1800,201,,A,60,52,5\n1800,202,,B,120,52,5\n1800,203,,C,240,52,5\n1800,204,,D,0,52,5\n"
+  sources = two_each_toward([120, 60, 120, 60, 240, 240, 0, 0])
+    + [("1800,201,", 60), ("1800,202,", 120), ("1800,203,", 240), ("1800,204,", 0)]
+  expect reported(plan_file, drive(sources), ["0"]) == """
+    The tower doesn't match its plan.
+
+    Band 800, from 72 locations
+    signal  antenna  planned   measured  finding
+    101/0   A            60°  120° ±10°  points elsewhere
+    102/0   B           120°  120° ±10°  as planned
+    103/0   C           240°  240° ±10°  as planned
+    104/0   D             0°    0° ±10°  as planned
+
+    Left out by --ports: 101/1, 102/1, 103/1 and 104/1.
+
+    Band 1800, from 72 locations
+    signal  antenna  planned   measured  finding
+    201     A            60°   60° ±10°  as planned
+    202     B           120°  120° ±10°  as planned
+    203     C           240°  240° ±10°  as planned
+    204     D             0°    0° ±10°  as planned
+
+    The record of antenna A may be mistaken. One antenna would point all its bands
+    the same way, but signal 101/0 on band 800 points to 120° (plan: 60°) and signal
+    201 on band 1800 points to 60° (plan: 60°). Check which antenna each of those is
+    really on. A crossing with a port that --ports leaves out would look the same,
+    so measure all the ports first.
+
+    Used 576 readings. Left out 288 of ports that --ports doesn't name.
+    """
+}
+
+test "a named port is dead, and only a left-out one of its signal is heard" {
+  sources = two_each_toward([none, 60, 120, 120, 240, 240, 0, 0])
+  expect reported(four_sectors, drive(sources), ["0"]) == """
+    The tower doesn't match its plan.
+
+    Band 800, from 72 locations
+    signal  antenna  planned   measured  finding
+    101/0   A            60°  not heard  missing
+    102/0   B           120°  120° ±10°  as planned
+    103/0   C           240°  240° ±10°  as planned
+    104/0   D             0°    0° ±10°  as planned
+
+    Left out by --ports: 101/1, 102/1, 103/1 and 104/1.
+
+    Port 101/0 wasn't heard, though its signal was. Check its cable.
+
+    Used 216 readings. Left out 288 of ports that --ports doesn't name.
+    """
+}
