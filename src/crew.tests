@@ -293,6 +293,26 @@ test "with ports left out, no tower passes, and steps still leave each signal th
   expect repaired_count >= 30 and held_count >= 100
 }
 
+test "a port isn't just called turned when it's really in the place of a left-out one" {
+  set_time_limit(120s)
+  var doubted_count = 0
+  for seed in 0..1500 {
+    (whole, fed) = towers.made_up_with_ports(seed, true)
+    ports = whole.bands[0].band.sectors
+    for block in printed(whole.keeping(["0"])).split_text("\n\n") {
+      said = block.words().list().join(" ")
+      name = between(said, "recorded wrongly: signal ", " on band") else continue
+      at = ports.find_where(port => port.name() == name) else panic("it's in the plan")
+      may_be_crossed = ports.any(port => port.antenna == fed[at] and port.port != "0")
+      expect said.contains("No exchange of cables mends that.") == not may_be_crossed
+      expect said.ends_with("so measure all the ports first.") == may_be_crossed
+      if may_be_crossed { doubted_count += 1 }
+    }
+  }
+
+  expect doubted_count >= 100
+}
+
 // True if a crossed signal misses its antenna and points along another, which holds only ports.
 fn has_turned_onto_another(tower: Tower, measured: MeasuredBand, table_rows: [Row]) -> Bool {
   for at, row in table_rows {

@@ -468,3 +468,19 @@ test "a named port is dead, and only a left-out one of its signal is heard" {
     Used 216 readings. Left out 288 of ports that --ports doesn't name.
     """
 }
+
+test "a signal is called off the air just when none of its ports was heard, named or not" {
+  var directions: List<Int?> = [0, 0, 120, 120, 240, 240]
+  for port in [2, 3] {
+    if each(false, true) { directions[port] = none }
+  }
+
+  // None of these counts as hearing signal 102.
+  unusable = "52.0001,5,800,102,1,-50\n53,5,800,102,1,-99\n52.004,5,800,102,1,\n"
+    + "52.004,5,800,102,7,-70\n52.004,5,1800,102,1,-70\n"
+  named: List<Text> = if each(false, true) { ["0"] } else { ["0", "1"] }
+  said = reported(two_each, drive(two_each_toward(directions)) + unusable, named)
+  is_dead = directions[2] is none
+  expect said.contains("Not heard, though") == (is_dead and directions[3] is none)
+  expect said.contains("Port 102/0 wasn't heard") == (is_dead and directions[3] is not none)
+}
