@@ -1,11 +1,8 @@
 # Notes
 
 ## Open questions
-The `--ports` ticket says that only the named ports are judged. That clashes with rules 7 and 8, which it doesn't name, so they were kept.
-
-1. Should a tower pass on the named ports alone? Today it doesn't, by rule 7, since two left-out ports could be crossed with each other. If nothing else is wrong, the readings don't settle it, and the exit code is 3.
-2. Should an exchange be recommended for a signal that has left-out ports? Today it's held, by rule 8. If two sectors are crossed whole, exchanging just the named ports would split both.
-3. Should the paragraph on a turned antenna mention left-out ports? If all of a signal's named ports are crossed with another's left-out ones, it reads as a turned antenna, and "No exchange of cables mends that" is wrong. Today the wording is the ticket's.
+1. How near does "one angle" have to be, in rule 12? Today it's either one signal's own angle and leaves none off its azimuth, as for the older hold on a turned mount, or it's within every ± figure. So signals that are 120°, 120° and 155° round, each ±10°, get their ring's exchanges and a turned antenna, though 138° is within the tolerance of all three.
+2. Should every port of a ring through a left-out one get the warning about `--ports`? Today, as the ticket says, only one that points along a signal with left-out ports does. One that's on the antenna of a signal without any is still told that "No exchange of cables mends that".
 
 ## Rules that must always hold
 On a band with ports, each port counts as a signal, here and below.
@@ -18,9 +15,9 @@ On a band with ports, each port counts as a signal, here and below.
 6. Making the listed exchanges, in order, puts each of their signals on its planned antenna.
 7. A tower is never passed as correct while one of its signals or ports hasn't been measured.
 8. After the listed exchanges, every port of each signal that they touch is on its planned antenna, and no port that pointed as planned has been moved.
-9. A plan without ports gets exactly the report that it got before there were ports, as quickly.
+9. A plan without ports gets exactly the report that it got before there were ports, as quickly, apart from rules 12 to 14, the fit's extra starts, and the commas in counts.
 10. A port that `--ports` leaves out is never called missing, and its readings never change a measured direction.
-11. Without `--ports`, or with every port of the plan named, the report and exit code are exactly what they were before there was such an option.
+11. Without `--ports`, or with every port of the plan named, the report and exit code are exactly what they were before there was such an option, with the same exceptions as in rule 9.
 12. No swap is recommended if one angle explains all its band's signals, and one would still be off its azimuth after all the band's swaps.
 13. No swap is recommended if one of its signals could trade places with a signal outside it, on another antenna, and neither would then be off its azimuth.
 14. The order of the plan's rows, at one position, never changes a direction, a ± figure, a recommended swap or the exit code.
@@ -52,7 +49,7 @@ On a band with ports, each port counts as a signal, here and below.
 - A turned antenna and a wrongly recorded azimuth give the same readings, and so do crossed cables and signals that were written in each other's rows. The report names both causes, unless something else points to the record.
 - The record is blamed when it gives one antenna two azimuths, when one antenna's bands point different ways, or when every antenna is off by the same angle.
 - An antenna's bands point different ways when one of them is off its azimuth, and two are farther apart than the tolerance and both their ± figures.
-- A signal that's never heard, though its sector was covered, is a fault: it's off the air, or the plan misnames it, or it points in a direction that wasn't covered, if there is one. Readings that were left out don't count as hearing it.
+- A signal that's never heard, though its sector was covered, is a fault: it's off the air, or the plan misnames it, or it points in a direction that wasn't covered, if there is one. Readings that were left out don't count as hearing it, except as under `--ports` below.
 
 ### Ports
 - A signal lists each port once, and two of a band's ports can't have the same full name, as port `b/c` of `a` and port `c` of `a/b` would. A band has ports on all its rows or on none.
@@ -72,9 +69,10 @@ On a band with ports, each port counts as a signal, here and below.
 
 ### `--ports`
 - On every band with ports, only the named ports are judged, and have a row. The band's others are listed straight after its table, in plan order.
-- An otherwise usable reading of a left-out port is left out too, and counted after all the other counts. It doesn't count as hearing its signal.
+- An otherwise usable reading of a left-out port is left out too, and counted after all the other counts. It counts as hearing its signal only in that a missing port is then told to have its cable checked.
 - A list is refused if it has no names, or else if it has names that no signal has as a port, which are all given, or else if it leaves a signal with none of its ports. The first such signal is the one in the plan's earliest row, whatever its band.
-- A left-out port hasn't been measured. If that's all that keeps a tower from passing, a paragraph before the counts says so.
+- A left-out port hasn't been measured. If that's all that keeps a tower from passing, a paragraph before the counts says so, and the exit code is 3.
 - A group that would otherwise be recommended is held if one of its signals has a left-out port, and the report names those ports.
 - Another signal's left-out ports hold such a group if it leaves a port off its antenna's azimuth, and that port may point as that signal does. It could then be on that signal's antenna, in a ring with a left-out port.
 - Otherwise they hold it only by rule 13, in which a left-out port counts as a signal with no direction.
+- The paragraph on a turned antenna, or on one whose bands point different ways, allows for a crossing with a left-out port if a port in it is off its azimuth, but not off that of a signal of its band that has left-out ports.

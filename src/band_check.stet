@@ -15,6 +15,7 @@ pub type BandCheck {
   pub readonly band: Band,
   pub readonly estimates: List<Estimate>,
   pub readonly unlisted_signals: List<Text>,
+  heard_left_out: List<Text>,
   pub readonly evidence: Evidence,
   pub readonly crossings: List<Crossing>,
 }
@@ -123,7 +124,14 @@ pub fn judge(
   }
 
   crossings = evidence.crossings()
-  BandCheck { band, estimates, unlisted_signals: survey.unlisted_signals, evidence, crossings }
+  BandCheck {
+    band,
+    estimates,
+    unlisted_signals: survey.unlisted_signals,
+    heard_left_out: survey.heard_left_out,
+    evidence,
+    crossings,
+  }
 }
 
 // The evidence is this band's own, and is judged by these rules.
@@ -273,9 +281,11 @@ pub fn BandCheck.needs_tracing(self, port: Int) -> Bool {
   @group_with(port) is none and @is_split(port)
 }
 
-// True if this port is missing, though another of its signal's was heard.
+// True if this port is missing, though another of its signal's was heard, even a left-out one.
 pub fn BandCheck.is_dead_port(self, port: Int) -> Bool {
-  @status(port) is :missing and @evidence.siblings(port).any(at => @estimates[at] is not :silent)
+  @status(port) is :missing
+    and (@evidence.siblings(port).any(at => @estimates[at] is not :silent)
+      or @heard_left_out.has(@band.sectors[port].signal))
 }
 
 // True if every row of the band's table is as planned.

@@ -16,8 +16,16 @@ pub type Fault =
   | plan_contradicts_itself(antenna: Text, sightings: List<Sighting>)
   | all_rotated(Turn)
 
-// A signal or a port that an antenna was found to carry on one band.
-pub data Sighting { antenna: Text, band: Text, signal: Text, azimuth: Bearing, aim: Aim }
+// A signal or a port that an antenna was found to carry on one band. `may_be_crossed` means that it
+// could be on another antenna instead, in the place of a left-out port.
+pub data Sighting {
+  antenna: Text,
+  band: Text,
+  signal: Text,
+  azimuth: Bearing,
+  aim: Aim,
+  may_be_crossed: Bool = false,
+}
 
 pub type Outcome = as_planned | faulty | undecided
 
@@ -98,6 +106,7 @@ fn sightings(checked: BandCheck) -> List<Sighting> {
       signal: checked.band.sectors[signal].name(),
       azimuth: sector.azimuth,
       aim: checked.evidence.sectors[signal].aim else panic("a placed signal has a direction"),
+      may_be_crossed: checked.evidence.points_at_left_out(signal, antenna),
     })
   }
 

@@ -350,14 +350,29 @@ fn arc(gap: Arc) -> Text {
   }
 }
 
+const left_out_caveat = "A crossing with a port that --ports leaves out would look the same, so"
+  + " measure all the ports first."
+
 fn fault_advice(fault: Fault) -> Text {
   match fault {
-    :turned(seen) => "Antenna {seen[0].antenna} has turned about"
-      + " {rotation(diagnosis.average_turn(seen))}, or its azimuth was recorded wrongly:"
-      + " {directions(seen)}. No exchange of cables mends that. Check it with a compass."
-    :bands_disagree(seen) => "The record of antenna {seen[0].antenna} is mistaken. One antenna"
-      + " would point all its bands the same way, but {directions(seen)}. Check which antenna each"
-      + " of those is really on."
+    :turned(seen) => {
+      cause = "Antenna {seen[0].antenna} has turned about {rotation(diagnosis.average_turn(seen))},"
+        + " or its azimuth was recorded wrongly: {directions(seen)}."
+      if seen.any(sighting => sighting.may_be_crossed) {
+        "{cause} Check it with a compass. {left_out_caveat}"
+      } else {
+        "{cause} No exchange of cables mends that. Check it with a compass."
+      }
+    }
+    :bands_disagree(seen) => {
+      reason = "One antenna would point all its bands the same way, but {directions(seen)}. Check"
+        + " which antenna each of those is really on."
+      if seen.any(sighting => sighting.may_be_crossed) {
+        "The record of antenna {seen[0].antenna} may be mistaken. {reason} {left_out_caveat}"
+      } else {
+        "The record of antenna {seen[0].antenna} is mistaken. {reason}"
+      }
+    }
     :plan_contradicts_itself(antenna, seen) => "The record of antenna {antenna} is mistaken: the"
       + " plan gives it different azimuths on different bands."
       + (if seen.is_empty() { "" } else { " The readings show that {directions(seen)}." })

@@ -19,6 +19,8 @@ pub data BandSurvey {
   locations: List<Location>,
   // Signals that the plan doesn't list on this band. Most belong to neighboring towers.
   unlisted_signals: List<Text>,
+  // Signals that were heard on a port that's left out.
+  heard_left_out: List<Text> = [],
 }
 
 // What became of each row of the file.
@@ -76,7 +78,11 @@ pub fn parse(text: Str, plan: Plan, max_distance_meters: Int) -> Survey {
 }
 
 // One band's readings so far.
-type Grid { squares: Map<(Int, Int), Square> = Map(), unlisted_signals: Set<Text> = Set() }
+type Grid {
+  squares: Map<(Int, Int), Square> = Map(),
+  unlisted_signals: Set<Text> = Set(),
+  heard_left_out: Set<Text> = Set(),
+}
 
 type Square { east: Mean = Mean {}, north: Mean = Mean {}, strengths: List<Mean> }
 
@@ -95,7 +101,11 @@ fn Grid.add(
   claim result is :used or identical(@squares, old @squares)
 
   at = band.sectors.find_where(sector => is_source(sector, signal, reader)) else {
-    if band.left_out.any(sector => is_source(sector, signal, reader)) { return :unnamed_port }
+    if band.left_out.any(sector => is_source(sector, signal, reader)) {
+      @heard_left_out.add(signal)
+      return :unnamed_port
+    }
+
     if band.sectors.any(sector => sector.signal == signal) { return :no_port }
     @unlisted_signals.add(signal)
     return :unlisted
@@ -126,6 +136,7 @@ fn Grid.survey(self) -> BandSurvey {
   BandSurvey {
     locations: @squares.map((_, square) => square.location()),
     unlisted_signals: @unlisted_signals.keys().sorted(),
+    heard_left_out: @heard_left_out.keys(),
   }
 }
 

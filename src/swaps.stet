@@ -321,6 +321,15 @@ fn Evidence.could_displace_left_out(self, port: Int, connector: Int) -> Bool {
       .any(at => @sectors[at].is_partial and not @are_apart(port, at))
 }
 
+// True if a port is off this connector's antenna, but not off that of a signal with left-out ports.
+// It could then be crossed with one of those.
+pub fn Evidence.points_at_left_out(self, port: Int, connector: Int) -> Bool {
+  @is_off_antenna(port, connector)
+    and @sectors.any(
+      other => other.is_partial and not is_off(@sectors[port].aim, other.azimuth, @tolerance)
+    )
+}
+
 // True if this antenna's signal could trade places with a crossed one on another, and leave no more
 // of them off their antennas. Then the readings can't show which cable is where.
 fn Evidence.has_twin(self, antenna: Int, best: Arrangement) -> Bool {
