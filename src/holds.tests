@@ -2,14 +2,14 @@
 import ./files { drive, header, reported }
 
 // Each row is a planned azimuth, and where its signal really points.
-fn report_on(rows: [(Int, Int)]) -> Text {
+fn report_on(rows: [(Int, Int)], more_readings: Str = "") -> Text {
   var plan_file = copy header, sources = List<(Text, Int)>()
   for at, (azimuth, direction) in rows {
     plan_file.add("800,{101 + at},,{Char(u8(65 + at))},{azimuth},52,5\n")
     sources.push(("800,{101 + at},", direction))
   }
 
-  reported(plan_file, drive(sources))
+  reported(plan_file, drive(sources) + more_readings)
 }
 
 test "one mistake about north doesn't get two of three sound cables exchanged" {
@@ -55,7 +55,8 @@ test "one mistake about north doesn't get a ring of sound cables exchanged" {
 }
 
 test "a ring that leaves no signal off its azimuth is exchanged, though one angle explains it too" {
-  expect report_on([(0, 100), (100, 240), (240, 0)]) == """
+  neighbor = "52.004,5,800,417,,-99\n".repeat(1200)
+  expect report_on([(0, 100), (100, 240), (240, 0)], neighbor) == """
     The tower doesn't match its plan.
 
     Band 800, from 72 locations
@@ -70,7 +71,7 @@ test "a ring that leaves no signal off its azimuth is exchanged, though one angl
       1. Exchange the band 800 cables at antennas A and B.
       2. Exchange the band 800 cables at antennas B and C.
 
-    Used 216 readings.
+    Used 216 readings. Left out 1,200 of signals that aren't in the plan.
     """
 }
 

@@ -404,7 +404,8 @@ fn tally(counts: Counts) -> Text {
     (counts.unnamed_port, "of ports that --ports doesn't name"),
   ]
 
-  left_out = reasons.filter(((count, _)) => count > 0).map(((count, why)) => "{count} {why}")
+  left_out =
+    reasons.filter(((count, _)) => count > 0).map(((count, why)) => "{count.with_commas()} {why}")
   used = "Used {counts.used.with_noun("reading", "readings")}."
   if left_out.is_empty() { used } else { "{used} Left out {listed(left_out)}." }
 }
