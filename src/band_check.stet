@@ -86,6 +86,13 @@ pub fn estimates_for(band: Band, survey: BandSurvey) -> List<Estimate> {
 }
 
 fn in_name_order(band: Band, locations: [Location]) -> List<Location> {
+  // Each signal keeps its own readings.
+  claim result.size == locations.size and every stop, location in locations {
+    result[stop].bearing == location.bearing and every at in 0..band.sectors.size {
+      identical(result[stop].strengths[band.rank(at)], location.strengths[at])
+    }
+  }
+
   order = band.name_order()
   locations.map(location => {
     Location { bearing: location.bearing, strengths: order.map(at => location.strengths[at]) }

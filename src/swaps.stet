@@ -77,7 +77,11 @@ pub fn Evidence.crossings(self) -> List<Crossing> {
 
   best = @best_arrangement()
   ties = @ties()
-  best.groups(@owners()).map(cables => Crossing { cables, verdict: @verdict(cables, best, ties) })
+  crossings =
+    best.groups(@owners()).map(cables => Crossing { cables, verdict: @verdict(cables, best, ties) })
+  proof spares_mount(self, best, crossings)
+  proof has_no_trades(self, best, crossings)
+  crossings
 }
 
 pub fn Evidence.owners(self) -> List<Size> { @sectors.map(sector => sector.owner) }
@@ -89,25 +93,30 @@ fn Evidence.best_arrangement(self) -> Arrangement {
     if result.is_crossed(at) { @is_in_doubt(at) }
   }
 
-  suspects = @suspects()
+  suspects = by_rank(@suspects(), @ranks())
   cheapest_arrangement(@sectors.size, suspects, @costs(suspects))
 }
 
 // Returns the antennas on which the search could as well have put another signal.
 fn Evidence.ties(self) -> List<Int> {
-  suspects = @suspects()
+  suspects = by_rank(@suspects(), @ranks())
   tied_antennas(suspects, @costs(suspects), @owners())
 }
 
 fn Evidence.suspects(self) -> List<Int> {
-  claim result == range_list(0, @sectors.size)
-    .filter(at => @is_in_doubt(at))
-    .sorted_by(at => @sectors[at].rank)
+  claim result == range_list(0, @sectors.size).filter(at => @is_in_doubt(at))
 
   List
     .filled_by(@sectors.size, at => at)
     .filter(at => @sectors[at].aim is none or @is_off_antenna(at, at))
-    .sorted_by(at => @sectors[at].rank)
+}
+
+fn Evidence.ranks(self) -> List<Size> { @sectors.map(sector => sector.rank) }
+
+fn by_rank(signals: [Int], ranks: [Size]) -> List<Int> {
+  claim every at in result { signals.has(at) }
+
+  signals.sorted_by(at => ranks[at])
 }
 
 fn Evidence.costs(self, suspects: [Int]) -> List<List<Int>> {
@@ -166,8 +175,12 @@ fn Evidence.verdict(self, cables: Arrangement, best: Arrangement, ties: [Int]) -
   claim if result is :recommended { @justifies(cables) and @leaves_signals_whole(cables) }
   claim result is :no_match or @beats_plan(cables)
   claim result == @due_verdict(cables, best, ties)
+  claim if result is :recommended and cables.is_part_of(best) { @has_no_trade(cables, best) }
+  claim if result is :recommended and @is_explained_by_one_angle() { @leaves_none_off(best) }
+  claim if @mends(cables) { result is not :no_match }
 
   crossed = cables.crossed()
+  proof gains(self, cables)
   if @gain(cables) <= 0 { return :no_match }
 
   // One of the antennas may have turned as well, but with two the swap explains too little.
@@ -175,6 +188,7 @@ fn Evidence.verdict(self, cables: Arrangement, best: Arrangement, ties: [Int]) -
 
   ports = cables.ports_touched(@owners())
   if not ports.all(at => @is_surveyed(at)) { return :needs_readings }
+  proof is_measured(self, cables)
   if not crossed.all(at => @is_off_antenna(at, at)) { return :no_match }
   if crossed.any(at => @sectors[at].is_disputed) { return :disputed }
   if @gain(cables) < @margin * crossed.size { return :short_of_margin }
@@ -191,6 +205,7 @@ fn Evidence.verdict(self, cables: Arrangement, best: Arrangement, ties: [Int]) -
   if @turn_explains_more(best) { return :mount_turned }
   if crossed.any(at => @could_be_in_a_ring(cables, at)) { return :tied }
   proof is_whole(self, cables)
+  proof cannot_trade(self, cables, best)
   :recommended
 }
 
@@ -255,6 +270,10 @@ fn Evidence.leans_one_way(self, cables: Arrangement) -> Bool {
 
 // True if the angle by which one signal is off its azimuth would explain all the band's signals.
 fn Evidence.is_off_by_one_angle(self) -> Bool {
+  claim result == any first in @sectors {
+    first.aim is some(seen) and @is_within_tolerance(bearing.turn(first.azimuth, seen.bearing))
+  }
+
   @sectors.any(first => @sectors.all(other => other.is_turned_like(first, @tolerance)))
 }
 
@@ -266,6 +285,7 @@ fn Sector.is_turned_like(self, other: Sector, tolerance: Degrees) -> Bool {
 // True if one angle explains all the band's signals, and all its swaps together don't.
 fn Evidence.turn_explains_more(self, best: Arrangement) -> Bool {
   require best.signal_at.size == @sectors.size
+  claim result == (@is_explained_by_one_angle() and not @leaves_none_off(best))
 
   List.filled_by(@sectors.size, at => at).any(at => @is_off_antenna(best.signal_at[at], at))
     and (@is_off_by_one_angle() or @is_within_one_angle())
@@ -274,9 +294,13 @@ fn Evidence.turn_explains_more(self, best: Arrangement) -> Bool {
 // True if some angle is within every signal's ± figure, as a turned mount's would be. With wide
 // figures, it needn't be near any one signal's.
 fn Evidence.is_within_one_angle(self) -> Bool {
-  List
-    .filled_by(360, at => Turn(at - 179))
-    .any(turn => @sectors.all(sector => sector.may_be_turned(turn)))
+  claim result == any turn in -179..181 { @is_within_figures(turn) }
+
+  for turn in -179..181 {
+    if @sectors.all(sector => sector.may_be_turned(turn)) { return true }
+  }
+
+  false
 }
 
 fn Sector.may_be_turned(self, turn: Turn) -> Bool {
@@ -431,23 +455,27 @@ pub spec fn Evidence.spares_a_turned_mount(self, crossings: [Crossing]) -> Bool 
 
 // The angle is within every ± figure, or else it's one signal's own, and leaves none off.
 spec fn Evidence.is_explained_by_one_angle(self) -> Bool {
-  any turn in -179..181 {
-    every sector in @sectors {
-      if sector.aim is some(aim) {
-        separation(aim.bearing, rotated(sector.azimuth, turn)) <= aim.uncertainty
-      }
+  any turn in -179..181 { @is_within_figures(turn) } or any first in @sectors {
+    first.aim is some(seen) and @is_within_tolerance(bearing.turn(first.azimuth, seen.bearing))
+  }
+}
+
+// Each signal points within its ± figure of its azimuth, once that's turned.
+spec fn Evidence.is_within_figures(self, turn: Turn) -> Bool {
+  every sector in @sectors {
+    if sector.aim is some(aim) {
+      separation(aim.bearing, rotated(sector.azimuth, turn)) <= aim.uncertainty
     }
   }
-    or any first in @sectors {
-      first.aim is some(seen) and every sector in @sectors {
-        if sector.aim is some(aim) {
-          separation(
-            aim.bearing,
-            rotated(sector.azimuth, bearing.turn(first.azimuth, seen.bearing)),
-          ) <= max(@tolerance, aim.uncertainty)
-        }
-      }
+}
+
+// No signal is off its azimuth, once that's turned.
+spec fn Evidence.is_within_tolerance(self, turn: Turn) -> Bool {
+  every sector in @sectors {
+    if sector.aim is some(aim) {
+      separation(aim.bearing, rotated(sector.azimuth, turn)) <= max(@tolerance, aim.uncertainty)
     }
+  }
 }
 
 // No signal of a recommended swap could trade places with one outside it, on another antenna, and

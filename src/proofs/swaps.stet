@@ -1,5 +1,5 @@
-// Proves that the swaps and their verdicts don't depend on where north is, and that no repair is
-// left half done.
+// Proves that the swaps and their verdicts don't depend on where north is, that no repair is left
+// half done, and that none is recommended where a turned mount or a trade explains the signals.
 part of swaps
 
 // The plan, the drive and the measured directions are the original ones, turned clockwise.
@@ -130,7 +130,10 @@ proof fn same_best(a: Evidence, b: Evidence, degrees: Turn) {
     every antenna in 0..a.sectors.size { b.cost(signal, antenna) == a.cost(signal, antenna) }
   }
 
-  prove b.costs(a.suspects()) == a.costs(a.suspects())
+  prove b.ranks() == a.ranks()
+  prove every suspects: List<Int> {
+    if every at in suspects { 0 <= at < a.sectors.size } { b.costs(suspects) == a.costs(suspects) }
+  }
 }
 
 // The first reason to hold a swap back, if there is one. It follows `verdict` so that two verdicts
@@ -209,6 +212,48 @@ proof fn same_left_out(a: Evidence, b: Evidence, degrees: Turn, port: Size, at: 
   prove every other in 0..a.sectors.size { b.are_apart(port, other) == a.are_apart(port, other) }
 }
 
+proof fn same_ring(a: Evidence, b: Evidence, degrees: Turn, cables: Arrangement, at: Size) {
+  require b.is_turned(a, degrees), cables.signal_at.size == a.sectors.size, at < a.sectors.size
+  claim b.could_be_in_a_ring(cables, at) == a.could_be_in_a_ring(cables, at)
+
+  same_angles(a, b, degrees)
+}
+
+proof fn same_one_angle(a: Evidence, b: Evidence, degrees: Turn, best: Arrangement) {
+  require b.is_turned(a, degrees), best.signal_at.size == a.sectors.size
+  claim if a.turn_explains_more(best) returns was {
+    if b.turn_explains_more(best) returns now { now == was }
+  }
+
+  same_angles(a, b, degrees)
+  same_mount(a, b, degrees, best)
+  prove every turn in -179..181 { b.is_within_figures(turn) == a.is_within_figures(turn) } by {
+    same_figures(a, b, degrees, turn)
+  }
+}
+
+proof fn same_figures(a: Evidence, b: Evidence, degrees: Turn, turn: Turn) {
+  require b.is_turned(a, degrees)
+  claim b.is_within_figures(turn) == a.is_within_figures(turn)
+
+  prove every at in 0..a.sectors.size {
+    b.sectors[at].may_be_turned(turn) == a.sectors[at].may_be_turned(turn)
+  } by {
+    same_fit(a.sectors[at], b.sectors[at], degrees, turn)
+  }
+}
+
+proof fn same_fit(a: Sector, b: Sector, degrees: Turn, turn: Turn) {
+  require b.is_turned(a, degrees)
+  claim b.may_be_turned(turn) == a.may_be_turned(turn)
+
+  prove rotated(b.azimuth, turn) == rotated(rotated(a.azimuth, turn), degrees)
+
+  if a.aim is some(aim) {
+    bearing.north_is_not_special(aim.bearing, rotated(a.azimuth, turn), degrees)
+  }
+}
+
 proof fn same_verdict(
   a: Evidence,
   b: Evidence,
@@ -258,6 +303,29 @@ proof fn same_verdict(
   } by {
     same_left_out(a, b, degrees, cables.signal_at[at], at)
   }
+
+  same_one_angle(a, b, degrees, best)
+  prove every at in 0..a.sectors.size {
+    b.could_be_in_a_ring(cables, at) == a.could_be_in_a_ring(cables, at)
+  } by {
+    same_ring(a, b, degrees, cables, at)
+  }
+}
+
+proof fn is_measured(site: Evidence, cables: Arrangement) {
+  require cables.signal_at.size == site.sectors.size
+  require cables.ports_touched(site.owners()).all(at => site.is_surveyed(at))
+  claim every at in 0..site.sectors.size {
+    if cables.is_crossed(at) { site.sectors[at].aim is not none }
+  }
+
+  prove every at in 0..site.sectors.size {
+    if cables.touches(site.owners(), at) { site.is_surveyed(at) }
+  }
+
+  prove every at in 0..site.sectors.size {
+    if cables.is_crossed(at) { cables.touches(site.owners(), at) }
+  }
 }
 
 proof fn is_whole(site: Evidence, cables: Arrangement) {
@@ -277,4 +345,117 @@ proof fn is_whole(site: Evidence, cables: Arrangement) {
     arrangement.has_one_antenna(cables, cables.signal_at[at])
     prove cables.touches(site.owners(), cables.signal_at[at])
   }
+}
+
+spec fn Evidence.leaves_none_off(self, cables: Arrangement) -> Bool {
+  every antenna, signal in cables.signal_at { @points_along(signal, antenna) }
+}
+
+// No crossed signal could trade with one outside the swap, where the plan or `best` has that.
+spec fn Evidence.has_no_trade(self, cables: Arrangement, best: Arrangement) -> Bool {
+  every here, signal in cables.signal_at {
+    every there, other in best.signal_at {
+      if cables.is_crossed(here)
+          and not cables.is_crossed(there)
+          and not @are_siblings(here, there)
+          and @points_along(signal, there) {
+        not @points_along(there, here) and not @points_along(other, here)
+      }
+    }
+  }
+}
+
+proof fn cannot_trade(site: Evidence, cables: Arrangement, best: Arrangement) {
+  require cables.signal_at.size == site.sectors.size, best.signal_at.size == site.sectors.size
+  require not cables.crossed().any(at => site.has_twin(at, best))
+  require not cables.crossed().any(at => site.could_be_in_a_ring(cables, at))
+  claim if cables.is_part_of(best) { site.has_no_trade(cables, best) }
+
+  if not cables.is_part_of(best) { return }
+  prove every here in 0..site.sectors.size {
+    if cables.is_crossed(here) {
+      not site.has_twin(here, best) and not site.could_be_in_a_ring(cables, here)
+    }
+  }
+
+  prove every signal in 0..site.sectors.size {
+    every antenna in 0..site.sectors.size {
+      site.points_along(signal, antenna) == not site.is_off_antenna(signal, antenna)
+    }
+  }
+}
+
+// The swap would put right a signal that's off its azimuth, and leave none of its signals off.
+spec fn Evidence.mends(self, cables: Arrangement) -> Bool {
+  every antenna, signal in cables.signal_at {
+    if cables.is_crossed(antenna) { @is_in_doubt(antenna) and @points_along(signal, antenna) }
+  }
+    and any signal in 0..@sectors.size {
+      cables.is_crossed(signal) and not @points_along(signal, signal)
+    }
+}
+
+// Such a swap brings every signal closer that has a direction.
+proof fn gains(site: Evidence, cables: Arrangement) {
+  require cables.signal_at.size == site.sectors.size
+  claim if site.mends(cables) { site.beats_plan(cables) }
+
+  if not site.mends(cables) { return }
+  crossed = range_list(0, cables.signal_at.size).filter(antenna => cables.is_crossed(antenna))
+  prove every at in crossed { cables.is_crossed(cables.signal_at[at]) } by {
+    arrangement.has_one_antenna(cables, cables.signal_at[at])
+  }
+
+  prove every at in crossed { site.degrees_closer(cables.signal_at[at], at) >= 0 }
+  signal = range_list(0, site.sectors.size)
+      .find_where(at => cables.is_crossed(at) and not site.points_along(at, at))
+    else return
+  arrangement.has_one_antenna(cables, signal)
+  prove any at in crossed { site.degrees_closer(cables.signal_at[at], at) > 0 }
+}
+
+proof fn spares_mount(site: Evidence, best: Arrangement, crossings: [Crossing]) {
+  require best.signal_at.size == site.sectors.size
+  require every at in 0..site.sectors.size {
+    if best.is_crossed(at) {
+      site.is_in_doubt(at) and crossings.any(it => it.cables.is_crossed(at))
+    }
+  }
+
+  require every crossing in crossings {
+    crossing.cables.is_part_of(best)
+      and (if site.mends(crossing.cables) { crossing.verdict is not :no_match })
+      and if crossing.verdict is :recommended and site.is_explained_by_one_angle() {
+        site.leaves_none_off(best)
+      }
+  }
+
+  claim site.spares_a_turned_mount(crossings)
+
+  if not site.leaves_none_off(best) { return }
+  prove every signal in 0..site.sectors.size {
+    site.points_along(signal, signal) or any crossing in crossings {
+      crossing.verdict is not :no_match and any antenna, carried in crossing.cables.signal_at {
+        carried == signal and site.points_along(signal, antenna)
+      }
+    }
+  } by {
+    if not site.points_along(signal, signal) {
+      prove best.is_crossed(signal)
+      if crossings.first_where(it => it.cables.is_crossed(signal)) is some(crossing) {
+        prove site.mends(crossing.cables)
+        arrangement.has_one_antenna(crossing.cables, signal)
+      }
+    }
+  }
+}
+
+proof fn has_no_trades(site: Evidence, best: Arrangement, crossings: [Crossing]) {
+  require best.signal_at.size == site.sectors.size
+  require every crossing in crossings {
+    crossing.cables.is_part_of(best)
+      and if crossing.verdict is :recommended { site.has_no_trade(crossing.cables, best) }
+  }
+
+  claim site.rules_out_trades(crossings)
 }
