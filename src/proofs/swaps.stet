@@ -238,19 +238,6 @@ proof fn same_figures(a: Evidence, b: Evidence, degrees: Turn, turn: Turn) {
 
   prove every at in 0..a.sectors.size {
     b.sectors[at].may_be_turned(turn) == a.sectors[at].may_be_turned(turn)
-  } by {
-    same_fit(a.sectors[at], b.sectors[at], degrees, turn)
-  }
-}
-
-proof fn same_fit(a: Sector, b: Sector, degrees: Turn, turn: Turn) {
-  require b.is_turned(a, degrees)
-  claim b.may_be_turned(turn) == a.may_be_turned(turn)
-
-  prove rotated(b.azimuth, turn) == rotated(rotated(a.azimuth, turn), degrees)
-
-  if a.aim is some(aim) {
-    bearing.north_is_not_special(aim.bearing, rotated(a.azimuth, turn), degrees)
   }
 }
 
@@ -318,14 +305,6 @@ proof fn is_measured(site: Evidence, cables: Arrangement) {
   claim every at in 0..site.sectors.size {
     if cables.is_crossed(at) { site.sectors[at].aim is not none }
   }
-
-  prove every at in 0..site.sectors.size {
-    if cables.touches(site.owners(), at) { site.is_surveyed(at) }
-  }
-
-  prove every at in 0..site.sectors.size {
-    if cables.is_crossed(at) { cables.touches(site.owners(), at) }
-  }
 }
 
 proof fn is_whole(site: Evidence, cables: Arrangement) {
@@ -377,12 +356,6 @@ proof fn cannot_trade(site: Evidence, cables: Arrangement, best: Arrangement) {
       not site.has_twin(here, best) and not site.could_be_in_a_ring(cables, here)
     }
   }
-
-  prove every signal in 0..site.sectors.size {
-    every antenna in 0..site.sectors.size {
-      site.points_along(signal, antenna) == not site.is_off_antenna(signal, antenna)
-    }
-  }
 }
 
 // The swap would put right a signal that's off its azimuth, and leave none of its signals off.
@@ -431,23 +404,6 @@ proof fn spares_mount(site: Evidence, best: Arrangement, crossings: [Crossing]) 
   }
 
   claim site.spares_a_turned_mount(crossings)
-
-  if not site.leaves_none_off(best) { return }
-  prove every signal in 0..site.sectors.size {
-    site.points_along(signal, signal) or any crossing in crossings {
-      crossing.verdict is not :no_match and any antenna, carried in crossing.cables.signal_at {
-        carried == signal and site.points_along(signal, antenna)
-      }
-    }
-  } by {
-    if not site.points_along(signal, signal) {
-      prove best.is_crossed(signal)
-      if crossings.first_where(it => it.cables.is_crossed(signal)) is some(crossing) {
-        prove site.mends(crossing.cables)
-        arrangement.has_one_antenna(crossing.cables, signal)
-      }
-    }
-  }
 }
 
 proof fn has_no_trades(site: Evidence, best: Arrangement, crossings: [Crossing]) {
