@@ -63,6 +63,7 @@ pub fn check(plan: Plan, band: Band, survey: BandSurvey, rules: Rules) -> BandCh
 }
 
 pub fn estimates_for(band: Band, survey: BandSurvey) -> List<Estimate> {
+  claim result.size == band.sectors.size
   claim band.has_one_signal() or every at, estimate in result {
     estimate
       == pointing.estimate(
