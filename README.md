@@ -32,6 +32,13 @@ Both are CSV in UTF-8, with a header that repeats no name. Columns may be in any
 | `--max-distance` | 10000 | Meters beyond which readings are left out |
 | `--ports` | all | The ports to judge, separated by spaces, as in `--ports "0 1"` |
 
+## When it won't say
+**A direction is unclear** if the readings allow another that's 45° or more from it. That's common where one side of the tower has no strong signal, since antennas that point quite different ways then give much the same levels. Two 65° antennas that are 70° apart or less, on a band with no others, are usually unclear however long the drive, and so is a signal that's over 30 dB down. Two that stand back to back sometimes are.
+
+**A swap is held** if one angle explains all its band's signals, and one would still be off its azimuth after all the band's swaps. That's how a mistake about north looks.
+
+It's also held if one of its signals could trade places with a signal outside it, on another antenna, and neither would then be off its azimuth. A ring of three cables would look the same. This holds real swaps too: those on an antenna that points within about the tolerance of another, or within the ± figures if they're wider. Trace those cables by hand.
+
 ## Ports
 A sector has a cable for each transmit port, and often just one is crossed. To find it, give the plan a `ports` column, with each signal's port names separated by spaces, and give the readings a `port` column:
 
@@ -68,7 +75,9 @@ It's bad input if the list is empty, has a name that's no signal's port, or leav
 A left-out port hasn't been measured, and could be on any antenna. So:
 - The tower can't pass. If everything that was judged points as planned, it exits with 3.
 - Crossed ports are reported, but their exchange is held if one of their signals has a left-out port, or if a left-out port and a turned antenna could explain them instead.
-- A named port that's crossed with a left-out one is seen to point elsewhere, but not to be crossed. If all of its signal's named ports point that way, the report blames the antenna or its record.
+- A named port that's crossed with a left-out one is seen to point elsewhere, but not to be crossed. If all of its signal's named ports point that way, the report blames the antenna or its record, but warns that a crossing with a left-out port would look the same. In a ring, only a port that points along a signal with left-out ports gets that warning.
+
+A left-out port's readings do show that its signal is on the air, so if a named port of that signal is missing, the crew is told to check its cable.
 
 ## What's proved
 The proofs cover how the report follows from the plan and the measured directions. They don't show that those directions are right, or that a signal is really on the antenna where the report finds it. Both are only tested, and can be wrong. So a correct tower can be called faulty, and an exchange can leave cables crossed.
@@ -79,6 +88,8 @@ It's proved that each band is judged on its own locations and azimuths, by the `
 - Every arrangement of a band's cables has each signal on exactly one antenna, and no cable is in two swaps. No band of an accepted plan has two signals or two antennas of one name, or a signal with two ports of one name, or ports on only some signals.
 - A swap is recommended only if, for each signal that it moves, readings cover both its planned and its measured direction, and the two differ by more than both the tolerance and the estimate's ± figure. So a signal that's measured to point as planned is never moved.
 - A swap is recommended only if it fits the measured directions better than the plan does, by the margin for each cable, and the plan doesn't contradict itself about its antennas.
+- No swap is recommended if one angle explains all its band's measured signals, and one would still be off its azimuth after all the band's swaps, held ones included. That's for an angle that's within every ± figure, or that's one signal's own and leaves none off.
+- No swap is recommended if one of its signals could trade places with a judged signal outside it, on another antenna, and neither would then be off its azimuth.
 - A swap that's held back still fits the measured directions better than the plan does.
 - If a swap's signals are where the report finds them, its exchanges, made in order, put them on their planned antennas. They touch no other cable, whatever else is crossed.
 
@@ -110,14 +121,14 @@ The proofs don't rule out a crash. Indexes and arithmetic that the compiler can'
 
 ## What's only tested
 - The measured directions themselves: reading the files, turning positions into bearings, and the estimates with their ± figures. They're tested on simulated drives, with noise, gaps, weak signals, mixed beamwidths and holes in the log, but not yet on a real tower's.
-  They can be wrong. In trials of 400 noisy drives round correct towers, a fault was reported on none with like antennas, on 7 with beams from 33° to 90°, on 5 with one signal 10 to 20 dB out, and on 6 with a third of the readings lost. With one antenna turned, a second was blamed too in 16 of 2,000. Two antennas that stand back to back are often unclear.
-  Where the sectors leave one side of the tower empty, as when there are two, or one of three is off the air, a direction can be over 100° out, even with like antennas and a full drive (bug 1 in REVIEWS.md).
-- That real swaps are found, and that the search for an arrangement matches trying every one. If two antennas point within about 35° of each other, a ring of three cables can be taken for a pair, whose exchange doesn't mend it (bug 2 in REVIEWS.md).
-- That a swap is held when another arrangement fits as well, or a turned mount fits better, and that the order of the plan's rows doesn't decide an exchange.
+  They can be wrong. In trials of 800 noisy drives for each kind of tower, a direction was out by more than both its ± figure and 20° on none with three even sectors, even with beams from 33° to 90° or one signal 10 to 40 dB down, and on 6 where half the drives were very noisy and missed weak signals. With two to four antennas at any azimuths it was 4 to 8, mostly where they were wide or close together.
+- That real swaps are found, and that the search for an arrangement matches trying every one. A ring of four or more cables through antennas that are close together can still be taken for a shorter one, whose exchanges don't mend it. That happened to 61 of 30,000 rings of four at random azimuths.
+- The other reasons to hold a swap: that two arrangements tie, or that it would leave a turned mount's signals all to one side of their antennas.
+- That the order of the plan's rows, at one position, changes no direction, ± figure, recommended swap or exit code. Signals are measured in the order of their names, so renaming them can change a borderline finding.
 - That crossed ports are found, which ports are paired in each exchange, that ports on one antenna aren't a tie, and which signals are said to be split or to have a dead port.
   On 100 simulated drives at each of two levels of noise, correct four-port towers passed 100 and 99 times, and those without ports 100 and 95 times. With a receiver that also missed weak signals it was 86 against 96, and 3 against 1 were called faulty. One crossed pair among the twelve got its exchange 100, 100 and 98 times.
-- That the ports really are where the table says. Tests make the exchanges on the true wiring of 3,000 made-up towers. In a trial of 60,000 with other faults too, 5 were left with a port on the wrong antenna. Each had a ring of crossed cables, a turned antenna and an unmeasured port of another signal, which together look like one crossed pair. Nor can readings show a crossing between two antennas that point the same way.
-- The rest of `--ports`: splitting the list into names, refusing an empty one, the refusals' wording, and that a left-out port's readings are only counted. So is holding a group that could be a ring through a left-out port. Tests leave ports out of those 3,000 towers too. In a trial of 60,000 with other faults, 2,380 got exchanges, and 3 were left with a port on the wrong antenna. Each had a turned antenna and a ring through another signal's left-out port.
+- That the ports really are where the table says. Tests make the exchanges on the true wiring of 3,000 made-up towers. In a trial of 60,000 with other faults too, 11 were left with a port on the wrong antenna. Each had an unmeasured port, which with a ring of crossed cables and a turned antenna can look like one crossed pair. Nor can readings show a crossing between two antennas that point the same way.
+- The rest of `--ports`: splitting the list into names, refusing an empty one, the refusals' wording, that a left-out port's readings change no direction, and the paragraphs that allow for such a port. So is holding a group that could be a ring through a left-out port. Tests leave ports out of those 3,000 towers too. In a trial of 60,000 with other faults, 2,380 got exchanges, and 3 were left with a port on the wrong antenna. Each had a turned antenna and a ring through another signal's left-out port.
 - Which antenna or record is blamed, and so telling a turned antenna from a mistaken record.
 - The rest of the report: its headline, putting each finding in its row, the tables' other cells, the printed arcs, and its paragraphs, none of which may ask for an exchange. Tests read it back as a crew would, on 400 made-up towers.
 - That a whole tower and its drive, turned together, get the same findings. From the measured directions on, that's tested at every angle. From the files, it's tested for clear drives at ten angles, and for borderline ones only at multiples of 10°, since other angles can change those (see NOTES.md).

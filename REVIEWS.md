@@ -1,4 +1,5 @@
 # Reviews
+Bugs 1 to 5 and gaps 3 and 4 have since been mended. README.md has the limits that remain.
 
 ## 2027-01-09, at 52787ee
 Two bugs were found. The program wasn't changed.

@@ -216,7 +216,7 @@ fn radio_steps(said: Str) -> List<(Text, Text)> {
   })
 }
 
-// Three faults at once can hide each other, in about one of 12,000 of these towers (see README.md).
+// Three faults at once can hide each other, in about one of 5,000 of these towers (see README.md).
 test "steps at the radio leave each signal that they touch whole, on the tower as it really is" {
   set_time_limit(120s)
   is_plain = each(true, false)
