@@ -1,9 +1,5 @@
 # Notes
 
-## Open questions
-1. How near does "one angle" have to be, in rule 12? Today it's either one signal's own angle and leaves none off its azimuth, as for the older hold on a turned mount, or it's within every ± figure. So signals that are 120°, 120° and 155° round, each ±10°, get their ring's exchanges and a turned antenna, though 138° is within the tolerance of all three.
-2. Should every port of a ring through a left-out one get the warning about `--ports`? Today, as the ticket says, only one that points along a signal with left-out ports does. One that's on the antenna of a signal without any is still told that "No exchange of cables mends that".
-
 ## Rules that must always hold
 On a band with ports, each port counts as a signal, here and below.
 
@@ -15,12 +11,11 @@ On a band with ports, each port counts as a signal, here and below.
 6. Making the listed exchanges, in order, puts each of their signals on its planned antenna.
 7. A tower is never passed as correct while one of its signals or ports hasn't been measured.
 8. After the listed exchanges, every port of each signal that they touch is on its planned antenna, and no port that pointed as planned has been moved.
-9. A plan without ports gets exactly the report that it got before there were ports, as quickly, apart from rules 12 to 14, the fit's extra starts, and the commas in counts.
-10. A port that `--ports` leaves out is never called missing, and its readings never change a measured direction.
-11. Without `--ports`, or with every port of the plan named, the report and exit code are exactly what they were before there was such an option, with the same exceptions as in rule 9.
-12. No swap is recommended if one angle explains all its band's signals, and one would still be off its azimuth after all the band's swaps.
-13. No swap is recommended if one of its signals could trade places with a signal outside it, on another antenna, and neither would then be off its azimuth.
-14. The order of the plan's rows, at one position, never changes a direction, a ± figure, a recommended swap or the exit code.
+9. A port that `--ports` leaves out is never called missing, and its readings never change a measured direction.
+10. Naming every port of the plan in `--ports` is the same as giving no `--ports`.
+11. No swap is recommended if one angle explains all its band's signals, and one would still be off its azimuth after all the band's swaps.
+12. No swap is recommended if one of its signals could trade places with a signal outside it, on another antenna, and neither would then be off its azimuth.
+13. The order of the plan's rows, at one position, never changes a direction, a ± figure, a recommended swap or the exit code.
 
 ## Other rules
 - A swap has to bring the signals closer to their antennas' directions by 30° for each cable that it moves, or by `--margin`.
@@ -41,10 +36,10 @@ On a band with ports, each port counts as a signal, here and below.
 - A swap may leave one of its antennas off its azimuth, which is then reported as turned. If it leaves two, or fits no better than the plan, it isn't reported as a swap.
 - A swap is held back if the plan gives one of its antennas azimuths that differ by more than the tolerance, or if a second signal points along one of its antennas and fits no other.
 - A swap is held back if one angle explains all its band's signals, and the swap would leave them to one side of their antennas by more than their ± figures, on average. The whole mount may have turned instead.
-- A swap is also held back, in the same words, if rule 12 says so and nothing else holds it. The band's swaps there include those that are held.
+- A swap is also held back, in the same words, if rule 11 says so and nothing else holds it. The band's swaps there include those that are held.
 - One angle explains a band's signals if it's within all their ± figures, or if it's one signal's own and leaves none off its azimuth. A signal with no direction suits any angle.
 - A swap is held back if another arrangement fits as well, as when two crossed signals are on antennas that point the same way.
-- A swap is also held back, in the same words, if rule 13 says so and nothing else holds it, rule 12 included. The signal outside it is tried both from its planned antenna and from where another swap has it. One with no direction is never off its azimuth.
+- A swap is also held back, in the same words, if rule 12 says so and nothing else holds it, rule 11 included. The signal outside it is tried both from its planned antenna and from where another swap has it. One with no direction is never off its azimuth.
 - A swap isn't held just because turned antennas would look the same. A mount that has turned by a whole sector, to within the ± figures, reads as crossed cables. So do two turned antennas if one has landed on the other's azimuth, even when another band points to the turn, since swaps are judged band by band.
 - A turned antenna and a wrongly recorded azimuth give the same readings, and so do crossed cables and signals that were written in each other's rows. The report names both causes, unless something else points to the record.
 - The record is blamed when it gives one antenna two azimuths, when one antenna's bands point different ways, or when every antenna is off by the same angle.
@@ -74,5 +69,5 @@ On a band with ports, each port counts as a signal, here and below.
 - A left-out port hasn't been measured. If that's all that keeps a tower from passing, a paragraph before the counts says so, and the exit code is 3.
 - A group that would otherwise be recommended is held if one of its signals has a left-out port, and the report names those ports.
 - Another signal's left-out ports hold such a group if it leaves a port off its antenna's azimuth, and that port may point as that signal does. It could then be on that signal's antenna, in a ring with a left-out port.
-- Otherwise they hold it only by rule 13, in which a left-out port counts as a signal with no direction.
+- Otherwise they hold it only by rule 12, in which a left-out port counts as a signal with no direction.
 - The paragraph on a turned antenna, or on one whose bands point different ways, allows for a crossing with a left-out port if a port in it is off its azimuth, but not off that of a signal of its band that has left-out ports.

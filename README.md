@@ -75,9 +75,13 @@ It's bad input if the list is empty, has a name that's no signal's port, or leav
 A left-out port hasn't been measured, and could be on any antenna. So:
 - The tower can't pass. If everything that was judged points as planned, it exits with 3.
 - Crossed ports are reported, but their exchange is held if one of their signals has a left-out port, or if a left-out port and a turned antenna could explain them instead.
-- A named port that's crossed with a left-out one is seen to point elsewhere, but not to be crossed. If all of its signal's named ports point that way, the report blames the antenna or its record, but warns that a crossing with a left-out port would look the same. In a ring, only a port that points along a signal with left-out ports gets that warning.
+- A named port that's crossed with a left-out one is seen to point elsewhere, but not to be crossed. If all of its signal's named ports point that way, the report blames the antenna or its record, but warns that a crossing with a left-out port would look the same.
 
 A left-out port's readings do show that its signal is on the air, so if a named port of that signal is missing, the crew is told to check its cable.
+
+## Limits
+- A swap is held for a turned mount only if the angle is within every ± figure, or is one signal's own. So signals that are 120°, 120° and 155° round, each ±10°, get their ring's exchanges and a turned antenna, though 138° is within the tolerance of all three.
+- In a ring through a left-out port, only a port that points along a signal with left-out ports gets the warning about `--ports`. One that's on the antenna of a signal without any is still told that "No exchange of cables mends that".
 
 ## What's proved
 The proofs cover how the report follows from the plan and the measured directions. They don't show that those directions are right, or that a signal is really on the antenna where the report finds it. Both are only tested, and can be wrong. So a correct tower can be called faulty, and an exchange can leave cables crossed.
