@@ -8,10 +8,10 @@ import ./survey
 pub const header = "band,signal,ports,antenna,azimuth,latitude,longitude\n"
 
 // Each source is a reading's "band,signal,port", and where it really points. The drive has no
-// noise, and stops twice in each 10°.
-pub fn drive(sources: [(Text, Int)]) -> Text {
+// noise, and stops twice in each 10°, from the `first` bearing to the `last`.
+pub fn drive(sources: [(Text, Int)], first: Int = 5, last: Int = 355) -> Text {
   var lines = "latitude,longitude,band,signal,port,dbm\n"
-  for toward in 5..360 by 10 {
+  for toward in first..=last by 10 {
     for meters in [400.0, 800.0] {
       heading = F64(toward).to_radians()
       latitude = 52.0 + meters * heading.cos() / 111_195.0
@@ -28,9 +28,14 @@ pub fn drive(sources: [(Text, Int)]) -> Text {
 }
 
 // Returns the report, without its last line break. With `named`, only those ports are judged.
-pub fn reported(plan_file: Str, readings_file: Str, named: [Text] = []) -> Text {
+pub fn reported(
+  plan_file: Str,
+  readings_file: Str,
+  named: [Text] = [],
+  rules: Rules = Rules {},
+) -> Text {
   whole = plan.parse(plan_file)
   site = if named.is_empty() { whole } else { whole.keeping(named) }
   readings = survey.parse(readings_file, site, 10_000)
-  report.text(diagnosis.diagnose(site, readings, Rules {}), readings.counts).trim_suffix("\n")
+  report.text(diagnosis.diagnose(site, readings, rules), readings.counts).trim_suffix("\n")
 }

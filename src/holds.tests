@@ -1,4 +1,5 @@
 // Swaps that another cause explains as well, from the two files to the whole report.
+import ./band_check { Rules }
 import ./files { drive, header, reported }
 
 // Each row is a planned azimuth, and where its signal really points.
@@ -119,5 +120,78 @@ test "a pair is exchanged beside an antenna that's too far round to be in a ring
       1. Exchange the band 800 cables at antennas C and B.
 
     Used 288 readings.
+    """
+}
+
+const uneven = header + "800,101,,A,0,52,5\n800,102,,B,90,52,5\n800,103,,C,180,52,5\n"
+
+test "a swap that's short of the margin gives that reason, and not the turned mount" {
+  readings = drive([("800,101,", 170), ("800,102,", 260), ("800,103,", 350)])
+  expect reported(uneven, readings, rules: Rules { margin: 161 }) == """
+    The tower doesn't match its plan.
+
+    Band 800, from 72 locations
+    signal  antenna  planned   measured  finding
+    101     A             0°  170° ±10°  may be crossed
+    102     B            90°  260° ±10°  points elsewhere
+    103     C           180°  350° ±10°  may be crossed
+
+    Don't exchange yet: the cables at antennas A and C may be crossed, but that only
+    fits 160° per cable better than the plan, and the margin is 161°. They may have
+    turned instead, so check their directions with a compass.
+
+    Antenna B has turned about 170° clockwise, or its azimuth was recorded wrongly:
+    signal 102 on band 800 points to 260° (plan: 90°). No exchange of cables mends
+    that. Check it with a compass.
+
+    Used 216 readings.
+    """
+}
+
+test "a left-out port is given as the reason before a turn that only explains more" {
+  readings = drive([("800,101,0", 170), ("800,102,0", 260), ("800,103,0", 350)])
+  expect reported(uneven.replace(",,", ",0 1,"), readings, ["0"]) == """
+    The tower doesn't match its plan.
+
+    Band 800, from 72 locations
+    signal  antenna  planned   measured  finding
+    101/0   A             0°  170° ±10°  may be crossed
+    102/0   B            90°  260° ±10°  points elsewhere
+    103/0   C           180°  350° ±10°  may be crossed
+
+    Left out by --ports: 101/1, 102/1 and 103/1.
+
+    Don't exchange yet: the cables at radio ports 101/0 and 103/0 may be crossed,
+    but --ports leaves out 101/1 and 103/1, which could be crossed too. Measure all
+    the ports of those signals, or trace the cables by hand.
+
+    Antenna B has turned about 170° clockwise, or its azimuth was recorded wrongly:
+    signal 102/0 on band 800 points to 260° (plan: 90°). No exchange of cables mends
+    that. Check it with a compass.
+
+    Used 216 readings.
+    """
+}
+
+test "signals that all lean one way are given as the reason before a left-out port" {
+  plan_file = header + "800,101,0 1,A,0,52,5\n800,102,0 1,B,120,52,5\n800,103,0 1,C,240,52,5\n"
+  readings = drive([("800,101,0", 105), ("800,102,0", 225), ("800,103,0", 345)])
+  expect reported(plan_file, readings, ["0"]) == """
+    The tower doesn't match its plan.
+
+    Band 800, from 72 locations
+    signal  antenna  planned   measured  finding
+    101/0   A             0°  105° ±10°  may be crossed
+    102/0   B           120°  225° ±10°  may be crossed
+    103/0   C           240°  345° ±10°  may be crossed
+
+    Left out by --ports: 101/1, 102/1 and 103/1.
+
+    Don't exchange yet: the cables at radio ports 101/0, 102/0 and 103/0 may be
+    crossed, but the signals are all off by about one angle, so the whole mount may
+    have turned, or the record may be mistaken about north. Check the directions
+    with a compass, correct the plan, and run this again.
+
+    Used 216 readings.
     """
 }

@@ -331,6 +331,26 @@ test "a tower doesn't pass on its named ports alone" {
     """
 }
 
+test "a tower doesn't pass on one port of each signal" {
+  readings = drive(two_each_toward([0, none, 120, none, 240, none]))
+  expect reported(two_each, readings, ["0"]) == """
+    The readings don't settle whether the tower matches its plan.
+
+    Band 800, from 72 locations
+    signal  antenna  planned   measured  finding
+    101/0   A             0°    0° ±10°  as planned
+    102/0   B           120°  120° ±10°  as planned
+    103/0   C           240°  240° ±10°  as planned
+
+    Left out by --ports: 101/1, 102/1 and 103/1.
+
+    Everything that was judged points as planned, but the tower can't pass until the
+    ports that --ports leaves out have been measured too.
+
+    Used 216 readings.
+    """
+}
+
 test "left-out ports aren't said to be all that's lacking when a band has no readings" {
   plan_file = four_each + "2600,301,,A,0,52,5\n2600,302,,B,120,52,5\n"
   said = reported(plan_file, drive(two_each_toward([0, 0, 120, 120, 240, 240])), ["0", "1"])
