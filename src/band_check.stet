@@ -7,7 +7,7 @@ import ./coverage { Arc, Coverage, Needed }
 import ./plan { Band, Plan }
 import ./pointing { Aim, Estimate }
 import ./survey { BandSurvey, Location }
-import ./swaps { Crossing, Degrees, Evidence, Sector }
+import ./swaps { Crossing, Degrees, Evidence, MeasuredSource }
 
 pub data Rules { tolerance: Degrees = 20, margin: Degrees = 30, locations: Needed = 5 }
 
@@ -19,18 +19,18 @@ pub type BandCheck {
   pub readonly evidence: Evidence,
   pub readonly crossings: List<Crossing>,
 }
-  claim @estimates.size == @band.sectors.size and @evidence.sectors.size == @band.sectors.size
+  claim @estimates.size == @band.sources.size and @evidence.sources.size == @band.sources.size
 
   // What's judged is what the report shows as planned and as measured.
-  claim every at, sector in @evidence.sectors {
-    sector.azimuth == @band.sectors[at].azimuth
-      and if @estimates[at] is :toward(aim) { sector.aim == aim } else { sector.aim is none }
+  claim every at, source in @evidence.sources {
+    source.azimuth == @band.sources[at].azimuth
+      and if @estimates[at] is :toward(aim) { source.aim == aim } else { source.aim is none }
   }
 
   // Ports are judged to share an antenna just when the plan gives them one signal.
-  claim every a, first in @evidence.sectors {
-    every b, second in @evidence.sectors {
-      (first.owner == second.owner) == (@band.sectors[a].signal == @band.sectors[b].signal)
+  claim every a, first in @evidence.sources {
+    every b, second in @evidence.sources {
+      (first.owner == second.owner) == (@band.sources[a].signal == @band.sources[b].signal)
     }
   }
 
@@ -40,9 +40,9 @@ pub type BandCheck {
 
   // No recommended swap moves a port of a signal that has a left-out one.
   claim every crossing in @crossings {
-    every at, sector in @band.sectors {
+    every at, source in @band.sources {
       if crossing.verdict is :recommended and crossing.cables.is_crossed(at) {
-        every port in @band.left_out { port.signal != sector.signal }
+        every port in @band.left_out { port.signal != source.signal }
       }
     }
   }
@@ -63,12 +63,12 @@ pub fn check(plan: Plan, band: Band, survey: BandSurvey, rules: Rules) -> BandCh
 }
 
 pub fn estimates_for(band: Band, survey: BandSurvey) -> List<Estimate> {
-  claim result.size == band.sectors.size
+  claim result.size == band.sources.size
   claim band.has_one_signal() or every at, estimate in result {
     estimate
       == pointing.estimate(
         in_name_order(band, survey.locations),
-        band.sectors.size,
+        band.sources.size,
         band.has_ports(),
       )[band.rank(at)]
   }
@@ -78,8 +78,8 @@ pub fn estimates_for(band: Band, survey: BandSurvey) -> List<Estimate> {
   }
 
   locations = in_name_order(band, survey.locations)
-  by_rank = pointing.estimate(locations, band.sectors.size, band.has_ports())
-  estimates = List.filled_by(band.sectors.size, at => by_rank[band.rank(at)])
+  by_rank = pointing.estimate(locations, band.sources.size, band.has_ports())
+  estimates = List.filled_by(band.sources.size, at => by_rank[band.rank(at)])
   if not band.has_one_signal() { return estimates }
 
   // A band with one signal can't be measured, however its ports differ from each other.
@@ -89,7 +89,7 @@ pub fn estimates_for(band: Band, survey: BandSurvey) -> List<Estimate> {
 fn in_name_order(band: Band, locations: [Location]) -> List<Location> {
   // Each signal keeps its own readings.
   claim result.size == locations.size and every stop, location in locations {
-    result[stop].bearing == location.bearing and every at in 0..band.sectors.size {
+    result[stop].bearing == location.bearing and every at in 0..band.sources.size {
       identical(result[stop].strengths[band.rank(at)], location.strengths[at])
     }
   }
@@ -108,20 +108,20 @@ pub fn judge(
   rules: Rules,
   take estimates: List<Estimate>,
 ) -> BandCheck {
-  require estimates.size == band.sectors.size
+  require estimates.size == band.sources.size
   claim result.is_drawn_from(plan, band, survey, rules) and result.estimates == old estimates
 
-  sectors = List.filled_by(band.sectors.size, at => Sector {
+  sources = List.filled_by(band.sources.size, at => MeasuredSource {
     owner: band.owner(at),
     rank: band.rank(at),
-    azimuth: band.sectors[at].azimuth,
+    azimuth: band.sources[at].azimuth,
     aim: if estimates[at] is :toward(aim) { some(aim) } else { none },
-    is_disputed: plan.disagrees_about(band.sectors[at].antenna, rules.tolerance),
-    is_partial: band.left_out.any(port => port.signal == band.sectors[at].signal),
+    is_disputed: plan.disagrees_about(band.sources[at].antenna, rules.tolerance),
+    is_partial: band.left_out.any(port => port.signal == band.sources[at].signal),
   })
 
   evidence = Evidence {
-    sectors,
+    sources,
     coverage: Coverage {
       locations: survey.locations.map(location => location.bearing),
       needed: rules.locations,
@@ -156,23 +156,23 @@ pub spec fn BandCheck.is_drawn_from(
     and @evidence.has_ports == band.has_ports()
     and @evidence.coverage.needed == rules.locations
     and @evidence.coverage.locations == survey.locations.map(location => location.bearing)
-    and @evidence.sectors.size == band.sectors.size
-    and every at, sector in @evidence.sectors {
-      sector.azimuth == band.sectors[at].azimuth
-        and sector.is_disputed == plan.is_contradictory(band.sectors[at].antenna, rules.tolerance)
+    and @evidence.sources.size == band.sources.size
+    and every at, source in @evidence.sources {
+      source.azimuth == band.sources[at].azimuth
+        and source.is_disputed == plan.is_contradictory(band.sources[at].antenna, rules.tolerance)
     }
 }
 
 pub fn BandCheck.status(self, signal: Int) -> Status {
-  require 0 <= signal < @band.sectors.size
+  require 0 <= signal < @band.sources.size
   claim (result is :as_planned) == @is_confirmed(signal)
   claim (result is :missing) == @is_absent(signal)
   claim (result is :crossed) == @swaps_move(signal)
   claim if result is :crossed | :misdirected { @is_astray(signal) }
   claim if @is_astray(signal) { result is :crossed | :maybe_crossed | :misdirected }
 
-  sector = @evidence.sectors[signal]
-  if @estimates[signal] is :silent and @evidence.coverage.covers(sector.azimuth) { return :missing }
+  source = @evidence.sources[signal]
+  if @estimates[signal] is :silent and @evidence.coverage.covers(source.azimuth) { return :missing }
   if @crossing_of(signal) is some(crossing) {
     match crossing.verdict {
       :recommended => return :crossed
@@ -182,35 +182,35 @@ pub fn BandCheck.status(self, signal: Int) -> Status {
     }
   }
 
-  aim = sector.aim else return :unconfirmed
+  aim = source.aim else return :unconfirmed
   if not @evidence.is_surveyed(signal) { return :unconfirmed }
-  if separation(aim.bearing, sector.azimuth) <= @evidence.tolerance { return :as_planned }
-  if swaps.is_off(aim, sector.azimuth, @evidence.tolerance) { :misdirected } else { :unconfirmed }
+  if separation(aim.bearing, source.azimuth) <= @evidence.tolerance { return :as_planned }
+  if swaps.is_off(aim, source.azimuth, @evidence.tolerance) { :misdirected } else { :unconfirmed }
 }
 
 // The signal was seen to point as planned, from all round its sector.
 pub spec fn BandCheck.is_confirmed(self, signal: Int) -> Bool {
-  @evidence.sectors.get(signal) is some(sector)
-    and sector.aim is some(aim)
-    and separation(aim.bearing, sector.azimuth) <= @evidence.tolerance
-    and @evidence.coverage.surrounds(sector.azimuth)
+  @evidence.sources.get(signal) is some(source)
+    and source.aim is some(aim)
+    and separation(aim.bearing, source.azimuth) <= @evidence.tolerance
+    and @evidence.coverage.surrounds(source.azimuth)
     and @evidence.coverage.surrounds(aim.bearing)
 }
 
 // The signal was seen to point clearly off its azimuth, from all round both directions.
 pub spec fn BandCheck.is_astray(self, signal: Int) -> Bool {
-  @evidence.sectors.get(signal) is some(sector)
-    and sector.aim is some(aim)
-    and separation(aim.bearing, sector.azimuth) > max(@evidence.tolerance, aim.uncertainty)
-    and @evidence.coverage.surrounds(sector.azimuth)
+  @evidence.sources.get(signal) is some(source)
+    and source.aim is some(aim)
+    and separation(aim.bearing, source.azimuth) > max(@evidence.tolerance, aim.uncertainty)
+    and @evidence.coverage.surrounds(source.azimuth)
     and @evidence.coverage.surrounds(aim.bearing)
 }
 
 // The signal was never heard, though the crew drove all round its sector.
 pub spec fn BandCheck.is_absent(self, signal: Int) -> Bool {
   @estimates.get(signal) is some(:silent)
-    and @band.sectors.get(signal) is some(sector)
-    and @evidence.coverage.surrounds(sector.azimuth)
+    and @band.sources.get(signal) is some(source)
+    and @evidence.coverage.surrounds(source.azimuth)
 }
 
 // A recommended swap moves this signal.
@@ -231,7 +231,7 @@ fn BandCheck.crossing_of(self, signal: Int) -> read Crossing? {
 
 // Returns the signal that an antenna carries, or none if the readings leave that open.
 pub fn BandCheck.signal_at(self, antenna: Int) -> Int? {
-  claim every signal in 0..@band.sectors.size {
+  claim every signal in 0..@band.sources.size {
     if signal != antenna { (result == signal) == @swaps_find(signal, antenna) }
   }
 
@@ -246,14 +246,14 @@ pub fn BandCheck.signal_at(self, antenna: Int) -> Int? {
 
 // Returns the antenna that a signal is on, or none if the readings leave that open.
 pub fn BandCheck.antenna_of(self, signal: Int) -> Int? {
-  require 0 <= signal < @band.sectors.size
-  claim every antenna in 0..@band.sectors.size {
+  require 0 <= signal < @band.sources.size
+  claim every antenna in 0..@band.sources.size {
     if @swaps_find(signal, antenna) { result == antenna }
   }
 
-  prove every antenna in 0..@band.sectors.size {
+  prove every antenna in 0..@band.sources.size {
     if @swaps_find(signal, antenna) {
-      antenna != signal and @swaps_move(signal) and every other in 0..@band.sectors.size {
+      antenna != signal and @swaps_move(signal) and every other in 0..@band.sources.size {
         if @swaps_find(signal, other) { other == antenna }
       }
     }
@@ -275,7 +275,7 @@ fn BandCheck.group_with(self, port: Int) -> read Crossing? {
 // can't all be on it, and they show nothing about where it points.
 pub fn BandCheck.is_split(self, connector: Int) -> Bool {
   group = @group_with(connector)
-    else return @evidence.is_split(Arrangement.planned(@band.sectors.size), connector)
+    else return @evidence.is_split(Arrangement.planned(@band.sources.size), connector)
   @evidence.is_split(group.cables, connector)
 }
 
@@ -283,7 +283,7 @@ pub fn BandCheck.is_split(self, connector: Int) -> Bool {
 pub fn BandCheck.needs_tracing(self, port: Int) -> Bool {
   // That alone makes the tower faulty.
   claim if result {
-    any at in 0..@band.sectors.size { @is_astray(at) }
+    any at in 0..@band.sources.size { @is_astray(at) }
   }
 
   @group_with(port) is none and @is_split(port)
@@ -293,7 +293,7 @@ pub fn BandCheck.needs_tracing(self, port: Int) -> Bool {
 pub fn BandCheck.is_dead_port(self, port: Int) -> Bool {
   @status(port) is :missing
     and (@evidence.siblings(port).any(at => @estimates[at] is not :silent)
-      or @heard_left_out.has(@band.sectors[port].signal))
+      or @heard_left_out.has(@band.sources[port].signal))
 }
 
 // True if every row of the band's table is as planned.
@@ -311,18 +311,18 @@ pub fn BandCheck.vague_signals(self) -> List<Int> {
   @numbers().filter(signal => @estimates[signal] is :unclear or @status(signal) is :unconfirmed)
 }
 
-fn BandCheck.numbers(self) -> List<Int> { List.filled_by(@band.sectors.size, at => at) }
+fn BandCheck.numbers(self) -> List<Int> { List.filled_by(@band.sources.size, at => at) }
 
 // Returns where the crew has to drive to cover each planned direction, and each measured one.
 pub fn BandCheck.gaps(self) -> List<Arc> {
   claim every degree in 0..360 {
-    result.any(gap => gap.has(degree)) == @evidence.sectors.any(sector => {
-      @evidence.coverage.lacks(sector.azimuth, degree)
-        or (sector.aim is some(aim) and @evidence.coverage.lacks(aim.bearing, degree))
+    result.any(gap => gap.has(degree)) == @evidence.sources.any(source => {
+      @evidence.coverage.lacks(source.azimuth, degree)
+        or (source.aim is some(aim) and @evidence.coverage.lacks(aim.bearing, degree))
     })
   }
 
-  planned = @evidence.sectors.map(sector => sector.azimuth)
-  measured = @evidence.sectors.filter_map(sector => sector.aim?.bearing)
+  planned = @evidence.sources.map(source => source.azimuth)
+  measured = @evidence.sources.filter_map(source => source.aim?.bearing)
   @evidence.coverage.gaps(planned + measured)
 }

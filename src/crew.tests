@@ -65,7 +65,7 @@ test "the table shows each signal's plan and measurement, and passes just those 
     for measured in tower.bands {
       table_rows = rows(said, measured.band.name)
       expect table_rows.map(row => "{row.signal} {row.antenna} {row.planned}")
-        == measured.band.sectors.map(sector => "{sector.signal} {sector.antenna} {sector.azimuth}")
+        == measured.band.sources.map(source => "{source.signal} {source.antenna} {source.azimuth}")
 
       for at, row in table_rows {
         expect row.measured
@@ -262,17 +262,17 @@ test "with ports left out, no tower passes, and steps still leave each signal th
   var repaired_count = 0, held_count = 0
   for seed in 0..1500 {
     (whole, fed) = towers.made_up_with_ports(seed, is_plain)
-    ports = whole.bands[0].band.sectors
+    ports = whole.bands[0].band.sources
 
     // The scanner logs all but the highest port.
-    highest = ports.filter_map(sector => sector.port).max() else panic("the band has ports")
+    highest = ports.filter_map(source => source.port).max() else panic("the band has ports")
     if highest == "0" { continue }
     (named, left_out) =
       (ports.filter(it => it.port != highest), ports.filter(it => it.port == highest))
-    said = printed(whole.keeping(named.filter_map(sector => sector.port)))
+    said = printed(whole.keeping(named.filter_map(source => source.port)))
     expect not said.starts_with("Every signal points as planned.")
-    expect rows(said, "800").map(row => row.signal) == named.map(sector => sector.name())
-    expect not left_out.any(sector => said.contains("Port {sector.name()}"))
+    expect rows(said, "800").map(row => row.signal) == named.map(source => source.name())
+    expect not left_out.any(source => said.contains("Port {source.name()}"))
 
     var feeds = Map.of_pairs(List.filled_by(fed.size, at => (ports[at].name(), fed[at])))
     var touched = Set<Text>()
@@ -282,8 +282,8 @@ test "with ports left out, no tower passes, and steps still leave each signal th
       touched.extend([copy first.cut('/').0, copy second.cut('/').0])
     }
 
-    for sector in ports {
-      if touched.has(sector.signal) { expect feeds[sector.name()] == sector.antenna }
+    for source in ports {
+      if touched.has(source.signal) { expect feeds[source.name()] == source.antenna }
     }
 
     if not touched.is_empty() { repaired_count += 1 }
@@ -298,7 +298,7 @@ test "a port isn't just called turned when it's really in the place of a left-ou
   var doubted_count = 0
   for seed in 0..1500 {
     (whole, fed) = towers.made_up_with_ports(seed, true)
-    ports = whole.bands[0].band.sectors
+    ports = whole.bands[0].band.sources
     for block in printed(whole.keeping(["0"])).split_text("\n\n") {
       said = block.words().list().join(" ")
       name = between(said, "recorded wrongly: signal ", " on band") else continue

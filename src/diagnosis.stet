@@ -54,12 +54,12 @@ pub fn Diagnosis.outcome(self) -> Outcome {
   claim (result is :as_planned)
     == (@faults.is_empty() and every band in @bands {
       band.band.left_out.is_empty()
-        and every signal in 0..band.evidence.sectors.size { band.is_confirmed(signal) }
+        and every signal in 0..band.evidence.sources.size { band.is_confirmed(signal) }
     })
 
   claim (result is :faulty)
     == (not @faults.is_empty() or any band in @bands {
-      any signal in 0..band.evidence.sectors.size {
+      any signal in 0..band.evidence.sources.size {
         band.is_astray(signal) or band.is_absent(signal)
       }
     })
@@ -68,11 +68,11 @@ pub fn Diagnosis.outcome(self) -> Outcome {
   for at, band in @bands {
     // These two aren't needed, but without them the proof takes the longer search.
     invariant is_settled == every done in @bands[..at] {
-      every signal in 0..done.evidence.sectors.size { done.is_confirmed(signal) }
+      every signal in 0..done.evidence.sources.size { done.is_confirmed(signal) }
     }
 
     spec was_settled = is_settled
-    for signal in 0..band.evidence.sectors.size {
+    for signal in 0..band.evidence.sources.size {
       invariant is_settled == (was_settled and every done in 0..signal { band.is_confirmed(done) })
 
       match band.status(signal) {
@@ -97,15 +97,15 @@ pub fn Diagnosis.outcome(self) -> Outcome {
 
 fn sightings(checked: BandCheck) -> List<Sighting> {
   var found = List<Sighting>()
-  for antenna, sector in checked.band.sectors {
+  for antenna, source in checked.band.sources {
     signal = checked.signal_at(antenna) else continue
     if checked.is_split(antenna) { continue }
     found.push(Sighting {
-      antenna: sector.antenna,
+      antenna: source.antenna,
       band: checked.band.name,
-      signal: checked.band.sectors[signal].name(),
-      azimuth: sector.azimuth,
-      aim: checked.evidence.sectors[signal].aim else panic("a placed signal has a direction"),
+      signal: checked.band.sources[signal].name(),
+      azimuth: source.azimuth,
+      aim: checked.evidence.sources[signal].aim else panic("a placed signal has a direction"),
       may_be_crossed: checked.evidence.points_at_left_out(signal, antenna),
     })
   }
@@ -114,7 +114,7 @@ fn sightings(checked: BandCheck) -> List<Sighting> {
 }
 
 fn faults(plan: Plan, seen: [Sighting], tolerance: Degrees) -> List<Fault> {
-  antennas = Set.of(plan.bands.flat_map(band => band.sectors.map(sector => sector.antenna))).keys()
+  antennas = Set.of(plan.bands.flat_map(band => band.sources.map(source => source.antenna))).keys()
   is_whole_site = antennas.size > 1
     and antennas.all(antenna => seen.any(sighting => sighting.antenna == antenna))
     and not antennas.any(antenna => plan.disagrees_about(antenna, tolerance))

@@ -5,7 +5,7 @@
 import random
 import ./bearing { Bearing }
 import ./geo { Position }
-import ./plan { Band, Plan, Sector }
+import ./plan { Band, Plan, Source }
 import ./survey { BandSurvey, Location }
 
 pub data Antenna { azimuth: Bearing, beamwidth: F64 = 65.0, power: F64 = 0.0 }
@@ -58,21 +58,21 @@ pub fn Drive.survey(self, antennas: [Antenna]) -> BandSurvey {
 
 // A band with signal 1 on antenna A, signal 2 on antenna B, and so on.
 pub fn band(name: Str, azimuths: [Bearing]) -> Band {
-  sectors = List.filled_by(azimuths.size, at => {
-    Sector { signal: "{at + 1}", antenna: "{Char(u8(65 + at))}", azimuth: azimuths[at] }
+  sources = List.filled_by(azimuths.size, at => {
+    Source { signal: "{at + 1}", antenna: "{Char(u8(65 + at))}", azimuth: azimuths[at] }
   })
 
-  Band { name, sectors }
+  Band { name, sources }
 }
 
 // The same band, with ports 0, 1 and so on for each signal, as many as `counts` says.
 pub fn with_ports(plain: Band, counts: [Int]) -> Band {
-  var sectors = List<Sector>()
-  for at, sector in plain.sectors {
-    for port in 0..counts[at] { sectors.push(Sector { ..sector, port: some("{port}") }) }
+  var sources = List<Source>()
+  for at, source in plain.sources {
+    for port in 0..counts[at] { sources.push(Source { ..source, port: some("{port}") }) }
   }
 
-  Band { name: plain.name, sectors }
+  Band { name: plain.name, sources }
 }
 
 pub fn site(take bands: List<Band>) -> Plan {

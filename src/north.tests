@@ -4,7 +4,7 @@ import ./band_check { BandCheck, Rules }
 import ./bearing { Bearing }
 import ./diagnosis { Diagnosis }
 import ./drives { Drive, pointing_at }
-import ./plan { Band, Sector }
+import ./plan { Band, Source }
 import ./pointing { Aim, Estimate }
 import ./survey
 import ./towers { MeasuredBand, Tower }
@@ -15,8 +15,8 @@ fn turned(tower: Tower, degrees: Int) -> Tower {
   bands = tower.bands.map(measured => MeasuredBand {
     band: Band {
       name: measured.band.name,
-      sectors: measured.band.sectors.map(sector => {
-        Sector { ..sector, azimuth: plus(sector.azimuth, degrees) }
+      sources: measured.band.sources.map(source => {
+        Source { ..source, azimuth: plus(source.azimuth, degrees) }
       }),
     },
     driven: measured.driven.map(toward => plus(toward, degrees)),
@@ -33,7 +33,7 @@ fn turned(tower: Tower, degrees: Int) -> Tower {
 fn findings(found: Diagnosis) -> List<Text> {
   var lines: List<Text> = [found.outcome().name]
   for checked in found.bands {
-    for signal in 0..checked.band.sectors.size { lines.push(checked.status(signal).name) }
+    for signal in 0..checked.band.sources.size { lines.push(checked.status(signal).name) }
     for crossing in checked.crossings {
       lines.push("{crossing.cables.signal_at} {crossing.verdict.name}")
     }
@@ -69,7 +69,7 @@ test "a measured tower gets exactly the same diagnosis, however it's turned" {
     found = tower.diagnosis()
 
     // Besides each angle once, these put north just either side of an azimuth.
-    azimuth = tower.bands[0].band.sectors[0].azimuth
+    azimuth = tower.bands[0].band.sources[0].azimuth
     for degrees in [seed, -azimuth, -azimuth - 1] {
       again = turned(tower, degrees).diagnosis()
       expect findings(again) == findings(found)

@@ -9,25 +9,25 @@ import ./pointing { Estimate }
 import ./survey { BandSurvey, Counts, Location, Survey }
 import ./towers { MeasuredBand, Tower }
 
-// Returns the places of a band's sectors, once its rows are shuffled. A row's ports keep their
+// Returns the places of a band's sources, once its rows are shuffled. A row's ports keep their
 // order.
 fn shuffled(edit rng: Rng, band: Band) -> List<Int> {
-  var keys = List.filled_by(band.sectors.size, at => at)
+  var keys = List.filled_by(band.sources.size, at => at)
   rng.shuffle(edit keys)
-  List.filled_by(band.sectors.size, at => at).sorted_by(at => keys[band.owner(at)])
+  List.filled_by(band.sources.size, at => at).sorted_by(at => keys[band.owner(at)])
 }
 
 fn reordered(band: Band, order: [Int]) -> Band {
-  Band { ..band, sectors: order.map(at => band.sectors[at]) }
+  Band { ..band, sources: order.map(at => band.sources[at]) }
 }
 
 // The outcome, and each signal's direction, its status and the antenna that it's found on.
 fn findings(found: Diagnosis) -> List<Text> {
   var lines: List<Text> = [found.outcome().name]
   for checked in found.bands {
-    for at, sector in checked.band.sectors {
-      antenna = checked.antenna_of(at).map(on => checked.band.sectors[on].antenna) else "none"
-      lines.push("{sector.name()} {checked.estimates[at]} {checked.status(at)} {antenna}")
+    for at, source in checked.band.sources {
+      antenna = checked.antenna_of(at).map(on => checked.band.sources[on].antenna) else "none"
+      lines.push("{source.name()} {checked.estimates[at]} {checked.status(at)} {antenna}")
     }
   }
 
@@ -48,7 +48,7 @@ test "a poor drive gets the same findings, whatever the order of the rows" {
     var band = drives.band("800", planned)
     if port_count > 1 { band = drives.with_ports(band, planned.map(_ => port_count)) }
     var antennas =
-      band.sectors.map(sector => Antenna { azimuth: sector.azimuth, power: -20.0 * rng.float() })
+      band.sources.map(source => Antenna { azimuth: source.azimuth, power: -20.0 * rng.float() })
     antennas.swap(0, rng.below(antennas.size))
     locations = Drive { seed, noise: 5.0, range: 12.0 + 20.0 * rng.float() }.around(antennas)
 
@@ -67,7 +67,7 @@ fn full_of_ties(edit rng: Rng, has_ports: Bool) -> MeasuredBand {
     measured.band = drives.with_ports(measured.band, planned.map(_ => 1 + rng.below(2)))
   }
 
-  var actual = measured.band.sectors.map(sector => sector.azimuth)
+  var actual = measured.band.sources.map(source => source.azimuth)
   for _ in 0..3 { actual.swap(rng.below(actual.size), rng.below(actual.size)) }
   measured.estimates = actual.map(azimuth => match rng.below(12) {
     0 => Estimate.unclear

@@ -7,35 +7,36 @@ import ./rows { InvalidFile, Name }
 // Antennas on one roof or mast may be listed this far from the first, and still be one site.
 const site_radius_meters = 50.0
 
-// One signal, or one port of it, and the antenna that's meant to carry it. An antenna's name is the
-// same on every band that it carries. `line` is that of its row in the file.
-pub data Sector { signal: Name, port: Name? = none, antenna: Name, azimuth: Bearing, line: Int = 0 }
+// What one cable carries, and a reading is of: a signal without ports, or one port of a signal.
+// `antenna` is the one that's meant to carry it, whose name is the same on every band. `line` is
+// that of its row in the file.
+pub data Source { signal: Name, port: Name? = none, antenna: Name, azimuth: Bearing, line: Int = 0 }
 
 // What the report calls the signal or the port.
-pub fn Sector.name(self) -> Text {
+pub fn Source.name(self) -> Text {
   if @port is some(port) { "{@signal}/{port}" } else { @signal }
 }
 
-// The rest of the program numbers a band's signals and antennas by their place in `sectors`. On a
+// The rest of the program numbers a band's signals and antennas by their place in `sources`. On a
 // band with ports, each port counts as a signal, and each connector of an antenna as an antenna.
 // `left_out` has the ports that aren't to be judged, and so have no number.
-pub data Band { name: Name, sectors: List<Sector>, left_out: List<Sector> = [] }
+pub data Band { name: Name, sources: List<Source>, left_out: List<Source> = [] }
 
-pub fn Band.has_ports(self) -> Bool { @sectors.any(sector => sector.port is not none) }
+pub fn Band.has_ports(self) -> Bool { @sources.any(source => source.port is not none) }
 
-pub fn Band.has_one_signal(self) -> Bool { Set.of(@sectors.map(sector => sector.signal)).size == 1 }
+pub fn Band.has_one_signal(self) -> Bool { Set.of(@sources.map(source => source.signal)).size == 1 }
 
 // Returns the place of the first of a signal's ports, which stands for the signal and its antenna.
 pub fn Band.owner(self, port: Int) -> Size {
-  signal = @sectors[port].signal
-  @sectors.find_where(sector => sector.signal == signal) else panic("the port itself matches")
+  signal = @sources[port].signal
+  @sources.find_where(source => source.signal == signal) else panic("the port itself matches")
 }
 
-// Returns the places in `sectors` by their signals' names, with a signal's ports as its row has
+// Returns the places in `sources` by their signals' names, with a signal's ports as its row has
 // them. Work whose answer depends on where it starts goes in this order, so that the rows' can't
 // matter.
 pub fn Band.name_order(self) -> List<Size> {
-  List.filled_by(@sectors.size, at => Size(at)).sorted_by(at => @sectors[at].signal[..])
+  List.filled_by(@sources.size, at => Size(at)).sorted_by(at => @sources[at].signal[..])
 }
 
 // Returns where a signal or a port comes in `name_order`.
@@ -44,11 +45,11 @@ pub fn Band.rank(self, at: Size) -> Size { @name_order().find(at) else panic("it
 // The crew knows signals, ports and antennas only by name, so each name has to mean just one of
 // them. Only a signal's ports share its name and its antenna.
 pub spec fn Band.has_distinct_names(self) -> Bool {
-  every at, sector in @sectors {
-    every earlier in @sectors[..at] {
-      (earlier.signal == sector.signal) == (earlier.antenna == sector.antenna)
-        and (earlier.port is none) == (sector.port is none)
-        and (earlier.signal != sector.signal or earlier.port != sector.port)
+  every at, source in @sources {
+    every earlier in @sources[..at] {
+      (earlier.signal == source.signal) == (earlier.antenna == source.antenna)
+        and (earlier.port is none) == (source.port is none)
+        and (earlier.signal != source.signal or earlier.port != source.port)
     }
   }
 }
@@ -59,12 +60,12 @@ pub data Plan { tower: Position, bands: List<Band> }
 pub fn Plan.disagrees_about(self, antenna: Str, tolerance: Int) -> Bool {
   claim result == @is_contradictory(antenna, tolerance)
 
-  listed = @bands.flat_map(band => band.sectors.filter(sector => sector.antenna == antenna))
+  listed = @bands.flat_map(band => band.sources.filter(source => source.antenna == antenna))
   listed.any(a => listed.any(b => bearing.separation(a.azimuth, b.azimuth) > tolerance))
 }
 
 pub spec fn Plan.is_contradictory(self, antenna: Str, tolerance: Int) -> Bool {
-  rows = @bands.flat_map(band => band.sectors)
+  rows = @bands.flat_map(band => band.sources)
   rows.any(a => rows.any(b => {
     a.antenna == antenna
       and b.antenna == antenna
@@ -87,8 +88,8 @@ pub fn Plan.keeping(self, names: [Text]) -> Plan {
   claim succeeds
     == (names.all(name => @has_port(name)) and @bands.all(band => band.keeps_every_signal(names)))
 
-  sectors = @bands.flat_map(band => band.sectors)
-  unknown = names.filter(name => not sectors.any(sector => sector.port == name))
+  sources = @bands.flat_map(band => band.sources)
+  unknown = names.filter(name => not sources.any(source => source.port == name))
   if not unknown.is_empty() {
     listed = Set.of(unknown).keys().sorted().join(" or ")
     fail InvalidPorts { message: "no signal of the plan has a port named {listed}" }
@@ -101,9 +102,9 @@ pub fn Plan.keeping(self, names: [Text]) -> Plan {
     loses_no_signal(bands[at], band, names)
   }
 
-  lost = bands.flat_map(band => band.lost_ports().map(sector => (band.name, sector)))
-  if lost.min_by(((_, sector)) => sector.line) is some((band, sector)) {
-    fail InvalidPorts { message: "leaves signal {sector.signal} on band {band} with no port" }
+  lost = bands.flat_map(band => band.lost_ports().map(source => (band.name, source)))
+  if lost.min_by(((_, source)) => source.line) is some((band, source)) {
+    fail InvalidPorts { message: "leaves signal {source.signal} on band {band} with no port" }
   }
 
   Plan { tower: @tower, bands }
@@ -112,33 +113,33 @@ pub fn Plan.keeping(self, names: [Text]) -> Plan {
 // The band has just the original's named ports, in order, and the rest are left out, in order.
 spec fn Band.is_narrowed(self, original: Band, names: [Text]) -> Bool {
   @name == original.name
-    and @sectors == original.sectors.filter(sector => sector.is_named(names))
+    and @sources == original.sources.filter(source => source.is_named(names))
     and @left_out
-      == original.left_out + original.sectors.filter(sector => not sector.is_named(names))
+      == original.left_out + original.sources.filter(source => not source.is_named(names))
 }
 
 spec fn Plan.has_port(self, name: Text) -> Bool {
-  @bands.any(band => band.sectors.any(sector => sector.port == name))
+  @bands.any(band => band.sources.any(source => source.port == name))
 }
 
 spec fn Band.keeps_every_signal(self, names: [Text]) -> Bool {
   @left_out.all(port => @keeps_signal(port.signal, names))
-    and @sectors.all(port => @keeps_signal(port.signal, names))
+    and @sources.all(port => @keeps_signal(port.signal, names))
 }
 
 spec fn Band.keeps_signal(self, signal: Text, names: [Text]) -> Bool {
-  @sectors.any(sector => sector.signal == signal and sector.is_named(names))
+  @sources.any(source => source.signal == signal and source.is_named(names))
 }
 
 // A signal without ports needs no naming.
-spec fn Sector.is_named(self, names: [Text]) -> Bool {
+spec fn Source.is_named(self, names: [Text]) -> Bool {
   @port is none or any name in names { @port == name }
 }
 
 // Naming every port changes nothing.
 pub proof fn naming_all_changes_nothing(plan: Plan, names: [Text]) {
   require every band in plan.bands {
-    every sector in band.sectors { sector.is_named(names) }
+    every source in band.sources { source.is_named(names) }
   }
 
   claim if plan.keeping(names) returns kept {
@@ -151,7 +152,7 @@ proof fn loses_no_signal(narrowed: Band, original: Band, names: [Text]) {
   claim narrowed.lost_ports().is_empty() == original.keeps_every_signal(names)
 
   prove every signal: Text {
-    narrowed.sectors.any(sector => sector.signal == signal) == original.keeps_signal(signal, names)
+    narrowed.sources.any(source => source.signal == signal) == original.keeps_signal(signal, names)
   }
 
   prove narrowed.lost_ports().is_empty()
@@ -163,18 +164,18 @@ fn Band.keeping(self, names: [Text]) -> Band {
 
   Band {
     name: @name,
-    sectors: @sectors.filter(sector => sector.is_kept(names)),
-    left_out: @left_out + @sectors.filter(sector => not sector.is_kept(names)),
+    sources: @sources.filter(source => source.is_kept(names)),
+    left_out: @left_out + @sources.filter(source => not source.is_kept(names)),
   }
 }
 
-fn Sector.is_kept(self, names: [Text]) -> Bool {
+fn Source.is_kept(self, names: [Text]) -> Bool {
   if @port is some(port) { names.has(port) } else { true }
 }
 
 // Returns the left-out ports of the signals that have no others.
-fn Band.lost_ports(self) -> List<Sector> {
-  @left_out.filter(port => not @sectors.any(sector => sector.signal == port.signal))
+fn Band.lost_ports(self) -> List<Source> {
+  @left_out.filter(port => not @sources.any(source => source.signal == port.signal))
 }
 
 type Azimuth = F64 where 0.0 <= it <= 360.0, "must be from 0 to 360"
@@ -210,7 +211,7 @@ pub fn parse(text: Str) -> Plan {
     }
 
     ports = rows.optional_cell(reader, "ports")
-    bands.get_or_insert(row.band, Band { name: row.band, sectors: [] }).add(row, ports, line)
+    bands.get_or_insert(row.band, Band { name: row.band, sources: [] }).add(row, ports, line)
   })
 
   Plan {
@@ -223,19 +224,19 @@ pub fn parse(text: Str) -> Plan {
 fn Band.add(edit self, row: Row, ports: Str, line: Int) {
   claim if (old self).has_distinct_names() { @has_distinct_names() }
 
-  if @sectors.any(sector => sector.signal == row.signal) {
+  if @sources.any(source => source.signal == row.signal) {
     fail InvalidFile { message: "band {@name} already has signal {row.signal}, on line {line}" }
   }
 
-  if @sectors.any(sector => sector.antenna == row.antenna) {
+  if @sources.any(source => source.antenna == row.antenna) {
     fail InvalidFile { message: "band {@name} already has antenna {row.antenna}, on line {line}" }
   }
 
-  if @sectors.any(sector => (sector.port is none) != ports.is_empty()) {
+  if @sources.any(source => (source.port is none) != ports.is_empty()) {
     fail InvalidFile { message: "ports: band {@name} has them on only some rows, on line {line}" }
   }
 
-  whole = Sector {
+  whole = Source {
     signal: row.signal,
     antenna: row.antenna,
     azimuth: bearing.nearest(row.azimuth),
@@ -243,12 +244,12 @@ fn Band.add(edit self, row: Row, ports: Str, line: Int) {
   }
 
   if ports.is_empty() {
-    @sectors.push(whole)
+    @sources.push(whole)
     return
   }
 
   for word in ports.words() {
-    invariant every earlier in @sectors {
+    invariant every earlier in @sources {
       earlier.port is not none
         and (earlier.signal == row.signal) == (earlier.antenna == row.antenna)
     }
@@ -256,13 +257,13 @@ fn Band.add(edit self, row: Row, ports: Str, line: Int) {
     port = Name.of(word)
       else fail InvalidFile { message: "ports: can't contain control characters, on line {line}" }
 
-    sector = Sector { ..whole, port }
-    if @sectors.any(earlier => earlier.name() == sector.name()) {
+    source = Source { ..whole, port }
+    if @sources.any(earlier => earlier.name() == source.name()) {
       fail InvalidFile {
-        message: "ports: band {@name} already has port {sector.name()}, on line {line}",
+        message: "ports: band {@name} already has port {source.name()}, on line {line}",
       }
     }
 
-    @sectors.push(sector)
+    @sources.push(source)
   }
 }

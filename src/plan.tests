@@ -7,19 +7,19 @@ fn problem(text: Str) -> Text {
 
 test "rows are grouped by band, and bands may share names" {
   plan = parse(header + "800,1,A,0,52,5\n1800,1,A,360,52,5\n800,2,B,119.6,52.0001,5\n")
-  a = Sector { signal: "1", antenna: "A", azimuth: 0, line: 2 }
-  b = Sector { signal: "2", antenna: "B", azimuth: 120, line: 4 }
+  a = Source { signal: "1", antenna: "A", azimuth: 0, line: 2 }
+  b = Source { signal: "2", antenna: "B", azimuth: 120, line: 4 }
   expect plan.tower == Position { latitude: 52.0, longitude: 5.0 }
   expect plan.bands == [
-    Band { name: "800", sectors: [a, b] },
-    Band { name: "1800", sectors: [Sector { ..a, line: 3 }] },
+    Band { name: "800", sources: [a, b] },
+    Band { name: "1800", sources: [Source { ..a, line: 3 }] },
   ]
 }
 
 test "a spreadsheet's export is read" {
   text = "\u{feff}Antenna, Tilt, Band, Signal, Azimuth, Longitude, Latitude\r\nA, 4, L8, 7, 90, 5, 52\r\n"
-  expect parse(text).bands[0].sectors
-    == [Sector { signal: "7", antenna: "A", azimuth: 90, line: 2 }]
+  expect parse(text).bands[0].sources
+    == [Source { signal: "7", antenna: "A", azimuth: 90, line: 2 }]
 }
 
 test "a plan that can't be one tower's wiring is refused" {
@@ -56,11 +56,11 @@ test "an antenna that's listed with two azimuths is noticed" {
 
 const ports_header = "band,signal,ports,antenna,azimuth,latitude,longitude\n"
 
-test "each port is a sector, in the plan's order, and their counts may differ" {
+test "each port is a source, in the plan's order, and their counts may differ" {
   plan = parse(ports_header + "800,1, R  L ,A,0,52,5\n1800,1, ,A,0,52,5\n800,2,R,B,120,52,5\n")
   expect plan.bands.map(band => band.has_ports()) == [true, false]
   expect plan.bands
-      .flat_map(band => band.sectors)
+      .flat_map(band => band.sources)
       .map(it => "{it.name()} {it.antenna} {it.azimuth}")
     == ["1/R A 0", "1/L A 0", "2/R B 120", "1 A 0"]
 }
@@ -90,12 +90,12 @@ test "ports don't let a signal or an antenna have two rows, or a name hide a con
 const mixed_plan = ports_header
   + "800,1,3 0 2 1,A,0,52,5\n2600,5,,A,0,52,5\n1800,3,1 R,A,0,52,5\n800,2,2 1,B,120,52,5\n"
 
-fn names_of(sectors: [Sector]) -> Text { sectors.map(sector => sector.name()).join(" ") }
+fn names_of(sources: [Source]) -> Text { sources.map(source => source.name()).join(" ") }
 
 test "only the named ports are kept, in the plan's order, and a band without ports is whole" {
   names: List<Text> = each(["0", "1"], ["1", "0", "1"])
   plan = parse(mixed_plan).keeping(names)
-  expect plan.bands.map(band => names_of(band.sectors)) == ["1/0 1/1 2/1", "5", "3/1"]
+  expect plan.bands.map(band => names_of(band.sources)) == ["1/0 1/1 2/1", "5", "3/1"]
   expect plan.bands.map(band => names_of(band.left_out)) == ["1/3 1/2 2/2", "", "3/R"]
 }
 

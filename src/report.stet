@@ -5,7 +5,7 @@ import ./band_check { BandCheck }
 import ./bearing { Turn }
 import ./coverage { Arc }
 import ./diagnosis { Diagnosis, Fault, Outcome, Sighting }
-import ./plan { Band, Sector }
+import ./plan { Band, Source }
 import ./pointing { Estimate }
 import ./rows { Name }
 import ./survey { Counts }
@@ -36,10 +36,10 @@ fn end_for(band: Band) -> End {
   if band.has_ports() { :radio_ports } else { :antennas }
 }
 
-fn End.cable_name(self, sector: Sector) -> Text {
+fn End.cable_name(self, source: Source) -> Text {
   match self {
-    :antennas => sector.antenna
-    :radio_ports => sector.name()
+    :antennas => source.antenna
+    :radio_ports => source.name()
   }
 }
 
@@ -130,8 +130,8 @@ fn repair_steps(checked: BandCheck, cables: Arrangement) -> List<Step> {
     result.size == cables.repair().size and every at, exchange in cables.repair() {
       result[at].band == band.name
         and result[at].end is :antennas
-        and result[at].first == band.sectors[exchange.first].antenna
-        and result[at].second == band.sectors[exchange.second].antenna
+        and result[at].first == band.sources[exchange.first].antenna
+        and result[at].second == band.sources[exchange.second].antenna
     }
   }
 
@@ -140,8 +140,8 @@ fn repair_steps(checked: BandCheck, cables: Arrangement) -> List<Step> {
     result.size == exchanges.size and every at, exchange in exchanges {
       result[at].band == band.name
         and result[at].end is :radio_ports
-        and result[at].first == band.sectors[exchange.first].name()
-        and result[at].second == band.sectors[exchange.second].name()
+        and result[at].first == band.sources[exchange.first].name()
+        and result[at].second == band.sources[exchange.second].name()
     }
   }
 
@@ -154,8 +154,8 @@ fn repair_steps(checked: BandCheck, cables: Arrangement) -> List<Step> {
   exchanges.map(exchange => Step {
     band: checked.band.name,
     end,
-    first: end.cable_name(checked.band.sectors[exchange.first]),
-    second: end.cable_name(checked.band.sectors[exchange.second]),
+    first: end.cable_name(checked.band.sources[exchange.first]),
+    second: end.cable_name(checked.band.sources[exchange.second]),
   })
 }
 
@@ -163,11 +163,11 @@ fn paragraph(words: Str) -> Block { Block { prose: wrapped(words) } }
 
 fn signal_table(checked: BandCheck) -> Text {
   var rows: List<List<Text>> = [["signal", "antenna", "planned", "measured", "finding"]]
-  for at, sector in checked.band.sectors {
+  for at, source in checked.band.sources {
     rows.push([
-      sector.name(),
-      sector.antenna,
-      "{sector.azimuth}°",
+      source.name(),
+      source.antenna,
+      "{source.azimuth}°",
       measured(checked.estimates[at]),
       finding(checked, at),
     ])
@@ -190,11 +190,11 @@ fn finding(checked: BandCheck, signal: Int) -> Text {
   claim (result == "as planned") == checked.is_confirmed(signal)
   claim (result == "missing") == checked.is_absent(signal)
   claim result.starts_with("crossed") == checked.swaps_move(signal)
-  claim every antenna, sector in checked.band.sectors {
-    if checked.swaps_find(signal, antenna) { result == "crossed, on antenna {sector.antenna}" }
+  claim every antenna, source in checked.band.sources {
+    if checked.swaps_find(signal, antenna) { result == "crossed, on antenna {source.antenna}" }
   }
 
-  prove every antenna in 0..checked.band.sectors.size {
+  prove every antenna in 0..checked.band.sources.size {
     if checked.swaps_find(signal, antenna) { checked.swaps_move(signal) }
   } by {
     band_check.is_found_once(checked, signal, antenna)
@@ -204,7 +204,7 @@ fn finding(checked: BandCheck, signal: Int) -> Text {
     :as_planned => "as planned"
     :crossed => {
       antenna = checked.antenna_of(signal) else panic("a crossed signal has an antenna")
-      "crossed, on antenna {checked.band.sectors[antenna].antenna}"
+      "crossed, on antenna {checked.band.sources[antenna].antenna}"
     }
     :maybe_crossed => "may be crossed"
     :misdirected => "points elsewhere"
@@ -214,17 +214,17 @@ fn finding(checked: BandCheck, signal: Int) -> Text {
 }
 
 fn crossing_advice(checked: BandCheck, crossing: Crossing) -> Block? {
-  sectors = checked.band.sectors
+  sources = checked.band.sources
   crossed = crossing.cables.crossed()
   owners = checked.evidence.owners()
   end = end_for(checked.band)
-  cables = "cables at {end.words} {listed(crossed.map(at => end.cable_name(sectors[at])))}"
+  cables = "cables at {end.words} {listed(crossed.map(at => end.cable_name(sources[at])))}"
   gain = checked.evidence.gain(crossing.cables) / crossed.size
   score =
     "fits {gain}° per cable better than the plan, and the margin is {checked.evidence.margin}°"
   missing = crossing.cables.ports_touched(owners)
     .filter(at => checked.status(at) is :missing)
-    .map(at => sectors[at].name())
+    .map(at => sources[at].name())
   held = "Don't exchange yet: the {cables} may be crossed, but"
   match crossing.verdict {
     :recommended => {
@@ -265,7 +265,7 @@ fn crossing_advice(checked: BandCheck, crossing: Crossing) -> Block? {
     )
     :partial => {
       unseen = checked.band.left_out
-        .filter(port => crossed.any(at => sectors[at].signal == port.signal))
+        .filter(port => crossed.any(at => sources[at].signal == port.signal))
         .map(port => port.name())
       paragraph(
         "{held} --ports leaves out {listed(unseen)}, which could be crossed too. Measure all the"
@@ -283,16 +283,16 @@ fn crossing_advice(checked: BandCheck, crossing: Crossing) -> Block? {
 // Returns a paragraph for each signal whose ports need tracing, and for each dead port.
 fn ports_advice(checked: BandCheck) -> List<Text> {
   var paragraphs = List<Text>()
-  for at, sector in checked.band.sectors {
+  for at, source in checked.band.sources {
     if checked.band.owner(at) == at and checked.needs_tracing(at) {
       paragraphs.push(
-        "The ports of signal {sector.signal} point different ways, so they aren't on one antenna."
+        "The ports of signal {source.signal} point different ways, so they aren't on one antenna."
           + " Trace their cables by hand."
       )
     }
 
     if checked.is_dead_port(at) {
-      paragraphs.push("Port {sector.name()} wasn't heard, though its signal was. Check its cable.")
+      paragraphs.push("Port {source.name()} wasn't heard, though its signal was. Check its cable.")
     }
   }
 
@@ -300,7 +300,7 @@ fn ports_advice(checked: BandCheck) -> List<Text> {
 }
 
 fn missing_advice(checked: BandCheck) -> Text? {
-  missing = checked.missing_signals().map(at => checked.band.sectors[at].name())
+  missing = checked.missing_signals().map(at => checked.band.sources[at].name())
   if missing.is_empty() { return none }
 
   var advice = "Not heard, though the drive went through the planned sector: signal"
@@ -334,9 +334,9 @@ fn readings_advice(checked: BandCheck) -> Text? {
       + " as seen from the tower."
   }
 
-  vague = checked.vague_signals().map(at => checked.band.sectors[at])
+  vague = checked.vague_signals().map(at => checked.band.sources[at])
   if vague.is_empty() { return none }
-  places = vague.map(sector => "{sector.name()} (planned for {sector.azimuth}°)")
+  places = vague.map(source => "{source.name()} (planned for {source.azimuth}°)")
   "More readings are needed before anyone climbs, to place signal {listed(places)}. Drive more"
     + " roads around the tower, most of all between the sectors, and log the weak signals too, all"
     + " at the same spots."

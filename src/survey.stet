@@ -2,7 +2,7 @@
 import csv
 import ./bearing { Bearing }
 import ./geo { Latitude, Longitude, Offset, Position }
-import ./plan { Band, Plan, Sector }
+import ./plan { Band, Plan, Source }
 import ./rows { InvalidFile, Name }
 
 // Closer than this, a GPS error swings the bearing, and the beams pass overhead.
@@ -97,23 +97,23 @@ fn Grid.add(
   dbm: F64,
 ) -> Fate {
   // Only a reading of a signal or a port that's judged can change a location.
-  claim (result is :used) == band.sectors.any(sector => is_source(sector, signal, reader))
+  claim (result is :used) == band.sources.any(source => is_source(source, signal, reader))
   claim result is :used or identical(@squares, old @squares)
 
-  at = band.sectors.find_where(sector => is_source(sector, signal, reader)) else {
-    if band.left_out.any(sector => is_source(sector, signal, reader)) {
+  at = band.sources.find_where(source => is_source(source, signal, reader)) else {
+    if band.left_out.any(source => is_source(source, signal, reader)) {
       @heard_left_out.add(signal)
       return :unnamed_port
     }
 
-    if band.sectors.any(sector => sector.signal == signal) { return :no_port }
+    if band.sources.any(source => source.signal == signal) { return :no_port }
     @unlisted_signals.add(signal)
     return :unlisted
   }
 
   edit square = @squares.get_or_insert_by(
     (square_index(offset.east), square_index(offset.north)),
-    () => Square { strengths: List.filled(band.sectors.size, Mean {}) },
+    () => Square { strengths: List.filled(band.sources.size, Mean {}) },
   )
 
   square.east.add(offset.east)
@@ -123,9 +123,9 @@ fn Grid.add(
 }
 
 // True if the reading that `reader` is at is of this signal or port.
-fn is_source(sector: Sector, signal: Str, reader: csv.Reader) -> Bool {
-  sector.signal == signal
-    and if sector.port is some(port) { port == rows.optional_cell(reader, "port") } else { true }
+fn is_source(source: Source, signal: Str, reader: csv.Reader) -> Bool {
+  source.signal == signal
+    and if source.port is some(port) { port == rows.optional_cell(reader, "port") } else { true }
 }
 
 fn square_index(meters: F64) -> Int {

@@ -2,14 +2,14 @@ import ./drives
 import ./rows { InvalidFile }
 
 fn survey_of(lines: [Str]) -> Survey {
-  sectors: List<Sector> = [
-    Sector { signal: "1", antenna: "A", azimuth: 0 },
-    Sector { signal: "2", antenna: "B", azimuth: 180 },
+  sources: List<Source> = [
+    Source { signal: "1", antenna: "A", azimuth: 0 },
+    Source { signal: "2", antenna: "B", azimuth: 180 },
   ]
 
   site = Plan {
     tower: Position { latitude: 0.0, longitude: 0.0 },
-    bands: [Band { name: "800", sectors }, Band { name: "1800", sectors }],
+    bands: [Band { name: "800", sources }, Band { name: "1800", sources }],
   }
 
   parse("latitude,longitude,band,signal,dbm\n" + lines.join("\n"), site, 1000)
@@ -93,7 +93,7 @@ test "readings are used from 50 m out to the greatest distance" {
 
 test "names are compared exactly, apart from spaces around them" {
   site =
-    drives.site([Band { name: "L8", sectors: [Sector { signal: "x", antenna: "A", azimuth: 0 }] }])
+    drives.site([Band { name: "L8", sources: [Source { signal: "x", antenna: "A", azimuth: 0 }] }])
   lines = "0.001,0, L8 , x ,-70\n0.001,0,l8,x,-70\n0.001,0,L8,X,-70"
   expect parse("latitude,longitude,band,signal,dbm\n{lines}", site, 1000).counts
     == Counts { used: 1, unlisted: 2 }

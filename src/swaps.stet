@@ -9,11 +9,11 @@ import ./pointing { Aim }
 
 pub type Degrees = Int where 1 <= it <= 180, "must be from 1 to 180"
 
-// One signal or port of the plan, and what the readings show of it. Only the ports of one signal,
+// One source of the plan, and what the readings show of it. Only the ports of one signal,
 // and so of one antenna, have the same `owner`. `is_disputed` means that the plan gives the same
 // antenna another azimuth on another band, and `is_partial` that the signal has left-out ports.
 // `rank` settles ties in the search, in place of the plan's order.
-pub data Sector {
+pub data MeasuredSource {
   owner: Size,
   rank: Size = 0,
   azimuth: Bearing,
@@ -23,7 +23,7 @@ pub data Sector {
 }
 
 pub data Evidence {
-  sectors: List<Sector>,
+  sources: List<MeasuredSource>,
   coverage: Coverage,
   tolerance: Degrees,  // how far a signal may point from its antenna's azimuth
   margin: Degrees,     // how much a swap has to gain, for each cable that it moves
@@ -84,17 +84,17 @@ pub fn Evidence.crossings(self) -> List<Crossing> {
   crossings
 }
 
-pub fn Evidence.owners(self) -> List<Size> { @sectors.map(sector => sector.owner) }
+pub fn Evidence.owners(self) -> List<Size> { @sources.map(source => source.owner) }
 
 // Only signals that might not point as planned are tried on other antennas.
 fn Evidence.best_arrangement(self) -> Arrangement {
-  claim result.signal_at.size == @sectors.size
-  claim every at in 0..@sectors.size {
+  claim result.signal_at.size == @sources.size
+  claim every at in 0..@sources.size {
     if result.is_crossed(at) { @is_in_doubt(at) }
   }
 
   suspects = by_rank(@suspects(), @ranks())
-  cheapest_arrangement(@sectors.size, suspects, @costs(suspects))
+  cheapest_arrangement(@sources.size, suspects, @costs(suspects))
 }
 
 // Returns the antennas on which the search could as well have put another signal.
@@ -104,14 +104,14 @@ fn Evidence.ties(self) -> List<Int> {
 }
 
 fn Evidence.suspects(self) -> List<Int> {
-  claim result == range_list(0, @sectors.size).filter(at => @is_in_doubt(at))
+  claim result == range_list(0, @sources.size).filter(at => @is_in_doubt(at))
 
   List
-    .filled_by(@sectors.size, at => at)
-    .filter(at => @sectors[at].aim is none or @is_off_antenna(at, at))
+    .filled_by(@sources.size, at => at)
+    .filter(at => @sources[at].aim is none or @is_off_antenna(at, at))
 }
 
-fn Evidence.ranks(self) -> List<Size> { @sectors.map(sector => sector.rank) }
+fn Evidence.ranks(self) -> List<Size> { @sources.map(source => source.rank) }
 
 fn by_rank(signals: [Int], ranks: [Size]) -> List<Int> {
   claim every at in result { signals.has(at) }
@@ -120,7 +120,7 @@ fn by_rank(signals: [Int], ranks: [Size]) -> List<Int> {
 }
 
 fn Evidence.costs(self, suspects: [Int]) -> List<List<Int>> {
-  require every at in suspects { 0 <= at < @sectors.size }
+  require every at in suspects { 0 <= at < @sources.size }
   claim never panics
 
   suspects.map(signal => suspects.map(antenna => @cost(signal, antenna)))
@@ -153,25 +153,25 @@ fn Evidence.cost(self, signal: Int, antenna: Int) -> Int {
 
 // The angle between a signal and an antenna. A signal with no direction suits every antenna alike.
 fn Evidence.error(self, signal: Int, antenna: Int) -> Int {
-  aim = @sectors[signal].aim else return 0
-  separation(aim.bearing, @sectors[antenna].azimuth)
+  aim = @sources[signal].aim else return 0
+  separation(aim.bearing, @sources[antenna].azimuth)
 }
 
 // How far clockwise of an antenna's azimuth a signal points.
 fn Evidence.deviation(self, signal: Int, antenna: Int) -> Turn {
-  aim = @sectors[signal].aim else return 0
-  bearing.turn(@sectors[antenna].azimuth, aim.bearing)
+  aim = @sources[signal].aim else return 0
+  bearing.turn(@sources[antenna].azimuth, aim.bearing)
 }
 
-fn Evidence.uncertainty(self, signal: Int) -> Int { @sectors[signal].aim?.uncertainty else 0 }
+fn Evidence.uncertainty(self, signal: Int) -> Int { @sources[signal].aim?.uncertainty else 0 }
 
 fn Evidence.is_off_antenna(self, signal: Int, antenna: Int) -> Bool {
-  is_off(@sectors[signal].aim, @sectors[antenna].azimuth, @tolerance)
+  is_off(@sources[signal].aim, @sources[antenna].azimuth, @tolerance)
 }
 
 // `cables` is one group of the `best` arrangement.
 fn Evidence.verdict(self, cables: Arrangement, best: Arrangement, ties: [Int]) -> Verdict {
-  require cables.signal_at.size == @sectors.size, best.signal_at.size == @sectors.size
+  require cables.signal_at.size == @sources.size, best.signal_at.size == @sources.size
   claim if result is :recommended { @justifies(cables) and @leaves_signals_whole(cables) }
   claim result is :no_match or @beats_plan(cables)
   claim result == @due_verdict(cables, best, ties)
@@ -190,7 +190,7 @@ fn Evidence.verdict(self, cables: Arrangement, best: Arrangement, ties: [Int]) -
   if not ports.all(at => @is_surveyed(at)) { return :needs_readings }
   proof is_measured(self, cables)
   if not crossed.all(at => @is_off_antenna(at, at)) { return :no_match }
-  if crossed.any(at => @sectors[at].is_disputed) { return :disputed }
+  if crossed.any(at => @sources[at].is_disputed) { return :disputed }
   if @gain(cables) < @margin * crossed.size { return :short_of_margin }
   if @leans_one_way(cables) and @is_off_by_one_angle() { return :mount_turned }
   if crossed.any(at => @is_split(cables, at)) { return :half_repair }
@@ -200,7 +200,7 @@ fn Evidence.verdict(self, cables: Arrangement, best: Arrangement, ties: [Int]) -
   }
 
   if crossed.any(antenna => ties.has(antenna) or @has_twin(antenna, best)) { return :tied }
-  if crossed.any(at => @sectors[at].is_partial) { return :partial }
+  if crossed.any(at => @sources[at].is_partial) { return :partial }
   if crossed.any(at => @could_displace_left_out(cables.signal_at[at], at)) { return :hidden_ring }
   if @turn_explains_more(best) { return :mount_turned }
   if crossed.any(at => @could_be_in_a_ring(cables, at)) { return :tied }
@@ -210,9 +210,9 @@ fn Evidence.verdict(self, cables: Arrangement, best: Arrangement, ties: [Int]) -
 }
 
 fn Evidence.leaves_two_antennas_off(self, cables: Arrangement) -> Bool {
-  require cables.signal_at.size == @sectors.size
-  claim result == any one in 0..@sectors.size {
-    any other in 0..@sectors.size {
+  require cables.signal_at.size == @sources.size
+  claim result == any one in 0..@sources.size {
+    any other in 0..@sources.size {
       cables.is_crossed(one)
         and @is_off_antenna(cables.signal_at[one], one)
         and cables.is_crossed(other)
@@ -227,19 +227,19 @@ fn Evidence.leaves_two_antennas_off(self, cables: Arrangement) -> Bool {
 
 // True of two ports of one signal, and so of two connectors of one antenna.
 fn Evidence.are_siblings(self, one: Int, other: Int) -> Bool {
-  @sectors[one].owner == @sectors[other].owner
+  @sources[one].owner == @sources[other].owner
 }
 
 // True if the ports that `cables` has on this connector's antenna point different ways, as its own
 // signal's ports would after the repair. As with an antenna's bands, one has to be off its azimuth.
 pub fn Evidence.is_split(self, cables: Arrangement, connector: Int) -> Bool {
-  require cables.signal_at.size == @sectors.size, 0 <= connector < @sectors.size
+  require cables.signal_at.size == @sources.size, 0 <= connector < @sources.size
   claim result
-    == (any at in 0..@sectors.size {
+    == (any at in 0..@sources.size {
       @are_siblings(at, connector)
         and @is_surveyed(cables.signal_at[at])
         and @is_off_antenna(cables.signal_at[at], at)
-    } and not @are_together(cables, @sectors[connector].owner))
+    } and not @are_together(cables, @sources[connector].owner))
 
   connectors = @siblings(connector)
   connectors.any(
@@ -252,17 +252,17 @@ pub fn Evidence.is_split(self, cables: Arrangement, connector: Int) -> Bool {
 
 // Returns all the ports of this one's signal, including itself.
 pub fn Evidence.siblings(self, port: Int) -> List<Int> {
-  List.filled_by(@sectors.size, at => at).filter(at => @are_siblings(at, port))
+  List.filled_by(@sources.size, at => at).filter(at => @are_siblings(at, port))
 }
 
 fn Evidence.are_apart(self, one: Int, other: Int) -> Bool {
-  @sectors[one].aim is some(a) and @sectors[other].aim is some(b) and point_apart(a, b, @tolerance)
+  @sources[one].aim is some(a) and @sources[other].aim is some(b) and point_apart(a, b, @tolerance)
 }
 
 // True if the signals would miss their new antennas to one side, by more than their ± figures on
 // average. A mount that has turned nearly a whole sector looks like that.
 fn Evidence.leans_one_way(self, cables: Arrangement) -> Bool {
-  require cables.signal_at.size == @sectors.size
+  require cables.signal_at.size == @sources.size
 
   lean = cables.crossed().sum(antenna => @deviation(cables.signal_at[antenna], antenna))
   lean.abs() > cables.crossed().sum(signal => @uncertainty(signal))
@@ -270,24 +270,24 @@ fn Evidence.leans_one_way(self, cables: Arrangement) -> Bool {
 
 // True if the angle by which one signal is off its azimuth would explain all the band's signals.
 fn Evidence.is_off_by_one_angle(self) -> Bool {
-  claim result == any first in @sectors {
+  claim result == any first in @sources {
     first.aim is some(seen) and @is_within_tolerance(bearing.turn(first.azimuth, seen.bearing))
   }
 
-  @sectors.any(first => @sectors.all(other => other.is_turned_like(first, @tolerance)))
+  @sources.any(first => @sources.all(other => other.is_turned_like(first, @tolerance)))
 }
 
-fn Sector.is_turned_like(self, other: Sector, tolerance: Degrees) -> Bool {
+fn MeasuredSource.is_turned_like(self, other: MeasuredSource, tolerance: Degrees) -> Bool {
   other.aim is some(aim)
     and not is_off(@aim, rotated(@azimuth, bearing.turn(other.azimuth, aim.bearing)), tolerance)
 }
 
 // True if one angle explains all the band's signals, and all its swaps together don't.
 fn Evidence.turn_explains_more(self, best: Arrangement) -> Bool {
-  require best.signal_at.size == @sectors.size
+  require best.signal_at.size == @sources.size
   claim result == (@is_explained_by_one_angle() and not @leaves_none_off(best))
 
-  List.filled_by(@sectors.size, at => at).any(at => @is_off_antenna(best.signal_at[at], at))
+  List.filled_by(@sources.size, at => at).any(at => @is_off_antenna(best.signal_at[at], at))
     and (@is_off_by_one_angle() or @is_within_one_angle())
 }
 
@@ -297,13 +297,13 @@ fn Evidence.is_within_one_angle(self) -> Bool {
   claim result == any turn in -179..181 { @is_within_figures(turn) }
 
   for turn in -179..181 {
-    if @sectors.all(sector => sector.may_be_turned(turn)) { return true }
+    if @sources.all(source => source.may_be_turned(turn)) { return true }
   }
 
   false
 }
 
-fn Sector.may_be_turned(self, turn: Turn) -> Bool {
+fn MeasuredSource.may_be_turned(self, turn: Turn) -> Bool {
   aim = @aim else return true
   separation(aim.bearing, rotated(@azimuth, turn)) <= aim.uncertainty
 }
@@ -311,7 +311,7 @@ fn Sector.may_be_turned(self, turn: Turn) -> Bool {
 // True if a signal that found no antenna of its own points along this one. Then two signals point
 // the same way, and the readings can't show which of them is on a turned antenna.
 fn Evidence.has_rival(self, antenna: Int, best: Arrangement) -> Bool {
-  require 0 <= antenna < @sectors.size, best.signal_at.size == @sectors.size
+  require 0 <= antenna < @sources.size, best.signal_at.size == @sources.size
   claim result == any own, signal in best.signal_at {
     @is_off_antenna(signal, own) and not @is_off_antenna(signal, antenna)
   }
@@ -326,38 +326,38 @@ fn Evidence.has_rival(self, antenna: Int, best: Arrangement) -> Bool {
 // True if a port is off the antenna that it's taken to be on, and points along another. Then the
 // one has turned onto the other, and the readings can't show whether the repair would be whole.
 fn Evidence.fits_only_elsewhere(self, port: Int, connector: Int) -> Bool {
-  require 0 <= port < @sectors.size, 0 <= connector < @sectors.size
+  require 0 <= port < @sources.size, 0 <= connector < @sources.size
   claim never panics
 
   @is_off_antenna(port, connector)
-    and @sectors.any(other => not is_off(@sectors[port].aim, other.azimuth, @tolerance))
+    and @sources.any(other => not is_off(@sources[port].aim, other.azimuth, @tolerance))
 }
 
 // True if a port is off the antenna that it's taken to be on, and may point as a signal with
 // left-out ports does. It could then be on that signal's antenna, in the place of one of those.
 fn Evidence.could_displace_left_out(self, port: Int, connector: Int) -> Bool {
-  require 0 <= port < @sectors.size, 0 <= connector < @sectors.size
+  require 0 <= port < @sources.size, 0 <= connector < @sources.size
   claim never panics
 
   @is_off_antenna(port, connector)
     and List
-      .filled_by(@sectors.size, at => at)
-      .any(at => @sectors[at].is_partial and not @are_apart(port, at))
+      .filled_by(@sources.size, at => at)
+      .any(at => @sources[at].is_partial and not @are_apart(port, at))
 }
 
 // True if a port is off this connector's antenna, but not off that of a signal with left-out ports.
 // It could then be crossed with one of those.
 pub fn Evidence.points_at_left_out(self, port: Int, connector: Int) -> Bool {
   @is_off_antenna(port, connector)
-    and @sectors.any(
-      other => other.is_partial and not is_off(@sectors[port].aim, other.azimuth, @tolerance)
+    and @sources.any(
+      other => other.is_partial and not is_off(@sources[port].aim, other.azimuth, @tolerance)
     )
 }
 
 // True if this antenna's signal could trade places with a crossed one on another, and leave no more
 // of them off their antennas. Then the readings can't show which cable is where.
 fn Evidence.has_twin(self, antenna: Int, best: Arrangement) -> Bool {
-  require 0 <= antenna < @sectors.size, best.signal_at.size == @sectors.size
+  require 0 <= antenna < @sources.size, best.signal_at.size == @sources.size
   claim never panics
   claim result == any other, signal in best.signal_at {
     not @are_siblings(other, antenna) and other != signal and @could_trade(best, antenna, other)
@@ -375,7 +375,7 @@ fn Evidence.has_twin(self, antenna: Int, best: Arrangement) -> Bool {
 }
 
 fn Evidence.could_trade(self, best: Arrangement, first: Size, second: Size) -> Bool {
-  require best.signal_at.size == @sectors.size, first < @sectors.size, second < @sectors.size
+  require best.signal_at.size == @sources.size, first < @sources.size, second < @sources.size
   claim never panics
 
   (one, other) = (best.signal_at[first], best.signal_at[second])
@@ -386,14 +386,14 @@ fn Evidence.could_trade(self, best: Arrangement, first: Size, second: Size) -> B
 // and leave neither off its azimuth. The search doesn't try that if the other seems to be as
 // planned. A left-out port has no direction, so it could trade with any.
 fn Evidence.could_be_in_a_ring(self, cables: Arrangement, antenna: Int) -> Bool {
-  require 0 <= antenna < @sectors.size, cables.signal_at.size == @sectors.size
+  require 0 <= antenna < @sources.size, cables.signal_at.size == @sources.size
   claim never panics
 
-  List.filled_by(@sectors.size, at => at).any(other => {
+  List.filled_by(@sources.size, at => at).any(other => {
     cables.signal_at[other] == other
       and not @are_siblings(other, antenna)
       and not @is_off_antenna(cables.signal_at[antenna], other)
-      and (@sectors[other].is_partial or not @is_off_antenna(other, antenna))
+      and (@sources[other].is_partial or not @is_off_antenna(other, antenna))
   })
 }
 
@@ -403,8 +403,8 @@ fn Evidence.misses(self, signal: Int, antenna: Int) -> Int {
 
 // True if readings cover both where a signal should point and where it does.
 pub fn Evidence.is_surveyed(self, at: Int) -> Bool {
-  sector = @sectors[at]
-  sector.aim is some(aim) and @coverage.covers(aim.bearing) and @coverage.covers(sector.azimuth)
+  source = @sources[at]
+  source.aim is some(aim) and @coverage.covers(aim.bearing) and @coverage.covers(source.azimuth)
 }
 
 pub fn Evidence.is_shown_off_plan(self, signal: Int) -> Bool {
@@ -413,7 +413,7 @@ pub fn Evidence.is_shown_off_plan(self, signal: Int) -> Bool {
 
 // How many degrees better than the plan an arrangement explains the signals, in all.
 pub fn Evidence.gain(self, cables: Arrangement) -> Int {
-  require cables.signal_at.size == @sectors.size
+  require cables.signal_at.size == @sources.size
   claim result
     == cables.crossed().sum(antenna => @degrees_closer(cables.signal_at[antenna], antenna))
 
@@ -427,14 +427,14 @@ pub fn Evidence.gain(self, cables: Arrangement) -> Int {
 // hears of fits better than the plan, and each recommended one is justified.
 pub spec fn Evidence.allows(self, crossings: [Crossing]) -> Bool {
   every crossing in crossings {
-    crossing.cables.signal_at.size == @sectors.size
+    crossing.cables.signal_at.size == @sources.size
       and (crossing.verdict is :no_match or @beats_plan(crossing.cables))
       and if crossing.verdict is :recommended {
         @justifies(crossing.cables) and @leaves_signals_whole(crossing.cables)
       }
   }
     and @keeps_signals_together(crossings)
-    and every at in 0..@sectors.size {
+    and every at in 0..@sources.size {
       crossings.count(crossing => crossing.cables.is_crossed(at))
         <= if @is_in_doubt(at) { 1 } else { 0 }
     }
@@ -443,7 +443,7 @@ pub spec fn Evidence.allows(self, crossings: [Crossing]) -> Bool {
 // If one angle explains all the signals, no swap is recommended unless the swaps explain them too.
 pub spec fn Evidence.spares_a_turned_mount(self, crossings: [Crossing]) -> Bool {
   if @is_explained_by_one_angle() and crossings.any(crossing => crossing.verdict is :recommended) {
-    every signal in 0..@sectors.size {
+    every signal in 0..@sources.size {
       @points_along(signal, signal) or any crossing in crossings {
         crossing.verdict is not :no_match and any antenna, carried in crossing.cables.signal_at {
           carried == signal and @points_along(signal, antenna)
@@ -455,25 +455,25 @@ pub spec fn Evidence.spares_a_turned_mount(self, crossings: [Crossing]) -> Bool 
 
 // The angle is within every ± figure, or else it's one signal's own, and leaves none off.
 spec fn Evidence.is_explained_by_one_angle(self) -> Bool {
-  any turn in -179..181 { @is_within_figures(turn) } or any first in @sectors {
+  any turn in -179..181 { @is_within_figures(turn) } or any first in @sources {
     first.aim is some(seen) and @is_within_tolerance(bearing.turn(first.azimuth, seen.bearing))
   }
 }
 
 // Each signal points within its ± figure of its azimuth, once that's turned.
 spec fn Evidence.is_within_figures(self, turn: Turn) -> Bool {
-  every sector in @sectors {
-    if sector.aim is some(aim) {
-      separation(aim.bearing, rotated(sector.azimuth, turn)) <= aim.uncertainty
+  every source in @sources {
+    if source.aim is some(aim) {
+      separation(aim.bearing, rotated(source.azimuth, turn)) <= aim.uncertainty
     }
   }
 }
 
 // No signal is off its azimuth, once that's turned.
 spec fn Evidence.is_within_tolerance(self, turn: Turn) -> Bool {
-  every sector in @sectors {
-    if sector.aim is some(aim) {
-      separation(aim.bearing, rotated(sector.azimuth, turn)) <= max(@tolerance, aim.uncertainty)
+  every source in @sources {
+    if source.aim is some(aim) {
+      separation(aim.bearing, rotated(source.azimuth, turn)) <= max(@tolerance, aim.uncertainty)
     }
   }
 }
@@ -483,7 +483,7 @@ spec fn Evidence.is_within_tolerance(self, turn: Turn) -> Bool {
 pub spec fn Evidence.rules_out_trades(self, crossings: [Crossing]) -> Bool {
   every swap in crossings {
     every here, signal in swap.cables.signal_at {
-      every there in 0..@sectors.size {
+      every there in 0..@sources.size {
         if swap.finds(signal, here)
             and not swap.cables.is_crossed(there)
             and not @are_siblings(here, there)
@@ -499,9 +499,9 @@ pub spec fn Evidence.rules_out_trades(self, crossings: [Crossing]) -> Bool {
 
 // The signal wouldn't be off its azimuth on this antenna. One with no direction never is.
 spec fn Evidence.points_along(self, signal: Int, antenna: Int) -> Bool {
-  @sectors.get(signal) is some(sector)
-    and @sectors.get(antenna) is some(other)
-    and if sector.aim is some(aim) {
+  @sources.get(signal) is some(source)
+    and @sources.get(antenna) is some(other)
+    and if source.aim is some(aim) {
       separation(aim.bearing, other.azimuth) <= max(@tolerance, aim.uncertainty)
     }
 }
@@ -510,8 +510,8 @@ spec fn Evidence.points_along(self, signal: Int, antenna: Int) -> Bool {
 spec fn Evidence.keeps_signals_together(self, crossings: [Crossing]) -> Bool {
   every one in crossings {
     every other in crossings {
-      every a, first in @sectors {
-        every b, second in @sectors {
+      every a, first in @sources {
+        every b, second in @sources {
           if first.owner == second.owner
               and one.cables.is_crossed(a)
               and other.cables.is_crossed(b) {
@@ -526,12 +526,12 @@ spec fn Evidence.keeps_signals_together(self, crossings: [Crossing]) -> Bool {
 // Every port of the swap's signals has a covered direction. The ports that it has on each of its
 // antennas show where that antenna's own will point afterward, and they point together.
 spec fn Evidence.leaves_signals_whole(self, cables: Arrangement) -> Bool {
-  cables.signal_at.size == @sectors.size and every crossed, moved in @sectors {
+  cables.signal_at.size == @sources.size and every crossed, moved in @sources {
     if cables.is_crossed(crossed) {
-      every sector in @sectors {
-        if sector.owner == moved.owner {
-          sector.aim is some(aim)
-            and @coverage.surrounds(sector.azimuth)
+      every source in @sources {
+        if source.owner == moved.owner {
+          source.aim is some(aim)
+            and @coverage.surrounds(source.azimuth)
             and @coverage.surrounds(aim.bearing)
         }
       } and (@are_on_azimuth(cables, moved.owner) or @are_together(cables, moved.owner))
@@ -540,7 +540,7 @@ spec fn Evidence.leaves_signals_whole(self, cables: Arrangement) -> Bool {
 }
 
 spec fn Evidence.are_on_azimuth(self, cables: Arrangement, owner: Size) -> Bool {
-  every at, connector in @sectors {
+  every at, connector in @sources {
     if connector.owner == owner and @aim_at(cables, at) is some(aim) {
       separation(aim.bearing, connector.azimuth) <= max(@tolerance, aim.uncertainty)
     }
@@ -548,8 +548,8 @@ spec fn Evidence.are_on_azimuth(self, cables: Arrangement, owner: Size) -> Bool 
 }
 
 spec fn Evidence.are_together(self, cables: Arrangement, owner: Size) -> Bool {
-  every one, first in @sectors {
-    every other, second in @sectors {
+  every one, first in @sources {
+    every other, second in @sources {
       if first.owner == owner
           and second.owner == owner
           and @aim_at(cables, one) is some(a)
@@ -562,30 +562,30 @@ spec fn Evidence.are_together(self, cables: Arrangement, owner: Size) -> Bool {
 
 // The direction of the port that an arrangement has on a connector.
 spec fn Evidence.aim_at(self, cables: Arrangement, connector: Int) -> Aim? {
-  (try @sectors.get(try cables.signal_at.get(connector))).aim
+  (try @sources.get(try cables.signal_at.get(connector))).aim
 }
 
 // The signal has no direction, or has one that's clearly not the planned one.
 pub spec fn Evidence.is_in_doubt(self, signal: Int) -> Bool {
-  @sectors.get(signal) is some(sector)
-    and if sector.aim is some(aim) {
-      separation(aim.bearing, sector.azimuth) > max(@tolerance, aim.uncertainty)
+  @sources.get(signal) is some(source)
+    and if source.aim is some(aim) {
+      separation(aim.bearing, source.azimuth) > max(@tolerance, aim.uncertainty)
     }
 }
 
 // What SPEC.md asks of a recommended swap, and that it never disturbs a sector that's working.
 pub spec fn Evidence.justifies(self, cables: Arrangement) -> Bool {
   crossed = range_list(0, cables.signal_at.size).filter(antenna => cables.is_crossed(antenna))
-  cables.signal_at.size == @sectors.size
+  cables.signal_at.size == @sources.size
     and crossed.all(at => {
-      sector = @sectors[at]
-      sector.aim is some(aim)
-        and @coverage.surrounds(sector.azimuth)
+      source = @sources[at]
+      source.aim is some(aim)
+        and @coverage.surrounds(source.azimuth)
         and @coverage.surrounds(aim.bearing)
-        and separation(aim.bearing, sector.azimuth) > @tolerance
-        and separation(aim.bearing, sector.azimuth) > aim.uncertainty
-        and not sector.is_disputed
-        and not sector.is_partial
+        and separation(aim.bearing, source.azimuth) > @tolerance
+        and separation(aim.bearing, source.azimuth) > aim.uncertainty
+        and not source.is_disputed
+        and not source.is_partial
     })
     and crossed.sum(antenna => @degrees_closer(cables.signal_at[antenna], antenna))
       >= @margin * crossed.size
@@ -598,8 +598,8 @@ spec fn Evidence.beats_plan(self, cables: Arrangement) -> Bool {
 
 // How much closer a signal points to this antenna's azimuth than to its planned one.
 spec fn Evidence.degrees_closer(self, signal: Int, antenna: Int) -> Int {
-  planned = @sectors.get(signal) else return 0
-  proposed = @sectors.get(antenna) else return 0
+  planned = @sources.get(signal) else return 0
+  proposed = @sources.get(antenna) else return 0
   aim = planned.aim else return 0
   separation(aim.bearing, planned.azimuth) - separation(aim.bearing, proposed.azimuth)
 }

@@ -12,15 +12,15 @@ fn evidence(rows: [(Bearing, Bearing?)]) -> Evidence {
 
 // Each row is a planned azimuth, and where each of its signal's ports was seen to point.
 fn with_ports(rows: [(Bearing, List<Bearing?>)]) -> Evidence {
-  var sectors = List<Sector>()
+  var sources = List<MeasuredSource>()
   for owner, (azimuth, ports) in rows {
     for seen in ports {
       aim = seen.map(toward => Aim { bearing: toward, uncertainty: 10 })
-      sectors.push(Sector { owner, azimuth, aim })
+      sources.push(MeasuredSource { owner, azimuth, aim })
     }
   }
 
-  Evidence { sectors, coverage: driven(0, 360), tolerance: 20, margin: 30, has_ports: true }
+  Evidence { sources, coverage: driven(0, 360), tolerance: 20, margin: 30, has_ports: true }
 }
 
 fn Evidence.outcome(self) -> Text {
@@ -31,7 +31,7 @@ test "every way to cross six cables is found" (order: [u8; 6], first: Bearing) {
   signal_at = List.filled_by(6, at => at).sorted_by(at => order[at])
   var site = evidence(List.filled_by(6, at => (Bearing((first + 60 * at) % 360), Bearing.of(-1))))
   for antenna, signal in signal_at {
-    site.sectors[signal].aim = Aim { bearing: site.sectors[antenna].azimuth, uncertainty: 10 }
+    site.sources[signal].aim = Aim { bearing: site.sources[antenna].azimuth, uncertainty: 10 }
   }
 
   var carried = signal_at
@@ -89,13 +89,13 @@ test "a swap waits for readings in its own directions, but not in others" {
 
 test "a swap isn't recommended on a plan that contradicts itself" {
   var swapped = evidence([(0, 120), (120, 0)])
-  swapped.sectors[1].is_disputed = true
+  swapped.sources[1].is_disputed = true
   expect swapped.outcome() == "[1, 0] disputed"
 }
 
 test "an estimate that's too wide to rule out the plan moves no cable" {
   var swapped = evidence([(0, 40), (40, 0)])
-  swapped.sectors[0].aim = Aim { bearing: 40, uncertainty: 45 }
+  swapped.sources[0].aim = Aim { bearing: 40, uncertainty: 45 }
   expect swapped.outcome() == ""
 }
 
@@ -157,8 +157,8 @@ test "the order of the plan's rows never decides which cables are exchanged" {
   var moved_count = 0
   for seed in 0..3000 {
     site = crowded(seed)
-    last = site.sectors.size - 1
-    backward = Evidence { ..site, sectors: site.sectors.reversed() }
+    last = site.sources.size - 1
+    backward = Evidence { ..site, sources: site.sources.reversed() }
     expect backward.placements()
         .map(((signal, antenna)) => (last - signal, last - antenna))
         .sorted()
@@ -184,7 +184,7 @@ test "at any tolerance, crossed cables are found if each estimate is as good as 
     var site = Evidence { ..evidence([(0, none), (120, none), (240, none)]), tolerance }
     for antenna, signal in signal_at {
       error = rng.below(2 * uncertainty + 1) - uncertainty
-      site.sectors[signal].aim = Aim { bearing: rotated(120 * antenna, error), uncertainty }
+      site.sources[signal].aim = Aim { bearing: rotated(120 * antenna, error), uncertainty }
     }
 
     var found: List<Int> = [0, 1, 2]
@@ -255,7 +255,7 @@ test "ports point together unless one is off its azimuth, and two rule each othe
 
   var site = with_ports([(0, [26, 120]), (120, [5, 120])])
   expect site.verdicts() == "[1, 2] half_repair"
-  site.sectors[2].aim = Aim { bearing: 5, uncertainty: 30 }
+  site.sources[2].aim = Aim { bearing: 5, uncertainty: 30 }
   expect site.verdicts() == "[1, 2] recommended"
 }
 
@@ -277,20 +277,20 @@ test "sound cables on a turned mount are exchanged only if that would leave no s
     azimuths = List.filled_by(2 + rng.below(4), _ => Bearing(rng.below(360)))
     var site = with_ports(azimuths.map(azimuth => (azimuth, List.filled(ports, Bearing.of(-1)))))
     site.has_ports = ports > 1
-    for edit sector in site.sectors {
+    for edit source in site.sources {
       error = rng.below(2 * uncertainty + 1) - uncertainty
-      sector.aim = Aim { bearing: rotated(rotated(sector.azimuth, turn), error), uncertainty }
+      source.aim = Aim { bearing: rotated(rotated(source.azimuth, turn), error), uncertainty }
     }
 
     crossings = site.crossings()
     if crossings.any(crossing => crossing.verdict is :mount_turned) { held_count += 1 }
     if crossings.all(crossing => crossing.verdict is not :recommended) { continue }
-    for antenna, sector in site.sectors {
+    for antenna, source in site.sources {
       swap = crossings.first_where(
         it => it.verdict is not :no_match and it.cables.crossed().has(antenna)
       )
       signal = swap?.cables.signal_at[antenna] else antenna
-      expect not is_off(site.sectors[signal].aim, sector.azimuth, site.tolerance)
+      expect not is_off(site.sources[signal].aim, source.azimuth, site.tolerance)
     }
   }
 
@@ -306,9 +306,9 @@ test "wherever the antennas point, a pair or a ring of three gets no exchange th
     var antenna_of = List.filled_by(azimuths.size, at => at)
     rng.shuffle(edit antenna_of[..3])
     var site = evidence(azimuths.map(azimuth => (azimuth, Bearing.of(-1))))
-    for signal, edit sector in site.sectors {
+    for signal, edit source in site.sources {
       error = rng.below(2 * uncertainty + 1) - uncertainty
-      sector.aim = Aim { bearing: rotated(azimuths[antenna_of[signal]], error), uncertainty }
+      source.aim = Aim { bearing: rotated(azimuths[antenna_of[signal]], error), uncertainty }
     }
 
     for (signal, antenna) in site.placements() {
@@ -336,7 +336,7 @@ test "a signal with no direction, or a left-out port, could be in any trade" {
 
   var site = with_ports([(0, [0]), (30, [120]), (120, [20])])
   expect site.verdicts() == "[1, 2] recommended"
-  site.sectors[0].is_partial = true
+  site.sources[0].is_partial = true
   expect site.verdicts() == "[1, 2] tied"
 }
 
@@ -352,6 +352,6 @@ test "a swap that's held for another reason doesn't give a turned mount or a tra
 test "a turned mount is weighed against all the band's swaps, held ones too" {
   var site = evidence([(0, 180), (90, 270), (180, 0), (270, 90)])
   expect site.verdicts() == "[0, 2] recommended; [1, 3] recommended"
-  site.sectors[1].is_disputed = true
+  site.sources[1].is_disputed = true
   expect site.verdicts() == "[0, 2] recommended; [1, 3] disputed"
 }

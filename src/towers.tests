@@ -6,7 +6,7 @@ import ./band_check { Rules }
 import ./bearing { Bearing, Separation }
 import ./diagnosis { Diagnosis }
 import ./drives
-import ./plan { Band, Sector }
+import ./plan { Band, Source }
 import ./pointing { Aim, Estimate }
 import ./survey { BandSurvey, Location }
 
@@ -54,7 +54,7 @@ fn made_up_band(edit rng: Rng, name: Str, planned: [Bearing], actual: [Bearing])
   // Each band lists the antennas in its own order, so a name from another band would be wrong.
   var antennas = List.filled_by(planned.size, at => at)
   rng.shuffle(edit antennas)
-  sectors = antennas.map(at => Sector {
+  sources = antennas.map(at => Source {
     signal: "{name}-{at + 1}",
     antenna: "{Char(u8(65 + at))}",
     azimuth: near(edit rng, planned[at], if rng.below(40) == 0 { 180 } else { 0 }),
@@ -73,7 +73,7 @@ fn made_up_band(edit rng: Rng, name: Str, planned: [Bearing], actual: [Bearing])
   start = rng.below(360)
   span = if rng.below(3) == 0 { 200 + rng.below(160) } else { 360 }
   driven = List.filled_by(100, _ => Bearing((start + rng.below(span)) % 360))
-  MeasuredBand { band: Band { name, sectors }, driven, estimates }
+  MeasuredBand { band: Band { name, sources }, driven, estimates }
 }
 
 // A tower of one band with ports, and the antenna that each port really feeds. With `is_plain`,
@@ -85,20 +85,20 @@ pub fn made_up_with_ports(seed: Int, is_plain: Bool) -> (Tower, List<Text>) {
   planned = List.filled_by(count, at => near(edit rng, first + at * 360 / count, 10))
   band = drives.with_ports(drives.band("800", planned), planned.map(_ => 1 + rng.below(4)))
 
-  var fed = copy band.sectors
+  var fed = copy band.sources
   for _ in 0..rng.below(5) { fed.swap(rng.below(fed.size), rng.below(fed.size)) }
   turned = if is_plain { 0 } else { rng.below(2) * rng.below(360) }
-  estimates = fed.map(sector => match if is_plain { 2 } else { rng.below(40) } {
+  estimates = fed.map(source => match if is_plain { 2 } else { rng.below(40) } {
     0 => Estimate.silent
     1 => Estimate.unclear
     else =>
-      toward(near(edit rng, sector.azimuth + if sector.antenna == "A" { turned } else { 0 }, 9))
+      toward(near(edit rng, source.azimuth + if source.antenna == "A" { turned } else { 0 }, 9))
   })
 
   start = rng.below(360)
   span = if is_plain or rng.below(4) > 0 { 360 } else { 200 + rng.below(160) }
   driven = List.filled_by(span / 4, at => Bearing((start + 4 * at) % 360))
-  (Tower { bands: [MeasuredBand { band, driven, estimates }] }, fed.map(sector => sector.antenna))
+  (Tower { bands: [MeasuredBand { band, driven, estimates }] }, fed.map(source => source.antenna))
 }
 
 // The same tower, from a scanner that logs only these ports.
@@ -107,8 +107,8 @@ pub fn Tower.keeping(self, names: [Text]) -> Tower {
   var kept = copy self
   for at, measured in @bands {
     kept.bands[at].band = site.bands[at]
-    kept.bands[at].estimates = site.bands[at].sectors.map(sector => {
-      measured.estimates[measured.band.sectors.find(sector) else panic("it's in the whole plan")]
+    kept.bands[at].estimates = site.bands[at].sources.map(source => {
+      measured.estimates[measured.band.sources.find(source) else panic("it's in the whole plan")]
     })
   }
 

@@ -4,14 +4,14 @@ part of band_check
 // Taken together, a band's swaps still put each signal on just one antenna.
 pub proof fn is_found_once(checked: BandCheck, signal: Int, antenna: Int) {
   claim if checked.swaps_find(signal, antenna) {
-    checked.swaps_move(signal) and every other in 0..checked.band.sectors.size {
+    checked.swaps_move(signal) and every other in 0..checked.band.sources.size {
       if checked.swaps_find(signal, other) { other == antenna }
     }
   }
 
   first = checked.crossings.find_where(crossing => crossing.finds(signal, antenna)) else return
   arrangement.has_one_antenna(checked.crossings[first].cables, signal)
-  prove every other in 0..checked.band.sectors.size {
+  prove every other in 0..checked.band.sources.size {
     if checked.swaps_find(signal, other) { other == antenna }
   } by {
     if checked.crossings.find_where(crossing => crossing.finds(signal, other)) is some(second) {

@@ -8,11 +8,11 @@ pub spec fn Evidence.is_turned(self, original: Evidence, degrees: Turn) -> Bool 
     and @margin == original.margin
     and @has_ports == original.has_ports
     and @coverage.is_turned(original.coverage, degrees)
-    and @sectors.size == original.sectors.size
-    and every at, sector in @sectors { sector.is_turned(original.sectors[at], degrees) }
+    and @sources.size == original.sources.size
+    and every at, source in @sources { source.is_turned(original.sources[at], degrees) }
 }
 
-spec fn Sector.is_turned(self, original: Sector, degrees: Turn) -> Bool {
+spec fn MeasuredSource.is_turned(self, original: MeasuredSource, degrees: Turn) -> Bool {
   @azimuth == rotated(original.azimuth, degrees)
     and @owner == original.owner
     and @rank == original.rank
@@ -38,7 +38,7 @@ pub proof fn north_is_not_special(a: Evidence, b: Evidence, degrees: Turn) {
   prove every cables: Arrangement {
     every best: Arrangement {
       every ties: List<Int> {
-        if cables.signal_at.size == a.sectors.size and best.signal_at.size == a.sectors.size {
+        if cables.signal_at.size == a.sources.size and best.signal_at.size == a.sources.size {
           if a.verdict(cables, best, ties) returns was {
             if b.verdict(cables, best, ties) returns now { now == was }
           }
@@ -52,8 +52,8 @@ pub proof fn north_is_not_special(a: Evidence, b: Evidence, degrees: Turn) {
 
 proof fn same_angles(a: Evidence, b: Evidence, degrees: Turn) {
   require b.is_turned(a, degrees)
-  claim every signal in 0..a.sectors.size {
-    every antenna in 0..a.sectors.size {
+  claim every signal in 0..a.sources.size {
+    every antenna in 0..a.sources.size {
       b.error(signal, antenna) == a.error(signal, antenna)
         and b.is_off_antenna(signal, antenna) == a.is_off_antenna(signal, antenna)
     }
@@ -61,23 +61,23 @@ proof fn same_angles(a: Evidence, b: Evidence, degrees: Turn) {
 }
 
 proof fn same_coverage(a: Evidence, b: Evidence, degrees: Turn, at: Size) {
-  require b.is_turned(a, degrees), at < a.sectors.size
+  require b.is_turned(a, degrees), at < a.sources.size
   claim b.is_surveyed(at) == a.is_surveyed(at)
 
   // Both the planned direction and the measured one are covered just as they were.
-  coverage.north_is_not_special(a.coverage, b.coverage, degrees, a.sectors[at].azimuth)
-  if a.sectors[at].aim is some(aim) {
+  coverage.north_is_not_special(a.coverage, b.coverage, degrees, a.sources[at].azimuth)
+  if a.sources[at].aim is some(aim) {
     coverage.north_is_not_special(a.coverage, b.coverage, degrees, aim.bearing)
   }
 }
 
 proof fn same_deviation(a: Evidence, b: Evidence, degrees: Turn, signal: Size, antenna: Size) {
-  require b.is_turned(a, degrees), signal < a.sectors.size, antenna < a.sectors.size
+  require b.is_turned(a, degrees), signal < a.sources.size, antenna < a.sources.size
   claim b.deviation(signal, antenna) == a.deviation(signal, antenna)
 }
 
 proof fn same_mount(a: Evidence, b: Evidence, degrees: Turn, cables: Arrangement) {
-  require b.is_turned(a, degrees), cables.signal_at.size == a.sectors.size
+  require b.is_turned(a, degrees), cables.signal_at.size == a.sources.size
   claim if a.leans_one_way(cables) returns was {
     if b.leans_one_way(cables) returns now { now == was }
   }
@@ -86,19 +86,19 @@ proof fn same_mount(a: Evidence, b: Evidence, degrees: Turn, cables: Arrangement
     if b.is_off_by_one_angle() returns now { now == was }
   }
 
-  prove every signal in 0..a.sectors.size {
-    every antenna in 0..a.sectors.size {
+  prove every signal in 0..a.sources.size {
+    every antenna in 0..a.sources.size {
       b.deviation(signal, antenna) == a.deviation(signal, antenna)
     }
   } by {
     same_deviation(a, b, degrees, signal, antenna)
   }
 
-  prove every signal in 0..a.sectors.size { b.uncertainty(signal) == a.uncertainty(signal) }
-  prove every first in 0..a.sectors.size {
-    every other in 0..a.sectors.size {
-      b.sectors[other].is_turned_like(b.sectors[first], b.tolerance)
-        == a.sectors[other].is_turned_like(a.sectors[first], a.tolerance)
+  prove every signal in 0..a.sources.size { b.uncertainty(signal) == a.uncertainty(signal) }
+  prove every first in 0..a.sources.size {
+    every other in 0..a.sources.size {
+      b.sources[other].is_turned_like(b.sources[first], b.tolerance)
+        == a.sources[other].is_turned_like(a.sources[first], a.tolerance)
     }
   } by {
     same_deviation(a, b, degrees, first, first)
@@ -120,19 +120,19 @@ proof fn same_best(a: Evidence, b: Evidence, degrees: Turn) {
     if b.ties() returns turned { turned == original }
   }
 
-  prove range_list(0, a.sectors.size).filter(at => b.is_in_doubt(at))
-      == range_list(0, a.sectors.size).filter(at => a.is_in_doubt(at)) by {
-    filter_same(range_list(0, a.sectors.size), at => b.is_in_doubt(at), at => a.is_in_doubt(at))
+  prove range_list(0, a.sources.size).filter(at => b.is_in_doubt(at))
+      == range_list(0, a.sources.size).filter(at => a.is_in_doubt(at)) by {
+    filter_same(range_list(0, a.sources.size), at => b.is_in_doubt(at), at => a.is_in_doubt(at))
   }
 
   prove b.suspects() == a.suspects()
-  prove every signal in 0..a.sectors.size {
-    every antenna in 0..a.sectors.size { b.cost(signal, antenna) == a.cost(signal, antenna) }
+  prove every signal in 0..a.sources.size {
+    every antenna in 0..a.sources.size { b.cost(signal, antenna) == a.cost(signal, antenna) }
   }
 
   prove b.ranks() == a.ranks()
   prove every suspects: List<Int> {
-    if every at in suspects { 0 <= at < a.sectors.size } { b.costs(suspects) == a.costs(suspects) }
+    if every at in suspects { 0 <= at < a.sources.size } { b.costs(suspects) == a.costs(suspects) }
   }
 }
 
@@ -145,7 +145,7 @@ spec fn Evidence.due_verdict(self, cables: Arrangement, best: Arrangement, ties:
   ports = cables.ports_touched(@owners())
   if not ports.all(at => @is_surveyed(at)) { return :needs_readings }
   if not crossed.all(at => @is_off_antenna(at, at)) { return :no_match }
-  if crossed.any(at => @sectors[at].is_disputed) { return :disputed }
+  if crossed.any(at => @sources[at].is_disputed) { return :disputed }
   if @gain(cables) < @margin * crossed.size { return :short_of_margin }
   if @leans_one_way(cables) and @is_off_by_one_angle() { return :mount_turned }
   if crossed.any(at => @is_split(cables, at)) { return :half_repair }
@@ -155,7 +155,7 @@ spec fn Evidence.due_verdict(self, cables: Arrangement, best: Arrangement, ties:
   }
 
   if crossed.any(at => ties.has(at) or @has_twin(at, best)) { return :tied }
-  if crossed.any(at => @sectors[at].is_partial) { return :partial }
+  if crossed.any(at => @sources[at].is_partial) { return :partial }
   if crossed.any(at => @could_displace_left_out(cables.signal_at[at], at)) { return :hidden_ring }
   if @turn_explains_more(best) { return :mount_turned }
   if crossed.any(at => @could_be_in_a_ring(cables, at)) { return :tied }
@@ -163,7 +163,7 @@ spec fn Evidence.due_verdict(self, cables: Arrangement, best: Arrangement, ties:
 }
 
 proof fn same_twins(a: Evidence, b: Evidence, degrees: Turn, best: Arrangement, at: Size) {
-  require b.is_turned(a, degrees), best.signal_at.size == a.sectors.size, at < a.sectors.size
+  require b.is_turned(a, degrees), best.signal_at.size == a.sources.size, at < a.sources.size
   claim if a.has_twin(at, best) returns was {
     if b.has_twin(at, best) returns now { now == was }
   }
@@ -172,13 +172,13 @@ proof fn same_twins(a: Evidence, b: Evidence, degrees: Turn, best: Arrangement, 
 }
 
 proof fn same_ports(a: Evidence, b: Evidence, degrees: Turn, cables: Arrangement) {
-  require b.is_turned(a, degrees), cables.signal_at.size == a.sectors.size
+  require b.is_turned(a, degrees), cables.signal_at.size == a.sources.size
   claim if a.leaves_two_antennas_off(cables) returns was {
     if b.leaves_two_antennas_off(cables) returns now { now == was }
   }
 
-  claim every port in 0..a.sectors.size {
-    every at in 0..a.sectors.size {
+  claim every port in 0..a.sources.size {
+    every at in 0..a.sources.size {
       b.fits_only_elsewhere(port, at) == a.fits_only_elsewhere(port, at)
     }
   }
@@ -187,40 +187,40 @@ proof fn same_ports(a: Evidence, b: Evidence, degrees: Turn, cables: Arrangement
 }
 
 proof fn same_split(a: Evidence, b: Evidence, degrees: Turn, cables: Arrangement, at: Size) {
-  require b.is_turned(a, degrees), cables.signal_at.size == a.sectors.size, at < a.sectors.size
+  require b.is_turned(a, degrees), cables.signal_at.size == a.sources.size, at < a.sources.size
   claim if a.is_split(cables, at) returns was {
     if b.is_split(cables, at) returns now { now == was }
   }
 
   same_angles(a, b, degrees)
-  prove every port in 0..a.sectors.size { b.is_surveyed(port) == a.is_surveyed(port) } by {
+  prove every port in 0..a.sources.size { b.is_surveyed(port) == a.is_surveyed(port) } by {
     same_coverage(a, b, degrees, port)
   }
 
-  prove every one in 0..a.sectors.size {
-    every other in 0..a.sectors.size { b.are_apart(one, other) == a.are_apart(one, other) }
+  prove every one in 0..a.sources.size {
+    every other in 0..a.sources.size { b.are_apart(one, other) == a.are_apart(one, other) }
   }
 
-  prove b.are_together(cables, a.sectors[at].owner) == a.are_together(cables, a.sectors[at].owner)
+  prove b.are_together(cables, a.sources[at].owner) == a.are_together(cables, a.sources[at].owner)
 }
 
 proof fn same_left_out(a: Evidence, b: Evidence, degrees: Turn, port: Size, at: Size) {
-  require b.is_turned(a, degrees), port < a.sectors.size, at < a.sectors.size
+  require b.is_turned(a, degrees), port < a.sources.size, at < a.sources.size
   claim b.could_displace_left_out(port, at) == a.could_displace_left_out(port, at)
 
   same_angles(a, b, degrees)
-  prove every other in 0..a.sectors.size { b.are_apart(port, other) == a.are_apart(port, other) }
+  prove every other in 0..a.sources.size { b.are_apart(port, other) == a.are_apart(port, other) }
 }
 
 proof fn same_ring(a: Evidence, b: Evidence, degrees: Turn, cables: Arrangement, at: Size) {
-  require b.is_turned(a, degrees), cables.signal_at.size == a.sectors.size, at < a.sectors.size
+  require b.is_turned(a, degrees), cables.signal_at.size == a.sources.size, at < a.sources.size
   claim b.could_be_in_a_ring(cables, at) == a.could_be_in_a_ring(cables, at)
 
   same_angles(a, b, degrees)
 }
 
 proof fn same_one_angle(a: Evidence, b: Evidence, degrees: Turn, best: Arrangement) {
-  require b.is_turned(a, degrees), best.signal_at.size == a.sectors.size
+  require b.is_turned(a, degrees), best.signal_at.size == a.sources.size
   claim if a.turn_explains_more(best) returns was {
     if b.turn_explains_more(best) returns now { now == was }
   }
@@ -236,8 +236,8 @@ proof fn same_figures(a: Evidence, b: Evidence, degrees: Turn, turn: Turn) {
   require b.is_turned(a, degrees)
   claim b.is_within_figures(turn) == a.is_within_figures(turn)
 
-  prove every at in 0..a.sectors.size {
-    b.sectors[at].may_be_turned(turn) == a.sectors[at].may_be_turned(turn)
+  prove every at in 0..a.sources.size {
+    b.sources[at].may_be_turned(turn) == a.sources[at].may_be_turned(turn)
   }
 }
 
@@ -250,41 +250,41 @@ proof fn same_verdict(
   ties: [Int],
 ) {
   require b.is_turned(a, degrees)
-  claim if cables.signal_at.size == a.sectors.size and best.signal_at.size == a.sectors.size {
+  claim if cables.signal_at.size == a.sources.size and best.signal_at.size == a.sources.size {
     if a.verdict(cables, best, ties) returns was {
       if b.verdict(cables, best, ties) returns now { now == was }
     }
   }
 
   same_angles(a, b, degrees)
-  prove every at in 0..a.sectors.size { b.is_surveyed(at) == a.is_surveyed(at) } by {
+  prove every at in 0..a.sources.size { b.is_surveyed(at) == a.is_surveyed(at) } by {
     same_coverage(a, b, degrees, at)
   }
 
-  if cables.signal_at.size != a.sectors.size or best.signal_at.size != a.sectors.size { return }
-  prove every at in 0..a.sectors.size { b.has_rival(at, best) == a.has_rival(at, best) }
-  prove every signal in 0..a.sectors.size {
-    every antenna in 0..a.sectors.size {
+  if cables.signal_at.size != a.sources.size or best.signal_at.size != a.sources.size { return }
+  prove every at in 0..a.sources.size { b.has_rival(at, best) == a.has_rival(at, best) }
+  prove every signal in 0..a.sources.size {
+    every antenna in 0..a.sources.size {
       b.degrees_closer(signal, antenna) == a.degrees_closer(signal, antenna)
     }
   }
 
   prove b.gain(cables) == a.gain(cables)
   same_mount(a, b, degrees, cables)
-  prove every at in 0..a.sectors.size { b.has_twin(at, best) == a.has_twin(at, best) } by {
+  prove every at in 0..a.sources.size { b.has_twin(at, best) == a.has_twin(at, best) } by {
     same_twins(a, b, degrees, best, at)
   }
 
   crossed = cables.crossed()
   prove b.owners() == a.owners()
   same_ports(a, b, degrees, cables)
-  prove every at in 0..a.sectors.size { b.is_split(cables, at) == a.is_split(cables, at) } by {
+  prove every at in 0..a.sources.size { b.is_split(cables, at) == a.is_split(cables, at) } by {
     same_split(a, b, degrees, cables, at)
   }
 
-  prove crossed.any(at => b.sectors[at].is_disputed) == crossed.any(at => a.sectors[at].is_disputed)
-  prove crossed.any(at => b.sectors[at].is_partial) == crossed.any(at => a.sectors[at].is_partial)
-  prove every at in 0..a.sectors.size {
+  prove crossed.any(at => b.sources[at].is_disputed) == crossed.any(at => a.sources[at].is_disputed)
+  prove crossed.any(at => b.sources[at].is_partial) == crossed.any(at => a.sources[at].is_partial)
+  prove every at in 0..a.sources.size {
     b.could_displace_left_out(cables.signal_at[at], at)
       == a.could_displace_left_out(cables.signal_at[at], at)
   } by {
@@ -292,7 +292,7 @@ proof fn same_verdict(
   }
 
   same_one_angle(a, b, degrees, best)
-  prove every at in 0..a.sectors.size {
+  prove every at in 0..a.sources.size {
     b.could_be_in_a_ring(cables, at) == a.could_be_in_a_ring(cables, at)
   } by {
     same_ring(a, b, degrees, cables, at)
@@ -300,25 +300,25 @@ proof fn same_verdict(
 }
 
 proof fn is_measured(site: Evidence, cables: Arrangement) {
-  require cables.signal_at.size == site.sectors.size
+  require cables.signal_at.size == site.sources.size
   require cables.ports_touched(site.owners()).all(at => site.is_surveyed(at))
-  claim every at in 0..site.sectors.size {
-    if cables.is_crossed(at) { site.sectors[at].aim is not none }
+  claim every at in 0..site.sources.size {
+    if cables.is_crossed(at) { site.sources[at].aim is not none }
   }
 }
 
 proof fn is_whole(site: Evidence, cables: Arrangement) {
-  require cables.signal_at.size == site.sectors.size
+  require cables.signal_at.size == site.sources.size
   require cables.ports_touched(site.owners()).all(at => site.is_surveyed(at))
   require not cables.crossed().any(at => site.is_split(cables, at))
   claim site.leaves_signals_whole(cables)
 
-  prove every at in 0..site.sectors.size {
+  prove every at in 0..site.sources.size {
     if cables.touches(site.owners(), at) { site.is_surveyed(at) }
   }
 
   // A port that's on another's connector is crossed itself, so it has been surveyed too.
-  prove every at in 0..site.sectors.size {
+  prove every at in 0..site.sources.size {
     if cables.touches(site.owners(), at) { site.is_surveyed(cables.signal_at[at]) }
   } by {
     arrangement.has_one_antenna(cables, cables.signal_at[at])
@@ -345,13 +345,13 @@ spec fn Evidence.has_no_trade(self, cables: Arrangement, best: Arrangement) -> B
 }
 
 proof fn cannot_trade(site: Evidence, cables: Arrangement, best: Arrangement) {
-  require cables.signal_at.size == site.sectors.size, best.signal_at.size == site.sectors.size
+  require cables.signal_at.size == site.sources.size, best.signal_at.size == site.sources.size
   require not cables.crossed().any(at => site.has_twin(at, best))
   require not cables.crossed().any(at => site.could_be_in_a_ring(cables, at))
   claim if cables.is_part_of(best) { site.has_no_trade(cables, best) }
 
   if not cables.is_part_of(best) { return }
-  prove every here in 0..site.sectors.size {
+  prove every here in 0..site.sources.size {
     if cables.is_crossed(here) {
       not site.has_twin(here, best) and not site.could_be_in_a_ring(cables, here)
     }
@@ -363,14 +363,14 @@ spec fn Evidence.mends(self, cables: Arrangement) -> Bool {
   every antenna, signal in cables.signal_at {
     if cables.is_crossed(antenna) { @is_in_doubt(antenna) and @points_along(signal, antenna) }
   }
-    and any signal in 0..@sectors.size {
+    and any signal in 0..@sources.size {
       cables.is_crossed(signal) and not @points_along(signal, signal)
     }
 }
 
 // Such a swap brings every signal closer that has a direction.
 proof fn gains(site: Evidence, cables: Arrangement) {
-  require cables.signal_at.size == site.sectors.size
+  require cables.signal_at.size == site.sources.size
   claim if site.mends(cables) { site.beats_plan(cables) }
 
   if not site.mends(cables) { return }
@@ -380,7 +380,7 @@ proof fn gains(site: Evidence, cables: Arrangement) {
   }
 
   prove every at in crossed { site.degrees_closer(cables.signal_at[at], at) >= 0 }
-  signal = range_list(0, site.sectors.size)
+  signal = range_list(0, site.sources.size)
       .find_where(at => cables.is_crossed(at) and not site.points_along(at, at))
     else return
   arrangement.has_one_antenna(cables, signal)
@@ -388,8 +388,8 @@ proof fn gains(site: Evidence, cables: Arrangement) {
 }
 
 proof fn spares_mount(site: Evidence, best: Arrangement, crossings: [Crossing]) {
-  require best.signal_at.size == site.sectors.size
-  require every at in 0..site.sectors.size {
+  require best.signal_at.size == site.sources.size
+  require every at in 0..site.sources.size {
     if best.is_crossed(at) {
       site.is_in_doubt(at) and crossings.any(it => it.cables.is_crossed(at))
     }
@@ -407,7 +407,7 @@ proof fn spares_mount(site: Evidence, best: Arrangement, crossings: [Crossing]) 
 }
 
 proof fn has_no_trades(site: Evidence, best: Arrangement, crossings: [Crossing]) {
-  require best.signal_at.size == site.sectors.size
+  require best.signal_at.size == site.sources.size
   require every crossing in crossings {
     crossing.cables.is_part_of(best)
       and if crossing.verdict is :recommended { site.has_no_trade(crossing.cables, best) }
