@@ -1,15 +1,15 @@
 // A way in which a band's cables could be connected.
 //
-// Signals and antennas are numbered by their place in the plan, which has signal 0 on antenna 0,
-// and so on. On a band with ports, each port counts as a signal, and each connector as an antenna.
+// Sources and antennas are numbered by their place in the plan, which has source 0 on antenna 0,
+// and so on. On a band with ports, each port is a source, and each connector counts as an antenna.
 // Where that matters, `owners` has a number for each port, which only one signal's ports share. It
 // also stands for the antenna that the plan has them on.
 
-// `signal_at` has the signal that each antenna carries.
-pub type Arrangement { pub readonly signal_at: List<Size> }
-  // Each of the band's signals is on exactly one antenna, and no antenna carries any other signal.
-  claim every signal in 0..@signal_at.size { @signal_at.count_of(signal) == 1 }
-  claim every signal in @signal_at { signal < @signal_at.size }
+// `signal_at` has the source that each antenna carries.
+pub type Arrangement { pub readonly source_at: List<Size> }
+  // Each of the band's sources is on exactly one antenna, and no antenna carries any other source.
+  claim every source in 0..@source_at.size { @source_at.count_of(source) == 1 }
+  claim every source in @source_at { source < @source_at.size }
 
 pub Arrangement is Equal
 
@@ -17,55 +17,55 @@ pub Arrangement is Equal
 pub data Exchange { first: Size, second: Size }
 
 pub fn Arrangement.planned(size: Size) -> Arrangement {
-  claim result.signal_at.size == size
-  claim every antenna, signal in result.signal_at { signal == antenna }
+  claim result.source_at.size == size
+  claim every antenna, source in result.source_at { source == antenna }
 
-  Arrangement { signal_at: List.filled_by(size, antenna => antenna) }
+  Arrangement { source_at: List.filled_by(size, antenna => antenna) }
 }
 
-pub fn Arrangement.antenna_of(self, signal: Size) -> Size {
-  require signal < @signal_at.size
-  claim result < @signal_at.size and @signal_at[result] == signal
+pub fn Arrangement.antenna_of(self, source: Size) -> Size {
+  require source < @source_at.size
+  claim result < @source_at.size and @source_at[result] == source
 
-  @signal_at.find(signal) else panic("each signal is on an antenna")
+  @source_at.find(source) else panic("each source is on an antenna")
 }
 
 pub fn Arrangement.exchange(edit self, exchange: Exchange) {
-  require exchange.first < @signal_at.size, exchange.second < @signal_at.size
-  claim @signal_at == after_one(old @signal_at, exchange)
+  require exchange.first < @source_at.size, exchange.second < @source_at.size
+  claim @source_at == after_one(old @source_at, exchange)
 
-  @signal_at.swap(exchange.first, exchange.second)
+  @source_at.swap(exchange.first, exchange.second)
 }
 
-// Puts a signal on an antenna. The signal that was there takes its place.
-pub fn Arrangement.connect(edit self, signal: Size, antenna: Size) {
-  require signal < @signal_at.size, antenna < @signal_at.size
-  claim @signal_at.size == (old @signal_at).size and @signal_at[antenna] == signal
+// Puts a source on an antenna. The source that was there takes its place.
+pub fn Arrangement.connect(edit self, source: Size, antenna: Size) {
+  require source < @source_at.size, antenna < @source_at.size
+  claim @source_at.size == (old @source_at).size and @source_at[antenna] == source
 
-  @exchange(Exchange { first: antenna, second: @antenna_of(signal) })
+  @exchange(Exchange { first: antenna, second: @antenna_of(source) })
 }
 
-// Returns the antennas that carry another signal than the planned one.
+// Returns the antennas that carry another source than the planned one.
 pub fn Arrangement.crossed(self) -> List<Int> {
-  claim result == range_list(0, @signal_at.size).filter(antenna => @is_crossed(antenna))
+  claim result == range_list(0, @source_at.size).filter(antenna => @is_crossed(antenna))
 
-  List.filled_by(@signal_at.size, at => at).filter(antenna => @signal_at[antenna] != antenna)
+  List.filled_by(@source_at.size, at => at).filter(antenna => @source_at[antenna] != antenna)
 }
 
 // Splits the crossed cables into the smallest groups that can be put right by themselves, without
 // leaving a signal half repaired. Each result has one group crossed, and everything else as
 // planned.
 pub fn Arrangement.groups(self, owners: [Size]) -> List<Arrangement> {
-  require owners.size == @signal_at.size
+  require owners.size == @source_at.size
   claim every one in result { one.is_group_of(self, owners) }
-  claim every antenna in 0..@signal_at.size {
+  claim every antenna in 0..@source_at.size {
     result.count(one => one.is_crossed(antenna)) == if @is_crossed(antenna) { 1 } else { 0 }
   }
 
   var groups = List<Arrangement>()
-  for start in 0..@signal_at.size {
+  for start in 0..@source_at.size {
     invariant every one in groups { one.is_group_of(self, owners) }
-    invariant every antenna in 0..@signal_at.size {
+    invariant every antenna in 0..@source_at.size {
       groups.count(one => one.is_crossed(antenna)) <= 1
     }
 
@@ -73,8 +73,8 @@ pub fn Arrangement.groups(self, owners: [Size]) -> List<Arrangement> {
       if @is_crossed(antenna) { groups.any(one => one.is_crossed(antenna)) }
     }
 
-    if @signal_at[start] == start { continue }
-    if groups.any(found => found.signal_at[start] != start) { continue }
+    if @source_at[start] == start { continue }
+    if groups.any(found => found.source_at[start] != start) { continue }
     groups.push(@group_through(start, owners))
   }
 
@@ -82,7 +82,7 @@ pub fn Arrangement.groups(self, owners: [Size]) -> List<Arrangement> {
 }
 
 fn Arrangement.group_through(self, start: Size, owners: [Size]) -> Arrangement {
-  require start < @signal_at.size, @signal_at[start] != start, owners.size == @signal_at.size
+  require start < @source_at.size, @source_at[start] != start, owners.size == @source_at.size
   claim result.is_group_of(self, owners) and result.is_crossed(start)
 
   // No other group can have one of these cables without having them all.
@@ -92,7 +92,7 @@ fn Arrangement.group_through(self, start: Size, owners: [Size]) -> Arrangement {
     }
   }
 
-  var one = Arrangement.planned(@signal_at.size)
+  var one = Arrangement.planned(@source_at.size)
   @add_loop(edit one, start)
   loop {
     invariant one.is_part_of(self) and one.is_crossed(start)
@@ -102,7 +102,7 @@ fn Arrangement.group_through(self, start: Size, owners: [Size]) -> Arrangement {
       }
     }
 
-    next = @crossed().first_where(at => one.signal_at[at] == at and one.touches(owners, at))
+    next = @crossed().first_where(at => one.source_at[at] == at and one.touches(owners, at))
       else return one
     @add_loop(edit one, next)
   }
@@ -110,19 +110,19 @@ fn Arrangement.group_through(self, start: Size, owners: [Size]) -> Arrangement {
 
 // Returns every port of each signal that has a crossed one.
 pub fn Arrangement.ports_touched(self, owners: [Size]) -> List<Int> {
-  require owners.size == @signal_at.size
+  require owners.size == @source_at.size
 
   List.filled_by(owners.size, at => at).filter(port => @touches(owners, port))
 }
 
 // True if this port, or another of its signal's, is crossed.
 pub fn Arrangement.touches(self, owners: [Size], port: Int) -> Bool {
-  require owners.size == @signal_at.size, 0 <= port < owners.size
+  require owners.size == @source_at.size, 0 <= port < owners.size
   claim never panics
   claim result == any at, owner in owners { owner == owners[port] and @is_crossed(at) }
 
   for at, owner in owners {
-    if owner == owners[port] and @signal_at[at] != at { return true }
+    if owner == owners[port] and @source_at[at] != at { return true }
   }
 
   false
@@ -130,10 +130,10 @@ pub fn Arrangement.touches(self, owners: [Size], port: Int) -> Bool {
 
 // Crosses in `one` the cable at `start`, the one whose place that has taken, and so on round.
 fn Arrangement.add_loop(self, edit one: Arrangement, start: Size) {
-  require start < @signal_at.size, @signal_at[start] != start
+  require start < @source_at.size, @source_at[start] != start
   proved require one.is_part_of(self) and not one.is_crossed(start)
   claim one.is_part_of(self) and one.is_crossed(start)
-  claim every at in 0..@signal_at.size {
+  claim every at in 0..@source_at.size {
     if (old one).is_crossed(at) { one.is_crossed(at) }
   }
 
@@ -144,15 +144,15 @@ fn Arrangement.add_loop(self, edit one: Arrangement, start: Size) {
   }
 
   var antenna = start
-  while @signal_at[antenna] != start {
-    invariant one.signal_at.size == @signal_at.size and @is_crossed(antenna)
-    invariant one.signal_at[antenna] == start
+  while @source_at[antenna] != start {
+    invariant one.source_at.size == @source_at.size and @is_crossed(antenna)
+    invariant one.source_at[antenna] == start
     invariant antenna == start or one.is_crossed(start)
-    invariant every at, signal in one.signal_at {
-      at == antenna or signal == at or signal == @signal_at[at]
+    invariant every at, source in one.source_at {
+      at == antenna or source == at or source == @source_at[at]
     }
 
-    invariant every at in 0..@signal_at.size {
+    invariant every at in 0..@source_at.size {
       if (old one).is_crossed(at) { one.is_crossed(at) }
     }
 
@@ -162,7 +162,7 @@ fn Arrangement.add_loop(self, edit one: Arrangement, start: Size) {
       }
     }
 
-    next = @signal_at[antenna]
+    next = @source_at[antenna]
     proof has_one_antenna(self, next)
     proof has_one_antenna(one, next)
     prove every other: Arrangement {
@@ -176,19 +176,19 @@ fn Arrangement.add_loop(self, edit one: Arrangement, start: Size) {
   }
 }
 
-pub proof fn has_one_antenna(cables: Arrangement, signal: Size) {
-  require signal < cables.signal_at.size
-  claim any at in 0..cables.signal_at.size { cables.signal_at[at] == signal }
-  claim every a in 0..cables.signal_at.size {
-    every b in 0..cables.signal_at.size {
-      if cables.signal_at[a] == signal and cables.signal_at[b] == signal { a == b }
+pub proof fn has_one_antenna(cables: Arrangement, source: Size) {
+  require source < cables.source_at.size
+  claim any at in 0..cables.source_at.size { cables.source_at[at] == source }
+  claim every a in 0..cables.source_at.size {
+    every b in 0..cables.source_at.size {
+      if cables.source_at[a] == source and cables.source_at[b] == source { a == b }
     }
   }
 }
 
 // Returns the exchanges that bring back the planned arrangement, when they're made in order.
 pub fn Arrangement.repair(self) -> List<Exchange> {
-  claim every antenna, signal in after_all(@signal_at, result) { signal == antenna }
+  claim every antenna, source in after_all(@source_at, result) { source == antenna }
 
   // A cable that's in the right place is left alone.
   claim every exchange in result { @is_crossed(exchange.first) and @is_crossed(exchange.second) }
@@ -196,30 +196,30 @@ pub fn Arrangement.repair(self) -> List<Exchange> {
   // They work just the same if other cables are crossed too, and leave those where they are.
   claim every whole: Arrangement {
     if @is_part_of(whole) {
-      every antenna, signal in after_all(whole.signal_at, result) {
-        signal == if @is_crossed(antenna) { antenna } else { whole.signal_at[antenna] }
+      every antenna, source in after_all(whole.source_at, result) {
+        source == if @is_crossed(antenna) { antenna } else { whole.source_at[antenna] }
       }
     }
   }
 
   var cables = copy self, exchanges = List<Exchange>()
-  for antenna in 0..@signal_at.size {
+  for antenna in 0..@source_at.size {
     // `cables` is what the crew has after the exchanges so far.
-    invariant cables.signal_at == after_all(@signal_at, exchanges)
-    invariant every done in 0..antenna { cables.signal_at[done] == done }
-    invariant every at, signal in @signal_at {
-      if signal == at { cables.signal_at[at] == at }
+    invariant cables.source_at == after_all(@source_at, exchanges)
+    invariant every done in 0..antenna { cables.source_at[done] == done }
+    invariant every at, source in @source_at {
+      if source == at { cables.source_at[at] == at }
     }
 
     invariant every whole: Arrangement {
       if @is_part_of(whole) {
-        every at, signal in after_all(whole.signal_at, exchanges) {
-          signal == if @is_crossed(at) { cables.signal_at[at] } else { whole.signal_at[at] }
+        every at, source in after_all(whole.source_at, exchanges) {
+          source == if @is_crossed(at) { cables.source_at[at] } else { whole.source_at[at] }
         }
       }
     }
 
-    if cables.signal_at[antenna] == antenna { continue }
+    if cables.source_at[antenna] == antenna { continue }
     exchange = Exchange { first: antenna, second: cables.antenna_of(antenna) }
     cables.exchange(exchange)
     exchanges.push(exchange)
@@ -230,11 +230,11 @@ pub fn Arrangement.repair(self) -> List<Exchange> {
 
 // Returns the antenna that each port feeds, as one of the `owners`.
 pub fn Arrangement.feeds(self, owners: [Size]) -> List<Size> {
-  require owners.size == @signal_at.size
+  require owners.size == @source_at.size
   claim result.size == owners.size
-  claim every connector, port in @signal_at { result[port] == owners[connector] }
+  claim every connector, port in @source_at { result[port] == owners[connector] }
 
-  prove every connector, port in @signal_at { @antenna_of(port) == connector } by {
+  prove every connector, port in @source_at { @antenna_of(port) == connector } by {
     has_one_antenna(self, port)
   }
 
@@ -251,7 +251,7 @@ pub fn Arrangement.splits_a_signal(self, owners: [Size]) -> Bool {
 // Returns exchanges of radio ports that put each port on its planned antenna, when they're made in
 // order. They don't depend on which of an antenna's connectors a cable is on, which is never known.
 pub fn Arrangement.repair_at_radio(self, owners: [Size]) -> List<Exchange> {
-  require owners.size == @signal_at.size
+  require owners.size == @source_at.size
   claim after_all(@feeds(owners), result) == owners
 
   // A port that's on the right antenna is left alone.
@@ -294,13 +294,13 @@ pub fn Arrangement.repair_at_radio(self, owners: [Size]) -> List<Exchange> {
 }
 
 pub spec fn Arrangement.is_crossed(self, antenna: Int) -> Bool {
-  0 <= antenna < @signal_at.size and @signal_at[antenna] != antenna
+  0 <= antenna < @source_at.size and @source_at[antenna] != antenna
 }
 
 // Each cable is either as planned, or where `whole` has it.
 pub spec fn Arrangement.is_part_of(self, whole: Arrangement) -> Bool {
-  @signal_at.size == whole.signal_at.size and every antenna, signal in @signal_at {
-    signal == antenna or signal == whole.signal_at[antenna]
+  @source_at.size == whole.source_at.size and every antenna, source in @source_at {
+    source == antenna or source == whole.source_at[antenna]
   }
 }
 
@@ -321,28 +321,28 @@ spec fn Arrangement.agrees_with(self, whole: [Size], feeds: [Size]) -> Bool {
 }
 
 spec fn Arrangement.is_apart_from(self, other: Arrangement) -> Bool {
-  every at in 0..@signal_at.size { not (@is_crossed(at) and other.is_crossed(at)) }
+  every at in 0..@source_at.size { not (@is_crossed(at) and other.is_crossed(at)) }
 }
 
 // What each antenna carries, or each radio port feeds, once the crew has made one exchange.
-spec fn after_one(signal_at: [Size], exchange: Exchange) -> [Size] {
-  claim result.size == signal_at.size
+spec fn after_one(source_at: [Size], exchange: Exchange) -> [Size] {
+  claim result.size == source_at.size
 
-  if exchange.first >= signal_at.size or exchange.second >= signal_at.size { return signal_at }
-  range_list(0, signal_at.size).map(antenna => {
+  if exchange.first >= source_at.size or exchange.second >= source_at.size { return source_at }
+  range_list(0, source_at.size).map(antenna => {
     if antenna == exchange.first {
-      signal_at[exchange.second]
+      source_at[exchange.second]
     } else if antenna == exchange.second {
-      signal_at[exchange.first]
+      source_at[exchange.first]
     } else {
-      signal_at[antenna]
+      source_at[antenna]
     }
   })
 }
 
-spec fn after_all(signal_at: [Size], exchanges: [Exchange]) -> [Size] {
-  claim result.size == signal_at.size
+spec fn after_all(source_at: [Size], exchanges: [Exchange]) -> [Size] {
+  claim result.size == source_at.size
 
-  last = exchanges.last() else return signal_at
-  after_one(after_all(signal_at, exchanges[..exchanges.size - 1]), last)
+  last = exchanges.last() else return source_at
+  after_one(after_all(source_at, exchanges[..exchanges.size - 1]), last)
 }

@@ -11,7 +11,7 @@ fn mixed(exchanges: [(Antenna, Antenna)]) -> Arrangement {
 
 test "three cables that are each one antenna along take two exchanges" {
   cables = mixed([(0, 1), (1, 2), (4, 6)])
-  expect cables.signal_at == [1, 2, 0, 3, 6, 5, 4]
+  expect cables.source_at == [1, 2, 0, 3, 6, 5, 4]
   expect cables.crossed() == [0, 1, 2, 4, 6]
   expect cables.groups(separate) == [mixed([(0, 1), (1, 2)]), mixed([(4, 6)])]
   expect cables.groups(separate)[0].repair()

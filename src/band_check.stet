@@ -1,4 +1,4 @@
-// Works out what has become of each signal on one band.
+// Works out what has become of each source on one band.
 part proofs/band_check
 
 import ./arrangement { Arrangement }
@@ -87,7 +87,7 @@ pub fn estimates_for(band: Band, survey: BandSurvey) -> List<Estimate> {
 }
 
 fn in_name_order(band: Band, locations: [Location]) -> List<Location> {
-  // Each signal keeps its own readings.
+  // Each source keeps its own readings.
   claim result.size == locations.size and every stop, location in locations {
     result[stop].bearing == location.bearing and every at in 0..band.sources.size {
       identical(result[stop].strengths[band.rank(at)], location.strengths[at])
@@ -100,7 +100,7 @@ fn in_name_order(band: Band, locations: [Location]) -> List<Location> {
   })
 }
 
-// All that follows from the signals' estimated directions.
+// All that follows from the sources' estimated directions.
 pub fn judge(
   plan: Plan,
   band: Band,
@@ -163,17 +163,20 @@ pub spec fn BandCheck.is_drawn_from(
     }
 }
 
-pub fn BandCheck.status(self, signal: Int) -> Status {
-  require 0 <= signal < @band.sources.size
-  claim (result is :as_planned) == @is_confirmed(signal)
-  claim (result is :missing) == @is_absent(signal)
-  claim (result is :crossed) == @swaps_move(signal)
-  claim if result is :crossed | :misdirected { @is_astray(signal) }
-  claim if @is_astray(signal) { result is :crossed | :maybe_crossed | :misdirected }
+pub fn BandCheck.status(self, source: Int) -> Status {
+  require 0 <= source < @band.sources.size
+  claim (result is :as_planned) == @is_confirmed(source)
+  claim (result is :missing) == @is_absent(source)
+  claim (result is :crossed) == @swaps_move(source)
+  claim if result is :crossed | :misdirected { @is_astray(source) }
+  claim if @is_astray(source) { result is :crossed | :maybe_crossed | :misdirected }
 
-  source = @evidence.sources[signal]
-  if @estimates[signal] is :silent and @evidence.coverage.covers(source.azimuth) { return :missing }
-  if @crossing_of(signal) is some(crossing) {
+  measured = @evidence.sources[source]
+  if @estimates[source] is :silent and @evidence.coverage.covers(measured.azimuth) {
+    return :missing
+  }
+
+  if @crossing_of(source) is some(crossing) {
     match crossing.verdict {
       :recommended => return :crossed
       :needs_readings | :disputed | :short_of_margin | :mount_turned | :half_repair | :ambiguous
@@ -182,86 +185,86 @@ pub fn BandCheck.status(self, signal: Int) -> Status {
     }
   }
 
-  aim = source.aim else return :unconfirmed
-  if not @evidence.is_surveyed(signal) { return :unconfirmed }
-  if separation(aim.bearing, source.azimuth) <= @evidence.tolerance { return :as_planned }
-  if swaps.is_off(aim, source.azimuth, @evidence.tolerance) { :misdirected } else { :unconfirmed }
+  aim = measured.aim else return :unconfirmed
+  if not @evidence.is_surveyed(source) { return :unconfirmed }
+  if separation(aim.bearing, measured.azimuth) <= @evidence.tolerance { return :as_planned }
+  if swaps.is_off(aim, measured.azimuth, @evidence.tolerance) { :misdirected } else { :unconfirmed }
 }
 
-// The signal was seen to point as planned, from all round its sector.
-pub spec fn BandCheck.is_confirmed(self, signal: Int) -> Bool {
-  @evidence.sources.get(signal) is some(source)
-    and source.aim is some(aim)
-    and separation(aim.bearing, source.azimuth) <= @evidence.tolerance
-    and @evidence.coverage.surrounds(source.azimuth)
+// The source was seen to point as planned, from all round its sector.
+pub spec fn BandCheck.is_confirmed(self, source: Int) -> Bool {
+  @evidence.sources.get(source) is some(measured)
+    and measured.aim is some(aim)
+    and separation(aim.bearing, measured.azimuth) <= @evidence.tolerance
+    and @evidence.coverage.surrounds(measured.azimuth)
     and @evidence.coverage.surrounds(aim.bearing)
 }
 
-// The signal was seen to point clearly off its azimuth, from all round both directions.
-pub spec fn BandCheck.is_astray(self, signal: Int) -> Bool {
-  @evidence.sources.get(signal) is some(source)
-    and source.aim is some(aim)
-    and separation(aim.bearing, source.azimuth) > max(@evidence.tolerance, aim.uncertainty)
-    and @evidence.coverage.surrounds(source.azimuth)
+// The source was seen to point clearly off its azimuth, from all round both directions.
+pub spec fn BandCheck.is_astray(self, source: Int) -> Bool {
+  @evidence.sources.get(source) is some(measured)
+    and measured.aim is some(aim)
+    and separation(aim.bearing, measured.azimuth) > max(@evidence.tolerance, aim.uncertainty)
+    and @evidence.coverage.surrounds(measured.azimuth)
     and @evidence.coverage.surrounds(aim.bearing)
 }
 
-// The signal was never heard, though the crew drove all round its sector.
-pub spec fn BandCheck.is_absent(self, signal: Int) -> Bool {
-  @estimates.get(signal) is some(:silent)
-    and @band.sources.get(signal) is some(source)
-    and @evidence.coverage.surrounds(source.azimuth)
+// The source was never heard, though the crew drove all round its sector.
+pub spec fn BandCheck.is_absent(self, source: Int) -> Bool {
+  @estimates.get(source) is some(:silent)
+    and @band.sources.get(source) is some(planned)
+    and @evidence.coverage.surrounds(planned.azimuth)
 }
 
-// A recommended swap moves this signal.
-pub spec fn BandCheck.swaps_move(self, signal: Int) -> Bool {
+// A recommended swap moves this source.
+pub spec fn BandCheck.swaps_move(self, source: Int) -> Bool {
   @crossings.any(
-    crossing => crossing.verdict is :recommended and crossing.cables.is_crossed(signal)
+    crossing => crossing.verdict is :recommended and crossing.cables.is_crossed(source)
   )
 }
 
-// A recommended swap has this signal on this antenna.
-pub spec fn BandCheck.swaps_find(self, signal: Int, antenna: Int) -> Bool {
-  @crossings.any(crossing => crossing.finds(signal, antenna))
+// A recommended swap has this source on this antenna.
+pub spec fn BandCheck.swaps_find(self, source: Int, antenna: Int) -> Bool {
+  @crossings.any(crossing => crossing.finds(source, antenna))
 }
 
-fn BandCheck.crossing_of(self, signal: Int) -> read Crossing? {
-  @crossings.first_where(crossing => crossing.cables.signal_at[signal] != signal)
+fn BandCheck.crossing_of(self, source: Int) -> read Crossing? {
+  @crossings.first_where(crossing => crossing.cables.source_at[source] != source)
 }
 
-// Returns the signal that an antenna carries, or none if the readings leave that open.
-pub fn BandCheck.signal_at(self, antenna: Int) -> Int? {
-  claim every signal in 0..@band.sources.size {
-    if signal != antenna { (result == signal) == @swaps_find(signal, antenna) }
+// Returns the source that an antenna carries, or none if the readings leave that open.
+pub fn BandCheck.source_at(self, antenna: Int) -> Int? {
+  claim every source in 0..@band.sources.size {
+    if source != antenna { (result == source) == @swaps_find(source, antenna) }
   }
 
   claim if result == antenna { not @swaps_move(antenna) }
 
   match @status(antenna) {
     :as_planned | :misdirected => antenna
-    :crossed => (try @crossing_of(antenna)).cables.signal_at[antenna]
+    :crossed => (try @crossing_of(antenna)).cables.source_at[antenna]
     :maybe_crossed | :missing | :unconfirmed => none
   }
 }
 
-// Returns the antenna that a signal is on, or none if the readings leave that open.
-pub fn BandCheck.antenna_of(self, signal: Int) -> Int? {
-  require 0 <= signal < @band.sources.size
+// Returns the antenna that a source is on, or none if the readings leave that open.
+pub fn BandCheck.antenna_of(self, source: Int) -> Int? {
+  require 0 <= source < @band.sources.size
   claim every antenna in 0..@band.sources.size {
-    if @swaps_find(signal, antenna) { result == antenna }
+    if @swaps_find(source, antenna) { result == antenna }
   }
 
   prove every antenna in 0..@band.sources.size {
-    if @swaps_find(signal, antenna) {
-      antenna != signal and @swaps_move(signal) and every other in 0..@band.sources.size {
-        if @swaps_find(signal, other) { other == antenna }
+    if @swaps_find(source, antenna) {
+      antenna != source and @swaps_move(source) and every other in 0..@band.sources.size {
+        if @swaps_find(source, other) { other == antenna }
       }
     }
   } by {
-    is_found_once(self, signal, antenna)
+    is_found_once(self, source, antenna)
   }
 
-  @numbers().first_where(antenna => @signal_at(antenna) == signal)
+  @numbers().first_where(antenna => @source_at(antenna) == source)
 }
 
 // Returns the recommended or held group that has one of this signal's ports.
@@ -298,17 +301,17 @@ pub fn BandCheck.is_dead_port(self, port: Int) -> Bool {
 
 // True if every row of the band's table is as planned.
 pub fn BandCheck.is_all_as_planned(self) -> Bool {
-  @numbers().all(signal => @status(signal) is :as_planned)
+  @numbers().all(source => @status(source) is :as_planned)
 }
 
-// Returns those that are missing, and have no other port that was heard.
-pub fn BandCheck.missing_signals(self) -> List<Int> {
-  @numbers().filter(signal => @status(signal) is :missing and not @is_dead_port(signal))
+// Returns the sources that are missing, though not a port whose signal was heard on another.
+pub fn BandCheck.missing_sources(self) -> List<Int> {
+  @numbers().filter(source => @status(source) is :missing and not @is_dead_port(source))
 }
 
-// Returns the signals that were heard, but not clearly enough to judge.
-pub fn BandCheck.vague_signals(self) -> List<Int> {
-  @numbers().filter(signal => @estimates[signal] is :unclear or @status(signal) is :unconfirmed)
+// Returns the sources that were heard, but not clearly enough to judge.
+pub fn BandCheck.vague_sources(self) -> List<Int> {
+  @numbers().filter(source => @estimates[source] is :unclear or @status(source) is :unconfirmed)
 }
 
 fn BandCheck.numbers(self) -> List<Int> { List.filled_by(@band.sources.size, at => at) }

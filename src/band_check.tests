@@ -17,7 +17,7 @@ test "a correct tower is as planned" {
 test "crossed cables are found, with the antenna that each is on" {
   result = checked(pointing_at([120, 240, 0]))
   expect result.statuses() == [:crossed, :crossed, :crossed]
-  expect result.signal_at(0) == 2 and result.signal_at(1) == 0 and result.signal_at(2) == 1
+  expect result.source_at(0) == 2 and result.source_at(1) == 0 and result.source_at(2) == 1
 }
 
 test "an antenna that has turned, even onto its neighbor, isn't a swap" {
@@ -29,7 +29,7 @@ test "an antenna that has turned, even onto its neighbor, isn't a swap" {
 test "a swap that was seen from one side only waits for the other" {
   result = checked(pointing_at([120, 0, 240]), Drive { start: 30, span: 280 })
   expect result.statuses() == [:maybe_crossed, :maybe_crossed, :as_planned]
-  expect result.signal_at(0) is none
+  expect result.source_at(0) is none
   expect result.gaps() == [Arc { from: 340, to: 20 }]
 }
 

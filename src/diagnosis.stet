@@ -16,12 +16,12 @@ pub type Fault =
   | plan_contradicts_itself(antenna: Text, sightings: List<Sighting>)
   | all_rotated(Turn)
 
-// A signal or a port that an antenna was found to carry on one band. `may_be_crossed` means that it
+// A source that an antenna was found to carry on one band. `may_be_crossed` means that it
 // could be on another antenna instead, in the place of a left-out port.
 pub data Sighting {
   antenna: Text,
   band: Text,
-  signal: Text,
+  source: Text,
   azimuth: Bearing,
   aim: Aim,
   may_be_crossed: Bool = false,
@@ -54,13 +54,13 @@ pub fn Diagnosis.outcome(self) -> Outcome {
   claim (result is :as_planned)
     == (@faults.is_empty() and every band in @bands {
       band.band.left_out.is_empty()
-        and every signal in 0..band.evidence.sources.size { band.is_confirmed(signal) }
+        and every source in 0..band.evidence.sources.size { band.is_confirmed(source) }
     })
 
   claim (result is :faulty)
     == (not @faults.is_empty() or any band in @bands {
-      any signal in 0..band.evidence.sources.size {
-        band.is_astray(signal) or band.is_absent(signal)
+      any source in 0..band.evidence.sources.size {
+        band.is_astray(source) or band.is_absent(source)
       }
     })
 
@@ -68,18 +68,18 @@ pub fn Diagnosis.outcome(self) -> Outcome {
   for at, band in @bands {
     // These two aren't needed, but without them the proof takes the longer search.
     invariant is_settled == every done in @bands[..at] {
-      every signal in 0..done.evidence.sources.size { done.is_confirmed(signal) }
+      every source in 0..done.evidence.sources.size { done.is_confirmed(source) }
     }
 
     spec was_settled = is_settled
-    for signal in 0..band.evidence.sources.size {
-      invariant is_settled == (was_settled and every done in 0..signal { band.is_confirmed(done) })
+    for source in 0..band.evidence.sources.size {
+      invariant is_settled == (was_settled and every done in 0..source { band.is_confirmed(done) })
 
-      match band.status(signal) {
+      match band.status(source) {
         :as_planned => {}
         :crossed | :misdirected | :missing => return :faulty
-        // A signal can be plainly off its plan while the cause is still open.
-        :maybe_crossed if band.evidence.is_shown_off_plan(signal) => return :faulty
+        // A source can be plainly off its plan while the cause is still open.
+        :maybe_crossed if band.evidence.is_shown_off_plan(source) => return :faulty
         :maybe_crossed | :unconfirmed => is_settled = false
       }
     }
@@ -97,16 +97,16 @@ pub fn Diagnosis.outcome(self) -> Outcome {
 
 fn sightings(checked: BandCheck) -> List<Sighting> {
   var found = List<Sighting>()
-  for antenna, source in checked.band.sources {
-    signal = checked.signal_at(antenna) else continue
+  for antenna, planned in checked.band.sources {
+    source = checked.source_at(antenna) else continue
     if checked.is_split(antenna) { continue }
     found.push(Sighting {
-      antenna: source.antenna,
+      antenna: planned.antenna,
       band: checked.band.name,
-      signal: checked.band.sources[signal].name(),
-      azimuth: source.azimuth,
-      aim: checked.evidence.sources[signal].aim else panic("a placed signal has a direction"),
-      may_be_crossed: checked.evidence.points_at_left_out(signal, antenna),
+      source: checked.band.sources[source].name(),
+      azimuth: planned.azimuth,
+      aim: checked.evidence.sources[source].aim else panic("a placed source has a direction"),
+      may_be_crossed: checked.evidence.points_at_left_out(source, antenna),
     })
   }
 
@@ -150,7 +150,7 @@ pub fn average_turn(seen: [Sighting]) -> Turn {
   bearing.turn(0, bearing.nearest(average.to_degrees()))
 }
 
-// Returns the angle by which every signal is off, if one angle explains them all.
+// Returns the angle by which every source is off, if one angle explains them all.
 fn common_turn(seen: [Sighting], tolerance: Degrees) -> Turn? {
   turn = average_turn(seen)
   is_common = seen.all(sighting => {

@@ -113,7 +113,7 @@ test "an average turn that ends in a half is rounded the same way at every azimu
   averages = List.filled_by(360, azimuth => {
     average_turn([first, first + 1].map(degrees => {
       aim = Aim { bearing: bearing.rotated(azimuth, degrees), uncertainty: 10 }
-      Sighting { antenna: "A", band: "800", signal: "1", azimuth, aim }
+      Sighting { antenna: "A", band: "800", source: "1", azimuth, aim }
     }))
   })
 
@@ -125,7 +125,7 @@ test "a turned antenna is still named when its cable was crossed too" {
   expect found.recommends_a_swap()
   expect found.faults is [:turned([sighting])]
     and sighting.antenna == "A"
-    and sighting.signal == "2"
+    and sighting.source == "2"
 }
 
 test "no drive, however poor or partial, gets a swap recommended on a correct tower" {

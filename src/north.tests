@@ -35,7 +35,7 @@ fn findings(found: Diagnosis) -> List<Text> {
   for checked in found.bands {
     for signal in 0..checked.band.sources.size { lines.push(checked.status(signal).name) }
     for crossing in checked.crossings {
-      lines.push("{crossing.cables.signal_at} {crossing.verdict.name}")
+      lines.push("{crossing.cables.source_at} {crossing.verdict.name}")
     }
   }
 

@@ -12,13 +12,13 @@ const site_radius_meters = 50.0
 // that of its row in the file.
 pub data Source { signal: Name, port: Name? = none, antenna: Name, azimuth: Bearing, line: Int = 0 }
 
-// What the report calls the signal or the port.
+// What the report calls the source.
 pub fn Source.name(self) -> Text {
   if @port is some(port) { "{@signal}/{port}" } else { @signal }
 }
 
-// The rest of the program numbers a band's signals and antennas by their place in `sources`. On a
-// band with ports, each port counts as a signal, and each connector of an antenna as an antenna.
+// The rest of the program numbers a band's sources and antennas by their place in `sources`. On a
+// band with ports, each connector of an antenna counts as an antenna.
 // `left_out` has the ports that aren't to be judged, and so have no number.
 pub data Band { name: Name, sources: List<Source>, left_out: List<Source> = [] }
 
@@ -39,7 +39,7 @@ pub fn Band.name_order(self) -> List<Size> {
   List.filled_by(@sources.size, at => Size(at)).sorted_by(at => @sources[at].signal[..])
 }
 
-// Returns where a signal or a port comes in `name_order`.
+// Returns where a source comes in `name_order`.
 pub fn Band.rank(self, at: Size) -> Size { @name_order().find(at) else panic("it's the band's") }
 
 // The crew knows signals, ports and antennas only by name, so each name has to mean just one of

@@ -1,4 +1,4 @@
-// Estimates where each of a band's signals points, from the readings alone.
+// Estimates where each of a band's sources points, from the readings alone.
 //
 // It fits a model of the antennas to the compared levels. The plan's azimuths play no part, so they
 // can't pull an estimate toward themselves.
@@ -37,25 +37,25 @@ const max_uncertainty = 45
 // Ports whose beams are this many degrees apart, or fewer, may well be on one antenna.
 const sibling_reach = 30
 
-// With `has_ports`, the signals are ports, of which several may be on one antenna.
+// With `has_ports`, the sources are ports, of which several may be on one antenna.
 pub fn estimate(
   locations: [Location],
-  signal_count: Size,
+  source_count: Size,
   has_ports: Bool = false,
 ) -> List<Estimate> {
   slices = profile.slices(locations)
-  models = plausible_fits(slices, signal_count)
+  models = plausible_fits(slices, source_count)
   model = models[0]
   has_holes = profile.has_holes(locations)
   var antenna_uncertainties = Map<List<Size>, Separation?>()
-  List.filled_by(signal_count, signal => {
-    if locations.all(location => location.strengths[signal] is none) { return Estimate.silent }
+  List.filled_by(source_count, source => {
+    if locations.all(location => location.strengths[source] is none) { return Estimate.silent }
     if has_holes { return Estimate.unclear }
-    at = model.beams.find_where(beam => beam.signal == signal) else return Estimate.unclear
+    at = model.beams.find_where(beam => beam.source == source) else return Estimate.unclear
     direction = bearing.nearest(model.beams[at].azimuth)
     together: List<Size> = if has_ports { model.beams_along(direction) } else { [at] }
-    siblings = together.filter(other => other != at).map(other => model.beams[other].signal)
-    if not shows_main_lobe(slices, signal, direction, siblings) { return Estimate.unclear }
+    siblings = together.filter(other => other != at).map(other => model.beams[other].source)
+    if not shows_main_lobe(slices, source, direction, siblings) { return Estimate.unclear }
     own = model.uncertainty(slices, [at], models) else return Estimate.unclear
     if siblings.is_empty() {
       return Estimate.toward(Aim { bearing: direction, uncertainty: own })
@@ -71,20 +71,20 @@ pub fn estimate(
 }
 
 // The model finds a beam even in noise, or in what leaks from the back of an antenna. A real one is
-// about the strongest signal in front of it, and fades elsewhere.
-fn shows_main_lobe(slices: [Slice], signal: Size, direction: Bearing, siblings: [Size]) -> Bool {
+// about the strongest source in front of it, and fades elsewhere.
+fn shows_main_lobe(slices: [Slice], source: Size, direction: Bearing, siblings: [Size]) -> Bool {
   ahead =
     slices.filter(slice => bearing.separation(direction, bearing.nearest(slice.bearing)) <= 20)
-  leading = ahead.count(slice => lead(slice, signal, siblings) is some(level) and level >= -6.0)
+  leading = ahead.count(slice => lead(slice, source, siblings) is some(level) and level >= -6.0)
   faded =
-    slices.count(slice => not (lead(slice, signal, siblings) is some(level) and level > -12.0))
+    slices.count(slice => not (lead(slice, source, siblings) is some(level) and level > -12.0))
   2 * leading > ahead.size and 6 * faded >= slices.size
 }
 
-// Returns a signal's level against the strongest, leaving out the other ports on its antenna. Noise
+// Returns a source's level against the strongest, leaving out the other ports on its antenna. Noise
 // or a lossy cable would keep it behind the best of those, even straight ahead.
-fn lead(slice: Slice, signal: Size, siblings: [Size]) -> F64? {
-  level = try slice.levels[signal]
+fn lead(slice: Slice, source: Size, siblings: [Size]) -> F64? {
+  level = try slice.levels[source]
   if siblings.is_empty() { return level }
 
   var strongest = level
@@ -95,9 +95,9 @@ fn lead(slice: Slice, signal: Size, siblings: [Size]) -> F64? {
   level - strongest
 }
 
-// `power` is in dB, and `spread` multiplies the model's beamwidth. They let a signal be weaker or
+// `power` is in dB, and `spread` multiplies the model's beamwidth. They let a source be weaker or
 // wider than the others without any of them seeming to have turned.
-type Beam { signal: Size, azimuth: F64, power: F64 = 0.0, spread: F64 = 1.0 }
+type Beam { source: Size, azimuth: F64, power: F64 = 0.0, spread: F64 = 1.0 }
 
 fn Beam.angle_to(self, other: Beam) -> Separation {
   bearing.separation(bearing.nearest(@azimuth), bearing.nearest(other.azimuth))
@@ -129,10 +129,10 @@ fn Model.misfit(self, slices: [Slice]) -> F64 {
 }
 
 fn Model.slice_misfit(self, slice: Slice) -> F64 {
-  // Only differences count, so first find the shift that best lines up the signals that were heard.
+  // Only differences count, so first find the shift that best lines up the sources that were heard.
   var total = 0.0, heard = 0.0, weakest = 0.0
   for beam in @beams {
-    level = slice.levels[beam.signal] else continue
+    level = slice.levels[beam.source] else continue
     total += level - @level(beam, slice.bearing)
     heard += 1.0
     weakest = min(weakest, level)
@@ -140,9 +140,9 @@ fn Model.slice_misfit(self, slice: Slice) -> F64 {
 
   @beams.sum(beam => {
     expected = @level(beam, slice.bearing) + total / heard
-    match slice.levels[beam.signal] {
+    match slice.levels[beam.source] {
       some(level) => square(expected - level)
-      // All that's known of a missing signal is that it was weaker than the rest.
+      // All that's known of a missing source is that it was weaker than the rest.
       none => square(max(expected - weakest, 0.0))
     }
   })
@@ -153,15 +153,15 @@ fn weight(slice: Slice) -> F64 { F64(slice.location_count) / F64(slice.location_
 
 fn square(x: F64) -> F64 { x * x }
 
-// Where no signal is strong on one side of the tower, quite different models can give much the same
+// Where no source is strong on one side of the tower, quite different models can give much the same
 // levels, and no step of one beam leads from one to another. So this fits from several starts, and
-// returns the fits that the readings don't rule out. They all have the same signals' beams.
-fn plausible_fits(slices: [Slice], signal_count: Size) -> List<Model> {
-  var fits: List<Model> = [fit(slices, first_guess(slices, signal_count, _ => 0.0))]
+// returns the fits that the readings don't rule out. They all have the same sources' beams.
+fn plausible_fits(slices: [Slice], source_count: Size) -> List<Model> {
+  var fits: List<Model> = [fit(slices, first_guess(slices, source_count, _ => 0.0))]
 
-  // A signal is level with the strongest even where all are weak, but it's only well above their
+  // A source is level with the strongest even where all are weak, but it's only well above their
   // average in front of its antenna.
-  beams = first_guess(slices, signal_count, slice => average_level(slice))
+  beams = first_guess(slices, source_count, slice => average_level(slice))
   parameters = fits[0].parameters()
 
   // Beams that are free to turn at once can swing round to make up for a weak or a wide one, and
@@ -206,22 +206,22 @@ fn fit(slices: [Slice], take beams: List<Beam>) -> Model {
   model
 }
 
-// Points a beam for each signal that a slice has, at the center of its power. That's measured from
+// Points a beam for each source that a slice has, at the center of its power. That's measured from
 // each slice's `baseline`, in dB.
-fn first_guess(slices: [Slice], signal_count: Size, baseline: fn(Slice) -> F64) -> List<Beam> {
+fn first_guess(slices: [Slice], source_count: Size, baseline: fn(Slice) -> F64) -> List<Beam> {
   var beams = List<Beam>()
-  for signal in 0..signal_count {
-    if slices.all(slice => slice.levels[signal] is none) { continue }
+  for source in 0..source_count {
+    if slices.all(slice => slice.levels[source] is none) { continue }
 
     var east = 0.0, north = 0.0
     for slice in slices {
-      level = slice.levels[signal] else continue
+      level = slice.levels[source] else continue
       power = F64(10).pow((level - baseline(slice)) / 10.0)
       east += power * slice.bearing.to_radians().sin()
       north += power * slice.bearing.to_radians().cos()
     }
 
-    beams.push(Beam { signal, azimuth: east.atan2(north).to_degrees() })
+    beams.push(Beam { source, azimuth: east.atan2(north).to_degrees() })
   }
 
   beams
@@ -309,7 +309,7 @@ fn Model.misfit_limit(self, slices: [Slice], held_count: Size) -> F64 {
 }
 
 // Part of what the model gets wrong about an antenna, it gets wrong for each of its ports, so they
-// count for less than as many separate signals. The square root was chosen on simulated drives:
+// count for less than as many separate sources. The square root was chosen on simulated drives:
 // without it more correct antennas were blamed, and with the full count fewer towers were settled.
 fn Model.noise_variance(self, slices: [Slice], held_count: Size) -> F64 {
   comparisons = slices.sum(slice => max(slice.levels.count(level => level is not none) - 1, 1))

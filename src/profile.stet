@@ -1,12 +1,12 @@
-// Compares a band's signals at each location, and sums that up for each slice of the compass.
+// Compares a band's sources at each location, and sums that up for each slice of the compass.
 //
-// Distance, hills and buildings weaken all of a tower's signals alike, so the difference between
-// two signals at one location depends only on the antennas.
+// Distance, hills and buildings weaken all of a tower's sources alike, so the difference between
+// two sources at one location depends only on the antennas.
 import ./survey { Location }
 
 const slice_degrees = 10
 
-// `levels` has each signal's usual level in dB against the strongest, or none if it usually isn't
+// `levels` has each source's usual level in dB against the strongest, or none if it usually isn't
 // heard. At least one is heard.
 pub data Slice { bearing: F64, location_count: Size, levels: List<F64?> }
 
@@ -21,23 +21,23 @@ fn by_slice(locations: [Location]) -> List<List<Location>> {
   groups
 }
 
-// True if the log often leaves out a signal that was there to be heard, as that of a scanner that
-// takes the signals in turn does. Then a signal's absence doesn't show that it was weak.
+// True if the log often leaves out a source that was there to be heard, as that of a scanner that
+// takes the sources in turn does. Then a source's absence doesn't show that it was weak.
 pub fn has_holes(locations: [Location]) -> Bool {
   groups = by_slice(locations).filter(group => group.size >= 2)
   6 * groups.sum(group => hole_count(group)) > groups.sum(group => group.size)
 }
 
-// Counts a slice's locations that lack the signal that its other locations have most often.
+// Counts a slice's locations that lack the source that its other locations have most often.
 fn hole_count(locations: [Location]) -> Int {
-  heard_counts = List.filled_by(locations[0].strengths.size, signal => {
-    locations.count(location => location.strengths[signal] is not none)
+  heard_counts = List.filled_by(locations[0].strengths.size, source => {
+    locations.count(location => location.strengths[source] is not none)
   })
 
   locations.count(location => {
     var most_if_heard = 0, most_if_missing = 0
-    for signal, count in heard_counts {
-      if location.strengths[signal] is none {
+    for source, count in heard_counts {
+      if location.strengths[source] is none {
         most_if_missing = max(most_if_missing, count)
       } else {
         most_if_heard = max(most_if_heard, count - 1)
@@ -49,10 +49,10 @@ fn hole_count(locations: [Location]) -> Int {
 }
 
 fn slice(locations: [Location]) -> Slice? {
-  signal_count = (try locations.first()).strengths.size
+  source_count = (try locations.first()).strengths.size
   compared = locations.map(location => against_strongest(location.strengths))
-  levels: List<F64?> = List.filled_by(signal_count, signal => {
-    level = median(compared.map(each_level => each_level[signal]))
+  levels: List<F64?> = List.filled_by(source_count, source => {
+    level = median(compared.map(each_level => each_level[source]))
     if level.is_finite() { some(level) } else { none }
   })
 
@@ -63,7 +63,7 @@ fn slice(locations: [Location]) -> Slice? {
   Slice { bearing, location_count: locations.size, levels }
 }
 
-// A signal that wasn't heard ranks below all that were.
+// A source that wasn't heard ranks below all that were.
 fn against_strongest(strengths: [F64?]) -> List<F64> {
   strongest = strengths.filter_map(it => it).max() else panic("a location has a reading")
   strengths.map(strength => (strength else -F64.infinity()) - strongest)

@@ -102,7 +102,7 @@ fn blocks(found: Diagnosis, counts: Counts) -> List<Block> {
 fn band_blocks(checked: BandCheck) -> List<Block> {
   claim result.flat_map(block => block.steps) == steps_due(checked)
 
-  var blocks: List<Block> = [Block { prose: signal_table(checked) }]
+  var blocks: List<Block> = [Block { prose: source_table(checked) }]
   if not checked.band.left_out.is_empty() {
     left_out = checked.band.left_out.map(port => port.name())
     blocks.push(paragraph("Left out by --ports: {listed(left_out)}."))
@@ -161,7 +161,7 @@ fn repair_steps(checked: BandCheck, cables: Arrangement) -> List<Step> {
 
 fn paragraph(words: Str) -> Block { Block { prose: wrapped(words) } }
 
-fn signal_table(checked: BandCheck) -> Text {
+fn source_table(checked: BandCheck) -> Text {
   var rows: List<List<Text>> = [["signal", "antenna", "planned", "measured", "finding"]]
   for at, source in checked.band.sources {
     rows.push([
@@ -186,24 +186,24 @@ fn measured(estimate: Estimate) -> Text {
   }
 }
 
-fn finding(checked: BandCheck, signal: Int) -> Text {
-  claim (result == "as planned") == checked.is_confirmed(signal)
-  claim (result == "missing") == checked.is_absent(signal)
-  claim result.starts_with("crossed") == checked.swaps_move(signal)
-  claim every antenna, source in checked.band.sources {
-    if checked.swaps_find(signal, antenna) { result == "crossed, on antenna {source.antenna}" }
+fn finding(checked: BandCheck, source: Int) -> Text {
+  claim (result == "as planned") == checked.is_confirmed(source)
+  claim (result == "missing") == checked.is_absent(source)
+  claim result.starts_with("crossed") == checked.swaps_move(source)
+  claim every antenna, planned in checked.band.sources {
+    if checked.swaps_find(source, antenna) { result == "crossed, on antenna {planned.antenna}" }
   }
 
   prove every antenna in 0..checked.band.sources.size {
-    if checked.swaps_find(signal, antenna) { checked.swaps_move(signal) }
+    if checked.swaps_find(source, antenna) { checked.swaps_move(source) }
   } by {
-    band_check.is_found_once(checked, signal, antenna)
+    band_check.is_found_once(checked, source, antenna)
   }
 
-  match checked.status(signal) {
+  match checked.status(source) {
     :as_planned => "as planned"
     :crossed => {
-      antenna = checked.antenna_of(signal) else panic("a crossed signal has an antenna")
+      antenna = checked.antenna_of(source) else panic("a crossed source has an antenna")
       "crossed, on antenna {checked.band.sources[antenna].antenna}"
     }
     :maybe_crossed => "may be crossed"
@@ -300,7 +300,7 @@ fn ports_advice(checked: BandCheck) -> List<Text> {
 }
 
 fn missing_advice(checked: BandCheck) -> Text? {
-  missing = checked.missing_signals().map(at => checked.band.sources[at].name())
+  missing = checked.missing_sources().map(at => checked.band.sources[at].name())
   if missing.is_empty() { return none }
 
   var advice = "Not heard, though the drive went through the planned sector: signal"
@@ -334,7 +334,7 @@ fn readings_advice(checked: BandCheck) -> Text? {
       + " as seen from the tower."
   }
 
-  vague = checked.vague_signals().map(at => checked.band.sources[at])
+  vague = checked.vague_sources().map(at => checked.band.sources[at])
   if vague.is_empty() { return none }
   places = vague.map(source => "{source.name()} (planned for {source.azimuth}°)")
   "More readings are needed before anyone climbs, to place signal {listed(places)}. Drive more"
@@ -389,7 +389,7 @@ fn rotation(turn: Turn) -> Text {
 
 fn directions(seen: [Sighting]) -> Text {
   listed(seen.map(sighting => {
-    "signal {sighting.signal} on band {sighting.band} points to {sighting.aim.bearing}°"
+    "signal {sighting.source} on band {sighting.band} points to {sighting.aim.bearing}°"
       + " (plan: {sighting.azimuth}°)"
   }))
 }

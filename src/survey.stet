@@ -12,7 +12,7 @@ pub const min_distance_meters = 50
 // counts no more than one that drives past.
 const square_meters = 20.0
 
-// `strengths` has each of the band's signals or ports in dBm, or none if it wasn't heard here.
+// `strengths` has each of the band's sources in dBm, or none if it wasn't heard here.
 pub data Location { bearing: Bearing, strengths: List<F64?> }
 
 pub data BandSurvey {
@@ -96,7 +96,7 @@ fn Grid.add(
   offset: Offset,
   dbm: F64,
 ) -> Fate {
-  // Only a reading of a signal or a port that's judged can change a location.
+  // Only a reading of a source that's judged can change a location.
   claim (result is :used) == band.sources.any(source => is_source(source, signal, reader))
   claim result is :used or identical(@squares, old @squares)
 
@@ -122,7 +122,7 @@ fn Grid.add(
   :used
 }
 
-// True if the reading that `reader` is at is of this signal or port.
+// True if the reading that `reader` is at is of this source.
 fn is_source(source: Source, signal: Str, reader: csv.Reader) -> Bool {
   source.signal == signal
     and if source.port is some(port) { port == rows.optional_cell(reader, "port") } else { true }

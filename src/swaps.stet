@@ -25,33 +25,33 @@ pub data MeasuredSource {
 pub data Evidence {
   sources: List<MeasuredSource>,
   coverage: Coverage,
-  tolerance: Degrees,  // how far a signal may point from its antenna's azimuth
+  tolerance: Degrees,  // how far a source may point from its antenna's azimuth
   margin: Degrees,     // how much a swap has to gain, for each cable that it moves
   has_ports: Bool = false,
 }
 
 pub type Verdict =
   | recommended
-  | needs_readings  // A signal or a port has no direction yet, or a direction isn't covered.
+  | needs_readings  // A source has no direction yet, or a direction isn't covered.
   | disputed        // The plan contradicts itself about one of the antennas.
   | short_of_margin
-  | mount_turned  // Turning the whole tower explains the signals better.
+  | mount_turned  // Turning the whole tower explains the sources better.
   | half_repair   // It would leave a signal's ports pointing different ways.
-  | ambiguous     // Another signal could just as well be on one of the antennas.
+  | ambiguous     // Another source could just as well be on one of the antennas.
   | tied          // Another arrangement fits as well.
   | partial       // One of the signals has a left-out port, which could be on any antenna.
   | hidden_ring   // A port could be crossed with another signal's left-out port instead.
-  | no_match      // The signals wouldn't point along these antennas, or the plan fits as well.
+  | no_match      // The sources wouldn't point along these antennas, or the plan fits as well.
 
 // A group of cables that seem to be crossed with each other.
 pub data Crossing { cables: Arrangement, verdict: Verdict }
 
-// The swap is recommended, and has this signal on this antenna, which isn't its own.
-pub spec fn Crossing.finds(self, signal: Int, antenna: Int) -> Bool {
-  @verdict is :recommended and @cables.is_crossed(antenna) and @cables.signal_at[antenna] == signal
+// The swap is recommended, and has this source on this antenna, which isn't its own.
+pub spec fn Crossing.finds(self, source: Int, antenna: Int) -> Bool {
+  @verdict is :recommended and @cables.is_crossed(antenna) and @cables.source_at[antenna] == source
 }
 
-// True if the readings show that a signal doesn't point along an azimuth.
+// True if the readings show that a source doesn't point along an azimuth.
 pub fn is_off(aim: Aim?, azimuth: Bearing, tolerance: Degrees) -> Bool {
   claim result
     == (aim is some(seen)
@@ -86,9 +86,9 @@ pub fn Evidence.crossings(self) -> List<Crossing> {
 
 pub fn Evidence.owners(self) -> List<Size> { @sources.map(source => source.owner) }
 
-// Only signals that might not point as planned are tried on other antennas.
+// Only sources that might not point as planned are tried on other antennas.
 fn Evidence.best_arrangement(self) -> Arrangement {
-  claim result.signal_at.size == @sources.size
+  claim result.source_at.size == @sources.size
   claim every at in 0..@sources.size {
     if result.is_crossed(at) { @is_in_doubt(at) }
   }
@@ -97,7 +97,7 @@ fn Evidence.best_arrangement(self) -> Arrangement {
   cheapest_arrangement(@sources.size, suspects, @costs(suspects))
 }
 
-// Returns the antennas on which the search could as well have put another signal.
+// Returns the antennas on which the search could as well have put another source.
 fn Evidence.ties(self) -> List<Int> {
   suspects = by_rank(@suspects(), @ranks())
   tied_antennas(suspects, @costs(suspects), @owners())
@@ -113,22 +113,22 @@ fn Evidence.suspects(self) -> List<Int> {
 
 fn Evidence.ranks(self) -> List<Size> { @sources.map(source => source.rank) }
 
-fn by_rank(signals: [Int], ranks: [Size]) -> List<Int> {
-  claim every at in result { signals.has(at) }
+fn by_rank(sources: [Int], ranks: [Size]) -> List<Int> {
+  claim every at in result { sources.has(at) }
 
-  signals.sorted_by(at => ranks[at])
+  sources.sorted_by(at => ranks[at])
 }
 
 fn Evidence.costs(self, suspects: [Int]) -> List<List<Int>> {
   require every at in suspects { 0 <= at < @sources.size }
   claim never panics
 
-  suspects.map(signal => suspects.map(antenna => @cost(signal, antenna)))
+  suspects.map(source => suspects.map(antenna => @cost(source, antenna)))
 }
 
 // This sees no bearings, so it can't depend on where north is.
 fn cheapest_arrangement(size: Size, suspects: [Int], costs: [List<Int>]) -> Arrangement {
-  claim result.signal_at.size == size
+  claim result.source_at.size == size
   claim every at in 0..size {
     if result.is_crossed(at) { suspects.has(at) }
   }
@@ -145,33 +145,33 @@ fn tied_antennas(suspects: [Int], costs: [List<Int>], owners: [Size]) -> List<In
 
 // Prefers the explanation with the fewest faults. A turned antenna is one fault however far it has
 // turned, so the error is capped, and each cable that's out of place costs a little. The cap is
-// above any error that still fits, so an antenna that a signal fits beats one that it's far from.
-fn Evidence.cost(self, signal: Int, antenna: Int) -> Int {
-  cap = max(@tolerance, @uncertainty(signal)) + 2 * @tolerance
-  min(@error(signal, antenna), cap) + if signal == antenna { 0 } else { @tolerance.ceil_div(2) }
+// above any error that still fits, so an antenna that a source fits beats one that it's far from.
+fn Evidence.cost(self, source: Int, antenna: Int) -> Int {
+  cap = max(@tolerance, @uncertainty(source)) + 2 * @tolerance
+  min(@error(source, antenna), cap) + if source == antenna { 0 } else { @tolerance.ceil_div(2) }
 }
 
-// The angle between a signal and an antenna. A signal with no direction suits every antenna alike.
-fn Evidence.error(self, signal: Int, antenna: Int) -> Int {
-  aim = @sources[signal].aim else return 0
+// The angle between a source and an antenna. A source with no direction suits every antenna alike.
+fn Evidence.error(self, source: Int, antenna: Int) -> Int {
+  aim = @sources[source].aim else return 0
   separation(aim.bearing, @sources[antenna].azimuth)
 }
 
-// How far clockwise of an antenna's azimuth a signal points.
-fn Evidence.deviation(self, signal: Int, antenna: Int) -> Turn {
-  aim = @sources[signal].aim else return 0
+// How far clockwise of an antenna's azimuth a source points.
+fn Evidence.deviation(self, source: Int, antenna: Int) -> Turn {
+  aim = @sources[source].aim else return 0
   bearing.turn(@sources[antenna].azimuth, aim.bearing)
 }
 
-fn Evidence.uncertainty(self, signal: Int) -> Int { @sources[signal].aim?.uncertainty else 0 }
+fn Evidence.uncertainty(self, source: Int) -> Int { @sources[source].aim?.uncertainty else 0 }
 
-fn Evidence.is_off_antenna(self, signal: Int, antenna: Int) -> Bool {
-  is_off(@sources[signal].aim, @sources[antenna].azimuth, @tolerance)
+fn Evidence.is_off_antenna(self, source: Int, antenna: Int) -> Bool {
+  is_off(@sources[source].aim, @sources[antenna].azimuth, @tolerance)
 }
 
 // `cables` is one group of the `best` arrangement.
 fn Evidence.verdict(self, cables: Arrangement, best: Arrangement, ties: [Int]) -> Verdict {
-  require cables.signal_at.size == @sources.size, best.signal_at.size == @sources.size
+  require cables.source_at.size == @sources.size, best.source_at.size == @sources.size
   claim if result is :recommended { @justifies(cables) and @leaves_signals_whole(cables) }
   claim result is :no_match or @beats_plan(cables)
   claim result == @due_verdict(cables, best, ties)
@@ -195,13 +195,13 @@ fn Evidence.verdict(self, cables: Arrangement, best: Arrangement, ties: [Int]) -
   if @leans_one_way(cables) and @is_off_by_one_angle() { return :mount_turned }
   if crossed.any(at => @is_split(cables, at)) { return :half_repair }
   if crossed.any(antenna => @has_rival(antenna, best)) { return :ambiguous }
-  if @has_ports and ports.any(at => @fits_only_elsewhere(cables.signal_at[at], at)) {
+  if @has_ports and ports.any(at => @fits_only_elsewhere(cables.source_at[at], at)) {
     return :ambiguous
   }
 
   if crossed.any(antenna => ties.has(antenna) or @has_twin(antenna, best)) { return :tied }
   if crossed.any(at => @sources[at].is_partial) { return :partial }
-  if crossed.any(at => @could_displace_left_out(cables.signal_at[at], at)) { return :hidden_ring }
+  if crossed.any(at => @could_displace_left_out(cables.source_at[at], at)) { return :hidden_ring }
   if @turn_explains_more(best) { return :mount_turned }
   if crossed.any(at => @could_be_in_a_ring(cables, at)) { return :tied }
   proof is_whole(self, cables)
@@ -210,18 +210,18 @@ fn Evidence.verdict(self, cables: Arrangement, best: Arrangement, ties: [Int]) -
 }
 
 fn Evidence.leaves_two_antennas_off(self, cables: Arrangement) -> Bool {
-  require cables.signal_at.size == @sources.size
+  require cables.source_at.size == @sources.size
   claim result == any one in 0..@sources.size {
     any other in 0..@sources.size {
       cables.is_crossed(one)
-        and @is_off_antenna(cables.signal_at[one], one)
+        and @is_off_antenna(cables.source_at[one], one)
         and cables.is_crossed(other)
-        and @is_off_antenna(cables.signal_at[other], other)
+        and @is_off_antenna(cables.source_at[other], other)
         and not @are_siblings(one, other)
     }
   }
 
-  off = cables.crossed().filter(at => @is_off_antenna(cables.signal_at[at], at))
+  off = cables.crossed().filter(at => @is_off_antenna(cables.source_at[at], at))
   off.any(one => off.any(other => not @are_siblings(one, other)))
 }
 
@@ -233,20 +233,20 @@ fn Evidence.are_siblings(self, one: Int, other: Int) -> Bool {
 // True if the ports that `cables` has on this connector's antenna point different ways, as its own
 // signal's ports would after the repair. As with an antenna's bands, one has to be off its azimuth.
 pub fn Evidence.is_split(self, cables: Arrangement, connector: Int) -> Bool {
-  require cables.signal_at.size == @sources.size, 0 <= connector < @sources.size
+  require cables.source_at.size == @sources.size, 0 <= connector < @sources.size
   claim result
     == (any at in 0..@sources.size {
       @are_siblings(at, connector)
-        and @is_surveyed(cables.signal_at[at])
-        and @is_off_antenna(cables.signal_at[at], at)
+        and @is_surveyed(cables.source_at[at])
+        and @is_off_antenna(cables.source_at[at], at)
     } and not @are_together(cables, @sources[connector].owner))
 
   connectors = @siblings(connector)
   connectors.any(
-    at => @is_surveyed(cables.signal_at[at]) and @is_off_antenna(cables.signal_at[at], at)
+    at => @is_surveyed(cables.source_at[at]) and @is_off_antenna(cables.source_at[at], at)
   )
     and connectors.any(
-      one => connectors.any(other => @are_apart(cables.signal_at[one], cables.signal_at[other]))
+      one => connectors.any(other => @are_apart(cables.source_at[one], cables.source_at[other]))
     )
 }
 
@@ -259,16 +259,16 @@ fn Evidence.are_apart(self, one: Int, other: Int) -> Bool {
   @sources[one].aim is some(a) and @sources[other].aim is some(b) and point_apart(a, b, @tolerance)
 }
 
-// True if the signals would miss their new antennas to one side, by more than their ± figures on
+// True if the sources would miss their new antennas to one side, by more than their ± figures on
 // average. A mount that has turned nearly a whole sector looks like that.
 fn Evidence.leans_one_way(self, cables: Arrangement) -> Bool {
-  require cables.signal_at.size == @sources.size
+  require cables.source_at.size == @sources.size
 
-  lean = cables.crossed().sum(antenna => @deviation(cables.signal_at[antenna], antenna))
-  lean.abs() > cables.crossed().sum(signal => @uncertainty(signal))
+  lean = cables.crossed().sum(antenna => @deviation(cables.source_at[antenna], antenna))
+  lean.abs() > cables.crossed().sum(source => @uncertainty(source))
 }
 
-// True if the angle by which one signal is off its azimuth would explain all the band's signals.
+// True if the angle by which one source is off its azimuth would explain all the band's sources.
 fn Evidence.is_off_by_one_angle(self) -> Bool {
   claim result == any first in @sources {
     first.aim is some(seen) and @is_within_tolerance(bearing.turn(first.azimuth, seen.bearing))
@@ -282,17 +282,17 @@ fn MeasuredSource.is_turned_like(self, other: MeasuredSource, tolerance: Degrees
     and not is_off(@aim, rotated(@azimuth, bearing.turn(other.azimuth, aim.bearing)), tolerance)
 }
 
-// True if one angle explains all the band's signals, and all its swaps together don't.
+// True if one angle explains all the band's sources, and all its swaps together don't.
 fn Evidence.turn_explains_more(self, best: Arrangement) -> Bool {
-  require best.signal_at.size == @sources.size
+  require best.source_at.size == @sources.size
   claim result == (@is_explained_by_one_angle() and not @leaves_none_off(best))
 
-  List.filled_by(@sources.size, at => at).any(at => @is_off_antenna(best.signal_at[at], at))
+  List.filled_by(@sources.size, at => at).any(at => @is_off_antenna(best.source_at[at], at))
     and (@is_off_by_one_angle() or @is_within_one_angle())
 }
 
-// True if some angle is within every signal's ± figure, as a turned mount's would be. With wide
-// figures, it needn't be near any one signal's.
+// True if some angle is within every source's ± figure, as a turned mount's would be. With wide
+// figures, it needn't be near any one source's.
 fn Evidence.is_within_one_angle(self) -> Bool {
   claim result == any turn in -179..181 { @is_within_figures(turn) }
 
@@ -308,16 +308,16 @@ fn MeasuredSource.may_be_turned(self, turn: Turn) -> Bool {
   separation(aim.bearing, rotated(@azimuth, turn)) <= aim.uncertainty
 }
 
-// True if a signal that found no antenna of its own points along this one. Then two signals point
+// True if a source that found no antenna of its own points along this one. Then two sources point
 // the same way, and the readings can't show which of them is on a turned antenna.
 fn Evidence.has_rival(self, antenna: Int, best: Arrangement) -> Bool {
-  require 0 <= antenna < @sources.size, best.signal_at.size == @sources.size
-  claim result == any own, signal in best.signal_at {
-    @is_off_antenna(signal, own) and not @is_off_antenna(signal, antenna)
+  require 0 <= antenna < @sources.size, best.source_at.size == @sources.size
+  claim result == any own, source in best.source_at {
+    @is_off_antenna(source, own) and not @is_off_antenna(source, antenna)
   }
 
-  for own, signal in best.signal_at {
-    if @is_off_antenna(signal, own) and not @is_off_antenna(signal, antenna) { return true }
+  for own, source in best.source_at {
+    if @is_off_antenna(source, own) and not @is_off_antenna(source, antenna) { return true }
   }
 
   false
@@ -354,18 +354,18 @@ pub fn Evidence.points_at_left_out(self, port: Int, connector: Int) -> Bool {
     )
 }
 
-// True if this antenna's signal could trade places with a crossed one on another, and leave no more
+// True if this antenna's source could trade places with a crossed one on another, and leave no more
 // of them off their antennas. Then the readings can't show which cable is where.
 fn Evidence.has_twin(self, antenna: Int, best: Arrangement) -> Bool {
-  require 0 <= antenna < @sources.size, best.signal_at.size == @sources.size
+  require 0 <= antenna < @sources.size, best.source_at.size == @sources.size
   claim never panics
-  claim result == any other, signal in best.signal_at {
-    not @are_siblings(other, antenna) and other != signal and @could_trade(best, antenna, other)
+  claim result == any other, source in best.source_at {
+    not @are_siblings(other, antenna) and other != source and @could_trade(best, antenna, other)
   }
 
-  for other, signal in best.signal_at {
+  for other, source in best.source_at {
     if not @are_siblings(other, antenna)
-        and other != signal
+        and other != source
         and @could_trade(best, antenna, other) {
       return true
     }
@@ -375,59 +375,59 @@ fn Evidence.has_twin(self, antenna: Int, best: Arrangement) -> Bool {
 }
 
 fn Evidence.could_trade(self, best: Arrangement, first: Size, second: Size) -> Bool {
-  require best.signal_at.size == @sources.size, first < @sources.size, second < @sources.size
+  require best.source_at.size == @sources.size, first < @sources.size, second < @sources.size
   claim never panics
 
-  (one, other) = (best.signal_at[first], best.signal_at[second])
+  (one, other) = (best.source_at[first], best.source_at[second])
   @misses(one, second) + @misses(other, first) <= @misses(one, first) + @misses(other, second)
 }
 
-// True if this antenna's signal could trade places with one outside the swap, on another antenna,
+// True if this antenna's source could trade places with one outside the swap, on another antenna,
 // and leave neither off its azimuth. The search doesn't try that if the other seems to be as
 // planned. A left-out port has no direction, so it could trade with any.
 fn Evidence.could_be_in_a_ring(self, cables: Arrangement, antenna: Int) -> Bool {
-  require 0 <= antenna < @sources.size, cables.signal_at.size == @sources.size
+  require 0 <= antenna < @sources.size, cables.source_at.size == @sources.size
   claim never panics
 
   List.filled_by(@sources.size, at => at).any(other => {
-    cables.signal_at[other] == other
+    cables.source_at[other] == other
       and not @are_siblings(other, antenna)
-      and not @is_off_antenna(cables.signal_at[antenna], other)
+      and not @is_off_antenna(cables.source_at[antenna], other)
       and (@sources[other].is_partial or not @is_off_antenna(other, antenna))
   })
 }
 
-fn Evidence.misses(self, signal: Int, antenna: Int) -> Int {
-  if @is_off_antenna(signal, antenna) { 1 } else { 0 }
+fn Evidence.misses(self, source: Int, antenna: Int) -> Int {
+  if @is_off_antenna(source, antenna) { 1 } else { 0 }
 }
 
-// True if readings cover both where a signal should point and where it does.
+// True if readings cover both where a source should point and where it does.
 pub fn Evidence.is_surveyed(self, at: Int) -> Bool {
   source = @sources[at]
   source.aim is some(aim) and @coverage.covers(aim.bearing) and @coverage.covers(source.azimuth)
 }
 
-pub fn Evidence.is_shown_off_plan(self, signal: Int) -> Bool {
-  @is_surveyed(signal) and @is_off_antenna(signal, signal)
+pub fn Evidence.is_shown_off_plan(self, source: Int) -> Bool {
+  @is_surveyed(source) and @is_off_antenna(source, source)
 }
 
-// How many degrees better than the plan an arrangement explains the signals, in all.
+// How many degrees better than the plan an arrangement explains the sources, in all.
 pub fn Evidence.gain(self, cables: Arrangement) -> Int {
-  require cables.signal_at.size == @sources.size
+  require cables.source_at.size == @sources.size
   claim result
-    == cables.crossed().sum(antenna => @degrees_closer(cables.signal_at[antenna], antenna))
+    == cables.crossed().sum(antenna => @degrees_closer(cables.source_at[antenna], antenna))
 
   cables.crossed().sum(antenna => {
-    signal = cables.signal_at[antenna]
-    @error(signal, signal) - @error(signal, antenna)
+    source = cables.source_at[antenna]
+    @error(source, source) - @error(source, antenna)
   })
 }
 
-// No cable is in two crossings, a signal that points as planned is in none, each swap that the crew
+// No cable is in two crossings, a source that points as planned is in none, each swap that the crew
 // hears of fits better than the plan, and each recommended one is justified.
 pub spec fn Evidence.allows(self, crossings: [Crossing]) -> Bool {
   every crossing in crossings {
-    crossing.cables.signal_at.size == @sources.size
+    crossing.cables.source_at.size == @sources.size
       and (crossing.verdict is :no_match or @beats_plan(crossing.cables))
       and if crossing.verdict is :recommended {
         @justifies(crossing.cables) and @leaves_signals_whole(crossing.cables)
@@ -440,27 +440,27 @@ pub spec fn Evidence.allows(self, crossings: [Crossing]) -> Bool {
     }
 }
 
-// If one angle explains all the signals, no swap is recommended unless the swaps explain them too.
+// If one angle explains all the sources, no swap is recommended unless the swaps explain them too.
 pub spec fn Evidence.spares_a_turned_mount(self, crossings: [Crossing]) -> Bool {
   if @is_explained_by_one_angle() and crossings.any(crossing => crossing.verdict is :recommended) {
-    every signal in 0..@sources.size {
-      @points_along(signal, signal) or any crossing in crossings {
-        crossing.verdict is not :no_match and any antenna, carried in crossing.cables.signal_at {
-          carried == signal and @points_along(signal, antenna)
+    every source in 0..@sources.size {
+      @points_along(source, source) or any crossing in crossings {
+        crossing.verdict is not :no_match and any antenna, carried in crossing.cables.source_at {
+          carried == source and @points_along(source, antenna)
         }
       }
     }
   }
 }
 
-// The angle is within every ± figure, or else it's one signal's own, and leaves none off.
+// The angle is within every ± figure, or else it's one source's own, and leaves none off.
 spec fn Evidence.is_explained_by_one_angle(self) -> Bool {
   any turn in -179..181 { @is_within_figures(turn) } or any first in @sources {
     first.aim is some(seen) and @is_within_tolerance(bearing.turn(first.azimuth, seen.bearing))
   }
 }
 
-// Each signal points within its ± figure of its azimuth, once that's turned.
+// Each source points within its ± figure of its azimuth, once that's turned.
 spec fn Evidence.is_within_figures(self, turn: Turn) -> Bool {
   every source in @sources {
     if source.aim is some(aim) {
@@ -469,7 +469,7 @@ spec fn Evidence.is_within_figures(self, turn: Turn) -> Bool {
   }
 }
 
-// No signal is off its azimuth, once that's turned.
+// No source is off its azimuth, once that's turned.
 spec fn Evidence.is_within_tolerance(self, turn: Turn) -> Bool {
   every source in @sources {
     if source.aim is some(aim) {
@@ -478,18 +478,18 @@ spec fn Evidence.is_within_tolerance(self, turn: Turn) -> Bool {
   }
 }
 
-// No signal of a recommended swap could trade places with one outside it, on another antenna, and
+// No source of a recommended swap could trade places with one outside it, on another antenna, and
 // leave neither off its azimuth. That's wherever the plan or another crossing has the other one.
 pub spec fn Evidence.rules_out_trades(self, crossings: [Crossing]) -> Bool {
   every swap in crossings {
-    every here, signal in swap.cables.signal_at {
+    every here, source in swap.cables.source_at {
       every there in 0..@sources.size {
-        if swap.finds(signal, here)
+        if swap.finds(source, here)
             and not swap.cables.is_crossed(there)
             and not @are_siblings(here, there)
-            and @points_along(signal, there) {
+            and @points_along(source, there) {
           not @points_along(there, here) and every crossing in crossings {
-            not @points_along(crossing.cables.signal_at[there], here)
+            not @points_along(crossing.cables.source_at[there], here)
           }
         }
       }
@@ -497,11 +497,11 @@ pub spec fn Evidence.rules_out_trades(self, crossings: [Crossing]) -> Bool {
   }
 }
 
-// The signal wouldn't be off its azimuth on this antenna. One with no direction never is.
-spec fn Evidence.points_along(self, signal: Int, antenna: Int) -> Bool {
-  @sources.get(signal) is some(source)
+// The source wouldn't be off its azimuth on this antenna. One with no direction never is.
+spec fn Evidence.points_along(self, source: Int, antenna: Int) -> Bool {
+  @sources.get(source) is some(measured)
     and @sources.get(antenna) is some(other)
-    and if source.aim is some(aim) {
+    and if measured.aim is some(aim) {
       separation(aim.bearing, other.azimuth) <= max(@tolerance, aim.uncertainty)
     }
 }
@@ -526,7 +526,7 @@ spec fn Evidence.keeps_signals_together(self, crossings: [Crossing]) -> Bool {
 // Every port of the swap's signals has a covered direction. The ports that it has on each of its
 // antennas show where that antenna's own will point afterward, and they point together.
 spec fn Evidence.leaves_signals_whole(self, cables: Arrangement) -> Bool {
-  cables.signal_at.size == @sources.size and every crossed, moved in @sources {
+  cables.source_at.size == @sources.size and every crossed, moved in @sources {
     if cables.is_crossed(crossed) {
       every source in @sources {
         if source.owner == moved.owner {
@@ -562,21 +562,21 @@ spec fn Evidence.are_together(self, cables: Arrangement, owner: Size) -> Bool {
 
 // The direction of the port that an arrangement has on a connector.
 spec fn Evidence.aim_at(self, cables: Arrangement, connector: Int) -> Aim? {
-  (try @sources.get(try cables.signal_at.get(connector))).aim
+  (try @sources.get(try cables.source_at.get(connector))).aim
 }
 
-// The signal has no direction, or has one that's clearly not the planned one.
-pub spec fn Evidence.is_in_doubt(self, signal: Int) -> Bool {
-  @sources.get(signal) is some(source)
-    and if source.aim is some(aim) {
-      separation(aim.bearing, source.azimuth) > max(@tolerance, aim.uncertainty)
+// The source has no direction, or has one that's clearly not the planned one.
+pub spec fn Evidence.is_in_doubt(self, source: Int) -> Bool {
+  @sources.get(source) is some(measured)
+    and if measured.aim is some(aim) {
+      separation(aim.bearing, measured.azimuth) > max(@tolerance, aim.uncertainty)
     }
 }
 
 // What SPEC.md asks of a recommended swap, and that it never disturbs a sector that's working.
 pub spec fn Evidence.justifies(self, cables: Arrangement) -> Bool {
-  crossed = range_list(0, cables.signal_at.size).filter(antenna => cables.is_crossed(antenna))
-  cables.signal_at.size == @sources.size
+  crossed = range_list(0, cables.source_at.size).filter(antenna => cables.is_crossed(antenna))
+  cables.source_at.size == @sources.size
     and crossed.all(at => {
       source = @sources[at]
       source.aim is some(aim)
@@ -587,18 +587,18 @@ pub spec fn Evidence.justifies(self, cables: Arrangement) -> Bool {
         and not source.is_disputed
         and not source.is_partial
     })
-    and crossed.sum(antenna => @degrees_closer(cables.signal_at[antenna], antenna))
+    and crossed.sum(antenna => @degrees_closer(cables.source_at[antenna], antenna))
       >= @margin * crossed.size
 }
 
 spec fn Evidence.beats_plan(self, cables: Arrangement) -> Bool {
-  crossed = range_list(0, cables.signal_at.size).filter(antenna => cables.is_crossed(antenna))
-  crossed.sum(antenna => @degrees_closer(cables.signal_at[antenna], antenna)) > 0
+  crossed = range_list(0, cables.source_at.size).filter(antenna => cables.is_crossed(antenna))
+  crossed.sum(antenna => @degrees_closer(cables.source_at[antenna], antenna)) > 0
 }
 
-// How much closer a signal points to this antenna's azimuth than to its planned one.
-spec fn Evidence.degrees_closer(self, signal: Int, antenna: Int) -> Int {
-  planned = @sources.get(signal) else return 0
+// How much closer a source points to this antenna's azimuth than to its planned one.
+spec fn Evidence.degrees_closer(self, source: Int, antenna: Int) -> Int {
+  planned = @sources.get(source) else return 0
   proposed = @sources.get(antenna) else return 0
   aim = planned.aim else return 0
   separation(aim.bearing, planned.azimuth) - separation(aim.bearing, proposed.azimuth)

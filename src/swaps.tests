@@ -24,17 +24,17 @@ fn with_ports(rows: [(Bearing, List<Bearing?>)]) -> Evidence {
 }
 
 fn Evidence.outcome(self) -> Text {
-  @crossings().map(crossing => "{crossing.cables.signal_at} {crossing.verdict.name}").join("; ")
+  @crossings().map(crossing => "{crossing.cables.source_at} {crossing.verdict.name}").join("; ")
 }
 
 test "every way to cross six cables is found" (order: [u8; 6], first: Bearing) {
-  signal_at = List.filled_by(6, at => at).sorted_by(at => order[at])
+  source_at = List.filled_by(6, at => at).sorted_by(at => order[at])
   var site = evidence(List.filled_by(6, at => (Bearing((first + 60 * at) % 360), Bearing.of(-1))))
-  for antenna, signal in signal_at {
+  for antenna, signal in source_at {
     site.sources[signal].aim = Aim { bearing: site.sources[antenna].azimuth, uncertainty: 10 }
   }
 
-  var carried = signal_at
+  var carried = source_at
   for crossing in site.crossings() {
     expect crossing.verdict is :recommended
     for exchange in crossing.cables.repair() { carried.swap(exchange.first, exchange.second) }
@@ -123,7 +123,7 @@ test "a mount that has turned is rewired only if that looks just like crossed ca
 
       // The estimates are good to ±10°, so a nearer miss than that can't be told from a hit.
       expect crossing.cables.crossed().any(antenna => {
-        signal = crossing.cables.signal_at[antenna]
+        signal = crossing.cables.source_at[antenna]
         separation(Bearing((signal * spacing + degrees) % 360), rows[antenna].0) <= 10 + scatter
       })
     }
@@ -149,7 +149,7 @@ fn crowded(seed: Int) -> Evidence {
 // Each signal that a recommended swap moves, and the antenna that it's said to be on.
 fn Evidence.placements(self) -> List<(Int, Int)> {
   @crossings().filter(crossing => crossing.verdict is :recommended).flat_map(crossing => {
-    crossing.cables.crossed().map(antenna => (Int(crossing.cables.signal_at[antenna]), antenna))
+    crossing.cables.crossed().map(antenna => (Int(crossing.cables.source_at[antenna]), antenna))
   })
 }
 
@@ -179,17 +179,17 @@ test "at any tolerance, crossed cables are found if each estimate is as good as 
   uncertainty = each(10, 20, 30, 45)
   var rng = random.new(tolerance)
   for _ in 0..30 {
-    var signal_at: List<Int> = [0, 1, 2]
-    rng.shuffle(edit signal_at)
+    var source_at: List<Int> = [0, 1, 2]
+    rng.shuffle(edit source_at)
     var site = Evidence { ..evidence([(0, none), (120, none), (240, none)]), tolerance }
-    for antenna, signal in signal_at {
+    for antenna, signal in source_at {
       error = rng.below(2 * uncertainty + 1) - uncertainty
       site.sources[signal].aim = Aim { bearing: rotated(120 * antenna, error), uncertainty }
     }
 
     var found: List<Int> = [0, 1, 2]
     for (signal, antenna) in site.placements() { found[antenna] = signal }
-    expect found == signal_at
+    expect found == source_at
   }
 }
 
@@ -289,7 +289,7 @@ test "sound cables on a turned mount are exchanged only if that would leave no s
       swap = crossings.first_where(
         it => it.verdict is not :no_match and it.cables.crossed().has(antenna)
       )
-      signal = swap?.cables.signal_at[antenna] else antenna
+      signal = swap?.cables.source_at[antenna] else antenna
       expect not is_off(site.sources[signal].aim, source.azimuth, site.tolerance)
     }
   }

@@ -1,5 +1,5 @@
 // Proves that the swaps and their verdicts don't depend on where north is, that no repair is left
-// half done, and that none is recommended where a turned mount or a trade explains the signals.
+// half done, and that none is recommended where a turned mount or a trade explains the sources.
 part of swaps
 
 // The plan, the drive and the measured directions are the original ones, turned clockwise.
@@ -38,7 +38,7 @@ pub proof fn north_is_not_special(a: Evidence, b: Evidence, degrees: Turn) {
   prove every cables: Arrangement {
     every best: Arrangement {
       every ties: List<Int> {
-        if cables.signal_at.size == a.sources.size and best.signal_at.size == a.sources.size {
+        if cables.source_at.size == a.sources.size and best.source_at.size == a.sources.size {
           if a.verdict(cables, best, ties) returns was {
             if b.verdict(cables, best, ties) returns now { now == was }
           }
@@ -52,10 +52,10 @@ pub proof fn north_is_not_special(a: Evidence, b: Evidence, degrees: Turn) {
 
 proof fn same_angles(a: Evidence, b: Evidence, degrees: Turn) {
   require b.is_turned(a, degrees)
-  claim every signal in 0..a.sources.size {
+  claim every source in 0..a.sources.size {
     every antenna in 0..a.sources.size {
-      b.error(signal, antenna) == a.error(signal, antenna)
-        and b.is_off_antenna(signal, antenna) == a.is_off_antenna(signal, antenna)
+      b.error(source, antenna) == a.error(source, antenna)
+        and b.is_off_antenna(source, antenna) == a.is_off_antenna(source, antenna)
     }
   }
 }
@@ -71,13 +71,13 @@ proof fn same_coverage(a: Evidence, b: Evidence, degrees: Turn, at: Size) {
   }
 }
 
-proof fn same_deviation(a: Evidence, b: Evidence, degrees: Turn, signal: Size, antenna: Size) {
-  require b.is_turned(a, degrees), signal < a.sources.size, antenna < a.sources.size
-  claim b.deviation(signal, antenna) == a.deviation(signal, antenna)
+proof fn same_deviation(a: Evidence, b: Evidence, degrees: Turn, source: Size, antenna: Size) {
+  require b.is_turned(a, degrees), source < a.sources.size, antenna < a.sources.size
+  claim b.deviation(source, antenna) == a.deviation(source, antenna)
 }
 
 proof fn same_mount(a: Evidence, b: Evidence, degrees: Turn, cables: Arrangement) {
-  require b.is_turned(a, degrees), cables.signal_at.size == a.sources.size
+  require b.is_turned(a, degrees), cables.source_at.size == a.sources.size
   claim if a.leans_one_way(cables) returns was {
     if b.leans_one_way(cables) returns now { now == was }
   }
@@ -86,15 +86,15 @@ proof fn same_mount(a: Evidence, b: Evidence, degrees: Turn, cables: Arrangement
     if b.is_off_by_one_angle() returns now { now == was }
   }
 
-  prove every signal in 0..a.sources.size {
+  prove every source in 0..a.sources.size {
     every antenna in 0..a.sources.size {
-      b.deviation(signal, antenna) == a.deviation(signal, antenna)
+      b.deviation(source, antenna) == a.deviation(source, antenna)
     }
   } by {
-    same_deviation(a, b, degrees, signal, antenna)
+    same_deviation(a, b, degrees, source, antenna)
   }
 
-  prove every signal in 0..a.sources.size { b.uncertainty(signal) == a.uncertainty(signal) }
+  prove every source in 0..a.sources.size { b.uncertainty(source) == a.uncertainty(source) }
   prove every first in 0..a.sources.size {
     every other in 0..a.sources.size {
       b.sources[other].is_turned_like(b.sources[first], b.tolerance)
@@ -105,8 +105,8 @@ proof fn same_mount(a: Evidence, b: Evidence, degrees: Turn, cables: Arrangement
   }
 
   crossed = cables.crossed()
-  prove crossed.sum(at => b.deviation(cables.signal_at[at], at))
-    == crossed.sum(at => a.deviation(cables.signal_at[at], at))
+  prove crossed.sum(at => b.deviation(cables.source_at[at], at))
+    == crossed.sum(at => a.deviation(cables.source_at[at], at))
   prove crossed.sum(at => b.uncertainty(at)) == crossed.sum(at => a.uncertainty(at))
 }
 
@@ -126,8 +126,8 @@ proof fn same_best(a: Evidence, b: Evidence, degrees: Turn) {
   }
 
   prove b.suspects() == a.suspects()
-  prove every signal in 0..a.sources.size {
-    every antenna in 0..a.sources.size { b.cost(signal, antenna) == a.cost(signal, antenna) }
+  prove every source in 0..a.sources.size {
+    every antenna in 0..a.sources.size { b.cost(source, antenna) == a.cost(source, antenna) }
   }
 
   prove b.ranks() == a.ranks()
@@ -150,20 +150,20 @@ spec fn Evidence.due_verdict(self, cables: Arrangement, best: Arrangement, ties:
   if @leans_one_way(cables) and @is_off_by_one_angle() { return :mount_turned }
   if crossed.any(at => @is_split(cables, at)) { return :half_repair }
   if crossed.any(at => @has_rival(at, best)) { return :ambiguous }
-  if @has_ports and ports.any(at => @fits_only_elsewhere(cables.signal_at[at], at)) {
+  if @has_ports and ports.any(at => @fits_only_elsewhere(cables.source_at[at], at)) {
     return :ambiguous
   }
 
   if crossed.any(at => ties.has(at) or @has_twin(at, best)) { return :tied }
   if crossed.any(at => @sources[at].is_partial) { return :partial }
-  if crossed.any(at => @could_displace_left_out(cables.signal_at[at], at)) { return :hidden_ring }
+  if crossed.any(at => @could_displace_left_out(cables.source_at[at], at)) { return :hidden_ring }
   if @turn_explains_more(best) { return :mount_turned }
   if crossed.any(at => @could_be_in_a_ring(cables, at)) { return :tied }
   :recommended
 }
 
 proof fn same_twins(a: Evidence, b: Evidence, degrees: Turn, best: Arrangement, at: Size) {
-  require b.is_turned(a, degrees), best.signal_at.size == a.sources.size, at < a.sources.size
+  require b.is_turned(a, degrees), best.source_at.size == a.sources.size, at < a.sources.size
   claim if a.has_twin(at, best) returns was {
     if b.has_twin(at, best) returns now { now == was }
   }
@@ -172,7 +172,7 @@ proof fn same_twins(a: Evidence, b: Evidence, degrees: Turn, best: Arrangement, 
 }
 
 proof fn same_ports(a: Evidence, b: Evidence, degrees: Turn, cables: Arrangement) {
-  require b.is_turned(a, degrees), cables.signal_at.size == a.sources.size
+  require b.is_turned(a, degrees), cables.source_at.size == a.sources.size
   claim if a.leaves_two_antennas_off(cables) returns was {
     if b.leaves_two_antennas_off(cables) returns now { now == was }
   }
@@ -187,7 +187,7 @@ proof fn same_ports(a: Evidence, b: Evidence, degrees: Turn, cables: Arrangement
 }
 
 proof fn same_split(a: Evidence, b: Evidence, degrees: Turn, cables: Arrangement, at: Size) {
-  require b.is_turned(a, degrees), cables.signal_at.size == a.sources.size, at < a.sources.size
+  require b.is_turned(a, degrees), cables.source_at.size == a.sources.size, at < a.sources.size
   claim if a.is_split(cables, at) returns was {
     if b.is_split(cables, at) returns now { now == was }
   }
@@ -213,14 +213,14 @@ proof fn same_left_out(a: Evidence, b: Evidence, degrees: Turn, port: Size, at: 
 }
 
 proof fn same_ring(a: Evidence, b: Evidence, degrees: Turn, cables: Arrangement, at: Size) {
-  require b.is_turned(a, degrees), cables.signal_at.size == a.sources.size, at < a.sources.size
+  require b.is_turned(a, degrees), cables.source_at.size == a.sources.size, at < a.sources.size
   claim b.could_be_in_a_ring(cables, at) == a.could_be_in_a_ring(cables, at)
 
   same_angles(a, b, degrees)
 }
 
 proof fn same_one_angle(a: Evidence, b: Evidence, degrees: Turn, best: Arrangement) {
-  require b.is_turned(a, degrees), best.signal_at.size == a.sources.size
+  require b.is_turned(a, degrees), best.source_at.size == a.sources.size
   claim if a.turn_explains_more(best) returns was {
     if b.turn_explains_more(best) returns now { now == was }
   }
@@ -250,7 +250,7 @@ proof fn same_verdict(
   ties: [Int],
 ) {
   require b.is_turned(a, degrees)
-  claim if cables.signal_at.size == a.sources.size and best.signal_at.size == a.sources.size {
+  claim if cables.source_at.size == a.sources.size and best.source_at.size == a.sources.size {
     if a.verdict(cables, best, ties) returns was {
       if b.verdict(cables, best, ties) returns now { now == was }
     }
@@ -261,11 +261,11 @@ proof fn same_verdict(
     same_coverage(a, b, degrees, at)
   }
 
-  if cables.signal_at.size != a.sources.size or best.signal_at.size != a.sources.size { return }
+  if cables.source_at.size != a.sources.size or best.source_at.size != a.sources.size { return }
   prove every at in 0..a.sources.size { b.has_rival(at, best) == a.has_rival(at, best) }
-  prove every signal in 0..a.sources.size {
+  prove every source in 0..a.sources.size {
     every antenna in 0..a.sources.size {
-      b.degrees_closer(signal, antenna) == a.degrees_closer(signal, antenna)
+      b.degrees_closer(source, antenna) == a.degrees_closer(source, antenna)
     }
   }
 
@@ -285,10 +285,10 @@ proof fn same_verdict(
   prove crossed.any(at => b.sources[at].is_disputed) == crossed.any(at => a.sources[at].is_disputed)
   prove crossed.any(at => b.sources[at].is_partial) == crossed.any(at => a.sources[at].is_partial)
   prove every at in 0..a.sources.size {
-    b.could_displace_left_out(cables.signal_at[at], at)
-      == a.could_displace_left_out(cables.signal_at[at], at)
+    b.could_displace_left_out(cables.source_at[at], at)
+      == a.could_displace_left_out(cables.source_at[at], at)
   } by {
-    same_left_out(a, b, degrees, cables.signal_at[at], at)
+    same_left_out(a, b, degrees, cables.source_at[at], at)
   }
 
   same_one_angle(a, b, degrees, best)
@@ -300,7 +300,7 @@ proof fn same_verdict(
 }
 
 proof fn is_measured(site: Evidence, cables: Arrangement) {
-  require cables.signal_at.size == site.sources.size
+  require cables.source_at.size == site.sources.size
   require cables.ports_touched(site.owners()).all(at => site.is_surveyed(at))
   claim every at in 0..site.sources.size {
     if cables.is_crossed(at) { site.sources[at].aim is not none }
@@ -308,7 +308,7 @@ proof fn is_measured(site: Evidence, cables: Arrangement) {
 }
 
 proof fn is_whole(site: Evidence, cables: Arrangement) {
-  require cables.signal_at.size == site.sources.size
+  require cables.source_at.size == site.sources.size
   require cables.ports_touched(site.owners()).all(at => site.is_surveyed(at))
   require not cables.crossed().any(at => site.is_split(cables, at))
   claim site.leaves_signals_whole(cables)
@@ -319,25 +319,25 @@ proof fn is_whole(site: Evidence, cables: Arrangement) {
 
   // A port that's on another's connector is crossed itself, so it has been surveyed too.
   prove every at in 0..site.sources.size {
-    if cables.touches(site.owners(), at) { site.is_surveyed(cables.signal_at[at]) }
+    if cables.touches(site.owners(), at) { site.is_surveyed(cables.source_at[at]) }
   } by {
-    arrangement.has_one_antenna(cables, cables.signal_at[at])
-    prove cables.touches(site.owners(), cables.signal_at[at])
+    arrangement.has_one_antenna(cables, cables.source_at[at])
+    prove cables.touches(site.owners(), cables.source_at[at])
   }
 }
 
 spec fn Evidence.leaves_none_off(self, cables: Arrangement) -> Bool {
-  every antenna, signal in cables.signal_at { @points_along(signal, antenna) }
+  every antenna, source in cables.source_at { @points_along(source, antenna) }
 }
 
-// No crossed signal could trade with one outside the swap, where the plan or `best` has that.
+// No crossed source could trade with one outside the swap, where the plan or `best` has that.
 spec fn Evidence.has_no_trade(self, cables: Arrangement, best: Arrangement) -> Bool {
-  every here, signal in cables.signal_at {
-    every there, other in best.signal_at {
+  every here, source in cables.source_at {
+    every there, other in best.source_at {
       if cables.is_crossed(here)
           and not cables.is_crossed(there)
           and not @are_siblings(here, there)
-          and @points_along(signal, there) {
+          and @points_along(source, there) {
         not @points_along(there, here) and not @points_along(other, here)
       }
     }
@@ -345,7 +345,7 @@ spec fn Evidence.has_no_trade(self, cables: Arrangement, best: Arrangement) -> B
 }
 
 proof fn cannot_trade(site: Evidence, cables: Arrangement, best: Arrangement) {
-  require cables.signal_at.size == site.sources.size, best.signal_at.size == site.sources.size
+  require cables.source_at.size == site.sources.size, best.source_at.size == site.sources.size
   require not cables.crossed().any(at => site.has_twin(at, best))
   require not cables.crossed().any(at => site.could_be_in_a_ring(cables, at))
   claim if cables.is_part_of(best) { site.has_no_trade(cables, best) }
@@ -358,37 +358,37 @@ proof fn cannot_trade(site: Evidence, cables: Arrangement, best: Arrangement) {
   }
 }
 
-// The swap would put right a signal that's off its azimuth, and leave none of its signals off.
+// The swap would put right a source that's off its azimuth, and leave none of its sources off.
 spec fn Evidence.mends(self, cables: Arrangement) -> Bool {
-  every antenna, signal in cables.signal_at {
-    if cables.is_crossed(antenna) { @is_in_doubt(antenna) and @points_along(signal, antenna) }
+  every antenna, source in cables.source_at {
+    if cables.is_crossed(antenna) { @is_in_doubt(antenna) and @points_along(source, antenna) }
   }
-    and any signal in 0..@sources.size {
-      cables.is_crossed(signal) and not @points_along(signal, signal)
+    and any source in 0..@sources.size {
+      cables.is_crossed(source) and not @points_along(source, source)
     }
 }
 
-// Such a swap brings every signal closer that has a direction.
+// Such a swap brings every source closer that has a direction.
 proof fn gains(site: Evidence, cables: Arrangement) {
-  require cables.signal_at.size == site.sources.size
+  require cables.source_at.size == site.sources.size
   claim if site.mends(cables) { site.beats_plan(cables) }
 
   if not site.mends(cables) { return }
-  crossed = range_list(0, cables.signal_at.size).filter(antenna => cables.is_crossed(antenna))
-  prove every at in crossed { cables.is_crossed(cables.signal_at[at]) } by {
-    arrangement.has_one_antenna(cables, cables.signal_at[at])
+  crossed = range_list(0, cables.source_at.size).filter(antenna => cables.is_crossed(antenna))
+  prove every at in crossed { cables.is_crossed(cables.source_at[at]) } by {
+    arrangement.has_one_antenna(cables, cables.source_at[at])
   }
 
-  prove every at in crossed { site.degrees_closer(cables.signal_at[at], at) >= 0 }
-  signal = range_list(0, site.sources.size)
+  prove every at in crossed { site.degrees_closer(cables.source_at[at], at) >= 0 }
+  source = range_list(0, site.sources.size)
       .find_where(at => cables.is_crossed(at) and not site.points_along(at, at))
     else return
-  arrangement.has_one_antenna(cables, signal)
-  prove any at in crossed { site.degrees_closer(cables.signal_at[at], at) > 0 }
+  arrangement.has_one_antenna(cables, source)
+  prove any at in crossed { site.degrees_closer(cables.source_at[at], at) > 0 }
 }
 
 proof fn spares_mount(site: Evidence, best: Arrangement, crossings: [Crossing]) {
-  require best.signal_at.size == site.sources.size
+  require best.source_at.size == site.sources.size
   require every at in 0..site.sources.size {
     if best.is_crossed(at) {
       site.is_in_doubt(at) and crossings.any(it => it.cables.is_crossed(at))
@@ -407,7 +407,7 @@ proof fn spares_mount(site: Evidence, best: Arrangement, crossings: [Crossing]) 
 }
 
 proof fn has_no_trades(site: Evidence, best: Arrangement, crossings: [Crossing]) {
-  require best.signal_at.size == site.sources.size
+  require best.source_at.size == site.sources.size
   require every crossing in crossings {
     crossing.cables.is_part_of(best)
       and if crossing.verdict is :recommended { site.has_no_trade(crossing.cables, best) }
