@@ -117,7 +117,7 @@ pub fn judge(
     azimuth: band.sources[at].azimuth,
     aim: if estimates[at] is :toward(aim) { some(aim) } else { none },
     is_disputed: plan.disagrees_about(band.sources[at].antenna, rules.tolerance),
-    is_partial: band.left_out.any(port => port.signal == band.sources[at].signal),
+    has_left_out_ports: band.left_out.any(port => port.signal == band.sources[at].signal),
   })
 
   evidence = Evidence {
@@ -180,7 +180,7 @@ pub fn BandCheck.status(self, source: Int) -> Status {
     match crossing.verdict {
       :recommended => return :crossed
       :needs_readings | :disputed | :short_of_margin | :mount_turned | :half_repair | :ambiguous
-        | :tied | :partial | :hidden_ring => return :maybe_crossed
+        | :tied | :left_out_port | :left_out_ring => return :maybe_crossed
       :no_match => {}
     }
   }

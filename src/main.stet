@@ -1,6 +1,6 @@
 // crossed PLAN READINGS
 //
-// Reads the two files and prints the report. Only this module uses ports.
+// Reads the two files and prints the report. Only this module does any input or output.
 import cli
 import io
 import system

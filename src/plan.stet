@@ -19,7 +19,7 @@ pub fn Source.name(self) -> Text {
 
 // The rest of the program numbers a band's sources and antennas by their place in `sources`. On a
 // band with ports, each connector of an antenna counts as an antenna.
-// `left_out` has the ports that aren't to be judged, and so have no number.
+// `left_out` has the ports that --ports leaves out, which aren't judged and have no number.
 pub data Band { name: Name, sources: List<Source>, left_out: List<Source> = [] }
 
 pub fn Band.has_ports(self) -> Bool { @sources.any(source => source.port is not none) }

@@ -18,9 +18,9 @@ test "one crossed port, beside a band without ports" {
   plan_file = two_each + "1800,201,,A,0,52,5\n1800,202,,B,120,52,5\n1800,203,,C,240,52,5\n"
   sources = two_each_toward([0, 120, 0, 120, 240, 240])
     + [("1800,201,7", 0), ("1800,202,", 120), ("1800,203,", 240)]
-  left_out = "52.004,5,800,101,,-70\n52.004,5,800,102,,-90\n52.004,5,800,101,2,-70\n"
+  unused = "52.004,5,800,101,,-70\n52.004,5,800,102,,-90\n52.004,5,800,101,2,-70\n"
     + "52.004,5,800,417,,-99\n52.0001,5,800,101,,-50\n"
-  expect reported(plan_file, drive(sources) + left_out) == """
+  expect reported(plan_file, drive(sources) + unused) == """
     The tower doesn't match its plan.
 
     Band 800, from 72 locations
@@ -253,8 +253,8 @@ test "a crossed port, beside a band with left-out ports" {
 test "a named port is dead, and a left-out one is heard" {
   plan_file = two_each.replace("101,0 1", "101,0 1 2 3")
   sources = two_each_toward([0, 0, 120, none, 240, 240]) + [("800,101,2", 0)]
-  left_out = "52.004,5,800,101,,-70\n52.004,5,800,102,2,-90\n52.0001,5,800,101,2,-50\n"
-  expect reported(plan_file, drive(sources) + left_out, ["0", "1"]) == """
+  unused = "52.004,5,800,101,,-70\n52.004,5,800,102,2,-90\n52.0001,5,800,101,2,-50\n"
+  expect reported(plan_file, drive(sources) + unused, ["0", "1"]) == """
     The tower doesn't match its plan.
 
     Band 800, from 72 locations

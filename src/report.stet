@@ -263,16 +263,16 @@ fn crossing_advice(checked: BandCheck, crossing: Crossing) -> Block? {
       "{held} another arrangement fits as well, so the readings can't show which cable is on which"
         + " antenna. Trace the cables by hand."
     )
-    :partial => {
-      unseen = checked.band.left_out
+    :left_out_port => {
+      left_out = checked.band.left_out
         .filter(port => crossed.any(at => sources[at].signal == port.signal))
         .map(port => port.name())
       paragraph(
-        "{held} --ports leaves out {listed(unseen)}, which could be crossed too. Measure all the"
+        "{held} --ports leaves out {listed(left_out)}, which could be crossed too. Measure all the"
           + " ports of those signals, or trace the cables by hand."
       )
     }
-    :hidden_ring => paragraph(
+    :left_out_ring => paragraph(
       "{held} one of them could instead be crossed with a port that --ports leaves out. Measure all"
         + " the band's ports, or trace the cables by hand."
     )
@@ -400,14 +400,14 @@ fn tally(counts: Counts) -> Text {
     (counts.too_near, "within {survey.min_distance_meters} m of the tower"),
     (counts.too_far, "beyond --max-distance"),
     (counts.blank, "with no position or strength"),
-    (counts.no_port, "with no port that the plan lists"),
-    (counts.unnamed_port, "of ports that --ports doesn't name"),
+    (counts.unlisted_port, "with no port that the plan lists"),
+    (counts.left_out_port, "of ports that --ports doesn't name"),
   ]
 
-  left_out =
+  unused =
     reasons.filter(((count, _)) => count > 0).map(((count, why)) => "{count.with_commas()} {why}")
   used = "Used {counts.used.with_noun("reading", "readings")}."
-  if left_out.is_empty() { used } else { "{used} Left out {listed(left_out)}." }
+  if unused.is_empty() { used } else { "{used} Left out {listed(unused)}." }
 }
 
 // Joins items as in "A, B and C".

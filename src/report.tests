@@ -288,10 +288,10 @@ expect tally(Counts { used: 1 }) == "Used 1 reading."
 expect tally(Counts { used: 9, too_near: 2, blank: 1 })
   == "Used 9 readings. Left out 2 within 50 m of the tower and 1 with no position or strength."
 
-expect tally(Counts { used: 9, no_port: 3, blank: 1 })
+expect tally(Counts { used: 9, unlisted_port: 3, blank: 1 })
   == "Used 9 readings. Left out 1 with no position or strength and 3 with no port that the plan lists."
 
-expect tally(Counts { used: 1200, blank: 999, unnamed_port: 1_000_000 })
+expect tally(Counts { used: 1200, blank: 999, left_out_port: 1_000_000 })
   == "Used 1,200 readings. Left out 999 with no position or strength and 1,000,000 of ports that --ports doesn't name."
 
 expect wrapped("{"a".repeat(78)} ° b") == "{"a".repeat(78)} °\nb\n"

@@ -30,8 +30,8 @@ pub data Counts {
   too_near: Int = 0,
   too_far: Int = 0,
   unlisted: Int = 0,
-  no_port: Int = 0,
-  unnamed_port: Int = 0,
+  unlisted_port: Int = 0,  // Its port is blank, or isn't in the plan.
+  left_out_port: Int = 0,  // Its port is in the plan, but --ports leaves it out.
 }
 
 // `bands` is in the plan's order.
@@ -66,8 +66,8 @@ pub fn parse(text: Str, plan: Plan, max_distance_meters: Int) -> Survey {
       match grids[at].add(plan.bands[at], signal, reader, offset, dbm) {
         :used => counts.used += 1
         :unlisted => counts.unlisted += 1
-        :no_port => counts.no_port += 1
-        :unnamed_port => counts.unnamed_port += 1
+        :unlisted_port => counts.unlisted_port += 1
+        :left_out_port => counts.left_out_port += 1
       }
     } else {
       counts.unlisted += 1
@@ -86,7 +86,7 @@ type Grid {
 
 type Square { east: Mean = Mean {}, north: Mean = Mean {}, strengths: List<Mean> }
 
-type Fate = used | unlisted | no_port | unnamed_port
+type Fate = used | unlisted | unlisted_port | left_out_port
 
 fn Grid.add(
   edit self,
@@ -103,10 +103,10 @@ fn Grid.add(
   at = band.sources.find_where(source => is_source(source, signal, reader)) else {
     if band.left_out.any(source => is_source(source, signal, reader)) {
       @heard_left_out.add(signal)
-      return :unnamed_port
+      return :left_out_port
     }
 
-    if band.sources.any(source => source.signal == signal) { return :no_port }
+    if band.sources.any(source => source.signal == signal) { return :unlisted_port }
     @unlisted_signals.add(signal)
     return :unlisted
   }

@@ -130,13 +130,14 @@ test "a reading with no listed port is left out, if there's no other reason to" 
     "0.001,0,800,77,{port},-70",
   ])
 
-  expect survey.counts == Counts { no_port: 1, blank: 1, too_near: 1, too_far: 1, unlisted: 1 }
+  expect survey.counts
+    == Counts { unlisted_port: 1, blank: 1, too_near: 1, too_far: 1, unlisted: 1 }
   expect survey.bands[0].locations == [] and survey.bands[0].unlisted_signals == ["77"]
 }
 
 test "only a band with ports needs the port column, and others ignore it" {
   expect survey_with_ports("dbm", ["0.001,0,800,1,-70", "0.001,0,1800,1,-70"]).counts
-    == Counts { used: 1, no_port: 1 }
+    == Counts { used: 1, unlisted_port: 1 }
   expect survey_with_ports("port,dbm", ["0.001,0,1800,1,{each("", "7", "\u{1b}")},-70"]).counts
     == Counts { used: 1 }
 }
@@ -146,7 +147,7 @@ test "a left-out port's readings neither make a location nor move one" {
   survey =
     survey_with_ports("port,dbm", [kept, "0.001,0.00015,800,1,L,-60", "0,0.002,800,1,L,-60"], ["R"])
   expect survey.bands[0].locations == [Location { bearing: 0, strengths: [-70.0, none] }]
-  expect survey.counts == Counts { used: 1, unnamed_port: 2 }
+  expect survey.counts == Counts { used: 1, left_out_port: 2 }
 }
 
 test "a reading is counted as a left-out port's only if there's no other reason" {
@@ -161,5 +162,5 @@ test "a reading is counted as a left-out port's only if there's no other reason"
   ]
 
   expect survey_with_ports("port,dbm", lines, ["R"]).counts
-    == Counts { blank: 1, too_near: 1, too_far: 1, unlisted: 1, no_port: 2, used: 1 }
+    == Counts { blank: 1, too_near: 1, too_far: 1, unlisted: 1, unlisted_port: 2, used: 1 }
 }

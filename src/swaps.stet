@@ -11,7 +11,7 @@ pub type Degrees = Int where 1 <= it <= 180, "must be from 1 to 180"
 
 // One source of the plan, and what the readings show of it. Only the ports of one signal,
 // and so of one antenna, have the same `owner`. `is_disputed` means that the plan gives the same
-// antenna another azimuth on another band, and `is_partial` that the signal has left-out ports.
+// antenna another azimuth on another band.
 // `rank` settles ties in the search, in place of the plan's order.
 pub data MeasuredSource {
   owner: Size,
@@ -19,7 +19,7 @@ pub data MeasuredSource {
   azimuth: Bearing,
   aim: Aim?,
   is_disputed: Bool = false,
-  is_partial: Bool = false,
+  has_left_out_ports: Bool = false,
 }
 
 pub data Evidence {
@@ -35,13 +35,13 @@ pub type Verdict =
   | needs_readings  // A source has no direction yet, or a direction isn't covered.
   | disputed        // The plan contradicts itself about one of the antennas.
   | short_of_margin
-  | mount_turned  // Turning the whole tower explains the sources better.
-  | half_repair   // It would leave a signal's ports pointing different ways.
-  | ambiguous     // Another source could just as well be on one of the antennas.
-  | tied          // Another arrangement fits as well.
-  | partial       // One of the signals has a left-out port, which could be on any antenna.
-  | hidden_ring   // A port could be crossed with another signal's left-out port instead.
-  | no_match      // The sources wouldn't point along these antennas, or the plan fits as well.
+  | mount_turned   // Turning the whole tower explains the sources better.
+  | half_repair    // It would leave a signal's ports pointing different ways.
+  | ambiguous      // Another source could just as well be on one of the antennas.
+  | tied           // Another arrangement fits as well.
+  | left_out_port  // One of the signals has a left-out port, which could be on any antenna.
+  | left_out_ring  // A port could be crossed with another signal's left-out port instead.
+  | no_match       // The sources wouldn't point along these antennas, or the plan fits as well.
 
 // A group of cables that seem to be crossed with each other.
 pub data Crossing { cables: Arrangement, verdict: Verdict }
@@ -200,8 +200,8 @@ fn Evidence.verdict(self, cables: Arrangement, best: Arrangement, ties: [Int]) -
   }
 
   if crossed.any(antenna => ties.has(antenna) or @has_twin(antenna, best)) { return :tied }
-  if crossed.any(at => @sources[at].is_partial) { return :partial }
-  if crossed.any(at => @could_displace_left_out(cables.source_at[at], at)) { return :hidden_ring }
+  if crossed.any(at => @sources[at].has_left_out_ports) { return :left_out_port }
+  if crossed.any(at => @could_displace_left_out(cables.source_at[at], at)) { return :left_out_ring }
   if @turn_explains_more(best) { return :mount_turned }
   if crossed.any(at => @could_be_in_a_ring(cables, at)) { return :tied }
   proof is_whole(self, cables)
@@ -342,7 +342,7 @@ fn Evidence.could_displace_left_out(self, port: Int, connector: Int) -> Bool {
   @is_off_antenna(port, connector)
     and List
       .filled_by(@sources.size, at => at)
-      .any(at => @sources[at].is_partial and not @are_apart(port, at))
+      .any(at => @sources[at].has_left_out_ports and not @are_apart(port, at))
 }
 
 // True if a port is off this connector's antenna, but not off that of a signal with left-out ports.
@@ -350,7 +350,8 @@ fn Evidence.could_displace_left_out(self, port: Int, connector: Int) -> Bool {
 pub fn Evidence.points_at_left_out(self, port: Int, connector: Int) -> Bool {
   @is_off_antenna(port, connector)
     and @sources.any(
-      other => other.is_partial and not is_off(@sources[port].aim, other.azimuth, @tolerance)
+      other => other.has_left_out_ports
+        and not is_off(@sources[port].aim, other.azimuth, @tolerance)
     )
 }
 
@@ -393,7 +394,7 @@ fn Evidence.could_be_in_a_ring(self, cables: Arrangement, antenna: Int) -> Bool 
     cables.source_at[other] == other
       and not @are_siblings(other, antenna)
       and not @is_off_antenna(cables.source_at[antenna], other)
-      and (@sources[other].is_partial or not @is_off_antenna(other, antenna))
+      and (@sources[other].has_left_out_ports or not @is_off_antenna(other, antenna))
   })
 }
 
@@ -585,7 +586,7 @@ pub spec fn Evidence.justifies(self, cables: Arrangement) -> Bool {
         and separation(aim.bearing, source.azimuth) > @tolerance
         and separation(aim.bearing, source.azimuth) > aim.uncertainty
         and not source.is_disputed
-        and not source.is_partial
+        and not source.has_left_out_ports
     })
     and crossed.sum(antenna => @degrees_closer(cables.source_at[antenna], antenna))
       >= @margin * crossed.size

@@ -336,7 +336,7 @@ test "a signal with no direction, or a left-out port, could be in any trade" {
 
   var site = with_ports([(0, [0]), (30, [120]), (120, [20])])
   expect site.verdicts() == "[1, 2] recommended"
-  site.sources[0].is_partial = true
+  site.sources[0].has_left_out_ports = true
   expect site.verdicts() == "[1, 2] tied"
 }
 

@@ -17,7 +17,7 @@ spec fn MeasuredSource.is_turned(self, original: MeasuredSource, degrees: Turn) 
     and @owner == original.owner
     and @rank == original.rank
     and @is_disputed == original.is_disputed
-    and @is_partial == original.is_partial
+    and @has_left_out_ports == original.has_left_out_ports
     and if original.aim is some(was) {
       @aim is some(aim)
         and aim.bearing == rotated(was.bearing, degrees)
@@ -155,8 +155,8 @@ spec fn Evidence.due_verdict(self, cables: Arrangement, best: Arrangement, ties:
   }
 
   if crossed.any(at => ties.has(at) or @has_twin(at, best)) { return :tied }
-  if crossed.any(at => @sources[at].is_partial) { return :partial }
-  if crossed.any(at => @could_displace_left_out(cables.source_at[at], at)) { return :hidden_ring }
+  if crossed.any(at => @sources[at].has_left_out_ports) { return :left_out_port }
+  if crossed.any(at => @could_displace_left_out(cables.source_at[at], at)) { return :left_out_ring }
   if @turn_explains_more(best) { return :mount_turned }
   if crossed.any(at => @could_be_in_a_ring(cables, at)) { return :tied }
   :recommended
@@ -283,7 +283,8 @@ proof fn same_verdict(
   }
 
   prove crossed.any(at => b.sources[at].is_disputed) == crossed.any(at => a.sources[at].is_disputed)
-  prove crossed.any(at => b.sources[at].is_partial) == crossed.any(at => a.sources[at].is_partial)
+  prove crossed.any(at => b.sources[at].has_left_out_ports)
+    == crossed.any(at => a.sources[at].has_left_out_ports)
   prove every at in 0..a.sources.size {
     b.could_displace_left_out(cables.source_at[at], at)
       == a.could_displace_left_out(cables.source_at[at], at)
