@@ -1,304 +1,6 @@
-// Proves that the swaps and their verdicts don't depend on where north is, that no repair is left
-// half done, and that none is recommended where a turned mount or a trade explains the sources.
+// Proves that no repair is left half done, and that none is recommended where a turned mount or a
+// trade explains the sources.
 part of swaps
-
-// The plan, the drive and the measured directions are the original ones, turned clockwise.
-pub spec fn Evidence.is_turned(self, original: Evidence, degrees: Turn) -> Bool {
-  @tolerance == original.tolerance
-    and @margin == original.margin
-    and @has_ports == original.has_ports
-    and @coverage.is_turned(original.coverage, degrees)
-    and @sources.size == original.sources.size
-    and every at, source in @sources { source.is_turned(original.sources[at], degrees) }
-}
-
-spec fn MeasuredSource.is_turned(self, original: MeasuredSource, degrees: Turn) -> Bool {
-  @azimuth == rotated(original.azimuth, degrees)
-    and @owner == original.owner
-    and @rank == original.rank
-    and @is_disputed == original.is_disputed
-    and @has_left_out_ports == original.has_left_out_ports
-    and if original.aim is some(was) {
-      @aim is some(aim)
-        and aim.bearing == rotated(was.bearing, degrees)
-        and aim.uncertainty == was.uncertainty
-    } else {
-      @aim is none
-    }
-}
-
-// Turning them all together, even through north, changes no swap or verdict.
-pub proof fn north_is_not_special(a: Evidence, b: Evidence, degrees: Turn) {
-  require b.is_turned(a, degrees)
-  claim if a.crossings() returns original {
-    if b.crossings() returns turned { turned == original }
-  }
-
-  same_best(a, b, degrees)
-  prove every cables: Arrangement {
-    every best: Arrangement {
-      every ties: List<Int> {
-        if cables.source_at.size == a.sources.size and best.source_at.size == a.sources.size {
-          if a.verdict(cables, best, ties) returns was {
-            if b.verdict(cables, best, ties) returns now { now == was }
-          }
-        }
-      }
-    }
-  } by {
-    same_verdict(a, b, degrees, cables, best, ties)
-  }
-}
-
-proof fn same_angles(a: Evidence, b: Evidence, degrees: Turn) {
-  require b.is_turned(a, degrees)
-  claim every source in 0..a.sources.size {
-    every antenna in 0..a.sources.size {
-      b.error(source, antenna) == a.error(source, antenna)
-        and b.is_off_antenna(source, antenna) == a.is_off_antenna(source, antenna)
-    }
-  }
-}
-
-proof fn same_coverage(a: Evidence, b: Evidence, degrees: Turn, at: Size) {
-  require b.is_turned(a, degrees), at < a.sources.size
-  claim b.is_surveyed(at) == a.is_surveyed(at)
-
-  // Both the planned direction and the measured one are covered just as they were.
-  coverage.north_is_not_special(a.coverage, b.coverage, degrees, a.sources[at].azimuth)
-  if a.sources[at].aim is some(aim) {
-    coverage.north_is_not_special(a.coverage, b.coverage, degrees, aim.bearing)
-  }
-}
-
-proof fn same_deviation(a: Evidence, b: Evidence, degrees: Turn, source: Size, antenna: Size) {
-  require b.is_turned(a, degrees), source < a.sources.size, antenna < a.sources.size
-  claim b.deviation(source, antenna) == a.deviation(source, antenna)
-}
-
-proof fn same_mount(a: Evidence, b: Evidence, degrees: Turn, cables: Arrangement) {
-  require b.is_turned(a, degrees), cables.source_at.size == a.sources.size
-  claim if a.leans_one_way(cables) returns was {
-    if b.leans_one_way(cables) returns now { now == was }
-  }
-
-  claim if a.is_off_by_one_angle() returns was {
-    if b.is_off_by_one_angle() returns now { now == was }
-  }
-
-  prove every source in 0..a.sources.size {
-    every antenna in 0..a.sources.size {
-      b.deviation(source, antenna) == a.deviation(source, antenna)
-    }
-  } by {
-    same_deviation(a, b, degrees, source, antenna)
-  }
-
-  prove every source in 0..a.sources.size { b.uncertainty(source) == a.uncertainty(source) }
-  prove every first in 0..a.sources.size {
-    every other in 0..a.sources.size {
-      b.sources[other].is_turned_like(b.sources[first], b.tolerance)
-        == a.sources[other].is_turned_like(a.sources[first], a.tolerance)
-    }
-  } by {
-    same_deviation(a, b, degrees, first, first)
-  }
-
-  crossed = cables.crossed()
-  prove crossed.sum(at => b.deviation(cables.source_at[at], at))
-    == crossed.sum(at => a.deviation(cables.source_at[at], at))
-  prove crossed.sum(at => b.uncertainty(at)) == crossed.sum(at => a.uncertainty(at))
-}
-
-proof fn same_best(a: Evidence, b: Evidence, degrees: Turn) {
-  require b.is_turned(a, degrees)
-  claim if a.best_arrangement() returns original {
-    if b.best_arrangement() returns turned { turned == original }
-  }
-
-  claim if a.ties() returns original {
-    if b.ties() returns turned { turned == original }
-  }
-
-  prove range_list(0, a.sources.size).filter(at => b.is_in_doubt(at))
-      == range_list(0, a.sources.size).filter(at => a.is_in_doubt(at)) by {
-    filter_same(range_list(0, a.sources.size), at => b.is_in_doubt(at), at => a.is_in_doubt(at))
-  }
-
-  prove b.suspects() == a.suspects()
-  prove every source in 0..a.sources.size {
-    every antenna in 0..a.sources.size { b.cost(source, antenna) == a.cost(source, antenna) }
-  }
-
-  prove b.ranks() == a.ranks()
-  prove every suspects: List<Int> {
-    if every at in suspects { 0 <= at < a.sources.size } { b.costs(suspects) == a.costs(suspects) }
-  }
-}
-
-// The first reason to hold a swap back, if there is one. It follows `verdict` so that two verdicts
-// can be compared, and it's `justifies` that says what a verdict has to mean.
-spec fn Evidence.due_verdict(self, cables: Arrangement, best: Arrangement, ties: [Int]) -> Verdict {
-  crossed = cables.crossed()
-  if @gain(cables) <= 0 { return :no_match }
-  if @leaves_two_antennas_off(cables) { return :no_match }
-  ports = cables.ports_touched(@owners())
-  if not ports.all(at => @is_surveyed(at)) { return :needs_readings }
-  if not crossed.all(at => @is_off_antenna(at, at)) { return :no_match }
-  if crossed.any(at => @sources[at].is_disputed) { return :disputed }
-  if @gain(cables) < @margin * crossed.size { return :short_of_margin }
-  if @leans_one_way(cables) and @is_off_by_one_angle() { return :mount_turned }
-  if crossed.any(at => @is_split(cables, at)) { return :half_repair }
-  if crossed.any(at => @has_rival(at, best)) { return :ambiguous }
-  if @has_ports and ports.any(at => @fits_only_elsewhere(cables.source_at[at], at)) {
-    return :ambiguous
-  }
-
-  if crossed.any(at => ties.has(at) or @has_twin(at, best)) { return :tied }
-  if crossed.any(at => @sources[at].has_left_out_ports) { return :left_out_port }
-  if crossed.any(at => @could_displace_left_out(cables.source_at[at], at)) { return :left_out_ring }
-  if @turn_explains_more(best) { return :mount_turned }
-  if crossed.any(at => @could_be_in_a_ring(cables, at)) { return :tied }
-  :recommended
-}
-
-proof fn same_twins(a: Evidence, b: Evidence, degrees: Turn, best: Arrangement, at: Size) {
-  require b.is_turned(a, degrees), best.source_at.size == a.sources.size, at < a.sources.size
-  claim if a.has_twin(at, best) returns was {
-    if b.has_twin(at, best) returns now { now == was }
-  }
-
-  same_angles(a, b, degrees)
-}
-
-proof fn same_ports(a: Evidence, b: Evidence, degrees: Turn, cables: Arrangement) {
-  require b.is_turned(a, degrees), cables.source_at.size == a.sources.size
-  claim if a.leaves_two_antennas_off(cables) returns was {
-    if b.leaves_two_antennas_off(cables) returns now { now == was }
-  }
-
-  claim every port in 0..a.sources.size {
-    every at in 0..a.sources.size {
-      b.fits_only_elsewhere(port, at) == a.fits_only_elsewhere(port, at)
-    }
-  }
-
-  same_angles(a, b, degrees)
-}
-
-proof fn same_split(a: Evidence, b: Evidence, degrees: Turn, cables: Arrangement, at: Size) {
-  require b.is_turned(a, degrees), cables.source_at.size == a.sources.size, at < a.sources.size
-  claim if a.is_split(cables, at) returns was {
-    if b.is_split(cables, at) returns now { now == was }
-  }
-
-  same_angles(a, b, degrees)
-  prove every port in 0..a.sources.size { b.is_surveyed(port) == a.is_surveyed(port) } by {
-    same_coverage(a, b, degrees, port)
-  }
-
-  prove every one in 0..a.sources.size {
-    every other in 0..a.sources.size { b.are_apart(one, other) == a.are_apart(one, other) }
-  }
-
-  prove b.are_together(cables, a.sources[at].owner) == a.are_together(cables, a.sources[at].owner)
-}
-
-proof fn same_left_out(a: Evidence, b: Evidence, degrees: Turn, port: Size, at: Size) {
-  require b.is_turned(a, degrees), port < a.sources.size, at < a.sources.size
-  claim b.could_displace_left_out(port, at) == a.could_displace_left_out(port, at)
-
-  same_angles(a, b, degrees)
-  prove every other in 0..a.sources.size { b.are_apart(port, other) == a.are_apart(port, other) }
-}
-
-proof fn same_ring(a: Evidence, b: Evidence, degrees: Turn, cables: Arrangement, at: Size) {
-  require b.is_turned(a, degrees), cables.source_at.size == a.sources.size, at < a.sources.size
-  claim b.could_be_in_a_ring(cables, at) == a.could_be_in_a_ring(cables, at)
-
-  same_angles(a, b, degrees)
-}
-
-proof fn same_one_angle(a: Evidence, b: Evidence, degrees: Turn, best: Arrangement) {
-  require b.is_turned(a, degrees), best.source_at.size == a.sources.size
-  claim if a.turn_explains_more(best) returns was {
-    if b.turn_explains_more(best) returns now { now == was }
-  }
-
-  same_angles(a, b, degrees)
-  same_mount(a, b, degrees, best)
-  prove every turn in -179..181 { b.is_within_figures(turn) == a.is_within_figures(turn) } by {
-    same_figures(a, b, degrees, turn)
-  }
-}
-
-proof fn same_figures(a: Evidence, b: Evidence, degrees: Turn, turn: Turn) {
-  require b.is_turned(a, degrees)
-  claim b.is_within_figures(turn) == a.is_within_figures(turn)
-
-  prove every at in 0..a.sources.size {
-    b.sources[at].may_be_turned(turn) == a.sources[at].may_be_turned(turn)
-  }
-}
-
-proof fn same_verdict(
-  a: Evidence,
-  b: Evidence,
-  degrees: Turn,
-  cables: Arrangement,
-  best: Arrangement,
-  ties: [Int],
-) {
-  require b.is_turned(a, degrees)
-  claim if cables.source_at.size == a.sources.size and best.source_at.size == a.sources.size {
-    if a.verdict(cables, best, ties) returns was {
-      if b.verdict(cables, best, ties) returns now { now == was }
-    }
-  }
-
-  same_angles(a, b, degrees)
-  prove every at in 0..a.sources.size { b.is_surveyed(at) == a.is_surveyed(at) } by {
-    same_coverage(a, b, degrees, at)
-  }
-
-  if cables.source_at.size != a.sources.size or best.source_at.size != a.sources.size { return }
-  prove every at in 0..a.sources.size { b.has_rival(at, best) == a.has_rival(at, best) }
-  prove every source in 0..a.sources.size {
-    every antenna in 0..a.sources.size {
-      b.degrees_closer(source, antenna) == a.degrees_closer(source, antenna)
-    }
-  }
-
-  prove b.gain(cables) == a.gain(cables)
-  same_mount(a, b, degrees, cables)
-  prove every at in 0..a.sources.size { b.has_twin(at, best) == a.has_twin(at, best) } by {
-    same_twins(a, b, degrees, best, at)
-  }
-
-  crossed = cables.crossed()
-  prove b.owners() == a.owners()
-  same_ports(a, b, degrees, cables)
-  prove every at in 0..a.sources.size { b.is_split(cables, at) == a.is_split(cables, at) } by {
-    same_split(a, b, degrees, cables, at)
-  }
-
-  prove crossed.any(at => b.sources[at].is_disputed) == crossed.any(at => a.sources[at].is_disputed)
-  prove crossed.any(at => b.sources[at].has_left_out_ports)
-    == crossed.any(at => a.sources[at].has_left_out_ports)
-  prove every at in 0..a.sources.size {
-    b.could_displace_left_out(cables.source_at[at], at)
-      == a.could_displace_left_out(cables.source_at[at], at)
-  } by {
-    same_left_out(a, b, degrees, cables.source_at[at], at)
-  }
-
-  same_one_angle(a, b, degrees, best)
-  prove every at in 0..a.sources.size {
-    b.could_be_in_a_ring(cables, at) == a.could_be_in_a_ring(cables, at)
-  } by {
-    same_ring(a, b, degrees, cables, at)
-  }
-}
 
 proof fn is_measured(site: Evidence, cables: Arrangement) {
   require cables.source_at.size == site.sources.size
@@ -327,24 +29,6 @@ proof fn is_whole(site: Evidence, cables: Arrangement) {
   }
 }
 
-spec fn Evidence.leaves_none_off(self, cables: Arrangement) -> Bool {
-  every antenna, source in cables.source_at { @points_along(source, antenna) }
-}
-
-// No crossed source could trade with one outside the swap, where the plan or `best` has that.
-spec fn Evidence.has_no_trade(self, cables: Arrangement, best: Arrangement) -> Bool {
-  every here, source in cables.source_at {
-    every there, other in best.source_at {
-      if cables.is_crossed(here)
-          and not cables.is_crossed(there)
-          and not @are_siblings(here, there)
-          and @points_along(source, there) {
-        not @points_along(there, here) and not @points_along(other, here)
-      }
-    }
-  }
-}
-
 proof fn cannot_trade(site: Evidence, cables: Arrangement, best: Arrangement) {
   require cables.source_at.size == site.sources.size, best.source_at.size == site.sources.size
   require not cables.crossed().any(at => site.has_twin(at, best))
@@ -357,16 +41,6 @@ proof fn cannot_trade(site: Evidence, cables: Arrangement, best: Arrangement) {
       not site.has_twin(here, best) and not site.could_be_in_a_ring(cables, here)
     }
   }
-}
-
-// The swap would put right a source that's off its azimuth, and leave none of its sources off.
-spec fn Evidence.mends(self, cables: Arrangement) -> Bool {
-  every antenna, source in cables.source_at {
-    if cables.is_crossed(antenna) { @is_in_doubt(antenna) and @points_along(source, antenna) }
-  }
-    and any source in 0..@sources.size {
-      cables.is_crossed(source) and not @points_along(source, source)
-    }
 }
 
 // Such a swap brings every source closer that has a direction.

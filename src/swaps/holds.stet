@@ -1,0 +1,227 @@
+// Decides whether a group of crossed cables is recommended, or else why it's held back.
+part of swaps
+
+// `cables` is one group of the `best` arrangement.
+fn Evidence.verdict(self, cables: Arrangement, best: Arrangement, ties: [Int]) -> Verdict {
+  require cables.source_at.size == @sources.size, best.source_at.size == @sources.size
+  claim if result is :recommended { @justifies(cables) and @leaves_signals_whole(cables) }
+  claim result is :no_match or @beats_plan(cables)
+  claim result == @due_verdict(cables, best, ties)
+  claim if result is :recommended and cables.is_part_of(best) { @has_no_trade(cables, best) }
+  claim if result is :recommended and @is_explained_by_one_angle() { @leaves_none_off(best) }
+  claim if @mends(cables) { result is not :no_match }
+
+  crossed = cables.crossed()
+  proof gains(self, cables)
+  if @gain(cables) <= 0 { return :no_match }
+
+  // One of the antennas may have turned as well, but with two the swap explains too little.
+  if @leaves_two_antennas_off(cables) { return :no_match }
+
+  ports = cables.ports_touched(@owners())
+  if not ports.all(at => @is_surveyed(at)) { return :needs_readings }
+  proof is_measured(self, cables)
+  if not crossed.all(at => @is_off_antenna(at, at)) { return :no_match }
+  if crossed.any(at => @sources[at].is_disputed) { return :disputed }
+  if @gain(cables) < @margin * crossed.size { return :short_of_margin }
+  if @leans_one_way(cables) and @is_off_by_one_angle() { return :mount_turned }
+  if crossed.any(at => @is_split(cables, at)) { return :half_repair }
+  if crossed.any(antenna => @has_rival(antenna, best)) { return :ambiguous }
+  if @has_ports and ports.any(at => @fits_only_elsewhere(cables.source_at[at], at)) {
+    return :ambiguous
+  }
+
+  if crossed.any(antenna => ties.has(antenna) or @has_twin(antenna, best)) { return :tied }
+  if crossed.any(at => @sources[at].has_left_out_ports) { return :left_out_port }
+  if crossed.any(at => @could_displace_left_out(cables.source_at[at], at)) { return :left_out_ring }
+  if @turn_explains_more(best) { return :mount_turned }
+  if crossed.any(at => @could_be_in_a_ring(cables, at)) { return :tied }
+  proof is_whole(self, cables)
+  proof cannot_trade(self, cables, best)
+  :recommended
+}
+
+fn Evidence.leaves_two_antennas_off(self, cables: Arrangement) -> Bool {
+  require cables.source_at.size == @sources.size
+  claim result == any one in 0..@sources.size {
+    any other in 0..@sources.size {
+      cables.is_crossed(one)
+        and @is_off_antenna(cables.source_at[one], one)
+        and cables.is_crossed(other)
+        and @is_off_antenna(cables.source_at[other], other)
+        and not @are_siblings(one, other)
+    }
+  }
+
+  off = cables.crossed().filter(at => @is_off_antenna(cables.source_at[at], at))
+  off.any(one => off.any(other => not @are_siblings(one, other)))
+}
+
+// True if the sources would miss their new antennas to one side, by more than their ± figures on
+// average. A mount that has turned nearly a whole sector looks like that.
+fn Evidence.leans_one_way(self, cables: Arrangement) -> Bool {
+  require cables.source_at.size == @sources.size
+
+  lean = cables.crossed().sum(antenna => @deviation(cables.source_at[antenna], antenna))
+  lean.abs() > cables.crossed().sum(source => @uncertainty(source))
+}
+
+// How far clockwise of an antenna's azimuth a source points.
+fn Evidence.deviation(self, source: Int, antenna: Int) -> Turn {
+  aim = @sources[source].aim else return 0
+  bearing.turn(@sources[antenna].azimuth, aim.bearing)
+}
+
+// True if the angle by which one source is off its azimuth would explain all the band's sources.
+fn Evidence.is_off_by_one_angle(self) -> Bool {
+  claim result == any first in @sources {
+    first.aim is some(seen) and @is_within_tolerance(bearing.turn(first.azimuth, seen.bearing))
+  }
+
+  @sources.any(first => @sources.all(other => other.is_turned_like(first, @tolerance)))
+}
+
+fn MeasuredSource.is_turned_like(self, other: MeasuredSource, tolerance: Degrees) -> Bool {
+  other.aim is some(aim)
+    and not is_off(@aim, rotated(@azimuth, bearing.turn(other.azimuth, aim.bearing)), tolerance)
+}
+
+// True if the ports that `cables` has on this connector's antenna point different ways, as its own
+// signal's ports would after the repair. As with an antenna's bands, one has to be off its azimuth.
+pub fn Evidence.is_split(self, cables: Arrangement, connector: Int) -> Bool {
+  require cables.source_at.size == @sources.size, 0 <= connector < @sources.size
+  claim result
+    == (any at in 0..@sources.size {
+      @are_siblings(at, connector)
+        and @is_surveyed(cables.source_at[at])
+        and @is_off_antenna(cables.source_at[at], at)
+    } and not @are_together(cables, @sources[connector].owner))
+
+  connectors = @siblings(connector)
+  connectors.any(
+    at => @is_surveyed(cables.source_at[at]) and @is_off_antenna(cables.source_at[at], at)
+  )
+    and connectors.any(
+      one => connectors.any(other => @are_apart(cables.source_at[one], cables.source_at[other]))
+    )
+}
+
+// True if a source that found no antenna of its own points along this one. Then two sources point
+// the same way, and the readings can't show which of them is on a turned antenna.
+fn Evidence.has_rival(self, antenna: Int, best: Arrangement) -> Bool {
+  require 0 <= antenna < @sources.size, best.source_at.size == @sources.size
+  claim result == any own, source in best.source_at {
+    @is_off_antenna(source, own) and not @is_off_antenna(source, antenna)
+  }
+
+  for own, source in best.source_at {
+    if @is_off_antenna(source, own) and not @is_off_antenna(source, antenna) { return true }
+  }
+
+  false
+}
+
+// True if a port is off the antenna that it's taken to be on, and points along another. Then the
+// one has turned onto the other, and the readings can't show whether the repair would be whole.
+fn Evidence.fits_only_elsewhere(self, port: Int, connector: Int) -> Bool {
+  require 0 <= port < @sources.size, 0 <= connector < @sources.size
+  claim never panics
+
+  @is_off_antenna(port, connector)
+    and @sources.any(other => not is_off(@sources[port].aim, other.azimuth, @tolerance))
+}
+
+// True if this antenna's source could trade places with a crossed one on another, and leave no more
+// of them off their antennas. Then the readings can't show which cable is where.
+fn Evidence.has_twin(self, antenna: Int, best: Arrangement) -> Bool {
+  require 0 <= antenna < @sources.size, best.source_at.size == @sources.size
+  claim never panics
+  claim result == any other, source in best.source_at {
+    not @are_siblings(other, antenna) and other != source and @could_trade(best, antenna, other)
+  }
+
+  for other, source in best.source_at {
+    if not @are_siblings(other, antenna)
+        and other != source
+        and @could_trade(best, antenna, other) {
+      return true
+    }
+  }
+
+  false
+}
+
+fn Evidence.could_trade(self, best: Arrangement, first: Size, second: Size) -> Bool {
+  require best.source_at.size == @sources.size, first < @sources.size, second < @sources.size
+  claim never panics
+
+  (one, other) = (best.source_at[first], best.source_at[second])
+  @misses(one, second) + @misses(other, first) <= @misses(one, first) + @misses(other, second)
+}
+
+fn Evidence.misses(self, source: Int, antenna: Int) -> Int {
+  if @is_off_antenna(source, antenna) { 1 } else { 0 }
+}
+
+// True if a port is off the antenna that it's taken to be on, and may point as a signal with
+// left-out ports does. It could then be on that signal's antenna, in the place of one of those.
+fn Evidence.could_displace_left_out(self, port: Int, connector: Int) -> Bool {
+  require 0 <= port < @sources.size, 0 <= connector < @sources.size
+  claim never panics
+
+  @is_off_antenna(port, connector)
+    and List
+      .filled_by(@sources.size, at => at)
+      .any(at => @sources[at].has_left_out_ports and not @are_apart(port, at))
+}
+
+// True if a port is off this connector's antenna, but not off that of a signal with left-out ports.
+// It could then be crossed with one of those.
+pub fn Evidence.points_at_left_out(self, port: Int, connector: Int) -> Bool {
+  @is_off_antenna(port, connector)
+    and @sources.any(
+      other => other.has_left_out_ports
+        and not is_off(@sources[port].aim, other.azimuth, @tolerance)
+    )
+}
+
+// True if one angle explains all the band's sources, and all its swaps together don't.
+fn Evidence.turn_explains_more(self, best: Arrangement) -> Bool {
+  require best.source_at.size == @sources.size
+  claim result == (@is_explained_by_one_angle() and not @leaves_none_off(best))
+
+  List.filled_by(@sources.size, at => at).any(at => @is_off_antenna(best.source_at[at], at))
+    and (@is_off_by_one_angle() or @is_within_one_angle())
+}
+
+// True if some angle is within every source's ± figure, as a turned mount's would be. With wide
+// figures, it needn't be near any one source's.
+fn Evidence.is_within_one_angle(self) -> Bool {
+  claim result == any turn in -179..181 { @is_within_figures(turn) }
+
+  for turn in -179..181 {
+    if @sources.all(source => source.may_be_turned(turn)) { return true }
+  }
+
+  false
+}
+
+fn MeasuredSource.may_be_turned(self, turn: Turn) -> Bool {
+  aim = @aim else return true
+  separation(aim.bearing, rotated(@azimuth, turn)) <= aim.uncertainty
+}
+
+// True if this antenna's source could trade places with one outside the swap, on another antenna,
+// and leave neither off its azimuth. The search doesn't try that if the other seems to be as
+// planned. A left-out port has no direction, so it could trade with any.
+fn Evidence.could_be_in_a_ring(self, cables: Arrangement, antenna: Int) -> Bool {
+  require 0 <= antenna < @sources.size, cables.source_at.size == @sources.size
+  claim never panics
+
+  List.filled_by(@sources.size, at => at).any(other => {
+    cables.source_at[other] == other
+      and not @are_siblings(other, antenna)
+      and not @is_off_antenna(cables.source_at[antenna], other)
+      and (@sources[other].has_left_out_ports or not @is_off_antenna(other, antenna))
+  })
+}
