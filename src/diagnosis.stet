@@ -106,7 +106,7 @@ fn sightings(checked: BandCheck) -> List<Sighting> {
       source: checked.band.sources[source].name(),
       azimuth: planned.azimuth,
       aim: checked.evidence.sources[source].aim else panic("a placed source has a direction"),
-      may_be_crossed: checked.evidence.points_at_left_out(source, antenna),
+      may_be_crossed: checked.evidence.points_at_left_out_azimuth(source, antenna),
     })
   }
 

@@ -81,8 +81,8 @@ proof fn same_mount(a: Evidence, b: Evidence, degrees: Turn, cables: Arrangement
     if b.leans_one_way(cables) returns now { now == was }
   }
 
-  claim if a.is_off_by_one_angle() returns was {
-    if b.is_off_by_one_angle() returns now { now == was }
+  claim if a.one_turn_fits_tolerance() returns was {
+    if b.one_turn_fits_tolerance() returns now { now == was }
   }
 
   prove every source in 0..a.sources.size {
@@ -135,10 +135,10 @@ proof fn same_best(a: Evidence, b: Evidence, degrees: Turn) {
   }
 }
 
-proof fn same_twins(a: Evidence, b: Evidence, degrees: Turn, best: Arrangement, at: Size) {
+proof fn same_crossed_trades(a: Evidence, b: Evidence, degrees: Turn, best: Arrangement, at: Size) {
   require b.is_turned(a, degrees), best.source_at.size == a.sources.size, at < a.sources.size
-  claim if a.has_twin(at, best) returns was {
-    if b.has_twin(at, best) returns now { now == was }
+  claim if a.can_trade_with_crossed(at, best) returns was {
+    if b.can_trade_with_crossed(at, best) returns now { now == was }
   }
 
   same_angles(a, b, degrees)
@@ -179,15 +179,21 @@ proof fn same_split(a: Evidence, b: Evidence, degrees: Turn, cables: Arrangement
 
 proof fn same_left_out(a: Evidence, b: Evidence, degrees: Turn, port: Size, at: Size) {
   require b.is_turned(a, degrees), port < a.sources.size, at < a.sources.size
-  claim b.could_displace_left_out(port, at) == a.could_displace_left_out(port, at)
+  claim b.points_at_left_out_aim(port, at) == a.points_at_left_out_aim(port, at)
 
   same_angles(a, b, degrees)
   prove every other in 0..a.sources.size { b.are_apart(port, other) == a.are_apart(port, other) }
 }
 
-proof fn same_ring(a: Evidence, b: Evidence, degrees: Turn, cables: Arrangement, at: Size) {
+proof fn same_outside_trades(
+  a: Evidence,
+  b: Evidence,
+  degrees: Turn,
+  cables: Arrangement,
+  at: Size,
+) {
   require b.is_turned(a, degrees), cables.source_at.size == a.sources.size, at < a.sources.size
-  claim b.could_be_in_a_ring(cables, at) == a.could_be_in_a_ring(cables, at)
+  claim b.can_trade_with_outsider(cables, at) == a.can_trade_with_outsider(cables, at)
 
   same_angles(a, b, degrees)
 }
@@ -235,7 +241,7 @@ proof fn same_verdict(
   }
 
   if cables.source_at.size != a.sources.size or best.source_at.size != a.sources.size { return }
-  prove every at in 0..a.sources.size { b.has_rival(at, best) == a.has_rival(at, best) }
+  prove every at in 0..a.sources.size { b.has_stray_along(at, best) == a.has_stray_along(at, best) }
   prove every source in 0..a.sources.size {
     every antenna in 0..a.sources.size {
       b.degrees_closer(source, antenna) == a.degrees_closer(source, antenna)
@@ -244,8 +250,10 @@ proof fn same_verdict(
 
   prove b.gain(cables) == a.gain(cables)
   same_mount(a, b, degrees, cables)
-  prove every at in 0..a.sources.size { b.has_twin(at, best) == a.has_twin(at, best) } by {
-    same_twins(a, b, degrees, best, at)
+  prove every at in 0..a.sources.size {
+    b.can_trade_with_crossed(at, best) == a.can_trade_with_crossed(at, best)
+  } by {
+    same_crossed_trades(a, b, degrees, best, at)
   }
 
   crossed = cables.crossed()
@@ -259,16 +267,16 @@ proof fn same_verdict(
   prove crossed.any(at => b.sources[at].has_left_out_ports)
     == crossed.any(at => a.sources[at].has_left_out_ports)
   prove every at in 0..a.sources.size {
-    b.could_displace_left_out(cables.source_at[at], at)
-      == a.could_displace_left_out(cables.source_at[at], at)
+    b.points_at_left_out_aim(cables.source_at[at], at)
+      == a.points_at_left_out_aim(cables.source_at[at], at)
   } by {
     same_left_out(a, b, degrees, cables.source_at[at], at)
   }
 
   same_one_angle(a, b, degrees, best)
   prove every at in 0..a.sources.size {
-    b.could_be_in_a_ring(cables, at) == a.could_be_in_a_ring(cables, at)
+    b.can_trade_with_outsider(cables, at) == a.can_trade_with_outsider(cables, at)
   } by {
-    same_ring(a, b, degrees, cables, at)
+    same_outside_trades(a, b, degrees, cables, at)
   }
 }

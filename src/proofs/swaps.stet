@@ -31,14 +31,14 @@ proof fn is_whole(site: Evidence, cables: Arrangement) {
 
 proof fn cannot_trade(site: Evidence, cables: Arrangement, best: Arrangement) {
   require cables.source_at.size == site.sources.size, best.source_at.size == site.sources.size
-  require not cables.crossed().any(at => site.has_twin(at, best))
-  require not cables.crossed().any(at => site.could_be_in_a_ring(cables, at))
+  require not cables.crossed().any(at => site.can_trade_with_crossed(at, best))
+  require not cables.crossed().any(at => site.can_trade_with_outsider(cables, at))
   claim if cables.is_part_of(best) { site.has_no_trade(cables, best) }
 
   if not cables.is_part_of(best) { return }
   prove every here in 0..site.sources.size {
     if cables.is_crossed(here) {
-      not site.has_twin(here, best) and not site.could_be_in_a_ring(cables, here)
+      not site.can_trade_with_crossed(here, best) and not site.can_trade_with_outsider(cables, here)
     }
   }
 }

@@ -24,18 +24,21 @@ fn Evidence.verdict(self, cables: Arrangement, best: Arrangement, ties: [Int]) -
   if not crossed.all(at => @is_off_antenna(at, at)) { return :no_match }
   if crossed.any(at => @sources[at].is_disputed) { return :disputed }
   if @gain(cables) < @margin * crossed.size { return :short_of_margin }
-  if @leans_one_way(cables) and @is_off_by_one_angle() { return :mount_turned }
+  if @leans_one_way(cables) and @one_turn_fits_tolerance() { return :mount_turned }
   if crossed.any(at => @is_split(cables, at)) { return :half_repair }
-  if crossed.any(antenna => @has_rival(antenna, best)) { return :ambiguous }
+  if crossed.any(antenna => @has_stray_along(antenna, best)) { return :ambiguous }
   if @has_ports and ports.any(at => @fits_only_elsewhere(cables.source_at[at], at)) {
     return :ambiguous
   }
 
-  if crossed.any(antenna => ties.has(antenna) or @has_twin(antenna, best)) { return :tied }
+  if crossed.any(antenna => ties.has(antenna) or @can_trade_with_crossed(antenna, best)) {
+    return :tied
+  }
+
   if crossed.any(at => @sources[at].has_left_out_ports) { return :left_out_port }
-  if crossed.any(at => @could_displace_left_out(cables.source_at[at], at)) { return :left_out_ring }
+  if crossed.any(at => @points_at_left_out_aim(cables.source_at[at], at)) { return :left_out_ring }
   if @turn_explains_more(best) { return :mount_turned }
-  if crossed.any(at => @could_be_in_a_ring(cables, at)) { return :tied }
+  if crossed.any(at => @can_trade_with_outsider(cables, at)) { return :tied }
   proof is_whole(self, cables)
   proof cannot_trade(self, cables, best)
   :recommended
@@ -72,8 +75,9 @@ fn Evidence.deviation(self, source: Int, antenna: Int) -> Turn {
   bearing.turn(@sources[antenna].azimuth, aim.bearing)
 }
 
-// True if the angle by which one source is off its azimuth would explain all the band's sources.
-fn Evidence.is_off_by_one_angle(self) -> Bool {
+// True if turning every azimuth by one source's own angle would leave none of the band's sources
+// off its azimuth.
+fn Evidence.one_turn_fits_tolerance(self) -> Bool {
   claim result == any first in @sources {
     first.aim is some(seen) and @is_within_tolerance(bearing.turn(first.azimuth, seen.bearing))
   }
@@ -106,9 +110,10 @@ pub fn Evidence.is_split(self, cables: Arrangement, connector: Int) -> Bool {
     )
 }
 
-// True if a source that found no antenna of its own points along this one. Then two sources point
-// the same way, and the readings can't show which of them is on a turned antenna.
-fn Evidence.has_rival(self, antenna: Int, best: Arrangement) -> Bool {
+// True if a stray, which is a source that's off the antenna that `best` has it on, points along
+// this one. Then two sources point the same way, and the readings can't show which is on a turned
+// antenna.
+fn Evidence.has_stray_along(self, antenna: Int, best: Arrangement) -> Bool {
   require 0 <= antenna < @sources.size, best.source_at.size == @sources.size
   claim result == any own, source in best.source_at {
     @is_off_antenna(source, own) and not @is_off_antenna(source, antenna)
@@ -133,17 +138,19 @@ fn Evidence.fits_only_elsewhere(self, port: Int, connector: Int) -> Bool {
 
 // True if this antenna's source could trade places with a crossed one on another, and leave no more
 // of them off their antennas. Then the readings can't show which cable is where.
-fn Evidence.has_twin(self, antenna: Int, best: Arrangement) -> Bool {
+fn Evidence.can_trade_with_crossed(self, antenna: Int, best: Arrangement) -> Bool {
   require 0 <= antenna < @sources.size, best.source_at.size == @sources.size
   claim never panics
   claim result == any other, source in best.source_at {
-    not @are_siblings(other, antenna) and other != source and @could_trade(best, antenna, other)
+    not @are_siblings(other, antenna)
+      and other != source
+      and @trade_fits_as_well(best, antenna, other)
   }
 
   for other, source in best.source_at {
     if not @are_siblings(other, antenna)
         and other != source
-        and @could_trade(best, antenna, other) {
+        and @trade_fits_as_well(best, antenna, other) {
       return true
     }
   }
@@ -151,7 +158,8 @@ fn Evidence.has_twin(self, antenna: Int, best: Arrangement) -> Bool {
   false
 }
 
-fn Evidence.could_trade(self, best: Arrangement, first: Size, second: Size) -> Bool {
+// True if trading two antennas' sources would leave no more of them off their antennas.
+fn Evidence.trade_fits_as_well(self, best: Arrangement, first: Size, second: Size) -> Bool {
   require best.source_at.size == @sources.size, first < @sources.size, second < @sources.size
   claim never panics
 
@@ -163,9 +171,10 @@ fn Evidence.misses(self, source: Int, antenna: Int) -> Int {
   if @is_off_antenna(source, antenna) { 1 } else { 0 }
 }
 
-// True if a port is off the antenna that it's taken to be on, and may point as a signal with
-// left-out ports does. It could then be on that signal's antenna, in the place of one of those.
-fn Evidence.could_displace_left_out(self, port: Int, connector: Int) -> Bool {
+// True if a port is off the antenna that it's taken to be on, but not apart from where a signal
+// with left-out ports was measured to point. It could then be on that signal's antenna, wherever
+// that really points, in the place of one of those. This holds a swap.
+fn Evidence.points_at_left_out_aim(self, port: Int, connector: Int) -> Bool {
   require 0 <= port < @sources.size, 0 <= connector < @sources.size
   claim never panics
 
@@ -175,9 +184,10 @@ fn Evidence.could_displace_left_out(self, port: Int, connector: Int) -> Bool {
       .any(at => @sources[at].has_left_out_ports and not @are_apart(port, at))
 }
 
-// True if a port is off this connector's antenna, but not off that of a signal with left-out ports.
-// It could then be crossed with one of those.
-pub fn Evidence.points_at_left_out(self, port: Int, connector: Int) -> Bool {
+// True if a port is off the antenna that it's taken to be on, but not off the planned azimuth of a
+// signal with left-out ports. It could then be crossed with one of those. This holds no swap, and
+// only adds a warning where the report blames an antenna or its record.
+pub fn Evidence.points_at_left_out_azimuth(self, port: Int, connector: Int) -> Bool {
   @is_off_antenna(port, connector)
     and @sources.any(
       other => other.has_left_out_ports
@@ -191,12 +201,12 @@ fn Evidence.turn_explains_more(self, best: Arrangement) -> Bool {
   claim result == (@is_explained_by_one_angle() and not @leaves_none_off(best))
 
   List.filled_by(@sources.size, at => at).any(at => @is_off_antenna(best.source_at[at], at))
-    and (@is_off_by_one_angle() or @is_within_one_angle())
+    and (@one_turn_fits_tolerance() or @one_turn_fits_figures())
 }
 
 // True if some angle is within every source's ± figure, as a turned mount's would be. With wide
 // figures, it needn't be near any one source's.
-fn Evidence.is_within_one_angle(self) -> Bool {
+fn Evidence.one_turn_fits_figures(self) -> Bool {
   claim result == any turn in -179..181 { @is_within_figures(turn) }
 
   for turn in -179..181 {
@@ -214,7 +224,7 @@ fn MeasuredSource.may_be_turned(self, turn: Turn) -> Bool {
 // True if this antenna's source could trade places with one outside the swap, on another antenna,
 // and leave neither off its azimuth. The search doesn't try that if the other seems to be as
 // planned. A left-out port has no direction, so it could trade with any.
-fn Evidence.could_be_in_a_ring(self, cables: Arrangement, antenna: Int) -> Bool {
+fn Evidence.can_trade_with_outsider(self, cables: Arrangement, antenna: Int) -> Bool {
   require 0 <= antenna < @sources.size, cables.source_at.size == @sources.size
   claim never panics
 

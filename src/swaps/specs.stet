@@ -199,18 +199,18 @@ spec fn Evidence.due_verdict(self, cables: Arrangement, best: Arrangement, ties:
   if not crossed.all(at => @is_off_antenna(at, at)) { return :no_match }
   if crossed.any(at => @sources[at].is_disputed) { return :disputed }
   if @gain(cables) < @margin * crossed.size { return :short_of_margin }
-  if @leans_one_way(cables) and @is_off_by_one_angle() { return :mount_turned }
+  if @leans_one_way(cables) and @one_turn_fits_tolerance() { return :mount_turned }
   if crossed.any(at => @is_split(cables, at)) { return :half_repair }
-  if crossed.any(at => @has_rival(at, best)) { return :ambiguous }
+  if crossed.any(at => @has_stray_along(at, best)) { return :ambiguous }
   if @has_ports and ports.any(at => @fits_only_elsewhere(cables.source_at[at], at)) {
     return :ambiguous
   }
 
-  if crossed.any(at => ties.has(at) or @has_twin(at, best)) { return :tied }
+  if crossed.any(at => ties.has(at) or @can_trade_with_crossed(at, best)) { return :tied }
   if crossed.any(at => @sources[at].has_left_out_ports) { return :left_out_port }
-  if crossed.any(at => @could_displace_left_out(cables.source_at[at], at)) { return :left_out_ring }
+  if crossed.any(at => @points_at_left_out_aim(cables.source_at[at], at)) { return :left_out_ring }
   if @turn_explains_more(best) { return :mount_turned }
-  if crossed.any(at => @could_be_in_a_ring(cables, at)) { return :tied }
+  if crossed.any(at => @can_trade_with_outsider(cables, at)) { return :tied }
   :recommended
 }
 
