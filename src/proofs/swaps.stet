@@ -62,6 +62,17 @@ proof fn gains(site: Evidence, cables: Arrangement) {
   prove any at in crossed { site.degrees_closer(cables.source_at[at], at) > 0 }
 }
 
+// So it's never dismissed as no match.
+proof fn is_a_match(site: Evidence, cables: Arrangement, best: Arrangement, ties: [Int]) {
+  require cables.source_at.size == site.sources.size, best.source_at.size == site.sources.size
+  claim if site.mends(cables) { site.due_verdict(cables, best, ties) is not :no_match }
+
+  gains(site, cables)
+  if cables.ports_touched(site.owners()).all(at => site.is_surveyed(at)) {
+    is_measured(site, cables)
+  }
+}
+
 proof fn spares_mount(site: Evidence, best: Arrangement, crossings: [Crossing]) {
   require best.source_at.size == site.sources.size
   require every at in 0..site.sources.size {

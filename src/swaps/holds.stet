@@ -1,7 +1,37 @@
 // Decides whether a group of crossed cables is recommended, or else why it's held back.
 part of swaps
 
-// `cables` is one group of the `best` arrangement.
+// All that can stand against a swap. Several often do at once, and the crew reads only the first
+// one's verdict, so the order of these rows is part of the program's answer.
+table Objection       | verdict: Verdict {
+  // What isn't a swap at all mustn't be mentioned as one, even to ask for readings.
+  no_gain             | :no_match
+  two_antennas_off    | :no_match
+
+  // The rest compare directions with azimuths, which means little until both can be relied on.
+  not_surveyed        | :needs_readings
+  moves_sound_cable   | :no_match
+  disputed_plan       | :disputed
+
+  // Then come signs, in what was measured, that the exchanges wouldn't mend the tower.
+  short_of_margin     | :short_of_margin
+  leans_one_way       | :mount_turned
+  half_repair         | :half_repair
+  turned_onto_another | :ambiguous
+  tie                 | :tied
+
+  // The crew is sent to measure left-out ports only if none of those would still hold the swap.
+  left_out_port       | :left_out_port
+  left_out_ring       | :left_out_ring
+
+  // These two are the broadest forms of `leans_one_way` and `tie`, and share their words. They
+  // often apply beside a narrower reason that tells the crew more, so they only hold what nothing
+  // else does.
+  turn_explains_more  | :mount_turned
+  trade_with_outsider | :tied
+}
+
+// `cables` is one group of the `best` arrangement, and `ties` are the search's tied antennas.
 fn Evidence.verdict(self, cables: Arrangement, best: Arrangement, ties: [Int]) -> Verdict {
   require cables.source_at.size == @sources.size, best.source_at.size == @sources.size
   claim if result is :recommended { @justifies(cables) and @leaves_signals_whole(cables) }
@@ -11,39 +41,48 @@ fn Evidence.verdict(self, cables: Arrangement, best: Arrangement, ties: [Int]) -
   claim if result is :recommended and @is_explained_by_one_angle() { @leaves_none_off(best) }
   claim if @mends(cables) { result is not :no_match }
 
-  crossed = cables.crossed()
-  proof gains(self, cables)
-  if @gain(cables) <= 0 { return :no_match }
-
-  // One of the antennas may have turned as well, but with two the swap explains too little.
-  if @leaves_two_antennas_off(cables) { return :no_match }
-
-  ports = cables.ports_touched(@owners())
-  if not ports.all(at => @is_surveyed(at)) { return :needs_readings }
-  proof is_measured(self, cables)
-  if not crossed.all(at => @is_off_antenna(at, at)) { return :no_match }
-  if crossed.any(at => @sources[at].is_disputed) { return :disputed }
-  if @gain(cables) < @margin * crossed.size { return :short_of_margin }
-  if @leans_one_way(cables) and @one_turn_fits_tolerance() { return :mount_turned }
-  if crossed.any(at => @is_split(cables, at)) { return :half_repair }
-  if crossed.any(antenna => @has_stray_along(antenna, best)) { return :ambiguous }
-  if @has_ports and ports.any(at => @fits_only_elsewhere(cables.source_at[at], at)) {
-    return :ambiguous
+  proof is_a_match(self, cables, best, ties)
+  if Objection.all.first_where(it => @raises(it, cables, best, ties)) is some(first) {
+    return first.verdict
   }
 
-  if crossed.any(antenna => ties.has(antenna) or @can_trade_with_crossed(antenna, best)) {
-    return :tied
-  }
-
-  if crossed.any(at => @sources[at].has_left_out_ports) { return :left_out_port }
-  if crossed.any(at => @points_at_left_out_aim(cables.source_at[at], at)) { return :left_out_ring }
-  if @turn_explains_more(best) { return :mount_turned }
-  if crossed.any(at => @can_trade_with_outsider(cables, at)) { return :tied }
   proof is_whole(self, cables)
   proof cannot_trade(self, cables, best)
   :recommended
 }
 
+fn Evidence.raises(
+  self,
+  objection: Objection,
+  cables: Arrangement,
+  best: Arrangement,
+  ties: [Int],
+) -> Bool {
+  require cables.source_at.size == @sources.size, best.source_at.size == @sources.size
+
+  crossed = cables.crossed()
+  match objection {
+    :no_gain => @gain(cables) <= 0
+    :two_antennas_off => @leaves_two_antennas_off(cables)
+    :not_surveyed => not cables.ports_touched(@owners()).all(at => @is_surveyed(at))
+    :moves_sound_cable => not crossed.all(at => @is_off_antenna(at, at))
+    :disputed_plan => crossed.any(at => @sources[at].is_disputed)
+    :short_of_margin => @gain(cables) < @margin * crossed.size
+    :leans_one_way => @leans_one_way(cables) and @one_turn_fits_tolerance()
+    :half_repair => crossed.any(at => @is_split(cables, at))
+    :turned_onto_another => crossed.any(at => @has_stray_along(at, best))
+      or (@has_ports
+        and cables.ports_touched(@owners())
+          .any(at => @fits_only_elsewhere(cables.source_at[at], at)))
+    :tie => crossed.any(at => ties.has(at) or @can_trade_with_crossed(at, best))
+    :left_out_port => crossed.any(at => @sources[at].has_left_out_ports)
+    :left_out_ring => crossed.any(at => @points_at_left_out_aim(cables.source_at[at], at))
+    :turn_explains_more => @turn_explains_more(best)
+    :trade_with_outsider => crossed.any(at => @can_trade_with_outsider(cables, at))
+  }
+}
+
+// One of the antennas may have turned as well, but with two the swap explains too little.
 fn Evidence.leaves_two_antennas_off(self, cables: Arrangement) -> Bool {
   require cables.source_at.size == @sources.size
   claim result == any one in 0..@sources.size {

@@ -188,8 +188,8 @@ spec fn Evidence.degrees_closer(self, source: Int, antenna: Int) -> Int {
   separation(aim.bearing, planned.azimuth) - separation(aim.bearing, proposed.azimuth)
 }
 
-// The first reason to hold a swap back, if there is one. It follows `verdict` so that two verdicts
-// can be compared, and it's `justifies` that says what a verdict has to mean.
+// The first reason to hold a swap back, if there is one. This fixes the order of the objections,
+// and lets two verdicts be compared. It's `justifies` that says what a verdict has to mean.
 spec fn Evidence.due_verdict(self, cables: Arrangement, best: Arrangement, ties: [Int]) -> Verdict {
   crossed = cables.crossed()
   if @gain(cables) <= 0 { return :no_match }
