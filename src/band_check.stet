@@ -111,9 +111,9 @@ pub fn judge(
   require estimates.size == band.sources.size
   claim result.is_drawn_from(plan, band, survey, rules) and result.estimates == old estimates
 
+  owners = band.owners()
   sources = List.filled_by(band.sources.size, at => MeasuredSource {
-    owner: band.owner(at),
-    rank: band.rank(at),
+    owner: owners[at],
     azimuth: band.sources[at].azimuth,
     aim: if estimates[at] is :toward(aim) { some(aim) } else { none },
     is_disputed: plan.disagrees_about(band.sources[at].antenna, rules.tolerance),

@@ -14,7 +14,8 @@ import ./towers { MeasuredBand, Tower }
 fn shuffled(edit rng: Rng, band: Band) -> List<Int> {
   var keys = List.filled_by(band.sources.size, at => at)
   rng.shuffle(edit keys)
-  List.filled_by(band.sources.size, at => at).sorted_by(at => keys[band.owner(at)])
+  owners = band.owners()
+  List.filled_by(band.sources.size, at => at).sorted_by(at => keys[owners[at]])
 }
 
 fn reordered(band: Band, order: [Int]) -> Band {

@@ -26,17 +26,18 @@ pub fn Band.has_ports(self) -> Bool { @sources.any(source => source.port is not 
 
 pub fn Band.has_one_signal(self) -> Bool { Set.of(@sources.map(source => source.signal)).size == 1 }
 
-// Returns the place of the first of a signal's ports, which stands for the signal and its antenna.
-pub fn Band.owner(self, port: Int) -> Size {
-  signal = @sources[port].signal
-  @sources.find_where(source => source.signal == signal) else panic("the port itself matches")
+// Returns a number for each source's signal, which also stands for its antenna. The numbers rise
+// with the signals' names. Work whose answer depends on where it starts, which is the fit and the
+// search for an arrangement, goes by them, so that the order of the rows can't matter.
+pub fn Band.owners(self) -> List<Size> {
+  names = @sources.map(source => source.signal).sorted()
+  @sources.map(source => names.find(source.signal) else panic("it's one of them"))
 }
 
-// Returns the places in `sources` by their signals' names, with a signal's ports as its row has
-// them. Work whose answer depends on where it starts goes in this order, so that the rows' can't
-// matter.
+// Returns the places in `sources` by their owners, with a signal's ports as its row has them.
 pub fn Band.name_order(self) -> List<Size> {
-  List.filled_by(@sources.size, at => Size(at)).sorted_by(at => @sources[at].signal[..])
+  owners = @owners()
+  List.filled_by(owners.size, at => Size(at)).sorted_by(at => owners[at])
 }
 
 // Returns where a source comes in `name_order`.

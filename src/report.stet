@@ -284,7 +284,7 @@ fn crossing_advice(checked: BandCheck, crossing: Crossing) -> Block? {
 fn ports_advice(checked: BandCheck) -> List<Text> {
   var paragraphs = List<Text>()
   for at, source in checked.band.sources {
-    if checked.band.owner(at) == at and checked.needs_tracing(at) {
+    if checked.evidence.siblings(at)[0] == at and checked.needs_tracing(at) {
       paragraphs.push(
         "The ports of signal {source.signal} point different ways, so they aren't on one antenna."
           + " Trace their cables by hand."

@@ -9,13 +9,11 @@ import ./pointing { Aim }
 
 pub type Degrees = Int where 1 <= it <= 180, "must be from 1 to 180"
 
-// One source of the plan, and what the readings show of it. Only the ports of one signal,
-// and so of one antenna, have the same `owner`. `is_disputed` means that the plan gives the same
-// antenna another azimuth on another band.
-// `rank` settles ties in the search, in place of the plan's order.
+// One source of the plan, and what the readings show of it. `owner` is from `Band.owners`, so only
+// the ports of one signal, and so of one antenna, have the same. `is_disputed` means that the plan
+// gives the same antenna another azimuth on another band.
 pub data MeasuredSource {
   owner: Size,
-  rank: Size = 0,
   azimuth: Bearing,
   aim: Aim?,
   is_disputed: Bool = false,
@@ -70,8 +68,7 @@ pub fn Evidence.crossings(self) -> List<Crossing> {
   claim @spares_a_turned_mount(result)
   claim @rules_out_trades(result)
 
-  best = @best_arrangement()
-  ties = @ties()
+  Search { best, ties } = @search()
   crossings =
     best.groups(@owners()).map(cables => Crossing { cables, verdict: @verdict(cables, best, ties) })
   proof spares_mount(self, best, crossings)

@@ -10,7 +10,8 @@ fn evidence(rows: [(Bearing, Bearing?)]) -> Evidence {
   Evidence { ..site, has_ports: false }
 }
 
-// Each row is a planned azimuth, and where each of its signal's ports was seen to point.
+// Each row is a planned azimuth, and where each of its signal's ports was seen to point. The rows
+// are in the order of the signals' names.
 fn with_ports(rows: [(Bearing, List<Bearing?>)]) -> Evidence {
   var sources = List<MeasuredSource>()
   for owner, (azimuth, ports) in rows {
@@ -158,6 +159,8 @@ test "the order of the plan's rows never decides which cables are exchanged" {
   for seed in 0..3000 {
     site = crowded(seed)
     last = site.sources.size - 1
+
+    // Each signal keeps its name, and so its owner.
     backward = Evidence { ..site, sources: site.sources.reversed() }
     expect backward.placements()
         .map(((signal, antenna)) => (last - signal, last - antenna))
@@ -167,6 +170,15 @@ test "the order of the plan's rows never decides which cables are exchanged" {
   }
 
   expect moved_count >= 2000
+}
+
+test "on crowded towers, the order of the signals' names doesn't decide them either" {
+  for seed in 0..3000 {
+    site = crowded(seed)
+    var renamed = copy site
+    for edit source in renamed.sources { source.owner = site.sources.size - 1 - source.owner }
+    expect renamed.placements().sorted() == site.placements().sorted()
+  }
 }
 
 test "a tight tolerance doesn't hide a plain swap" {

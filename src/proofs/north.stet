@@ -14,7 +14,6 @@ pub spec fn Evidence.is_turned(self, original: Evidence, degrees: Turn) -> Bool 
 spec fn MeasuredSource.is_turned(self, original: MeasuredSource, degrees: Turn) -> Bool {
   @azimuth == rotated(original.azimuth, degrees)
     and @owner == original.owner
-    and @rank == original.rank
     and @is_disputed == original.is_disputed
     and @has_left_out_ports == original.has_left_out_ports
     and if original.aim is some(was) {
@@ -33,7 +32,7 @@ pub proof fn north_is_not_special(a: Evidence, b: Evidence, degrees: Turn) {
     if b.crossings() returns turned { turned == original }
   }
 
-  same_best(a, b, degrees)
+  same_search(a, b, degrees)
   prove every cables: Arrangement {
     every best: Arrangement {
       every ties: List<Int> {
@@ -109,14 +108,10 @@ proof fn same_mount(a: Evidence, b: Evidence, degrees: Turn, cables: Arrangement
   prove crossed.sum(at => b.uncertainty(at)) == crossed.sum(at => a.uncertainty(at))
 }
 
-proof fn same_best(a: Evidence, b: Evidence, degrees: Turn) {
+proof fn same_search(a: Evidence, b: Evidence, degrees: Turn) {
   require b.is_turned(a, degrees)
-  claim if a.best_arrangement() returns original {
-    if b.best_arrangement() returns turned { turned == original }
-  }
-
-  claim if a.ties() returns original {
-    if b.ties() returns turned { turned == original }
+  claim if a.search() returns original {
+    if b.search() returns turned { turned == original }
   }
 
   prove range_list(0, a.sources.size).filter(at => b.is_in_doubt(at))
@@ -129,7 +124,7 @@ proof fn same_best(a: Evidence, b: Evidence, degrees: Turn) {
     every antenna in 0..a.sources.size { b.cost(source, antenna) == a.cost(source, antenna) }
   }
 
-  prove b.ranks() == a.ranks()
+  prove b.owners() == a.owners()
   prove every suspects: List<Int> {
     if every at in suspects { 0 <= at < a.sources.size } { b.costs(suspects) == a.costs(suspects) }
   }

@@ -1,21 +1,23 @@
 // Searches for the arrangement of a band's cables that explains the measured directions best.
 part of swaps
 
+// `ties` has the antennas on which the search could as well have put another source.
+data Search { best: Arrangement, ties: List<Int> }
+
 // Only sources that might not point as planned are tried on other antennas.
-fn Evidence.best_arrangement(self) -> Arrangement {
-  claim result.source_at.size == @sources.size
+fn Evidence.search(self) -> Search {
+  claim result.best.source_at.size == @sources.size
   claim every at in 0..@sources.size {
-    if result.is_crossed(at) { @is_in_doubt(at) }
+    if result.best.is_crossed(at) { @is_in_doubt(at) }
   }
 
-  suspects = by_rank(@suspects(), @ranks())
-  cheapest_arrangement(@sources.size, suspects, @costs(suspects))
-}
-
-// Returns the antennas on which the search could as well have put another source.
-fn Evidence.ties(self) -> List<Int> {
-  suspects = by_rank(@suspects(), @ranks())
-  tied_antennas(suspects, @costs(suspects), @owners())
+  owners = @owners()
+  suspects = by_owner(@suspects(), owners)
+  costs = @costs(suspects)
+  Search {
+    best: cheapest_arrangement(@sources.size, suspects, costs),
+    ties: tied_antennas(suspects, costs, owners),
+  }
 }
 
 fn Evidence.suspects(self) -> List<Int> {
@@ -26,12 +28,11 @@ fn Evidence.suspects(self) -> List<Int> {
     .filter(at => @sources[at].aim is none or @is_off_antenna(at, at))
 }
 
-fn Evidence.ranks(self) -> List<Size> { @sources.map(source => source.rank) }
-
-fn by_rank(sources: [Int], ranks: [Size]) -> List<Int> {
+// Where arrangements cost the same, the order of the suspects decides which is found.
+fn by_owner(sources: [Int], owners: [Size]) -> List<Int> {
   claim every at in result { sources.has(at) }
 
-  sources.sorted_by(at => ranks[at])
+  sources.sorted_by(at => owners[at])
 }
 
 fn Evidence.costs(self, suspects: [Int]) -> List<List<Int>> {
