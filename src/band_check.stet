@@ -6,7 +6,7 @@ import ./bearing { Bearing, separation }
 import ./coverage { Arc, Coverage, Needed }
 import ./plan { Band, Plan }
 import ./pointing { Aim, Estimate }
-import ./survey { BandSurvey, Location }
+import ./survey { BandSurvey }
 import ./swaps { Crossing, Degrees, Evidence, MeasuredSource }
 
 pub data Rules { tolerance: Degrees = 20, margin: Degrees = 30, locations: Needed = 5 }
@@ -64,40 +64,17 @@ pub fn check(plan: Plan, band: Band, survey: BandSurvey, rules: Rules) -> BandCh
 
 pub fn estimates_for(band: Band, survey: BandSurvey) -> List<Estimate> {
   claim result.size == band.sources.size
-  claim band.has_one_signal() or every at, estimate in result {
-    estimate
-      == pointing.estimate(
-        in_name_order(band, survey.locations),
-        band.sources.size,
-        band.has_ports(),
-      )[band.rank(at)]
-  }
-
+  claim band.has_one_signal()
+    or result == pointing.estimate(survey.locations, band.name_order(), band.has_ports())
   claim if band.has_one_signal() {
     every estimate in result { estimate is not :toward(_) }
   }
 
-  locations = in_name_order(band, survey.locations)
-  by_rank = pointing.estimate(locations, band.sources.size, band.has_ports())
-  estimates = List.filled_by(band.sources.size, at => by_rank[band.rank(at)])
+  estimates = pointing.estimate(survey.locations, band.name_order(), band.has_ports())
   if not band.has_one_signal() { return estimates }
 
   // A band with one signal can't be measured, however its ports differ from each other.
   estimates.map(estimate => if estimate is :silent { Estimate.silent } else { Estimate.unclear })
-}
-
-fn in_name_order(band: Band, locations: [Location]) -> List<Location> {
-  // Each source keeps its own readings.
-  claim result.size == locations.size and every stop, location in locations {
-    result[stop].bearing == location.bearing and every at in 0..band.sources.size {
-      identical(result[stop].strengths[band.rank(at)], location.strengths[at])
-    }
-  }
-
-  order = band.name_order()
-  locations.map(location => {
-    Location { bearing: location.bearing, strengths: order.map(at => location.strengths[at]) }
-  })
 }
 
 // All that follows from the sources' estimated directions.

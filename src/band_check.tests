@@ -54,7 +54,7 @@ test "an unheard signal is only missing if the crew went where it should be" {
 test "an estimate that can't rule out the plan confirms nothing, and blames nothing" {
   band = drives.band("800", [0, 120, 240])
   readings = Drive {}.survey(pointing_at([0, 120, 240]))
-  var estimates = pointing.estimate(readings.locations, 3)
+  var estimates = pointing.estimate(readings.locations, band.name_order())
   estimates[0] = :toward(Aim { bearing: 28, uncertainty: 30 })
   result = judge(drives.site([band]), band, readings, Rules {}, estimates)
   expect result.status(0) is :unconfirmed

@@ -40,9 +40,6 @@ pub fn Band.name_order(self) -> List<Size> {
   List.filled_by(owners.size, at => Size(at)).sorted_by(at => owners[at])
 }
 
-// Returns where a source comes in `name_order`.
-pub fn Band.rank(self, at: Size) -> Size { @name_order().find(at) else panic("it's the band's") }
-
 // The crew knows signals, ports and antennas only by name, so each name has to mean just one of
 // them. Only a signal's ports share its name and its antenna.
 pub spec fn Band.has_distinct_names(self) -> Bool {

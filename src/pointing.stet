@@ -37,18 +37,16 @@ const max_uncertainty = 45
 // Ports whose beams are this many degrees apart, or fewer, may well be on one antenna.
 const sibling_reach = 30
 
-// With `has_ports`, the sources are ports, of which several may be on one antenna.
-pub fn estimate(
-  locations: [Location],
-  source_count: Size,
-  has_ports: Bool = false,
-) -> List<Estimate> {
+// Returns an estimate for each of a location's strengths. `order` lists their places, each once.
+// The fit can stop somewhere else if it takes the sources in another order, so it uses only this
+// one. With `has_ports`, the sources are ports, of which several may be on one antenna.
+pub fn estimate(locations: [Location], order: [Size], has_ports: Bool = false) -> List<Estimate> {
   slices = profile.slices(locations)
-  models = plausible_fits(slices, source_count)
+  models = plausible_fits(slices, order)
   model = models[0]
   has_holes = profile.has_holes(locations)
   var antenna_uncertainties = Map<List<Size>, Separation?>()
-  List.filled_by(source_count, source => {
+  List.filled_by(order.size, source => {
     if locations.all(location => location.strengths[source] is none) { return Estimate.silent }
     if has_holes { return Estimate.unclear }
     at = model.beams.find_where(beam => beam.source == source) else return Estimate.unclear
@@ -156,12 +154,12 @@ fn square(x: F64) -> F64 { x * x }
 // Where no source is strong on one side of the tower, quite different models can give much the same
 // levels, and no step of one beam leads from one to another. So this fits from several starts, and
 // returns the fits that the readings don't rule out. They all have the same sources' beams.
-fn plausible_fits(slices: [Slice], source_count: Size) -> List<Model> {
-  var fits: List<Model> = [fit(slices, first_guess(slices, source_count, _ => 0.0))]
+fn plausible_fits(slices: [Slice], order: [Size]) -> List<Model> {
+  var fits: List<Model> = [fit(slices, first_guess(slices, order, _ => 0.0))]
 
   // A source is level with the strongest even where all are weak, but it's only well above their
   // average in front of its antenna.
-  beams = first_guess(slices, source_count, slice => average_level(slice))
+  beams = first_guess(slices, order, slice => average_level(slice, order))
   parameters = fits[0].parameters()
 
   // Beams that are free to turn at once can swing round to make up for a weak or a wide one, and
@@ -182,8 +180,9 @@ fn plausible_fits(slices: [Slice], source_count: Size) -> List<Model> {
   fits.filter(model => model.misfit(slices) <= limit)
 }
 
-fn average_level(slice: Slice) -> F64 {
-  slice.levels.sum(level => level else -usual_back_loss) / F64(slice.levels.size)
+// Even the rounding of a sum can change where the fit stops, so this goes in `order` too.
+fn average_level(slice: Slice, order: [Size]) -> F64 {
+  order.sum(source => slice.levels[source] else -usual_back_loss) / F64(order.size)
 }
 
 fn fit(slices: [Slice], take beams: List<Beam>) -> Model {
@@ -208,9 +207,9 @@ fn fit(slices: [Slice], take beams: List<Beam>) -> Model {
 
 // Points a beam for each source that a slice has, at the center of its power. That's measured from
 // each slice's `baseline`, in dB.
-fn first_guess(slices: [Slice], source_count: Size, baseline: fn(Slice) -> F64) -> List<Beam> {
+fn first_guess(slices: [Slice], order: [Size], baseline: fn(Slice) -> F64) -> List<Beam> {
   var beams = List<Beam>()
-  for source in 0..source_count {
+  for source in order {
     if slices.all(slice => slice.levels[source] is none) { continue }
 
     var east = 0.0, north = 0.0

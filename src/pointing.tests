@@ -1,8 +1,10 @@
 import random
 import ./drives { Antenna, Drive, pointing_at }
 
+fn in_order(count: Size) -> List<Size> { List.filled_by(count, at => at) }
+
 fn estimates(antennas: [Antenna], drive: Drive = Drive {}) -> List<Estimate> {
-  estimate(drive.around(antennas), antennas.size)
+  estimate(drive.around(antennas), in_order(antennas.size))
 }
 
 // Returns how far off the worst estimate is, or 180 if a signal has none.
@@ -56,7 +58,7 @@ test "a signal that's heard even once isn't silent" {
   antennas[1].power = -100.0
   var locations = Drive {}.around(antennas)
   locations[0].strengths[1] = -130.0
-  expect estimate(locations, 3)[1] is :unclear
+  expect estimate(locations, in_order(3))[1] is :unclear
 }
 
 test "a signal that's as strong as the others all round has no direction" {
@@ -66,7 +68,7 @@ test "a signal that's as strong as the others all round has no direction" {
     location.strengths[0] = max(location.strengths[0] else strongest - 8.0, strongest - 8.0)
   }
 
-  expect estimate(locations, 3)[0] is :unclear
+  expect estimate(locations, in_order(3))[0] is :unclear
 }
 
 test "no estimate is wider than 45°, however poor the drive" {
@@ -78,7 +80,7 @@ test "no estimate is wider than 45°, however poor the drive" {
 }
 
 test "nothing is made up when there's nothing to compare" {
-  expect estimate([], 2) == [:silent, :silent]
+  expect estimate([], in_order(2)) == [:silent, :silent]
   expect estimates(pointing_at([90])) == [:unclear]
   expect estimates(pointing_at([90, 90]), Drive { seed: each(1..6) }) == [:unclear, :unclear]
 
@@ -121,7 +123,7 @@ fn scanned_in_turn(azimuths: [Bearing], percent: Int, seed: Int) -> List<Locatio
 }
 
 test "a log with one signal at most locations isn't taken to show where they point" {
-  expect estimate(scanned_in_turn([0, 180], 5, 33), 2) == [:unclear, :unclear]
+  expect estimate(scanned_in_turn([0, 180], 5, 33), in_order(2)) == [:unclear, :unclear]
 }
 
 test "however many locations have just one signal, none is shown to be off its true direction" {
@@ -131,7 +133,7 @@ test "however many locations have just one signal, none is shown to be off its t
   for seed in 0..20 {
     locations = scanned_in_turn(azimuths, percent, seed)
     if percent == 90 { expect not profile.has_holes(locations) }
-    for at, found in estimate(locations, azimuths.size) {
+    for at, found in estimate(locations, in_order(azimuths.size)) {
       :toward(aim) = found else {
         // Two antennas that stand back to back can be unclear even from a whole log.
         expect percent < 90 or azimuths.size == 2
@@ -155,24 +157,25 @@ fn is_within(found: Estimate, azimuth: Bearing, degrees: Int) -> Bool {
 test "a port with a lossy cable isn't made unclear by the others on its antenna" {
   var ports = four_ports([0, 120, 240])
   ports[5].power = -12.0
-  for at, found in estimate(Drive {}.around(ports), 12, has_ports: true) {
+  for at, found in estimate(Drive {}.around(ports), in_order(12), has_ports: true) {
     expect is_within(found, ports[at].azimuth, 10)
   }
 }
 
 test "ports don't vouch for each other when there's nothing else to compare them with" {
   drive = Drive { seed: each(1..3) }
-  expect estimate(drive.around(four_ports([90, 90])), 8, has_ports: true).all(it => it is :unclear)
+  expect estimate(drive.around(four_ports([90, 90])), in_order(8), has_ports: true)
+    .all(it => it is :unclear)
 
   away = Drive { ..drive, start: 90, span: 180 }.around(four_ports([0, 120, 240]))
-  expect estimate(away, 12, has_ports: true)[..4].all(found => found is :unclear)
+  expect estimate(away, in_order(12), has_ports: true)[..4].all(found => found is :unclear)
 }
 
 test "ports that agree with each other don't make a poor drive look sharp" {
   set_time_limit(120s)
   ports = four_ports([10, 130, 250])
   drive = Drive { seed: each(1..5), range: 15.0 }
-  for at, found in estimate(drive.around(ports), 12, has_ports: true) {
+  for at, found in estimate(drive.around(ports), in_order(12), has_ports: true) {
     expect found is :toward(aim)
       and aim.uncertainty > 10
       and is_within(found, ports[at].azimuth, aim.uncertainty)
