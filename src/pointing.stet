@@ -151,63 +151,74 @@ fn weight(slice: Slice) -> F64 { F64(slice.location_count) / F64(slice.location_
 
 fn square(x: F64) -> F64 { x * x }
 
+// One way to begin a fit. The beams are first pointed by their levels against the `baseline`.
+data Start { baseline: Baseline, beamwidth: F64, opening: Opening }
+
+// A source is level with the strongest even where all are weak, but it's only well above their
+// average in front of its antenna.
+type Baseline = strongest | average
+
+// What a fit adjusts first. Beams that are free to turn at once can swing round to make up for a
+// weak or a wide one, and beams that aren't can stretch to make up for a bad guess.
+type Opening =
+  | sweep    // Turn the beams, and try each of them all the way round.
+  | stretch  // Change only their powers and spreads.
+  | turn     // Change all but their spreads.
+
 // Where no source is strong on one side of the tower, quite different models can give much the same
-// levels, and no step of one beam leads from one to another. So this fits from several starts, and
-// returns the fits that the readings don't rule out. They all have the same sources' beams.
+// levels, and no step of one beam leads from one to another. So there are several starts. The first
+// is the most thorough, and the others are there to find what it misses.
+const starts: List<Start> = [
+  Start { baseline: :strongest, beamwidth: usual_beamwidth, opening: :sweep },
+  Start { baseline: :average, beamwidth: usual_beamwidth, opening: :stretch },
+  Start { baseline: :average, beamwidth: usual_beamwidth, opening: :turn },
+  Start { baseline: :average, beamwidth: narrow_beamwidth, opening: :stretch },
+  Start { baseline: :average, beamwidth: narrow_beamwidth, opening: :turn },
+]
+
+// Returns the fits that the readings don't rule out, in the order of their starts. They all have
+// the same sources' beams.
 fn plausible_fits(slices: [Slice], order: [Size]) -> List<Model> {
-  var fits: List<Model> = [fit(slices, first_guess(slices, order, _ => 0.0))]
-
-  // A source is level with the strongest even where all are weak, but it's only well above their
-  // average in front of its antenna.
-  beams = first_guess(slices, order, slice => average_level(slice, order))
-  parameters = fits[0].parameters()
-
-  // Beams that are free to turn at once can swing round to make up for a weak or a wide one, and
-  // beams that are held can stretch to make up for a bad guess. So this starts in both ways.
-  held = parameters.filter(parameter => parameter is :power(_) | :spread(_))
-  free = parameters.filter(parameter => parameter is not :spread(_))
-  for beamwidth in [usual_beamwidth, narrow_beamwidth] {
-    for first in [held[..], free[..]] {
-      var model = Model { beams: copy beams, beamwidth }
-      model.refine(slices, first)
-      model.refine(slices, parameters)
-      fits.push(model)
-    }
-  }
-
+  fits = starts.map(start => fit(slices, order, start))
   best = fits.min_by(model => model.misfit(slices)) else panic("there are several")
   limit = best.misfit_limit(slices, 1)
   fits.filter(model => model.misfit(slices) <= limit)
 }
 
-// Even the rounding of a sum can change where the fit stops, so this goes in `order` too.
-fn average_level(slice: Slice, order: [Size]) -> F64 {
-  order.sum(source => slice.levels[source] else -usual_back_loss) / F64(order.size)
-}
-
-fn fit(slices: [Slice], take beams: List<Beam>) -> Model {
-  var model = Model { beams }
-
-  // Small steps can stop in a hollow that isn't the deepest, so also try each beam all the way
-  // round. The beams keep one width until then, or a misplaced one would stretch to fit.
-  coarse = model.parameters().filter(parameter => parameter is not :spread(_))
-  for _ in 0..2 {
-    var misfit = model.refine(slices, coarse)
-    for at in 0..model.beams.size {
-      for degrees in 10..360 by 10 {
-        model.try_step(slices, :azimuth(at), F64(degrees), edit misfit)
-      }
-    }
+fn fit(slices: [Slice], order: [Size], start: Start) -> Model {
+  var model = Model {
+    beams: first_guess(slices, order, start.baseline),
+    beamwidth: start.beamwidth,
   }
 
-  model.refine(slices, coarse)
-  model.refine(slices, model.parameters())
+  parameters = model.parameters()
+  turning = parameters.filter(parameter => parameter is not :spread(_))
+  stretching = parameters.filter(parameter => parameter is :power(_) | :spread(_))
+  match start.opening {
+    :sweep => model.sweep(slices, turning)
+    :stretch => model.refine(slices, stretching)
+    :turn => model.refine(slices, turning)
+  }
+
+  model.refine(slices, parameters)
   model
 }
 
-// Points a beam for each source that a slice has, at the center of its power. That's measured from
-// each slice's `baseline`, in dB.
-fn first_guess(slices: [Slice], order: [Size], baseline: fn(Slice) -> F64) -> List<Beam> {
+// Small steps can stop in a hollow that isn't the deepest, so this also tries each beam all the way
+// round. `turning` keeps the beams to one width, or a misplaced one would stretch to fit.
+fn Model.sweep(edit self, slices: [Slice], turning: [Parameter]) {
+  for _ in 0..2 {
+    var misfit = @refine(slices, turning)
+    for at in 0..@beams.size {
+      for degrees in 10..360 by 10 { @try_step(slices, :azimuth(at), F64(degrees), edit misfit) }
+    }
+  }
+
+  @refine(slices, turning)
+}
+
+// Points a beam for each source that a slice has, at the center of its power above the baseline.
+fn first_guess(slices: [Slice], order: [Size], baseline: Baseline) -> List<Beam> {
   var beams = List<Beam>()
   for source in order {
     if slices.all(slice => slice.levels[source] is none) { continue }
@@ -215,7 +226,7 @@ fn first_guess(slices: [Slice], order: [Size], baseline: fn(Slice) -> F64) -> Li
     var east = 0.0, north = 0.0
     for slice in slices {
       level = slice.levels[source] else continue
-      power = F64(10).pow((level - baseline(slice)) / 10.0)
+      power = F64(10).pow((level - baseline.level(slice, order)) / 10.0)
       east += power * slice.bearing.to_radians().sin()
       north += power * slice.bearing.to_radians().cos()
     }
@@ -224,6 +235,14 @@ fn first_guess(slices: [Slice], order: [Size], baseline: fn(Slice) -> F64) -> Li
   }
 
   beams
+}
+
+// Even the rounding of a sum can change where the fit stops, so the average goes in `order` too.
+fn Baseline.level(self, slice: Slice, order: [Size]) -> F64 {
+  match self {
+    :strongest => 0.0
+    :average => order.sum(source => slice.levels[source] else -usual_back_loss) / F64(order.size)
+  }
 }
 
 type Parameter = azimuth(Size) | power(Size) | spread(Size) | beamwidth | back_loss
@@ -277,21 +296,21 @@ fn Model.try_step(
   true
 }
 
-// Holds some beams at each rival direction, and lets the rest of the model make up for that as well
+// Pins some beams at each rival direction, and lets the rest of the model make up for that as well
 // as it can. Returns the smallest angle from which on all the rivals still fit clearly worse, and
 // which none of the `plausible` fits reaches, or none if that's too wide to be of use.
-fn Model.uncertainty(self, slices: [Slice], held: [Size], plausible: [Model]) -> Separation? {
-  limit = @misfit_limit(slices, held.size)
-  others = @parameters().filter(parameter => not (parameter is :azimuth(at) and held.has(at)))
+fn Model.uncertainty(self, slices: [Slice], pinned: [Size], plausible: [Model]) -> Separation? {
+  limit = @misfit_limit(slices, pinned.size)
+  others = @parameters().filter(parameter => not (parameter is :azimuth(at) and pinned.has(at)))
   var ruled_out: Separation? = none
   for angle in rival_angles {
-    if plausible.any(other => held.any(at => @beams[at].angle_to(other.beams[at]) >= angle)) {
+    if plausible.any(other => pinned.any(at => @beams[at].angle_to(other.beams[at]) >= angle)) {
       break
     }
 
     is_ruled_out = [-angle, angle].all(degrees => {
       var rival = copy self
-      for at in held { rival.beams[at].azimuth += F64(degrees) }
+      for at in pinned { rival.beams[at].azimuth += F64(degrees) }
       rival.refine(slices, others) > limit
     })
 
@@ -303,18 +322,18 @@ fn Model.uncertainty(self, slices: [Slice], held: [Size], plausible: [Model]) ->
 }
 
 // The readings rule out a model whose misfit is above this.
-fn Model.misfit_limit(self, slices: [Slice], held_count: Size) -> F64 {
-  @misfit(slices) + square(certainty) * @noise_variance(slices, held_count)
+fn Model.misfit_limit(self, slices: [Slice], pinned_count: Size) -> F64 {
+  @misfit(slices) + square(certainty) * @noise_variance(slices, pinned_count)
 }
 
 // Part of what the model gets wrong about an antenna, it gets wrong for each of its ports, so they
 // count for less than as many separate sources. The square root was chosen on simulated drives:
 // without it more correct antennas were blamed, and with the full count fewer towers were settled.
-fn Model.noise_variance(self, slices: [Slice], held_count: Size) -> F64 {
+fn Model.noise_variance(self, slices: [Slice], pinned_count: Size) -> F64 {
   comparisons = slices.sum(slice => max(slice.levels.count(level => level is not none) - 1, 1))
   parameters = 2 * @beams.size + 1
   max(
-    F64(held_count).sqrt() * @misfit(slices) / F64(max(comparisons - parameters, 1)),
+    F64(pinned_count).sqrt() * @misfit(slices) / F64(max(comparisons - parameters, 1)),
     square(least_noise),
   )
 }
