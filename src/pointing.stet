@@ -37,46 +37,77 @@ const max_uncertainty = 45
 // Ports whose beams are this many degrees apart, or fewer, may well be on one antenna.
 const sibling_reach = 30
 
+// A main lobe is looked for this many degrees to either side of a beam's direction.
+const lobe_reach = 20
+
+// Against the strongest source, one leads at this many dB or above, and has faded at this or below.
+const leading_level = -6.0
+const faded_level = -12.0
+
+// A source with a main lobe has faded in at least one slice in this many.
+const faded_one_in = 6
+
 // Returns an estimate for each of a location's strengths. `order` lists their places, each once.
 // The fit can stop somewhere else if it takes the sources in another order, so it uses only this
 // one. With `has_ports`, the sources are ports, of which several may be on one antenna.
 pub fn estimate(locations: [Location], order: [Size], has_ports: Bool = false) -> List<Estimate> {
-  slices = profile.slices(locations)
-  models = plausible_fits(slices, order)
-  model = models[0]
+  var fits = Fits(profile.slices(locations), order)
   has_holes = profile.has_holes(locations)
-  var antenna_uncertainties = Map<List<Size>, Separation?>()
   List.filled_by(order.size, source => {
     if locations.all(location => location.strengths[source] is none) { return Estimate.silent }
     if has_holes { return Estimate.unclear }
-    at = model.beams.find_where(beam => beam.source == source) else return Estimate.unclear
-    direction = bearing.nearest(model.beams[at].azimuth)
-    together: List<Size> = if has_ports { model.beams_along(direction) } else { [at] }
-    siblings = together.filter(other => other != at).map(other => model.beams[other].source)
-    if not shows_main_lobe(slices, source, direction, siblings) { return Estimate.unclear }
-    own = model.uncertainty(slices, [at], models) else return Estimate.unclear
-    if siblings.is_empty() {
-      return Estimate.toward(Aim { bearing: direction, uncertainty: own })
-    }
-
-    // A port can be close to its siblings for sure, while it's less sure where they all point.
-    common = antenna_uncertainties.get_or_insert_by(
-      together,
-      () => model.uncertainty(slices, together, models),
-    ) else return Estimate.unclear
-    Estimate.toward(Aim { bearing: direction, uncertainty: max(own, common) })
+    if fits.aim(source, has_ports) is some(aim) { Estimate.toward(aim) } else { Estimate.unclear }
   })
 }
 
+// A band's compared levels, and the models that fit them. `uncertainties` keeps each set of beams'
+// figure, which is slow to work out, and which all of an antenna's ports ask for.
+type Fits {
+  slices: List<Slice>,
+  chosen: Model,  // gives the directions
+  plausible: List<Model>,
+  uncertainties: Map<List<Size>, Separation?> = Map(),
+}
+
+fn Fits.new(take slices: List<Slice>, order: [Size]) -> Fits {
+  plausible = plausible_fits(slices, order)
+
+  // The earliest start's fit is chosen, though it needn't have the least misfit. The readings can't
+  // choose among the plausible ones, so a later start moves a direction only by ruling out those
+  // before it. Each ± figure takes them all in.
+  Fits { slices, chosen: plausible[0], plausible }
+}
+
+// Returns none if the readings don't show where the source points.
+fn Fits.aim(edit self, source: Size, has_ports: Bool) -> Aim? {
+  at = try @chosen.beams.find_where(beam => beam.source == source)
+  direction = bearing.nearest(@chosen.beams[at].azimuth)
+  together: List<Size> = if has_ports { @chosen.beams_along(direction) } else { [at] }
+  siblings = together.filter(other => other != at).map(other => @chosen.beams[other].source)
+  if not shows_main_lobe(@slices, source, direction, siblings) { return none }
+
+  // A port can be close to its siblings for sure, while it's less sure where they all point.
+  own = try @uncertainty([at])
+  common = try @uncertainty(together)
+  Aim { bearing: direction, uncertainty: max(own, common) }
+}
+
+fn Fits.uncertainty(edit self, beams: [Size]) -> Separation? {
+  @uncertainties.get_or_insert_by(beams, () => @chosen.uncertainty(@slices, beams, @plausible))
+}
+
 // The model finds a beam even in noise, or in what leaks from the back of an antenna. A real one is
-// about the strongest source in front of it, and fades elsewhere.
+// about the strongest source in most of the slices in front of it, and fades elsewhere.
 fn shows_main_lobe(slices: [Slice], source: Size, direction: Bearing, siblings: [Size]) -> Bool {
-  ahead =
-    slices.filter(slice => bearing.separation(direction, bearing.nearest(slice.bearing)) <= 20)
-  leading = ahead.count(slice => lead(slice, source, siblings) is some(level) and level >= -6.0)
-  faded =
-    slices.count(slice => not (lead(slice, source, siblings) is some(level) and level > -12.0))
-  2 * leading > ahead.size and 6 * faded >= slices.size
+  ahead = slices.filter(
+    slice => bearing.separation(direction, bearing.nearest(slice.bearing)) <= lobe_reach
+  )
+  leading =
+    ahead.count(slice => lead(slice, source, siblings) is some(level) and level >= leading_level)
+  faded = slices.count(
+    slice => not (lead(slice, source, siblings) is some(level) and level > faded_level)
+  )
+  2 * leading > ahead.size and faded_one_in * faded >= slices.size
 }
 
 // Returns a source's level against the strongest, leaving out the other ports on its antenna. Noise
