@@ -2,6 +2,7 @@
 //
 // It looks only at the printed text, and uses none of the program's angles, counts or arrangements.
 import ./drives
+import ./prose { unwrapped }
 import ./report
 import ./survey { Counts }
 import ./towers { MeasuredBand, Tower }
@@ -128,7 +129,7 @@ test "the printed steps put the crossed signals back, with good reason, and move
 
 // Returns a band's part of the report, without its line breaks.
 fn band_part(said: Str, band: Str) -> Text {
-  between(said.words().list().join(" "), "Band {band}, from", " Band ") else panic("has a table")
+  between(unwrapped(said), "Band {band}, from", " Band ") else panic("has a table")
 }
 
 // Returns each degree that a band's part of the report sends the crew to.
@@ -300,7 +301,7 @@ test "a port isn't just called turned when it's really in the place of a left-ou
     (whole, fed) = towers.made_up_with_ports(seed, true)
     ports = whole.bands[0].band.sources
     for block in printed(whole.keeping(["0"])).split_text("\n\n") {
-      said = block.words().list().join(" ")
+      said = unwrapped(block)
       name = between(said, "recorded wrongly: signal ", " on band") else continue
       at = ports.find_where(port => port.name() == name) else panic("it's in the plan")
       may_be_crossed = ports.any(port => port.antenna == fed[at] and port.port != "0")

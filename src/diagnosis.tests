@@ -7,7 +7,7 @@ import ./towers { Tower, driven_round, toward }
 const usual: List<Bearing> = [0, 120, 240]
 
 // Each band has its planned azimuths, and the directions that its signals really have.
-fn diagnosed(bands: [(List<Bearing>, List<Bearing>)], drive: Drive = Drive {}) -> Diagnosis {
+fn diagnosed_bands(bands: [(List<Bearing>, List<Bearing>)], drive: Drive = Drive {}) -> Diagnosis {
   site = drives.site(List.filled_by(bands.size, at => drives.band("{at}", bands[at].0)))
   surveys = List.filled_by(bands.size, at => {
     Drive { ..drive, seed: drive.seed + at }.survey(pointing_at(bands[at].1))
@@ -21,10 +21,10 @@ fn Diagnosis.recommends_a_swap(self) -> Bool {
 }
 
 test "a tower passes only when every signal was measured" {
-  expect diagnosed([(usual, usual), (usual, usual)]).outcome() is :as_planned
-  expect diagnosed([(usual, usual)], Drive { span: 200 }).outcome() is :undecided
-  expect diagnosed([(usual, usual), ([90], [90])]).outcome() is :faulty
-  expect diagnosed([(usual, usual), ([0], [0])]).outcome() is :undecided
+  expect diagnosed_bands([(usual, usual), (usual, usual)]).outcome() is :as_planned
+  expect diagnosed_bands([(usual, usual)], Drive { span: 200 }).outcome() is :undecided
+  expect diagnosed_bands([(usual, usual), ([90], [90])]).outcome() is :faulty
+  expect diagnosed_bands([(usual, usual), ([0], [0])]).outcome() is :undecided
 }
 
 test "a missing signal is a fault, even if all else is as planned" {
@@ -39,32 +39,32 @@ test "a missing signal is a fault, even if all else is as planned" {
 }
 
 test "a swap on one band leaves the other alone, and blames no antenna" {
-  found = diagnosed([(usual, [120, 0, 240]), (usual, usual)])
+  found = diagnosed_bands([(usual, [120, 0, 240]), (usual, usual)])
   expect found.outcome() is :faulty
   expect found.bands.map(band => band.crossings.size) == [1, 0]
   expect found.faults == []
 }
 
 test "an antenna whose bands have moved together has turned" {
-  found = diagnosed([(usual, [315, 120, 240]), (usual, [315, 120, 240])])
+  found = diagnosed_bands([(usual, [315, 120, 240]), (usual, [315, 120, 240])])
   expect found.faults is [:turned(seen)]
     and seen.map(sighting => sighting.antenna) == ["A", "A"]
     and -50 <= average_turn(seen) <= -40
 }
 
 test "an antenna can't have turned on only one of its bands" {
-  found = diagnosed([(usual, [315, 120, 240]), (usual, usual)])
+  found = diagnosed_bands([(usual, [315, 120, 240]), (usual, usual)])
   expect found.faults is [:bands_disagree(seen)] and seen[0].antenna == "A"
 }
 
 test "azimuths that were typed in each other's rows are a mistaken record, not a swap" {
-  found = diagnosed([([120, 0, 240], usual), (usual, usual)])
+  found = diagnosed_bands([([120, 0, 240], usual), (usual, usual)])
   expect found.faults is [:plan_contradicts_itself("A", _), :plan_contradicts_itself("B", _)]
   expect not found.recommends_a_swap()
 }
 
 test "a whole site that's off by one angle is one fault" {
-  found = diagnosed([(usual, [320, 80, 200])])
+  found = diagnosed_bands([(usual, [320, 80, 200])])
   expect found.faults is [:all_rotated(turn)] and -45 <= turn <= -35
   expect not found.recommends_a_swap()
 }
@@ -121,7 +121,7 @@ test "an average turn that ends in a half is rounded the same way at every azimu
 }
 
 test "a turned antenna is still named when its cable was crossed too" {
-  found = diagnosed([(usual, [120, 40, 240])])
+  found = diagnosed_bands([(usual, [120, 40, 240])])
   expect found.recommends_a_swap()
   expect found.faults is [:turned([sighting])]
     and sighting.antenna == "A"
@@ -137,7 +137,7 @@ test "no drive, however poor or partial, gets a swap recommended on a correct to
     range: each(10.0, 30.0),
   }
 
-  expect not diagnosed([(usual, usual)], drive).recommends_a_swap()
+  expect not diagnosed_bands([(usual, usual)], drive).recommends_a_swap()
 }
 
 test "on random towers and drives, only the cables that were crossed are ever exchanged" {
@@ -209,7 +209,7 @@ test "a full drive passes a four-port tower about as often as one without ports"
   var plain_count = 0, ports_count = 0
   for seed in 0..6 {
     drive = Drive { seed, noise: 5.0 }
-    if diagnosed([(usual, usual)], drive).outcome() is :as_planned { plain_count += 1 }
+    if diagnosed_bands([(usual, usual)], drive).outcome() is :as_planned { plain_count += 1 }
     if diagnosed_with_ports(usual, 4, actual, drive).outcome() is :as_planned { ports_count += 1 }
   }
 

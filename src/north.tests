@@ -30,7 +30,7 @@ fn turned(tower: Tower, degrees: Int) -> Tower {
 }
 
 // All that was concluded, apart from any angles.
-fn findings(found: Diagnosis) -> List<Text> {
+fn conclusions(found: Diagnosis) -> List<Text> {
   var lines: List<Text> = [found.outcome().name]
   for checked in found.bands {
     for signal in 0..checked.band.sources.size { lines.push(checked.status(signal).name) }
@@ -72,7 +72,7 @@ test "a measured tower gets exactly the same diagnosis, however it's turned" {
     azimuth = tower.bands[0].band.sources[0].azimuth
     for degrees in [seed, -azimuth, -azimuth - 1] {
       again = turned(tower, degrees).diagnosis()
-      expect findings(again) == findings(found)
+      expect conclusions(again) == conclusions(found)
       expect turns(again) == turns(found)
       expect again.bands.map(band => arcs(band, 0)) == found.bands.map(band => arcs(band, degrees))
     }
@@ -120,7 +120,7 @@ test "a tower and its drive get the same findings from their files, however they
   expect found.outcome().name == outcome
   for degrees in [1, 45, 60, 119, 120, 183, 240, 300, 355, 359] {
     again = diagnosed_from_files(actual, drive, degrees)
-    expect findings(again) == findings(found)
+    expect conclusions(again) == conclusions(found)
     expect arcs(again.bands[0], 0) == arcs(found.bands[0], degrees)
 
     // The 10° slices start at north, so other turns group the same readings a little differently.
@@ -145,7 +145,7 @@ test "even a borderline drive gets the same findings, when it's turned by whole 
     if rng.below(2) == 0 { actual.swap(0, 1) }
     if rng.below(2) == 0 { actual[rng.below(3)] = rng.below(360) }
     drive = Drive { seed, location_count: 300, span: 260 + rng.below(101), noise: 6.0, range: 18.0 }
-    expect findings(diagnosed_from_files(actual, drive, 10 + 10 * rng.below(35)))
-      == findings(diagnosed_from_files(actual, drive, 0))
+    expect conclusions(diagnosed_from_files(actual, drive, 10 + 10 * rng.below(35)))
+      == conclusions(diagnosed_from_files(actual, drive, 0))
   }
 }

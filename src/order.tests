@@ -23,7 +23,7 @@ fn reordered(band: Band, order: [Int]) -> Band {
 }
 
 // The outcome, and each signal's direction, its status and the antenna that it's found on.
-fn findings(found: Diagnosis) -> List<Text> {
+fn findings_by_name(found: Diagnosis) -> List<Text> {
   var lines: List<Text> = [found.outcome().name]
   for checked in found.bands {
     for at, source in checked.band.sources {
@@ -35,7 +35,7 @@ fn findings(found: Diagnosis) -> List<Text> {
   lines.sorted()
 }
 
-fn diagnosed(band: Band, take locations: List<Location>) -> Diagnosis {
+fn diagnosed_locations(band: Band, take locations: List<Location>) -> Diagnosis {
   readings = Survey { bands: [BandSurvey { locations, unlisted_signals: [] }], counts: Counts {} }
   diagnosis.diagnose(drives.site([band]), readings, Rules {})
 }
@@ -55,8 +55,8 @@ test "a poor drive gets the same findings, whatever the order of the rows" {
 
     order = shuffled(edit rng, band)
     moved = locations.map(it => Location { ..it, strengths: order.map(at => it.strengths[at]) })
-    expect findings(diagnosed(reordered(band, order), moved))
-      == findings(diagnosed(band, locations))
+    expect findings_by_name(diagnosed_locations(reordered(band, order), moved))
+      == findings_by_name(diagnosed_locations(band, locations))
   }
 }
 
@@ -92,8 +92,8 @@ test "measured directions get the same findings, whatever the order of the rows"
       estimates: order.map(at => measured.estimates[at]),
     }
 
-    found = findings(Tower { bands: [measured] }.diagnosis())
-    expect findings(Tower { bands: [moved] }.diagnosis()) == found
+    found = findings_by_name(Tower { bands: [measured] }.diagnosis())
+    expect findings_by_name(Tower { bands: [moved] }.diagnosis()) == found
     if found.any(line => line.contains(" crossed")) { crossed_count += 1 }
   }
 

@@ -1,5 +1,6 @@
 // Towers with ports, from the two files to the whole report.
 import ./files { drive, header, reported }
+import ./prose { unwrapped }
 
 const two_each = header + "800,101,0 1,A,0,52,5\n800,102,0 1,B,120,52,5\n800,103,0 1,C,240,52,5\n"
 const four_each = two_each.replace("0 1", "0 1 2 3")
@@ -400,7 +401,7 @@ test "a swap with a turned antenna is held just when a left-out port could make 
   plan_file = header + "800,101,0 1,A,0,52,5\n800,102,0,B,120,52,5\n800,103,0,C,240,52,5\n"
   first = each(300, 0)
   sources: List<(Text, Int)> = [("800,101,0", first), ("800,102,0", 300), ("800,103,0", 120)]
-  said = reported(plan_file, drive(sources), ["0"]).words().list().join(" ")
+  said = unwrapped(reported(plan_file, drive(sources), ["0"]))
   expect said.contains("1. Exchange the band 800 cables at radio ports 102/0 and 103/0.")
     == (first == 0)
   expect said.contains(

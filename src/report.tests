@@ -1,6 +1,7 @@
 import ./band_check { Rules }
 import ./bearing { Bearing }
 import ./drives { Antenna, Drive, pointing_at }
+import ./prose { unwrapped }
 import ./survey { BandSurvey, Survey }
 import ./towers { Tower, driven_round, toward }
 
@@ -11,15 +12,15 @@ fn surveyed(actual: [Bearing], drive: Drive = Drive {}) -> BandSurvey {
 }
 
 // Reports on bands 800 and 1800, or just the first, with the line breaks taken out.
-fn reported(bands: [(List<Bearing>, BandSurvey)], rules: Rules = Rules {}) -> Text {
+fn worded_from_drives(bands: [(List<Bearing>, BandSurvey)], rules: Rules = Rules {}) -> Text {
   site =
     drives.site(List.filled_by(bands.size, at => drives.band("{800 + 1000 * at}", bands[at].0)))
   readings = Survey { bands: bands.map(band => band.1), counts: Counts {} }
-  text(diagnosis.diagnose(site, readings, rules), readings.counts).words().list().join(" ")
+  unwrapped(text(diagnosis.diagnose(site, readings, rules), readings.counts))
 }
 
 test "three crossed cables get two numbered exchanges" {
-  said = reported([(usual, surveyed([120, 240, 0]))])
+  said = worded_from_drives([(usual, surveyed([120, 240, 0]))])
   expect said.contains("The cables at antennas A, B and C are crossed.")
   expect said.contains(
     "1. Exchange the band 800 cables at antennas A and B."
@@ -28,14 +29,14 @@ test "three crossed cables get two numbered exchanges" {
 }
 
 test "the table puts each of three crossed signals on the antenna that it points along" {
-  said = reported([(usual, surveyed([120, 240, 0]))])
+  said = worded_from_drives([(usual, surveyed([120, 240, 0]))])
   expect said.contains("crossed, on antenna B 2 B 120°")
   expect said.contains("crossed, on antenna C 3 C 240°")
   expect said.contains("crossed, on antenna A The cables")
 }
 
 test "the table doesn't pass the signals of a swap that's held" {
-  said = reported([(usual, surveyed([120, 0, 240]))], Rules { margin: 150 })
+  said = worded_from_drives([(usual, surveyed([120, 0, 240]))], Rules { margin: 150 })
   expect said.contains("may be crossed 2 B 120°")
   expect said.contains("may be crossed 3 C 240°")
   expect said.count("as planned") == 1
@@ -44,16 +45,16 @@ test "the table doesn't pass the signals of a swap that's held" {
 test "a swap that isn't recommended says why, and lists no exchange" {
   (said, reason) = match each(0..4) {
     0 => (
-      reported([(usual, surveyed([120, 0, 240], Drive { start: 30, span: 280 }))]),
+      worded_from_drives([(usual, surveyed([120, 0, 240], Drive { start: 30, span: 280 }))]),
       "More readings are needed before anyone climbs: from 340° clockwise to 20°",
     )
     1 => (
-      reported([(usual, surveyed([120, 0, 240]))], Rules { margin: 150 }),
+      worded_from_drives([(usual, surveyed([120, 0, 240]))], Rules { margin: 150 }),
       "and the margin is 150°. They may have turned instead",
     )
-    2 => (reported([(usual, surveyed([120, 0, 10]))]), "two signals point the same way")
+    2 => (worded_from_drives([(usual, surveyed([120, 0, 10]))]), "two signals point the same way")
     else => (
-      reported([([120, 0, 240], surveyed(usual)), (usual, surveyed(usual))]),
+      worded_from_drives([([120, 0, 240], surveyed(usual)), (usual, surveyed(usual))]),
       "The record of antenna A is mistaken: the plan gives it different azimuths",
     )
   }
@@ -65,47 +66,57 @@ test "a swap that isn't recommended says why, and lists no exchange" {
 
 test "each fault of an antenna or the record is explained" {
   turned = surveyed([315, 120, 240])
-  expect reported([(usual, turned)]).contains("° counterclockwise, or its azimuth was recorded")
-  expect reported([(usual, turned), (usual, surveyed(usual))])
+  expect worded_from_drives([(usual, turned)])
+    .contains("° counterclockwise, or its azimuth was recorded")
+  expect worded_from_drives([(usual, turned), (usual, surveyed(usual))])
     .contains("The record of antenna A is mistaken. One antenna would point all its bands")
-  expect reported([(usual, surveyed([40, 160, 280]))]).contains("° clockwise of its azimuth. Most")
+  expect worded_from_drives([(usual, surveyed([40, 160, 280]))])
+    .contains("° clockwise of its azimuth. Most")
 }
 
 test "a missing signal is shown beside those that the plan doesn't list" {
   var antennas = pointing_at(usual)
   antennas[1].power = -100.0
   readings = BandSurvey { ..Drive {}.survey(antennas), unlisted_signals: ["20"] }
-  said = reported([(usual, readings)])
+  said = worded_from_drives([(usual, readings)])
   expect said.contains("2 B 120° not heard missing")
   expect said.contains("Heard on this band, but not in the plan: 20.")
 }
 
 test "a signal that's crossed onto an antenna that the drive missed isn't just called off the air" {
   drive = Drive { start: 305, span: 110, noise: 1.0, range: 8.0 }
-  said = reported([([0, 180], surveyed([180, 0], drive))])
+  said = worded_from_drives([([0, 180], surveyed([180, 0], drive))])
   expect said.contains("1 A 0° not heard missing")
   expect said.contains("points where the drive didn't go")
 }
 
 test "readings that settle nothing come with advice" {
-  expect reported([(usual, surveyed(usual, Drive { location_count: 0 }))])
+  expect worded_from_drives([(usual, surveyed(usual, Drive { location_count: 0 }))])
     .contains("There are no usable readings of this band.")
-  expect reported([(usual, surveyed(usual, Drive { location_count: 5 }))]).contains("all round")
-  expect reported([(usual, surveyed(usual, Drive { range: 0.0 }))])
+  expect worded_from_drives([(usual, surveyed(usual, Drive { location_count: 5 }))])
+    .contains("all round")
+  expect worded_from_drives([(usual, surveyed(usual, Drive { range: 0.0 }))])
     .contains("log the weak signals too")
-  expect reported([([0], surveyed([0]))]).contains("nothing to compare it with")
+  expect worded_from_drives([([0], surveyed([0]))]).contains("nothing to compare it with")
 }
 
 // The whole report on one band, without its line breaks or its tally.
-fn worded(planned: [Bearing], estimates: [Estimate], rules: Rules = Rules {}) -> Text {
+fn worded_from_estimates(
+  planned: [Bearing],
+  estimates: [Estimate],
+  rules: Rules = Rules {},
+) -> Text {
   found = Tower { bands: [driven_round("800", planned, estimates)], rules }.diagnosis()
-  text(found, Counts {}).words().list().join(" ").trim_suffix(" Used 0 readings.")
+  unwrapped(text(found, Counts {})).trim_suffix(" Used 0 readings.")
 }
 
 const headings = "Band 800, from 360 locations signal antenna planned measured finding"
 
 test "the whole report on three crossed cables, beside one that's right" {
-  expect worded([0, 90, 180, 270], [toward(2), toward(175, 20), toward(270), toward(91, 30)])
+  expect worded_from_estimates(
+    [0, 90, 180, 270],
+    [toward(2), toward(175, 20), toward(270), toward(91, 30)],
+  )
     == "The tower doesn't match its plan. {headings}"
       + " 1 A 0° 2° ±10° as planned"
       + " 2 B 90° 175° ±20° crossed, on antenna C"
@@ -119,7 +130,7 @@ test "the whole report on three crossed cables, beside one that's right" {
 }
 
 test "the whole report on signals that can't be placed" {
-  expect worded(usual, [toward(0), toward(145, 30), :unclear])
+  expect worded_from_estimates(usual, [toward(0), toward(145, 30), :unclear])
     == "The readings don't settle whether the tower matches its plan. {headings}"
       + " 1 A 0° 0° ±10° as planned"
       + " 2 B 120° 145° ±30° not confirmed"
@@ -130,7 +141,7 @@ test "the whole report on signals that can't be placed" {
 }
 
 test "the whole report on a missing signal" {
-  expect worded(usual, [toward(0), toward(120), :silent])
+  expect worded_from_estimates(usual, [toward(0), toward(120), :silent])
     == "The tower doesn't match its plan. {headings}"
       + " 1 A 0° 0° ±10° as planned 2 B 120° 120° ±10° as planned 3 C 240° not heard missing"
       + " Not heard, though the drive went through the planned sector: signal 3. Either it's off"
@@ -138,7 +149,7 @@ test "the whole report on a missing signal" {
 }
 
 test "the whole report on a swap that waits for one of its signals" {
-  expect worded(usual, [toward(0), toward(240), :unclear])
+  expect worded_from_estimates(usual, [toward(0), toward(240), :unclear])
     == "The tower doesn't match its plan. {headings}"
       + " 1 A 0° 0° ±10° as planned"
       + " 2 B 120° 240° ±10° may be crossed"
@@ -151,7 +162,7 @@ test "the whole report on a swap that waits for one of its signals" {
 }
 
 test "a swap that waits for a missing signal doesn't ask for another drive" {
-  said = worded(usual, [:silent, toward(0), toward(240)])
+  said = worded_from_estimates(usual, [:silent, toward(0), toward(240)])
   expect not said.contains("more readings")
   expect said.contains("A and B may be crossed, but signal 1 has to be found first.")
 }
@@ -166,29 +177,30 @@ test "a swap that would leave two antennas off their azimuths isn't reported as 
 
 test "a swap that a turned mount explains better is held, until the plan has the true azimuths" {
   estimates = [toward(102), toward(222), toward(342)]
-  said = worded(usual, estimates)
+  said = worded_from_estimates(usual, estimates)
   expect said.contains("A, B and C may be crossed, but the signals are all off by about one angle")
   expect not said.contains("Exchange")
 
-  expect worded([102, 222, 342], estimates).starts_with("Every signal points as planned.")
-  expect worded([342, 102, 222], estimates).contains("2. Exchange")
+  expect worded_from_estimates([102, 222, 342], estimates)
+    .starts_with("Every signal points as planned.")
+  expect worded_from_estimates([342, 102, 222], estimates).contains("2. Exchange")
 }
 
 test "a tie is held, and the crew is told to trace the cables" {
-  said = worded([0, 120, 0, 120], [toward(120), toward(0), toward(120), toward(0)])
+  said = worded_from_estimates([0, 120, 0, 120], [toward(120), toward(0), toward(120), toward(0)])
   expect said.count("may be crossed, but another arrangement fits as well") == 2
   expect said.contains("Trace the cables by hand.") and not said.contains("Exchange")
 }
 
 test "a swap that fits worse than the plan isn't offered in place of two turned antennas" {
-  said = worded(usual, [toward(110), toward(175), toward(240)])
+  said = worded_from_estimates(usual, [toward(110), toward(175), toward(240)])
   expect not said.contains("crossed")
   expect said.contains("Antenna A has turned about 110°")
   expect said.contains("Antenna B has turned about 55°")
 }
 
 test "no antenna is blamed for the signals of a swap that's held" {
-  said = worded(usual, [toward(120), toward(0), toward(10)])
+  said = worded_from_estimates(usual, [toward(120), toward(0), toward(10)])
   expect said.contains("1 A 0° 120° ±10° may be crossed 2 B 120° 0° ±10° may be crossed")
   expect not said.contains("Antenna A") and not said.contains("Antenna B")
 }
@@ -199,7 +211,7 @@ test "a plan that contradicts itself holds its swap, and is shown what was measu
     bands: [driven_round("800", [120, 0, 240], estimates), driven_round("1800", usual, estimates)],
   }
 
-  said = text(tower.diagnosis(), Counts {}).words().list().join(" ")
+  said = unwrapped(text(tower.diagnosis(), Counts {}))
   expect said.contains("may be crossed, but the plan has to be corrected first.")
   expect said.contains(
     "The record of antenna B is mistaken: the plan gives it different azimuths on different bands."
@@ -215,7 +227,7 @@ fn advice_on_ports(estimates: [Estimate], rules: Rules = Rules {}) -> List<Text>
   said = text(Tower { bands: [low, high], rules }.diagnosis(), Counts {})
   said.split_text("\n\n")
     .filter(block => not block.starts_with("Band ") and not block.starts_with("Used "))
-    .map(block => block.words().list().join(" "))
+    .map(block => unwrapped(block))
 }
 
 const faulty = "The tower doesn't match its plan."

@@ -6,13 +6,13 @@ fn driven(from: Int, to: Int) -> Coverage {
 
 // Each row is a planned azimuth, and where its signal was seen to point.
 fn evidence(rows: [(Bearing, Bearing?)]) -> Evidence {
-  site = with_ports(rows.map(((azimuth, seen)) => (azimuth, List.filled(1, seen))))
+  site = evidence_of_ports(rows.map(((azimuth, seen)) => (azimuth, List.filled(1, seen))))
   Evidence { ..site, has_ports: false }
 }
 
 // Each row is a planned azimuth, and where each of its signal's ports was seen to point. The rows
 // are in the order of the signals' names.
-fn with_ports(rows: [(Bearing, List<Bearing?>)]) -> Evidence {
+fn evidence_of_ports(rows: [(Bearing, List<Bearing?>)]) -> Evidence {
   var sources = List<MeasuredSource>()
   for owner, (azimuth, ports) in rows {
     for seen in ports {
@@ -24,13 +24,22 @@ fn with_ports(rows: [(Bearing, List<Bearing?>)]) -> Evidence {
   Evidence { sources, coverage: driven(0, 360), tolerance: 20, margin: 30, has_ports: true }
 }
 
+// No source has a direction yet. A signal with one port is taken to have none.
+fn unmeasured(azimuths: [Bearing], port_count: Size = 1) -> Evidence {
+  ports: List<Bearing?> = List.filled(port_count, none)
+  Evidence {
+    ..evidence_of_ports(azimuths.map(azimuth => (azimuth, ports))),
+    has_ports: port_count > 1,
+  }
+}
+
 fn Evidence.outcome(self) -> Text {
   @crossings().map(crossing => "{crossing.cables.source_at} {crossing.verdict.name}").join("; ")
 }
 
 test "every way to cross six cables is found" (order: [u8; 6], first: Bearing) {
   source_at = List.filled_by(6, at => at).sorted_by(at => order[at])
-  var site = evidence(List.filled_by(6, at => (Bearing((first + 60 * at) % 360), Bearing.of(-1))))
+  var site = unmeasured(List.filled_by(6, at => Bearing((first + 60 * at) % 360)))
   for antenna, signal in source_at {
     site.sources[signal].aim = Aim { bearing: site.sources[antenna].azimuth, uncertainty: 10 }
   }
@@ -193,7 +202,7 @@ test "at any tolerance, crossed cables are found if each estimate is as good as 
   for _ in 0..30 {
     var source_at: List<Int> = [0, 1, 2]
     rng.shuffle(edit source_at)
-    var site = Evidence { ..evidence([(0, none), (120, none), (240, none)]), tolerance }
+    var site = Evidence { ..unmeasured([0, 120, 240]), tolerance }
     for antenna, signal in source_at {
       error = rng.below(2 * uncertainty + 1) - uncertainty
       site.sources[signal].aim = Aim { bearing: rotated(120 * antenna, error), uncertainty }
@@ -211,61 +220,62 @@ fn Evidence.verdicts(self) -> Text {
 }
 
 test "one crossed cable is found among a signal's several" {
-  expect with_ports([(0, [0, 0, 120]), (120, [0, 120]), (240, [240])]).verdicts()
+  expect evidence_of_ports([(0, [0, 0, 120]), (120, [0, 120]), (240, [240])]).verdicts()
     == "[2, 3] recommended"
 }
 
 test "ports that share an antenna aren't a tie, or two turned antennas" {
   first: Bearing = each(0, 40)
-  expect with_ports([(0, [120, 120]), (120, [first, first]), (240, [240, 240])]).verdicts()
+  expect evidence_of_ports([(0, [120, 120]), (120, [first, first]), (240, [240, 240])]).verdicts()
     == "[0, 1, 2, 3] recommended"
 }
 
 test "ports on two antennas that point the same way are still a tie" {
-  expect with_ports([(0, [120, 120]), (120, [0, 120]), (120, [120, 0])]).verdicts()
+  expect evidence_of_ports([(0, [120, 120]), (120, [0, 120]), (120, [120, 0])]).verdicts()
     == "[0, 1, 2, 5] tied"
 }
 
 test "a port that strays onto a group's antenna is still a rival" {
-  expect with_ports([(0, [0, 120]), (120, [0, 120]), (240, [240, 0])]).verdicts()
+  expect evidence_of_ports([(0, [0, 120]), (120, [0, 120]), (240, [240, 0])]).verdicts()
     == "[1, 2] ambiguous"
 }
 
 test "loops that share a signal meet the margin as a whole, and others by themselves" {
-  linked = with_ports([(0, [180, 25]), (25, [25, 0]), (180, [0, 180])])
+  linked = evidence_of_ports([(0, [180, 25]), (25, [25, 0]), (180, [0, 180])])
   expect Evidence { ..linked, margin: 102 }.verdicts() == "[0, 1, 3, 4] recommended"
   expect Evidence { ..linked, margin: 103 }.verdicts() == "[0, 1, 3, 4] short_of_margin"
-  expect with_ports([(0, [180, 0]), (180, [0, 180]), (80, [80, 105]), (105, [105, 80])]).verdicts()
+  expect evidence_of_ports([(0, [180, 0]), (180, [0, 180]), (80, [80, 105]), (105, [105, 80])])
+      .verdicts()
     == "[0, 2] recommended; [5, 7] short_of_margin"
 }
 
 test "a group waits for every port of its signals, but not for another signal's" {
-  expect with_ports([(0, [0, 120]), (120, [0, none]), (240, [240, 240])]).verdicts()
+  expect evidence_of_ports([(0, [0, 120]), (120, [0, none]), (240, [240, 240])]).verdicts()
     == "[1, 2] needs_readings"
-  expect with_ports([(0, [0, 120]), (120, [0, 120]), (240, [240, none])]).verdicts()
+  expect evidence_of_ports([(0, [0, 120]), (120, [0, 120]), (240, [240, none])]).verdicts()
     == "[1, 2] recommended"
 
   // The drive ends at 154°, which covers 120° but not 135°.
   (last, verdict): (Bearing, Str) = each((120, "recommended"), (135, "needs_readings"))
-  site = with_ports([(0, [0, 120]), (120, [0, last])])
+  site = evidence_of_ports([(0, [0, 120]), (120, [0, last])])
   expect Evidence { ..site, coverage: driven(300, 515) }.verdicts() == "[1, 2] {verdict}"
 }
 
 test "half a repair is held" {
   // One port fits no antenna.
-  expect with_ports([(0, [60, 120]), (120, [0, 120]), (240, [240, 240])]).verdicts()
+  expect evidence_of_ports([(0, [60, 120]), (120, [0, 120]), (240, [240, 240])]).verdicts()
     == "[1, 2] half_repair"
 
   // The second antenna has no connector left for the last of the first signal's ports.
-  expect with_ports([(0, [120, 120, 120]), (120, [0, 0])]).crossings().map(it => it.verdict)
+  expect evidence_of_ports([(0, [120, 120, 120]), (120, [0, 0])]).crossings().map(it => it.verdict)
     == [:half_repair]
 }
 
 test "ports point together unless one is off its azimuth, and two rule each other out" {
-  expect with_ports([(0, [345, 120]), (120, [15, 120])]).verdicts() == "[1, 2] recommended"
-  expect with_ports([(0, [25, 120]), (120, [5, 120])]).verdicts() == "[1, 2] recommended"
+  expect evidence_of_ports([(0, [345, 120]), (120, [15, 120])]).verdicts() == "[1, 2] recommended"
+  expect evidence_of_ports([(0, [25, 120]), (120, [5, 120])]).verdicts() == "[1, 2] recommended"
 
-  var site = with_ports([(0, [26, 120]), (120, [5, 120])])
+  var site = evidence_of_ports([(0, [26, 120]), (120, [5, 120])])
   expect site.verdicts() == "[1, 2] half_repair"
   site.sources[2].aim = Aim { bearing: 5, uncertainty: 30 }
   expect site.verdicts() == "[1, 2] recommended"
@@ -273,7 +283,7 @@ test "ports point together unless one is off its azimuth, and two rule each othe
 
 test "a group is held if its antenna has turned onto another, which could hide a crossed port" {
   // The first port is really on the second antenna, whose own port is on the first.
-  expect with_ports([(63, [165, 297, 174, 169]), (166, [178]), (289, [162])]).verdicts()
+  expect evidence_of_ports([(63, [165, 297, 174, 169]), (166, [178]), (289, [162])]).verdicts()
     == "[1, 5] ambiguous"
 
   // Without ports, the swap is recommended.
@@ -287,8 +297,7 @@ test "sound cables on a turned mount are exchanged only if that would leave no s
   for _ in 0..1000 {
     turn = rng.below(360) - 179
     azimuths = List.filled_by(2 + rng.below(4), _ => Bearing(rng.below(360)))
-    var site = with_ports(azimuths.map(azimuth => (azimuth, List.filled(ports, Bearing.of(-1)))))
-    site.has_ports = ports > 1
+    var site = unmeasured(azimuths, ports)
     for edit source in site.sources {
       error = rng.below(2 * uncertainty + 1) - uncertainty
       source.aim = Aim { bearing: rotated(rotated(source.azimuth, turn), error), uncertainty }
@@ -317,7 +326,7 @@ test "wherever the antennas point, a pair or a ring of three gets no exchange th
     azimuths = List.filled_by(3 + rng.below(3), _ => Bearing(rng.below(360)))
     var antenna_of = List.filled_by(azimuths.size, at => at)
     rng.shuffle(edit antenna_of[..3])
-    var site = evidence(azimuths.map(azimuth => (azimuth, Bearing.of(-1))))
+    var site = unmeasured(azimuths)
     for signal, edit source in site.sources {
       error = rng.below(2 * uncertainty + 1) - uncertainty
       source.aim = Aim { bearing: rotated(azimuths[antenna_of[signal]], error), uncertainty }
@@ -339,14 +348,14 @@ test "a swap is held just when a trade would leave neither signal off its azimut
     each((some(10), 20, "tied"), (some(9), 20, "recommended"), (some(10), 21, "recommended"))
 
   expect evidence([(0, first), (30, 120), (120, third)]).verdicts() == "[1, 2] {verdict}"
-  expect with_ports([(0, [0, first]), (30, [30, 120]), (120, [third, 120])]).verdicts()
+  expect evidence_of_ports([(0, [0, first]), (30, [30, 120]), (120, [third, 120])]).verdicts()
     == "[3, 4] {verdict}"
 }
 
 test "a signal with no direction, or a left-out port, could be in any trade" {
   expect evidence([(0, none), (30, 120), (120, 20)]).verdicts() == "[1, 2] tied"
 
-  var site = with_ports([(0, [0]), (30, [120]), (120, [20])])
+  var site = evidence_of_ports([(0, [0]), (30, [120]), (120, [20])])
   expect site.verdicts() == "[1, 2] recommended"
   site.sources[0].has_left_out_ports = true
   expect site.verdicts() == "[1, 2] tied"

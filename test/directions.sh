@@ -7,7 +7,7 @@ here=$(dirname "$0")
 failed=0
 
 # Prints what's found with this plan: the table's rows, the number of steps and the exit code.
-findings() {
+table_and_steps() {
   code=0
   "$PROGRAM" "$1" drive.csv > report || code=$?
   case $code in 0 | 1 | 3) ;; *) exit 1 ;; esac
@@ -27,8 +27,8 @@ try() {
       NR == 1 || $4 !~ weak || $5 > -120' > drive.csv
 
   { head -n 1 plan.csv; tail -n +2 plan.csv | sort -r; } > backward.csv
-  findings backward.csv > backward
-  findings plan.csv > forward
+  table_and_steps backward.csv > backward
+  table_and_steps plan.csv > forward
   diff forward backward || { echo "the rows' order matters for: $*"; failed=1; }
 
   sed 's/°//g; s/±//' report | awk -v real="$2" '
