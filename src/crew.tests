@@ -33,13 +33,31 @@ fn rows(said: Str, band: Str) -> List<Row> {
   })
 }
 
-// Each is a band and two antennas. Whatever says "Exchange" has to be a step in the usual words.
-fn steps(said: Str) -> List<(Text, Text, Text)> {
+data Step { band: Text, first: Text, second: Text }
+
+// `end` is "antennas" or "radio ports". Whatever says "Exchange" has to be a step in the usual
+// words, at that end.
+fn steps(said: Str, end: Str) -> List<Step> {
   said.lines().filter(line => line.contains("Exchange")).map(line => {
-    [_, "Exchange", "the", "band", band, "cables", "at", "antennas", first, "and", second] =
-      line.trim_suffix(".").words().list() else panic("not a step")
-    (copy band, copy first, copy second)
+    (order, some(names)) =
+      line.trim_suffix(".").cut_text(" cables at {end} ") else panic("not a step")
+    [_, "Exchange", "the", "band", band] = order.words().list() else panic("not a step")
+    [first, "and", second] = names.words().list() else panic("not a step")
+    Step { band, first, second }
   })
+}
+
+// Makes the exchanges, in order. `cables` has what's at the other end of each cable, by the name of
+// the end that the crew works at. Returns the names of those that were moved.
+fn carry_out(exchanges: [Step], edit cables: Map<Text, Text>) -> Set<Text> {
+  var moved = Set<Text>()
+  for step in exchanges {
+    loose = replace(edit cables[step.first], "")
+    cables[step.first] = replace(edit cables[step.second], loose)
+    moved.extend([step.first, step.second])
+  }
+
+  moved
 }
 
 fn angle(a: Int, b: Int) -> Int { min((a - b).floor_mod(360), (b - a).floor_mod(360)) }
@@ -92,7 +110,8 @@ test "the printed steps put the crossed signals back, with good reason, and move
   for seed in 0..400 {
     tower = towers.made_up(seed)
     said = printed(tower)
-    expect steps(said).all(step => tower.bands.any(measured => measured.band.name == step.0))
+    expect steps(said, "antennas")
+      .all(step => tower.bands.any(measured => measured.band.name == step.band))
 
     for measured in tower.bands {
       table_rows = rows(said, measured.band.name)
@@ -112,13 +131,9 @@ test "the printed steps put the crossed signals back, with good reason, and move
       }
 
       expect gain >= tower.rules.margin * crossed.size
-      own_steps = steps(said).filter(step => step.0 == measured.band.name)
-      for (_, first, second) in own_steps {
-        expect crossed.has(first) and crossed.has(second)
-        held = replace(edit carried[first], "")
-        carried[first] = replace(edit carried[second], held)
-      }
-
+      own_steps = steps(said, "antennas").filter(step => step.band == measured.band.name)
+      moved = carry_out(own_steps, edit carried)
+      expect crossed.has_all(moved)
       expect carried == Map.of(table_rows, row => (row.antenna, row.signal))
       if own_steps.size >= 2 { long_repair_count += 1 }
     }
@@ -208,15 +223,6 @@ test "whenever a swap is said to take more readings, the crew is told which" {
   expect waiting_count >= 20
 }
 
-// Each is two radio ports.
-fn radio_steps(said: Str) -> List<(Text, Text)> {
-  said.lines().filter(line => line.contains("Exchange")).map(line => {
-    [_, "Exchange", "the", "band", _, "cables", "at", "radio", "ports", first, "and", second] =
-      line.trim_suffix(".").words().list() else panic("not a step")
-    (copy first, copy second)
-  })
-}
-
 // Three faults at once can hide each other, in about one of 5,000 of these towers (see README.md).
 test "steps at the radio leave each signal that they touch whole, on the tower as it really is" {
   set_time_limit(120s)
@@ -227,13 +233,7 @@ test "steps at the radio leave each signal that they touch whole, on the tower a
     said = printed(tower)
     table_rows = rows(said, "800")
     var feeds = Map.of_pairs(List.filled_by(fed.size, at => (table_rows[at].signal, fed[at])))
-    var moved = Set<Text>()
-    for (first, second) in radio_steps(said) {
-      held = replace(edit feeds[first], "")
-      feeds[first] = replace(edit feeds[second], held)
-      moved.extend([first, second])
-    }
-
+    moved = carry_out(steps(said, "radio ports"), edit feeds)
     for row in table_rows {
       is_touched = moved.any(port => port.cut('/').0 == row.signal.cut('/').0)
       is_measured = is_covered(tower, tower.bands[0], row)
@@ -276,13 +276,8 @@ test "with ports left out, no tower passes, and steps still leave each signal th
     expect not left_out.any(source => said.contains("Port {source.name()}"))
 
     var feeds = Map.of_pairs(List.filled_by(fed.size, at => (ports[at].name(), fed[at])))
-    var touched = Set<Text>()
-    for (first, second) in radio_steps(said) {
-      held = replace(edit feeds[first], "")
-      feeds[first] = replace(edit feeds[second], held)
-      touched.extend([copy first.cut('/').0, copy second.cut('/').0])
-    }
-
+    moved = carry_out(steps(said, "radio ports"), edit feeds)
+    touched = Set.of(moved.map(port => copy port.cut('/').0))
     for source in ports {
       if touched.has(source.signal) { expect feeds[source.name()] == source.antenna }
     }

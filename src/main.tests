@@ -8,10 +8,15 @@ const ports_plan: [u8] = embed "../examples/ports/plan.csv"
 const ports_readings: [u8] = embed "../examples/ports/readings.csv"
 const ports_report: [u8] = embed "../examples/ports/report.txt"
 
-fn with_example(scene: fn()) {
+// Has the example as "plan" and "drive", and the one with ports as "two" and "ports_drive". Its
+// plan is "four" once each signal has two more ports that aren't logged.
+fn with_examples(scene: fn()) {
   scenarios.run(main, autostart: false, () => {
     write_file("plan", example_plan)
     write_file("drive", example_readings)
+    write_file("two", ports_plan)
+    write_file("four", ports_plan.utf8_lossy().replace("0 1", "0 1 2 3"))
+    write_file("ports_drive", ports_readings)
     scene()
   })
 }
@@ -21,31 +26,29 @@ fn refusal(message: Str) -> CommandResult {
 }
 
 test "the example's report" with scenarios {
-  with_example(() => {
+  with_examples(() => {
     expect run_command("plan drive")
       == CommandResult { exit_code: 1, stdout: example_report.utf8_lossy() }
   })
 }
 
 test "the report on the example with ports" with scenarios {
-  scenarios.run(main, autostart: false, () => {
-    write_file("plan", ports_plan)
-    write_file("drive", ports_readings)
-    expect run_command("plan drive")
+  with_examples(() => {
+    expect run_command("two ports_drive")
       == CommandResult { exit_code: 1, stdout: ports_report.utf8_lossy() }
   })
 }
 
 test "the order of the readings doesn't matter" with scenarios {
   lines = example_readings.utf8_lossy().lines().map(line => "{line}\n")
-  with_example(() => {
+  with_examples(() => {
     write_file("backward", lines[0] + lines[1..].reversed().join(""))
     expect run_command("plan backward").stdout.bytes == example_report
   })
 }
 
 test "a plan that matches the readings passes" with scenarios {
-  with_example(() => {
+  with_examples(() => {
     write_file(
       "true",
       """
@@ -64,7 +67,7 @@ test "a plan that matches the readings passes" with scenarios {
 }
 
 test "each option reaches its rule" with scenarios {
-  with_example(() => {
+  with_examples(() => {
     expect not run_command("plan drive --margin 125").stdout.contains("Exchange")
     expect run_command("plan drive --margin 125 --tolerance 40").exit_code == 1
     expect not run_command("plan drive --tolerance 40").stdout.contains("turned")
@@ -76,7 +79,7 @@ test "each option reaches its rule" with scenarios {
 }
 
 test "by default, readings are used out to 10 km" with scenarios {
-  with_example(() => {
+  with_examples(() => {
     // These are 9,996 m and 10,008 m north of the tower.
     write_file(
       "far",
@@ -91,7 +94,7 @@ test "by default, readings are used out to 10 km" with scenarios {
 expect usual == Rules { margin: 30, tolerance: 20, locations: 5 }
 
 test "bad input is refused, with the file's name" with scenarios {
-  with_example(() => {
+  with_examples(() => {
     write_file("bad", "latitude,longitude,band,signal,dbm\n52,5,800,101,70\n")
     expect run_command("plan bad") == refusal("bad: dbm: must be from -200 to 0, on line 2")
     expect run_command("nowhere drive") == refusal("nowhere: no such file or folder")
@@ -101,7 +104,7 @@ test "bad input is refused, with the file's name" with scenarios {
 }
 
 test "a band with ports on only some rows is refused" with scenarios {
-  with_example(() => {
+  with_examples(() => {
     write_file(
       "some",
       """
@@ -117,30 +120,20 @@ test "a band with ports on only some rows is refused" with scenarios {
   })
 }
 
-// The example with ports, whose plan is "four" once each signal has two more that aren't logged.
-fn with_ports_example(scene: fn()) {
-  scenarios.run(main, autostart: false, () => {
-    write_file("plan", ports_plan)
-    write_file("four", ports_plan.utf8_lossy().replace("0 1", "0 1 2 3"))
-    write_file("drive", ports_readings)
-    scene()
-  })
-}
-
 test "naming every port, in any order, changes nothing" with scenarios {
-  with_ports_example(() => {
+  with_examples(() => {
     for names in ["0 1", "1 0 1", " 1  0 "] {
-      expect run_command("plan drive --ports '{names}'")
+      expect run_command("two ports_drive --ports '{names}'")
         == CommandResult { exit_code: 1, stdout: ports_report.utf8_lossy() }
     }
   })
 }
 
 test "ports that the scanner doesn't log are called dead only without --ports" with scenarios {
-  with_ports_example(() => {
-    expect run_command("four drive").stdout.count("wasn't heard") == 6
+  with_examples(() => {
+    expect run_command("four ports_drive").stdout.count("wasn't heard") == 6
 
-    result = run_command("four drive --ports '0 1'")
+    result = run_command("four ports_drive --ports '0 1'")
     expect result.exit_code == 1
     expect result.stdout.contains(
       "\nLeft out by --ports: 101/2, 101/3, 102/2, 102/3, 103/2 and 103/3.\n"
@@ -150,23 +143,23 @@ test "ports that the scanner doesn't log are called dead only without --ports" w
 }
 
 test "a bad list of ports is refused" with scenarios {
-  with_ports_example(() => {
+  with_examples(() => {
     for blank in ["", " "] {
-      expect run_command("four drive --ports '{blank}'")
+      expect run_command("four ports_drive --ports '{blank}'")
         == refusal("--ports: must name at least one port (see --help)")
     }
 
-    expect run_command("four drive --ports '0 1 TX9'")
+    expect run_command("four ports_drive --ports '0 1 TX9'")
       == refusal("--ports: no signal of the plan has a port named TX9")
 
     write_file("mixed", ports_plan.utf8_lossy().replace("102,0 1", "102,R L"))
-    expect run_command("mixed drive --ports '0 1'")
+    expect run_command("mixed ports_drive --ports '0 1'")
       == refusal("--ports: leaves signal 102 on band 800 with no port")
   })
 }
 
 test "the help has --ports" with scenarios {
-  with_example(() => {
+  with_examples(() => {
     expect run_command("--help").stdout.contains("--ports NAMES")
   })
 }
