@@ -1,11 +1,18 @@
 # crossed
 
-Finds crossed antenna cables. It compares a tower's plan with signal strengths measured on a drive around it, estimates where each signal points, and reports the cables to exchange, any turned antenna or mistaken record, and the directions that need more readings.
+After maintenance, a cell tower may send a signal through the wrong antenna. This command finds such crossed cables before anyone climbs. It compares the tower's plan with signal strengths measured on a drive around it, and estimates where each signal points. Then it reports the cables to exchange, any turned antenna or mistaken record, and the directions that need more readings.
+
+It has been tried only on simulated drives, so read its [limits](#limits) before you act on a report.
+
+## Running it
+From the top of this project, build it and give it a plan and a drive's readings:
 
     stet build
     tmp/main examples/plan.csv examples/readings.csv
 
-`stet release -o out/crossed` builds it for shipping. The example's report ([in full](examples/report.txt)) includes:
+That prints:
+
+    The tower doesn't match its plan.
 
     Band 800, from 100 locations
     signal  antenna  planned   measured  finding
@@ -13,9 +20,25 @@ Finds crossed antenna cables. It compares a tower's plan with signal strengths m
     102     B           110°  349° ±10°  crossed, on antenna A
     103     C           230°  266° ±10°  points elsewhere
 
+    The cables at antennas A and B are crossed. That fits 120° per cable better than
+    the plan, and the margin is 30°. Signals that were written in the wrong rows of
+    the plan would look the same, so check those first. Then:
       1. Exchange the band 800 cables at antennas A and B.
 
-It exits with 0 if every signal points as planned, 1 if the tower doesn't match its plan, 2 for bad input, and 3 if the readings don't settle it.
+    Band 1800, from 100 locations
+    signal  antenna  planned   measured  finding
+    201     A           350°  351° ±10°  as planned
+    202     B           110°  111° ±10°  as planned
+    203     C           230°  266° ±10°  points elsewhere
+
+    Antenna C has turned about 36° clockwise, or its azimuth was recorded wrongly:
+    signal 103 on band 800 points to 266° (plan: 230°) and signal 203 on band 1800
+    points to 266° (plan: 230°). No exchange of cables mends that. Check it with a
+    compass.
+
+    Used 560 readings.
+
+It exits with 0 if every signal points as planned, 1 if the tower doesn't match its plan, as here, 2 for bad input, and 3 if the readings don't settle it. To build it for shipping, run `stet release -o out/crossed`.
 
 ## The two files
 Both are CSV in UTF-8, with a header that repeats no name. Columns may be in any order, and others are ignored.
@@ -33,11 +56,9 @@ Both are CSV in UTF-8, with a header that repeats no name. Columns may be in any
 | `--ports` | all | The ports to judge, separated by spaces, as in `--ports "0 1"` |
 
 ## When it won't say
-**A direction is unclear** if the readings allow another that's 45° or more from it. That's common where one side of the tower has no strong signal, since antennas that point quite different ways then give much the same levels. Two 65° antennas that are 70° apart or less, on a band with no others, are usually unclear however long the drive, and so is a signal that's over 30 dB down. Two that stand back to back sometimes are.
+**A direction is unclear** if the readings allow another that's 45° or more from it. A signal is off its azimuth only if it's farther from it than both the tolerance and its ± figure.
 
-**A swap is held** if one angle explains all its band's signals, and one would still be off its azimuth after all the band's swaps. That's how a mistake about north looks.
-
-It's also held if one of its signals could trade places with a signal outside it, on another antenna, and neither would then be off its azimuth. A ring of three cables would look the same. This holds real swaps too: those on an antenna that points within about the tolerance of another, or within the ± figures if they're wider. Trace those cables by hand.
+**A swap is held,** with the words "Don't exchange yet", if the readings don't cover it, the plan contradicts itself, or it falls short of the margin. It's also held if something else would look the same, such as a mistake about north, a turned mount or a ring of three cables. The report gives one reason, and says what to do next. [NOTES.md](NOTES.md) lists the reasons exactly.
 
 ## Ports
 A sector has a cable for each transmit port, and often just one is crossed. To find it, give the plan a `ports` column, with each signal's port names separated by spaces, and give the readings a `port` column:
@@ -53,7 +74,7 @@ A sector has a cable for each transmit port, and often just one is crossed. To f
 
 Signals may have different numbers of ports, but a band has them on all its rows or on none. On a band with ports, a reading with no listed port is left out and counted. Other bands ignore the `port` column.
 
-Each port is judged as a signal is, and has its own row. `tmp/main examples/ports/plan.csv examples/ports/readings.csv` prints ([in full](examples/ports/report.txt)):
+Each port is judged as a signal is, and has its own row. The [report](examples/ports/report.txt) from `tmp/main examples/ports/plan.csv examples/ports/readings.csv` includes these lines:
 
     signal  antenna  planned   measured  finding
     101/0   A             0°    0° ±10°  as planned
@@ -79,12 +100,8 @@ A left-out port hasn't been measured, and could be on any antenna. So:
 
 A left-out port's readings do show that its signal is on the air, so if a named port of that signal is missing, the crew is told to check its cable.
 
-## Limits
-- A swap is held for a turned mount only if the angle is within every ± figure, or is one signal's own. So signals that are 120°, 120° and 155° round, each ±10°, get their ring's exchanges and a turned antenna, though 138° is within the tolerance of all three.
-- In a ring through a left-out port, only a port that points along a signal with left-out ports gets the warning about `--ports`. One that's on the antenna of a signal without any is still told that "No exchange of cables mends that".
-
 ## What's proved
-The proofs cover how the report follows from the plan and the measured directions. They don't show that those directions are right, or that a signal is really on the antenna where the report finds it. Both are only tested, and can be wrong. So a correct tower can be called faulty, and an exchange can leave cables crossed.
+The proofs cover how the report follows from the plan and the measured directions. They don't show that those directions are right, or that a signal is really on the antenna where the report finds it. So a correct tower can be called faulty, and an exchange can leave cables crossed.
 
 It's proved that each band is judged on its own locations and azimuths, by the `--margin`, `--tolerance` and `--locations` that you gave, and that the report and the exit code come from that judgment. On a band with ports, each port counts as a signal, and each connector as an antenna.
 
@@ -124,17 +141,38 @@ It's proved that each band is judged on its own locations and azimuths, by the `
 The proofs don't rule out a crash. Indexes and arithmetic that the compiler can't prove safe are checked at run time.
 
 ## What's only tested
-- The measured directions themselves: reading the files, turning positions into bearings, and the estimates with their ± figures. They're tested on simulated drives, with noise, gaps, weak signals, mixed beamwidths and holes in the log, but not yet on a real tower's.
-  They can be wrong. In trials of 800 noisy drives for each kind of tower, a direction was out by more than both its ± figure and 20° on none with three even sectors, even with beams from 33° to 90° or one signal 10 to 40 dB down, and on 6 where half the drives were very noisy and missed weak signals. With two to four antennas at any azimuths it was 4 to 8, mostly where they were wide or close together.
-- That real swaps are found, and that the search for an arrangement matches trying every one. A ring of four or more cables through antennas that are close together can still be taken for a shorter one, whose exchanges don't mend it. That happened to 61 of 30,000 rings of four at random azimuths.
-- The other reasons to hold a swap: that two arrangements tie, or that it would leave a turned mount's signals all to one side of their antennas.
-- That the order of the plan's rows, at one position, changes no direction, ± figure, recommended swap or exit code. Signals are measured in the order of their names, so renaming them can change a borderline finding.
-- That crossed ports are found, which ports are paired in each exchange, that ports on one antenna aren't a tie, and which signals are said to be split or to have a dead port.
-  On 100 simulated drives at each of two levels of noise, correct four-port towers passed 100 and 99 times, and those without ports 100 and 95 times. With a receiver that also missed weak signals it was 86 against 96, and 3 against 1 were called faulty. One crossed pair among the twelve got its exchange 100, 100 and 98 times.
-- That the ports really are where the table says. Tests make the exchanges on the true wiring of 3,000 made-up towers. In a trial of 60,000 with other faults too, 11 were left with a port on the wrong antenna. Each had an unmeasured port, which with a ring of crossed cables and a turned antenna can look like one crossed pair. Nor can readings show a crossing between two antennas that point the same way.
-- The rest of `--ports`: splitting the list into names, refusing an empty one, the refusals' wording, that a left-out port's readings change no direction, and the paragraphs that allow for such a port. So is holding a group that could be a ring through a left-out port. Tests leave ports out of those 3,000 towers too. In a trial of 60,000 with other faults, 2,380 got exchanges, and 3 were left with a port on the wrong antenna. Each had a turned antenna and a ring through another signal's left-out port.
-- Which antenna or record is blamed, and so telling a turned antenna from a mistaken record.
-- The rest of the report: its headline, putting each finding in its row, the tables' other cells, the printed arcs, and its paragraphs, none of which may ask for an exchange. Tests read it back as a crew would, on 400 made-up towers.
-- That a whole tower and its drive, turned together, get the same findings. From the measured directions on, that's tested at every angle. From the files, it's tested for clear drives at ten angles, and for borderline ones only at multiples of 10°, since other angles can change those (see NOTES.md).
+- The measured directions are only tested. That takes in reading the files, turning positions into bearings, and the estimates with their ± figures. The tests use simulated drives with noise, gaps, weak signals, mixed beamwidths and holes in the log.
+- Tests check that real swaps are found, and that the search for an arrangement matches trying every one.
+- Tests check the other reasons to hold a swap, such as a tie between two arrangements, or signals that would all be left to one side of their antennas. They also check which reason the report gives when there are several.
+- Tests check that the order of the plan's rows, at one position, changes no direction, ± figure, recommended swap or exit code.
+- Tests check that crossed ports are found, which ports are paired in each exchange, that ports on one antenna aren't a tie, and which signals are said to be split or to have a dead port. They make the exchanges on the true wiring of 3,000 made-up towers, with and without left-out ports.
+- The rest of `--ports` is only tested: splitting the list into names, refusing an empty one, the refusals' wording, that a left-out port's readings change no direction, the paragraphs that allow for such a port, and holding a group that could be a ring through one.
+- Tests check which antenna or record is blamed, and so how a turned antenna is told from a mistaken record.
+- The rest of the report is only tested: its headline, putting each finding in its row, the tables' other cells, the printed arcs, and its paragraphs, none of which may ask for an exchange. Tests read it back as a crew would, on 400 made-up towers.
+- Tests check that a whole tower and its drive, turned together, get the same findings. From the measured directions on, they try every angle. From the files, they try clear drives at ten angles, and borderline ones at multiples of 10°.
 
-Ten million readings take about 4 s and 300 MB. A band of 12 signals takes 0.8 s, and one of 36 takes 14 s. A band of 12 ports takes 1 s, one of 24 takes 7 s, and one of 48 takes 70 s.
+## Limits
+The figures here come from simulated drives and towers.
+
+**An exchange can be wrong.**
+- Turned antennas, or a mount that has turned by about a whole sector, can get sound cables exchanged. Two turned antennas do so if one has landed on the other's azimuth, even when another band points to the turn, since swaps are judged band by band.
+- A swap is held for a turned mount only if the angle is within every ± figure, or is one signal's own. So signals that are 120°, 120° and 155° round, each ±10°, get their ring's exchanges and a turned antenna, though 138° is within the tolerance of all three.
+- Bands that share one feeder each get its exchange, which should be made only once.
+- A ring of four or more cables through antennas that are close together can be taken for a shorter one, whose exchanges don't mend it. That happened to 61 of 30,000 rings of four at random azimuths.
+- An unmeasured port, a ring of crossed cables and a turned antenna can together look like one crossed pair. Of 60,000 towers with ports and mixed faults, 11 were left with a port on the wrong antenna. With ports left out, 2,380 of 60,000 got exchanges, and 3 of those were left so.
+
+**The wrong thing can be blamed.**
+- A wrong position for the tower, a signal that goes off the air during the drive, 0 dBm written for "not heard", or a neighbor with the same signal names can get a sound antenna blamed.
+- A swap between two turned antennas can be blamed on their records.
+- A plan without ports averages a log's ports, so a crossed pair can read as turned antennas.
+- In a ring through a left-out port, only a port that points along a signal with left-out ports gets the warning about `--ports`. One that's on the antenna of a signal without any is still told that "No exchange of cables mends that".
+- A direction can be out by more than both its ± figure and 20°. In 800 noisy drives for each kind of tower, that never happened with three even sectors, even with beams from 33° to 90° or one signal 10 to 40 dB down. It happened on 6 where half the drives were very noisy and missed weak signals. With two to four antennas at any azimuths it happened on 4 to 8, mostly where they were wide or close together.
+
+**Some towers can't be settled.**
+- Directions are often unclear where one side of the tower has no strong signal. Two 65° antennas that are 70° apart or less, on a band with no others, are usually unclear however long the drive, and so is a signal that's over 30 dB down. Two that stand back to back sometimes are.
+- A band with one signal can't be measured, so its tower never passes.
+- Readings can't show a crossing between two antennas that point the same way. A real swap is held if one of its antennas points within about the tolerance of another, or within the ± figures if they're wider. Trace those cables by hand.
+- A correct tower doesn't always pass. On 100 drives at each of two levels of noise, four-port towers passed 100 and 99 times, and those without ports 100 and 95 times. With a receiver that also missed weak signals, they passed 86 and 96 times, and were called faulty 3 times and once. In those three trials, one crossed pair among twelve ports got its exchange 100, 100 and 98 times.
+- A borderline finding can change if the signals are renamed, since they're measured in the order of their names. It can also change if the same tower and drive face another way.
+
+**Large bands are slow.** Ten million readings take about 4 s and 300 MB. A band of 12 signals takes 0.8 s, and one of 36 takes 14 s. A band of 12 ports takes 1 s, one of 24 takes 7 s, and one of 48 takes 70 s.
