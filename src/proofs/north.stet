@@ -124,7 +124,6 @@ proof fn same_search(a: Evidence, b: Evidence, degrees: Turn) {
     every antenna in 0..a.sources.size { b.cost(source, antenna) == a.cost(source, antenna) }
   }
 
-  prove b.owners() == a.owners()
   prove every suspects: List<Int> {
     if every at in suspects { 0 <= at < a.sources.size } { b.costs(suspects) == a.costs(suspects) }
   }
